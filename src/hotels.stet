@@ -1,0 +1,59 @@
+// The routes for the register of hotels.
+import error
+import json { Json }
+import unicode
+import server/http { Created, Reply, Request, Response, SignedIn }
+import server/verbs { Verbs }
+import ./access
+import ./state { database, State }
+import ./survey { Hotel, Name }
+
+pub fn add_routes(edit router: http.Router<Text>) {
+  router.read("GET /hotels", list)
+  router.write("POST /hotels", register)
+}
+
+data HotelForm is Json { name: Name, district: Name, class: Name }
+data HotelView is Json { id: Text, name: Text, district: Text, class: Text }
+data Register is Json { hotels: List<HotelView> }
+
+fn view_of(id: Str, hotel: Hotel) -> HotelView {
+  HotelView { id, name: hotel.name, district: hotel.district, class: hotel.class }
+}
+
+fn list(caller: SignedIn<Text>, request: Request) -> Register {
+  database.read(request, state => {
+    access.viewer_for(caller).permit(:keep_register)
+    Register { hotels: state.hotels.all().map(row => view_of(row.key(), row.value())) }
+  })
+}
+
+fn register(caller: SignedIn<Text>, request: Request, form: HotelForm) -> Response {
+  database.write(request, caller, (state, tx) => {
+    access.writer_for(tx).permit(:keep_register)
+    id = tx.new_id()
+    hotel = entry_for(state, id, form)
+    state.hotels.insert(id, hotel)
+    Created(view_of(id, hotel)).respond()
+  })
+}
+
+// A hotel that was entered twice would count as two contributors, and "north" beside "North" would
+// split a district in two. So a name can't be repeated, and the other hotels' spellings are kept.
+fn entry_for(state: State, id: Str, form: HotelForm) -> Hotel {
+  others = state.hotels.all().to_list().filter(((key, _)) => key != id).map(((_, hotel)) => hotel)
+  if spelling_among(others.map(other => other.name), form.name) is not none {
+    fail error.conflict("Another hotel has that name.", code: "name_taken")
+  }
+
+  Hotel {
+    name: form.name,
+    district: spelling_among(others.map(other => other.district), form.district) else form.district,
+    class: spelling_among(others.map(other => other.class), form.class) else form.class,
+  }
+}
+
+fn spelling_among(names: [Name], typed: Str) -> Name? {
+  key = unicode.name_key(typed)
+  names.first_where(name => unicode.name_key(name) == key)
+}

@@ -1,0 +1,12 @@
+// What the statistics are made from.
+import unicode
+
+pub type Name = Text where is_name(it), "must be 1 to 100 characters, with no space at either end"
+
+fn is_name(text: Str) -> Bool {
+  1 <= text.char_count() <= 100
+    and unicode.trim(text) == text
+    and not text.char_list().any(char => char.is_unsafe_to_print())
+}
+
+pub data Hotel { name: Name, district: Name, class: Name }
