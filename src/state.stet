@@ -4,10 +4,19 @@ import server/store
 import ./access { Role }
 import ./survey { Hotel }
 
-pub type State { pub hotels: store.Table<Text, Hotel> = store.Table() }
+pub type State {
+  pub hotels: store.Table<Text, Hotel> = store.Table(),
+  pub hotel_of_account: store.Table<Text, Text> = store.Table(),
+}
+
 pub State is store.Tables
 
 pub const database = saved_state.Database<State>.new()
+
+// The library calls this as the removed account. Their hotel and its returns stay.
+pub fn State.remove_account(edit self, edit tx: Tx, _account_id: Str) {
+  @hotel_of_account.remove(tx.user_id)
+}
 
 pub State is saved_state.Stored {
   keeps_members = true
@@ -15,7 +24,7 @@ pub State is saved_state.Stored {
   // This runs after every change, whichever route made it. If a rule is broken, nothing is saved.
   fn rules(before: State, after: State, edit tx: Tx) {
     // A new table won't compile until it's listed here.
-    State { hotels } = after
+    State { hotels, hotel_of_account } = after
 
     is_staff = tx.role >= Role.statistician.rank
     staff_keep_register = hotels.all_changes(before.hotels, (_, _, _) => is_staff)
@@ -23,5 +32,13 @@ pub State is saved_state.Stored {
 
     within_quota = hotels.size() <= 1_000
     tx.guard_rule("at most 1,000 hotels", within_quota, message: "The register is full.")
+
+    is_head = tx.role == Role.head.rank
+    head_links_accounts = hotel_of_account.all_new_values(
+      before.hotel_of_account,
+      hotel => hotel,
+      hotel => is_head and hotels.has(hotel),
+    )
+    tx.guard_rule("only the head lets an account act for a hotel", head_links_accounts)
   }
 }

@@ -26,3 +26,11 @@ test "the register holds 1,000 hotels" {
   add_hotel(edit full, "palms")
   expect not is_allowed(full, "sam", :statistician, state => add_hotel(edit state, "reef"))
 }
+
+test "only the head lets an account act for a hotel" {
+  var before = State {}
+  add_hotel(edit before, "palms")
+  expect is_allowed(before, "hal", :head, state => state.hotel_of_account.put("pat", "palms"))
+  expect not is_allowed(before, "hal", :head, state => state.hotel_of_account.put("pat", "reef"))
+  expect not is_allowed(before, "pat", :hotel, state => state.hotel_of_account.put("pat", "palms"))
+}
