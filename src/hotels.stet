@@ -11,6 +11,7 @@ import ./survey { Hotel, Name }
 pub fn add_routes(edit router: http.Router<Text>) {
   router.read("GET /hotels", list)
   router.write("POST /hotels", register)
+  router.write("PUT /hotels/:id", amend)
 }
 
 data HotelForm is Json { name: Name, district: Name, class: Name }
@@ -23,18 +24,29 @@ fn view_of(id: Str, hotel: Hotel) -> HotelView {
 
 fn list(caller: SignedIn<Text>, request: Request) -> Register {
   database.read(request, state => {
-    access.viewer_for(caller).permit(:keep_register)
+    access.viewer_for(state, caller).permit(:keep_register)
     Register { hotels: state.hotels.all().map(row => view_of(row.key(), row.value())) }
   })
 }
 
 fn register(caller: SignedIn<Text>, request: Request, form: HotelForm) -> Response {
   database.write(request, caller, (state, tx) => {
-    access.writer_for(tx).permit(:keep_register)
+    access.writer_for(state, tx).permit(:keep_register)
     id = tx.new_id()
     hotel = entry_for(state, id, form)
     state.hotels.insert(id, hotel)
     Created(view_of(id, hotel)).respond()
+  })
+}
+
+// The returns that it has already filed keep the district and class that it had then.
+fn amend(caller: SignedIn<Text>, request: Request, id: Str, form: HotelForm) -> Response {
+  database.write(request, caller, (state, tx) => {
+    access.writer_for(state, tx).permit(:keep_register)
+    if not state.hotels.has(id) { fail error.not_found() }
+    hotel = entry_for(state, id, form)
+    state.hotels.put(id, hotel)
+    http.json_of(200, view_of(id, hotel))
   })
 }
 

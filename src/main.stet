@@ -7,15 +7,21 @@ import server/auth
 import server/config
 import server/http
 import server/members
+import server/private_rows
 import server/saved_state
 import ./access { Role }
 import ./accounts
 import ./hotels
+import ./returns
 import ./state { database }
+
+// Only these functions, whose claims say for whom, can look inside a confidential row.
+claim never uses private_rows.read_as except [access.read_filing]
 
 fn add_routes(edit router: http.Router<Text>) {
   accounts.add_routes(edit router)
   hotels.add_routes(edit router)
+  returns.add_routes(edit router)
   router.health("/healthz", () => true)
 }
 

@@ -32,6 +32,18 @@ fn invite_hotelier(head: TestClient, name: Str, hotel: Str) -> Reply {
   head.post("/accounts", form.finish())
 }
 
+data Hotelier { client: TestClient, hotel: Text }
+
+// Registers a hotel, and gives it an account of the same name.
+fn open_hotel(head: TestClient, name: Str, district: Str, class: Str) -> Hotelier {
+  hotel = head.post("/hotels", hotel_form(name, district, class)).text_at("id")
+  Hotelier { client: join(name, invite_hotelier(head, name, hotel)), hotel }
+}
+
+fn Hotelier.file(self, month: Str, guest_nights: Int) -> Reply {
+  @client.put("/returns/{month}", json.object().put("guest_nights", guest_nights).finish())
+}
+
 test "a registered hotel survives a crash, and strangers can't see it" {
   with_server(() => {
     head = log_in("head")
@@ -88,5 +100,51 @@ test "a removed account, or an old password, no longer works" {
     change = `{"old_password":"head password","new_password":"a newer password"}`
     expect head.post("/password", change).status() == 200
     expect anonymous().post("/login", `{"name":"head","password":"head password"}`).status() == 401
+  })
+}
+
+// Every scene begins on 2027-03-01.
+test "a hotel files, corrects and withdraws its return for a month that has ended" {
+  with_server(() => {
+    palms = open_hotel(log_in("head"), "palms", "North", "Luxury")
+    expect palms.file("2027-02", 100).status() == 200 and palms.file("2027-02", 120).status() == 200
+    expect palms.client.get("/returns").json_at("returns")
+      == `[{"month":"2027-02","district":"North","class":"Luxury","guest_nights":120}]`
+
+    expect palms.file("2027-03", 1).status() == 400 and palms.file("1999-12", 1).status() == 400
+    expect palms.file("2027-13", 1).status() == 404
+    expect palms.file("2027-01", -1).status() == 400
+    expect palms.file("2027-01", 10_000_001).status() == 400
+
+    expect palms.client.delete("/returns/2027-02").status() == 204
+    expect palms.client.delete("/returns/2027-02").status() == 404
+  })
+}
+
+test "staff can read a hotel's returns but not file them, and other hotels can do neither" {
+  with_server(() => {
+    head = log_in("head")
+    palms = open_hotel(head, "palms", "North", "Luxury")
+    reef = open_hotel(head, "reef", "North", "Luxury")
+    _ = palms.file("2027-01", 100)
+
+    expect head.get("/hotels/{palms.hotel}/returns").int_at("returns.0.guest_nights") == 100
+    expect head.put("/returns/2027-01", `{"guest_nights":1}`).status() == 403
+    expect reef.client.get("/hotels/{palms.hotel}/returns").status() == 403
+    expect reef.client.get("/returns").int_at("returns.size") == 0
+  })
+}
+
+test "regrading a hotel leaves its earlier returns in their class" {
+  with_server(() => {
+    head = log_in("head")
+    palms = open_hotel(head, "palms", "North", "Luxury")
+    _ = palms.file("2027-01", 100)
+    expect head.put("/hotels/{palms.hotel}", hotel_form("palms", "North", "Budget")).status() == 200
+    _ = palms.file("2027-02", 100)
+
+    filed = palms.client.get("/returns")
+    expect filed.text_at("returns.0.class") == "Luxury"
+    expect filed.text_at("returns.1.class") == "Budget"
   })
 }

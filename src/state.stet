@@ -1,12 +1,19 @@
 // The stored data, and the rules that every change to it follows.
+import time { YearMonth }
+import server/private_rows { Private }
 import server/saved_state { Tx }
 import server/store
 import ./access { Role }
-import ./survey { Hotel }
+import ./survey { Hotel, Name, Nights }
+
+// A return as it's stored, under its hotel and month. It has its own copy of the district and
+// class, so that regrading a hotel doesn't change the past.
+pub data Filing { district: Name, class: Name, guest_nights: Nights }
 
 pub type State {
   pub hotels: store.Table<Text, Hotel> = store.Table(),
   pub hotel_of_account: store.Table<Text, Text> = store.Table(),
+  pub filings: store.Table<(Text, YearMonth), Private<Filing>> = store.Table(),
 }
 
 pub State is store.Tables
@@ -24,7 +31,7 @@ pub State is saved_state.Stored {
   // This runs after every change, whichever route made it. If a rule is broken, nothing is saved.
   fn rules(before: State, after: State, edit tx: Tx) {
     // A new table won't compile until it's listed here.
-    State { hotels, hotel_of_account } = after
+    State { hotels, hotel_of_account, filings } = after
 
     is_staff = tx.role >= Role.statistician.rank
     staff_keep_register = hotels.all_changes(before.hotels, (_, _, _) => is_staff)
@@ -40,5 +47,12 @@ pub State is saved_state.Stored {
       hotel => is_head and hotels.has(hotel),
     )
     tx.guard_rule("only the head lets an account act for a hotel", head_links_accounts)
+
+    own_hotel = before.hotel_of_account.get(tx.user_id)
+    files_for_itself = filings.all_changes(before.filings, ((hotel, _), _, filed) => {
+      own_hotel == some(hotel) and (filed is none or filed?.owner == some(hotel))
+    })
+
+    tx.guard_rule("only a hotel changes its returns", files_for_itself)
   }
 }

@@ -34,3 +34,20 @@ test "only the head lets an account act for a hotel" {
   expect not is_allowed(before, "hal", :head, state => state.hotel_of_account.put("pat", "reef"))
   expect not is_allowed(before, "pat", :hotel, state => state.hotel_of_account.put("pat", "palms"))
 }
+
+const january = YearMonth { year: 2027, month: 1 }
+
+fn add_filing(edit state: State, hotel: Str, owner: Str) {
+  filing = Filing { district: "North", class: "Luxury", guest_nights: 100 }
+  state.filings.put((hotel, january), Private(owner, filing))
+}
+
+test "only a hotel changes its returns" {
+  var before = State {}
+  before.hotel_of_account.put("pat", "palms")
+  add_filing(edit before, "reef", "reef")
+  expect is_allowed(before, "pat", :hotel, state => add_filing(edit state, "palms", "palms"))
+  expect not is_allowed(before, "pat", :hotel, state => add_filing(edit state, "palms", "reef"))
+  expect not is_allowed(before, "pat", :hotel, state => state.filings.remove(("reef", january)))
+  expect not is_allowed(before, "hal", :head, state => add_filing(edit state, "palms", "palms"))
+}

@@ -10,3 +10,7 @@ fn is_name(text: Str) -> Bool {
 }
 
 pub data Hotel { name: Name, district: Name, class: Name }
+
+// One hotel's guest nights in a month. The largest hotels in the world have under a twentieth of
+// this.
+pub type Nights = Int where 0 <= it <= 10_000_000
