@@ -1,0 +1,33 @@
+// A plain version of what outsider.stet works out, in whole numbers, for tests to compare it with.
+
+// Each vector says how many times each unknown is added. Returns whether `wanted` can be made from
+// multiples of those that are `given`.
+pub fn can_derive(given: [List<Int>], wanted: [Int]) -> Bool {
+  reduced(echelon(given), wanted).all(count => count == 0)
+}
+
+// Returns vectors that say the same, each of which is 0 wherever an earlier one begins.
+pub fn echelon(given: [List<Int>]) -> List<List<Int>> {
+  var basis = List<List<Int>>()
+  for vector in given {
+    rest = reduced(basis, vector)
+    if rest.any(count => count != 0) { basis.push(rest) }
+  }
+
+  basis
+}
+
+fn reduced(basis: [List<Int>], vector: [Int]) -> List<Int> {
+  var rest = copy vector
+  for known in basis {
+    lead = known.find_where(count => count != 0) else panic("a basis has no zero vector")
+    if rest[lead] == 0 { continue }
+    mixed = List.filled_by(rest.size, at => rest[at] * known[lead] - known[at] * rest[lead])
+    var divisor = 0
+    for count in mixed { divisor = divisor.gcd(count) }
+
+    rest = if divisor == 0 { mixed } else { mixed.map(count => count / divisor) }
+  }
+
+  rest
+}

@@ -1,0 +1,52 @@
+import ./algebra
+
+test "a total and all but one of its parts give away the last" {
+  var reader = Outsider(3)
+  reader.add_secret([2])
+  expect reader.offer([0, 1, 2]) is none and reader.offer([0]) is none
+  expect reader.offer([1]) == 0
+  expect reader.knows([1, 2]) and not reader.knows([1]) and not reader.knows([2])
+}
+
+test "three pairs give away each part, though that takes halving" {
+  var reader = Outsider(3)
+  reader.add_secret([0])
+  expect reader.offer([0, 1]) is none and reader.offer([1, 2]) is none
+  expect reader.offer([0, 2]) == 0
+}
+
+type Sum = [Bool; 6]  // which of six blocks it has
+type Step = learn(Sum) | add_secret(Sum) | offer(Sum)
+
+fn blocks_of(sum: Sum) -> List<Size> { List.filled_by(6, at => Size(at)).filter(at => sum[at]) }
+
+fn vector_of(sum: Sum) -> List<Int> {
+  sum.map(has => if has { 1 } else { 0 })
+}
+
+test "an Outsider agrees with elimination in whole numbers" (steps: List<Step>, asked: Sum) {
+  var reader = Outsider(6), given = List<List<Int>>(), secrets = List<List<Int>>()
+  for step in steps {
+    match step {
+      :learn(sum) => {
+        reader.learn(blocks_of(sum))
+        given.push(vector_of(sum))
+      }
+      :add_secret(sum) => {
+        reader.add_secret(blocks_of(sum))
+        secrets.push(vector_of(sum))
+      }
+      :offer(sum) => {
+        with_sum = given + [vector_of(sum)]
+        exposed = secrets.find_where(secret => {
+          algebra.can_derive(with_sum, secret) and not algebra.can_derive(given, secret)
+        })
+
+        expect reader.offer(blocks_of(sum)) == exposed
+        if exposed is none { given = with_sum }
+      }
+    }
+
+    expect reader.knows(blocks_of(asked)) == algebra.can_derive(given, vector_of(asked))
+  }
+}
