@@ -1,9 +1,11 @@
-// Turns returns into a release's tables.
-import ./layout { Frame, Heading, Period }
+// Turns returns into a release's tables, and holds the claims about them. suppression.stet proposes
+// the further blanks, and nothing here takes its word that they're enough.
+import ./layout { Frame }
 import ./sensitivity { Policy, Risk }
+import ./suppression { Plan, Secret }
 import ./survey { Return }
 
-pub type Reason = sensitive(Risk)
+pub type Reason = sensitive(Risk) | protects(Secret)
 
 // A cell as the unit's staff see it. The public doesn't see `nights` if there's a `blank`.
 pub data Cell { nights: Int, contributors: Size, blank: Reason? }
@@ -16,22 +18,44 @@ pub fn Cell.shown(self) -> Int? {
 pub data Table { frame: Frame, cells: List<List<Cell>> }
 
 pub fn compile(frames: [Frame], filed: [Return], policy: Policy) -> List<Table> {
-  frames.map(frame => fill(frame, filed, policy))
+  plan = suppression.plan(frames, filed, policy)
+  tables = frames.map(frame => fill(frame, filed, policy, plan))
+  if tables.any(table => has_lone_blank(table)) { panic("a blank can be found by subtraction") }
+
+  tables
 }
 
-fn fill(frame: Frame, filed: [Return], policy: Policy) -> Table {
+fn fill(frame: Frame, filed: [Return], policy: Policy, plan: Plan) -> Table {
   cells = frame.rows.map(row => {
     in_row = filed.filter(each => frame.period.has(each.block.month) and row.covers(each.block))
-    frame.columns.map(column => cell_of(in_row.filter(each => column.covers(each.block)), policy))
+    frame.columns.map(
+      column => cell_of(in_row.filter(each => column.covers(each.block)), policy, plan)
+    )
   })
 
   Table { frame, cells }
 }
 
-fn cell_of(filed: [Return], policy: Policy) -> Cell {
+// A cell depends on its returns and not on where it is, so it's the same in every table.
+fn cell_of(filed: [Return], policy: Policy, plan: Plan) -> Cell {
+  blank: Reason? = match sensitivity.risk_of(filed, policy) {
+    some(risk) => :sensitive(risk)
+    none => plan.secret_behind(filed).map(secret => :protects(secret))
+  }
+
   Cell {
     nights: filed.sum(each => each.nights),
     contributors: sensitivity.contributors(filed).size,
-    blank: sensitivity.risk_of(filed, policy).map(risk => :sensitive(risk)),
+    blank,
   }
+}
+
+// Whether any row or column, with its total, has exactly one blank.
+fn has_lone_blank(table: Table) -> Bool {
+  if table.cells.any(row => row.count(cell => cell.blank is not none) == 1) { return true }
+  for j in 0..table.frame.columns.size {
+    if table.cells.count(row => row[j].blank is not none) == 1 { return true }
+  }
+
+  false
 }

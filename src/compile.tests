@@ -1,5 +1,6 @@
 import time { YearMonth }
-import ./layout { Dimension, Layout }
+import ./layout { Dimension, Layout, Period }
+import ./suppression { Spot }
 import ./survey { Block, Name, Nights }
 
 fn month(number: time.Month) -> YearMonth { YearMonth { year: 2026, month: number } }
@@ -59,4 +60,58 @@ test "a total is hidden too if it's sensitive" {
   expect table.cells[1][0].blank == :sensitive(:too_few_contributors)
   expect table.cells[2][1]
     == Cell { nights: 960, contributors: 4, blank: :sensitive(:dominant_contributor) }
+}
+
+fn island() -> List<Return> {
+  hotels("East", "Budget", [100, 100, 100])
+    + hotels("East", "Luxury", [200, 200, 200])
+    + hotels("North", "Budget", [90, 90, 90])
+    + hotels("North", "Luxury", [50])
+    + hotels("South", "Budget", [60, 60, 60])
+    + hotels("South", "Luxury", [70, 70, 70])
+}
+
+test "the smallest cells that will do are hidden to protect a sensitive one" {
+  [table] = release([by(:district, :class)], island()) else panic("there's one table")
+
+  expect picture(table) == ["300 600 900", "x x 320", "x x 390", "750 860 1610"]
+  lone_hotel = Spot { table: 0, row: :district("North"), column: :class("Luxury") }
+  expect table.cells[2][0].blank == :protects(:cell(lone_hotel))
+}
+
+test "a total that's hidden in one table is hidden where another has it as a cell" {
+  filed = hotels("East", "Budget", [100, 100, 100])
+    + hotels("North", "Luxury", [50])
+    + hotels("South", "Budget", [60, 60, 60])
+    + hotels("East", "Budget", [100, 100, 100], in_month: 2)
+    + hotels("North", "Luxury", [50, 50, 50], in_month: 2)
+    + hotels("South", "Budget", [60, 60, 60], in_month: 2)
+  tables = release([by(:district, :class), by(:district, :month, through: 2)], filed)
+
+  expect tables[0].cells[2][2].blank is some(:protects(_))
+  expect tables[1].cells[2][0] == tables[0].cells[2][2]
+}
+
+test "two tables that are each safe alone don't differ by one hotel" {
+  // North is the luxury class and one more hotel.
+  filed = hotels("North", "Luxury", [100, 100, 100])
+    + hotels("North", "Budget", [40])
+    + hotels("South", "Budget", [60, 60, 60])
+  (districts, classes) = (by(:district, :month), by(:class, :month))
+  expect picture(release([districts], filed)[0]) == ["340 340", "180 180", "520 520"]
+  expect picture(release([classes], filed)[0]) == ["220 220", "300 300", "520 520"]
+
+  together = release([districts, classes], filed)
+  expect picture(together[1]) == ["x x", "x x", "520 520"]
+  expect together[1].cells[1][0].blank is some(:protects(:block(_)))
+}
+
+test "the last check finds a lone blank in a row or in a column" {
+  [safe] = release([by(:district, :class)], island()) else panic("there's one table")
+  expect not has_lone_blank(safe)
+
+  var lone_in_row = copy safe, lone_in_column = copy safe
+  lone_in_row.cells[0][0].blank = :sensitive(:dominant_contributor)
+  lone_in_column.cells[1][2].blank = :sensitive(:dominant_contributor)
+  expect has_lone_blank(lone_in_row) and has_lone_blank(lone_in_column)
 }
