@@ -115,3 +115,30 @@ test "the last check finds a lone blank in a row or in a column" {
   lone_in_column.cells[1][2].blank = :sensitive(:dominant_contributor)
   expect has_lone_blank(lone_in_row) and has_lone_blank(lone_in_column)
 }
+
+// A table of January's returns from four districts, all in one class, as a single column.
+fn one_column(first: [Nights], second: [Nights]) -> List<Text> {
+  filed = hotels("A", "Budget", first)
+    + hotels("B", "Budget", second)
+    + hotels("C", "Budget", [300, 300, 300])
+    + hotels("D", "Budget", [400, 400, 400])
+  picture(release([by(:district, :class)], filed)[0]).map(row => row.cut(' ').0)
+}
+
+test "two blanks are enough if their sum is fit to publish" {
+  expect one_column([50, 50], [60, 60]) == ["x", "x", "900", "1200", "2320"]
+}
+
+test "another cell is hidden if the blanks' sum would say too much" {
+  // Each of two hotels could find the other.
+  expect one_column([50], [60]) == ["x", "x", "x", "1200", "2210"]
+
+  // Everyone would know that the large hotel had nearly 830.
+  expect one_column([800], [10, 10, 10]) == ["x", "x", "x", "1200", "2930"]
+
+  // Blanks that add up to 0 are each 0.
+  expect one_column([0], [0, 0]) == ["x", "x", "x", "1200", "2100"]
+
+  // The hotel that's alone could find the cell of the other two.
+  expect one_column([50], [60, 60]) == ["x", "x", "x", "1200", "2270"]
+}

@@ -16,80 +16,125 @@ pub data Spot { table: Size, row: Heading, column: Heading }
 pub type Secret =
   | cell(Spot)
   | block(Block)  // which no table shows, but which may be the difference between two that do
+  | blanks_in_row(table: Size, row: Heading)  // added together
+  | blanks_in_column(table: Size, column: Heading)
 
 pub type Plan { census: Census, covers: Map<Sum, Secret> }
 
 // If the cell that holds these returns has to be hidden to protect a secret, returns that secret.
 pub fn Plan.secret_behind(self, filed: [Return]) -> Secret? { @covers.get(@census.sum_of(filed)) }
 
-// A figure of the release. It may be in several cells, and `spot` is the first.
-data Figure { sum: Sum, spot: Spot, nights: Int, is_sensitive: Bool }
-
 pub fn plan(frames: [Frame], filed: [Return], policy: Policy) -> Plan {
-  census = Census(filed)
-  figures = figures_in(frames.map(frame => census.sums_in(frame)), frames, census, policy)
+  var planner = Planner { census: Census(filed), policy }
+  for table, frame in frames { planner.add_table(table, frame) }
 
-  var secrets = Map<Sum, Secret>()
-  for figure in figures {
-    if figure.is_sensitive { secrets[figure.sum] = :cell(figure.spot) }
-  }
+  planner.add_sensitive_blocks()
+  reader = Outsider(planner.census.blocks.size)
 
-  for number, block in census.blocks {
-    if is_sensitive([number], census, policy) { _ = secrets.get_or_insert([number], :block(block)) }
-  }
+  // A round only adds blanks, and there's no new secret without a new blank, so this ends.
+  planner.cover_secrets(reader)
+  while planner.add_telling_remainders() { planner.cover_secrets(reader) }
 
-  // Of two equal figures, one may be a total that adds only zeros to the other.
-  candidates = figures
-    .filter(figure => not figure.is_sensitive)
-    .sorted_by(figure => (-figure.nights, -figure.sum.size))
-    .map(figure => figure.sum)
-  covers = choose_covers(Outsider(census.blocks.size), secrets, candidates)
-  Plan { census, covers }
+  Plan { census: planner.census, covers: planner.covers }
 }
 
-fn is_sensitive(sum: [Size], census: Census, policy: Policy) -> Bool {
-  sensitivity.risk_of(census.returns_in(sum), policy) is not none
-}
+// A row or a column. `remainder` names what's left when its figures are subtracted from its total.
+data Line { parts: List<Sum>, total: Sum, remainder: Secret }
 
-fn figures_in(
-  grids: [List<List<Sum>>],
-  frames: [Frame],
+type Planner {
   census: Census,
   policy: Policy,
-) -> List<Figure> {
-  var figures = List<Figure>(), seen = Set<Sum>()
-  for table, frame in frames {
-    for i, row in frame.rows {
-      for j, column in frame.columns {
-        sum = grids[table][i][j]
-        if not seen.add(sum) { continue }
-        filed = census.returns_in(sum)
-        figures.push(Figure {
-          sum,
-          spot: Spot { table, row, column },
-          nights: filed.sum(each => each.nights),
-          is_sensitive: sensitivity.risk_of(filed, policy) is not none,
-        })
-      }
+  lines: List<Line> = [],
+  sensitive: Set<Sum> = Set(),
+  candidates: Map<Sum, Int> = Map(),  // the other figures, and their guest nights
+  secrets: Map<Sum, Secret> = Map(),
+  covers: Map<Sum, Secret> = Map(),  // the candidates that are hidden, and what each protects
+  examined: Set<List<Sum>> = Set(),  // the lists of a line's blanks that needn't be judged again
+}
+
+fn Planner.add_table(edit self, table: Size, frame: Frame) {
+  grid = @census.sums_in(frame)
+  for i, row in frame.rows {
+    for j, column in frame.columns { @add_figure(grid[i][j], Spot { table, row, column }) }
+
+    @lines.push(line_of(grid[i], :blanks_in_row(table, row)))
+  }
+
+  for j, column in frame.columns {
+    @lines.push(line_of(grid.map(sums => sums[j]), :blanks_in_column(table, column)))
+  }
+}
+
+fn line_of(sums: [Sum], take remainder: Secret) -> Line {
+  Line { parts: copy sums[..sums.size - 1], total: sums[sums.size - 1], remainder }
+}
+
+fn Planner.add_figure(edit self, sum: Sum, take spot: Spot) {
+  if @sensitive.has(sum) or @candidates.has(sum) { return }
+  filed = @census.returns_in(sum)
+  if sensitivity.risk_of(filed, @policy) is none {
+    @candidates[sum] = filed.sum(each => each.nights)
+  } else {
+    @sensitive.add(sum)
+    @secrets[sum] = :cell(spot)
+  }
+}
+
+fn Planner.add_sensitive_blocks(edit self) {
+  for number in 0..@census.blocks.size {
+    sum: Sum = [Size(number)]
+    if @is_sensitive([sum]) {
+      _ = @secrets.get_or_insert(sum, :block(@census.blocks[number]))
+    }
+  }
+}
+
+fn Planner.is_sensitive(self, sums: [Sum]) -> Bool {
+  sensitivity.risk_of(sums.flat_map(sum => @census.returns_in(sum)), @policy) is not none
+}
+
+fn Planner.is_hidden(self, sum: Sum) -> Bool { @sensitive.has(sum) or @covers.has(sum) }
+
+// Hides each candidate that would give a secret away to this reader.
+fn Planner.cover_secrets(edit self, take reader: Outsider) {
+  for sum, _ in @secrets { reader.add_secret(sum) }
+
+  // Of two equal figures, one may be a total that adds only zeros to the other.
+  largest_first = @candidates.entry_list().sorted_by(entry => (-entry.value, -entry.key.size))
+  numbered = @secrets.values()
+  for entry in largest_first {
+    if @covers.has(entry.key) { continue }
+    if reader.offer(entry.key) is some(number) { @covers[entry.key] = numbered[number] }
+  }
+}
+
+// A line with a visible total tells everyone what its blanks add up to. This makes a secret of each
+// such sum that says too much, and returns whether it found a new one.
+fn Planner.add_telling_remainders(edit self) -> Bool {
+  count_before = @secrets.size
+  for at in 0..@lines.size {
+    line = @lines[at]
+    blanks = line.parts.filter(part => @is_hidden(part))
+    if @is_hidden(line.total) or not @examined.add(blanks) { continue }
+    if @is_telling(blanks) {
+      _ = @secrets.get_or_insert(blanks.flat_map(sum => sum).sorted(), line.remainder)
     }
   }
 
-  figures
+  @secrets.size > count_before
 }
 
-// Returns the candidates that have to be hidden, each with the secret that it would give away.
-fn choose_covers(
-  take reader: Outsider,
-  secrets: Map<Sum, Secret>,
-  candidates: [Sum],
-) -> Map<Sum, Secret> {
-  for sum, _ in secrets { reader.add_secret(sum) }
+// Whether the sum of these blanks is sensitive itself, or is once a hotel that's alone in some of
+// them has subtracted those.
+fn Planner.is_telling(self, blanks: [Sum]) -> Bool {
+  if @is_sensitive(blanks) { return true }
+  owned = blanks.map(sum => (sum, @sole_contributor(sum)))
+  Set.of(owned.filter_map(((_, owner)) => owner)).any(insider => {
+    @is_sensitive(owned.filter(((_, owner)) => owner != some(insider)).map(((sum, _)) => sum))
+  })
+}
 
-  numbered = secrets.values()
-  var covers = Map<Sum, Secret>()
-  for sum in candidates {
-    if reader.offer(sum) is some(number) { covers[sum] = numbered[number] }
-  }
-
-  covers
+fn Planner.sole_contributor(self, sum: Sum) -> Text? {
+  [hotel] = sensitivity.contributors(@census.returns_in(sum)).keys() else return none
+  hotel
 }
