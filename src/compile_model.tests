@@ -1,0 +1,155 @@
+// Plays a reader against the releases of small, random islands. It's written from the rules in
+// NOTES.md, with each return as an unknown of its own, and shares no logic with the compiler.
+import random { Rng }
+import time { YearMonth }
+import ./algebra
+import ./compile { Table }
+import ./layout { Dimension, Frame, Heading, Layout, Period }
+import ./sensitivity { Policy }
+import ./survey { Block, Name, Nights, Return }
+
+const districts: List<Name> = ["East", "North", "South", "West"]
+const classes: List<Name> = ["Budget", "Luxury", "Villa"]
+
+// These make ties, hotels that are shut and dominant ones common.
+const figures: List<Nights> = [0, 10, 10, 10, 12, 15, 20, 20, 30, 200]
+
+fn pick<T: Copy>(edit rng: Rng, choices: [T]) -> T { choices[rng.below(choices.size)] }
+
+fn month(number: Int) -> YearMonth { YearMonth { year: 2026, month: time.Month(number) } }
+
+fn random_island(edit rng: Rng) -> List<Return> {
+  (district_count, class_count) = (2 + rng.below(3), 1 + rng.below(3))
+  var filed = List<Return>()
+  for hotel in 0..rng.below(36) {
+    district = pick(edit rng, districts[..district_count])
+    for number in 1..=3 {
+      if rng.below(8) == 0 { continue }
+      class = classes[(hotel + if rng.below(20) == 0 { 1 } else { 0 }) % class_count]
+      block = Block { month: month(number), district, class }
+      filed.push(Return { hotel: "{hotel}", block, nights: pick(edit rng, figures) })
+    }
+  }
+
+  rng.shuffle(edit filed)
+  filed
+}
+
+fn random_frames(edit rng: Rng, filed: [Return]) -> List<Frame> {
+  var frames = List<Frame>()
+  for _ in 0..=rng.below(4) {
+    rows = pick(edit rng, Dimension.all)
+    columns = pick(edit rng, Dimension.all.filter(other => other != rows))
+    first = 1 + rng.below(3)
+    period = Period { from: month(first), through: month(first + rng.below(4 - first)) }
+    layout = Layout { title: "Nights", rows, columns, period }
+    frames.push(layout.frame(filed.map(each => each.block)))
+  }
+
+  frames
+}
+
+// A cell as the public sees it. `counts` has a 1 for each return that's in it, and a 0 for the
+// rest.
+data Seen { counts: List<Int>, figure: Int? }
+
+fn is_under(heading: Heading, block: Block) -> Bool {
+  heading is :total
+    or heading == :district(block.district)
+    or heading == :class(block.class)
+    or heading == :month(block.month)
+}
+
+fn rows_of(table: Table, filed: [Return]) -> List<List<Seen>> {
+  Frame { period, rows, columns, .. } = table.frame
+  List.filled_by(rows.size, i => List.filled_by(columns.size, j => {
+    counts = filed.map(each => {
+      is_in_period = period.from <= each.block.month and each.block.month <= period.through
+      if is_in_period and is_under(rows[i], each.block) and is_under(columns[j], each.block) {
+        1
+      } else {
+        0
+      }
+    })
+
+    Seen { counts, figure: table.cells[i][j].shown() }
+  }))
+}
+
+fn lines_of(rows: [List<Seen>]) -> List<List<Seen>> {
+  copy rows + List.filled_by(rows[0].size, j => rows.map(row => row[j]))
+}
+
+fn added(cells: [Seen], filed: [Return]) -> List<Int> {
+  List.filled_by(filed.size, at => cells.sum(cell => cell.counts[at]))
+}
+
+fn nights(counts: [Int], filed: [Return], hotel: Text? = none) -> Int {
+  var total = 0
+  for at, each in filed {
+    if hotel is none or hotel == some(each.hotel) { total += counts[at] * each.nights }
+  }
+
+  total
+}
+
+fn says_too_much(counts: [Int], filed: [Return]) -> Bool {
+  shares = Set.of(filed.map(each => each.hotel)).keys().map(hotel => nights(counts, filed, hotel))
+  total = nights(counts, filed)
+  counts.has(1)
+    and (shares.count(share => share > 0) < 3 or shares.any(share => share * 10 > total * 7))
+}
+
+fn check_table(table: Table, filed: [Return]) {
+  for line in lines_of(rows_of(table, filed)) {
+    (parts, total) = (line[..line.size - 1], line[line.size - 1])
+    expect added(parts, filed) == total.counts
+    expect line.count(cell => cell.figure is none) != 1
+
+    blanks = parts.filter(cell => cell.figure is none)
+    if total.figure is not none { expect not says_too_much(added(blanks, filed), filed) }
+  }
+}
+
+fn check_reader(tables: [Table], filed: [Return]) {
+  cells = tables.flat_map(table => rows_of(table, filed).flat_map(row => row))
+  known = algebra.echelon(cells.filter(cell => cell.figure is not none).map(cell => cell.counts))
+  for cell in cells {
+    if cell.figure is some(figure) {
+      expect figure == nights(cell.counts, filed) and not says_too_much(cell.counts, filed)
+    } else {
+      // That includes finding it printed in another table.
+      expect not algebra.can_derive(known, cell.counts)
+    }
+  }
+
+  for at in 0..filed.size {
+    alone = List.filled_by(filed.size, other => if other == at { 1 } else { 0 })
+    expect not algebra.can_derive(known, alone)
+  }
+}
+
+test "no reader can find a blank or a return, and every figure is exact" (seed: u64) {
+  var rng = random.new(seed)
+  filed = random_island(edit rng)
+  tables = compile.compile(random_frames(edit rng, filed), filed, Policy {})
+
+  for table in tables { check_table(table, filed) }
+
+  check_reader(tables, filed)
+}
+
+test "nothing is hidden if every block is fit to publish" (seed: u64) {
+  var rng = random.new(seed)
+  filed = random_island(edit rng).flat_map(each => {
+    ["a", "b", "c"].map(twin => Return {
+      ..each,
+      hotel: "{each.hotel}{twin}",
+      nights: each.nights + 1,
+    })
+  })
+
+  for table in compile.compile(random_frames(edit rng, filed), filed, Policy {}) {
+    expect table.cells.all(row => row.all(cell => cell.blank is none))
+  }
+}
