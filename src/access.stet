@@ -4,7 +4,7 @@ import error
 import server/http
 import server/private_rows { Private }
 import server/saved_state { Tx }
-import ./state { Filing, State }
+import ./state { Filing, Release, State }
 
 // `rank` is the number that server/members keeps as an account's role.
 pub table Role | rank: Int {
@@ -17,11 +17,12 @@ pub fn role_with_rank(rank: Int) -> Role {
   Role.all.first_where(role => role.rank == rank) else panic("only a Role's rank is ever given")
 }
 
-pub type Action = keep_register | see_all_returns
+pub type Action = keep_register | see_all_returns | inspect | stage
 
 table may(role: Role, action: Action) -> Bool {
-  :statistician or :head | :keep_register or :see_all_returns => true
-  _                      | _                                  => false
+  :statistician or :head | :keep_register or :see_all_returns or :inspect => true
+  :statistician          | :stage => true
+  _                      | _      => false
 }
 
 // Who is asking. The fields are private, so that handlers can't test a role themselves.
@@ -55,4 +56,20 @@ pub fn read_filing(viewer: Viewer, stored: Private<Filing>) -> Filing {
 
   if viewer.hotel != some(stored.owner) { viewer.permit(:see_all_returns) }
   stored.read(private_rows.read_as(stored.owner)) else panic("a row's owner can read it")
+}
+
+// The owner of every stored release.
+pub const unit = "statistics unit"
+
+// A release has the figures behind its blanks.
+pub fn read_release(viewer: Viewer, stored: Private<Release>) -> read Release {
+  claim if succeeds { viewer.role is not :hotel }
+
+  viewer.permit(:inspect)
+  stored.read(private_rows.read_as(unit)) else panic("the unit owns every release")
+}
+
+pub fn release(state: State, viewer: Viewer, id: Str, action: Action) -> Release {
+  viewer.permit(action)
+  read_release(viewer, error.found(state.releases.get(id)))
 }

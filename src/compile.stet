@@ -17,6 +17,10 @@ pub fn Cell.shown(self) -> Int? {
 // `cells` is a list of rows.
 pub data Table { frame: Frame, cells: List<List<Cell>> }
 
+pub fn Table.blank_count(self) -> Int {
+  @cells.sum(row => row.count(cell => cell.blank is not none))
+}
+
 pub fn compile(frames: [Frame], filed: [Return], policy: Policy) -> List<Table> {
   plan = suppression.plan(frames, filed, policy)
   tables = frames.map(frame => fill(frame, filed, policy, plan))

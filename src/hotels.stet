@@ -58,6 +58,9 @@ fn entry_for(state: State, id: Str, form: HotelForm) -> Hotel {
     fail error.conflict("Another hotel has that name.", code: "name_taken")
   }
 
+  is_total = [form.district, form.class].any(name => unicode.name_key(name) == "total")
+  error.check(not is_total, "A district or a class can't be called Total.")
+
   Hotel {
     name: form.name,
     district: spelling_among(others.map(other => other.district), form.district) else form.district,

@@ -12,21 +12,32 @@ import server/saved_state
 import ./access { Role }
 import ./accounts
 import ./hotels
+import ./releases
 import ./returns
+import ./sensitivity { Policy }
 import ./state { database }
 
 // Only these functions, whose claims say for whom, can look inside a confidential row.
-claim never uses private_rows.read_as except [access.read_filing]
+claim never uses private_rows.read_as except [access.read_filing, access.read_release]
 
 fn add_routes(edit router: http.Router<Text>) {
   accounts.add_routes(edit router)
   hotels.add_routes(edit router)
   returns.add_routes(edit router)
+  releases.add_routes(edit router)
   router.health("/healthz", () => true)
 }
 
 fn sign_in(request: http.SignInRequest) -> auth.SignIn<Text> {
   members.identify_caller(request, database.members())
+}
+
+fn read_policy() -> Policy {
+  usual = Policy {}
+  Policy {
+    min_contributors: settings.int("MIN_CONTRIBUTORS", 3, 1_000) else usual.min_contributors,
+    max_share_percent: settings.int("MAX_SHARE_PERCENT", 1, 99) else usual.max_share_percent,
+  }
 }
 
 fn main() {
@@ -37,7 +48,7 @@ fn main() {
 
   // Check the settings first, since opening the data may upgrade it, and that can't be undone.
   http_config.validate(host)
-  with saved_state.Store = database.open() {
+  with settings.Given = settings.give(read_policy()), saved_state.Store = database.open() {
     members.add_admin_from_env("HEAD_NAME", "HEAD_PASSWORD", database, role: Role.head.rank)
     cores.each(config.core_count(port), _ => {
       http.serve(

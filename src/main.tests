@@ -4,9 +4,9 @@ import server/scenarios { Reply, TestClient, anonymous, as_user, kill, start }
 
 with scenarios
 
-fn with_server(scene: fn()) {
-  scenarios.run(main, settings: ["HEAD_NAME=head", "HEAD_PASSWORD=head password"], scene)
-}
+const head_settings: List<Str> = ["HEAD_NAME=head", "HEAD_PASSWORD=head password"]
+
+fn with_server(scene: fn()) { scenarios.run(main, settings: head_settings, scene) }
 
 fn log_in(name: Str) -> TestClient {
   login = json.object().put("name", name).put("password", "{name} password").finish()
@@ -44,6 +44,35 @@ fn Hotelier.file(self, month: Str, guest_nights: Int) -> Reply {
   @client.put("/returns/{month}", json.object().put("guest_nights", guest_nights).finish())
 }
 
+data Island { head: TestClient, sam: TestClient, hotels: List<Hotelier> }
+
+// Sam is the statistician. In January, North has one hotel, and East and South have three each.
+fn open_island() -> Island {
+  head = log_in("head")
+  var hotels = List<Hotelier>()
+  for at, district in ["North", "East", "East", "East", "South", "South", "South"] {
+    hotelier = open_hotel(head, "hotel{at}", district, "Resort")
+    expect hotelier.file("2027-01", [777, 500, 600, 700, 300, 310, 320][at]).status() == 200
+    hotels.push(hotelier)
+  }
+
+  Island { head, sam: join("sam", invite_statistician(head, "sam")), hotels }
+}
+
+fn table_form(rows: Str, columns: Str, from: Str = "2027-01", through: Str = "2027-01") -> Text {
+  json.object()
+    .put("title", "By {rows} and {columns}")
+    .put("rows", rows)
+    .put("columns", columns)
+    .put("from", from)
+    .put("through", through)
+    .finish()
+}
+
+fn stage(client: TestClient, tables: [Text] = [table_form("district", "class")]) -> Reply {
+  client.post("/releases", `{"title":"Guest nights","tables":[` + tables.join(",") + "]}")
+}
+
 test "a registered hotel survives a crash, and strangers can't see it" {
   with_server(() => {
     head = log_in("head")
@@ -62,6 +91,7 @@ test "the register has each hotel once, and one spelling of each district and cl
     _ = head.post("/hotels", hotel_form("Palms", "North", "Luxury"))
     expect head.post("/hotels", hotel_form("PALMS", "South", "Budget")).status() == 409
     expect head.post("/hotels", hotel_form("Reef", "North ", "Budget")).status() == 400
+    expect head.post("/hotels", hotel_form("Reef", "North", "Total")).status() == 400
     expect head.post("/hotels", hotel_form("", "North", "Budget")).status() == 400
 
     reef = head.post("/hotels", hotel_form("Reef", "north", "LUXURY"))
@@ -146,5 +176,58 @@ test "regrading a hotel leaves its earlier returns in their class" {
     filed = palms.client.get("/returns")
     expect filed.text_at("returns.0.class") == "Luxury"
     expect filed.text_at("returns.1.class") == "Budget"
+  })
+}
+
+test "the head sees each figure of a staged release, and the reason for each blank" {
+  with_server(() => {
+    island = open_island()
+    staged = stage(island.sam)
+    expect staged.status() == 201 and staged.int_at("blanks") == 4
+    expect island.head.get("/releases").text_at("releases.0.id") == staged.text_at("id")
+
+    seen = island.head.get("/releases/{staged.text_at("id")}")
+    expect seen.json_at("tables.0.rows") == `["East","North","South","Total"]`
+    expect seen.json_at("tables.0.cells.0.0") == `{"guest_nights":1800,"contributors":3}`
+    expect seen.int_at("tables.0.cells.1.0.guest_nights") == 777
+    expect seen.text_at("tables.0.cells.1.0.blank.reason") == "too_few_contributors"
+    expect seen.text_at("tables.0.cells.2.0.blank.reason") == "prevents_subtraction"
+    expect seen.text_at("tables.0.cells.2.0.blank.explanation")
+      == "It would give away North / Resort in table 1."
+  })
+}
+
+test "only a statistician stages a release, and hotels can't see it" {
+  with_server(() => {
+    island = open_island()
+    hotel = island.hotels[0].client
+    expect stage(island.head).status() == 403 and stage(hotel).status() == 403
+
+    id = stage(island.sam).text_at("id")
+    expect hotel.get("/releases/{id}").status() == 403 and hotel.get("/releases").status() == 403
+    expect anonymous().get("/releases/{id}").status() == 401
+  })
+}
+
+test "tables that make no sense are refused" {
+  with_server(() => {
+    sam = open_island().sam
+    expect stage(sam, []).status() == 400
+    expect stage(sam, [table_form("class", "class")]).status() == 400
+    expect stage(sam, [table_form("class", "hotel")]).status() == 400
+    expect stage(sam, [table_form("class", "month", from: "2027-02")]).status() == 400
+    expect stage(sam, [table_form("class", "month", from: "2024-02")]).text_at("error")
+      == "no_returns"
+    expect stage(sam, [table_form("class", "month", from: "2024-01")]).text_at("error")
+      == "too_many_months"
+  })
+}
+
+test "the thresholds are settings" {
+  scenarios.run(main, settings: head_settings + ["MAX_SHARE_PERCENT=35"], () => {
+    island = open_island()
+    seen = island.head.get("/releases/{stage(island.sam).text_at("id")}")
+    expect seen.text_at("tables.0.cells.0.0.blank.explanation")
+      == "One hotel has more than 35% of it."
   })
 }

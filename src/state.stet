@@ -4,16 +4,28 @@ import server/private_rows { Private }
 import server/saved_state { Tx }
 import server/store
 import ./access { Role }
+import ./compile { Table }
+import ./sensitivity { Policy }
 import ./survey { Hotel, Name, Nights }
 
 // A return as it's stored, under its hotel and month. It has its own copy of the district and
 // class, so that regrading a hotel doesn't change the past.
 pub data Filing { district: Name, class: Name, guest_nights: Nights }
 
+// `staged_by` is an account's id.
+pub data Release {
+  title: Name,
+  staged_by: Text,
+  staged_at: Moment,
+  policy: Policy,
+  tables: List<Table>,
+}
+
 pub type State {
   pub hotels: store.Table<Text, Hotel> = store.Table(),
   pub hotel_of_account: store.Table<Text, Text> = store.Table(),
   pub filings: store.Table<(Text, YearMonth), Private<Filing>> = store.Table(),
+  pub releases: store.Table<Text, Private<Release>> = store.Table(),
 }
 
 pub State is store.Tables
@@ -31,7 +43,7 @@ pub State is saved_state.Stored {
   // This runs after every change, whichever route made it. If a rule is broken, nothing is saved.
   fn rules(before: State, after: State, edit tx: Tx) {
     // A new table won't compile until it's listed here.
-    State { hotels, hotel_of_account, filings } = after
+    State { hotels, hotel_of_account, filings, releases } = after
 
     is_staff = tx.role >= Role.statistician.rank
     staff_keep_register = hotels.all_changes(before.hotels, (_, _, _) => is_staff)
@@ -54,5 +66,11 @@ pub State is saved_state.Stored {
     })
 
     tx.guard_rule("only a hotel changes its returns", files_for_itself)
+
+    // So the head approves just what they inspected, and never their own work.
+    is_statistician = tx.role == Role.statistician.rank
+    staged_once =
+      releases.all_changes(before.releases, (_, was, _) => was is none and is_statistician)
+    tx.guard_rule("a statistician stages a release, and nobody edits it", staged_once)
   }
 }

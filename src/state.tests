@@ -51,3 +51,24 @@ test "only a hotel changes its returns" {
   expect not is_allowed(before, "pat", :hotel, state => state.filings.remove(("reef", january)))
   expect not is_allowed(before, "hal", :head, state => add_filing(edit state, "palms", "palms"))
 }
+
+fn add_release(edit state: State, title: Name) {
+  release = Release {
+    title,
+    staged_by: "sam",
+    staged_at: Moment.epoch(),
+    policy: Policy {},
+    tables: [],
+  }
+
+  state.releases.put("first", Private(access.unit, release))
+}
+
+test "a statistician stages a release, and nobody edits it" {
+  expect is_allowed(State {}, "sam", :statistician, state => add_release(edit state, "January"))
+  expect not is_allowed(State {}, "hal", :head, state => add_release(edit state, "January"))
+
+  var staged = State {}
+  add_release(edit staged, "January")
+  expect not is_allowed(staged, "sam", :statistician, state => add_release(edit state, "Other"))
+}

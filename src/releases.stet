@@ -1,0 +1,107 @@
+// The routes by which the unit's staff stage a release and inspect it.
+import error
+import json { Json }
+import settings
+import time { YearMonth }
+import server/http { Created, Reply, Request, Response, SignedIn }
+import server/private_rows { Private }
+import server/verbs { Verbs }
+import ./access
+import ./layout { Dimension, Layout, Period }
+import ./review { TableView }
+import ./sensitivity { Policy }
+import ./staging
+import ./state { database, Release }
+import ./survey { Name }
+
+pub fn add_routes(edit router: http.Router<Text>) {
+  router.read("GET /releases", list)
+  router.read("GET /releases/:id", inspect)
+  router.with(http.Options { cpu: 60s, time_limit: 120s }, group => {
+    group.write("POST /releases", stage)
+  })
+}
+
+data Summary is Json { id: Text, title: Text, staged_by: Text, staged_at: Moment, blanks: Int }
+
+fn summary_of(id: Str, release: Release) -> Summary {
+  Summary {
+    id,
+    title: release.title,
+    staged_by: release.staged_by,
+    staged_at: release.staged_at,
+    blanks: release.tables.sum(table => table.blank_count()),
+  }
+}
+
+data TableForm {
+  title: Name,
+  rows: Dimension,
+  columns: Dimension,
+  from: YearMonth,
+  through: YearMonth,
+}
+
+type TableForms = List<TableForm> where 1 <= it.size <= 20
+data ReleaseForm is Json { title: Name, tables: TableForms }
+
+fn layout_of(form: TableForm) -> Layout {
+  TableForm { title, rows, columns, from, through } = form
+  error.check(rows != columns, "A table's rows and columns have to differ.")
+  error.check(from <= through, "A table's period can't end before it begins.")
+  Layout { title, rows, columns, period: Period { from, through } }
+}
+
+// The tables are compiled before the change, so that other writers don't wait for that.
+fn stage(caller: SignedIn<Text>, request: Request, form: ReleaseForm) -> Response {
+  policy = copy settings.Given<Policy>.get().value
+  tables = database.read(request, state => {
+    viewer = access.viewer_for(state, caller)
+    viewer.permit(:stage)
+    staging.tables_for(state, viewer, form.tables.map(table => layout_of(table)), policy)
+  })
+
+  database.write(request, caller, (state, tx) => {
+    access.writer_for(state, tx).permit(:stage)
+    id = tx.new_id()
+    release = Release {
+      title: form.title,
+      staged_by: tx.user_id,
+      staged_at: tx.now,
+      policy,
+      tables,
+    }
+
+    summary = summary_of(id, release)
+    state.releases.insert(id, Private(access.unit, release))
+    Created(summary).respond()
+  })
+}
+
+data Wanted is http.Query { cursor: Text = "" }
+data Releases is Json { releases: List<Summary>, next: Text? }
+
+fn list(caller: SignedIn<Text>, request: Request, wanted: Wanted) -> Releases {
+  database.read(request, state => {
+    viewer = access.viewer_for(state, caller)
+    viewer.permit(:inspect)
+    page = state.releases.all().reversed().page(wanted.cursor, 50, (id, stored) => {
+      summary_of(id, access.read_release(viewer, stored))
+    })
+
+    Releases { releases: page.items, next: page.next }
+  })
+}
+
+data Inspection is Json { release: Summary, policy: Policy, tables: List<TableView> }
+
+fn inspect(caller: SignedIn<Text>, request: Request, id: Str) -> Inspection {
+  database.read(request, state => {
+    release = access.release(state, access.viewer_for(state, caller), id, :inspect)
+    Inspection {
+      release: summary_of(id, release),
+      policy: release.policy,
+      tables: release.tables.map(table => review.view_of(table, release.policy)),
+    }
+  })
+}

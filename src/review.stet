@@ -1,0 +1,66 @@
+// A release's tables as the unit's staff see them, with every figure and the reason for each blank.
+import json { Json }
+import time { YearMonth }
+import ./compile { Cell, Reason, Table }
+import ./sensitivity { Policy }
+import ./suppression { Secret }
+
+pub data TableView is Json {
+  title: Text,
+  from: YearMonth,
+  through: YearMonth,
+  rows: List<Text>,
+  columns: List<Text>,
+  cells: List<List<CellView>>,
+}
+
+data CellView { guest_nights: Int, contributors: Int, blank: BlankView? }
+data BlankView { reason: Text, explanation: Text }
+
+pub fn view_of(table: Table, policy: Policy) -> TableView {
+  frame = table.frame
+  TableView {
+    title: frame.title,
+    from: frame.period.from,
+    through: frame.period.through,
+    rows: frame.rows.map(row => row.label()),
+    columns: frame.columns.map(column => column.label()),
+    cells: table.cells.map(row => row.map(cell => cell_view(cell, policy))),
+  }
+}
+
+fn cell_view(cell: Cell, policy: Policy) -> CellView {
+  CellView {
+    guest_nights: cell.nights,
+    contributors: cell.contributors,
+    blank: cell.blank.map(reason => explain(reason, policy)),
+  }
+}
+
+fn explain(reason: Reason, policy: Policy) -> BlankView {
+  match reason {
+    :sensitive(risk) => BlankView {
+      reason: risk.name,
+      explanation: match risk {
+        :too_few_contributors => "Fewer than {policy.min_contributors} hotels had guests."
+        :dominant_contributor => "One hotel has more than {policy.max_share_percent}% of it."
+      },
+    }
+    :protects(secret) => BlankView {
+      reason: "prevents_subtraction",
+      explanation: "It would give away {describe(secret)}.",
+    }
+  }
+}
+
+fn describe(secret: Secret) -> Text {
+  match secret {
+    :cell(spot) => "{spot.row.label()} / {spot.column.label()} in table {spot.table + 1}"
+    :block(block) => "{block.district} / {block.class} in {block.month}, which is sensitive"
+    :blanks_in_row(table, row) =>
+      "the sum of the other blanks in row {row.label()} of table {table + 1}"
+    :blanks_in_column(table, column) => {
+      "the sum of the other blanks in column {column.label()} of table {table + 1}"
+    }
+  }
+}
