@@ -17,12 +17,13 @@ pub fn role_with_rank(rank: Int) -> Role {
   Role.all.first_where(role => role.rank == rank) else panic("only a Role's rank is ever given")
 }
 
-pub type Action = keep_register | see_all_returns | inspect | stage
+pub type Action = keep_register | see_all_returns | inspect | stage | decide
 
 table may(role: Role, action: Action) -> Bool {
   :statistician or :head | :keep_register or :see_all_returns or :inspect => true
-  :statistician          | :stage => true
-  _                      | _      => false
+  :statistician          | :stage  => true
+  :head                  | :decide => true
+  _                      | _       => false
 }
 
 // Who is asking. The fields are private, so that handlers can't test a role themselves.

@@ -12,19 +12,21 @@ import server/saved_state
 import ./access { Role }
 import ./accounts
 import ./hotels
+import ./public
 import ./releases
 import ./returns
 import ./sensitivity { Policy }
-import ./state { database }
+import ./state { database, State }
 
-// Only these functions, whose claims say for whom, can look inside a confidential row.
-claim never uses private_rows.read_as except [access.read_filing, access.read_release]
+// Only the rules, and two functions whose claims say for whom, can look inside a confidential row.
+claim never uses private_rows.read_as except [access.read_filing, access.read_release, State.rules]
 
 fn add_routes(edit router: http.Router<Text>) {
   accounts.add_routes(edit router)
   hotels.add_routes(edit router)
   returns.add_routes(edit router)
   releases.add_routes(edit router)
+  public.add_routes(edit router)
   router.health("/healthz", () => true)
 }
 

@@ -73,6 +73,8 @@ fn stage(client: TestClient, tables: [Text] = [table_form("district", "class")])
   client.post("/releases", `{"title":"Guest nights","tables":[` + tables.join(",") + "]}")
 }
 
+fn approve(client: TestClient, id: Str) -> Reply { client.post("/releases/{id}/approve", "") }
+
 test "a registered hotel survives a crash, and strangers can't see it" {
   with_server(() => {
     head = log_in("head")
@@ -229,5 +231,41 @@ test "the thresholds are settings" {
     seen = island.head.get("/releases/{stage(island.sam).text_at("id")}")
     expect seen.text_at("tables.0.cells.0.0.blank.explanation")
       == "One hotel has more than 35% of it."
+  })
+}
+
+test "a release is public once the head approves it, with nothing of what's hidden" {
+  with_server(() => {
+    island = open_island()
+    id = stage(island.sam).text_at("id")
+    preview = island.head.get("/releases/{id}/preview")
+    expect approve(island.sam, id).status() == 403
+    expect anonymous().get("/publications/{id}").status() == 404
+    expect anonymous().get("/publications").int_at("publications.size") == 0
+
+    expect approve(island.head, id).text_at("status") == "published"
+    expect approve(island.head, id).status() == 409
+    expect anonymous().get("/publications").text_at("publications.0.id") == id
+
+    published = anonymous().get("/publications/{id}").body
+    expect published == preview.body
+    expect published
+      == `{"title":"Guest nights","tables":[{"title":"By district and class",`
+        + `"from":"2027-01","through":"2027-01","rows":["East","North","South","Total"],`
+        + `"columns":["Resort","Total"],`
+        + `"guest_nights":[[1800,1800],[null,null],[null,null],[3507,3507]]}]}`
+  })
+}
+
+test "a rejected release is never published, and the statistician sees why" {
+  with_server(() => {
+    island = open_island()
+    id = stage(island.sam).text_at("id")
+    expect island.sam.post("/releases/{id}/reject", `{"note":"No"}`).status() == 403
+    expect island.head.post("/releases/{id}/reject", `{"note":"Add months"}`).status() == 200
+
+    expect approve(island.head, id).status() == 409
+    expect anonymous().get("/publications/{id}").status() == 404
+    expect island.sam.get("/releases/{id}").text_at("release.note") == "Add months"
   })
 }

@@ -1,36 +1,66 @@
-// The routes by which the unit's staff stage a release and inspect it.
+// The routes by which the unit's staff stage a release, inspect it and decide on it.
 import error
 import json { Json }
 import settings
 import time { YearMonth }
 import server/http { Created, Reply, Request, Response, SignedIn }
 import server/private_rows { Private }
+import server/saved_state { Tx }
 import server/verbs { Verbs }
 import ./access
 import ./layout { Dimension, Layout, Period }
+import ./public { PublicationView }
 import ./review { TableView }
 import ./sensitivity { Policy }
 import ./staging
-import ./state { database, Release }
+import ./state { database, Decision, Note, Release, State, Verdict }
 import ./survey { Name }
 
 pub fn add_routes(edit router: http.Router<Text>) {
   router.read("GET /releases", list)
   router.read("GET /releases/:id", inspect)
+  router.read("GET /releases/:id/preview", preview)
+  router.write("POST /releases/:id/approve", approve)
+  router.write("POST /releases/:id/reject", reject)
   router.with(http.Options { cpu: 60s, time_limit: 120s }, group => {
     group.write("POST /releases", stage)
   })
 }
 
-data Summary is Json { id: Text, title: Text, staged_by: Text, staged_at: Moment, blanks: Int }
+type Status = staged | published | rejected
 
-fn summary_of(id: Str, release: Release) -> Summary {
+fn status_of(state: State, id: Str) -> Status {
+  match state.decisions.get(id)?.verdict {
+    some(:approved) => :published
+    some(:rejected(_)) => :rejected
+    none => :staged
+  }
+}
+
+data Summary is Json {
+  id: Text,
+  title: Text,
+  status: Status,
+  blanks: Int,
+  staged_by: Text,
+  staged_at: Moment,
+  decided_by: Text?,
+  decided_at: Moment?,
+  note: Text?,
+}
+
+fn summary_of(state: State, id: Str, release: Release) -> Summary {
+  decision = state.decisions.get(id)
   Summary {
     id,
     title: release.title,
+    status: status_of(state, id),
+    blanks: release.tables.sum(table => table.blank_count()),
     staged_by: release.staged_by,
     staged_at: release.staged_at,
-    blanks: release.tables.sum(table => table.blank_count()),
+    decided_by: decision?.by,
+    decided_at: decision?.at,
+    note: if decision?.verdict is some(:rejected(note)) { note } else { none },
   }
 }
 
@@ -72,7 +102,7 @@ fn stage(caller: SignedIn<Text>, request: Request, form: ReleaseForm) -> Respons
       tables,
     }
 
-    summary = summary_of(id, release)
+    summary = summary_of(state, id, release)
     state.releases.insert(id, Private(access.unit, release))
     Created(summary).respond()
   })
@@ -86,7 +116,7 @@ fn list(caller: SignedIn<Text>, request: Request, wanted: Wanted) -> Releases {
     viewer = access.viewer_for(state, caller)
     viewer.permit(:inspect)
     page = state.releases.all().reversed().page(wanted.cursor, 50, (id, stored) => {
-      summary_of(id, access.read_release(viewer, stored))
+      summary_of(state, id, access.read_release(viewer, stored))
     })
 
     Releases { releases: page.items, next: page.next }
@@ -99,9 +129,44 @@ fn inspect(caller: SignedIn<Text>, request: Request, id: Str) -> Inspection {
   database.read(request, state => {
     release = access.release(state, access.viewer_for(state, caller), id, :inspect)
     Inspection {
-      release: summary_of(id, release),
+      release: summary_of(state, id, release),
       policy: release.policy,
       tables: release.tables.map(table => review.view_of(table, release.policy)),
     }
   })
+}
+
+// Shows just what `approve` would publish.
+fn preview(caller: SignedIn<Text>, request: Request, id: Str) -> PublicationView {
+  database.read(request, state => {
+    release = access.release(state, access.viewer_for(state, caller), id, :inspect)
+    public.view_of(release.public_version())
+  })
+}
+
+fn approve(caller: SignedIn<Text>, request: Request, id: Str) -> Response {
+  database.write(request, caller, (state, tx) => {
+    release = access.release(state, access.writer_for(state, tx), id, :decide)
+    decide(edit state, tx, id, :approved)
+    state.publications.insert(id, release.public_version())
+    http.json_of(200, summary_of(state, id, release))
+  })
+}
+
+data Rejection is Json { note: Note }
+
+fn reject(caller: SignedIn<Text>, request: Request, id: Str, rejection: Rejection) -> Response {
+  database.write(request, caller, (state, tx) => {
+    release = access.release(state, access.writer_for(state, tx), id, :decide)
+    decide(edit state, tx, id, :rejected(rejection.note))
+    http.json_of(200, summary_of(state, id, release))
+  })
+}
+
+fn decide(edit state: State, tx: Tx, id: Str, take verdict: Verdict) {
+  if state.decisions.has(id) {
+    fail error.conflict("This release has been decided on.", code: "already_decided")
+  }
+
+  state.decisions.insert(id, Decision { by: tx.user_id, at: tx.now, verdict })
 }

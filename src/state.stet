@@ -5,6 +5,7 @@ import server/saved_state { Tx }
 import server/store
 import ./access { Role }
 import ./compile { Table }
+import ./publication { Publication }
 import ./sensitivity { Policy }
 import ./survey { Hotel, Name, Nights }
 
@@ -21,11 +22,20 @@ pub data Release {
   tables: List<Table>,
 }
 
+pub fn Release.public_version(self) -> Publication { publication.public_version(@title, @tables) }
+
+pub type Note = Text where 1 <= it.char_count() <= 2_000
+pub type Verdict = approved | rejected(Note)
+pub data Decision { by: Text, at: Moment, verdict: Verdict }
+
+// A release, its decision and its publication have the same id.
 pub type State {
   pub hotels: store.Table<Text, Hotel> = store.Table(),
   pub hotel_of_account: store.Table<Text, Text> = store.Table(),
   pub filings: store.Table<(Text, YearMonth), Private<Filing>> = store.Table(),
   pub releases: store.Table<Text, Private<Release>> = store.Table(),
+  pub decisions: store.Table<Text, Decision> = store.Table(),
+  pub publications: store.Table<Text, Publication> = store.Table(),
 }
 
 pub State is store.Tables
@@ -43,7 +53,7 @@ pub State is saved_state.Stored {
   // This runs after every change, whichever route made it. If a rule is broken, nothing is saved.
   fn rules(before: State, after: State, edit tx: Tx) {
     // A new table won't compile until it's listed here.
-    State { hotels, hotel_of_account, filings, releases } = after
+    State { hotels, hotel_of_account, filings, releases, decisions, publications } = after
 
     is_staff = tx.role >= Role.statistician.rank
     staff_keep_register = hotels.all_changes(before.hotels, (_, _, _) => is_staff)
@@ -72,5 +82,22 @@ pub State is saved_state.Stored {
     staged_once =
       releases.all_changes(before.releases, (_, was, _) => was is none and is_statistician)
     tx.guard_rule("a statistician stages a release, and nobody edits it", staged_once)
+
+    decided_once = decisions.all_changes(before.decisions, (_, was, decision) => {
+      was is none and is_head and decision?.by == some(tx.user_id)
+    })
+
+    tx.guard_rule("the head decides on a release, once", decided_once)
+
+    as_approved = publications.all_changes(before.publications, (id, was, published) => {
+      was is none
+        and is_head
+        and decisions.get(id)?.verdict == some(:approved)
+        and before.releases.get(id) is some(stored)
+        and stored.read(private_rows.read_as(stored.owner)) is some(release)
+        and published == some(release.public_version())
+    })
+
+    tx.guard_rule("only what the head approved is published, and it never changes", as_approved)
   }
 }

@@ -72,3 +72,41 @@ test "a statistician stages a release, and nobody edits it" {
   add_release(edit staged, "January")
   expect not is_allowed(staged, "sam", :statistician, state => add_release(edit state, "Other"))
 }
+
+fn add_decision(edit state: State, by: Str, verdict: Verdict = :approved) {
+  state.decisions.put("first", Decision { by, at: Moment.epoch(), verdict })
+}
+
+fn publish(edit state: State, title: Name, verdict: Verdict = :approved) {
+  add_decision(edit state, "hal", verdict)
+  state.publications.put("first", Publication { title, tables: [] })
+}
+
+test "the head decides on a release, once" {
+  var before = State {}
+  add_release(edit before, "January")
+  expect is_allowed(before, "hal", :head, state => add_decision(edit state, "hal"))
+  expect not is_allowed(before, "hal", :head, state => add_decision(edit state, "sam"))
+  expect not is_allowed(before, "sam", :statistician, state => add_decision(edit state, "sam"))
+
+  add_decision(edit before, "hal", :rejected("Not yet"))
+  expect not is_allowed(before, "hal", :head, state => add_decision(edit state, "hal"))
+}
+
+test "only what the head approved is published, and it never changes" {
+  var before = State {}
+  expect not is_allowed(before, "hal", :head, state => publish(edit state, "January"))
+
+  add_release(edit before, "January")
+  expect is_allowed(before, "hal", :head, state => publish(edit state, "January"))
+  expect not is_allowed(before, "hal", :head, state => publish(edit state, "Other"))
+  expect not is_allowed(
+    before,
+    "hal",
+    :head,
+    state => publish(edit state, "January", :rejected("No")),
+  )
+
+  publish(edit before, "January")
+  expect not is_allowed(before, "hal", :head, state => state.publications.remove("first"))
+}
