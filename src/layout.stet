@@ -10,6 +10,11 @@ pub fn Period.has(self, month: YearMonth) -> Bool { @from <= month <= @through }
 
 pub fn Period.months(self) -> List<YearMonth> { @from.through(@through) }
 
+// The months that any of these periods has, in order.
+pub fn months_in(periods: [Period]) -> List<YearMonth> {
+  Set.of(periods.flat_map(period => period.months())).keys().sorted()
+}
+
 // A table as a statistician asks for it.
 pub data Layout { title: Name, rows: Dimension, columns: Dimension, period: Period }
 

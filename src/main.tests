@@ -1,5 +1,6 @@
 // These tests run the real server on a simulated network, disk and clock.
 import json
+import tasks
 import server/scenarios { Reply, TestClient, anonymous, as_user, kill, start }
 
 with scenarios
@@ -267,5 +268,72 @@ test "a rejected release is never published, and the statistician sees why" {
     expect approve(island.head, id).status() == 409
     expect anonymous().get("/publications/{id}").status() == 404
     expect island.sam.get("/releases/{id}").text_at("release.note") == "Add months"
+  })
+}
+
+test "a release can't be approved once one of its returns has changed" {
+  with_server(() => {
+    island = open_island()
+    first = stage(island.sam).text_at("id")
+    _ = island.hotels[1].file("2027-02", 1)
+    expect island.head.get("/releases/{first}").text_at("release.status") == "staged"
+
+    _ = island.hotels[1].file("2027-01", 501)
+    expect island.head.get("/releases/{first}").text_at("release.status") == "outdated"
+    expect approve(island.head, first).text_at("error") == "outdated"
+
+    second = stage(island.sam).text_at("id")
+    expect island.hotels[1].client.delete("/returns/2027-01").status() == 204
+    expect approve(island.head, second).text_at("error") == "outdated"
+  })
+}
+
+test "the head is told who hasn't filed, and a published month takes no more changes" {
+  with_server(() => {
+    island = open_island()
+    late = open_hotel(island.head, "late", "East", "Resort")
+    id = stage(island.sam).text_at("id")
+    expect island.head.get("/releases/{id}").json_at("missing_returns")
+      == `[{"month":"2027-01","hotels":["late"]}]`
+
+    expect approve(island.head, id).status() == 200
+    expect late.file("2027-01", 5).text_at("error") == "month_closed"
+    expect island.hotels[1].file("2027-01", 5).status() == 409
+    expect island.hotels[1].client.delete("/returns/2027-01").status() == 409
+    expect late.file("2027-02", 5).status() == 200
+  })
+}
+
+// With `only: []` there are no faults, and just the order of the server's tasks changes.
+test "a correction that races with staging and approval is either counted or refused" {
+  with_server(() => {
+    island = open_island()
+    replies = simulate(only: [], () => tasks.map_index(2, at => {
+      if at == 0 { return island.hotels[1].file("2027-01", 501) }
+      approve(island.head, stage(island.sam).text_at("id"))
+    }))
+
+    (correction, approval) = (replies[0], replies[1])
+    if approval.status() == 200 {
+      expect correction.status() == 200 or correction.text_at("error") == "month_closed"
+      east = anonymous()
+        .get("/publications/{approval.text_at("id")}")
+        .int_at("tables.0.guest_nights.0.0")
+      expect east == if correction.status() == 200 { 1801 } else { 1800 }
+    } else {
+      expect approval.text_at("error") == "outdated" and correction.status() == 200
+    }
+  })
+}
+
+test "whatever fails, a release is published and its month closed together, or neither is" {
+  with_server(() => {
+    island = open_island()
+    id = stage(island.sam).text_at("id")
+    approval = simulate(() => approve(island.head, id))
+
+    is_public = anonymous().get("/publications/{id}").status() == 200
+    if approval.end is :status(200) { expect is_public }
+    expect island.hotels[1].file("2027-01", 501).status() == if is_public { 409 } else { 200 }
   })
 }

@@ -27,13 +27,13 @@ pub fn add_routes(edit router: http.Router<Text>) {
   })
 }
 
-type Status = staged | published | rejected
+type Status = staged | outdated | published | rejected
 
-fn status_of(state: State, id: Str) -> Status {
+fn status_of(state: State, id: Str, release: Release) -> Status {
   match state.decisions.get(id)?.verdict {
     some(:approved) => :published
     some(:rejected(_)) => :rejected
-    none => :staged
+    none => if state.is_current(release.basis) { :staged } else { :outdated }
   }
 }
 
@@ -54,7 +54,7 @@ fn summary_of(state: State, id: Str, release: Release) -> Summary {
   Summary {
     id,
     title: release.title,
-    status: status_of(state, id),
+    status: status_of(state, id, release),
     blanks: release.tables.sum(table => table.blank_count()),
     staged_by: release.staged_by,
     staged_at: release.staged_at,
@@ -82,13 +82,14 @@ fn layout_of(form: TableForm) -> Layout {
   Layout { title, rows, columns, period: Period { from, through } }
 }
 
-// The tables are compiled before the change, so that other writers don't wait for that.
+// The tables are compiled before the change, so that other writers don't wait for that. If one of
+// them changes a return meanwhile, the release is saved as outdated.
 fn stage(caller: SignedIn<Text>, request: Request, form: ReleaseForm) -> Response {
   policy = copy settings.Given<Policy>.get().value
-  tables = database.read(request, state => {
+  compiled = database.read(request, state => {
     viewer = access.viewer_for(state, caller)
     viewer.permit(:stage)
-    staging.tables_for(state, viewer, form.tables.map(table => layout_of(table)), policy)
+    staging.compile_from(state, viewer, form.tables.map(table => layout_of(table)), policy)
   })
 
   database.write(request, caller, (state, tx) => {
@@ -99,7 +100,8 @@ fn stage(caller: SignedIn<Text>, request: Request, form: ReleaseForm) -> Respons
       staged_by: tx.user_id,
       staged_at: tx.now,
       policy,
-      tables,
+      basis: compiled.basis,
+      tables: compiled.tables,
     }
 
     summary = summary_of(state, id, release)
@@ -123,7 +125,14 @@ fn list(caller: SignedIn<Text>, request: Request, wanted: Wanted) -> Releases {
   })
 }
 
-data Inspection is Json { release: Summary, policy: Policy, tables: List<TableView> }
+data Missing { month: YearMonth, hotels: List<Text> }
+
+data Inspection is Json {
+  release: Summary,
+  policy: Policy,
+  missing_returns: List<Missing>,
+  tables: List<TableView>,
+}
 
 fn inspect(caller: SignedIn<Text>, request: Request, id: Str) -> Inspection {
   database.read(request, state => {
@@ -131,8 +140,19 @@ fn inspect(caller: SignedIn<Text>, request: Request, id: Str) -> Inspection {
     Inspection {
       release: summary_of(state, id, release),
       policy: release.policy,
+      missing_returns: missing_returns(state, release),
       tables: release.tables.map(table => review.view_of(table, release.policy)),
     }
+  })
+}
+
+// Approval shuts these hotels out of those months, so the head should know of them.
+fn missing_returns(state: State, release: Release) -> List<Missing> {
+  hotels = state.hotels.all().to_list()
+  layout.months_in(release.tables.map(table => table.frame.period)).filter_map(month => {
+    late = hotels.filter(((id, _)) => not state.filings.has((id, month)))
+    if late.is_empty() { return none }
+    Missing { month, hotels: late.map(((_, hotel)) => Text(hotel.name)) }
   })
 }
 
@@ -148,7 +168,17 @@ fn approve(caller: SignedIn<Text>, request: Request, id: Str) -> Response {
   database.write(request, caller, (state, tx) => {
     release = access.release(state, access.writer_for(state, tx), id, :decide)
     decide(edit state, tx, id, :approved)
-    state.publications.insert(id, release.public_version())
+    if not state.is_current(release.basis) {
+      fail error.conflict(
+        "What it was compiled from has changed. Stage it again.",
+        code: "outdated",
+      )
+    }
+
+    publication = release.public_version()
+    for month in publication.months() { state.close(month) }
+
+    state.publications.insert(id, publication)
     http.json_of(200, summary_of(state, id, release))
   })
 }

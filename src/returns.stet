@@ -71,6 +71,7 @@ fn file(caller: SignedIn<Text>, request: Request, month: YearMonth, form: Return
       guest_nights: form.guest_nights,
     }
 
+    begin_change(edit state, month)
     state.filings.put((id, month), Private(id, filing))
     http.json_of(200, view_of(month, filing))
   })
@@ -80,7 +81,18 @@ fn withdraw(caller: SignedIn<Text>, request: Request, month: YearMonth) -> Respo
   database.write(request, caller, (state, tx) => {
     id = access.writer_for(state, tx).own_hotel()
     if not state.filings.has((id, month)) { fail error.not_found() }
+    begin_change(edit state, month)
     state.filings.remove((id, month))
     http.empty(204)
   })
+}
+
+// If a published month could change, its old total and a new one would differ by one hotel's
+// figure.
+fn begin_change(edit state: State, month: YearMonth) {
+  if state.month(month).is_closed {
+    fail error.conflict("That month has been published.", code: "month_closed")
+  }
+
+  state.revise(month)
 }

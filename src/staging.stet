@@ -2,27 +2,24 @@
 import error
 import time { YearMonth }
 import ./access { Viewer }
-import ./compile
+import ./compile { Table }
 import ./layout { Layout }
 import ./sensitivity { Policy }
-import ./state { State }
+import ./state { Basis, State }
 import ./survey { Block, Return }
 
 // These keep a release to what one request can compile.
 const max_months = 36
 const max_cells = 20_000
 
-pub fn tables_for(
-  state: State,
-  viewer: Viewer,
-  layouts: [Layout],
-  policy: Policy,
-) -> List<compile.Table> {
+pub data Compiled { tables: List<Table>, basis: Basis }
+
+pub fn compile_from(state: State, viewer: Viewer, layouts: [Layout], policy: Policy) -> Compiled {
   months = months_of(layouts)
   filed = returns_for(state, viewer, months)
   blocks = Set.of(filed.map(each => each.block)).keys()
 
-  // Its column would read as if no guests had come.
+  // Publishing such a month would close it before anyone had filed.
   if Set.of(blocks.map(block => block.month)).size < months.size {
     fail error.conflict("A month in these tables has no returns.", code: "no_returns")
   }
@@ -30,7 +27,10 @@ pub fn tables_for(
   frames = layouts.map(layout => layout.frame(blocks))
   cell_count = frames.sum(frame => frame.rows.size * frame.columns.size)
   error.check(cell_count <= max_cells, "A release may have 20,000 cells.", code: "too_many_cells")
-  compile.compile(frames, filed, policy)
+  Compiled {
+    tables: compile.compile(frames, filed, policy),
+    basis: months.keys().map(month => (month, state.month(month).revision)),
+  }
 }
 
 fn months_of(layouts: [Layout]) -> Set<YearMonth> {

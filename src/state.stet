@@ -13,12 +13,19 @@ import ./survey { Hotel, Name, Nights }
 // class, so that regrading a hotel doesn't change the past.
 pub data Filing { district: Name, class: Name, guest_nights: Nights }
 
+// `revision` counts the changes to a month's returns, and the publications that have covered it.
+pub data MonthRecord { revision: Int = 0, is_closed: Bool = false }
+
+// The revision of each month that a release was compiled from.
+pub type Basis = List<(YearMonth, Int)>
+
 // `staged_by` is an account's id.
 pub data Release {
   title: Name,
   staged_by: Text,
   staged_at: Moment,
   policy: Policy,
+  basis: Basis,
   tables: List<Table>,
 }
 
@@ -33,6 +40,7 @@ pub type State {
   pub hotels: store.Table<Text, Hotel> = store.Table(),
   pub hotel_of_account: store.Table<Text, Text> = store.Table(),
   pub filings: store.Table<(Text, YearMonth), Private<Filing>> = store.Table(),
+  pub months: store.Table<YearMonth, MonthRecord> = store.Table(),
   pub releases: store.Table<Text, Private<Release>> = store.Table(),
   pub decisions: store.Table<Text, Decision> = store.Table(),
   pub publications: store.Table<Text, Publication> = store.Table(),
@@ -41,6 +49,22 @@ pub type State {
 pub State is store.Tables
 
 pub const database = saved_state.Database<State>.new()
+
+pub fn State.month(self, month: YearMonth) -> MonthRecord { @months.get(month) else MonthRecord {} }
+
+pub fn State.is_current(self, basis: Basis) -> Bool {
+  basis.all(((month, revision)) => @month(month).revision == revision)
+}
+
+// Outdates each staged release that was compiled from this month.
+pub fn State.revise(edit self, month: YearMonth) {
+  record = @month(month)
+  @months.put(month, MonthRecord { ..record, revision: record.revision + 1 })
+}
+
+pub fn State.close(edit self, month: YearMonth) {
+  @months.put(month, MonthRecord { revision: @month(month).revision + 1, is_closed: true })
+}
 
 // The library calls this as the removed account. Their hotel and its returns stay.
 pub fn State.remove_account(edit self, edit tx: Tx, _account_id: Str) {
@@ -53,7 +77,7 @@ pub State is saved_state.Stored {
   // This runs after every change, whichever route made it. If a rule is broken, nothing is saved.
   fn rules(before: State, after: State, edit tx: Tx) {
     // A new table won't compile until it's listed here.
-    State { hotels, hotel_of_account, filings, releases, decisions, publications } = after
+    State { hotels, hotel_of_account, filings, months, releases, decisions, publications } = after
 
     is_staff = tx.role >= Role.statistician.rank
     staff_keep_register = hotels.all_changes(before.hotels, (_, _, _) => is_staff)
@@ -77,6 +101,20 @@ pub State is saved_state.Stored {
 
     tx.guard_rule("only a hotel changes its returns", files_for_itself)
 
+    is_revised = filings.all_changes(before.filings, ((_, month), _, _) => {
+      not before.month(month).is_closed
+        and after.month(month).revision > before.month(month).revision
+    })
+
+    tx.guard_rule("a return changes only in an open month, and revises it", is_revised)
+
+    never_go_back = months.all_changes(before.months, (month, _, _) => {
+      (was, now) = (before.month(month), after.month(month))
+      now.revision > was.revision and (now.is_closed or not was.is_closed)
+    })
+
+    tx.guard_rule("a month is never reopened, and a revision never comes again", never_go_back)
+
     // So the head approves just what they inspected, and never their own work.
     is_statistician = tx.role == Role.statistician.rank
     staged_once =
@@ -96,8 +134,17 @@ pub State is saved_state.Stored {
         and before.releases.get(id) is some(stored)
         and stored.read(private_rows.read_as(stored.owner)) is some(release)
         and published == some(release.public_version())
+        and before.is_current(release.basis)
     })
 
     tx.guard_rule("only what the head approved is published, and it never changes", as_approved)
+
+    closes_months = publications.all_changes(before.publications, (_, _, published) => {
+      published is some(publication) and publication.months().all(month => {
+        after.month(month).is_closed and after.month(month).revision > before.month(month).revision
+      })
+    })
+
+    tx.guard_rule("a publication closes and revises its months", closes_months)
   }
 }

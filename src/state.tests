@@ -1,6 +1,9 @@
 // These tests break each rule in `State.rules` on purpose. The routes never do, so nothing else
 // would notice if a rule were weakened or removed.
 
+import ./layout { Frame, Period }
+import ./publication { PublicTable }
+
 // Returns whether the rules let this account make the edit.
 fn is_allowed(before: State, user_id: Str, role: Role, make_edit: fn(edit State)) -> Bool {
   var after = copy before, tx = saved_state.fake_tx(user_id, Moment.epoch(), role: role.rank)
@@ -40,6 +43,7 @@ const january = YearMonth { year: 2027, month: 1 }
 fn add_filing(edit state: State, hotel: Str, owner: Str) {
   filing = Filing { district: "North", class: "Luxury", guest_nights: 100 }
   state.filings.put((hotel, january), Private(owner, filing))
+  state.revise(january)
 }
 
 test "only a hotel changes its returns" {
@@ -48,8 +52,40 @@ test "only a hotel changes its returns" {
   add_filing(edit before, "reef", "reef")
   expect is_allowed(before, "pat", :hotel, state => add_filing(edit state, "palms", "palms"))
   expect not is_allowed(before, "pat", :hotel, state => add_filing(edit state, "palms", "reef"))
-  expect not is_allowed(before, "pat", :hotel, state => state.filings.remove(("reef", january)))
+  expect not is_allowed(before, "pat", :hotel, state => {
+    state.filings.remove(("reef", january))
+    state.revise(january)
+  })
+
   expect not is_allowed(before, "hal", :head, state => add_filing(edit state, "palms", "palms"))
+}
+
+test "a return changes only in an open month, and revises it" {
+  var before = State {}
+  before.hotel_of_account.put("pat", "palms")
+  add_filing(edit before, "palms", "palms")
+  expect not is_allowed(before, "pat", :hotel, state => state.filings.remove(("palms", january)))
+
+  before.filings.remove(("palms", january))
+  before.close(january)
+  expect not is_allowed(before, "pat", :hotel, state => add_filing(edit state, "palms", "palms"))
+}
+
+test "a month is never reopened, and a revision never comes again" {
+  var before = State {}
+  before.close(january)
+  expect is_allowed(before, "hal", :head, state => state.close(january))
+  expect not is_allowed(before, "hal", :head, state => state.months.remove(january))
+  for record in [MonthRecord { revision: 2 }, MonthRecord { revision: 0, is_closed: true }] {
+    expect not is_allowed(before, "hal", :head, state => state.months.put(january, record))
+  }
+}
+
+const frame = Frame {
+  title: "Nights",
+  period: Period { from: january, through: january },
+  rows: [],
+  columns: [],
 }
 
 fn add_release(edit state: State, title: Name) {
@@ -58,7 +94,8 @@ fn add_release(edit state: State, title: Name) {
     staged_by: "sam",
     staged_at: Moment.epoch(),
     policy: Policy {},
-    tables: [],
+    basis: [(january, 0)],
+    tables: [Table { frame, cells: [] }],
   }
 
   state.releases.put("first", Private(access.unit, release))
@@ -79,7 +116,12 @@ fn add_decision(edit state: State, by: Str, verdict: Verdict = :approved) {
 
 fn publish(edit state: State, title: Name, verdict: Verdict = :approved) {
   add_decision(edit state, "hal", verdict)
-  state.publications.put("first", Publication { title, tables: [] })
+  state.publications.put("first", Publication {
+    title,
+    tables: [PublicTable { frame, figures: [] }],
+  })
+
+  state.close(january)
 }
 
 test "the head decides on a release, once" {
@@ -109,4 +151,16 @@ test "only what the head approved is published, and it never changes" {
 
   publish(edit before, "January")
   expect not is_allowed(before, "hal", :head, state => state.publications.remove("first"))
+}
+
+test "a publication is up to date, and closes its months" {
+  var before = State {}
+  add_release(edit before, "January")
+  expect not is_allowed(before, "hal", :head, state => {
+    publish(edit state, "January")
+    state.months.put(january, MonthRecord { revision: 1 })
+  })
+
+  before.revise(january)
+  expect not is_allowed(before, "hal", :head, state => publish(edit state, "January"))
 }
