@@ -2,7 +2,7 @@
 // the further blanks, and nothing here takes its word that they're enough.
 import ./layout { Frame }
 import ./sensitivity { Policy, Risk }
-import ./suppression { Plan, Secret }
+import ./suppression { EarlierTable, Plan, Secret }
 import ./survey { Return }
 
 pub type Reason = sensitive(Risk) | protects(Secret)
@@ -21,8 +21,13 @@ pub fn Table.blank_count(self) -> Int {
   @cells.sum(row => row.count(cell => cell.blank is not none))
 }
 
-pub fn compile(frames: [Frame], filed: [Return], policy: Policy) -> List<Table> {
-  plan = suppression.plan(frames, filed, policy)
+pub fn compile(
+  frames: [Frame],
+  filed: [Return],
+  policy: Policy,
+  earlier: [EarlierTable] = [],
+) -> List<Table> {
+  plan = suppression.plan(frames, filed, policy, earlier)
   tables = frames.map(frame => fill(frame, filed, policy, plan))
   if tables.any(table => has_lone_blank(table)) { panic("a blank can be found by subtraction") }
 

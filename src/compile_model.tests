@@ -6,6 +6,7 @@ import ./algebra
 import ./compile { Table }
 import ./layout { Dimension, Frame, Heading, Layout, Period }
 import ./sensitivity { Policy }
+import ./suppression { EarlierTable, Spot }
 import ./survey { Block, Name, Nights, Return }
 
 const districts: List<Name> = ["East", "North", "South", "West"]
@@ -60,20 +61,29 @@ fn is_under(heading: Heading, block: Block) -> Bool {
     or heading == :month(block.month)
 }
 
+fn counts_in(period: Period, row: Heading, column: Heading, filed: [Return]) -> List<Int> {
+  filed.map(each => {
+    is_in_period = period.from <= each.block.month and each.block.month <= period.through
+    if is_in_period and is_under(row, each.block) and is_under(column, each.block) { 1 } else { 0 }
+  })
+}
+
 fn rows_of(table: Table, filed: [Return]) -> List<List<Seen>> {
   Frame { period, rows, columns, .. } = table.frame
   List.filled_by(rows.size, i => List.filled_by(columns.size, j => {
-    counts = filed.map(each => {
-      is_in_period = period.from <= each.block.month and each.block.month <= period.through
-      if is_in_period and is_under(rows[i], each.block) and is_under(columns[j], each.block) {
-        1
-      } else {
-        0
-      }
-    })
-
-    Seen { counts, figure: table.cells[i][j].shown() }
+    Seen {
+      counts: counts_in(period, rows[i], columns[j], filed),
+      figure: table.cells[i][j].shown(),
+    }
   }))
+}
+
+fn cells_of(tables: [Table], filed: [Return]) -> List<Seen> {
+  tables.flat_map(table => rows_of(table, filed).flat_map(row => row))
+}
+
+fn known_from(cells: [Seen]) -> List<List<Int>> {
+  algebra.echelon(cells.filter(cell => cell.figure is not none).map(cell => cell.counts))
 }
 
 fn lines_of(rows: [List<Seen>]) -> List<List<Seen>> {
@@ -112,8 +122,8 @@ fn check_table(table: Table, filed: [Return]) {
 }
 
 fn check_reader(tables: [Table], filed: [Return]) {
-  cells = tables.flat_map(table => rows_of(table, filed).flat_map(row => row))
-  known = algebra.echelon(cells.filter(cell => cell.figure is not none).map(cell => cell.counts))
+  cells = cells_of(tables, filed)
+  known = known_from(cells)
   for cell in cells {
     if cell.figure is some(figure) {
       expect figure == nights(cell.counts, filed) and not says_too_much(cell.counts, filed)
@@ -137,6 +147,35 @@ test "no reader can find a blank or a return, and every figure is exact" (seed: 
   for table in tables { check_table(table, filed) }
 
   check_reader(tables, filed)
+}
+
+test "a reader who has several releases finds no more" (seed: u64) {
+  var rng = random.new(seed), published = List<Table>()
+  filed = random_island(edit rng)
+  for _ in 0..3 {
+    earlier = published.map(table => EarlierTable {
+      publication: "Earlier",
+      table: 0,
+      frame: table.frame,
+      figures: table.cells.map(row => row.map(cell => cell.shown())),
+    })
+
+    frames = random_frames(edit rng, filed)
+    tables = compile.compile(frames, filed, Policy {}, earlier) catch refusal {
+      check_refusal(frames[refusal.spot.table], refusal.spot, published, filed)
+      continue
+    }
+
+    published += tables
+    check_reader(published, filed)
+  }
+}
+
+// A release is only refused for a cell that's sensitive, and that a reader really can find.
+fn check_refusal(frame: Frame, spot: Spot, published: [Table], filed: [Return]) {
+  counts = counts_in(frame.period, spot.row, spot.column, filed)
+  expect says_too_much(counts, filed)
+  expect algebra.can_derive(known_from(cells_of(published, filed)), counts)
 }
 
 test "nothing is hidden if every block is fit to publish" (seed: u64) {

@@ -337,3 +337,53 @@ test "whatever fails, a release is published and its month closed together, or n
     expect island.hotels[1].file("2027-01", 501).status() == if is_public { 409 } else { 200 }
   })
 }
+
+fn publish(island: Island, tables: [Text]) -> Text {
+  approve(island.head, stage(island.sam, tables).text_at("id")).text_at("id")
+}
+
+test "a later release doesn't give away a blank by its difference from an earlier one" {
+  with_server(() => {
+    island = open_island()
+    _ = island.hotels[1].file("2027-02", 55)
+    both_months = [table_form("district", "class", through: "2027-02")]
+    staged_early = stage(island.sam, both_months).text_at("id")
+    expect island.head.get("/releases/{staged_early}/preview").json_at("tables.0.guest_nights")
+      == "[[1855,1855],[null,null],[null,null],[3562,3562]]"
+
+    // With January public, those figures would show February's only return.
+    _ = publish(island, [table_form("district", "class")])
+    expect approve(island.head, staged_early).text_at("error") == "outdated"
+    later = publish(island, both_months)
+    expect anonymous().get("/publications/{later}").json_at("tables.0.guest_nights")
+      == "[[null,null],[null,null],[null,null],[null,null]]"
+  })
+}
+
+test "releases are linked through a table that shares a month with each" {
+  with_server(() => {
+    island = open_island()
+    for hotel in island.hotels { _ = hotel.file("2026-11", 100) }
+
+    _ = island.hotels[1].file("2026-12", 55)
+    _ = publish(island, [table_form("class", "district", from: "2026-11", through: "2027-01")])
+    _ = publish(island, [table_form("class", "district", from: "2026-11", through: "2026-11")])
+
+    // The second shares no month with this one, but the three together would show December.
+    january = publish(island, [table_form("class", "district")])
+    expect anonymous().get("/publications/{january}").json_at("tables.0.guest_nights.1")
+      == "[null,null,null,null]"
+  })
+}
+
+test "a cell that's already public can't be hidden by a stricter setting" {
+  with_server(() => {
+    island = open_island()
+    _ = publish(island, [table_form("district", "class")])
+
+    kill()
+    start(["MIN_CONTRIBUTORS=4"])
+    refused = stage(island.sam)
+    expect refused.text_at("error") == "already_known" and refused.text_at("field") == "tables[0]"
+  })
+}

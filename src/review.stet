@@ -3,7 +3,7 @@ import json { Json }
 import time { YearMonth }
 import ./compile { Cell, Reason, Table }
 import ./sensitivity { Policy }
-import ./suppression { Secret }
+import ./suppression { Secret, Spot }
 
 pub data TableView is Json {
   title: Text,
@@ -55,7 +55,8 @@ fn explain(reason: Reason, policy: Policy) -> BlankView {
 
 fn describe(secret: Secret) -> Text {
   match secret {
-    :cell(spot) => "{spot.row.label()} / {spot.column.label()} in table {spot.table + 1}"
+    :cell(spot) => locate(spot)
+    :earlier_blank(publication, spot) => "{locate(spot)} of “{publication}”, which is published"
     :block(block) => "{block.district} / {block.class} in {block.month}, which is sensitive"
     :blanks_in_row(table, row) =>
       "the sum of the other blanks in row {row.label()} of table {table + 1}"
@@ -63,4 +64,8 @@ fn describe(secret: Secret) -> Text {
       "the sum of the other blanks in column {column.label()} of table {table + 1}"
     }
   }
+}
+
+fn locate(spot: Spot) -> Text {
+  "{spot.row.label()} / {spot.column.label()} in table {spot.table + 1}"
 }

@@ -3,9 +3,11 @@ import error
 import time { YearMonth }
 import ./access { Viewer }
 import ./compile { Table }
-import ./layout { Layout }
+import ./layout { Layout, Period }
+import ./publication { PublicTable }
 import ./sensitivity { Policy }
 import ./state { Basis, State }
+import ./suppression { EarlierTable }
 import ./survey { Block, Return }
 
 // These keep a release to what one request can compile.
@@ -15,7 +17,7 @@ const max_cells = 20_000
 pub data Compiled { tables: List<Table>, basis: Basis }
 
 pub fn compile_from(state: State, viewer: Viewer, layouts: [Layout], policy: Policy) -> Compiled {
-  months = months_of(layouts)
+  months = with_linked_months(state, months_of(layouts))
   filed = returns_for(state, viewer, months)
   blocks = Set.of(filed.map(each => each.block)).keys()
 
@@ -27,10 +29,16 @@ pub fn compile_from(state: State, viewer: Viewer, layouts: [Layout], policy: Pol
   frames = layouts.map(layout => layout.frame(blocks))
   cell_count = frames.sum(frame => frame.rows.size * frame.columns.size)
   error.check(cell_count <= max_cells, "A release may have 20,000 cells.", code: "too_many_cells")
-  Compiled {
-    tables: compile.compile(frames, filed, policy),
-    basis: months.keys().map(month => (month, state.month(month).revision)),
+
+  tables = compile.compile(frames, filed, policy, published_tables(state, months)) catch known {
+    refusal = error.conflict(
+      "A sensitive cell of this table can be worked out from earlier publications.",
+      code: "already_known",
+    )
+    fail error.with_field(refusal, "tables[{known.spot.table}]")
   }
+
+  Compiled { tables, basis: months.keys().map(month => (month, state.month(month).revision)) }
 }
 
 fn months_of(layouts: [Layout]) -> Set<YearMonth> {
@@ -45,6 +53,35 @@ fn months_of(layouts: [Layout]) -> Set<YearMonth> {
   }
 
   months
+}
+
+// Adds the months of each published table that shares a month with these, and so on. Any other
+// table has no return in common with them, so it's no help to a reader.
+fn with_linked_months(state: State, take months: Set<YearMonth>) -> Set<YearMonth> {
+  var periods = Set<Period>()
+  for row in state.publications.all() {
+    for table in row.value().tables { periods.add(table.frame.period) }
+  }
+
+  loop {
+    linked = periods.filter(period => months.any(month => period.has(month)))
+    if linked.is_empty() { return months }
+    months.extend(layout.months_in(linked.keys()))
+    periods = periods.difference(linked)
+  }
+}
+
+fn published_tables(state: State, months: Set<YearMonth>) -> List<EarlierTable> {
+  var found = List<EarlierTable>()
+  for row in state.publications.all() {
+    publication = row.value()
+    for table, PublicTable { frame, figures } in publication.tables {
+      if not months.has(frame.period.from) { continue }
+      found.push(EarlierTable { publication: publication.title, table, frame, figures })
+    }
+  }
+
+  found
 }
 
 fn returns_for(state: State, viewer: Viewer, months: Set<YearMonth>) -> List<Return> {

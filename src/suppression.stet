@@ -7,7 +7,7 @@ import ./census { Census, Sum }
 import ./layout { Frame, Heading }
 import ./outsider { Outsider }
 import ./sensitivity { Policy }
-import ./survey { Block, Return }
+import ./survey { Block, Name, Return }
 
 // Where a cell is. `table` counts from 0.
 pub data Spot { table: Size, row: Heading, column: Heading }
@@ -15,21 +15,35 @@ pub data Spot { table: Size, row: Heading, column: Heading }
 // Something that a reader mustn't be able to work out.
 pub type Secret =
   | cell(Spot)
+  | earlier_blank(publication: Name, spot: Spot)
   | block(Block)  // which no table shows, but which may be the difference between two that do
   | blanks_in_row(table: Size, row: Heading)  // added together
   | blanks_in_column(table: Size, column: Heading)
+
+// A table that readers already have. It's number `table` in the publication with that title.
+pub data EarlierTable { publication: Name, table: Size, frame: Frame, figures: List<List<Int?>> }
+
+// This cell is sensitive, but can be worked out from earlier tables, so no blank would hide it.
+pub data AlreadyKnown { spot: Spot }
 
 pub type Plan { census: Census, covers: Map<Sum, Secret> }
 
 // If the cell that holds these returns has to be hidden to protect a secret, returns that secret.
 pub fn Plan.secret_behind(self, filed: [Return]) -> Secret? { @covers.get(@census.sum_of(filed)) }
 
-pub fn plan(frames: [Frame], filed: [Return], policy: Policy) -> Plan {
+// `filed` has to have the returns behind the earlier tables too.
+pub fn plan(frames: [Frame], filed: [Return], policy: Policy, earlier: [EarlierTable]) -> Plan {
   var planner = Planner { census: Census(filed), policy }
   for table, frame in frames { planner.add_table(table, frame) }
 
+  var reader = Outsider(planner.census.blocks.size)
+  for table in earlier { planner.add_earlier_table(table, edit reader) }
+
+  for sum, secret in planner.secrets {
+    if secret is :cell(spot) and reader.knows(sum) { fail AlreadyKnown { spot } }
+  }
+
   planner.add_sensitive_blocks()
-  reader = Outsider(planner.census.blocks.size)
 
   // A round only adds blanks, and there's no new secret without a new blank, so this ends.
   planner.cover_secrets(reader)
@@ -77,6 +91,21 @@ fn Planner.add_figure(edit self, sum: Sum, take spot: Spot) {
   } else {
     @sensitive.add(sum)
     @secrets[sum] = :cell(spot)
+  }
+}
+
+// The reader has its figures, and still mustn't find its blanks.
+fn Planner.add_earlier_table(edit self, earlier: EarlierTable, edit reader: Outsider) {
+  grid = @census.sums_in(earlier.frame)
+  for i, row in earlier.frame.rows {
+    for j, column in earlier.frame.columns {
+      if earlier.figures[i][j] is none {
+        spot = Spot { table: earlier.table, row, column }
+        _ = @secrets.get_or_insert(grid[i][j], :earlier_blank(earlier.publication, spot))
+      } else {
+        reader.learn(grid[i][j])
+      }
+    }
   }
 }
 
