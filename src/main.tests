@@ -387,3 +387,21 @@ test "a cell that's already public can't be hidden by a stricter setting" {
     expect refused.text_at("error") == "already_known" and refused.text_at("field") == "tables[0]"
   })
 }
+
+test "a published table can be downloaded as CSV" {
+  with_server(() => {
+    id = publish(open_island(), [table_form("district", "class")])
+    sheet = anonymous().get("/publications/{id}/tables/1/csv").body.trim_prefix("\u{feff}")
+    expect sheet.replace(`"`, "").lines() == [
+      "By district and class,Resort,Total",
+      "East,1800,1800",
+      "North,x,x",
+      "South,x,x",
+      "Total,3507,3507",
+    ]
+
+    for number in [0, 2] {
+      expect anonymous().get("/publications/{id}/tables/{number}/csv").status() == 404
+    }
+  })
+}

@@ -1,8 +1,10 @@
 // The routes that anyone may read.
+import csv
 import error
 import json { Json }
 import time { YearMonth }
-import server/http { Anyone, Request }
+import server/http { Anyone, Request, Response }
+import server/sheets
 import server/verbs { Verbs }
 import ./publication { Publication, PublicTable }
 import ./state { database, State }
@@ -10,6 +12,7 @@ import ./state { database, State }
 pub fn add_routes(edit router: http.Router<Text>) {
   router.read("GET /publications", list)
   router.read("GET /publications/:id", show)
+  router.read("GET /publications/:id/tables/:number/csv", download)
 }
 
 data Wanted is http.Query { cursor: Text = "" }
@@ -62,4 +65,22 @@ fn table_view(table: PublicTable) -> TableView {
     columns: frame.columns.map(column => column.label()),
     guest_nights: table.figures,
   }
+}
+
+type TableNumber = Int where it >= 1
+
+// A blank is an x, as is usual in official statistics, since a spreadsheet takes an empty cell
+// for 0.
+fn download(_: Anyone, request: Request, id: Str, number: TableNumber) -> Response {
+  table = database.read(request, state => {
+    table_view(error.found(error.found(state.publications.get(id)).tables.get(number - 1)))
+  })
+
+  var sheet = csv.Writer.for_people(',', [:words])
+  sheet.write_row([table.title] + table.columns)
+  for i, label in table.rows {
+    sheet.write_row([label] + table.guest_nights[i].map(figure => figure.map(n => "{n}") else "x"))
+  }
+
+  sheets.download("table-{number}.csv", sheet)
 }
