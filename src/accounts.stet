@@ -61,6 +61,11 @@ fn invite(head: Staff<Text>, request: Request, invitation: Invitation) -> Respon
 
   code = auth.new_token()
   response = database.write(request, head, (state, tx) => {
+    // The library would renew an open invitation, and its account might then change role or hotel.
+    if tx.members.by_name(name) is not none {
+      fail error.conflict("That name is taken.", code: "taken")
+    }
+
     member = password_reset.invite_by_hand(edit tx, name, code, members.as_staff(head), database)
     members.set_role(edit tx, member.id, role.rank, members.as_staff(head), database)
     if hotel is some(id) {

@@ -122,6 +122,19 @@ test "only the head invites, and a code works once" {
   })
 }
 
+test "a name that has an open invitation can't be invited again" {
+  with_server(() => {
+    head = log_in("head")
+    palms = head.post("/hotels", hotel_form("Palms", "North", "Luxury")).text_at("id")
+    id = invite_hotelier(head, "pat", palms).text_at("id")
+    expect invite_hotelier(head, "pat", palms).status() == 409
+    expect invite_statistician(head, "PAT").status() == 409
+
+    expect head.delete("/accounts/{id}").status() == 204
+    expect invite_statistician(head, "pat").status() == 201
+  })
+}
+
 test "a removed account, or an old password, no longer works" {
   with_server(() => {
     head = log_in("head")
