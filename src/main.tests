@@ -1,7 +1,10 @@
 // These tests run the real server on a simulated network, disk and clock.
 import json
 import tasks
+import server/access_test { Customer }
+import server/request_search
 import server/scenarios { Reply, TestClient, anonymous, as_user, kill, start }
+import server/two_worlds
 
 with scenarios
 
@@ -132,6 +135,17 @@ test "a name that has an open invitation can't be invited again" {
 
     expect head.delete("/accounts/{id}").status() == 204
     expect invite_statistician(head, "pat").status() == 201
+  })
+}
+
+test "an invitation ends with its account" {
+  with_server(() => {
+    head = log_in("head")
+    invited = invite_statistician(head, "sam")
+    expect head.delete("/accounts/{invited.text_at("id")}").status() == 204
+
+    form = json.object().put("code", invited.text_at("code")).put("password", "sam password")
+    expect anonymous().post("/join", form.finish()).status() == 403
   })
 }
 
@@ -416,5 +430,81 @@ test "a published table can be downloaded as CSV" {
     for number in [0, 2] {
       expect anonymous().get("/publications/{id}/tables/{number}/csv").status() == 404
     }
+  })
+}
+
+// A month is published once, so that's done here and not for each customer.
+fn with_publication(scene: fn()) {
+  with_server(() => {
+    head = log_in("head")
+    _ = open_hotel(head, "first", "North", "Resort").file("2026-12", 100)
+    sam = join("sam", invite_statistician(head, "sam"))
+    december = [table_form("district", "class", from: "2026-12", through: "2026-12")]
+    expect approve(head, stage(sam, december).text_at("id")).status() == 200
+    scene()
+  })
+}
+
+// A customer is a hotel. Its set-up leaves a rejected release and a staged one.
+fn set_up_customer(name: Str) -> Customer {
+  head = log_in("head")
+  hotelier = open_hotel(head, name, "North", "Resort")
+  statistician = join("{name}-sam", invite_statistician(head, "{name}-sam"))
+  invited = invite_hotelier(head, "{name}-spare", hotelier.hotel)
+  change = json.object()
+    .put("old_password", "{name}-spare password")
+    .put("new_password", "{name}-spare new password")
+  spare = as_user("{name}-spare")
+    .with_login(join("{name}-spare", invited).post("/password", change.finish()))
+
+  for month in ["2027-01", "2027-02"] { _ = hotelier.file(month, 100) }
+
+  _ = hotelier.client.delete("/returns/2027-02")
+  _ = head.post("/releases/{stage(statistician).text_at("id")}/reject", `{"note":"Not yet"}`)
+  _ = stage(statistician)
+
+  Customer {
+    people: [hotelier.client],
+    staff: [head, statistician],
+    staff_only: ["/accounts/*", "/hotels/*", "/releases/*"],
+    refused: [(statistician, "/accounts/*")],
+    leavers: [(spare, head.new_request("DELETE", "/accounts/{invited.text_at("id")}", ""))],
+  }
+}
+
+test "each route keeps hotels apart" {
+  set_time_limit(5m)
+
+  // An invitation's code works for whoever is handed it. Another test has that it ends with its
+  // account.
+  access_test.run(with_publication, set_up_customer, [
+    :shared("/publications/*"),
+    :shared_input("POST /join", "code"),
+    :outlives_removal("POST /join"),
+  ])
+}
+
+test "no sequence of requests breaks a rule, panics or gets a 500" (seed: request_search.Seed) {
+  set_time_limit(5m)
+  request_search.run(with_publication, seed, set_up_customer)
+}
+
+test "other hotels and the public can't tell how two blanks divide their sum" {
+  two_worlds.run(with_server, worlds => {
+    island = open_island()
+    (north, south) = (island.hotels[0], island.hotels[4])
+    _ = worlds.secretly_either(
+      owner: north.client,
+      outsiders: [island.hotels[1].client, anonymous()],
+      () => {
+        _ = south.file("2027-01", 290)
+        north.file("2027-01", 787)
+      },
+      () => {
+        _ = south.file("2027-01", 330)
+        north.file("2027-01", 747)
+      },
+    )
+    _ = publish(island, [table_form("district", "class")])
   })
 }
