@@ -22,7 +22,9 @@ pub fn add_routes(edit router: http.Router<Text>) {
   router.read("GET /releases/:id/preview", preview)
   router.write("POST /releases/:id/approve", approve)
   router.write("POST /releases/:id/reject", reject)
-  router.with(http.Options { cpu: 60s, time_limit: 120s }, group => {
+
+  // A small island's release takes well under a second. These leave room for slow/largest.sh.
+  router.with(http.Options { cpu: 60s, time_limit: 120s, memory: 2 << 30 }, group => {
     group.write("POST /releases", stage)
   })
 }
