@@ -26,6 +26,13 @@ table may(role: Role, action: Action) -> Bool {
   _                      | _       => false
 }
 
+// Nobody approves their own release, and a hotel has none of the staff's rights.
+claim every role: Role {
+  may(role, :decide) == (role is :head) and not (may(role, :stage) and may(role, :decide))
+}
+
+claim every action: Action { not may(:hotel, action) }
+
 // Who is asking. The fields are private, so that handlers can't test a role themselves.
 pub check Viewer { role: Role, hotel: Text? }
 

@@ -1,6 +1,7 @@
 // Turns returns into a release's tables, and holds the claims about them. suppression.stet proposes
 // the further blanks, and nothing here takes its word that they're enough.
 import ./layout { Frame }
+import ./promises
 import ./sensitivity { Policy, Risk }
 import ./suppression { EarlierTable, Plan, Secret }
 import ./survey { Return }
@@ -27,6 +28,28 @@ pub fn compile(
   policy: Policy,
   earlier: [EarlierTable] = [],
 ) -> List<Table> {
+  claim if succeeds {
+    result.size == frames.size and every at, table in result { table.frame == frames[at] }
+  }
+
+  claim if succeeds {
+    every table in result { promises.is_exact(table, filed) }
+  }
+
+  claim if succeeds {
+    every table in result { promises.hides_what_is_sensitive(table, filed, policy) }
+  }
+
+  claim if succeeds {
+    every a in result {
+      every b in result { promises.hide_alike(a, b, filed) }
+    }
+  }
+
+  claim if succeeds {
+    every table in result { promises.has_no_lone_blank(table) }
+  }
+
   plan = suppression.plan(frames, filed, policy, earlier)
   tables = frames.map(frame => fill(frame, filed, policy, plan))
   if tables.any(table => has_lone_blank(table)) { panic("a blank can be found by subtraction") }
@@ -35,6 +58,16 @@ pub fn compile(
 }
 
 fn fill(frame: Frame, filed: [Return], policy: Policy, plan: Plan) -> Table {
+  claim result.frame == frame and promises.has_every_cell(result)
+  claim every i, row in result.cells {
+    every j, cell in row {
+      cell == cell_of(promises.returns_at(result, i, j, filed), policy, plan)
+    }
+  }
+
+  claim promises.is_exact(result, filed)
+  claim promises.hides_what_is_sensitive(result, filed, policy)
+
   cells = frame.rows.map(row => {
     in_row = filed.filter(each => frame.period.has(each.block.month) and row.covers(each.block))
     frame.columns.map(
@@ -47,6 +80,9 @@ fn fill(frame: Frame, filed: [Return], policy: Policy, plan: Plan) -> Table {
 
 // A cell depends on its returns and not on where it is, so it's the same in every table.
 fn cell_of(filed: [Return], policy: Policy, plan: Plan) -> Cell {
+  claim result.nights == filed.sum(each => each.nights)
+  claim (result.blank is some(:sensitive(_))) == not sensitivity.is_fit_to_publish(filed, policy)
+
   blank: Reason? = match sensitivity.risk_of(filed, policy) {
     some(risk) => :sensitive(risk)
     none => plan.secret_behind(filed).map(secret => :protects(secret))
@@ -61,6 +97,9 @@ fn cell_of(filed: [Return], policy: Policy, plan: Plan) -> Cell {
 
 // Whether any row or column, with its total, has exactly one blank.
 fn has_lone_blank(table: Table) -> Bool {
+  proved require promises.has_every_cell(table)
+  claim result == not promises.has_no_lone_blank(table)
+
   if table.cells.any(row => row.count(cell => cell.blank is not none) == 1) { return true }
   for j in 0..table.frame.columns.size {
     if table.cells.count(row => row[j].blank is not none) == 1 { return true }

@@ -15,7 +15,24 @@ pub fn Publication.months(self) -> List<YearMonth> {
 }
 
 pub fn public_version(title: Name, tables: [Table]) -> Publication {
+  claim result.tables.size == tables.size
+  claim every at, table in tables { is_public_form(result.tables[at], table) }
+
   Publication { title, tables: tables.map(table => public_table(table)) }
+}
+
+// It has the same headings and cells, with each blank's figure left out and every other as it was.
+spec fn is_public_form(public: PublicTable, table: Table) -> Bool {
+  public.frame == table.frame
+    and public.figures.size == table.cells.size
+    and every i, row in table.cells {
+      public.figures[i].size == row.size and every j, cell in row {
+        match public.figures[i][j] {
+          some(figure) => cell.blank is none and figure == cell.nights
+          none => cell.blank is not none
+        }
+      }
+    }
 }
 
 fn public_table(table: Table) -> PublicTable {

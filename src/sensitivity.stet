@@ -12,16 +12,10 @@ pub type Risk = too_few_contributors | dominant_contributor
 // A hotel contributes once, however many months it has. One with no guests hides nobody, since its
 // neighbors know that it was shut.
 pub fn contributors(filed: [Return]) -> Set<Text> {
-  claim every hotel: Text {
-    result.has(hotel) == filed.any(each => each.hotel == hotel and each.nights > 0)
-  }
+  claim every hotel: Text { result.has(hotel) == hotels_with_guests(filed).has(hotel) }
+  claim result.size == hotels_with_guests(filed).size()
 
-  var hotels = Set<Text>()
-  for each in filed {
-    if each.nights > 0 { hotels.add(each.hotel) }
-  }
-
-  hotels
+  Set.of(filed.filter_map(each => if each.nights > 0 { each.hotel } else { none }))
 }
 
 spec fn nights_of(hotel: Str, filed: [Return]) -> Int {
@@ -30,21 +24,22 @@ spec fn nights_of(hotel: Str, filed: [Return]) -> Int {
 
 spec fn all_nights(filed: [Return]) -> Int { filed.sum(each => each.nights) }
 
+pub spec fn is_fit_to_publish(filed: [Return], policy: Policy) -> Bool {
+  filed.size == 0
+    or (hotels_with_guests(filed).size() >= policy.min_contributors and every each in filed {
+      nights_of(each.hotel, filed) * 100 <= all_nights(filed) * policy.max_share_percent
+    })
+}
+
+spec fn hotels_with_guests(filed: [Return]) -> SpecSet<Text> {
+  SpecSet.of(filed.filter(each => each.nights > 0).map(each => each.hotel))
+}
+
 // Returns none if the sum of these returns may be published.
 pub fn risk_of(filed: [Return], policy: Policy) -> Risk? {
+  claim (result is none) == is_fit_to_publish(filed, policy)
   claim (result == some(:too_few_contributors))
-    == (filed.size > 0 and contributors(filed).size < policy.min_contributors)
-  claim if result is none {
-    every each in filed {
-      nights_of(each.hotel, filed) * 100 <= all_nights(filed) * policy.max_share_percent
-    }
-  }
-
-  claim if result == some(:dominant_contributor) {
-    any hotel: Text {
-      nights_of(hotel, filed) * 100 > all_nights(filed) * policy.max_share_percent
-    }
-  }
+    == (filed.size > 0 and hotels_with_guests(filed).size() < policy.min_contributors)
 
   // The harm: a published figure is never one hotel's own.
   claim if result is none {
