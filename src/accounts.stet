@@ -79,9 +79,12 @@ fn invite(head: Staff<Text>, request: Request, invitation: Invitation) -> Respon
   response.with_token("code", code)
 }
 
+// A head may remove another, or a former head would keep their access. Since nobody removes
+// themselves, one head is always left.
 fn remove(head: Staff<Text>, request: Request, id: Str) -> Response {
   database.write(request, head, (_, tx) => {
-    members.remove_account(edit tx, id, members.as_staff(head), database)
+    if id == tx.user_id { fail error.forbidden("You can't remove your own account.") }
+    members.remove_account(edit tx, id, members.allowed_by_app(), database)
     http.empty(204)
   })
 }

@@ -149,6 +149,23 @@ test "an invitation ends with its account" {
   })
 }
 
+test "a new head can remove the old one, but not themselves" {
+  with_server(() => {
+    old_head = log_in("head")
+    kill()
+    start(["HEAD_NAME=next", "HEAD_PASSWORD=next password"])
+
+    new_head = log_in("next")
+    listed = new_head.get("/accounts")
+    for at in 0..2 {
+      expected = if listed.text_at("accounts.{at}.name") == "head" { 204 } else { 403 }
+      expect new_head.delete("/accounts/{listed.text_at("accounts.{at}.id")}").status() == expected
+    }
+
+    expect old_head.get("/releases").status() == 401
+  })
+}
+
 test "a removed account, or an old password, no longer works" {
   with_server(() => {
     head = log_in("head")

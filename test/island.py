@@ -98,8 +98,8 @@ def run():
         for asked, published in zip(tables, timed("GET", f"/publications/{release}")["tables"]):
             check(asked, published, returns)
 
-    for path in ("/hotels", "/accounts", "/releases"):
-        timed("GET", path, head)
+    for name, count in (("hotels", HOTELS), ("accounts", HOTELS + 2), ("releases", 2)):
+        assert len(timed("GET", f"/{name}", head)[name]) == count, name
 
 
 with tempfile.TemporaryDirectory() as data, tempfile.TemporaryFile("w+") as log:
