@@ -17,3 +17,28 @@
 4. Every visible figure is the exact sum of its returns.
 5. Nothing is public until the unit's head approves it, and what they approved never changes.
 6. Only a hotel can file its returns, and only it and the unit's staff can read them.
+
+## Other rules
+
+- A hotel that had no guests isn't a contributor. A cell whose returns are all 0 is hidden, and a
+  cell with no returns shows 0, even if its hotels just haven't filed.
+- Over several months, a hotel counts once, and its share is that of all its months together.
+- A total is hidden like any other cell. Further blanks fall on the smaller figures first.
+- A hotel that's alone in a blank can't find a sensitive figure by subtracting its own from that
+  row's or column's blanks.
+- A blank of an earlier publication stays hidden in later ones. If a sensitive cell can already be
+  worked out from earlier ones, as after the settings are tightened, staging fails with `already_known`.
+- A release keeps the thresholds that it was staged under.
+- A release is outdated, and has to be staged again, once a return in its months changes, or another
+  release that shares a month with it is published. That includes sharing through other published tables.
+- The head can't stage a release, and a statistician can't approve one. A decision is final.
+- A return is for a month that has ended (in UTC), from 2000 on, and has 0 to 10,000,000 guest nights.
+  It counts under the district and class that the hotel had when it was last filed.
+- Every month of a table has to have at least one return.
+- A release has up to 20 tables, 36 months and 20,000 cells. The register holds 1,000 hotels, and
+  none is ever removed.
+- Names are compared without regard to case. Two hotels can't share one, a district or a class keeps
+  the spelling that other hotels have for it, and neither can be called Total.
+- An invitation's code works once, within a week, for whoever holds it. So the head is trusted not to
+  use one themselves. Someone who forgets their password is removed and invited again.
+- A head can remove any account but their own, including a former head's.
