@@ -370,6 +370,22 @@ test "a correction that races with staging and approval is either counted or ref
   })
 }
 
+test "of two approvals and a correction of one month at the same time, just one succeeds" {
+  with_server(() => {
+    head = log_in("head")
+    palms = open_hotel(head, "palms", "North", "Resort")
+    _ = palms.file("2027-01", 100)
+    sam = join("sam", invite_statistician(head, "sam"))
+    ids = [stage(sam).text_at("id"), stage(sam).text_at("id")]
+
+    statuses = simulate(only: [], () => tasks.map_index(3, at => {
+      if at == 2 { palms.file("2027-01", 101).status() } else { approve(head, ids[at]).status() }
+    }))
+
+    expect statuses.sorted() == [200, 409, 409]
+  })
+}
+
 test "whatever fails, a release is published and its month closed together, or neither is" {
   with_server(() => {
     island = open_island()
