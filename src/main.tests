@@ -448,6 +448,123 @@ test "a cell that's already public can't be hidden by a stricter setting" {
   })
 }
 
+// Hotels of one district and class. Each has a figure for every month from January 2026 on.
+data Group { district: Text, class: Text, hotels: List<List<Int>> }
+
+fn island_of(groups: [Group]) -> Island {
+  head = log_in("head")
+  var hotels = List<Hotelier>()
+  for group in groups {
+    for figures in group.hotels {
+      hotelier = open_hotel(head, "hotel{hotels.size}", group.district, group.class)
+      for at, nights in figures {
+        expect hotelier.file("2026-0{at + 1}", nights).status() == 200
+      }
+
+      hotels.push(hotelier)
+    }
+  }
+
+  Island { head, sam: join("sam", invite_statistician(head, "sam")), hotels }
+}
+
+fn public_figures(id: Str, table: Int = 0) -> Text {
+  anonymous().get("/publications/{id}").json_at("tables.{table}.guest_nights")
+}
+
+// Publishes January, February, March and then the quarter, and returns their ids. The rows are
+// East, North and West.
+fn publish_quarter(east: List<List<Int>>) -> List<Text> {
+  island = island_of([
+    Group { district: "East", class: "Guesthouse", hotels: east },
+    Group { district: "North", class: "Guesthouse", hotels: [[300; 3], [310; 3], [320; 3]] },
+    Group { district: "West", class: "Guesthouse", hotels: [[200; 3], [210; 3], [220; 3]] },
+  ])
+
+  [(1, 1), (2, 2), (3, 3), (1, 3)].map(((from, through)) => {
+    publish(island, [table_form("district", "class", "2026-0{from}", "2026-0{through}")])
+  })
+}
+
+test "a quarter less January doesn't give away the one hotel that stayed open" {
+  with_server(() => {
+    ids = publish_quarter([[100, 81, 122], [110, 0, 0], [120, 0, 0]])
+    expect ids.map(id => public_figures(id)) == [
+      "[[330,330],[930,930],[630,630],[1890,1890]]",
+      "[[null,null],[930,930],[null,null],[1641,1641]]",
+      "[[null,null],[930,930],[null,null],[1682,1682]]",
+      "[[null,null],[2790,2790],[null,null],[5213,5213]]",
+    ]
+
+    seen = log_in("head").get("/releases/{ids[3]}")
+    expect seen.text_at("tables.0.cells.0.0.blank.reason") == "prevents_subtraction"
+    expect seen.text_at("tables.0.cells.0.0.blank.explanation")
+      == "It would give away East / Guesthouse in 2026-02 and 2026-03, taken together."
+  })
+}
+
+test "a hotel's sum is protected over months that aren't adjacent" {
+  with_server(() => {
+    ids = publish_quarter([[81, 100, 122], [0, 110, 0], [0, 120, 0]])
+    expect public_figures(ids[1]) == "[[330,330],[930,930],[630,630],[1890,1890]]"
+    expect public_figures(ids[3]) == "[[null,null],[2790,2790],[null,null],[5213,5213]]"
+  })
+}
+
+test "a quarter less January doesn't give away two hotels' sum" {
+  with_server(() => {
+    ids = publish_quarter([[100, 81, 122], [110, 90, 95], [120, 0, 0]])
+    expect public_figures(ids[3]) == "[[null,null],[2790,2790],[null,null],[5398,5398]]"
+  })
+}
+
+test "a quarter has no blank if each of its months was fit to publish" {
+  with_server(() => {
+    ids = publish_quarter([[100, 81, 122], [110, 90, 95], [120, 70, 75]])
+    expect not ids.any(id => public_figures(id).contains("null"))
+    expect public_figures(ids[3]) == "[[863,863],[2790,2790],[1890,1890],[5543,5543]]"
+  })
+}
+
+// North is the luxury class and these budget hotels.
+fn island_with(north_budget: List<List<Int>>) -> Island {
+  island_of([
+    Group { district: "North", class: "Luxury", hotels: [[100, 110], [120, 130], [140, 150]] },
+    Group { district: "North", class: "Budget", hotels: north_budget },
+    Group { district: "South", class: "Budget", hotels: [[60, 65], [70, 75], [80, 85]] },
+  ])
+}
+
+fn two_months(rows: Str, columns: Str) -> Text { table_form(rows, columns, "2026-01", "2026-02") }
+
+// Stages district by class, and returns why North / Budget is blank in it.
+fn reason_for_north_budget(island: Island) -> Text {
+  staged = stage(island.sam, [two_months("district", "class")])
+  expect staged.status() == 201
+  island.head.get("/releases/{staged.text_at("id")}").text_at("tables.0.cells.0.0.blank.reason")
+}
+
+test "the totals of two tables in one release don't differ by one hotel" {
+  with_server(() => {
+    island = island_with([[40, 47]])
+    id = publish(island, [two_months("district", "month"), two_months("class", "month")])
+    expect public_figures(id, 0) == "[[400,437,837],[210,225,435],[610,662,1272]]"
+    expect public_figures(id, 1) == "[[null,null,null],[null,null,null],[610,662,1272]]"
+    expect reason_for_north_budget(island) == "too_few_contributors"
+  })
+}
+
+test "the totals of two releases don't differ by one hotel" {
+  with_server(() => {
+    island = island_with([[40, 47]])
+    expect public_figures(publish(island, [two_months("district", "month")]))
+      == "[[400,437,837],[210,225,435],[610,662,1272]]"
+    expect public_figures(publish(island, [two_months("class", "month")]))
+      == "[[null,null,null],[null,null,null],[610,662,1272]]"
+    expect reason_for_north_budget(island) == "too_few_contributors"
+  })
+}
+
 test "a published table can be downloaded as CSV" {
   with_server(() => {
     id = publish(open_island(), [table_form("district", "class")])
