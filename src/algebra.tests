@@ -3,7 +3,12 @@
 // Each vector says how many times each unknown is added. Returns whether `wanted` can be made from
 // multiples of those that are `given`.
 pub fn can_derive(given: [List<Int>], wanted: [Int]) -> Bool {
-  reduced(echelon(given), wanted).all(count => count == 0)
+  follows_from(echelon(given), wanted)
+}
+
+// The same, for vectors that came from `echelon`.
+pub fn follows_from(basis: [List<Int>], wanted: [Int]) -> Bool {
+  reduced(basis, wanted).all(count => count == 0)
 }
 
 // Returns vectors that say the same, each of which is 0 wherever an earlier one begins.

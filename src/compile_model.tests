@@ -36,13 +36,13 @@ fn random_island(edit rng: Rng) -> List<Return> {
   filed
 }
 
-fn random_frames(edit rng: Rng, filed: [Return]) -> List<Frame> {
+fn random_frames(edit rng: Rng, filed: [Return], months: Int = 3) -> List<Frame> {
   var frames = List<Frame>()
   for _ in 0..=rng.below(4) {
     rows = pick(edit rng, Dimension.all)
     columns = pick(edit rng, Dimension.all.filter(other => other != rows))
-    first = 1 + rng.below(3)
-    period = Period { from: month(first), through: month(first + rng.below(4 - first)) }
+    first = 1 + rng.below(months)
+    period = Period { from: month(first), through: month(first + rng.below(months + 1 - first)) }
     layout = Layout { title: "Nights", rows, columns, period }
     frames.push(layout.frame(filed.map(each => each.block)))
   }
@@ -94,20 +94,33 @@ fn added(cells: [Seen], filed: [Return]) -> List<Int> {
   List.filled_by(filed.size, at => cells.sum(cell => cell.counts[at]))
 }
 
-fn nights(counts: [Int], filed: [Return], hotel: Text? = none) -> Int {
+fn nights(counts: [Int], filed: [Return]) -> Int {
   var total = 0
-  for at, each in filed {
-    if hotel is none or hotel == some(each.hotel) { total += counts[at] * each.nights }
-  }
+  for at, each in filed { total += counts[at] * each.nights }
 
   total
 }
 
-fn says_too_much(counts: [Int], filed: [Return]) -> Bool {
-  shares = Set.of(filed.map(each => each.hotel)).keys().map(hotel => nights(counts, filed, hotel))
+fn shares_of(counts: [Int], filed: [Return]) -> List<Int> {
+  var by_hotel = Map<Text, Int>()
+  for at, each in filed {
+    by_hotel.get_or_insert(each.hotel, 0) += counts[at] * each.nights
+  }
+
+  by_hotel.values()
+}
+
+fn has_too_few(counts: [Int], filed: [Return], fewest: Int) -> Bool {
+  counts.has(1) and shares_of(counts, filed).count(share => share > 0) < fewest
+}
+
+fn is_dominated(counts: [Int], filed: [Return]) -> Bool {
   total = nights(counts, filed)
-  counts.has(1)
-    and (shares.count(share => share > 0) < 3 or shares.any(share => share * 10 > total * 7))
+  shares_of(counts, filed).any(share => share * 10 > total * 7)
+}
+
+fn says_too_much(counts: [Int], filed: [Return], fewest: Int = 3) -> Bool {
+  has_too_few(counts, filed, fewest) or is_dominated(counts, filed)
 }
 
 fn check_table(table: Table, filed: [Return]) {
@@ -149,19 +162,21 @@ test "no reader can find a blank or a return, and every figure is exact" (seed: 
   check_reader(tables, filed)
 }
 
+fn as_earlier(published: [Table]) -> List<EarlierTable> {
+  published.map(table => EarlierTable {
+    publication: "Earlier",
+    table: 0,
+    frame: table.frame,
+    figures: table.cells.map(row => row.map(cell => cell.shown())),
+  })
+}
+
 test "a reader who has several releases finds no more" (seed: u64) {
   var rng = random.new(seed), published = List<Table>()
   filed = random_island(edit rng)
   for _ in 0..3 {
-    earlier = published.map(table => EarlierTable {
-      publication: "Earlier",
-      table: 0,
-      frame: table.frame,
-      figures: table.cells.map(row => row.map(cell => cell.shown())),
-    })
-
     frames = random_frames(edit rng, filed)
-    tables = compile.compile(frames, filed, Policy {}, earlier) catch refusal {
+    tables = compile.compile(frames, filed, Policy {}, as_earlier(published)) catch refusal {
       check_refusal(frames[refusal.spot.table], refusal.spot, published, filed)
       continue
     }
@@ -172,9 +187,9 @@ test "a reader who has several releases finds no more" (seed: u64) {
 }
 
 // A release is only refused for a cell that's sensitive, and that a reader really can find.
-fn check_refusal(frame: Frame, spot: Spot, published: [Table], filed: [Return]) {
+fn check_refusal(frame: Frame, spot: Spot, published: [Table], filed: [Return], fewest: Int = 3) {
   counts = counts_in(frame.period, spot.row, spot.column, filed)
-  expect says_too_much(counts, filed)
+  expect says_too_much(counts, filed, fewest)
   expect algebra.can_derive(known_from(cells_of(published, filed)), counts)
 }
 
@@ -190,5 +205,87 @@ test "nothing is hidden if every block is fit to publish" (seed: u64) {
 
   for table in compile.compile(random_frames(edit rng, filed), filed, Policy {}) {
     expect table.cells.all(row => row.all(cell => cell.blank is none))
+  }
+}
+
+const season = 5  // months
+
+// Each district and class has a few hotels, which are often shut, and may differ greatly in size.
+fn seasonal_island(edit rng: Rng) -> List<Return> {
+  var filed = List<Return>()
+  for district in districts[..2 + rng.below(2)] {
+    for class in classes[..1 + rng.below(2)] {
+      shut_in_ten = pick(edit rng, [0, 0, 3, 6])
+      for hotel in 0..rng.below(6) {
+        for number in 1..=season {
+          if rng.below(20) == 0 { continue }
+          filed.push(Return {
+            hotel: "{district} {class} {hotel}",
+            block: Block { month: month(number), district, class },
+            nights: if rng.below(10) < shut_in_ten { 0 } else { pick(edit rng, figures[1..]) },
+          })
+        }
+      }
+    }
+  }
+
+  rng.shuffle(edit filed)
+  filed
+}
+
+// Each district and class's sum over these months.
+fn sums_over(months: [YearMonth], filed: [Return]) -> List<List<Int>> {
+  Set.of(filed.map(each => (each.block.district, each.block.class))).keys().map(place => {
+    filed.map(each => {
+      Block { district, class, .. } = each.block
+      if (district, class) == place and months.has(each.block.month) { 1 } else { 0 }
+    })
+  })
+}
+
+fn sums_of_too_few(filed: [Return], fewest: Int) -> List<List<Int>> {
+  var choices: List<List<YearMonth>> = [[]]
+  for number in 1..=season { choices += choices.map(months => months + [month(number)]) }
+
+  choices
+    .flat_map(months => sums_over(months, filed))
+    .filter(counts => has_too_few(counts, filed, fewest))
+}
+
+// Tables with a blank for each sensitive cell and no other, which often give a sum away.
+fn careless_release(edit rng: Rng, filed: [Return]) -> List<Table> {
+  var tables = compile.compile(random_frames(edit rng, filed, season), filed, Policy {})
+  for edit table in tables {
+    for edit row in table.cells {
+      for edit cell in row {
+        if cell.blank is some(:protects(_)) { cell.blank = none }
+      }
+    }
+  }
+
+  tables
+}
+
+test "no release gives away a district and class's sum that says too much" (seed: u64) {
+  var rng = random.new(seed)
+  filed = seasonal_island(edit rng)
+  fewest = pick(edit rng, [3, 3, 4])
+  policy = Policy { min_contributors: fewest }
+  secrets = sums_of_too_few(filed, fewest)
+
+  var published = if rng.below(4) == 0 { careless_release(edit rng, filed) } else { [] }
+  for _ in 0..4 {
+    frames = random_frames(edit rng, filed, season)
+    tables = compile.compile(frames, filed, policy, as_earlier(published)) catch refusal {
+      check_refusal(frames[refusal.spot.table], refusal.spot, published, filed, fewest)
+      continue
+    }
+
+    before = known_from(cells_of(published, filed))
+    published += tables
+    after = known_from(cells_of(published, filed))
+    for sum in secrets {
+      expect algebra.follows_from(after, sum) == algebra.follows_from(before, sum)
+    }
   }
 }
