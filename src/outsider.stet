@@ -9,10 +9,10 @@
 // Coefficients are kept modulo a prime, so that they can be divided exactly and never overflow.
 const prime = 2_147_483_647
 
-type Coefficient = Int where 0 <= it < prime
+pub type Coefficient = Int where 0 <= it < prime
 
 // The part of a sum that isn't known: the nonzero coefficient of each unknown that's left in it.
-type Doubt = Map<Size, Coefficient>
+pub type Doubt = Map<Size, Coefficient>
 
 pub type Outsider {
   block_count: Size,
@@ -33,7 +33,7 @@ pub fn Outsider.knows(self, sum: [Size]) -> Bool { @doubt_about(sum).is_empty() 
 
 pub fn Outsider.learn(edit self, sum: [Size]) { @eliminate(@doubt_about(sum)) }
 
-// Has `offer` keep this sum unknown, if it still is. Secrets are numbered from 0 as they're added.
+// Has `secret_settled_by` watch this sum. Secrets are numbered from 0 as they're added.
 pub fn Outsider.add_secret(edit self, sum: [Size]) {
   doubt = @doubt_about(sum)
   for unknown, _ in doubt { @mentions[unknown].add(@doubts.size) }
@@ -41,22 +41,57 @@ pub fn Outsider.add_secret(edit self, sum: [Size]) {
   @doubts.push(doubt)
 }
 
-// Returns the first secret that this sum would give away. If there's none, the reader learns the
-// sum.
-pub fn Outsider.offer(edit self, sum: [Size]) -> Size? {
-  doubt = @doubt_about(sum)
+// Returns the first secret that's still unknown, and that the reader would have without this doubt.
+pub fn Outsider.secret_settled_by(self, doubt: Doubt) -> Size? {
   pivot = try @pivot_of(doubt)
 
   // One more equation settles just those doubts that are multiples of it.
-  exposed = @mentions[pivot].keys()
+  settled = @mentions[pivot].keys()
     .filter(at => at >= @block_count and is_multiple(@doubts[at], doubt, pivot))
-  if exposed.min() is some(first) { return first - @block_count }
-
-  @eliminate(doubt)
-  none
+  (try settled.min()) - @block_count
 }
 
-fn Outsider.doubt_about(self, sum: [Size]) -> Doubt {
+// Any combination that this doubt would settle has one of these blocks.
+pub fn Outsider.blocks_touched_by(self, doubt: Doubt) -> List<Size> {
+  pivot = @pivot_of(doubt) else return []
+  @mentions[pivot].keys().filter(at => at < @block_count)
+}
+
+// Looks for multiples of some of these blocks whose total is still unknown, and that the reader
+// would have without this doubt. Returns the blocks that take part, in rising order.
+pub fn Outsider.combination_settled_by(self, doubt: Doubt, blocks: [Size]) -> List<Size>? {
+  // Most doubts fail this test, which is much quicker than what follows.
+  is_within = doubt.all((unknown, _) => blocks.any(block => @doubts[block].has(unknown)))
+  if doubt.is_empty() or not is_within { return none }
+
+  // A marker for each block, numbered after the unknowns, shows where its doubt has been added.
+  var basis = List<(Size, Doubt)>()
+  for block in blocks {
+    var marked = copy @doubts[block]
+    marked[@block_count + block] = 1
+    row = reduced(marked, basis)
+    if row.keys().first_where(unknown => unknown < @block_count) is some(lead) {
+      basis.push((lead, row))
+    }
+  }
+
+  rest = reduced(doubt, basis).keys()
+  if rest.any(unknown => unknown < @block_count) { return none }
+  rest.map(marker => Size(marker - @block_count)).sorted()
+}
+
+// Subtracts enough of each row to remove its lead, an unknown that no later row has.
+fn reduced(take doubt: Doubt, basis: [(Size, Doubt)]) -> Doubt {
+  for (lead, row) in basis {
+    amount = doubt.get(lead) else continue
+    factor = amount * (prime - inverse(row[lead])) % prime
+    for unknown, coefficient in row { add_term(edit doubt, unknown, coefficient * factor % prime) }
+  }
+
+  doubt
+}
+
+pub fn Outsider.doubt_about(self, sum: [Size]) -> Doubt {
   var doubt = Doubt()
   for block in sum {
     for unknown, coefficient in @doubts[block] { add_term(edit doubt, unknown, coefficient) }
@@ -71,7 +106,7 @@ fn Outsider.pivot_of(self, doubt: Doubt) -> Size? {
 }
 
 // Takes `equation` as known, and subtracts it from each doubt that has its pivot.
-fn Outsider.eliminate(edit self, equation: Doubt) {
+pub fn Outsider.eliminate(edit self, equation: Doubt) {
   pivot = @pivot_of(equation) else return
   scale = prime - inverse(equation[pivot])
   for at in @mentions[pivot].keys() {

@@ -1,5 +1,12 @@
 import ./algebra
 
+// Returns the first secret that this sum would give away. If there's none, the reader learns it.
+fn Outsider.offer(edit self, sum: [Size]) -> Size? {
+  secret = @secret_settled_by(@doubt_about(sum))
+  if secret is none { @learn(sum) }
+  secret
+}
+
 test "a total and all but one of its parts give away the last" {
   var reader = Outsider(3)
   reader.add_secret([2])
@@ -49,4 +56,32 @@ test "an Outsider agrees with elimination in whole numbers" (steps: List<Step>, 
 
     expect reader.knows(blocks_of(asked)) == algebra.can_derive(given, vector_of(asked))
   }
+}
+
+test "a combination is found just when one is settled" (known: List<Sum>, asked: Sum, among: Sum) {
+  var reader = Outsider(6)
+  for sum in known { reader.learn(blocks_of(sum)) }
+
+  given = known.map(sum => vector_of(sum))
+  doubt = reader.doubt_about(blocks_of(asked))
+  found = reader.combination_settled_by(doubt, blocks_of(among))
+  is_new = not algebra.can_derive(given, vector_of(asked))
+  expect (found is not none)
+    == (is_new and algebra.can_derive(given + each_alone(blocks_of(among)), vector_of(asked)))
+
+  if found is some(blocks) {
+    expect blocks.all(block => among[block])
+    expect blocks.any(block => reader.blocks_touched_by(doubt).has(block))
+
+    // They're enough, and each is needed.
+    expect algebra.can_derive(given + each_alone(blocks), vector_of(asked))
+    for block in blocks {
+      others = blocks.filter(other => other != block)
+      expect not algebra.can_derive(given + each_alone(others), vector_of(asked))
+    }
+  }
+}
+
+fn each_alone(blocks: [Size]) -> List<List<Int>> {
+  blocks.map(block => List.filled_by(6, at => if at == block { 1 } else { 0 }))
 }

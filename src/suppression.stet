@@ -133,7 +133,12 @@ fn Planner.cover_secrets(edit self, take reader: Outsider) {
   numbered = @secrets.values()
   for entry in largest_first {
     if @covers.has(entry.key) { continue }
-    if reader.offer(entry.key) is some(number) { @covers[entry.key] = numbered[number] }
+    doubt = reader.doubt_about(entry.key)
+    if reader.secret_settled_by(doubt) is some(number) {
+      @covers[entry.key] = numbered[number]
+    } else {
+      reader.eliminate(doubt)
+    }
   }
 }
 
