@@ -1,14 +1,5 @@
 # Notes
 
-## Open questions
-
-- **How few is "too few", and how large is "dominant"?** The spec doesn't say. A figure is hidden
-  if fewer than 3 hotels had guests in it, or if one hotel has more than 70% of it. Both are settings.
-- **Is a chain one contributor?** Here each hotel is its own. Three hotels of one owner count as three.
-- **May a published month be corrected?** Here it may not, and it takes no late returns either,
-  since the old total and the new one would differ by one hotel's figure.
-- **What does a return hold?** Here it's one month's guest nights, the only figure that the spec names.
-
 ## Rules that must always hold
 
 1. A figure with too few hotels in it, or one dominant hotel, is never published.
@@ -17,9 +8,14 @@
 4. Every visible figure is the exact sum of its returns.
 5. Nothing is public until the unit's head approves it, and what they approved never changes.
 6. Only a hotel can file its returns, and only it and the unit's staff can read them.
+7. No adding and subtracting of published figures, from one release or several, gives a district and
+   class's sum with too few hotels in it, whichever months it covers.
 
 ## Other rules
 
+- Each hotel is its own contributor, even in a chain. A return holds one month's guest nights only.
+- A published month takes no corrections or late returns, since the old total and the new one would
+  differ by one hotel's figure.
 - A hotel that had no guests isn't a contributor. A cell whose returns are all 0 is hidden, and a
   cell with no returns shows 0, even if its hotels just haven't filed.
 - Over several months, a hotel counts once, and its share is that of all its months together.
@@ -28,6 +24,11 @@
   row's or column's blanks.
 - A blank of an earlier publication stays hidden in later ones. If a sensitive cell can already be
   worked out from earlier ones, as after the settings are tightened, staging fails with `already_known`.
+- If earlier publications already give a district and class's sum away, that alone refuses nothing,
+  and its other sums are still protected.
+- Where some months of a district and class have too few hotels between them, a cell is also hidden
+  if it would give their difference, or any other combination of them. So is a cell for which ruling
+  that out would take too long, which needs many hotels that take turns to open.
 - A release keeps the thresholds that it was staged under.
 - A release is outdated, and has to be staged again, once a return in its months changes, or another
   release that shares a month with it is published. That includes sharing through other published tables.

@@ -63,7 +63,14 @@ fn describe(secret: Secret) -> Text {
     :blanks_in_column(table, column) => {
       "the sum of the other blanks in column {column.label()} of table {table + 1}"
     }
+    :series(district, class, months) => "{district} / {class} in {listed(months)}, taken together"
   }
+}
+
+fn listed(months: [YearMonth]) -> Text {
+  labels = months.map(month => "{month}")
+  if labels.size == 1 { return labels[0] }
+  labels[..labels.size - 1].join(", ") + " and " + labels[labels.size - 1]
 }
 
 fn locate(spot: Spot) -> Text {

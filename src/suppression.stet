@@ -3,10 +3,12 @@
 // It offers a release's figures to an `Outsider`, largest first, and hides each one that would give
 // a secret away. So totals are the last to be lost. A cell that's hidden this way can't be worked
 // out either, since whoever had it would have the secret too.
+import time { YearMonth }
 import ./census { Census, Sum }
 import ./layout { Frame, Heading }
 import ./outsider { Outsider }
 import ./sensitivity { Policy }
+import ./series { SparseBlocks }
 import ./survey { Block, Name, Return }
 
 // Where a cell is. `table` counts from 0.
@@ -19,6 +21,7 @@ pub type Secret =
   | block(Block)  // which no table shows, but which may be the difference between two that do
   | blanks_in_row(table: Size, row: Heading)  // added together
   | blanks_in_column(table: Size, column: Heading)
+  | series(district: Name, class: Name, months: List<YearMonth>)  // over these months together
 
 // A table that readers already have. It's number `table` in the publication with that title.
 pub data EarlierTable { publication: Name, table: Size, frame: Frame, figures: List<List<Int?>> }
@@ -46,8 +49,9 @@ pub fn plan(frames: [Frame], filed: [Return], policy: Policy, earlier: [EarlierT
   planner.add_sensitive_blocks()
 
   // A round only adds blanks, and there's no new secret without a new blank, so this ends.
-  planner.cover_secrets(reader)
-  while planner.add_telling_remainders() { planner.cover_secrets(reader) }
+  sparse = SparseBlocks(planner.census, policy)
+  planner.cover_secrets(reader, sparse)
+  while planner.add_telling_remainders() { planner.cover_secrets(reader, sparse) }
 
   Plan { census: planner.census, covers: planner.covers }
 }
@@ -118,6 +122,12 @@ fn Planner.add_sensitive_blocks(edit self) {
   }
 }
 
+// These blocks are all of one district and class.
+fn Planner.series_secret(self, sum: Sum) -> Secret {
+  Block { district, class, .. } = @census.blocks[sum[0]]
+  :series(district, class, sum.map(block => @census.blocks[block].month).sorted())
+}
+
 fn Planner.is_sensitive(self, sums: [Sum]) -> Bool {
   sensitivity.risk_of(sums.flat_map(sum => @census.returns_in(sum)), @policy) is not none
 }
@@ -125,17 +135,24 @@ fn Planner.is_sensitive(self, sums: [Sum]) -> Bool {
 fn Planner.is_hidden(self, sum: Sum) -> Bool { @sensitive.has(sum) or @covers.has(sum) }
 
 // Hides each candidate that would give a secret away to this reader.
-fn Planner.cover_secrets(edit self, take reader: Outsider) {
+fn Planner.cover_secrets(edit self, take reader: Outsider, sparse: SparseBlocks) {
   for sum, _ in @secrets { reader.add_secret(sum) }
 
   // Of two equal figures, one may be a total that adds only zeros to the other.
   largest_first = @candidates.entry_list().sorted_by(entry => (-entry.value, -entry.key.size))
-  numbered = @secrets.values()
+  var numbered = @secrets.values()
   for entry in largest_first {
     if @covers.has(entry.key) { continue }
     doubt = reader.doubt_about(entry.key)
     if reader.secret_settled_by(doubt) is some(number) {
       @covers[entry.key] = numbered[number]
+    } else if sparse.settled_by(doubt, reader) is some(blocks) {
+      secret = @series_secret(blocks)
+      @covers[entry.key] = secret
+
+      // If the search was cut short, nothing else would keep this blank from being worked out.
+      reader.add_secret(entry.key)
+      numbered.push(secret)
     } else {
       reader.eliminate(doubt)
     }

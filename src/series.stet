@@ -1,0 +1,79 @@
+// Finds the sums of one district and class, over several months, that would say too much. No table
+// has to show such a sum for it to be the difference between two that do.
+import ./census { Census, Sum }
+import ./outsider { Doubt, Outsider }
+import ./sensitivity { Policy }
+import ./survey { Name }
+
+// Groups blocks by their district and class.
+fn by_series(census: Census, blocks: [Size]) -> Map<(Name, Name), Sum> {
+  blocks.group_by(block => (census.blocks[block].district, census.blocks[block].class))
+}
+
+// The blocks that have too few hotels. A sum with too few is made only of these, but they can be
+// chosen in too many ways to list, so each figure is searched for one that it would give away.
+pub type SparseBlocks {
+  min_contributors: Int,
+  hotels: Map<Size, Set<Text>>,  // each one's contributors
+  series: List<Sum>,             // grouped by district and class
+  series_of: Map<Size, Size>,
+}
+
+pub fn SparseBlocks.new(census: Census, policy: Policy) -> SparseBlocks {
+  var hotels = Map<Size, Set<Text>>(), series_of = Map<Size, Size>()
+  for block in 0..census.blocks.size {
+    contributors = sensitivity.contributors(census.returns_in([block]))
+    if contributors.size < policy.min_contributors { hotels[block] = contributors }
+  }
+
+  series = by_series(census, hotels.keys()).values()
+  for at, blocks in series {
+    for block in blocks { series_of[block] = at }
+  }
+
+  SparseBlocks { min_contributors: policy.min_contributors, hotels, series, series_of }
+}
+
+// Returns blocks of one district and class that have too few hotels between them, and whose sum the
+// reader would have without this doubt. Their difference, or any other combination, counts too.
+pub fn SparseBlocks.settled_by(self, doubt: Doubt, reader: Outsider) -> Sum? {
+  touched = Set.of(reader.blocks_touched_by(doubt).filter_map(block => @series_of.get(block)))
+  for at in touched {
+    if @search(@series[at], doubt, reader) is some(blocks) { return blocks }
+  }
+
+  none
+}
+
+// A search can take exponential time if `min_contributors` is high and many hotels take turns to
+// open. One that's cut short errs toward hiding the figure.
+const max_tries = 200
+
+// Looks for a combination of these blocks whose hotels include the `assumed` ones.
+data Attempt { blocks: Sum, assumed: Set<Text> }
+
+fn SparseBlocks.search(self, blocks: Sum, doubt: Doubt, reader: Outsider) -> Sum? {
+  var pending: List<Attempt> = [Attempt { blocks, assumed: Set() }], tries = 0
+  while pending.pop() is some(attempt) {
+    tries += 1
+    if tries > max_tries { return reader.combination_settled_by(doubt, blocks) }
+    found = reader.combination_settled_by(doubt, attempt.blocks) else continue
+    hotels = Set.of(found.flat_map(block => @hotels[block].keys()))
+    if hotels.size < @min_contributors { return found }
+
+    // These have enough hotels. But what the reader knows may turn them into other blocks that
+    // don't, and those would lack one of these hotels. Try each as the first that they lack.
+    var assumed = copy attempt.assumed
+    for hotel in hotels.difference(attempt.assumed) {
+      if assumed.size >= @min_contributors { break }
+      without = attempt.blocks.filter(block => {
+        not @hotels[block].has(hotel) and @hotels[block].union(assumed).size < @min_contributors
+      })
+
+      pending.push(Attempt { blocks: without, assumed })
+      assumed.add(hotel)
+    }
+  }
+
+  none
+}

@@ -1,0 +1,74 @@
+import random
+import time { YearMonth }
+import ./algebra
+import ./survey { Block, Return }
+
+// One district and class, with these hotels open in each month. A month's block has its position.
+fn census_of(open: [List<Int>]) -> Census {
+  var filed = List<Return>()
+  for at, hotels in open {
+    month = YearMonth { year: time.Year(2020 + at / 12), month: time.Month(1 + at % 12) }
+    block = Block { month, district: "East", class: "Guesthouse" }
+    filed.push(Return { hotel: "shut", block, nights: 0 })
+    for hotel in hotels { filed.push(Return { hotel: "{hotel}", block, nights: 10 }) }
+  }
+
+  Census(filed)
+}
+
+// The months that `figure` would give away to a reader who has the `known` sums.
+fn given_away(open: [List<Int>], known: [Sum], figure: Sum, policy: Policy = Policy {}) -> Sum? {
+  var reader = Outsider(open.size)
+  for sum in known { reader.learn(sum) }
+
+  SparseBlocks(census_of(open), policy).settled_by(reader.doubt_about(figure), reader)
+}
+
+test "months that each have too few hotels may be added up if they have enough between them" {
+  expect given_away([[1, 2], [2, 3]], [], [0, 1]) is none
+  expect given_away([[1, 2], [2, 1]], [], [0, 1]) == some([0, 1])
+}
+
+test "a sum with enough hotels can leave a remainder with too few" {
+  expect given_away([[1, 2], [3], [3], [3]], [[0, 1, 2, 3]], [0, 1]) == some([2, 3])
+}
+
+test "one hotel's change between two months is protected too" {
+  expect given_away([[1], [1, 2, 3], [1]], [[0, 1]], [1, 2]) == some([0, 2])
+}
+
+fn run_of(from: Size, count: Size) -> Sum { List.filled_by(count, at => Size(from + at)) }
+
+test "a search that would take too long counts as having found something" {
+  open: List<List<Int>> = List.filled_by(36, at => [at])
+  known = List.filled_by(12, at => run_of(at, 13))
+  policy = Policy { min_contributors: 10 }
+  expect given_away(open, [], run_of(0, 36), policy) is none
+  expect given_away(open, known, run_of(0, 36), policy) is not none
+}
+
+// The months among the first six whose bits are set.
+fn months_of(bits: Int) -> Sum { run_of(0, 6).filter(at => (bits >> at) & 1 == 1) }
+
+fn vector_of(sum: Sum) -> List<Int> {
+  List.filled_by(6, at => if sum.has(at) { 1 } else { 0 })
+}
+
+test "the search agrees with trying every choice of months" (seed: u64) {
+  var rng = random.new(seed)
+  open = List.filled_by(6, _ => List.filled_by(rng.below(4), _ => rng.below(6)))
+  known = List.filled_by(rng.below(4), _ => months_of(rng.below(64)))
+  (figure, fewest) = (months_of(rng.below(64)), 3 + rng.below(2))
+
+  given = known.map(sum => vector_of(sum))
+  exposed = List.filled_by(64, bits => months_of(bits)).filter(months => {
+    Set.of(months.flat_map(at => open[at])).size < fewest
+      and not algebra.can_derive(given, vector_of(figure))
+      and algebra.can_derive(given + months.map(at => vector_of([at])), vector_of(figure))
+  })
+
+  match given_away(open, known, figure, Policy { min_contributors: fewest }) {
+    some(months) => expect exposed.has(months)
+    none => expect exposed.is_empty()
+  }
+}
