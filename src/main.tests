@@ -565,6 +565,18 @@ test "the totals of two releases don't differ by one hotel" {
   })
 }
 
+test "the totals of two tables don't differ by a sum that one hotel dominates" {
+  with_server(() => {
+    island = island_with([[90, 95], [5, 5], [6, 6]])
+    id = publish(island, [two_months("district", "month"), two_months("class", "month")])
+    expect public_figures(id, 0) == "[[461,496,957],[210,225,435],[671,721,1392]]"
+    expect public_figures(id, 1) == "[[null,null,null],[null,null,null],[671,721,1392]]"
+    expect island.head.get("/releases/{id}").text_at("tables.1.cells.1.2.blank.explanation")
+      == "It would give away North / Budget in 2026-01 and 2026-02, taken together."
+    expect reason_for_north_budget(island) == "dominant_contributor"
+  })
+}
+
 test "a published table can be downloaded as CSV" {
   with_server(() => {
     id = publish(open_island(), [table_form("district", "class")])
