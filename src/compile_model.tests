@@ -36,18 +36,19 @@ fn random_island(edit rng: Rng) -> List<Return> {
   filed
 }
 
-fn random_frames(edit rng: Rng, filed: [Return], months: Int = 3) -> List<Frame> {
-  var frames = List<Frame>()
-  for _ in 0..=rng.below(4) {
-    rows = pick(edit rng, Dimension.all)
-    columns = pick(edit rng, Dimension.all.filter(other => other != rows))
-    first = 1 + rng.below(months)
-    period = Period { from: month(first), through: month(first + rng.below(months + 1 - first)) }
-    layout = Layout { title: "Nights", rows, columns, period }
-    frames.push(layout.frame(filed.map(each => each.block)))
-  }
+fn random_period(edit rng: Rng, months: Int) -> Period {
+  first = 1 + rng.below(months)
+  Period { from: month(first), through: month(first + rng.below(months + 1 - first)) }
+}
 
-  frames
+fn random_frame(edit rng: Rng, filed: [Return], period: Period) -> Frame {
+  rows = pick(edit rng, Dimension.all)
+  columns = pick(edit rng, Dimension.all.filter(other => other != rows))
+  Layout { title: "Nights", rows, columns, period }.frame(filed.map(each => each.block))
+}
+
+fn random_frames(edit rng: Rng, filed: [Return]) -> List<Frame> {
+  List.filled_by(1 + rng.below(4), _ => random_frame(edit rng, filed, random_period(edit rng, 3)))
 }
 
 // A cell as the public sees it. `counts` has a 1 for each return that's in it, and a 0 for the
@@ -210,19 +211,30 @@ test "nothing is hidden if every block is fit to publish" (seed: u64) {
 
 const season = 5  // months
 
-// Each district and class has a few hotels, which are often shut, and may differ greatly in size.
+// How a district and class's hotels fare. Many are steady, so that the totals can be published.
+type Trade = steady | seasonal | lopsided
+
+fn random_nights(edit rng: Rng, trade: Trade, hotel: Int) -> Nights {
+  match trade {
+    :steady => pick(edit rng, [20, 20, 25, 30])
+    :seasonal => if rng.below(2) == 0 { 0 } else { pick(edit rng, figures) }
+    :lopsided => if hotel == 0 { pick(edit rng, [2, 20, 30]) } else { 1 }
+  }
+}
+
 fn seasonal_island(edit rng: Rng) -> List<Return> {
   var filed = List<Return>()
-  for district in districts[..2 + rng.below(2)] {
-    for class in classes[..1 + rng.below(2)] {
-      shut_in_ten = pick(edit rng, [0, 0, 3, 6])
-      for hotel in 0..rng.below(6) {
+  for district in districts[..pick(edit rng, [2, 2, 3])] {
+    for class in classes[..2] {
+      if rng.below(3) == 0 { continue }
+      trade = pick(edit rng, [Trade.steady, :steady, :steady, :seasonal, :lopsided, :lopsided])
+      for hotel in 0..pick(edit rng, [1, 3, 4, 4, 5, 5]) {
         for number in 1..=season {
-          if rng.below(20) == 0 { continue }
+          if rng.below(30) == 0 { continue }
           filed.push(Return {
             hotel: "{district} {class} {hotel}",
             block: Block { month: month(number), district, class },
-            nights: if rng.below(10) < shut_in_ten { 0 } else { pick(edit rng, figures[1..]) },
+            nights: random_nights(edit rng, trade, hotel),
           })
         }
       }
@@ -231,6 +243,15 @@ fn seasonal_island(edit rng: Rng) -> List<Return> {
 
   rng.shuffle(edit filed)
   filed
+}
+
+// Tables often share the whole season, so that their totals can be subtracted.
+fn seasonal_frames(edit rng: Rng, filed: [Return]) -> List<Frame> {
+  whole = Period { from: month(1), through: month(season) }
+  List.filled_by(1 + rng.below(2), _ => {
+    period = if rng.below(2) == 0 { whole } else { random_period(edit rng, season) }
+    random_frame(edit rng, filed, period)
+  })
 }
 
 // Each district and class's sum over these months.
@@ -252,9 +273,17 @@ fn sums_of_too_few(filed: [Return], fewest: Int) -> List<List<Int>> {
     .filter(counts => has_too_few(counts, filed, fewest))
 }
 
+fn dominated_sums(tables: [Table], filed: [Return]) -> List<List<Int>> {
+  tables
+    .flat_map(
+      table => sums_over(table.frame.period.from.through(table.frame.period.through), filed)
+    )
+    .filter(counts => is_dominated(counts, filed))
+}
+
 // Tables with a blank for each sensitive cell and no other, which often give a sum away.
 fn careless_release(edit rng: Rng, filed: [Return]) -> List<Table> {
-  var tables = compile.compile(random_frames(edit rng, filed, season), filed, Policy {})
+  var tables = compile.compile(seasonal_frames(edit rng, filed), filed, Policy {})
   for edit table in tables {
     for edit row in table.cells {
       for edit cell in row {
@@ -271,11 +300,11 @@ test "no release gives away a district and class's sum that says too much" (seed
   filed = seasonal_island(edit rng)
   fewest = pick(edit rng, [3, 3, 4])
   policy = Policy { min_contributors: fewest }
-  secrets = sums_of_too_few(filed, fewest)
+  too_few = sums_of_too_few(filed, fewest)
 
   var published = if rng.below(4) == 0 { careless_release(edit rng, filed) } else { [] }
   for _ in 0..4 {
-    frames = random_frames(edit rng, filed, season)
+    frames = seasonal_frames(edit rng, filed)
     tables = compile.compile(frames, filed, policy, as_earlier(published)) catch refusal {
       check_refusal(frames[refusal.spot.table], refusal.spot, published, filed, fewest)
       continue
@@ -284,7 +313,7 @@ test "no release gives away a district and class's sum that says too much" (seed
     before = known_from(cells_of(published, filed))
     published += tables
     after = known_from(cells_of(published, filed))
-    for sum in secrets {
+    for sum in too_few + dominated_sums(published, filed) {
       expect algebra.follows_from(after, sum) == algebra.follows_from(before, sum)
     }
   }
