@@ -10,6 +10,8 @@
 6. Only a hotel can file its returns, and only it and the unit's staff can read them.
 7. No adding and subtracting of published figures, from one release or several, gives a district and
    class's sum with too few hotels in it, whichever months it covers.
+8. Nor does it give a district and class's sum for a published table's period, if one hotel
+   dominates it.
 
 ## Other rules
 
@@ -25,7 +27,7 @@
 - A blank of an earlier publication stays hidden in later ones. If a sensitive cell can already be
   worked out from earlier ones, as after the settings are tightened, staging fails with `already_known`.
 - If earlier publications already give a district and class's sum away, that alone refuses nothing,
-  and its other sums are still protected.
+  and its other sums are still protected. It's `already_known` only if a new table has it as a cell.
 - Where some months of a district and class have too few hotels between them, a cell is also hidden
   if it would give their difference, or any other combination of them. So is a cell for which ruling
   that out would take too long, which needs many hotels that take turns to open.

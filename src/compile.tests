@@ -106,6 +106,27 @@ test "two tables that are each safe alone don't differ by one hotel" {
   expect together[1].cells[1][0].blank is some(:protects(:block(_)))
 }
 
+test "a dominated sum is protected over an earlier table's period, though the new one is longer" {
+  var filed = hotels("North", "Budget", [90, 5, 6])
+    + hotels("North", "Budget", [95, 5, 6], in_month: 2)
+    + hotels("North", "Budget", [90, 90, 90], in_month: 3)
+  for number in 1..=3 {
+    filed += hotels("North", "Luxury", [100, 100, 100], in_month: number)
+    filed += hotels("South", "Budget", [60, 60, 60], in_month: number)
+  }
+
+  [first] = release([by(:district, :month, through: 2)], filed) else panic("there's one table")
+  expect picture(first) == ["401 406 807", "180 180 360", "581 586 1167"]
+  figures = first.cells.map(row => row.map(cell => cell.shown()))
+  earlier = EarlierTable { publication: "First", table: 0, frame: first.frame, figures }
+
+  // With March, the classes' totals would give their sums for January and February.
+  frame = by(:class, :month, through: 3).frame(filed.map(each => each.block))
+  [second] = compile([frame], filed, Policy {}, [earlier]) else panic("there's one table")
+  expect picture(second) == ["x x x 1017", "x x x 900", "581 586 750 1917"]
+  expect second.cells[0][2].blank == :protects(:series("North", "Budget", [month(1), month(2)]))
+}
+
 test "the last check finds a lone blank in a row or in a column" {
   [safe] = release([by(:district, :class)], island()) else panic("there's one table")
   expect not has_lone_blank(safe)

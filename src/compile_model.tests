@@ -254,14 +254,21 @@ fn seasonal_frames(edit rng: Rng, filed: [Return]) -> List<Frame> {
   })
 }
 
+fn sum_over(district: Name, class: Name, months: [YearMonth], filed: [Return]) -> List<Int> {
+  filed.map(each => {
+    block = each.block
+    if block.district == district and block.class == class and months.has(block.month) {
+      1
+    } else {
+      0
+    }
+  })
+}
+
 // Each district and class's sum over these months.
 fn sums_over(months: [YearMonth], filed: [Return]) -> List<List<Int>> {
-  Set.of(filed.map(each => (each.block.district, each.block.class))).keys().map(place => {
-    filed.map(each => {
-      Block { district, class, .. } = each.block
-      if (district, class) == place and months.has(each.block.month) { 1 } else { 0 }
-    })
-  })
+  places = Set.of(filed.map(each => (each.block.district, each.block.class))).keys()
+  places.map(((district, class)) => sum_over(district, class, months, filed))
 }
 
 fn sums_of_too_few(filed: [Return], fewest: Int) -> List<List<Int>> {
@@ -315,6 +322,17 @@ test "no release gives away a district and class's sum that says too much" (seed
     after = known_from(cells_of(published, filed))
     for sum in too_few + dominated_sums(published, filed) {
       expect algebra.follows_from(after, sum) == algebra.follows_from(before, sum)
+    }
+
+    for table in tables { check_named_sums(table, filed, fewest) }
+  }
+}
+
+// A blank that names a district, a class and some months names a sum that does say too much.
+fn check_named_sums(table: Table, filed: [Return], fewest: Int) {
+  for cell in table.cells.flat_map(row => row) {
+    if cell.blank is some(:protects(:series(district, class, months))) {
+      expect says_too_much(sum_over(district, class, months, filed), filed, fewest)
     }
   }
 }

@@ -1,6 +1,7 @@
 // Finds the sums of one district and class, over several months, that would say too much. No table
 // has to show such a sum for it to be the difference between two that do.
 import ./census { Census, Sum }
+import ./layout { Period }
 import ./outsider { Doubt, Outsider }
 import ./sensitivity { Policy }
 import ./survey { Name }
@@ -8,6 +9,20 @@ import ./survey { Name }
 // Groups blocks by their district and class.
 fn by_series(census: Census, blocks: [Size]) -> Map<(Name, Name), Sum> {
   blocks.group_by(block => (census.blocks[block].district, census.blocks[block].class))
+}
+
+// Each district and class's sum over each of these periods, if it has enough hotels but one of them
+// dominates it.
+pub fn dominated_sums(census: Census, periods: Set<Period>, policy: Policy) -> List<Sum> {
+  every_series =
+    by_series(census, List.filled_by(census.blocks.size, block => Size(block))).values()
+  periods.keys().flat_map(period => {
+    every_series
+      .map(blocks => blocks.filter(block => period.has(census.blocks[block].month)))
+      .filter(
+        sum => sensitivity.risk_of(census.returns_in(sum), policy) is some(:dominant_contributor)
+      )
+  })
 }
 
 // The blocks that have too few hotels. A sum with too few is made only of these, but they can be

@@ -47,6 +47,7 @@ pub fn plan(frames: [Frame], filed: [Return], policy: Policy, earlier: [EarlierT
   }
 
   planner.add_sensitive_blocks()
+  planner.add_dominated_sums(frames + earlier.map(table => table.frame))
 
   // A round only adds blanks, and there's no new secret without a new blank, so this ends.
   sparse = SparseBlocks(planner.census, policy)
@@ -119,6 +120,12 @@ fn Planner.add_sensitive_blocks(edit self) {
     if @is_sensitive([sum]) {
       _ = @secrets.get_or_insert(sum, :block(@census.blocks[number]))
     }
+  }
+}
+
+fn Planner.add_dominated_sums(edit self, frames: [Frame]) {
+  for sum in series.dominated_sums(@census, Set.of(frames.map(frame => frame.period)), @policy) {
+    _ = @secrets.get_or_insert(sum, @series_secret(sum))
   }
 }
 
