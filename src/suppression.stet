@@ -49,10 +49,10 @@ pub fn plan(frames: [Frame], filed: [Return], policy: Policy, earlier: [EarlierT
   planner.add_sensitive_blocks()
   planner.add_dominated_sums(frames + earlier.map(table => table.frame))
 
-  // A round only adds blanks, and there's no new secret without a new blank, so this ends.
-  sparse = SparseBlocks(planner.census, policy)
-  planner.cover_secrets(reader, sparse)
-  while planner.add_telling_remainders() { planner.cover_secrets(reader, sparse) }
+  // A round only adds blanks, so what one has protected stays safe, and the next needn't watch it.
+  // There's no new secret without a new blank, so this ends.
+  planner.cover_secrets(reader, SparseBlocks(planner.census, policy))
+  while planner.add_telling_remainders() { planner.cover_secrets(reader, none) }
 
   Plan { census: planner.census, covers: planner.covers }
 }
@@ -67,6 +67,7 @@ type Planner {
   sensitive: Set<Sum> = Set(),
   candidates: Map<Sum, Int> = Map(),  // the other figures, and their guest nights
   secrets: Map<Sum, Secret> = Map(),
+  safe_count: Size = 0,              // how many of the secrets earlier rounds have protected
   covers: Map<Sum, Secret> = Map(),  // the candidates that are hidden, and what each protects
   examined: Set<List<Sum>> = Set(),  // the lists of a line's blanks that needn't be judged again
 }
@@ -141,19 +142,21 @@ fn Planner.is_sensitive(self, sums: [Sum]) -> Bool {
 
 fn Planner.is_hidden(self, sum: Sum) -> Bool { @sensitive.has(sum) or @covers.has(sum) }
 
-// Hides each candidate that would give a secret away to this reader.
-fn Planner.cover_secrets(edit self, take reader: Outsider, sparse: SparseBlocks) {
-  for sum, _ in @secrets { reader.add_secret(sum) }
+// Hides each candidate that would give this reader a new secret, or a sum of these sparse blocks.
+fn Planner.cover_secrets(edit self, take reader: Outsider, sparse: SparseBlocks?) {
+  for sum in @secrets.keys()[@safe_count..] { reader.add_secret(sum) }
+
+  var numbered = copy @secrets.values()[@safe_count..]
+  @safe_count = @secrets.size
 
   // Of two equal figures, one may be a total that adds only zeros to the other.
   largest_first = @candidates.entry_list().sorted_by(entry => (-entry.value, -entry.key.size))
-  var numbered = @secrets.values()
   for entry in largest_first {
     if @covers.has(entry.key) { continue }
     doubt = reader.doubt_about(entry.key)
     if reader.secret_settled_by(doubt) is some(number) {
       @covers[entry.key] = numbered[number]
-    } else if sparse.settled_by(doubt, reader) is some(blocks) {
+    } else if sparse?.settled_by(doubt, reader) is some(blocks) {
       secret = @series_secret(blocks)
       @covers[entry.key] = secret
 
