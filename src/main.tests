@@ -2,9 +2,12 @@
 import json
 import tasks
 import server/access_test { Customer }
+import server/private_rows { Private }
 import server/request_search
 import server/scenarios { Reply, TestClient, anonymous, as_user, kill, start }
 import server/two_worlds
+import server/verbs { Verbs }
+import ./state { Release }
 
 with scenarios
 
@@ -574,6 +577,68 @@ test "the totals of two tables don't differ by a sum that one hotel dominates" {
     expect island.head.get("/releases/{id}").text_at("tables.1.cells.1.2.blank.explanation")
       == "It would give away North / Budget in 2026-01 and 2026-02, taken together."
     expect reason_for_north_budget(island) == "dominant_contributor"
+  })
+}
+
+// Stages a copy of a release as the service once stored them, with no blank for a sum over months.
+fn backdate(caller: http.SignedIn<Text>, request: http.Request, id: Str) -> http.Response {
+  database.write(request, caller, (state, tx) => {
+    Release { title, staged_by, staged_at, policy, basis, tables, .. } =
+      access.release(state, access.writer_for(state, tx), id, :stage)
+    var former = Release { title, staged_by, staged_at, policy, basis, tables }
+    for edit table in former.tables {
+      for edit row in table.cells {
+        for edit cell in row {
+          if cell.blank is some(:protects(:series(_, _, _))) { cell.blank = none }
+        }
+      }
+    }
+
+    new_id = tx.new_id()
+    state.releases.insert(new_id, Private(access.unit, former))
+    http.text(201, new_id)
+  })
+}
+
+fn add_routes_and_backdate(edit router: http.Router<Text>) {
+  add_routes(edit router)
+  router.write("POST /releases/:id/backdate", backdate)
+}
+
+fn serve_with_backdate() {
+  with settings.Given = settings.give(Policy {}), saved_state.Store = database.open() {
+    members.add_admin_from_env("HEAD_NAME", "HEAD_PASSWORD", database, role: Role.head.rank)
+    http.serve(
+      "127.0.0.1",
+      scenarios.port,
+      http.Config { staff_role: Role.head.rank },
+      sign_in,
+      http.coded_errors,
+      add_routes_and_backdate,
+      store: database.upkeep(),
+    )
+  }
+}
+
+fn main_with_backdate() -> u8 {
+  serve_with_backdate() catch _ { return 1 }
+  0
+}
+
+fn stage_backdated(island: Island, tables: [Text]) -> Text {
+  island.sam.post("/releases/{stage(island.sam, tables).text_at("id")}/backdate", "").body
+}
+
+test "a release from before sums over months were protected is approved only if it's safe" {
+  scenarios.run(main_with_backdate, settings: head_settings, () => {
+    island = island_with([[40, 47]])
+    (districts, classes) = (two_months("district", "month"), two_months("class", "month"))
+    expect approve(island.head, stage_backdated(island, [districts, classes])).status() == 409
+    expect approve(island.head, stage_backdated(island, [districts])).status() == 200
+
+    // Now it's the publication that this would be subtracted from.
+    expect approve(island.head, stage_backdated(island, [classes])).text_at("error") == "outdated"
+    expect anonymous().get("/publications").int_at("publications.size") == 1
   })
 }
 
