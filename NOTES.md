@@ -34,6 +34,8 @@
 - A release keeps the thresholds that it was staged under.
 - A release is outdated, and has to be staged again, once a return in its months changes, or another
   release that shares a month with it is published. That includes sharing through other published tables.
+- A release that was staged without rules 7 and 8 is compiled again when the head approves it. If its
+  blanks would differ, the approval fails with `outdated`, though the release is listed as `staged`.
 - The head can't stage a release, and a statistician can't approve one. A decision is final.
 - A return is for a month that has ended (in UTC), from 2000 on, and has 0 to 10,000,000 guest nights.
   It counts under the district and class that the hotel had when it was last filed.

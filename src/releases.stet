@@ -20,12 +20,12 @@ pub fn add_routes(edit router: http.Router<Text>) {
   router.read("GET /releases", list)
   router.read("GET /releases/:id", inspect)
   router.read("GET /releases/:id/preview", preview)
-  router.write("POST /releases/:id/approve", approve)
   router.write("POST /releases/:id/reject", reject)
 
   // A small island's release takes well under a second. These leave room for slow/largest.sh.
   router.with(http.Options { cpu: 60s, time_limit: 120s, memory: 2 << 30 }, group => {
     group.write("POST /releases", stage)
+    group.write("POST /releases/:id/approve", approve)
   })
 }
 
@@ -104,6 +104,7 @@ fn stage(caller: SignedIn<Text>, request: Request, form: ReleaseForm) -> Respons
       policy,
       basis: compiled.basis,
       tables: compiled.tables,
+      protects_series: true,
     }
 
     summary = summary_of(state, id, release)
@@ -166,11 +167,20 @@ fn preview(caller: SignedIn<Text>, request: Request, id: Str) -> PublicationView
   })
 }
 
+// A release that was staged without protecting sums over several months may lack some blanks, so
+// it's compiled again. That's done before the change, and holds for as long as its basis does.
 fn approve(caller: SignedIn<Text>, request: Request, id: Str) -> Response {
+  has_its_blanks = database.read(request, state => {
+    viewer = access.viewer_for(state, caller)
+    release = access.release(state, viewer, id, :decide)
+    release.protects_series
+      or (state.is_current(release.basis) and staging.compiles_alike(state, viewer, release))
+  })
+
   database.write(request, caller, (state, tx) => {
     release = access.release(state, access.writer_for(state, tx), id, :decide)
     decide(edit state, tx, id, :approved)
-    if not state.is_current(release.basis) {
+    if not has_its_blanks or not state.is_current(release.basis) {
       fail error.conflict(
         "What it was compiled from has changed. Stage it again.",
         code: "outdated",

@@ -6,7 +6,7 @@ import ./compile { Table }
 import ./layout { Layout, Period }
 import ./publication { PublicTable }
 import ./sensitivity { Policy }
-import ./state { Basis, State }
+import ./state { Basis, Release, State }
 import ./suppression { EarlierTable }
 import ./survey { Block, Return }
 
@@ -39,6 +39,18 @@ pub fn compile_from(state: State, viewer: Viewer, layouts: [Layout], policy: Pol
   }
 
   Compiled { tables, basis: months.keys().map(month => (month, state.month(month).revision)) }
+}
+
+// Whether compiling its tables now would give the same public version. Its basis has to be current.
+pub fn compiles_alike(state: State, viewer: Viewer, release: Release) -> Bool {
+  months = Set.of(release.basis.map(((month, _)) => month))
+  frames = release.tables.map(table => table.frame)
+  filed = returns_for(state, viewer, months)
+  tables = compile.compile(frames, filed, release.policy, published_tables(state, months)) catch _ {
+    return false
+  }
+
+  publication.public_version(release.title, tables) == release.public_version()
 }
 
 fn months_of(layouts: [Layout]) -> Set<YearMonth> {

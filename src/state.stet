@@ -27,6 +27,7 @@ pub data Release {
   policy: Policy,
   basis: Basis,
   tables: List<Table>,
+  protects_series: Bool = false,  // whether it was compiled to protect sums over several months
 }
 
 pub fn Release.public_version(self) -> Publication { publication.public_version(@title, @tables) }
