@@ -4,8 +4,9 @@ An HTTP service that compiles hotels' returns into tables that are safe to publi
 
 Hotels file their guest nights for each month. A statistician stages a release of tables by district,
 class or month, with totals. The service hides each cell that has too few hotels or one dominant
-hotel, and then the further cells that would give those away. The unit's head inspects the reason for
-each blank, and approves the public version.
+hotel, and then the further cells that would give those away, or would give away such a sum of one
+district and class over several months. The unit's head inspects the reason for each blank, and
+approves the public version.
 
 ## Running it
 
@@ -105,6 +106,8 @@ release. Fetching the right returns, choosing the headings, and writing JSON and
 
 - No blank, and no single return, can be found by any number of additions and subtractions, across
   all of a release's tables and the earlier publications.
+- Nor can a district and class's sum, even if no table shows it: over any choice of months if it has
+  too few hotels, or over one month or the period of any of those tables if one hotel dominates it.
 - What a row's or a column's blanks add up to is itself fit to publish, unless earlier publications
   already give that sum.
 - Nothing is hidden if each district and class is fit to publish in each month. Otherwise the blanks
@@ -112,8 +115,14 @@ release. Fetching the right returns, choosing the headings, and writing JSON and
 - Who may call each route, and what survives a crash or a race.
 
 **Not promised:** that a reader can't narrow a blank down to a range, or that a hotel can't get further
-by using its own figures across several rows and columns. Nor is a sum that no table shows protected,
-unless it's one district, class and month, or the blanks of one row or column.
+by using its own figures across several rows and columns. These sums also remain unprotected:
+
+- A district and class's sum that has enough hotels but a dominant one, over several months that
+  aren't a table's period. A quarter less January may give such a sum for February and March.
+- A sum across several districts or classes that no table shows, unless it's the blanks of one row or
+  column. That includes a hotel's sum across the classes that it has been graded in.
+- A sum that earlier publications already give away. A dominated one can't be taken back when a later
+  table makes its months a period.
 
 Staging 20 tables for 150 hotels takes about 0.2 s. The largest release, in slow/largest.sh, takes
 about 12 s, and one of that size may need 1 GB.
