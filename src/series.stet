@@ -7,21 +7,19 @@ import ./sensitivity { Policy }
 import ./survey { Name }
 
 // Groups blocks by their district and class.
-fn by_series(census: Census, blocks: [Size]) -> Map<(Name, Name), Sum> {
-  blocks.group_by(block => (census.blocks[block].district, census.blocks[block].class))
+fn by_series(census: Census, blocks: [Size]) -> List<Sum> {
+  blocks.group_by(block => (census.blocks[block].district, census.blocks[block].class)).values()
 }
 
 // Each district and class's sum over each of these periods, if it has enough hotels but one of them
 // dominates it.
 pub fn dominated_sums(census: Census, periods: Set<Period>, policy: Policy) -> List<Sum> {
-  every_series =
-    by_series(census, List.filled_by(census.blocks.size, block => Size(block))).values()
+  every_block = List.filled_by(census.blocks.size, block => Size(block))
   periods.keys().flat_map(period => {
-    every_series
-      .map(blocks => blocks.filter(block => period.has(census.blocks[block].month)))
-      .filter(
-        sum => sensitivity.risk_of(census.returns_in(sum), policy) is some(:dominant_contributor)
-      )
+    in_period = every_block.filter(block => period.has(census.blocks[block].month))
+    by_series(census, in_period).filter(sum => {
+      sensitivity.risk_of(census.returns_in(sum), policy) is some(:dominant_contributor)
+    })
   })
 }
 
@@ -41,7 +39,7 @@ pub fn SparseBlocks.new(census: Census, policy: Policy) -> SparseBlocks {
     if contributors.size < policy.min_contributors { hotels[block] = contributors }
   }
 
-  series = by_series(census, hotels.keys()).values()
+  series = by_series(census, hotels.keys())
   for at, blocks in series {
     for block in blocks { series_of[block] = at }
   }
