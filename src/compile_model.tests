@@ -212,29 +212,31 @@ test "nothing is hidden if every block is fit to publish" (seed: u64) {
 const season = 5  // months
 
 // How a district and class's hotels fare. Many are steady, so that the totals can be published.
-type Trade = steady | seasonal | lopsided
+type Trade = steady | seasonal | patchy | lopsided
 
-fn random_nights(edit rng: Rng, trade: Trade, hotel: Int) -> Nights {
+fn random_nights(edit rng: Rng, trade: Trade, hotel: Int, number: Int) -> Nights {
   match trade {
     :steady => pick(edit rng, [20, 20, 25, 30])
-    :seasonal => if rng.below(2) == 0 { 0 } else { pick(edit rng, figures) }
+    :seasonal => if hotel >= 2 and number % 2 == 0 { 0 } else { pick(edit rng, [20, 25]) }
+    :patchy => if rng.below(2) == 0 { 0 } else { pick(edit rng, figures) }
     :lopsided => if hotel == 0 { pick(edit rng, [2, 20, 30]) } else { 1 }
   }
 }
 
 fn seasonal_island(edit rng: Rng) -> List<Return> {
+  common = pick(edit rng, [Trade.seasonal, :patchy, :lopsided, :lopsided, :lopsided])
   var filed = List<Return>()
   for district in districts[..pick(edit rng, [2, 2, 3])] {
     for class in classes[..2] {
       if rng.below(3) == 0 { continue }
-      trade = pick(edit rng, [Trade.steady, :steady, :steady, :seasonal, :lopsided, :lopsided])
+      trade = if rng.below(2) == 0 { Trade.steady } else { common }
       for hotel in 0..pick(edit rng, [1, 3, 4, 4, 5, 5]) {
         for number in 1..=season {
           if rng.below(30) == 0 { continue }
           filed.push(Return {
             hotel: "{district} {class} {hotel}",
             block: Block { month: month(number), district, class },
-            nights: random_nights(edit rng, trade, hotel),
+            nights: random_nights(edit rng, trade, hotel, number),
           })
         }
       }
@@ -245,8 +247,17 @@ fn seasonal_island(edit rng: Rng) -> List<Return> {
   filed
 }
 
-// Tables often share the whole season, so that their totals can be subtracted.
+// Tables often share the whole season, so that their totals can be subtracted. Where hotels shut,
+// there may be a table for each month instead, which can be subtracted from a longer one.
 fn seasonal_frames(edit rng: Rng, filed: [Return]) -> List<Frame> {
+  if filed.any(each => each.nights == 0) and rng.below(4) == 0 {
+    return List.filled_by(season, at => {
+      period = Period { from: month(at + 1), through: month(at + 1) }
+      layout = Layout { title: "Nights", rows: :district, columns: :class, period }
+      layout.frame(filed.map(each => each.block))
+    })
+  }
+
   whole = Period { from: month(1), through: month(season) }
   List.filled_by(1 + rng.below(2), _ => {
     period = if rng.below(2) == 0 { whole } else { random_period(edit rng, season) }
