@@ -94,13 +94,19 @@ first, 50 at a time: pass a reply's `next` as `?cursor=`.
 It's also proved that a hotel's account can't open another hotel's stored return, or a stored
 release. Fetching the right returns, choosing the headings, and writing JSON and CSV are only tested.
 
+**Proved** of every route that changes the data, and also checked at each change (src/state.stet):
+
+- Only a hotel changes its returns, and not once their month is published.
+- Only a statistician stages a release, and nobody edits one.
+- Only the head publishes, and only the public version of a release whose months haven't been revised
+  since it was compiled. Each change to a return revises its month, and so does each publication.
+- A publication or a decision never changes.
+
 **Checked on every call:**
 
 - No row or column has exactly one blank. A release that failed this check wouldn't be staged, and
   the check itself is proved.
-- Each change to the data passes the rules in src/state.stet. Only a hotel changes its returns, and
-  not once their month is published. Only the head publishes, and only the public version of a
-  release whose returns haven't changed. A publication never changes.
+- The register holds at most 1,000 hotels.
 
 **Only tested,** mostly on random islands against a reader who solves the equations:
 

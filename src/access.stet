@@ -17,13 +17,13 @@ pub fn role_with_rank(rank: Int) -> Role {
   Role.all.first_where(role => role.rank == rank) else panic("only a Role's rank is ever given")
 }
 
-pub type Action = keep_register | see_all_returns | inspect | stage | decide
+pub type Action = keep_register | see_all_returns | inspect | stage | decide | invite
 
 table may(role: Role, action: Action) -> Bool {
   :statistician or :head | :keep_register or :see_all_returns or :inspect => true
-  :statistician          | :stage  => true
-  :head                  | :decide => true
-  _                      | _       => false
+  :statistician          | :stage             => true
+  :head                  | :decide or :invite => true
+  _                      | _                  => false
 }
 
 // Nobody approves their own release, and a hotel has none of the staff's rights.

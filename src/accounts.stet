@@ -61,6 +61,8 @@ fn invite(head: Staff<Text>, request: Request, invitation: Invitation) -> Respon
 
   code = auth.new_token()
   response = database.write(request, head, (state, tx) => {
+    access.writer_for(state, tx).permit(:invite)
+
     // The library would renew an open invitation, and its account might then change role or hotel.
     if tx.members.by_name(name) is not none {
       fail error.conflict("That name is taken.", code: "taken")

@@ -8,10 +8,27 @@ pub data Period { from: YearMonth, through: YearMonth }
 
 pub fn Period.has(self, month: YearMonth) -> Bool { @from <= month <= @through }
 
-pub fn Period.months(self) -> List<YearMonth> { @from.through(@through) }
+pub fn Period.months(self) -> List<YearMonth> {
+  claim every month: YearMonth { result.has(month) == (@from <= month <= @through) }
+
+  months = @from.through(@through)
+  prove months.size == max(0, position(@through) - position(@from) + 1)
+  prove every at, month in months { position(month) == position(@from) + at }
+  prove every month: YearMonth {
+    if @from <= month <= @through { months[position(month) - position(@from)] == month }
+  }
+
+  months
+}
+
+spec fn position(month: YearMonth) -> Int { month.year * 12 + month.month }
 
 // The months that any of these periods has, in order.
 pub fn months_in(periods: [Period]) -> List<YearMonth> {
+  claim every month: YearMonth {
+    result.has(month) == any period in periods { period.from <= month <= period.through }
+  }
+
   Set.of(periods.flat_map(period => period.months())).keys().sorted()
 }
 

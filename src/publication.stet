@@ -11,6 +11,12 @@ pub data PublicTable { frame: Frame, figures: List<List<Int?>> }
 pub data Publication { title: Name, tables: List<PublicTable> }
 
 pub fn Publication.months(self) -> List<YearMonth> {
+  claim every month: YearMonth {
+    result.has(month) == any table in @tables {
+      table.frame.period.from <= month <= table.frame.period.through
+    }
+  }
+
   layout.months_in(@tables.map(table => table.frame.period))
 }
 

@@ -188,8 +188,7 @@ fn approve(caller: SignedIn<Text>, request: Request, id: Str) -> Response {
     }
 
     publication = release.public_version()
-    for month in publication.months() { state.close(month) }
-
+    state.close(publication.months())
     state.publications.insert(id, publication)
     http.json_of(200, summary_of(state, id, release))
   })

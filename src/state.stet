@@ -63,8 +63,22 @@ pub fn State.revise(edit self, month: YearMonth) {
   @months.put(month, MonthRecord { ..record, revision: record.revision + 1 })
 }
 
-pub fn State.close(edit self, month: YearMonth) {
-  @months.put(month, MonthRecord { revision: @month(month).revision + 1, is_closed: true })
+pub fn State.close(edit self, months: [YearMonth]) {
+  claim every month in months {
+    @month(month).is_closed and @month(month).revision > (old self).month(month).revision
+  }
+
+  for done, month in months {
+    invariant every other: YearMonth {
+      if months[..done].has(other) {
+        @month(other).is_closed and @month(other).revision > (old self).month(other).revision
+      } else {
+        @months.row(other) == (old @months).row(other)
+      }
+    }
+
+    @months.put(month, MonthRecord { revision: @month(month).revision + 1, is_closed: true })
+  }
 }
 
 // The library calls this as the removed account. Their hotel and its returns stay.
@@ -82,7 +96,9 @@ pub State is saved_state.Stored {
 
     is_staff = tx.role >= Role.statistician.rank
     staff_keep_register = hotels.all_changes(before.hotels, (_, _, _) => is_staff)
-    tx.guard_rule("only the unit's staff change the register", staff_keep_register)
+    kept_staff_keep_register =
+      tx.keeps_rule("only the unit's staff change the register", staff_keep_register)
+    proved require kept_staff_keep_register
 
     within_quota = hotels.size() <= 1_000
     tx.guard_rule("at most 1,000 hotels", within_quota, message: "The register is full.")
@@ -93,40 +109,50 @@ pub State is saved_state.Stored {
       hotel => hotel,
       hotel => is_head and hotels.has(hotel),
     )
-    tx.guard_rule("only the head lets an account act for a hotel", head_links_accounts)
+    kept_head_links_accounts =
+      tx.keeps_rule("only the head lets an account act for a hotel", head_links_accounts)
+    proved require kept_head_links_accounts
 
     own_hotel = before.hotel_of_account.get(tx.user_id)
     files_for_itself = filings.all_changes(before.filings, ((hotel, _), _, filed) => {
       own_hotel == some(hotel) and (filed is none or filed?.owner == some(hotel))
     })
 
-    tx.guard_rule("only a hotel changes its returns", files_for_itself)
+    kept_files_for_itself = tx.keeps_rule("only a hotel changes its returns", files_for_itself)
+    proved require kept_files_for_itself
 
     is_revised = filings.all_changes(before.filings, ((_, month), _, _) => {
       not before.month(month).is_closed
         and after.month(month).revision > before.month(month).revision
     })
 
-    tx.guard_rule("a return changes only in an open month, and revises it", is_revised)
+    kept_is_revised =
+      tx.keeps_rule("a return changes only in an open month, and revises it", is_revised)
+    proved require kept_is_revised
 
     never_go_back = months.all_changes(before.months, (month, _, _) => {
       (was, now) = (before.month(month), after.month(month))
       now.revision > was.revision and (now.is_closed or not was.is_closed)
     })
 
-    tx.guard_rule("a month is never reopened, and a revision never comes again", never_go_back)
+    kept_never_go_back =
+      tx.keeps_rule("a month is never reopened, and a revision never comes again", never_go_back)
+    proved require kept_never_go_back
 
     // So the head approves just what they inspected, and never their own work.
     is_statistician = tx.role == Role.statistician.rank
     staged_once =
       releases.all_changes(before.releases, (_, was, _) => was is none and is_statistician)
-    tx.guard_rule("a statistician stages a release, and nobody edits it", staged_once)
+    kept_staged_once =
+      tx.keeps_rule("a statistician stages a release, and nobody edits it", staged_once)
+    proved require kept_staged_once
 
     decided_once = decisions.all_changes(before.decisions, (_, was, decision) => {
       was is none and is_head and decision?.by == some(tx.user_id)
     })
 
-    tx.guard_rule("the head decides on a release, once", decided_once)
+    kept_decided_once = tx.keeps_rule("the head decides on a release, once", decided_once)
+    proved require kept_decided_once
 
     as_approved = publications.all_changes(before.publications, (id, was, published) => {
       was is none
@@ -138,7 +164,9 @@ pub State is saved_state.Stored {
         and before.is_current(release.basis)
     })
 
-    tx.guard_rule("only what the head approved is published, and it never changes", as_approved)
+    kept_as_approved =
+      tx.keeps_rule("only what the head approved is published, and it never changes", as_approved)
+    proved require kept_as_approved
 
     closes_months = publications.all_changes(before.publications, (_, _, published) => {
       published is some(publication) and publication.months().all(month => {
@@ -146,6 +174,7 @@ pub State is saved_state.Stored {
       })
     })
 
-    tx.guard_rule("a publication closes and revises its months", closes_months)
+    kept_closes_months = tx.keeps_rule("a publication closes and revises its months", closes_months)
+    proved require kept_closes_months
   }
 }

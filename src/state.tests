@@ -67,14 +67,14 @@ test "a return changes only in an open month, and revises it" {
   expect not is_allowed(before, "pat", :hotel, state => state.filings.remove(("palms", january)))
 
   before.filings.remove(("palms", january))
-  before.close(january)
+  before.close([january])
   expect not is_allowed(before, "pat", :hotel, state => add_filing(edit state, "palms", "palms"))
 }
 
 test "a month is never reopened, and a revision never comes again" {
   var before = State {}
-  before.close(january)
-  expect is_allowed(before, "hal", :head, state => state.close(january))
+  before.close([january])
+  expect is_allowed(before, "hal", :head, state => state.close([january]))
   expect not is_allowed(before, "hal", :head, state => state.months.remove(january))
   for record in [MonthRecord { revision: 2 }, MonthRecord { revision: 0, is_closed: true }] {
     expect not is_allowed(before, "hal", :head, state => state.months.put(january, record))
@@ -121,7 +121,7 @@ fn publish(edit state: State, title: Name, verdict: Verdict = :approved) {
     tables: [PublicTable { frame, figures: [] }],
   })
 
-  state.close(january)
+  state.close([january])
 }
 
 test "the head decides on a release, once" {
