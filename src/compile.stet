@@ -41,6 +41,10 @@ pub fn compile(
   }
 
   claim if succeeds {
+    every table in result { promises.gives_true_risks(table, filed, policy) }
+  }
+
+  claim if succeeds {
     every a in result {
       every b in result { promises.hide_alike(a, b, filed) }
     }
@@ -67,6 +71,7 @@ fn fill(frame: Frame, filed: [Return], policy: Policy, plan: Plan) -> Table {
 
   claim promises.is_exact(result, filed)
   claim promises.hides_what_is_sensitive(result, filed, policy)
+  claim promises.gives_true_risks(result, filed, policy)
 
   cells = frame.rows.map(row => {
     in_row = filed.filter(each => frame.period.has(each.block.month) and row.covers(each.block))
@@ -82,6 +87,7 @@ fn fill(frame: Frame, filed: [Return], policy: Policy, plan: Plan) -> Table {
 fn cell_of(filed: [Return], policy: Policy, plan: Plan) -> Cell {
   claim result.nights == filed.sum(each => each.nights)
   claim (result.blank is some(:sensitive(_))) == not sensitivity.is_fit_to_publish(filed, policy)
+  claim promises.gives_true_risk(result, filed, policy)
 
   blank: Reason? = match sensitivity.risk_of(filed, policy) {
     some(risk) => :sensitive(risk)

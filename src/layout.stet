@@ -1,5 +1,6 @@
 // The shape of a table, and which returns belong in each of its cells.
 import time { YearMonth }
+import ./promises
 import ./survey { Block, Name }
 
 pub type Dimension = district | class | month
@@ -59,6 +60,8 @@ pub data Frame { title: Name, period: Period, rows: List<Heading>, columns: List
 
 // Has a heading for each district, class or month that has returns in the period.
 pub fn Layout.frame(self, blocks: [Block]) -> Frame {
+  claim promises.is_frame_for(result, self, blocks)
+
   in_period = blocks.filter(block => @period.has(block.month))
   Frame {
     title: @title,
@@ -69,6 +72,8 @@ pub fn Layout.frame(self, blocks: [Block]) -> Frame {
 }
 
 fn headings(dimension: Dimension, blocks: [Block]) -> List<Heading> {
+  claim promises.divides(result, dimension, blocks)
+
   distinct = Set.of(blocks.map(block => heading_of(dimension, block))).keys()
   distinct.sorted_by(heading => heading.label()) + [Heading.total]
 }

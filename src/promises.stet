@@ -1,7 +1,7 @@
 // What a release promises, in the specification's words. compile.stet's claims use these terms.
 // They repeat a little of the code on purpose, so that one slip can't change both.
-import ./compile { Table }
-import ./layout { Heading }
+import ./compile { Cell, Table }
+import ./layout { Dimension, Frame, Heading, Layout }
 import ./sensitivity { Policy }
 import ./survey { Block, Return }
 
@@ -12,6 +12,38 @@ spec fn is_under(heading: Heading, block: Block) -> Bool {
     :month(month) => month == block.month
     :total => true
   }
+}
+
+spec fn is_of(heading: Heading, dimension: Dimension) -> Bool {
+  match heading {
+    :district(_) => dimension is :district
+    :class(_) => dimension is :class
+    :month(_) => dimension is :month
+    :total => false
+  }
+}
+
+// The total comes last. Each other heading is of this dimension, has some block under it and comes
+// just once, and no block is left without one.
+pub spec fn divides(headings: [Heading], dimension: Dimension, blocks: [Block]) -> Bool {
+  if headings.last() is not some(:total) { return false }
+  parts = headings[..headings.size - 1]
+  parts.all_distinct(heading => heading)
+    and (every heading in parts {
+      is_of(heading, dimension) and any block in blocks { is_under(heading, block) }
+    })
+    and every block in blocks {
+      any heading in parts { is_under(heading, block) }
+    }
+}
+
+// It's the table that was asked for.
+pub spec fn is_frame_for(frame: Frame, layout: Layout, blocks: [Block]) -> Bool {
+  in_period = blocks.filter(block => layout.period.from <= block.month <= layout.period.through)
+  frame.title == layout.title
+    and frame.period == layout.period
+    and divides(frame.rows, layout.rows, in_period)
+    and divides(frame.columns, layout.columns, in_period)
 }
 
 // The returns that a reader takes the cell in row `i` and column `j` to be about.
@@ -47,6 +79,25 @@ pub spec fn hides_what_is_sensitive(table: Table, filed: [Return], policy: Polic
         sensitivity.is_fit_to_publish(returns_at(table, i, j, filed), policy)
       }
     }
+  }
+}
+
+// A cell says how many hotels had guests. If it's unfit to publish it says which way, and no other
+// cell is called sensitive.
+pub spec fn gives_true_risks(table: Table, filed: [Return], policy: Policy) -> Bool {
+  has_every_cell(table) and every i, row in table.cells {
+    every j, cell in row {
+      gives_true_risk(cell, returns_at(table, i, j, filed), policy)
+    }
+  }
+}
+
+pub spec fn gives_true_risk(cell: Cell, filed: [Return], policy: Policy) -> Bool {
+  hotels = sensitivity.hotels_with_guests(filed).size()
+  cell.contributors == hotels and match cell.blank {
+    some(:sensitive(risk)) => not sensitivity.is_fit_to_publish(filed, policy)
+      and (risk is :too_few_contributors) == (hotels < policy.min_contributors)
+    else => sensitivity.is_fit_to_publish(filed, policy)
   }
 }
 

@@ -31,7 +31,7 @@ pub spec fn is_fit_to_publish(filed: [Return], policy: Policy) -> Bool {
     })
 }
 
-spec fn hotels_with_guests(filed: [Return]) -> SpecSet<Text> {
+pub spec fn hotels_with_guests(filed: [Return]) -> SpecSet<Text> {
   SpecSet.of(filed.filter(each => each.nights > 0).map(each => each.hotel))
 }
 
