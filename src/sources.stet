@@ -1,0 +1,190 @@
+// Fetches what a release is compiled from: its months' returns, and the published tables that a
+// reader could subtract from it.
+import time { YearMonth }
+import server/private_rows { Private }
+import ./access { Viewer }
+import ./layout { Period }
+import ./publication { Publication, PublicTable }
+import ./state { Filing, State }
+import ./suppression { EarlierTable }
+import ./survey { Block, Return }
+
+pub data Sources { months: Set<YearMonth>, filed: List<Return>, earlier: List<EarlierTable> }
+
+pub fn fetch(state: State, viewer: Viewer, wanted: Set<YearMonth>) -> Sources {
+  claim if succeeds {
+    every month in wanted { result.months.has(month) }
+  }
+
+  claim if succeeds {
+    are_complete(result.months, result.filed, result.earlier, state)
+  }
+
+  months = with_linked_months(state, wanted)
+  filed = returns_for(state, viewer, months)
+  earlier = published_tables(state, months)
+  Sources { months, filed, earlier }
+}
+
+// `filed` is just the stored returns of these months. A published table that has any of the months
+// has no others, and is in `earlier`.
+pub spec fn are_complete(
+  months: Set<YearMonth>,
+  filed: [Return],
+  earlier: [EarlierTable],
+  state: State,
+) -> Bool {
+  filed == stored_returns(state).filter(each => months.has(each.block.month)) and every id: Text {
+    if state.publications.row(id) is some(publication) {
+      every number, table in publication.tables {
+        if has_any_of(months, table.frame.period) {
+          has_all_of(months, table.frame.period) and lists(earlier, publication, number)
+        }
+      }
+    }
+  }
+}
+
+// Every return that any hotel has filed.
+pub spec fn stored_returns(state: State) -> [Return] {
+  state.filings.entries().map((((hotel, month), stored)) => as_return(hotel, month, stored))
+}
+
+spec fn as_return(hotel: Text, month: YearMonth, stored: Private<Filing>) -> Return {
+  filing = stored.read(private_rows.read_as(stored.owner)) else never
+  block = Block { month, district: filing.district, class: filing.class }
+  Return { hotel, block, nights: filing.guest_nights }
+}
+
+pub spec fn has_all_of(months: Set<YearMonth>, period: Period) -> Bool {
+  every month: YearMonth {
+    if period.from <= month <= period.through { months.has(month) }
+  }
+}
+
+spec fn has_any_of(months: Set<YearMonth>, period: Period) -> Bool {
+  any month in months { period.from <= month <= period.through }
+}
+
+spec fn lists(earlier: [EarlierTable], publication: Publication, number: Int) -> Bool {
+  require 0 <= number < publication.tables.size
+
+  any listed in earlier {
+    listed.publication == publication.title
+      and listed.table == number
+      and listed.frame == publication.tables[number].frame
+      and listed.figures == publication.tables[number].figures
+  }
+}
+
+// Adds the months of each published table that shares a month with these, and so on. Any other
+// table has no return in common with them, so it's no help to a reader.
+fn with_linked_months(state: State, take months: Set<YearMonth>) -> Set<YearMonth> {
+  claim every month in old months { result.has(month) }
+  claim every id: Text {
+    if state.publications.row(id) is some(publication) {
+      every table in publication.tables {
+        if has_any_of(result, table.frame.period) { has_all_of(result, table.frame.period) }
+      }
+    }
+  }
+
+  var periods = published_periods(state)
+  spec published = periods
+  loop {
+    invariant every month in old months { months.has(month) }
+    invariant every period in published { periods.has(period) or has_all_of(months, period) }
+
+    linked = periods.filter(period => months.any(month => period.has(month)))
+    if linked.is_empty() { return months }
+    months.extend(layout.months_in(linked.keys()))
+    periods = periods.difference(linked)
+  }
+}
+
+fn published_periods(state: State) -> Set<Period> {
+  claim every id: Text {
+    if state.publications.row(id) is some(publication) {
+      every table in publication.tables { result.has(table.frame.period) }
+    }
+  }
+
+  var periods = Set<Period>()
+  for row in state.publications.all() {
+    invariant every id: Text {
+      if state.publications.row(id) is some(publication) and not _rest.rows_left().has(id) {
+        every table in publication.tables { periods.has(table.frame.period) }
+      }
+    }
+
+    periods.extend(row.value().tables.map(table => table.frame.period))
+  }
+
+  periods
+}
+
+fn published_tables(state: State, months: Set<YearMonth>) -> List<EarlierTable> {
+  claim every id: Text {
+    if state.publications.row(id) is some(publication) { lists_all(result, publication, months) }
+  }
+
+  var found = List<EarlierTable>()
+  for row in state.publications.all() {
+    invariant every id: Text {
+      if state.publications.row(id) is some(publication) and not _rest.rows_left().has(id) {
+        lists_all(found, publication, months)
+      }
+    }
+
+    found += tables_of(row.value(), months)
+  }
+
+  found
+}
+
+fn tables_of(publication: Publication, months: Set<YearMonth>) -> List<EarlierTable> {
+  claim lists_all(result, publication, months)
+
+  var found = List<EarlierTable>()
+  for table, PublicTable { frame, figures } in publication.tables {
+    invariant every number in 0..table {
+      if months.has(publication.tables[number].frame.period.from) {
+        lists(found, publication, number)
+      }
+    }
+
+    if not months.has(frame.period.from) { continue }
+    found.push(EarlierTable { publication: publication.title, table, frame, figures })
+  }
+
+  found
+}
+
+// It has each of the publication's tables that begins in one of these months.
+spec fn lists_all(
+  earlier: [EarlierTable],
+  publication: Publication,
+  months: Set<YearMonth>,
+) -> Bool {
+  every number, table in publication.tables {
+    if months.has(table.frame.period.from) { lists(earlier, publication, number) }
+  }
+}
+
+fn returns_for(state: State, viewer: Viewer, months: Set<YearMonth>) -> List<Return> {
+  claim if succeeds {
+    result == stored_returns(state).filter(each => months.has(each.block.month))
+  }
+
+  var filed = List<Return>()
+  for at, ((hotel, month), stored) in state.filings.all().to_list() {
+    invariant filed == stored_returns(state)[..at].filter(each => months.has(each.block.month))
+
+    if not months.has(month) { continue }
+    filing = access.read_filing(viewer, stored)
+    block = Block { month, district: filing.district, class: filing.class }
+    filed.push(Return { hotel, block, nights: filing.guest_nights })
+  }
+
+  filed
+}
