@@ -84,18 +84,20 @@ first, 50 at a time: pass a reply's `next` as `?cursor=`.
 
 ## How sure it is
 
-**Proved,** of the compiled tables, for any returns (src/promises.stet has the wording):
+**Proved,** of the tables that staging compiles, for whatever is stored (src/promises.stet has the wording):
 
-- Every figure is the exact sum of the returns under its row, its column and its period.
+- Every figure is the exact sum of the stored returns under its row, its column and its period.
 - A table has one heading for each district, class or month that has returns in its period, and then
   the total. That they're in order is only tested.
 - Every cell with too few contributors, or a dominant one, is hidden, and marked with which it is. No
   other cell is marked that way.
 - Cells that hold the same returns are hidden together, in all of a release's tables.
+- The blanks are chosen with every published table in view that shares a month with the release, or
+  with another such table. A revision of any of those months outdates the release.
 - The public version has each visible figure unchanged, and no figure for a blank.
 
 It's also proved that a hotel's account can't open another hotel's stored return, or a stored
-release. Fetching the right returns, and writing JSON and CSV are only tested.
+release. Writing JSON and CSV is only tested.
 
 **Proved** of every route that changes the data, and also checked at each change (src/state.stet):
 

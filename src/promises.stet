@@ -124,3 +124,14 @@ pub spec fn has_no_lone_blank(table: Table) -> Bool {
       table.cells.count(row => row[j].blank is not none) != 1
     }
 }
+
+// All that's promised of the cells of a release.
+pub spec fn are_kept(tables: [Table], filed: [Return], policy: Policy) -> Bool {
+  every table in tables {
+    is_exact(table, filed)
+      and hides_what_is_sensitive(table, filed, policy)
+      and gives_true_risks(table, filed, policy)
+      and has_no_lone_blank(table)
+      and every other in tables { hide_alike(table, other, filed) }
+  }
+}

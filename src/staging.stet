@@ -1,12 +1,16 @@
 // Makes a release from the returns that are stored.
+part staging_proofs
+
 import error
 import time { YearMonth }
 import ./access { Viewer }
 import ./compile { Table }
-import ./layout { Layout }
+import ./layout { Frame, Layout }
+import ./promises
 import ./sensitivity { Policy }
 import ./sources { Sources }
 import ./state { Basis, Release, State }
+import ./survey { Block, Return }
 import ./publication
 
 // These keep a release to what one request can compile.
@@ -16,6 +20,30 @@ const max_cells = 20_000
 pub data Compiled { tables: List<Table>, basis: Basis }
 
 pub fn compile_from(state: State, viewer: Viewer, layouts: [Layout], policy: Policy) -> Compiled {
+  // Each table is the one that was asked for, and keeps its promises about all the stored returns.
+  spec stored = sources.stored_returns(state)
+  claim if succeeds {
+    result.tables.size == layouts.size and every at, table in result.tables {
+      promises.is_frame_for(table.frame, layouts[at], stored.map(each => each.block))
+    }
+  }
+
+  claim if succeeds { promises.are_kept(result.tables, stored, policy) }
+
+  // The blanks are chosen with every linked month and published table in view.
+  claim before compile.compile(_, given, _, published) {
+    any sources.fetch(_, _, _) returned fetched {
+      given == fetched.filed and published == fetched.earlier
+    }
+  }
+
+  // A revision of any of those months outdates it, and it isn't outdated to begin with.
+  claim if succeeds {
+    state.is_current(result.basis) and any sources.fetch(_, _, _) returned fetched {
+      every month in fetched.months { result.basis.has((month, state.month(month).revision)) }
+    }
+  }
+
   Sources { months, filed, earlier } = sources.fetch(state, viewer, months_of(layouts))
   blocks = Set.of(filed.map(each => each.block)).keys()
 
@@ -25,6 +53,12 @@ pub fn compile_from(state: State, viewer: Viewer, layouts: [Layout], policy: Pol
   }
 
   frames = layouts.map(layout => layout.frame(blocks))
+  prove every at, frame in frames {
+    promises.is_frame_for(frame, layouts[at], stored.map(each => each.block))
+  } by {
+    other_months_add_no_heading(frame, layouts[at], blocks, stored, months)
+  }
+
   cell_count = frames.sum(frame => frame.rows.size * frame.columns.size)
   error.check(cell_count <= max_cells, "A release may have 20,000 cells.", code: "too_many_cells")
 
@@ -36,6 +70,7 @@ pub fn compile_from(state: State, viewer: Viewer, layouts: [Layout], policy: Pol
     fail error.with_field(refusal, "tables[{known.spot.table}]")
   }
 
+  proof other_months_break_no_promise(tables, stored, months, policy)
   Compiled { tables, basis: months.keys().map(month => (month, state.month(month).revision)) }
 }
 
