@@ -95,9 +95,11 @@ first, 50 at a time: pass a reply's `next` as `?cursor=`.
 - The blanks are chosen with every published table in view that shares a month with the release, or
   with another such table. A revision of any of those months outdates the release.
 - The public version has each visible figure unchanged, and no figure for a blank.
+- The JSON that the public gets reads back as that version, and the CSV's rows have its labels and
+  figures, with an x for each blank. Quoting those rows is only tested.
 
 It's also proved that a hotel's account can't open another hotel's stored return, or a stored
-release. Writing JSON and CSV is only tested.
+release.
 
 **Proved** of every route that changes the data, and also checked at each change (src/state.stet):
 

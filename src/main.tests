@@ -1,4 +1,5 @@
 // These tests run the real server on a simulated network, disk and clock.
+import csv
 import json
 import tasks
 import server/access_test { Customer }
@@ -296,7 +297,7 @@ test "a release is public once the head approves it, with nothing of what's hidd
     expect anonymous().get("/publications").text_at("publications.0.id") == id
 
     published = anonymous().get("/publications/{id}").body
-    expect published == preview.body
+    expect published == preview.body and preview.header("content-type") == "application/json"
     expect published
       == `{"title":"Guest nights","tables":[{"title":"By district and class",`
         + `"from":"2027-01","through":"2027-01","rows":["East","North","South","Total"],`
@@ -657,6 +658,24 @@ test "a published table can be downloaded as CSV" {
     for number in [0, 2] {
       expect anonymous().get("/publications/{id}/tables/{number}/csv").status() == 404
     }
+  })
+}
+
+test "a name with a comma, a quote or a formula in it shifts no figure of the CSV" {
+  with_server(() => {
+    island = island_of([
+      Group { district: `=1+1`, class: `Inn, "small"`, hotels: [[10], [11], [12]] },
+      Group { district: "Côte; x", class: "x", hotels: [[20], [21], [22]] },
+    ])
+
+    id = publish(island, [table_form("district", "class", "2026-01", "2026-01")])
+    sheet = anonymous().get("/publications/{id}/tables/1/csv").body
+    expect csv.rows(sheet, ',') == [
+      ["By district and class", `Inn, "small"`, "x", "Total"],
+      ["'=1+1", "33", "0", "33"],
+      ["Côte; x", "0", "63", "63"],
+      ["Total", "33", "63", "96"],
+    ]
   })
 }
 

@@ -2,10 +2,10 @@
 import csv
 import error
 import json { Json }
-import time { YearMonth }
 import server/http { Anyone, Request, Response }
 import server/sheets
 import server/verbs { Verbs }
+import ./layout { Heading }
 import ./publication { Publication, PublicTable }
 import ./state { database, State }
 
@@ -20,47 +20,98 @@ data Entry { id: Text, title: Text, published_at: Moment }
 data Catalog is Json { publications: List<Entry>, next: Text? }
 
 fn list(_: Anyone, request: Request, wanted: Wanted) -> Catalog {
-  database.read(request, state => {
-    page = state.publications.all().reversed().page(wanted.cursor, 50, (id, publication) => {
-      Entry { id, title: publication.title, published_at: published_at(state, id) }
-    })
+  database.read(request, state => catalog(state, wanted.cursor))
+}
 
-    Catalog { publications: page.items, next: page.next }
+fn catalog(state: State, cursor: Str) -> Catalog {
+  page = state.publications.all().reversed().page(cursor, 50, (id, publication) => {
+    Entry { id, title: publication.title, published_at: published_at(state, id) }
   })
+
+  Catalog { publications: page.items, next: page.next }
 }
 
 fn published_at(state: State, id: Str) -> Moment {
   state.decisions.get(id)?.at else panic("a publication is saved with its approval")
 }
 
-fn show(_: Anyone, request: Request, id: Str) -> PublicationView {
-  database.read(request, state => view_of(error.found(state.publications.get(id))))
+fn show(_: Anyone, request: Request, id: Str) -> Response {
+  http.json(200, database.read(request, state => published_json(state, id)))
 }
 
-pub data PublicationView is Json { title: Text, tables: List<TableView> }
+fn published_json(state: State, id: Str) -> Text {
+  claim match state.publications.row(id) {
+    some(publication) => succeeds and is_json_for(result, publication)
+    none => fails
+  }
+
+  json_for(error.found(state.publications.get(id)))
+}
+
+data PublicationView is Json { title: Text, tables: List<TableView> }
 
 data TableView {
   title: Text,
-  from: YearMonth,
-  through: YearMonth,
+  from: Text,
+  through: Text,
   rows: List<Text>,
   columns: List<Text>,
   guest_nights: List<List<Int?>>,
 }
 
-pub fn view_of(publication: Publication) -> PublicationView {
-  PublicationView {
+pub fn json_for(publication: Publication) -> Text {
+  claim is_json_for(result, publication)
+
+  view = PublicationView {
     title: publication.title,
     tables: publication.tables.map(table => table_view(table)),
+  }
+
+  text = json.encode(view)
+  prove json.spells(text, view)
+  text
+}
+
+// Whoever reads this JSON gets the publication's tables, with each figure under its own headings.
+spec fn is_json_for(text: Str, publication: Publication) -> Bool {
+  any view: PublicationView {
+    json.spells(text, view)
+      and view.title == publication.title
+      and view.tables.size == publication.tables.size
+      and every at, table in publication.tables { shows(view.tables[at], table) }
+  }
+}
+
+spec fn shows(view: TableView, table: PublicTable) -> Bool {
+  frame = table.frame
+  view.title == frame.title
+    and view.from == "{frame.period.from}"
+    and view.through == "{frame.period.through}"
+    and are_labels(view.rows, frame.rows)
+    and are_labels(view.columns, frame.columns)
+    and view.guest_nights == table.figures
+}
+
+spec fn are_labels(labels: [Text], headings: [Heading]) -> Bool {
+  labels.size == headings.size and every at, heading in headings { is_label(labels[at], heading) }
+}
+
+spec fn is_label(label: Str, heading: Heading) -> Bool {
+  match heading {
+    :district(name) | :class(name) => label == name
+    :month(month) => label == "{month}"
+    :total => label == "Total"
   }
 }
 
 fn table_view(table: PublicTable) -> TableView {
+  claim shows(result, table)
+
   frame = table.frame
   TableView {
     title: frame.title,
-    from: frame.period.from,
-    through: frame.period.through,
+    from: "{frame.period.from}",
+    through: "{frame.period.through}",
     rows: frame.rows.map(row => row.label()),
     columns: frame.columns.map(column => column.label()),
     guest_nights: table.figures,
@@ -69,18 +120,52 @@ fn table_view(table: PublicTable) -> TableView {
 
 type TableNumber = Int where it >= 1
 
-// A blank is an x, as is usual in official statistics, since a spreadsheet takes an empty cell
-// for 0.
 fn download(_: Anyone, request: Request, id: Str, number: TableNumber) -> Response {
-  table = database.read(request, state => {
-    table_view(error.found(error.found(state.publications.get(id)).tables.get(number - 1)))
-  })
-
+  rows = database.read(request, state => published_sheet(state, id, number))
   var sheet = csv.Writer.for_people(',', [:words])
-  sheet.write_row([table.title] + table.columns)
-  for i, label in table.rows {
-    sheet.write_row([label] + table.guest_nights[i].map(figure => figure.map(n => "{n}") else "x"))
-  }
+  for row in rows { sheet.write_row(row) }
 
   sheets.download("table-{number}.csv", sheet)
+}
+
+fn published_sheet(state: State, id: Str, number: TableNumber) -> List<List<Text>> {
+  claim match state.publications.row(id) {
+    some(publication) if number <= publication.tables.size =>
+      succeeds and is_sheet_for(result, publication.tables[number - 1])
+    else => fails
+  }
+
+  sheet_for(error.found(error.found(state.publications.get(id)).tables.get(number - 1)))
+}
+
+// A blank is an x, as is usual in official statistics, since a spreadsheet takes an empty cell
+// for 0.
+fn sheet_for(table: PublicTable) -> List<List<Text>> {
+  claim is_sheet_for(result, table)
+
+  view = table_view(table)
+  [[view.title] + view.columns] + List.filled_by(view.rows.size, i => {
+    [view.rows[i]] + view.guest_nights[i].map(figure => figure.map(n => "{n}") else "x")
+  })
+}
+
+// The first row has the title and the columns' labels. Each other has a label and then its figures.
+spec fn is_sheet_for(sheet: [List<Text>], table: PublicTable) -> Bool {
+  frame = table.frame
+  sheet.size == 1 + frame.rows.size
+    and sheet[0].size > 0
+    and sheet[0][0] == frame.title
+    and are_labels(sheet[0][1..], frame.columns)
+    and every i, heading in frame.rows {
+      i < table.figures.size and is_row_for(sheet[i + 1], heading, table.figures[i])
+    }
+}
+
+spec fn is_row_for(row: [Text], heading: Heading, figures: [Int?]) -> Bool {
+  row.size == 1 + figures.size and is_label(row[0], heading) and every j, figure in figures {
+    match figure {
+      some(nights) => parsed_int(row[j + 1]) == nights
+      none => row[j + 1] == "x"
+    }
+  }
 }

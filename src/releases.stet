@@ -9,7 +9,7 @@ import server/saved_state { Tx }
 import server/verbs { Verbs }
 import ./access
 import ./layout { Dimension, Layout, Period }
-import ./public { PublicationView }
+import ./public
 import ./review { TableView }
 import ./sensitivity { Policy }
 import ./staging
@@ -160,11 +160,13 @@ fn missing_returns(state: State, release: Release) -> List<Missing> {
 }
 
 // Shows just what `approve` would publish.
-fn preview(caller: SignedIn<Text>, request: Request, id: Str) -> PublicationView {
-  database.read(request, state => {
+fn preview(caller: SignedIn<Text>, request: Request, id: Str) -> Response {
+  body = database.read(request, state => {
     release = access.release(state, access.viewer_for(state, caller), id, :inspect)
-    public.view_of(release.public_version())
+    public.json_for(release.public_version())
   })
+
+  http.json(200, body)
 }
 
 // A release that was staged without protecting sums over several months may lack some blanks, so
