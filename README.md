@@ -98,8 +98,12 @@ first, 50 at a time: pass a reply's `next` as `?cursor=`.
 - The JSON that the public gets reads back as that version, and the CSV's rows have its labels and
   figures, with an x for each blank. Quoting those rows is only tested.
 
-It's also proved that a hotel's account can't open another hotel's stored return, or a stored
-release.
+**Proved** of who sees what:
+
+- A hotel's account can't open another hotel's stored return, or a stored release, and a hotel's list
+  of returns has only its own. That its other replies tell it nothing is only tested.
+- No reply or refusal of the three public routes depends on anything stored but the publications and
+  the head's decisions (src/public_privacy.stet).
 
 **Proved** of every route that changes the data, and also checked at each change (src/state.stet):
 

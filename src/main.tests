@@ -754,3 +754,22 @@ test "other hotels and the public can't tell how two blanks divide their sum" {
     _ = publish(island, [table_form("district", "class")])
   })
 }
+
+test "other hotels and the public can't tell whether a hotel has filed" {
+  two_worlds.run(with_server, worlds => {
+    head = log_in("head")
+    palms = open_hotel(head, "palms", "North", "Resort")
+    reef = open_hotel(head, "reef", "North", "Resort")
+    _ = worlds.secretly(
+      owner: palms.client,
+      outsiders: [reef.client, anonymous()],
+      () => palms.file("2027-01", 100),
+    )
+
+    account = head.get("/accounts").text_at("accounts.0.id")
+    for outsider in [reef.client, anonymous()] {
+      _ = outsider.delete("/returns/2027-01")
+      _ = outsider.delete("/accounts/{account}")
+    }
+  })
+}

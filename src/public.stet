@@ -1,4 +1,7 @@
-// The routes that anyone may read.
+// The routes that anyone may read. Each gets its reply from one function of the State, which
+// public_privacy.stet proves to ignore all that isn't published.
+part public_privacy
+
 import csv
 import error
 import json { Json }
@@ -118,7 +121,7 @@ fn table_view(table: PublicTable) -> TableView {
   }
 }
 
-type TableNumber = Int where it >= 1
+pub type TableNumber = Int where it >= 1
 
 fn download(_: Anyone, request: Request, id: Str, number: TableNumber) -> Response {
   rows = database.read(request, state => published_sheet(state, id, number))

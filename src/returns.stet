@@ -41,12 +41,25 @@ fn list_for_staff(caller: SignedIn<Text>, request: Request, id: Str) -> Returns 
 }
 
 fn returns_of(state: State, viewer: Viewer, hotel: Str) -> Returns {
-  var returns = List<ReturnView>()
-  for row in state.filings.all().under(hotel) {
-    returns.push(view_of(row.key().1, access.read_filing(viewer, row.value())))
+  // It lists nothing of any other hotel's.
+  claim if succeeds {
+    every listed in result.returns { is_filed_by(hotel, listed, state) }
   }
 
-  Returns { returns }
+  var views = List<ReturnView>()
+  for row in state.filings.all().under(hotel) {
+    invariant every listed in views { is_filed_by(hotel, listed, state) }
+
+    views.push(view_of(row.key().1, access.read_filing(viewer, row.value())))
+  }
+
+  Returns { returns: views }
+}
+
+spec fn is_filed_by(hotel: Text, listed: ReturnView, state: State) -> Bool {
+  state.filings.row((hotel, listed.month)) is some(stored)
+    and stored.read(private_rows.read_as(stored.owner)) is some(filing)
+    and listed == view_of(listed.month, filing)
 }
 
 // This bounds how many returns a hotel can store.
