@@ -1,0 +1,103 @@
+// Small, random islands, and tables to ask of them.
+import random { Rng }
+import time { YearMonth }
+import ./layout { Dimension, Frame, Layout, Period }
+import ./survey { Block, Name, Nights, Return }
+
+const districts: List<Name> = ["East", "North", "South", "West"]
+const classes: List<Name> = ["Budget", "Luxury", "Villa"]
+
+// These make ties, hotels that are shut and dominant ones common.
+const figures: List<Nights> = [0, 10, 10, 10, 12, 15, 20, 20, 30, 200]
+
+pub fn pick<T: Copy>(edit rng: Rng, choices: [T]) -> T { choices[rng.below(choices.size)] }
+
+pub fn month(number: Int) -> YearMonth { YearMonth { year: 2026, month: time.Month(number) } }
+
+pub fn random_island(edit rng: Rng) -> List<Return> {
+  (district_count, class_count) = (2 + rng.below(3), 1 + rng.below(3))
+  var filed = List<Return>()
+  for hotel in 0..rng.below(36) {
+    district = pick(edit rng, districts[..district_count])
+    for number in 1..=3 {
+      if rng.below(8) == 0 { continue }
+      class = classes[(hotel + if rng.below(20) == 0 { 1 } else { 0 }) % class_count]
+      block = Block { month: month(number), district, class }
+      filed.push(Return { hotel: "{hotel}", block, nights: pick(edit rng, figures) })
+    }
+  }
+
+  rng.shuffle(edit filed)
+  filed
+}
+
+fn random_period(edit rng: Rng, months: Int) -> Period {
+  first = 1 + rng.below(months)
+  Period { from: month(first), through: month(first + rng.below(months + 1 - first)) }
+}
+
+fn random_frame(edit rng: Rng, filed: [Return], period: Period) -> Frame {
+  rows = pick(edit rng, Dimension.all)
+  columns = pick(edit rng, Dimension.all.filter(other => other != rows))
+  Layout { title: "Nights", rows, columns, period }.frame(filed.map(each => each.block))
+}
+
+pub fn random_frames(edit rng: Rng, filed: [Return]) -> List<Frame> {
+  List.filled_by(1 + rng.below(4), _ => random_frame(edit rng, filed, random_period(edit rng, 3)))
+}
+
+pub const season = 5  // months
+
+// How a district and class's hotels fare. Many are steady, so that the totals can be published.
+type Trade = steady | seasonal | patchy | lopsided
+
+fn random_nights(edit rng: Rng, trade: Trade, hotel: Int, number: Int) -> Nights {
+  match trade {
+    :steady => pick(edit rng, [20, 20, 25, 30])
+    :seasonal => if hotel >= 2 and number % 2 == 0 { 0 } else { pick(edit rng, [20, 25]) }
+    :patchy => if rng.below(2) == 0 { 0 } else { pick(edit rng, figures) }
+    :lopsided => if hotel == 0 { pick(edit rng, [2, 20, 30]) } else { 1 }
+  }
+}
+
+pub fn seasonal_island(edit rng: Rng) -> List<Return> {
+  common = pick(edit rng, [Trade.seasonal, :patchy, :lopsided, :lopsided, :lopsided])
+  var filed = List<Return>()
+  for district in districts[..pick(edit rng, [2, 2, 3])] {
+    for class in classes[..2] {
+      if rng.below(3) == 0 { continue }
+      trade = if rng.below(2) == 0 { Trade.steady } else { common }
+      for hotel in 0..pick(edit rng, [1, 3, 4, 4, 5, 5]) {
+        for number in 1..=season {
+          if rng.below(30) == 0 { continue }
+          filed.push(Return {
+            hotel: "{district} {class} {hotel}",
+            block: Block { month: month(number), district, class },
+            nights: random_nights(edit rng, trade, hotel, number),
+          })
+        }
+      }
+    }
+  }
+
+  rng.shuffle(edit filed)
+  filed
+}
+
+// Tables often share the whole season, so that their totals can be subtracted. Where hotels shut,
+// there may be a table for each month instead, which can be subtracted from a longer one.
+pub fn seasonal_frames(edit rng: Rng, filed: [Return]) -> List<Frame> {
+  if filed.any(each => each.nights == 0) and rng.below(4) == 0 {
+    return List.filled_by(season, at => {
+      period = Period { from: month(at + 1), through: month(at + 1) }
+      layout = Layout { title: "Nights", rows: :district, columns: :class, period }
+      layout.frame(filed.map(each => each.block))
+    })
+  }
+
+  whole = Period { from: month(1), through: month(season) }
+  List.filled_by(1 + rng.below(2), _ => {
+    period = if rng.below(2) == 0 { whole } else { random_period(edit rng, season) }
+    random_frame(edit rng, filed, period)
+  })
+}

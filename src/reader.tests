@@ -1,0 +1,158 @@
+// A reader who tries to work out what releases hide. It's written from the rules in NOTES.md, with
+// each return as an unknown of its own, and shares no logic with the compiler.
+import time { YearMonth }
+import ./algebra
+import ./compile { Table }
+import ./islands { month, season }
+import ./layout { Frame, Heading, Period }
+import ./suppression { Spot }
+import ./survey { Block, Name, Return }
+
+// A cell as the public sees it. `counts` has a 1 for each return that's in it, and a 0 for the
+// rest.
+data Seen { counts: List<Int>, figure: Int? }
+
+fn is_under(heading: Heading, block: Block) -> Bool {
+  heading is :total
+    or heading == :district(block.district)
+    or heading == :class(block.class)
+    or heading == :month(block.month)
+}
+
+fn counts_in(period: Period, row: Heading, column: Heading, filed: [Return]) -> List<Int> {
+  filed.map(each => {
+    is_in_period = period.from <= each.block.month and each.block.month <= period.through
+    if is_in_period and is_under(row, each.block) and is_under(column, each.block) { 1 } else { 0 }
+  })
+}
+
+fn rows_of(table: Table, filed: [Return]) -> List<List<Seen>> {
+  Frame { period, rows, columns, .. } = table.frame
+  List.filled_by(rows.size, i => List.filled_by(columns.size, j => {
+    Seen {
+      counts: counts_in(period, rows[i], columns[j], filed),
+      figure: table.cells[i][j].shown(),
+    }
+  }))
+}
+
+pub fn cells_of(tables: [Table], filed: [Return]) -> List<Seen> {
+  tables.flat_map(table => rows_of(table, filed).flat_map(row => row))
+}
+
+pub fn known_from(cells: [Seen]) -> List<List<Int>> {
+  algebra.echelon(cells.filter(cell => cell.figure is not none).map(cell => cell.counts))
+}
+
+fn lines_of(rows: [List<Seen>]) -> List<List<Seen>> {
+  copy rows + List.filled_by(rows[0].size, j => rows.map(row => row[j]))
+}
+
+fn added(cells: [Seen], filed: [Return]) -> List<Int> {
+  List.filled_by(filed.size, at => cells.sum(cell => cell.counts[at]))
+}
+
+fn nights(counts: [Int], filed: [Return]) -> Int {
+  var total = 0
+  for at, each in filed { total += counts[at] * each.nights }
+
+  total
+}
+
+fn shares_of(counts: [Int], filed: [Return]) -> List<Int> {
+  var by_hotel = Map<Text, Int>()
+  for at, each in filed {
+    by_hotel.get_or_insert(each.hotel, 0) += counts[at] * each.nights
+  }
+
+  by_hotel.values()
+}
+
+fn has_too_few(counts: [Int], filed: [Return], fewest: Int) -> Bool {
+  counts.has(1) and shares_of(counts, filed).count(share => share > 0) < fewest
+}
+
+fn is_dominated(counts: [Int], filed: [Return]) -> Bool {
+  total = nights(counts, filed)
+  shares_of(counts, filed).any(share => share * 10 > total * 7)
+}
+
+pub fn says_too_much(counts: [Int], filed: [Return], fewest: Int = 3) -> Bool {
+  has_too_few(counts, filed, fewest) or is_dominated(counts, filed)
+}
+
+pub fn check_table(table: Table, filed: [Return]) {
+  for line in lines_of(rows_of(table, filed)) {
+    (parts, total) = (line[..line.size - 1], line[line.size - 1])
+    expect added(parts, filed) == total.counts
+    expect line.count(cell => cell.figure is none) != 1
+
+    blanks = parts.filter(cell => cell.figure is none)
+    if total.figure is not none { expect not says_too_much(added(blanks, filed), filed) }
+  }
+}
+
+pub fn check_reader(tables: [Table], filed: [Return]) {
+  cells = cells_of(tables, filed)
+  known = known_from(cells)
+  for cell in cells {
+    if cell.figure is some(figure) {
+      expect figure == nights(cell.counts, filed) and not says_too_much(cell.counts, filed)
+    } else {
+      // That includes finding it printed in another table.
+      expect not algebra.can_derive(known, cell.counts)
+    }
+  }
+
+  for at in 0..filed.size {
+    alone = List.filled_by(filed.size, other => if other == at { 1 } else { 0 })
+    expect not algebra.can_derive(known, alone)
+  }
+}
+
+// A release is only refused for a cell that's sensitive, and that a reader really can find.
+pub fn check_refusal(
+  frame: Frame,
+  spot: Spot,
+  published: [Table],
+  filed: [Return],
+  fewest: Int = 3,
+) {
+  counts = counts_in(frame.period, spot.row, spot.column, filed)
+  expect says_too_much(counts, filed, fewest)
+  expect algebra.can_derive(known_from(cells_of(published, filed)), counts)
+}
+
+pub fn sum_over(district: Name, class: Name, months: [YearMonth], filed: [Return]) -> List<Int> {
+  filed.map(each => {
+    block = each.block
+    if block.district == district and block.class == class and months.has(block.month) {
+      1
+    } else {
+      0
+    }
+  })
+}
+
+// Each district and class's sum over these months.
+fn sums_over(months: [YearMonth], filed: [Return]) -> List<List<Int>> {
+  places = Set.of(filed.map(each => (each.block.district, each.block.class))).keys()
+  places.map(((district, class)) => sum_over(district, class, months, filed))
+}
+
+pub fn sums_of_too_few(filed: [Return], fewest: Int) -> List<List<Int>> {
+  var choices: List<List<YearMonth>> = [[]]
+  for number in 1..=season { choices += choices.map(months => months + [month(number)]) }
+
+  choices
+    .flat_map(months => sums_over(months, filed))
+    .filter(counts => has_too_few(counts, filed, fewest))
+}
+
+pub fn dominated_sums(tables: [Table], filed: [Return]) -> List<List<Int>> {
+  tables
+    .flat_map(
+      table => sums_over(table.frame.period.from.through(table.frame.period.through), filed)
+    )
+    .filter(counts => is_dominated(counts, filed))
+}
