@@ -2,7 +2,9 @@
 import random { Rng }
 import ./algebra
 import ./compile { Table }
-import ./islands { pick, random_frames, random_island, seasonal_frames, seasonal_island }
+import ./islands {
+  pick, random_frames, random_island, random_policy, seasonal_frames, seasonal_island,
+}
 import ./reader {
   cells_of, check_reader, check_refusal, check_table, dominated_sums, known_from, says_too_much,
   sum_over, sums_of_too_few,
@@ -14,11 +16,12 @@ import ./survey { Return }
 test "no reader can find a blank or a return, and every figure is exact" (seed: u64) {
   var rng = random.new(seed)
   filed = random_island(edit rng)
-  tables = compile.compile(random_frames(edit rng, filed), filed, Policy {})
+  policy = random_policy(edit rng)
+  tables = compile.compile(random_frames(edit rng, filed), filed, policy)
 
-  for table in tables { check_table(table, filed) }
+  for table in tables { check_table(table, filed, policy) }
 
-  check_reader(tables, filed)
+  check_reader(tables, filed, policy)
 }
 
 fn as_earlier(published: [Table]) -> List<EarlierTable> {
@@ -33,15 +36,16 @@ fn as_earlier(published: [Table]) -> List<EarlierTable> {
 test "a reader who has several releases finds no more" (seed: u64) {
   var rng = random.new(seed), published = List<Table>()
   filed = random_island(edit rng)
+  policy = random_policy(edit rng)
   for _ in 0..3 {
     frames = random_frames(edit rng, filed)
-    tables = compile.compile(frames, filed, Policy {}, as_earlier(published)) catch refusal {
-      check_refusal(frames[refusal.spot.table], refusal.spot, published, filed)
+    tables = compile.compile(frames, filed, policy, as_earlier(published)) catch refusal {
+      check_refusal(frames[refusal.spot.table], refusal.spot, published, filed, policy)
       continue
     }
 
     published += tables
-    check_reader(published, filed)
+    check_reader(published, filed, policy)
   }
 }
 
@@ -77,34 +81,33 @@ fn careless_release(edit rng: Rng, filed: [Return]) -> List<Table> {
 test "no release gives away a district and class's sum that says too much" (seed: u64) {
   var rng = random.new(seed)
   filed = seasonal_island(edit rng)
-  fewest = pick(edit rng, [3, 3, 4])
-  policy = Policy { min_contributors: fewest }
-  too_few = sums_of_too_few(filed, fewest)
+  policy = random_policy(edit rng)
+  too_few = sums_of_too_few(filed, policy.min_contributors)
 
   var published = if rng.below(4) == 0 { careless_release(edit rng, filed) } else { [] }
   for _ in 0..4 {
     frames = seasonal_frames(edit rng, filed)
     tables = compile.compile(frames, filed, policy, as_earlier(published)) catch refusal {
-      check_refusal(frames[refusal.spot.table], refusal.spot, published, filed, fewest)
+      check_refusal(frames[refusal.spot.table], refusal.spot, published, filed, policy)
       continue
     }
 
     before = known_from(cells_of(published, filed))
     published += tables
     after = known_from(cells_of(published, filed))
-    for sum in too_few + dominated_sums(published, filed) {
+    for sum in too_few + dominated_sums(published, filed, policy.max_share_percent) {
       expect algebra.follows_from(after, sum) == algebra.follows_from(before, sum)
     }
 
-    for table in tables { check_named_sums(table, filed, fewest) }
+    for table in tables { check_named_sums(table, filed, policy) }
   }
 }
 
 // A blank that names a district, a class and some months names a sum that does say too much.
-fn check_named_sums(table: Table, filed: [Return], fewest: Int) {
+fn check_named_sums(table: Table, filed: [Return], policy: Policy) {
   for cell in table.cells.flat_map(row => row) {
     if cell.blank is some(:protects(:series(district, class, months))) {
-      expect says_too_much(sum_over(district, class, months, filed), filed, fewest)
+      expect says_too_much(sum_over(district, class, months, filed), filed, policy)
     }
   }
 }

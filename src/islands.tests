@@ -2,6 +2,7 @@
 import random { Rng }
 import time { YearMonth }
 import ./layout { Dimension, Frame, Layout, Period }
+import ./sensitivity { Policy }
 import ./survey { Block, Name, Nights, Return }
 
 const districts: List<Name> = ["East", "North", "South", "West"]
@@ -13,6 +14,16 @@ const figures: List<Nights> = [0, 10, 10, 10, 12, 15, 20, 20, 30, 200]
 pub fn pick<T: Copy>(edit rng: Rng, choices: [T]) -> T { choices[rng.below(choices.size)] }
 
 pub fn month(number: Int) -> YearMonth { YearMonth { year: 2026, month: time.Month(number) } }
+
+// Half are the usual thresholds. The other shares go from one that few cells meet to one that few
+// break, and some of them are met exactly.
+pub fn random_policy(edit rng: Rng) -> Policy {
+  if rng.below(2) == 0 { return Policy {} }
+  Policy {
+    min_contributors: pick(edit rng, [3, 3, 4, 4, 5]),
+    max_share_percent: pick(edit rng, [25, 40, 50, 60, 70, 80, 90, 99]),
+  }
+}
 
 pub fn random_island(edit rng: Rng) -> List<Return> {
   (district_count, class_count) = (2 + rng.below(3), 1 + rng.below(3))

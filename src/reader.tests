@@ -5,6 +5,7 @@ import ./algebra
 import ./compile { Table }
 import ./islands { month, season }
 import ./layout { Frame, Heading, Period }
+import ./sensitivity { Policy }
 import ./suppression { Spot }
 import ./survey { Block, Name, Return }
 
@@ -72,32 +73,35 @@ fn has_too_few(counts: [Int], filed: [Return], fewest: Int) -> Bool {
   counts.has(1) and shares_of(counts, filed).count(share => share > 0) < fewest
 }
 
-fn is_dominated(counts: [Int], filed: [Return]) -> Bool {
+fn is_dominated(counts: [Int], filed: [Return], percent: Int) -> Bool {
   total = nights(counts, filed)
-  shares_of(counts, filed).any(share => share * 10 > total * 7)
+  shares_of(counts, filed).any(share => share * 100 > total * percent)
 }
 
-pub fn says_too_much(counts: [Int], filed: [Return], fewest: Int = 3) -> Bool {
-  has_too_few(counts, filed, fewest) or is_dominated(counts, filed)
+pub fn says_too_much(counts: [Int], filed: [Return], policy: Policy) -> Bool {
+  has_too_few(counts, filed, policy.min_contributors)
+    or is_dominated(counts, filed, policy.max_share_percent)
 }
 
-pub fn check_table(table: Table, filed: [Return]) {
+pub fn check_table(table: Table, filed: [Return], policy: Policy) {
   for line in lines_of(rows_of(table, filed)) {
     (parts, total) = (line[..line.size - 1], line[line.size - 1])
     expect added(parts, filed) == total.counts
     expect line.count(cell => cell.figure is none) != 1
 
     blanks = parts.filter(cell => cell.figure is none)
-    if total.figure is not none { expect not says_too_much(added(blanks, filed), filed) }
+    if total.figure is not none {
+      expect not says_too_much(added(blanks, filed), filed, policy)
+    }
   }
 }
 
-pub fn check_reader(tables: [Table], filed: [Return]) {
+pub fn check_reader(tables: [Table], filed: [Return], policy: Policy) {
   cells = cells_of(tables, filed)
   known = known_from(cells)
   for cell in cells {
     if cell.figure is some(figure) {
-      expect figure == nights(cell.counts, filed) and not says_too_much(cell.counts, filed)
+      expect figure == nights(cell.counts, filed) and not says_too_much(cell.counts, filed, policy)
     } else {
       // That includes finding it printed in another table.
       expect not algebra.can_derive(known, cell.counts)
@@ -116,10 +120,10 @@ pub fn check_refusal(
   spot: Spot,
   published: [Table],
   filed: [Return],
-  fewest: Int = 3,
+  policy: Policy,
 ) {
   counts = counts_in(frame.period, spot.row, spot.column, filed)
-  expect says_too_much(counts, filed, fewest)
+  expect says_too_much(counts, filed, policy)
   expect algebra.can_derive(known_from(cells_of(published, filed)), counts)
 }
 
@@ -149,10 +153,10 @@ pub fn sums_of_too_few(filed: [Return], fewest: Int) -> List<List<Int>> {
     .filter(counts => has_too_few(counts, filed, fewest))
 }
 
-pub fn dominated_sums(tables: [Table], filed: [Return]) -> List<List<Int>> {
+pub fn dominated_sums(tables: [Table], filed: [Return], percent: Int) -> List<List<Int>> {
   tables
     .flat_map(
       table => sums_over(table.frame.period.from.through(table.frame.period.through), filed)
     )
-    .filter(counts => is_dominated(counts, filed))
+    .filter(counts => is_dominated(counts, filed, percent))
 }
