@@ -1,16 +1,12 @@
 // Plays reader.tests against the releases of small, random islands.
 import random { Rng }
-import ./algebra
 import ./compile { Table }
 import ./islands {
-  pick, random_frames, random_island, random_policy, seasonal_frames, seasonal_island,
+  as_earlier, pick, random_frames, random_island, random_policy, frames_for, seasonal_layouts,
+  seasonal_island,
 }
-import ./reader {
-  cells_of, check_reader, check_refusal, check_table, dominated_sums, known_from, says_too_much,
-  sum_over, sums_of_too_few,
-}
+import ./reader { check_reader, check_refusal, check_release, check_table, says_too_much, sum_over }
 import ./sensitivity { Policy }
-import ./suppression { EarlierTable }
 import ./survey { Return }
 
 test "no reader can find a blank or a return, and every figure is exact" (seed: u64) {
@@ -22,15 +18,6 @@ test "no reader can find a blank or a return, and every figure is exact" (seed: 
   for table in tables { check_table(table, filed, policy) }
 
   check_reader(tables, filed, policy)
-}
-
-fn as_earlier(published: [Table]) -> List<EarlierTable> {
-  published.map(table => EarlierTable {
-    publication: "Earlier",
-    table: 0,
-    frame: table.frame,
-    figures: table.cells.map(row => row.map(cell => cell.shown())),
-  })
 }
 
 test "a reader who has several releases finds no more" (seed: u64) {
@@ -66,7 +53,8 @@ test "nothing is hidden if every block is fit to publish" (seed: u64) {
 
 // Tables with a blank for each sensitive cell and no other, which often give a sum away.
 fn careless_release(edit rng: Rng, filed: [Return]) -> List<Table> {
-  var tables = compile.compile(seasonal_frames(edit rng, filed), filed, Policy {})
+  var tables =
+    compile.compile(frames_for(seasonal_layouts(edit rng, filed), filed), filed, Policy {})
   for edit table in tables {
     for edit row in table.cells {
       for edit cell in row {
@@ -82,23 +70,17 @@ test "no release gives away a district and class's sum that says too much" (seed
   var rng = random.new(seed)
   filed = seasonal_island(edit rng)
   policy = random_policy(edit rng)
-  too_few = sums_of_too_few(filed, policy.min_contributors)
 
   var published = if rng.below(4) == 0 { careless_release(edit rng, filed) } else { [] }
   for _ in 0..4 {
-    frames = seasonal_frames(edit rng, filed)
+    frames = frames_for(seasonal_layouts(edit rng, filed), filed)
     tables = compile.compile(frames, filed, policy, as_earlier(published)) catch refusal {
       check_refusal(frames[refusal.spot.table], refusal.spot, published, filed, policy)
       continue
     }
 
-    before = known_from(cells_of(published, filed))
+    check_release(tables, published, filed, policy)
     published += tables
-    after = known_from(cells_of(published, filed))
-    for sum in too_few + dominated_sums(published, filed, policy.max_share_percent) {
-      expect algebra.follows_from(after, sum) == algebra.follows_from(before, sum)
-    }
-
     for table in tables { check_named_sums(table, filed, policy) }
   }
 }

@@ -1,8 +1,10 @@
 // Small, random islands, and tables to ask of them.
 import random { Rng }
 import time { YearMonth }
+import ./compile { Table }
 import ./layout { Dimension, Frame, Layout, Period }
 import ./sensitivity { Policy }
+import ./suppression { EarlierTable }
 import ./survey { Block, Name, Nights, Return }
 
 const districts: List<Name> = ["East", "North", "South", "West"]
@@ -47,14 +49,20 @@ fn random_period(edit rng: Rng, months: Int) -> Period {
   Period { from: month(first), through: month(first + rng.below(months + 1 - first)) }
 }
 
-fn random_frame(edit rng: Rng, filed: [Return], period: Period) -> Frame {
+fn random_layout(edit rng: Rng, period: Period) -> Layout {
   rows = pick(edit rng, Dimension.all)
   columns = pick(edit rng, Dimension.all.filter(other => other != rows))
-  Layout { title: "Nights", rows, columns, period }.frame(filed.map(each => each.block))
+  Layout { title: "Nights", rows, columns, period }
+}
+
+pub fn frames_for(layouts: [Layout], filed: [Return]) -> List<Frame> {
+  layouts.map(layout => layout.frame(filed.map(each => each.block)))
 }
 
 pub fn random_frames(edit rng: Rng, filed: [Return]) -> List<Frame> {
-  List.filled_by(1 + rng.below(4), _ => random_frame(edit rng, filed, random_period(edit rng, 3)))
+  layouts =
+    List.filled_by(1 + rng.below(4), _ => random_layout(edit rng, random_period(edit rng, 3)))
+  frames_for(layouts, filed)
 }
 
 pub const season = 5  // months
@@ -97,18 +105,26 @@ pub fn seasonal_island(edit rng: Rng) -> List<Return> {
 
 // Tables often share the whole season, so that their totals can be subtracted. Where hotels shut,
 // there may be a table for each month instead, which can be subtracted from a longer one.
-pub fn seasonal_frames(edit rng: Rng, filed: [Return]) -> List<Frame> {
+pub fn seasonal_layouts(edit rng: Rng, filed: [Return]) -> List<Layout> {
   if filed.any(each => each.nights == 0) and rng.below(4) == 0 {
     return List.filled_by(season, at => {
       period = Period { from: month(at + 1), through: month(at + 1) }
-      layout = Layout { title: "Nights", rows: :district, columns: :class, period }
-      layout.frame(filed.map(each => each.block))
+      Layout { title: "Nights", rows: :district, columns: :class, period }
     })
   }
 
   whole = Period { from: month(1), through: month(season) }
   List.filled_by(1 + rng.below(2), _ => {
     period = if rng.below(2) == 0 { whole } else { random_period(edit rng, season) }
-    random_frame(edit rng, filed, period)
+    random_layout(edit rng, period)
+  })
+}
+
+pub fn as_earlier(published: [Table]) -> List<EarlierTable> {
+  published.map(table => EarlierTable {
+    publication: "Earlier",
+    table: 0,
+    frame: table.frame,
+    figures: table.cells.map(row => row.map(cell => cell.shown())),
   })
 }

@@ -1,6 +1,7 @@
 // These tests run the real server on a simulated network, disk and clock.
 import csv
-import json
+import json { Json }
+import random { Rng }
 import tasks
 import server/access_test { Customer }
 import server/private_rows { Private }
@@ -8,7 +9,12 @@ import server/request_search
 import server/scenarios { Reply, TestClient, anonymous, as_user, kill, start }
 import server/two_worlds
 import server/verbs { Verbs }
+import ./compile { Cell, Table }
+import ./islands
+import ./layout { Layout }
+import ./reader
 import ./state { Release }
+import ./survey { Return }
 
 with scenarios
 
@@ -578,6 +584,122 @@ test "the totals of two tables don't differ by a sum that one hotel dominates" {
     expect island.head.get("/releases/{id}").text_at("tables.1.cells.1.2.blank.explanation")
       == "It would give away North / Budget in 2026-01 and 2026-02, taken together."
     expect reason_for_north_budget(island) == "dominant_contributor"
+  })
+}
+
+// A release that's waiting for the head, and what it was compiled from.
+data Staged { id: Text, layouts: List<Layout>, policy: Policy }
+
+// What a random run has done to the server so far.
+data History {
+  filed: List<Return>,
+  policy: Policy = Policy {},
+  waiting: List<Staged> = [],
+  published: List<Table> = [],
+}
+
+fn History.is_closed(self, each: Return) -> Bool {
+  @published.any(table => table.frame.period.has(each.block.month))
+}
+
+fn History.correct(edit self, edit rng: Rng, hotels: Map<Text, Hotelier>) {
+  at = rng.below(@filed.size)
+  corrected = Return { ..@filed[at], nights: islands.pick(edit rng, [0, 20, 200]) }
+  reply = hotels[corrected.hotel].file("{corrected.block.month}", corrected.nights)
+  expect reply.status() == if @is_closed(corrected) { 409 } else { 200 }
+  if reply.status() == 200 { @filed[at] = corrected }
+}
+
+fn History.restart(edit self, edit rng: Rng) {
+  @policy = islands.random_policy(edit rng)
+  kill()
+  start([
+    "MIN_CONTRIBUTORS={@policy.min_contributors}",
+    "MAX_SHARE_PERCENT={@policy.max_share_percent}",
+  ])
+}
+
+// The server has to refuse just what the compiler would if it had every return and publication.
+fn History.stage(edit self, edit rng: Rng, sam: TestClient) -> Staged? {
+  layouts = islands.seasonal_layouts(edit rng, @filed)
+  reply = stage(sam, layouts.map(each => {
+    table_form(each.rows.name, each.columns.name, "{each.period.from}", "{each.period.through}")
+  }))
+
+  months = layouts.flat_map(each => each.period.months())
+  if months.any(month => not @filed.any(each => each.block.month == month)) {
+    expect reply.text_at("error") == "no_returns"
+    return none
+  }
+
+  if @compiled(layouts, @policy) is none {
+    expect reply.text_at("error") == "already_known"
+    return none
+  }
+
+  Staged { id: reply.text_at("id"), layouts, policy: @policy }
+}
+
+fn History.compiled(self, layouts: [Layout], policy: Policy) -> List<Table>? {
+  frames = islands.frames_for(layouts, @filed)
+  compile.compile(frames, @filed, policy, islands.as_earlier(@published)) catch _ { return none }
+}
+
+data PublicTables is Json { tables: List<PublicFigures> }
+data PublicFigures { rows: List<Text>, columns: List<Text>, guest_nights: List<List<Int?>> }
+
+// Returns false if it's outdated. Otherwise the public has to get what compiling it now would give.
+fn History.approve(edit self, head: TestClient, staged: Staged) -> Bool {
+  reply = approve(head, staged.id)
+  if reply.status() != 200 {
+    expect reply.text_at("error") == "outdated"
+    return false
+  }
+
+  tables = @compiled(staged.layouts, staged.policy) else panic("a sensitive cell is already known")
+  public = json.decode<PublicTables>(anonymous().get("/publications/{staged.id}").body)
+  expect public.tables == tables.map(table => PublicFigures {
+    rows: table.frame.rows.map(row => row.label()),
+    columns: table.frame.columns.map(column => column.label()),
+    guest_nights: table.cells.map(row => row.map(cell => cell.shown())),
+  })
+
+  reader.check_release(tables, @published, @filed, staged.policy)
+  @published += tables
+  true
+}
+
+type Move = correct | restart | stage | approve | stage_and_approve
+
+test "whatever is filed, staged and approved, a reader of the server finds nothing" (seed: u64) {
+  set_time_limit(2m)
+  var rng = random.new(seed)
+  var history = History { filed: islands.seasonal_island(edit rng) }
+  if history.filed.is_empty() { return }
+
+  with_server(() => {
+    head = log_in("head")
+    sam = join("sam", invite_statistician(head, "sam"))
+    var hotels = Map<Text, Hotelier>()
+    for Return { hotel, block, nights } in history.filed {
+      if not hotels.has(hotel) {
+        hotels[hotel] = open_hotel(head, "hotel{hotels.size}", block.district, block.class)
+      }
+
+      expect hotels[hotel].file("{block.month}", nights).status() == 200
+    }
+
+    for _ in 0..10 {
+      match islands.pick(edit rng, Move.all) {
+        :correct => history.correct(edit rng, hotels)
+        :restart => history.restart(edit rng)
+        :stage => if history.stage(edit rng, sam) is some(staged) { history.waiting.push(staged) }
+        :approve => if history.waiting.pop() is some(staged) { _ = history.approve(head, staged) }
+        :stage_and_approve => if history.stage(edit rng, sam) is some(staged) {
+          expect history.approve(head, staged)
+        }
+      }
+    }
   })
 }
 

@@ -37,11 +37,11 @@ fn rows_of(table: Table, filed: [Return]) -> List<List<Seen>> {
   }))
 }
 
-pub fn cells_of(tables: [Table], filed: [Return]) -> List<Seen> {
+fn cells_of(tables: [Table], filed: [Return]) -> List<Seen> {
   tables.flat_map(table => rows_of(table, filed).flat_map(row => row))
 }
 
-pub fn known_from(cells: [Seen]) -> List<List<Int>> {
+fn known_from(cells: [Seen]) -> List<List<Int>> {
   algebra.echelon(cells.filter(cell => cell.figure is not none).map(cell => cell.counts))
 }
 
@@ -144,7 +144,7 @@ fn sums_over(months: [YearMonth], filed: [Return]) -> List<List<Int>> {
   places.map(((district, class)) => sum_over(district, class, months, filed))
 }
 
-pub fn sums_of_too_few(filed: [Return], fewest: Int) -> List<List<Int>> {
+fn sums_of_too_few(filed: [Return], fewest: Int) -> List<List<Int>> {
   var choices: List<List<YearMonth>> = [[]]
   for number in 1..=season { choices += choices.map(months => months + [month(number)]) }
 
@@ -153,10 +153,44 @@ pub fn sums_of_too_few(filed: [Return], fewest: Int) -> List<List<Int>> {
     .filter(counts => has_too_few(counts, filed, fewest))
 }
 
-pub fn dominated_sums(tables: [Table], filed: [Return], percent: Int) -> List<List<Int>> {
+fn dominated_sums(tables: [Table], filed: [Return], percent: Int) -> List<List<Int>> {
   tables
     .flat_map(
       table => sums_over(table.frame.period.from.through(table.frame.period.through), filed)
     )
     .filter(counts => is_dominated(counts, filed, percent))
 }
+
+// Checks every rule of a release that follows these others. They may have had other thresholds, or
+// none at all, so what they've already given away isn't held against it.
+pub fn check_release(tables: [Table], earlier: [Table], filed: [Return], policy: Policy) {
+  (earlier_cells, cells) = (cells_of(earlier, filed), cells_of(tables, filed))
+  before = known_from(earlier_cells)
+  after = known_from(earlier_cells + cells)
+  for cell in cells {
+    if cell.figure is some(figure) {
+      expect figure == nights(cell.counts, filed) and not says_too_much(cell.counts, filed, policy)
+    } else {
+      expect not algebra.follows_from(after, cell.counts)
+    }
+  }
+
+  lines = tables.flat_map(table => lines_of(rows_of(table, filed)))
+  expect lines.all(line => line.count(cell => cell.figure is none) != 1)
+
+  remainders = lines
+    .filter(line => line[line.size - 1].figure is not none)
+    .map(line => added(line.filter(cell => cell.figure is none), filed))
+  secrets = earlier_cells.filter(cell => cell.figure is none).map(cell => cell.counts)
+    + remainders.filter(sum => says_too_much(sum, filed, policy))
+    + sums_of_too_few(filed, policy.min_contributors)
+    + dominated_sums(earlier + tables, filed, policy.max_share_percent)
+    + every_month()
+      .flat_map(month => sums_over([month], filed))
+      .filter(sum => says_too_much(sum, filed, policy))
+  for sum in secrets {
+    expect algebra.follows_from(after, sum) == algebra.follows_from(before, sum)
+  }
+}
+
+fn every_month() -> List<YearMonth> { month(1).through(month(season)) }
