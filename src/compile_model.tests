@@ -85,6 +85,23 @@ test "no release gives away a district and class's sum that says too much" (seed
   }
 }
 
+// Few of the islands above have tables that differ by a dominated sum. About a third of these do.
+test "no two tables differ by a sum that one hotel dominates" (seed: u64) {
+  var rng = random.new(seed), published = List<Table>()
+  policy = random_policy(edit rng)
+  filed = islands.chained_island(edit rng, policy)
+  for layouts in islands.crossing_releases(edit rng) {
+    frames = frames_for(layouts, filed)
+    tables = compile.compile(frames, filed, policy, as_earlier(published)) catch refusal {
+      check_refusal(frames[refusal.spot.table], refusal.spot, published, filed, policy)
+      continue
+    }
+
+    check_release(tables, published, filed, policy)
+    published += tables
+  }
+}
+
 // A blank that names a district, a class and some months names a sum that does say too much.
 fn check_named_sums(table: Table, filed: [Return], policy: Policy) {
   for cell in table.cells.flat_map(row => row) {

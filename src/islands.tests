@@ -128,3 +128,40 @@ pub fn as_earlier(published: [Table]) -> List<EarlierTable> {
     figures: table.cells.map(row => row.map(cell => cell.shown())),
   })
 }
+
+// Each district has one class or two, in a chain: East has Budget, North has Budget and Luxury, and
+// so on. A table of districts and one of classes then differ by each district and class's own sum.
+// One of those is lopsided, and its large hotel has just over or well over the largest share.
+pub fn chained_island(edit rng: Rng, policy: Policy) -> List<Return> {
+  link_count = 3 + rng.below(3)
+  lopsided = 1 + rng.below(link_count - 2)
+  var filed = List<Return>()
+  for link in 0..link_count {
+    (district, class) = (districts[(link + 1) / 2], classes[link / 2])
+    for number in 1..=season {
+      block = Block { month: month(number), district, class }
+      small = List.filled_by(policy.min_contributors, _ => Nights(1 + rng.below(2)))
+      share = policy.max_share_percent
+      large = small.sum() * share / (100 - share) + pick(edit rng, [0, 1, 1, 5])
+      nights = if link == lopsided { small + [Nights(large)] } else { List.filled(6, Nights(300)) }
+      for hotel, each in nights {
+        filed.push(Return { hotel: "{link} {hotel}", block, nights: each })
+      }
+    }
+  }
+
+  rng.shuffle(edit filed)
+  filed
+}
+
+// A table of districts and a table of classes, both by month, in one release or in two.
+pub fn crossing_releases(edit rng: Rng) -> List<List<Layout>> {
+  shared = random_period(edit rng, season)
+  var layouts = [Dimension.district, :class].map(rows => {
+    period = if rng.below(4) == 0 { random_period(edit rng, season) } else { shared }
+    Layout { title: "Nights", rows, columns: :month, period }
+  })
+
+  rng.shuffle(edit layouts)
+  if rng.below(2) == 0 { [layouts] } else { layouts.map(layout => [layout]) }
+}
