@@ -31,6 +31,9 @@
 - Where some months of a district and class have too few hotels between them, a cell is also hidden
   if it would give their difference, or any other combination of them. So is a cell for which ruling
   that out would take too long, which needs many hotels that take turns to open.
+- A further blank's explanation names what a reader would have if that one cell were shown. If that's
+  no longer so of any secret, because of cells that were hidden after it, the explanation says what it
+  would have given away before. A release keeps the explanations that it was staged with.
 - A release keeps the thresholds that it was staged under.
 - A release is outdated, and has to be staged again, once a return in its months changes, or another
   release that shares a month with it is published. That includes sharing through other published tables.

@@ -129,6 +129,7 @@ first, 50 at a time: pass a reply's `next` as `?cursor=`.
   already give that sum.
 - Nothing is hidden if each district and class is fit to publish in each month. Otherwise the blanks
   aren't always the fewest possible.
+- A further blank's explanation is true: it names a secret, which showing that cell would give away.
 - Who may call each route, and what survives a crash or a race.
 
 **Not promised:** that a reader can't narrow a blank down to a range, or that a hotel can't get further

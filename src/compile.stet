@@ -6,7 +6,8 @@ import ./sensitivity { Policy, Risk }
 import ./suppression { EarlierTable, Plan, Secret }
 import ./survey { Return }
 
-pub type Reason = sensitive(Risk) | protects(Secret)
+// A cell `once_protected` a secret if it would have given it away before further cells were hidden.
+pub type Reason = sensitive(Risk) | protects(Secret) | once_protected(Secret)
 
 // A cell as the unit's staff see it. The public doesn't see `nights` if there's a `blank`.
 pub data Cell { nights: Int, contributors: Size, blank: Reason? }
@@ -91,7 +92,9 @@ fn cell_of(filed: [Return], policy: Policy, plan: Plan) -> Cell {
 
   blank: Reason? = match sensitivity.risk_of(filed, policy) {
     some(risk) => :sensitive(risk)
-    none => plan.secret_behind(filed).map(secret => :protects(secret))
+    none => plan.cover_for(filed).map(cover => {
+      if cover.is_stale { :once_protected(cover.secret) } else { :protects(cover.secret) }
+    })
   }
 
   Cell {

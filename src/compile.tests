@@ -163,3 +163,29 @@ test "another cell is hidden if the blanks' sum would say too much" {
   // The hotel that's alone could find the cell of the other two.
   expect one_column([50], [60, 60]) == ["x", "x", "x", "1200", "2270"]
 }
+
+// A table of East, North and South, each of which has budget hotels and luxury ones.
+fn three_by_two(figures: [List<Nights>]) -> Table {
+  districts: List<Name> = ["East", "North", "South"]
+  var filed = List<Return>()
+  for at, district in districts {
+    filed += hotels(district, "Budget", figures[2 * at])
+      + hotels(district, "Luxury", figures[2 * at + 1])
+  }
+
+  release([by(:district, :class)], filed)[0]
+}
+
+test "a blank's reason is one that still holds once all the others are hidden" {
+  table = three_by_two([[90, 90, 90], [20], [40], [80], [80, 80, 80], [70]])
+  expect picture(table) == ["270 x x", "x x x", "x x 310", "x x 720"]
+
+  lone_hotel = Spot { table: 0, row: :district("South"), column: :class("Luxury") }
+  expect table.cells[2][0].blank == :protects(:cell(lone_hotel))
+}
+
+test "a blank that no longer gives a secret away by itself doesn't say that it would" {
+  table = three_by_two([[90], [10], [10], [20, 20, 20], [60, 60, 60], [90, 90, 90]])
+  expect picture(table) == ["x x x", "x x x", "x x 450", "280 340 620"]
+  expect table.cells[1][1].blank is some(:once_protected(:cell(_)))
+}

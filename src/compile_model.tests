@@ -5,7 +5,9 @@ import ./islands {
   as_earlier, pick, random_frames, random_island, random_policy, frames_for, seasonal_layouts,
   seasonal_island,
 }
-import ./reader { check_reader, check_refusal, check_release, check_table, says_too_much, sum_over }
+import ./reader { check_reader, check_refusal, check_release, check_table }
+import ./layout { Frame }
+import ./reasons { Case }
 import ./sensitivity { Policy }
 import ./survey { Return }
 
@@ -58,7 +60,7 @@ fn careless_release(edit rng: Rng, filed: [Return]) -> List<Table> {
   for edit table in tables {
     for edit row in table.cells {
       for edit cell in row {
-        if cell.blank is some(:protects(_)) { cell.blank = none }
+        if cell.blank is some(:protects(_) | :once_protected(_)) { cell.blank = none }
       }
     }
   }
@@ -80,8 +82,8 @@ test "no release gives away a district and class's sum that says too much" (seed
     }
 
     check_release(tables, published, filed, policy)
+    reasons.check_reasons(Case { tables, earlier: published, filed, policy })
     published += tables
-    for table in tables { check_named_sums(table, filed, policy) }
   }
 }
 
@@ -102,11 +104,30 @@ test "no two tables differ by a sum that one hotel dominates" (seed: u64) {
   }
 }
 
-// A blank that names a district, a class and some months names a sum that does say too much.
-fn check_named_sums(table: Table, filed: [Return], policy: Policy) {
-  for cell in table.cells.flat_map(row => row) {
-    if cell.blank is some(:protects(:series(district, class, months))) {
-      expect says_too_much(sum_over(district, class, months, filed), filed, policy)
+fn any_island(edit rng: Rng, policy: Policy) -> (List<Return>, List<List<Frame>>) {
+  match rng.below(5) {
+    0 => {
+      filed = islands.chained_island(edit rng, policy)
+      (filed, islands.crossing_releases(edit rng).map(layouts => frames_for(layouts, filed)))
     }
+    1 | 2 => {
+      filed = seasonal_island(edit rng)
+      (filed, List.filled_by(3, _ => frames_for(seasonal_layouts(edit rng, filed), filed)))
+    }
+    else => {
+      filed = random_island(edit rng)
+      (filed, List.filled_by(3, _ => random_frames(edit rng, filed)))
+    }
+  }
+}
+
+test "the reason for each further blank is true" (seed: u64) {
+  var rng = random.new(seed), earlier = List<Table>()
+  policy = random_policy(edit rng)
+  (filed, releases) = any_island(edit rng, policy)
+  for frames in releases {
+    tables = compile.compile(frames, filed, policy, as_earlier(earlier)) catch _ { continue }
+    reasons.check_reasons(Case { tables, earlier, filed, policy })
+    earlier += tables
   }
 }

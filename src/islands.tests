@@ -121,11 +121,11 @@ pub fn seasonal_layouts(edit rng: Rng, filed: [Return]) -> List<Layout> {
 }
 
 pub fn as_earlier(published: [Table]) -> List<EarlierTable> {
-  published.map(table => EarlierTable {
+  List.filled_by(published.size, at => EarlierTable {
     publication: "Earlier",
-    table: 0,
-    frame: table.frame,
-    figures: table.cells.map(row => row.map(cell => cell.shown())),
+    table: at,
+    frame: published[at].frame,
+    figures: published[at].cells.map(row => row.map(cell => cell.shown())),
   })
 }
 

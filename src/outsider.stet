@@ -51,6 +51,13 @@ pub fn Outsider.secret_settled_by(self, doubt: Doubt) -> Size? {
   (try settled.min()) - @block_count
 }
 
+// Whether this sum is still unknown, and the reader would have it without this doubt.
+pub fn Outsider.is_settled_by(self, doubt: Doubt, sum: [Size]) -> Bool {
+  pivot = doubt.keys().first() else return false
+  other = @doubt_about(sum)
+  other.has(pivot) and is_multiple(other, doubt, pivot)
+}
+
 // Any combination that this doubt would settle has one of these blocks.
 pub fn Outsider.blocks_touched_by(self, doubt: Doubt) -> List<Size> {
   pivot = @pivot_of(doubt) else return []

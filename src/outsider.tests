@@ -85,3 +85,17 @@ test "a combination is found just when one is settled" (known: List<Sum>, asked:
 fn each_alone(blocks: [Size]) -> List<List<Int>> {
   blocks.map(block => List.filled_by(6, at => if at == block { 1 } else { 0 }))
 }
+
+test "a sum is settled just when one more figure gives it" (
+  known: List<Sum>,
+  asked: Sum,
+  sum: Sum,
+) {
+  var reader = Outsider(6)
+  for each in known { reader.learn(blocks_of(each)) }
+
+  given = known.map(each => vector_of(each))
+  expect reader.is_settled_by(reader.doubt_about(blocks_of(asked)), blocks_of(sum))
+    == (not algebra.can_derive(given, vector_of(sum))
+      and algebra.can_derive(given + [vector_of(asked)], vector_of(sum)))
+}

@@ -6,12 +6,12 @@ import ./compile { Table }
 import ./islands { month, season }
 import ./layout { Frame, Heading, Period }
 import ./sensitivity { Policy }
-import ./suppression { Spot }
+import ./suppression { Secret, Spot }
 import ./survey { Block, Name, Return }
 
 // A cell as the public sees it. `counts` has a 1 for each return that's in it, and a 0 for the
 // rest.
-data Seen { counts: List<Int>, figure: Int? }
+pub data Seen { counts: List<Int>, figure: Int? }
 
 fn is_under(heading: Heading, block: Block) -> Bool {
   heading is :total
@@ -20,14 +20,14 @@ fn is_under(heading: Heading, block: Block) -> Bool {
     or heading == :month(block.month)
 }
 
-fn counts_in(period: Period, row: Heading, column: Heading, filed: [Return]) -> List<Int> {
+pub fn counts_in(period: Period, row: Heading, column: Heading, filed: [Return]) -> List<Int> {
   filed.map(each => {
     is_in_period = period.from <= each.block.month and each.block.month <= period.through
     if is_in_period and is_under(row, each.block) and is_under(column, each.block) { 1 } else { 0 }
   })
 }
 
-fn rows_of(table: Table, filed: [Return]) -> List<List<Seen>> {
+pub fn rows_of(table: Table, filed: [Return]) -> List<List<Seen>> {
   Frame { period, rows, columns, .. } = table.frame
   List.filled_by(rows.size, i => List.filled_by(columns.size, j => {
     Seen {
@@ -37,11 +37,11 @@ fn rows_of(table: Table, filed: [Return]) -> List<List<Seen>> {
   }))
 }
 
-fn cells_of(tables: [Table], filed: [Return]) -> List<Seen> {
+pub fn cells_of(tables: [Table], filed: [Return]) -> List<Seen> {
   tables.flat_map(table => rows_of(table, filed).flat_map(row => row))
 }
 
-fn known_from(cells: [Seen]) -> List<List<Int>> {
+pub fn known_from(cells: [Seen]) -> List<List<Int>> {
   algebra.echelon(cells.filter(cell => cell.figure is not none).map(cell => cell.counts))
 }
 
@@ -49,7 +49,7 @@ fn lines_of(rows: [List<Seen>]) -> List<List<Seen>> {
   copy rows + List.filled_by(rows[0].size, j => rows.map(row => row[j]))
 }
 
-fn added(cells: [Seen], filed: [Return]) -> List<Int> {
+pub fn added(cells: [Seen], filed: [Return]) -> List<Int> {
   List.filled_by(filed.size, at => cells.sum(cell => cell.counts[at]))
 }
 
@@ -81,6 +81,24 @@ fn is_dominated(counts: [Int], filed: [Return], percent: Int) -> Bool {
 pub fn says_too_much(counts: [Int], filed: [Return], policy: Policy) -> Bool {
   has_too_few(counts, filed, policy.min_contributors)
     or is_dominated(counts, filed, policy.max_share_percent)
+}
+
+// Whether these blanks' sum says too much, to anyone or to a hotel that's alone in some of them.
+pub fn is_telling(blanks: [Seen], filed: [Return], policy: Policy) -> Bool {
+  says_too_much(added(blanks, filed), filed, policy)
+    or Set.of(filed.map(each => each.hotel)).any(hotel => {
+      others = blanks.filter(blank => hotels_in(blank.counts, filed) != Set.of([hotel]))
+      says_too_much(added(others, filed), filed, policy)
+    })
+}
+
+fn hotels_in(counts: [Int], filed: [Return]) -> Set<Text> {
+  var hotels = Set<Text>()
+  for at, each in filed {
+    if counts[at] * each.nights > 0 { hotels.add(each.hotel) }
+  }
+
+  hotels
 }
 
 pub fn check_table(table: Table, filed: [Return], policy: Policy) {
@@ -180,9 +198,11 @@ pub fn check_release(tables: [Table], earlier: [Table], filed: [Return], policy:
 
   remainders = lines
     .filter(line => line[line.size - 1].figure is not none)
-    .map(line => added(line.filter(cell => cell.figure is none), filed))
+    .map(line => line.filter(cell => cell.figure is none))
+    .filter(blanks => is_telling(blanks, filed, policy))
+    .map(blanks => added(blanks, filed))
   secrets = earlier_cells.filter(cell => cell.figure is none).map(cell => cell.counts)
-    + remainders.filter(sum => says_too_much(sum, filed, policy))
+    + remainders
     + sums_of_too_few(filed, policy.min_contributors)
     + dominated_sums(earlier + tables, filed, policy.max_share_percent)
     + every_month()

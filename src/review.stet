@@ -50,6 +50,10 @@ fn explain(reason: Reason, policy: Policy) -> BlankView {
       reason: "prevents_subtraction",
       explanation: "It would give away {describe(secret)}.",
     }
+    :once_protected(secret) => BlankView {
+      reason: "prevents_subtraction",
+      explanation: "Before further cells were hidden, it would have given away {describe(secret)}.",
+    }
   }
 }
 
@@ -64,6 +68,9 @@ fn describe(secret: Secret) -> Text {
       "the sum of the other blanks in column {column.label()} of table {table + 1}"
     }
     :series(district, class, months) => "{district} / {class} in {listed(months)}, taken together"
+    :combination(district, class, months) => {
+      "a difference or other combination of {district} / {class} in {listed(months)}"
+    }
   }
 }
 

@@ -21,7 +21,8 @@ pub type Secret =
   | block(Block)  // which no table shows, but which may be the difference between two that do
   | blanks_in_row(table: Size, row: Heading)  // added together
   | blanks_in_column(table: Size, column: Heading)
-  | series(district: Name, class: Name, months: List<YearMonth>)  // over these months together
+  | series(district: Name, class: Name, months: List<YearMonth>)       // over these months together
+  | combination(district: Name, class: Name, months: List<YearMonth>)  // such as their difference
 
 // A table that readers already have. It's number `table` in the publication with that title.
 pub data EarlierTable { publication: Name, table: Size, frame: Frame, figures: List<List<Int?>> }
@@ -29,10 +30,14 @@ pub data EarlierTable { publication: Name, table: Size, frame: Frame, figures: L
 // This cell is sensitive, but can be worked out from earlier tables, so no blank would hide it.
 pub data AlreadyKnown { spot: Spot }
 
-pub type Plan { census: Census, covers: Map<Sum, Secret> }
+// Why a candidate is hidden. `blocks` are those of its secret. It's `stale` if it would have given
+// that away by way of a figure that a later round hid too.
+pub data Cover { secret: Secret, blocks: Sum, is_stale: Bool = false }
 
-// If the cell that holds these returns has to be hidden to protect a secret, returns that secret.
-pub fn Plan.secret_behind(self, filed: [Return]) -> Secret? { @covers.get(@census.sum_of(filed)) }
+pub type Plan { census: Census, covers: Map<Sum, Cover> }
+
+// If the cell that holds these returns is hidden to protect a secret, says which.
+pub fn Plan.cover_for(self, filed: [Return]) -> Cover? { @covers.get(@census.sum_of(filed)) }
 
 // `filed` has to have the returns behind the earlier tables too.
 pub fn plan(frames: [Frame], filed: [Return], policy: Policy, earlier: [EarlierTable]) -> Plan {
@@ -51,9 +56,10 @@ pub fn plan(frames: [Frame], filed: [Return], policy: Policy, earlier: [EarlierT
 
   // A round only adds blanks, so what one has protected stays safe, and the next needn't watch it.
   // There's no new secret without a new blank, so this ends.
-  planner.cover_secrets(reader, SparseBlocks(planner.census, policy))
-  while planner.add_telling_remainders() { planner.cover_secrets(reader, none) }
+  var public = planner.cover_secrets(reader, SparseBlocks(planner.census, policy))
+  while planner.add_telling_remainders() { public = planner.cover_secrets(reader, none) }
 
+  planner.revise_covers(public)
   Plan { census: planner.census, covers: planner.covers }
 }
 
@@ -68,7 +74,7 @@ type Planner {
   candidates: Map<Sum, Int> = Map(),  // the other figures, and their guest nights
   secrets: Map<Sum, Secret> = Map(),
   safe_count: Size = 0,              // how many of the secrets earlier rounds have protected
-  covers: Map<Sum, Secret> = Map(),  // the candidates that are hidden, and what each protects
+  covers: Map<Sum, Cover> = Map(),   // the candidates that are hidden, and what each protects
   examined: Set<List<Sum>> = Set(),  // the lists of a line's blanks that needn't be judged again
 }
 
@@ -131,9 +137,10 @@ fn Planner.add_dominated_sums(edit self, frames: [Frame]) {
 }
 
 // These blocks are all of one district and class.
-fn Planner.series_secret(self, sum: Sum) -> Secret {
+fn Planner.series_secret(self, sum: Sum, is_sum: Bool = true) -> Secret {
   Block { district, class, .. } = @census.blocks[sum[0]]
-  :series(district, class, sum.map(block => @census.blocks[block].month).sorted())
+  months = sum.map(block => @census.blocks[block].month).sorted()
+  if is_sum { :series(district, class, months) } else { :combination(district, class, months) }
 }
 
 fn Planner.is_sensitive(self, sums: [Sum]) -> Bool {
@@ -143,10 +150,12 @@ fn Planner.is_sensitive(self, sums: [Sum]) -> Bool {
 fn Planner.is_hidden(self, sum: Sum) -> Bool { @sensitive.has(sum) or @covers.has(sum) }
 
 // Hides each candidate that would give this reader a new secret, or a sum of these sparse blocks.
-fn Planner.cover_secrets(edit self, take reader: Outsider, sparse: SparseBlocks?) {
-  for sum in @secrets.keys()[@safe_count..] { reader.add_secret(sum) }
+// Returns the reader as they are once they have all the others.
+fn Planner.cover_secrets(edit self, take reader: Outsider, sparse: SparseBlocks?) -> Outsider {
+  var numbered = @secrets.entry_list()[@safe_count..]
+    .map(entry => Cover { secret: entry.value, blocks: entry.key })
+  for cover in numbered { reader.add_secret(cover.blocks) }
 
-  var numbered = copy @secrets.values()[@safe_count..]
   @safe_count = @secrets.size
 
   // Of two equal figures, one may be a total that adds only zeros to the other.
@@ -157,15 +166,56 @@ fn Planner.cover_secrets(edit self, take reader: Outsider, sparse: SparseBlocks?
     if reader.secret_settled_by(doubt) is some(number) {
       @covers[entry.key] = numbered[number]
     } else if sparse?.settled_by(doubt, reader) is some(blocks) {
-      secret = @series_secret(blocks)
-      @covers[entry.key] = secret
+      secret = @series_secret(blocks, is_sum: reader.is_settled_by(doubt, blocks))
+      cover = Cover { secret, blocks }
+      @covers[entry.key] = cover
 
       // If the search was cut short, nothing else would keep this blank from being worked out.
       reader.add_secret(entry.key)
-      numbered.push(secret)
+      numbered.push(cover)
     } else {
       reader.eliminate(doubt)
     }
+  }
+
+  reader
+}
+
+// A cell may have been hidden because of a figure that a later round hid too. This gives such a
+// cell a reason that holds for `public`, who has just the figures that are left, or marks it as
+// stale.
+fn Planner.revise_covers(edit self, public: Outsider) {
+  // One doubt can only settle another that has the same unknowns.
+  var stale = Map<List<Size>, List<Sum>>()
+  for sum in @covers.keys() {
+    if @holds(@covers[sum], sum, public) { continue }
+    @covers[sum].is_stale = true
+    stale.get_or_insert(public.doubt_about(sum).keys().sorted(), []).push(sum)
+  }
+
+  if stale.is_empty() { return }
+  for entry in @secrets.entry_list() {
+    cover = Cover { secret: entry.value, blocks: entry.key }
+    for sum in stale.get(public.doubt_about(entry.key).keys().sorted()) else continue {
+      if @covers[sum].is_stale and @holds(cover, sum, public) { @covers[sum] = cover }
+    }
+  }
+}
+
+// Whether showing this one sum would give the public the cover's secret.
+fn Planner.holds(self, cover: Cover, sum: Sum, public: Outsider) -> Bool {
+  doubt = public.doubt_about(sum)
+  match cover.secret {
+    :combination(_, _, _) => public.combination_settled_by(doubt, cover.blocks) is not none
+    // It's named for the line's other blanks, and the line may have gained one since.
+    :blanks_in_row(_, _) | :blanks_in_column(_, _) => {
+      line = @lines.first_where(line => line.remainder == cover.secret) else panic("it's a line's")
+      others = line.parts.filter(part => part != sum and @is_hidden(part))
+      others.flat_map(part => part).sorted() == cover.blocks
+        and public.is_settled_by(doubt, cover.blocks)
+    }
+    :cell(_) | :earlier_blank(_, _) | :block(_) | :series(_, _, _) =>
+      public.is_settled_by(doubt, cover.blocks)
   }
 }
 

@@ -1,0 +1,90 @@
+// Checks what the head is told about each further blank, as the reader of reader.tests would.
+import ./algebra
+import ./compile { Table }
+import ./reader { Seen, added, counts_in, says_too_much, sum_over }
+import ./sensitivity { Policy }
+import ./suppression { Secret, Spot }
+import ./survey { Return }
+
+// `earlier` has to have been given to the compiler by `islands.as_earlier`.
+pub data Case { tables: List<Table>, earlier: List<Table>, filed: List<Return>, policy: Policy }
+
+// Each names something that has to be kept secret, and that the reader doesn't have. They would
+// have it if that one blank were shown, unless the reason says that they once would have.
+pub fn check_reasons(case: Case) {
+  known = reader.known_from(reader.cells_of(case.earlier + case.tables, case.filed))
+  for table in case.tables {
+    for i, row in reader.rows_of(table, case.filed) {
+      for j, cell in row {
+        match table.cells[i][j].blank {
+          some(:protects(secret)) =>
+            expect case.is_secret(secret, cell) and case.tells(secret, cell, known)
+          // What a line's other blanks were at the time can't be seen from the tables.
+          some(:once_protected(:blanks_in_row(_, _) | :blanks_in_column(_, _))) => {}
+          some(:once_protected(secret)) =>
+            expect case.is_secret(secret, cell) and not case.tells(secret, cell, known)
+          some(:sensitive(_)) | none => {}
+        }
+      }
+    }
+  }
+}
+
+fn Case.is_secret(self, secret: Secret, cell: Seen) -> Bool {
+  match secret {
+    :earlier_blank(_, spot) => seen_at(@earlier, spot, @filed).figure is none
+    :blanks_in_row(_, _) | :blanks_in_column(_, _) =>
+      reader.is_telling(@parts(secret, cell), @filed, @policy)
+    else => says_too_much(added(@parts(secret, cell), @filed), @filed, @policy)
+  }
+}
+
+fn Case.tells(self, secret: Secret, cell: Seen, known: List<List<Int>>) -> Bool {
+  parts = @parts(secret, cell)
+  if secret is :combination(_, _, _) {
+    return not algebra.follows_from(known, cell.counts)
+      and algebra.can_derive(known + parts.map(part => part.counts), cell.counts)
+  }
+
+  sum = added(parts, @filed)
+  not algebra.follows_from(known, sum) and algebra.can_derive(known + [cell.counts], sum)
+}
+
+// What the head would take a secret to be made of, when it's given as the reason for this cell.
+fn Case.parts(self, secret: Secret, cell: Seen) -> List<Seen> {
+  match secret {
+    :cell(spot) => [seen_at(@tables, spot, @filed)]
+    :earlier_blank(_, spot) => [seen_at(@earlier, spot, @filed)]
+    :block(block) => [
+      Seen { counts: sum_over(block.district, block.class, [block.month], @filed), figure: none },
+    ]
+    :series(district, class, months) | :combination(district, class, months) => months.map(
+      month => {
+        Seen { counts: sum_over(district, class, [month], @filed), figure: none }
+      }
+    )
+    :blanks_in_row(table, row) => {
+      @other_blanks(@tables[table].frame.columns.map(column => Spot { table, row, column }), cell)
+    }
+    :blanks_in_column(table, column) => {
+      @other_blanks(@tables[table].frame.rows.map(row => Spot { table, row, column }), cell)
+    }
+  }
+}
+
+// The line's total isn't one of them.
+fn Case.other_blanks(self, line: [Spot], cell: Seen) -> List<Seen> {
+  line[..line.size - 1]
+    .map(spot => seen_at(@tables, spot, @filed))
+    .filter(other => other.figure is none and other.counts != cell.counts)
+}
+
+fn seen_at(tables: [Table], spot: Spot, filed: [Return]) -> Seen {
+  Table { frame, cells } = tables[spot.table]
+  i = frame.rows.find(spot.row) else panic("the table has no such row")
+  j = frame.columns.find(spot.column) else panic("the table has no such column")
+  Seen {
+    counts: counts_in(frame.period, spot.row, spot.column, filed),
+    figure: cells[i][j].shown(),
+  }
+}

@@ -1,0 +1,32 @@
+import ./survey { Block }
+
+fn month(number: time.Month) -> YearMonth { YearMonth { year: 2026, month: number } }
+
+const spot = Spot { table: 1, row: :district("North"), column: :total }
+
+test describe {
+  :cell(spot)                                       => "North / Total in table 2"
+  :earlier_blank("Winter", spot)                    => "North / Total in table 2 of “Winter”, which is published"
+  :block(Block { month: month(1), district: "North", class: "Inn" }) => "North / Inn in 2026-01, which is sensitive"
+  :blanks_in_row(0, :month(month(2)))               => "the sum of the other blanks in row 2026-02 of table 1"
+  :blanks_in_column(2, :class("Inn"))               => "the sum of the other blanks in column Inn of table 3"
+  :series("East", "Inn", [month(1), month(2), month(4)]) => "East / Inn in 2026-01, 2026-02 and 2026-04, taken together"
+  :combination("East", "Inn", [month(1), month(3)]) => "a difference or other combination of East / Inn in 2026-01 and 2026-03"
+}
+
+test "each kind of blank has its own explanation, with the release's thresholds" {
+  policy = Policy { min_contributors: 5, max_share_percent: 60 }
+  reasons: List<Reason> = [
+    :sensitive(:too_few_contributors),
+    :sensitive(:dominant_contributor),
+    :protects(:cell(spot)),
+    :once_protected(:cell(spot)),
+  ]
+
+  expect reasons.map(reason => explain(reason, policy).explanation) == [
+    "Fewer than 5 hotels had guests.",
+    "One hotel has more than 60% of it.",
+    "It would give away North / Total in table 2.",
+    "Before further cells were hidden, it would have given away North / Total in table 2.",
+  ]
+}
