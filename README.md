@@ -128,7 +128,8 @@ first, 50 at a time: pass a reply's `next` as `?cursor=`.
 - What a row's or a column's blanks add up to is itself fit to publish, unless earlier publications
   already give that sum.
 - Nothing is hidden if each district and class is fit to publish in each month. Otherwise the blanks
-  aren't always the fewest possible.
+  are just those of a slow, plain planner, which offers the figures largest first and hides each one
+  that would give a secret away. They aren't always the fewest possible.
 - A further blank's explanation is true: it names a secret, which showing that cell would give away.
 - Who may call each route, and what survives a crash or a race.
 

@@ -5,6 +5,7 @@ import ./islands {
   as_earlier, pick, random_frames, random_island, random_policy, frames_for, seasonal_layouts,
   seasonal_island,
 }
+import ./plain_planner
 import ./reader { check_reader, check_refusal, check_release, check_table }
 import ./layout { Frame }
 import ./reasons { Case }
@@ -128,6 +129,19 @@ test "the reason for each further blank is true" (seed: u64) {
   for frames in releases {
     tables = compile.compile(frames, filed, policy, as_earlier(earlier)) catch _ { continue }
     reasons.check_reasons(Case { tables, earlier, filed, policy })
+    earlier += tables
+  }
+}
+
+test "a release has just the blanks that a plain planner chooses" (seed: u64) {
+  var rng = random.new(seed), earlier = List<Table>()
+  policy = random_policy(edit rng)
+  (filed, releases) = any_island(edit rng, policy)
+  for frames in releases {
+    tables = compile.compile(frames, filed, policy, as_earlier(earlier)) catch _ { continue }
+    blanks = reader.cells_of(tables, filed).filter(cell => cell.figure is none)
+    expect Set.of(blanks.map(cell => cell.counts))
+      == Set.of(plain_planner.blanks_for(frames, earlier, filed, policy).keys())
     earlier += tables
   }
 }

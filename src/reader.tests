@@ -53,7 +53,7 @@ pub fn added(cells: [Seen], filed: [Return]) -> List<Int> {
   List.filled_by(filed.size, at => cells.sum(cell => cell.counts[at]))
 }
 
-fn nights(counts: [Int], filed: [Return]) -> Int {
+pub fn nights(counts: [Int], filed: [Return]) -> Int {
   var total = 0
   for at, each in filed { total += counts[at] * each.nights }
 
@@ -158,25 +158,36 @@ pub fn sum_over(district: Name, class: Name, months: [YearMonth], filed: [Return
 
 // Each district and class's sum over these months.
 fn sums_over(months: [YearMonth], filed: [Return]) -> List<List<Int>> {
-  places = Set.of(filed.map(each => (each.block.district, each.block.class))).keys()
-  places.map(((district, class)) => sum_over(district, class, months, filed))
+  places_of(filed).map(((district, class)) => sum_over(district, class, months, filed))
 }
 
-fn sums_of_too_few(filed: [Return], fewest: Int) -> List<List<Int>> {
+fn places_of(filed: [Return]) -> List<(Name, Name)> {
+  Set.of(filed.map(each => (each.block.district, each.block.class))).keys()
+}
+
+// Each choice of months in which a district and class has too few hotels, as its sum in each.
+pub fn months_with_too_few(filed: [Return], fewest: Int) -> List<List<List<Int>>> {
   var choices: List<List<YearMonth>> = [[]]
-  for number in 1..=season { choices += choices.map(months => months + [month(number)]) }
+  for month in every_month() { choices += choices.map(months => months + [month]) }
 
-  choices
-    .flat_map(months => sums_over(months, filed))
-    .filter(counts => has_too_few(counts, filed, fewest))
+  var found = List<List<List<Int>>>()
+  for (district, class) in places_of(filed) {
+    for months in choices {
+      if has_too_few(sum_over(district, class, months, filed), filed, fewest) {
+        found.push(months.map(month => sum_over(district, class, [month], filed)))
+      }
+    }
+  }
+
+  found
 }
 
-fn dominated_sums(tables: [Table], filed: [Return], percent: Int) -> List<List<Int>> {
-  tables
-    .flat_map(
-      table => sums_over(table.frame.period.from.through(table.frame.period.through), filed)
-    )
-    .filter(counts => is_dominated(counts, filed, percent))
+// Each district and class's sum that says too much, over one month or one of these periods.
+pub fn sensitive_sums(periods: [Period], filed: [Return], policy: Policy) -> List<List<Int>> {
+  single_months = every_month().map(month => Period { from: month, through: month })
+  (single_months + periods)
+    .flat_map(period => sums_over(period.from.through(period.through), filed))
+    .filter(counts => says_too_much(counts, filed, policy))
 }
 
 // Checks every rule of a release that follows these others. They may have had other thresholds, or
@@ -203,11 +214,9 @@ pub fn check_release(tables: [Table], earlier: [Table], filed: [Return], policy:
     .map(blanks => added(blanks, filed))
   secrets = earlier_cells.filter(cell => cell.figure is none).map(cell => cell.counts)
     + remainders
-    + sums_of_too_few(filed, policy.min_contributors)
-    + dominated_sums(earlier + tables, filed, policy.max_share_percent)
-    + every_month()
-      .flat_map(month => sums_over([month], filed))
-      .filter(sum => says_too_much(sum, filed, policy))
+    + sensitive_sums((earlier + tables).map(table => table.frame.period), filed, policy)
+    + months_with_too_few(filed, policy.min_contributors)
+      .map(months => List.filled_by(filed.size, at => months.sum(sum => sum[at])))
   for sum in secrets {
     expect algebra.follows_from(after, sum) == algebra.follows_from(before, sum)
   }

@@ -1,6 +1,7 @@
 // Checks what the head is told about each further blank, as the reader of reader.tests would.
 import ./algebra
 import ./compile { Table }
+import ./plain_planner
 import ./reader { Seen, added, counts_in, says_too_much, sum_over }
 import ./sensitivity { Policy }
 import ./suppression { Secret, Spot }
@@ -19,14 +20,23 @@ pub fn check_reasons(case: Case) {
         match table.cells[i][j].blank {
           some(:protects(secret)) =>
             expect case.is_secret(secret, cell) and case.tells(secret, cell, known)
-          // What a line's other blanks were at the time can't be seen from the tables.
-          some(:once_protected(:blanks_in_row(_, _) | :blanks_in_column(_, _))) => {}
-          some(:once_protected(secret)) =>
-            expect case.is_secret(secret, cell) and not case.tells(secret, cell, known)
+          some(:once_protected(secret)) => case.check_former_reason(secret, cell, known)
           some(:sensitive(_)) | none => {}
         }
       }
     }
+  }
+}
+
+// The tables don't show what the reader had at the time, so this asks the plain planner.
+fn Case.check_former_reason(self, secret: Secret, cell: Seen, known: List<List<Int>>) {
+  frames = @tables.map(table => table.frame)
+  hiding = plain_planner.blanks_for(frames, @earlier, @filed, @policy)[cell.counts]
+  if secret is :blanks_in_row(_, _) | :blanks_in_column(_, _) {
+    expect hiding.remainders.has(secret)
+  } else {
+    expect @is_secret(secret, cell) and @tells(secret, cell, hiding.known)
+    expect not @tells(secret, cell, known)
   }
 }
 

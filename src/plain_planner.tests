@@ -1,0 +1,95 @@
+// A slow, plain way to choose a release's blanks, on the reader's vectors. It shares no logic with
+// suppression.stet, and hides a figure only if that very figure would give a secret away.
+import ./algebra
+import ./compile { Table }
+import ./layout { Frame }
+import ./reader { Seen, added, counts_in, says_too_much }
+import ./sensitivity { Policy }
+import ./suppression { Secret }
+import ./survey { Return }
+
+// Why a figure was hidden: what the reader had when it was offered, and the lines whose blanks' sum
+// it would have given them.
+pub data Hiding { known: List<List<Int>> = [], remainders: List<Secret> = [] }
+
+// A row or a column, with its total last.
+data Line { name: Secret, cells: List<List<Int>> }
+
+// Returns the `counts` of each cell that has to be hidden.
+pub fn blanks_for(
+  frames: [Frame],
+  earlier: [Table],
+  filed: [Return],
+  policy: Policy,
+) -> Map<List<Int>, Hiding> {
+  lines = lines_in(frames, filed)
+  cells = Set.of(lines.flat_map(line => line.cells)).keys()
+  var hidden =
+    Map.of(cells.filter(cell => says_too_much(cell, filed, policy)), cell => (cell, Hiding {}))
+
+  earlier_cells = reader.cells_of(earlier, filed)
+  periods = (frames + earlier.map(table => table.frame)).map(frame => frame.period)
+  secrets = hidden.keys()
+    + earlier_cells.filter(cell => cell.figure is none).map(cell => cell.counts)
+    + reader.sensitive_sums(periods, filed, policy)
+  sparse = reader.months_with_too_few(filed, policy.min_contributors)
+  largest_first = cells.sorted_by(cell => (-reader.nights(cell, filed), -block_count(cell, filed)))
+
+  var remainders = Set<(Secret, List<Int>)>()
+  loop {
+    var known = reader.known_from(earlier_cells)
+    for cell in largest_first {
+      if hidden.has(cell) or algebra.follows_from(known, cell) { continue }
+      with_cell = algebra.echelon(known + [cell])
+      told = remainders.keys()
+        .filter(((_, sum)) => is_new(sum, known, with_cell))
+        .map(((name, _)) => name)
+      if not told.is_empty()
+          or secrets.any(sum => is_new(sum, known, with_cell))
+          or sparse.any(months => algebra.can_derive(known + months, cell)) {
+        hidden[cell] = Hiding { known, remainders: told }
+      } else {
+        known = with_cell
+      }
+    }
+
+    count_before = remainders.size
+    for line in lines {
+      blanks =
+        line.cells.filter(cell => hidden.has(cell)).map(counts => Seen { counts, figure: none })
+      if not hidden.has(line.cells[line.cells.size - 1])
+          and reader.is_telling(blanks, filed, policy) {
+        remainders.add((line.name, added(blanks, filed)))
+      }
+    }
+
+    if remainders.size == count_before { return hidden }
+  }
+}
+
+fn is_new(sum: List<Int>, before: [List<Int>], after: [List<Int>]) -> Bool {
+  algebra.follows_from(after, sum) and not algebra.follows_from(before, sum)
+}
+
+fn lines_in(frames: [Frame], filed: [Return]) -> List<Line> {
+  var lines = List<Line>()
+  for table, Frame { period, rows, columns, .. } in frames {
+    lines += rows.map(row => Line {
+      name: :blanks_in_row(table, row),
+      cells: columns.map(column => counts_in(period, row, column, filed)),
+    })
+
+    lines += columns.map(column => Line {
+      name: :blanks_in_column(table, column),
+      cells: rows.map(row => counts_in(period, row, column, filed)),
+    })
+  }
+
+  lines
+}
+
+fn block_count(counts: [Int], filed: [Return]) -> Int {
+  Set.of(
+    List.filled_by(filed.size, at => at).filter(at => counts[at] == 1).map(at => filed[at].block)
+  ).size
+}
