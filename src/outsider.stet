@@ -7,7 +7,7 @@
 // so this never sees a figure itself.
 
 // Coefficients are kept modulo a prime, so that they can be divided exactly and never overflow.
-const prime = 2_147_483_647
+pub const prime = 2_147_483_647
 
 pub type Coefficient = Int where 0 <= it < prime
 

@@ -5,7 +5,7 @@ import ./layout { Dimension, Frame, Heading, Layout }
 import ./sensitivity { Policy }
 import ./survey { Block, Return }
 
-spec fn is_under(heading: Heading, block: Block) -> Bool {
+pub spec fn is_under(heading: Heading, block: Block) -> Bool {
   match heading {
     :district(name) => name == block.district
     :class(name) => name == block.class
