@@ -1,7 +1,9 @@
 // Turns returns into a release's tables, and holds the claims about them. suppression.stet proposes
 // the further blanks, and nothing here takes its word that they're enough.
+import ./audit
 import ./layout { Frame }
 import ./promises
+import ./publication { PublicTable }
 import ./sensitivity { Policy, Risk }
 import ./suppression { EarlierTable, Plan, Secret }
 import ./survey { Return }
@@ -55,11 +57,27 @@ pub fn compile(
     every table in result { promises.has_no_lone_blank(table) }
   }
 
+  // audit.stet says what that rules out.
+  claim if succeeds {
+    audit.passes(public_forms(result), published_forms(earlier), filed, policy)
+  }
+
   plan = suppression.plan(frames, filed, policy, earlier)
   tables = frames.map(frame => fill(frame, filed, policy, plan))
   if tables.any(table => has_lone_blank(table)) { panic("a blank can be found by subtraction") }
+  if not audit.passes(public_forms(tables), published_forms(earlier), filed, policy) {
+    panic("a secret can be worked out from the tables")
+  }
 
   tables
+}
+
+fn public_forms(tables: [Table]) -> List<PublicTable> {
+  tables.map(table => publication.public_table(table))
+}
+
+fn published_forms(earlier: [EarlierTable]) -> List<PublicTable> {
+  earlier.map(table => PublicTable { frame: table.frame, figures: table.figures })
 }
 
 fn fill(frame: Frame, filed: [Return], policy: Policy, plan: Plan) -> Table {

@@ -7,7 +7,6 @@ import ./islands {
 }
 import ./plain_planner
 import ./reader { check_reader, check_refusal, check_release, check_table }
-import ./layout { Frame }
 import ./reasons { Case }
 import ./sensitivity { Policy }
 import ./survey { Return }
@@ -105,27 +104,10 @@ test "no two tables differ by a sum that one hotel dominates" (seed: u64) {
   }
 }
 
-fn any_island(edit rng: Rng, policy: Policy) -> (List<Return>, List<List<Frame>>) {
-  match rng.below(5) {
-    0 => {
-      filed = islands.chained_island(edit rng, policy)
-      (filed, islands.crossing_releases(edit rng).map(layouts => frames_for(layouts, filed)))
-    }
-    1 | 2 => {
-      filed = seasonal_island(edit rng)
-      (filed, List.filled_by(3, _ => frames_for(seasonal_layouts(edit rng, filed), filed)))
-    }
-    else => {
-      filed = random_island(edit rng)
-      (filed, List.filled_by(3, _ => random_frames(edit rng, filed)))
-    }
-  }
-}
-
 test "the reason for each further blank is true" (seed: u64) {
   var rng = random.new(seed), earlier = List<Table>()
   policy = random_policy(edit rng)
-  (filed, releases) = any_island(edit rng, policy)
+  (filed, releases) = islands.any_island(edit rng, policy)
   for frames in releases {
     tables = compile.compile(frames, filed, policy, as_earlier(earlier)) catch _ { continue }
     reasons.check_reasons(Case { tables, earlier, filed, policy })
@@ -136,7 +118,7 @@ test "the reason for each further blank is true" (seed: u64) {
 test "a release has just the blanks that a plain planner chooses" (seed: u64) {
   var rng = random.new(seed), earlier = List<Table>()
   policy = random_policy(edit rng)
-  (filed, releases) = any_island(edit rng, policy)
+  (filed, releases) = islands.any_island(edit rng, policy)
   for frames in releases {
     tables = compile.compile(frames, filed, policy, as_earlier(earlier)) catch _ { continue }
     blanks = reader.cells_of(tables, filed).filter(cell => cell.figure is none)

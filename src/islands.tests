@@ -165,3 +165,21 @@ pub fn crossing_releases(edit rng: Rng) -> List<List<Layout>> {
   rng.shuffle(edit layouts)
   if rng.below(2) == 0 { [layouts] } else { layouts.map(layout => [layout]) }
 }
+
+// An island of any of those kinds, and some releases to ask of it.
+pub fn any_island(edit rng: Rng, policy: Policy) -> (List<Return>, List<List<Frame>>) {
+  match rng.below(5) {
+    0 => {
+      filed = chained_island(edit rng, policy)
+      (filed, crossing_releases(edit rng).map(layouts => frames_for(layouts, filed)))
+    }
+    1 | 2 => {
+      filed = seasonal_island(edit rng)
+      (filed, List.filled_by(3, _ => frames_for(seasonal_layouts(edit rng, filed), filed)))
+    }
+    else => {
+      filed = random_island(edit rng)
+      (filed, List.filled_by(3, _ => random_frames(edit rng, filed)))
+    }
+  }
+}

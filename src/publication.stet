@@ -41,6 +41,6 @@ spec fn is_public_form(public: PublicTable, table: Table) -> Bool {
     }
 }
 
-fn public_table(table: Table) -> PublicTable {
+pub fn public_table(table: Table) -> PublicTable {
   PublicTable { frame: table.frame, figures: table.cells.map(row => row.map(cell => cell.shown())) }
 }

@@ -1,0 +1,228 @@
+// Checks a release's finished tables for what they'd give away, without asking the planner. A
+// publication can't be taken back, so this runs whenever a release is compiled.
+import random
+import ./census { Census, Sum }
+import ./deduction { Amount, Area }
+import ./layout { Frame, Period }
+import ./outsider { Coefficient, Outsider, prime }
+import ./publication { PublicTable }
+import ./sensitivity { Policy }
+import ./survey { Block, Name, Return }
+
+// A random shift misses a safe sum about once in 2^31 times, and a release may have 2^16 of them.
+const max_shifts = 3
+
+// `filed` has to have the returns behind the earlier tables too.
+pub fn passes(
+  tables: [PublicTable],
+  earlier: [PublicTable],
+  filed: [Return],
+  policy: Policy,
+) -> Bool {
+  // No blank of these tables can be worked out, from them and the earlier ones.
+  claim if result {
+    every table in tables { hides_blanks(table, earlier + tables, filed) }
+  }
+
+  // Nor can an earlier blank, or a district and class's sum that's unfit to publish, over one month
+  // or a table's period. The exception is one that `Knowledge` finds in the earlier tables alone.
+  claim if result {
+    every area: Area {
+      if is_blank_in(earlier, area) or is_sensitive(area, earlier + tables, filed, policy) {
+        Knowledge(earlier, filed).has(area)
+          or not deduction.can_be_worked_out(area, earlier + tables, filed)
+      }
+    }
+  }
+
+  public = earlier + tables
+  (before, after) = (Knowledge(earlier, filed), Knowledge(public, filed))
+  blanks = deduction.cells_of(tables, are_shown: false)
+  secrets =
+    blanks + deduction.cells_of(earlier, are_shown: false) + sensitive_sums(public, filed, policy)
+  prove every area: Area {
+    if is_blank_in(earlier, area) { secrets.has(area) }
+  }
+
+  prove every area: Area {
+    if is_sensitive(area, public, filed, policy) { secrets.has(area) }
+  }
+
+  for seed in 0..max_shifts {
+    doubtful = deduction.doubtful(secrets, public, filed, after.random_shift(u64(seed)))
+    if doubtful.all(area => before.has(area)) and not Set.of(blanks).has_any(Set.of(doubtful)) {
+      return true
+    }
+  }
+
+  false
+}
+
+pub spec fn hides_blanks(table: PublicTable, public: [PublicTable], filed: [Return]) -> Bool {
+  every i in 0..table.frame.rows.size {
+    every j in 0..table.frame.columns.size {
+      deduction.has_figure(table, i, j)
+        or not deduction.can_be_worked_out(deduction.area_at(table.frame, i, j), public, filed)
+    }
+  }
+}
+
+spec fn is_blank_in(tables: [PublicTable], area: Area) -> Bool {
+  any table in tables {
+    any i in 0..table.frame.rows.size {
+      any j in 0..table.frame.columns.size {
+        area == deduction.area_at(table.frame, i, j) and not deduction.has_figure(table, i, j)
+      }
+    }
+  }
+}
+
+spec fn is_sensitive(area: Area, public: [PublicTable], filed: [Return], policy: Policy) -> Bool {
+  is_protected(area.period, public) and any each in filed {
+    area == sum_area(area.period, each.block)
+      and is_sensitive_sum(area.period, each.block, filed, policy)
+  }
+}
+
+// Each district and class's sum that's unfit to publish, over one month or a table's period.
+fn sensitive_sums(public: [PublicTable], filed: [Return], policy: Policy) -> List<Area> {
+  claim every period: Period {
+    if is_protected(period, public) { lists_sensitive_sums(result, period, filed, policy) }
+  }
+
+  months = Set.of(filed.map(each => each.block.month)).keys()
+  periods = Set.of(
+    public.map(table => table.frame.period)
+      + months.map(month => Period { from: month, through: month })
+  )
+  prove every period: Period {
+    every each in filed {
+      if is_protected(period, public) and period.from <= each.block.month <= period.through {
+        periods.has(period)
+      }
+    }
+  }
+
+  var sums = List<Area>()
+  listed = periods.keys()
+  for done, period in listed {
+    invariant every earlier in listed[..done] { lists_sensitive_sums(sums, earlier, filed, policy) }
+
+    sums += sensitive_sums_over(period, filed, policy)
+  }
+
+  sums
+}
+
+spec fn is_protected(period: Period, public: [PublicTable]) -> Bool {
+  period.from == period.through or any table in public { table.frame.period == period }
+}
+
+fn sensitive_sums_over(period: Period, filed: [Return], policy: Policy) -> List<Area> {
+  claim lists_sensitive_sums(result, period, filed, policy)
+
+  in_period = filed.filter(each => period.has(each.block.month))
+  prove in_period == filed.filter(each => period.from <= each.block.month <= period.through)
+  places = sensitive_places(in_period, policy)
+  prove every each in filed {
+    if is_sensitive_sum(period, each.block, filed, policy) {
+      places.has((each.block.district, each.block.class))
+    }
+  } by {
+    prove in_period.has(each)
+  }
+
+  places.map(((district, class)) => Area {
+    period,
+    row: :district(district),
+    column: :class(class),
+  })
+}
+
+// They come in order, in which `deduction` adds them up more quickly.
+fn sensitive_places(filed: [Return], policy: Policy) -> List<(Name, Name)> {
+  claim every each in filed {
+    result.has((each.block.district, each.block.class))
+      or sensitivity.is_fit_to_publish(series_of(each.block, filed), policy)
+  }
+
+  by_place = filed.group_by(each => (each.block.district, each.block.class))
+  prove every each in filed {
+    by_place.get((each.block.district, each.block.class)) == some(series_of(each.block, filed))
+  }
+
+  var places = List<(Name, Name)>()
+  for place, summed in by_place {
+    invariant every done, returns_there in by_place {
+      _rest.has(done) or places.has(done) or sensitivity.is_fit_to_publish(returns_there, policy)
+    }
+
+    if sensitivity.risk_of(summed, policy) is not none { places.push(place) }
+  }
+
+  places.sorted()
+}
+
+spec fn series_of(block: Block, filed: [Return]) -> [Return] {
+  filed.filter(each => each.block.district == block.district and each.block.class == block.class)
+}
+
+spec fn lists_sensitive_sums(
+  areas: [Area],
+  period: Period,
+  filed: [Return],
+  policy: Policy,
+) -> Bool {
+  every each in filed {
+    if is_sensitive_sum(period, each.block, filed, policy) {
+      areas.has(sum_area(period, each.block))
+    }
+  }
+}
+
+// This block's district and class, over a period that has its month, is unfit to publish.
+spec fn is_sensitive_sum(period: Period, block: Block, filed: [Return], policy: Policy) -> Bool {
+  summed = series_of(block, filed.filter(each => period.from <= each.block.month <= period.through))
+  period.from <= block.month <= period.through and not sensitivity.is_fit_to_publish(summed, policy)
+}
+
+spec fn sum_area(period: Period, block: Block) -> Area {
+  Area { period, row: :district(block.district), column: :class(block.class) }
+}
+
+// What a reader of some tables has. Nothing about it is proved.
+type Knowledge { census: Census, reader: Outsider }
+
+fn Knowledge.new(tables: [PublicTable], filed: [Return]) -> Knowledge {
+  census = Census(filed)
+  var shown = Set<Sum>()
+  for table in tables {
+    for i, sums in census.sums_in(table.frame) {
+      for j, sum in sums {
+        if table.figures[i][j] is not none { shown.add(sum) }
+      }
+    }
+  }
+
+  // Taking the shortest first keeps the reader's doubts short.
+  var reader = Outsider(census.blocks.size)
+  for sum in shown.keys().sorted_by(sum => sum.size) { reader.learn(sum) }
+
+  Knowledge { census, reader }
+}
+
+fn Knowledge.has(self, area: Area) -> Bool {
+  frame = Frame { title: "Sum", period: area.period, rows: [area.row], columns: [area.column] }
+  @reader.knows(@census.sums_in(frame)[0][0])
+}
+
+// Shifts the blocks as freely as it can without moving a figure that the reader has.
+fn Knowledge.random_shift(self, seed: u64) -> List<Amount> {
+  var rng = random.new(seed)
+  unknowns = List.filled_by(@census.blocks.size, _ => Coefficient(rng.below(prime)))
+  List.filled_by(@census.blocks.size, at => {
+    doubt = @reader.doubt_about([Size(at)]).entry_list()
+    nights = doubt.sum(term => term.value * unknowns[term.key] % prime) % prime
+    Amount { block: @census.blocks[at], nights }
+  })
+}

@@ -1,0 +1,62 @@
+import random { Rng }
+import ./algebra
+import ./compile { Table }
+import ./islands
+import ./reader
+
+fn audited(tables: [Table], earlier: [Table], filed: [Return], policy: Policy) -> Bool {
+  passes(public_forms(tables), public_forms(earlier), filed, policy)
+}
+
+fn public_forms(tables: [Table]) -> List<PublicTable> {
+  tables.map(table => publication.public_table(table))
+}
+
+// Shows some of the further blanks, in every table that has them, as a faulty planner might.
+fn with_slips(edit rng: Rng, take tables: List<Table>, filed: [Return]) -> List<Table> {
+  odds = islands.pick(edit rng, [1, 1, 2, 6])
+  var is_shown = Map<List<Int>, Bool>()
+  for edit table in tables {
+    for i, row in reader.rows_of(table, filed) {
+      for j, seen in row {
+        if table.cells[i][j].blank is none | some(:sensitive(_)) { continue }
+        if is_shown.get_or_insert(seen.counts, rng.below(odds) == 0) {
+          table.cells[i][j].blank = none
+        }
+      }
+    }
+  }
+
+  tables
+}
+
+// What the audit is meant to decide, worked out by the reader.
+fn is_safe(tables: [Table], earlier: [Table], filed: [Return], policy: Policy) -> Bool {
+  before = reader.known_from(reader.cells_of(earlier, filed))
+  after = reader.known_from(reader.cells_of(earlier + tables, filed))
+  periods = (earlier + tables).map(table => table.frame.period)
+  others = blanks_of(earlier, filed) + reader.sensitive_sums(periods, filed, policy)
+
+  not blanks_of(tables, filed).any(sum => algebra.follows_from(after, sum))
+    and others.all(sum => algebra.follows_from(after, sum) == algebra.follows_from(before, sum))
+}
+
+fn blanks_of(tables: [Table], filed: [Return]) -> List<List<Int>> {
+  reader.cells_of(tables, filed).filter(cell => cell.figure is none).map(cell => cell.counts)
+}
+
+// Some releases are published with their slips, so later ones meet sums that are known.
+test "the audit passes just the releases that the reader finds nothing in" (seed: u64) {
+  var rng = random.new(seed), earlier = List<Table>()
+  policy = islands.random_policy(edit rng)
+  (filed, releases) = islands.any_island(edit rng, policy)
+  for frames in releases {
+    planned = compile.compile(frames, filed, policy, islands.as_earlier(earlier)) catch _ {
+      continue
+    }
+
+    tables = with_slips(edit rng, planned, filed)
+    expect audited(tables, earlier, filed, policy) == is_safe(tables, earlier, filed, policy)
+    earlier += if rng.below(3) == 0 { tables } else { planned }
+  }
+}
