@@ -7,6 +7,7 @@ import ./layout { Frame, Period }
 import ./outsider { Coefficient, Outsider, prime }
 import ./publication { PublicTable }
 import ./sensitivity { Policy }
+import ./sparse_audit
 import ./survey { Block, Name, Return }
 
 // A random shift misses a safe sum about once in 2^31 times, and a release may have 2^16 of them.
@@ -37,6 +38,10 @@ pub fn passes(
 
   public = earlier + tables
   (before, after) = (Knowledge(earlier, filed), Knowledge(public, filed))
+  if sparse_audit.finds_leak(after.census, before.reader, after.reader, policy.min_contributors) {
+    return false
+  }
+
   blanks = deduction.cells_of(tables, are_shown: false)
   secrets =
     blanks + deduction.cells_of(earlier, are_shown: false) + sensitive_sums(public, filed, policy)

@@ -39,6 +39,13 @@ fn is_safe(tables: [Table], earlier: [Table], filed: [Return], policy: Policy) -
 
   not blanks_of(tables, filed).any(sum => algebra.follows_from(after, sum))
     and others.all(sum => algebra.follows_from(after, sum) == algebra.follows_from(before, sum))
+    and reader.months_with_too_few(filed, policy.min_contributors)
+      .all(sums => { unknown_count(after, sums) == unknown_count(before, sums) })
+}
+
+// How many more figures it would take to give a reader all of these sums.
+fn unknown_count(known: List<List<Int>>, sums: List<List<Int>>) -> Int {
+  algebra.echelon(known + sums).size - known.size
 }
 
 fn blanks_of(tables: [Table], filed: [Return]) -> List<List<Int>> {

@@ -1,6 +1,7 @@
 // Small, random islands, and tables to ask of them.
 import random { Rng }
 import time { YearMonth }
+import ./census { Census }
 import ./compile { Table }
 import ./layout { Dimension, Frame, Layout, Period }
 import ./sensitivity { Policy }
@@ -182,4 +183,17 @@ pub fn any_island(edit rng: Rng, policy: Policy) -> (List<Return>, List<List<Fra
       (filed, List.filled_by(3, _ => random_frames(edit rng, filed)))
     }
   }
+}
+
+// One district and class, with these hotels open in each month. A month's block has its position.
+pub fn census_of(open: [List<Int>]) -> Census {
+  var filed = List<Return>()
+  for at, hotels in open {
+    month = YearMonth { year: time.Year(2020 + at / 12), month: time.Month(1 + at % 12) }
+    block = Block { month, district: "East", class: "Guesthouse" }
+    filed.push(Return { hotel: "shut", block, nights: 0 })
+    for hotel in hotels { filed.push(Return { hotel: "{hotel}", block, nights: 10 }) }
+  }
+
+  Census(filed)
 }

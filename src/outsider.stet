@@ -87,6 +87,35 @@ pub fn Outsider.combination_settled_by(self, doubt: Doubt, blocks: [Size]) -> Li
   rest.map(marker => Size(marker - @block_count)).sorted()
 }
 
+// Returns a basis of the combinations of these blocks that the reader has. Each gives the multiple
+// of every block that takes part.
+pub fn Outsider.known_combinations(self, blocks: [Size]) -> List<Doubt> {
+  var basis = List<(Size, Doubt)>(), known = List<Doubt>()
+  for block in blocks {
+    var marked = copy @doubts[block]
+    marked[@block_count + block] = 1
+    row = reduced(marked, basis)
+    match row.keys().first_where(unknown => unknown < @block_count) {
+      some(lead) => basis.push((lead, row))
+      none =>
+        known.push(Map.of(row.entry_list(), term => (Size(term.key - @block_count), term.value)))
+    }
+  }
+
+  known
+}
+
+// From a basis of combinations, makes one of those among them that have none of these blocks.
+pub fn lacking(take combinations: List<Doubt>, blocks: [Size]) -> List<Doubt> {
+  for block in blocks {
+    at = combinations.find_where(combination => combination.has(block)) else continue
+    lead = [(block, combinations.swap_remove(at))]
+    for edit combination in combinations { combination = reduced(combination, lead) }
+  }
+
+  combinations
+}
+
 // Subtracts enough of each row to remove its lead, an unknown that no later row has.
 fn reduced(take doubt: Doubt, basis: [(Size, Doubt)]) -> Doubt {
   for (lead, row) in basis {

@@ -4,7 +4,6 @@ import ./census { Census, Sum }
 import ./layout { Period }
 import ./outsider { Doubt, Outsider }
 import ./sensitivity { Policy }
-import ./survey { Name }
 
 // Groups blocks by their district and class.
 fn by_series(census: Census, blocks: [Size]) -> List<Sum> {

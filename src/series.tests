@@ -1,20 +1,6 @@
 import random
-import time { YearMonth }
 import ./algebra
-import ./survey { Block, Return }
-
-// One district and class, with these hotels open in each month. A month's block has its position.
-fn census_of(open: [List<Int>]) -> Census {
-  var filed = List<Return>()
-  for at, hotels in open {
-    month = YearMonth { year: time.Year(2020 + at / 12), month: time.Month(1 + at % 12) }
-    block = Block { month, district: "East", class: "Guesthouse" }
-    filed.push(Return { hotel: "shut", block, nights: 0 })
-    for hotel in hotels { filed.push(Return { hotel: "{hotel}", block, nights: 10 }) }
-  }
-
-  Census(filed)
-}
+import ./islands { census_of }
 
 // The months that `figure` would give away to a reader who has the `known` sums.
 fn given_away(open: [List<Int>], known: [Sum], figure: Sum, policy: Policy = Policy {}) -> Sum? {
