@@ -127,14 +127,11 @@ fn sensitive_sums_over(period: Period, filed: [Return], policy: Policy) -> List<
   claim lists_sensitive_sums(result, period, filed, policy)
 
   in_period = filed.filter(each => period.has(each.block.month))
-  prove in_period == filed.filter(each => period.from <= each.block.month <= period.through)
   places = sensitive_places(in_period, policy)
   prove every each in filed {
     if is_sensitive_sum(period, each.block, filed, policy) {
       places.has((each.block.district, each.block.class))
     }
-  } by {
-    prove in_period.has(each)
   }
 
   places.map(((district, class)) => Area {
@@ -152,9 +149,6 @@ fn sensitive_places(filed: [Return], policy: Policy) -> List<(Name, Name)> {
   }
 
   by_place = filed.group_by(each => (each.block.district, each.block.class))
-  prove every each in filed {
-    by_place.get((each.block.district, each.block.class)) == some(series_of(each.block, filed))
-  }
 
   var places = List<(Name, Name)>()
   for place, summed in by_place {

@@ -96,7 +96,6 @@ pub fn doubtful(
   shown = cells_of(public, are_shown: true)
   if moves(shown, shift).any(move => move % prime != 0) { return copy secrets }
 
-  prove every area in shown { nights_in(area, shift) % prime == 0 }
   prove every area: Area {
     if is_shown(area, public) { shown.has(area) }
   }
@@ -104,10 +103,6 @@ pub fn doubtful(
   prove is_unseen(shift, public, filed)
   var found = List<Area>()
   for at, move in moves(secrets, shift) {
-    invariant every area in secrets[..at] {
-      found.has(area) or not can_be_worked_out(area, public, filed)
-    }
-
     if move % prime == 0 {
       found.push(secrets[at])
     } else {
@@ -136,13 +131,7 @@ pub fn cells_of(tables: [PublicTable], are_shown: Bool) -> List<Area> {
   claim every table in tables { lists_rows(result, table, table.frame.rows.size, are_shown) }
 
   var areas = List<Area>()
-  for done, table in tables {
-    invariant every earlier in tables[..done] {
-      lists_rows(areas, earlier, earlier.frame.rows.size, are_shown)
-    }
-
-    areas += cells_in(table, are_shown)
-  }
+  for table in tables { areas += cells_in(table, are_shown) }
 
   areas
 }
@@ -153,10 +142,7 @@ fn cells_in(table: PublicTable, are_shown: Bool) -> List<Area> {
   frame = table.frame
   var areas = List<Area>()
   for i, row in frame.rows {
-    invariant lists_rows(areas, table, i, are_shown)
-
     for j, column in frame.columns {
-      invariant lists_rows(areas, table, i, are_shown)
       invariant every k in 0..j {
         if has_figure(table, i, k) == are_shown { areas.has(area_at(frame, i, k)) }
       }

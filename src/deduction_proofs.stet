@@ -30,11 +30,7 @@ proof fn multiples_add_up(steps: [Step], shift: [Amount]) {
   require every step in steps { nights_in(step.area, shift) % prime == 0 }
   claim steps.sum(step => step.times * nights_in(step.area, shift)) % prime == 0
 
-  if steps.last() is some(last) {
-    multiples_add_up(steps[..steps.size - 1], shift)
-    moved = nights_in(last.area, shift)
-    prove last.times * moved == prime * (last.times * (moved / prime))
-  }
+  if steps.last() is some(last) { multiples_add_up(steps[..steps.size - 1], shift) }
 }
 
 // Euclid's lemma. If `factor` times `number` were a multiple, so would a smaller factor's be.
@@ -46,6 +42,8 @@ proof fn product_is_no_multiple(factor: Int, number: Int) {
   if factor > 1 and factor * number % prime == 0 {
     has_no_factor(factor)
     smaller = prime % factor
+
+    // `smaller` is `prime` less some `factor`s, and each of those times `number` is a multiple.
     prove smaller * number == prime * (number - prime / factor * (factor * number / prime))
     product_is_no_multiple(smaller, number)
   }
@@ -57,7 +55,6 @@ proof fn has_no_factor(factor: Int) {
 
   if factor >= root and prime % factor == 0 {
     other = prime / factor
-    prove 2 <= other < root and prime == other * factor
     prove prime % other == 0
   }
 }
@@ -84,6 +81,5 @@ pub proof fn subtraction_works_out(
   claim can_be_worked_out(part, public, filed)
 
   steps: List<Step> = [Step { area: total, times: 1 }, Step { area: other, times: -1 }]
-  prove every step in steps { is_shown(step.area, public) }
   prove gives(steps, 1, part, filed)
 }

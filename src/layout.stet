@@ -13,8 +13,6 @@ pub fn Period.months(self) -> List<YearMonth> {
   claim every month: YearMonth { result.has(month) == (@from <= month <= @through) }
 
   months = @from.through(@through)
-  prove months.size == max(0, position(@through) - position(@from) + 1)
-  prove every at, month in months { position(month) == position(@from) + at }
   prove every month: YearMonth {
     if @from <= month <= @through { months[position(month) - position(@from)] == month }
   }

@@ -70,9 +70,7 @@ pub fn json_for(publication: Publication) -> Text {
     tables: publication.tables.map(table => table_view(table)),
   }
 
-  text = json.encode(view)
-  prove json.spells(text, view)
-  text
+  json.encode(view)
 }
 
 // Whoever reads this JSON gets the publication's tables, with each figure under its own headings.

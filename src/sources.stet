@@ -92,7 +92,6 @@ fn with_linked_months(state: State, take months: Set<YearMonth>) -> Set<YearMont
   var periods = published_periods(state)
   spec published = periods
   loop {
-    invariant every month in old months { months.has(month) }
     invariant every period in published { periods.has(period) or has_all_of(months, period) }
 
     linked = periods.filter(period => months.any(month => period.has(month)))
@@ -147,12 +146,6 @@ fn tables_of(publication: Publication, months: Set<YearMonth>) -> List<EarlierTa
 
   var found = List<EarlierTable>()
   for table, PublicTable { frame, figures } in publication.tables {
-    invariant every number in 0..table {
-      if months.has(publication.tables[number].frame.period.from) {
-        lists(found, publication, number)
-      }
-    }
-
     if not months.has(frame.period.from) { continue }
     found.push(EarlierTable { publication: publication.title, table, frame, figures })
   }

@@ -90,9 +90,7 @@ fn months_of(layouts: [Layout]) -> Set<YearMonth> {
   }
 
   var months = Set<YearMonth>()
-  for done, layout in layouts {
-    invariant every earlier in layouts[..done] { sources.has_all_of(months, earlier.period) }
-
+  for layout in layouts {
     months.extend(layout.period.months())
     error.check(
       months.size <= max_months,

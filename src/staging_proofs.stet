@@ -24,7 +24,6 @@ proof fn other_months_add_no_heading(
   all_blocks =
     stored.map(each => each.block).filter(block => period.from <= block.month <= period.through)
   prove every block in some_blocks { all_blocks.has(block) }
-  prove every block in all_blocks { some_blocks.has(block) }
 }
 
 proof fn other_months_break_no_promise(
