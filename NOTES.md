@@ -1,5 +1,11 @@
 # Notes
 
+## Open question
+
+- Should a blank be shown after all, if cells that were hidden after it leave it protecting nothing by
+  itself? For now it stays hidden, which is the safer choice, and its explanation says what it would
+  have given away before.
+
 ## Rules that must always hold
 
 1. A figure with too few hotels in it, or one dominant hotel, is never published.

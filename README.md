@@ -84,7 +84,7 @@ first, 50 at a time: pass a reply's `next` as `?cursor=`.
 
 ## How sure it is
 
-**Proved,** of the tables that staging compiles, for whatever is stored (src/promises.stet has the wording):
+**Proved** of the tables that staging compiles, for whatever is stored (src/promises.stet has the wording):
 
 - Every figure is the exact sum of the stored returns under its row, its column and its period.
 - A table has one heading for each district, class or month that has returns in its period, and then
@@ -92,45 +92,57 @@ first, 50 at a time: pass a reply's `next` as `?cursor=`.
 - Every cell with too few contributors, or a dominant one, is hidden, and marked with which it is. No
   other cell is marked that way.
 - Cells that hold the same returns are hidden together, in all of a release's tables.
-- The blanks are chosen with every published table in view that shares a month with the release, or
-  with another such table. A revision of any of those months outdates the release.
-- The public version has each visible figure unchanged, and no figure for a blank.
-- The JSON that the public gets reads back as that version, and the CSV's rows have its labels and
-  figures, with an x for each blank. Quoting those rows is only tested.
+- Staging fetches every published table that shares a month with the release, or with another such
+  table, and all the returns of their months. It records each of those months' revisions.
 
-**Proved** of who sees what:
-
-- A hotel's account can't open another hotel's stored return, or a stored release, and a hotel's list
-  of returns has only its own. That its other replies tell it nothing is only tested.
-- No reply or refusal of the three public routes depends on anything stored but the publications and
-  the head's decisions (src/public_privacy.stet).
+That the route then saves those tables and revisions, under the server's thresholds, is only tested.
 
 **Proved** of every route that changes the data, and also checked at each change (src/state.stet):
 
 - Only a hotel changes its returns, and not once their month is published.
 - Only a statistician stages a release, and nobody edits one.
-- Only the head publishes, and only the public version of a release whose months haven't been revised
-  since it was compiled. Each change to a return revises its month, and so does each publication.
+- Only the head publishes, and only the public version of a release whose recorded revisions are still
+  current. Each change to a return revises its month, and so does each publication.
 - A publication or a decision never changes.
 
-**Checked on every call:**
+**Proved** of who sees what:
 
-- No row or column has exactly one blank. A release that failed this check wouldn't be staged, and
-  the check itself is proved.
-- The register holds at most 1,000 hotels.
+- The public version has each visible figure unchanged, and no figure for a blank.
+- Its JSON reads back as that version, and its CSV's rows have its labels and figures, with an x for
+  each blank. Quoting those rows, and sending either, are only tested.
+- What the three public routes read doesn't depend on anything stored but the publications and the
+  head's decisions, even when they refuse (src/public_privacy.stet).
+- A hotel's account can't open another hotel's stored return, or a stored release. That its replies
+  tell it nothing else about them is only tested.
 
-**Only tested,** mostly on random islands against a reader who solves the equations:
+**Checked on every call.** The planner that chooses the further blanks isn't proved, so a release is
+only staged if its finished tables pass these checks (src/audit.stet). Otherwise the reply is a 500.
 
-- No blank, and no single return, can be found by any number of additions and subtractions, across
-  all of a release's tables and the earlier publications.
-- Nor can a district and class's sum, even if no table shows it: over any choice of months if it has
-  too few hotels, or over one month or the period of any of those tables if one hotel dominates it.
-- What a row's or a column's blanks add up to is itself fit to publish, unless earlier publications
-  already give that sum.
+- No row or column has exactly one blank. This check is proved.
+- No blank can be found by any number of additions and subtractions and a division, across the
+  release's tables and the published ones that were fetched. This check is proved, for any divisor
+  below 2^31 - 1 (src/deduction.stet).
+- Nor can an earlier blank, or a district and class's sum that's unfit to publish, over one month or
+  the period of any of those tables. This check is proved too, except that it lets off what the earlier
+  tables already gave away, and finding those is only tested.
+- Nor can a district and class's sum that has too few hotels, over any choice of months. This check is
+  only tested. It gives up on a district and class after 1,000 tries, which takes a high
+  `MIN_CONTRIBUTORS` and many hotels that take turns to open, and then the rule rests on the planner.
+
+A release that an earlier build staged wasn't put through the last three. Each change also checks that
+the register holds at most 1,000 hotels.
+
+**Only tested,** mostly on random islands and thresholds against a reader who solves the equations,
+both in the compiler and through the server's routes:
+
+- The planner's blanks pass those checks, so that a valid release is staged.
+- What a row's or a column's blanks add up to is itself fit to publish, even to a hotel that's alone in
+  some of them, unless earlier publications already give that sum.
 - Nothing is hidden if each district and class is fit to publish in each month. Otherwise the blanks
   are just those of a slow, plain planner, which offers the figures largest first and hides each one
   that would give a secret away. They aren't always the fewest possible.
-- A further blank's explanation is true: it names a secret, which showing that cell would give away.
+- A further blank's explanation is true: it names a secret that showing that cell would give away, or
+  says that it would have before further cells were hidden.
 - Who may call each route, and what survives a crash or a race.
 
 **Not promised:** that a reader can't narrow a blank down to a range, or that a hotel can't get further
@@ -143,5 +155,5 @@ by using its own figures across several rows and columns. These sums also remain
 - A sum that earlier publications already give away. A dominated one can't be taken back when a later
   table makes its months a period.
 
-Staging 20 tables for 150 hotels takes about 0.2 s. The largest release, in slow/largest.sh, takes
-about 12 s, and one of that size may need 1 GB.
+Staging 20 tables for 150 hotels takes about 0.3 s. The largest release, in slow/largest.sh, takes
+about 15 s, and one of that size may need 1 GB.

@@ -1,5 +1,5 @@
 // Turns returns into a release's tables, and holds the claims about them. suppression.stet proposes
-// the further blanks, and nothing here takes its word that they're enough.
+// the further blanks, and nothing here takes its word that they're enough: audit.stet checks them.
 import ./audit
 import ./layout { Frame }
 import ./promises
