@@ -156,4 +156,4 @@ by using its own figures across several rows and columns. These sums also remain
   table makes its months a period.
 
 Staging 20 tables for 150 hotels takes about 0.3 s. The largest release, in slow/largest.sh, takes
-about 15 s, and one of that size may need 1 GB.
+15 to 20 s, and one of that size may need 1 GB.

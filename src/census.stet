@@ -1,6 +1,6 @@
 // Groups returns into numbered blocks. A cell is then a `Sum` of blocks, and two cells hold the
 // same returns exactly when their Sums are equal, whatever their tables call them.
-import ./layout { Frame }
+import ./layout { Frame, Heading }
 import ./survey { Block, Return }
 
 // Block numbers, in rising order.
@@ -29,12 +29,29 @@ pub fn Census.new(filed: [Return]) -> Census {
 
 // Returns the Sum of each cell, as a list of rows.
 pub fn Census.sums_in(self, frame: Frame) -> List<List<Sum>> {
-  every_block = List.filled_by(@blocks.size, number => Size(number))
-  in_period = every_block.filter(number => frame.period.has(@blocks[number].month))
-  frame.rows.map(row => {
-    in_row = in_period.filter(number => row.covers(@blocks[number]))
-    frame.columns.map(column => in_row.filter(number => column.covers(@blocks[number])))
-  })
+  (rows, columns) = (positions_of(frame.rows), positions_of(frame.columns))
+  var sums = List.filled(frame.rows.size, List.filled(frame.columns.size, Sum()))
+  for number, block in @blocks {
+    if not frame.period.has(block.month) { continue }
+    headings: [Heading; 4] = [
+      :district(block.district),
+      :class(block.class),
+      :month(block.month),
+      :total,
+    ]
+    in_columns = headings.filter_map(heading => columns.get(heading))
+    for heading in headings {
+      i = rows.get(heading) else continue
+      for j in in_columns { sums[i][j].push(number) }
+    }
+  }
+
+  sums
+}
+
+// A frame has no heading twice.
+fn positions_of(headings: [Heading]) -> Map<Heading, Size> {
+  Map.of_pairs(List.filled_by(headings.size, at => (headings[at], Size(at))))
 }
 
 pub fn Census.returns_in(self, sum: [Size]) -> List<Return> {

@@ -56,11 +56,14 @@ pub fn plan(frames: [Frame], filed: [Return], policy: Policy, earlier: [EarlierT
 
   // A round only adds blanks, so what one has protected stays safe, and the next needn't watch it.
   // There's no new secret without a new blank, so this ends.
-  var public = planner.cover_secrets(reader, SparseBlocks(planner.census, policy))
-  while planner.add_telling_remainders() { public = planner.cover_secrets(reader, none) }
+  var sparse: SparseBlocks? = SparseBlocks(planner.census, policy)
+  loop {
+    public = planner.cover_secrets(reader, sparse.take())
+    if planner.add_telling_remainders() { continue }
 
-  planner.revise_covers(public)
-  Plan { census: planner.census, covers: planner.covers }
+    planner.revise_covers(public)
+    return Plan { census: planner.census, covers: planner.covers }
+  }
 }
 
 // A row or a column. `remainder` names what's left when its figures are subtracted from its total.
