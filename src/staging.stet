@@ -53,6 +53,15 @@ pub fn compile_from(state: State, viewer: Viewer, layouts: [Layout], policy: Pol
   }
 
   frames = layouts.map(layout => layout.frame(blocks))
+
+  // `blocks` are those of the stored returns in `months`, which has all of each table's.
+  prove (every block in blocks {
+    any each in stored { each.block == block }
+  })
+    and (every each in stored {
+      if months.has(each.block.month) { blocks.has(each.block) }
+    })
+    and every layout in layouts { sources.has_all_of(months, layout.period) }
   prove every at, frame in frames {
     promises.is_frame_for(frame, layouts[at], stored.map(each => each.block))
   } by {
