@@ -587,6 +587,44 @@ test "the totals of two tables don't differ by a sum that one hotel dominates" {
   })
 }
 
+test "a district's total doesn't give away its one open hotel, beside a class that was shut" {
+  with_server(() => {
+    island = island_of([
+      Group { district: "East", class: "Inn", hotels: [[100, 81, 122], [110, 0, 0], [120, 0, 0]] },
+      Group { district: "East", class: "Villa", hotels: [[50, 0, 0], [60, 0, 0], [70, 0, 0]] },
+      Group { district: "West", class: "Inn", hotels: [[200; 3], [210; 3], [220; 3]] },
+      Group { district: "West", class: "Villa", hotels: [[300; 3], [310; 3], [320; 3]] },
+    ])
+
+    january = publish(island, [table_form("district", "class", "2026-01", "2026-01")])
+    expect public_figures(january) == "[[330,180,510],[630,930,1560],[960,1110,2070]]"
+
+    // East's 713, less January's 510, would be the open inn's 203.
+    quarter = publish(island, [table_form("district", "class", "2026-01", "2026-03")])
+    expect public_figures(quarter) == "[[null,null,null],[null,null,null],[2423,2970,5393]]"
+    expect island.head.get("/releases/{quarter}").text_at("tables.0.cells.0.2.blank.explanation")
+      == "It would give away East / Inn in 2026-02 and 2026-03, taken together."
+    expect stage(island.sam, [table_form("district", "class", "2026-02", "2026-03")]).status()
+      == 201
+  })
+}
+
+test "the totals of two tables don't differ by a dominated sum and a hotel that was shut" {
+  with_server(() => {
+    island = island_of([
+      Group { district: "North", class: "Luxury", hotels: [[100, 110], [120, 130], [140, 150]] },
+      Group { district: "North", class: "Budget", hotels: [[90, 95], [5, 5], [6, 6]] },
+      Group { district: "South", class: "Budget", hotels: [[60, 65], [70, 75], [80, 85]] },
+      Group { district: "South", class: "Luxury", hotels: [[0, 0]] },
+    ])
+
+    // North's 957, less Luxury's 750, would be the budget hotels' 207.
+    id = publish(island, [two_months("district", "month"), two_months("class", "month")])
+    expect public_figures(id, 0) == "[[461,496,957],[210,225,435],[671,721,1392]]"
+    expect public_figures(id, 1) == "[[null,null,null],[null,null,null],[671,721,1392]]"
+  })
+}
+
 // A release that's waiting for the head, and what it was compiled from.
 data Staged { id: Text, layouts: List<Layout>, policy: Policy }
 
