@@ -33,6 +33,7 @@ test "a reader who has several releases finds no more" (seed: u64) {
       continue
     }
 
+    check_release(tables, published, filed, policy)
     published += tables
     check_reader(published, filed, policy)
   }

@@ -69,12 +69,13 @@ pub fn random_frames(edit rng: Rng, filed: [Return]) -> List<Frame> {
 pub const season = 5  // months
 
 // How a district and class's hotels fare. Many are steady, so that the totals can be published.
-type Trade = steady | seasonal | patchy | lopsided
+type Trade = steady | seasonal | closing | patchy | lopsided
 
 fn random_nights(edit rng: Rng, trade: Trade, hotel: Int, number: Int) -> Nights {
   match trade {
     :steady => pick(edit rng, [20, 20, 25, 30])
     :seasonal => if hotel >= 2 and number % 2 == 0 { 0 } else { pick(edit rng, [20, 25]) }
+    :closing => if number % 2 == 0 { 0 } else { pick(edit rng, [20, 25]) }
     :patchy => if rng.below(2) == 0 { 0 } else { pick(edit rng, figures) }
     :lopsided => if hotel == 0 { pick(edit rng, [2, 20, 30]) } else { 1 }
   }
@@ -86,7 +87,7 @@ pub fn seasonal_island(edit rng: Rng) -> List<Return> {
   for district in districts[..pick(edit rng, [2, 2, 3])] {
     for class in classes[..2] {
       if rng.below(3) == 0 { continue }
-      trade = if rng.below(2) == 0 { Trade.steady } else { common }
+      trade = pick(edit rng, [Trade.steady, :steady, common, common, :closing])
       for hotel in 0..pick(edit rng, [1, 3, 4, 4, 5, 5]) {
         for number in 1..=season {
           if rng.below(30) == 0 { continue }
@@ -151,8 +152,17 @@ pub fn chained_island(edit rng: Rng, policy: Policy) -> List<Return> {
     }
   }
 
+  if rng.below(2) == 0 { filed += shut_hotel(edit rng, filed) }
   rng.shuffle(edit filed)
   filed
+}
+
+// A hotel that has no guests all season, in any of these returns' districts and classes.
+fn shut_hotel(edit rng: Rng, filed: [Return]) -> List<Return> {
+  (district, class) = (pick(edit rng, filed).block.district, pick(edit rng, filed).block.class)
+  List.filled_by(season, at => {
+    Return { hotel: "shut", block: Block { month: month(at + 1), district, class }, nights: 0 }
+  })
 }
 
 // A table of districts and a table of classes, both by month, in one release or in two.

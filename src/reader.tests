@@ -45,6 +45,14 @@ pub fn known_from(cells: [Seen]) -> List<List<Int>> {
   algebra.echelon(cells.filter(cell => cell.figure is not none).map(cell => cell.counts))
 }
 
+// Each district and class's sum over a month in which it had no guests. Adding one of these to a
+// secret leaves the same number, so a reader who has that has the secret.
+pub fn shut_sums(filed: [Return]) -> List<List<Int>> {
+  Set.of(filed.map(each => each.block))
+    .map(block => sum_over(block.district, block.class, [block.month], filed))
+    .filter(counts => nights(counts, filed) == 0)
+}
+
 fn lines_of(rows: [List<Seen>]) -> List<List<Seen>> {
   copy rows + List.filled_by(rows[0].size, j => rows.map(row => row[j]))
 }
@@ -213,13 +221,20 @@ pub fn check_release(tables: [Table], earlier: [Table], filed: [Return], policy:
     .filter(blanks => is_telling(blanks, filed, policy))
     .map(blanks => added(blanks, filed))
   secrets = earlier_cells.filter(cell => cell.figure is none).map(cell => cell.counts)
+    + cells.map(cell => cell.counts).filter(counts => says_too_much(counts, filed, policy))
     + remainders
     + sensitive_sums((earlier + tables).map(table => table.frame.period), filed, policy)
     + months_with_too_few(filed, policy.min_contributors)
       .map(months => List.filled_by(filed.size, at => months.sum(sum => sum[at])))
+  shut = shut_sums(filed)
+  (shut_before, shut_after) = (algebra.echelon(before + shut), algebra.echelon(after + shut))
   for sum in secrets {
     expect algebra.follows_from(after, sum) == algebra.follows_from(before, sum)
+    expect algebra.follows_from(shut_after, sum) == algebra.follows_from(shut_before, sum)
   }
+
+  // Nor does a reader learn anything of who was shut.
+  expect shut_after.size - after.size == shut_before.size - before.size
 }
 
 fn every_month() -> List<YearMonth> { month(1).through(month(season)) }
