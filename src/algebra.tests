@@ -11,6 +11,12 @@ pub fn follows_from(basis: [List<Int>], wanted: [Int]) -> Bool {
   reduced(basis, wanted).all(count => count == 0)
 }
 
+// Whether `wanted` follows from this basis and one more vector, and not from the basis alone.
+pub fn adds(basis: [List<Int>], more: [Int], wanted: [Int]) -> Bool {
+  rest = reduced(basis, wanted)
+  rest.any(count => count != 0) and can_derive([reduced(basis, more)], rest)
+}
+
 // Returns vectors that say the same, each of which is 0 wherever an earlier one begins.
 pub fn echelon(given: [List<Int>]) -> List<List<Int>> {
   var basis = List<List<Int>>()

@@ -58,6 +58,13 @@ pub fn Census.returns_in(self, sum: [Size]) -> List<Return> {
   sum.flat_map(number => @filed_by_block[number])
 }
 
+// The blocks that had no guests.
+pub fn Census.shut_blocks(self) -> Sum {
+  List
+    .filled_by(@blocks.size, number => Size(number))
+    .filter(number => @filed_by_block[number].all(each => each.nights == 0))
+}
+
 // The Sum of a cell that holds these returns.
 pub fn Census.sum_of(self, filed: [Return]) -> Sum {
   Set.of(filed.map(each => @numbers[each.block])).keys().sorted()

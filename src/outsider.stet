@@ -5,6 +5,9 @@
 // figure gives the reader an equation, which we use to eliminate one unknown (Gaussian
 // elimination). A sum is known once no unknown is left in it. Only which blocks are added matters,
 // so this never sees a figure itself.
+//
+// A block is `shut` if it had no guests. It hides nothing that it's added to, so its unknown is
+// eliminated last, and counts only in a doubt that has no other.
 
 // Coefficients are kept modulo a prime, so that they can be divided exactly and never overflow.
 pub const prime = 2_147_483_647
@@ -16,14 +19,19 @@ pub type Doubt = Map<Size, Coefficient>
 
 pub type Outsider {
   block_count: Size,
+  is_shut: List<Bool>,        // for each block
   doubts: List<Doubt>,        // one for each block, and then one for each secret
   mentions: List<Set<Size>>,  // for each unknown, the doubts that have it
 }
 
 // Blocks are numbered from 0, and a `sum` below lists the numbers of its blocks.
-pub fn Outsider.new(block_count: Size) -> Outsider {
+pub fn Outsider.new(block_count: Size, shut: [Size] = []) -> Outsider {
+  var is_shut = List.filled(block_count, false)
+  for block in shut { is_shut[block] = true }
+
   Outsider {
     block_count,
+    is_shut,
     doubts: List.filled_by(block_count, block => Map.of_pairs([(block, Coefficient(1))])),
     mentions: List.filled_by(block_count, block => Set.of([block])),
   }
@@ -31,11 +39,11 @@ pub fn Outsider.new(block_count: Size) -> Outsider {
 
 pub fn Outsider.knows(self, sum: [Size]) -> Bool { @doubt_about(sum).is_empty() }
 
-pub fn Outsider.learn(edit self, sum: [Size]) { @eliminate(@doubt_about(sum)) }
+pub fn Outsider.learn(edit self, sum: [Size]) { @eliminate(@whole_doubt_about(sum)) }
 
 // Has `secret_settled_by` watch this sum. Secrets are numbered from 0 as they're added.
 pub fn Outsider.add_secret(edit self, sum: [Size]) {
-  doubt = @doubt_about(sum)
+  doubt = @whole_doubt_about(sum)
   for unknown, _ in doubt { @mentions[unknown].add(@doubts.size) }
 
   @doubts.push(doubt)
@@ -47,7 +55,7 @@ pub fn Outsider.secret_settled_by(self, doubt: Doubt) -> Size? {
 
   // One more equation settles just those doubts that are multiples of it.
   settled = @mentions[pivot].keys()
-    .filter(at => at >= @block_count and is_multiple(@doubts[at], doubt, pivot))
+    .filter(at => at >= @block_count and @is_multiple(@doubts[at], doubt, pivot))
   (try settled.min()) - @block_count
 }
 
@@ -55,7 +63,7 @@ pub fn Outsider.secret_settled_by(self, doubt: Doubt) -> Size? {
 pub fn Outsider.is_settled_by(self, doubt: Doubt, sum: [Size]) -> Bool {
   pivot = doubt.keys().first() else return false
   other = @doubt_about(sum)
-  other.has(pivot) and is_multiple(other, doubt, pivot)
+  other.has(pivot) and @is_multiple(other, doubt, pivot)
 }
 
 // Any combination that this doubt would settle has one of these blocks.
@@ -74,7 +82,7 @@ pub fn Outsider.combination_settled_by(self, doubt: Doubt, blocks: [Size]) -> Li
   // A marker for each block, numbered after the unknowns, shows where its doubt has been added.
   var basis = List<(Size, Doubt)>()
   for block in blocks {
-    var marked = copy @doubts[block]
+    var marked = @part_that_counts(@doubts[block])
     marked[@block_count + block] = 1
     row = reduced(marked, basis)
     if row.keys().first_where(unknown => unknown < @block_count) is some(lead) {
@@ -128,6 +136,20 @@ fn reduced(take doubt: Doubt, basis: [(Size, Doubt)]) -> Doubt {
 }
 
 pub fn Outsider.doubt_about(self, sum: [Size]) -> Doubt {
+  @part_that_counts(@whole_doubt_about(sum))
+}
+
+// Whether all that the reader would gain without this doubt is a combination of shut blocks.
+pub fn Outsider.is_all_shut(self, doubt: Doubt) -> Bool {
+  not doubt.is_empty() and doubt.all((unknown, _) => @is_shut[unknown])
+}
+
+fn Outsider.part_that_counts(self, take doubt: Doubt) -> Doubt {
+  if not @is_all_shut(doubt) { doubt.retain((unknown, _) => not @is_shut[unknown]) }
+  doubt
+}
+
+fn Outsider.whole_doubt_about(self, sum: [Size]) -> Doubt {
   var doubt = Doubt()
   for block in sum {
     for unknown, coefficient in @doubts[block] { add_term(edit doubt, unknown, coefficient) }
@@ -138,11 +160,11 @@ pub fn Outsider.doubt_about(self, sum: [Size]) -> Doubt {
 
 // Eliminating the rarest unknown keeps the other doubts short.
 fn Outsider.pivot_of(self, doubt: Doubt) -> Size? {
-  doubt.keys().min_by(unknown => @mentions[unknown].size)
+  doubt.keys().min_by(unknown => (@is_shut[unknown], @mentions[unknown].size))
 }
 
 // Takes `equation` as known, and subtracts it from each doubt that has its pivot.
-pub fn Outsider.eliminate(edit self, equation: Doubt) {
+fn Outsider.eliminate(edit self, equation: Doubt) {
   pivot = @pivot_of(equation) else return
   scale = prime - inverse(equation[pivot])
   for at in @mentions[pivot].keys() {
@@ -163,11 +185,13 @@ fn add_term(edit doubt: Doubt, unknown: Size, amount: Coefficient) {
   if total == 0 { _ = doubt.swap_remove(unknown) } else { doubt[unknown] = total }
 }
 
-// Both have to have `pivot`.
-fn is_multiple(a: Doubt, b: Doubt, pivot: Size) -> Bool {
-  a.size == b.size and b.all((unknown, coefficient) => {
-    (a.get(unknown) else 0) * b[pivot] % prime == coefficient * a[pivot] % prime
-  })
+// Whether the part of `a` that counts is a multiple of `b`. Both have to have `pivot`.
+fn Outsider.is_multiple(self, a: Doubt, b: Doubt, pivot: Size) -> Bool {
+  a.size >= b.size
+    and b.all((unknown, coefficient) => {
+      (a.get(unknown) else 0) * b[pivot] % prime == coefficient * a[pivot] % prime
+    })
+    and a.all((unknown, _) => b.has(unknown) or (@is_shut[unknown] and not @is_shut[pivot]))
 }
 
 // By Fermat's little theorem, this is `number` to the power of `prime - 2`.

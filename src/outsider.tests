@@ -22,6 +22,12 @@ test "three pairs give away each part, though that takes halving" {
   expect reader.offer([0, 2]) == 0
 }
 
+test "a secret isn't settled by the shut blocks in it" {
+  var reader = Outsider(4, shut: [0, 1])
+  reader.add_secret([0, 1, 2, 3])
+  expect reader.offer([2, 3]) == 0 and reader.offer([0, 1]) is none
+}
+
 type Sum = [Bool; 6]  // which of six blocks it has
 type Step = learn(Sum) | add_secret(Sum) | offer(Sum)
 
@@ -98,4 +104,25 @@ test "a sum is settled just when one more figure gives it" (
   expect reader.is_settled_by(reader.doubt_about(blocks_of(asked)), blocks_of(sum))
     == (not algebra.can_derive(given, vector_of(sum))
       and algebra.can_derive(given + [vector_of(asked)], vector_of(sum)))
+}
+
+test "a shut block hides nothing that it's added to" (
+  known: List<Sum>,
+  shut: Sum,
+  asked: Sum,
+  secret: Sum,
+) {
+  var reader = Outsider(6, blocks_of(shut))
+  reader.add_secret(blocks_of(secret))
+  for each in known { reader.learn(blocks_of(each)) }
+
+  given = algebra.echelon(known.map(each => vector_of(each)))
+  with_shut = algebra.echelon(given + each_alone(blocks_of(shut)))
+  (doubt, figure) = (reader.doubt_about(blocks_of(asked)), vector_of(asked))
+  expect doubt.is_empty() == algebra.follows_from(given, figure)
+  expect (doubt.is_empty() or reader.is_all_shut(doubt)) == algebra.follows_from(with_shut, figure)
+
+  is_given_away = [given, with_shut].any(basis => algebra.adds(basis, figure, vector_of(secret)))
+  expect (reader.secret_settled_by(doubt) == 0) == is_given_away
+  expect reader.is_settled_by(doubt, blocks_of(secret)) == is_given_away
 }

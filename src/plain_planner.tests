@@ -33,23 +33,26 @@ pub fn blanks_for(
     + earlier_cells.filter(cell => cell.figure is none).map(cell => cell.counts)
     + reader.sensitive_sums(periods, filed, policy)
   sparse = reader.months_with_too_few(filed, policy.min_contributors)
+  shut = reader.shut_sums(filed)
   largest_first = cells.sorted_by(cell => (-reader.nights(cell, filed), -block_count(cell, filed)))
 
   var remainders = Set<(Secret, List<Int>)>()
   loop {
-    var known = reader.known_from(earlier_cells)
+    // The second reader also counts the places that had no guests as 0.
+    var known = reader.known_from(earlier_cells), with_shut = algebra.echelon(known + shut)
     for cell in largest_first {
       if hidden.has(cell) or algebra.follows_from(known, cell) { continue }
-      with_cell = algebra.echelon(known + [cell])
       told = remainders.keys()
-        .filter(((_, sum)) => is_new(sum, known, with_cell))
+        .filter(((_, sum)) => algebra.adds(known, cell, sum) or algebra.adds(with_shut, cell, sum))
         .map(((name, _)) => name)
       if not told.is_empty()
-          or secrets.any(sum => is_new(sum, known, with_cell))
-          or sparse.any(months => algebra.can_derive(known + months, cell)) {
+          or algebra.follows_from(with_shut, cell)
+          or secrets.any(sum => algebra.adds(with_shut, cell, sum))
+          or sparse.any(months => algebra.can_derive(with_shut + months, cell)) {
         hidden[cell] = Hiding { known, remainders: told }
       } else {
-        known = with_cell
+        known = algebra.echelon(known + [cell])
+        with_shut = algebra.echelon(with_shut + [cell])
       }
     }
 
@@ -65,10 +68,6 @@ pub fn blanks_for(
 
     if remainders.size == count_before { return hidden }
   }
-}
-
-fn is_new(sum: List<Int>, before: [List<Int>], after: [List<Int>]) -> Bool {
-  algebra.follows_from(after, sum) and not algebra.follows_from(before, sum)
 }
 
 fn lines_in(frames: [Frame], filed: [Return]) -> List<Line> {

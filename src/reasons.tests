@@ -5,7 +5,7 @@ import ./plain_planner
 import ./reader { Seen, added, counts_in, says_too_much, sum_over }
 import ./sensitivity { Policy }
 import ./suppression { Secret, Spot }
-import ./survey { Return }
+import ./survey { Block, Return }
 
 // `earlier` has to have been given to the compiler by `islands.as_earlier`.
 pub data Case { tables: List<Table>, earlier: List<Table>, filed: List<Return>, policy: Policy }
@@ -49,9 +49,15 @@ fn Case.is_secret(self, secret: Secret, cell: Seen) -> Bool {
   }
 }
 
+// The number is the same if places that had no guests are added to it.
 fn Case.tells(self, secret: Secret, cell: Seen, known: List<List<Int>>) -> Bool {
+  @tells_exactly(secret, cell, known)
+    or @tells_exactly(secret, cell, algebra.echelon(known + reader.shut_sums(@filed)))
+}
+
+fn Case.tells_exactly(self, secret: Secret, cell: Seen, known: List<List<Int>>) -> Bool {
   parts = @parts(secret, cell)
-  if secret is :combination(_, _, _) {
+  if secret is :combination(_, _, _) | :scattered(_) {
     return not algebra.follows_from(known, cell.counts)
       and algebra.can_derive(known + parts.map(part => part.counts), cell.counts)
   }
@@ -65,9 +71,8 @@ fn Case.parts(self, secret: Secret, cell: Seen) -> List<Seen> {
   match secret {
     :cell(spot) => [seen_at(@tables, spot, @filed)]
     :earlier_blank(_, spot) => [seen_at(@earlier, spot, @filed)]
-    :block(block) => [
-      Seen { counts: sum_over(block.district, block.class, [block.month], @filed), figure: none },
-    ]
+    :block(block) => [@seen_of(block)]
+    :scattered(blocks) => blocks.map(block => @seen_of(block))
     :series(district, class, months) | :combination(district, class, months) => months.map(
       month => {
         Seen { counts: sum_over(district, class, [month], @filed), figure: none }
@@ -80,6 +85,10 @@ fn Case.parts(self, secret: Secret, cell: Seen) -> List<Seen> {
       @other_blanks(@tables[table].frame.rows.map(row => Spot { table, row, column }), cell)
     }
   }
+}
+
+fn Case.seen_of(self, block: Block) -> Seen {
+  Seen { counts: sum_over(block.district, block.class, [block.month], @filed), figure: none }
 }
 
 // The line's total isn't one of them.

@@ -71,6 +71,12 @@ fn describe(secret: Secret) -> Text {
     :combination(district, class, months) => {
       "a difference or other combination of {district} / {class} in {listed(months)}"
     }
+    :scattered(blocks) => {
+      places = blocks
+        .group_by(block => "{block.district} / {block.class}")
+        .map((place, there) => "{place} in {listed(there.map(block => block.month))}")
+      "a sum or other combination, with too few hotels in it, of {places.join("; ")}"
+    }
   }
 }
 

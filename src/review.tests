@@ -14,6 +14,16 @@ test describe {
   :combination("East", "Inn", [month(1), month(3)]) => "a difference or other combination of East / Inn in 2026-01 and 2026-03"
 }
 
+test "a secret of several districts or classes names the months of each" {
+  blocks = [(1, "Inn"), (2, "Villa"), (3, "Inn")].map(((number, class)) => {
+    Block { month: month(number), district: "East", class }
+  })
+
+  expect describe(:scattered(blocks))
+    == "a sum or other combination, with too few hotels in it, of "
+      + "East / Inn in 2026-01 and 2026-03; East / Villa in 2026-02"
+}
+
 test "each kind of blank has its own explanation, with the release's thresholds" {
   policy = Policy { min_contributors: 5, max_share_percent: 60 }
   reasons: List<Reason> = [

@@ -46,9 +46,11 @@ pub fn SparseBlocks.new(census: Census, policy: Policy) -> SparseBlocks {
   SparseBlocks { min_contributors: policy.min_contributors, hotels, series, series_of }
 }
 
-// Returns blocks of one district and class that have too few hotels between them, and whose sum the
-// reader would have without this doubt. Their difference, or any other combination, counts too.
+// Returns blocks that have too few hotels between them, and whose sum the reader would have without
+// this doubt. Their difference, or any other combination, counts too. They're of one district and
+// class, unless they have no hotels at all.
 pub fn SparseBlocks.settled_by(self, doubt: Doubt, reader: Outsider) -> Sum? {
+  if reader.is_all_shut(doubt) { return doubt.keys().sorted() }
   touched = Set.of(reader.blocks_touched_by(doubt).filter_map(block => @series_of.get(block)))
   for at in touched {
     if @search(@series[at], doubt, reader) is some(blocks) { return blocks }

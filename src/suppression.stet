@@ -21,8 +21,9 @@ pub type Secret =
   | block(Block)  // which no table shows, but which may be the difference between two that do
   | blanks_in_row(table: Size, row: Heading)  // added together
   | blanks_in_column(table: Size, column: Heading)
-  | series(district: Name, class: Name, months: List<YearMonth>)       // over these months together
+  | series(district: Name, class: Name, months: List<YearMonth>)  // over these months together
   | combination(district: Name, class: Name, months: List<YearMonth>)  // such as their difference
+  | scattered(List<Block>)  // any combination of them, from several districts or classes
 
 // A table that readers already have. It's number `table` in the publication with that title.
 pub data EarlierTable { publication: Name, table: Size, frame: Frame, figures: List<List<Int?>> }
@@ -44,7 +45,7 @@ pub fn plan(frames: [Frame], filed: [Return], policy: Policy, earlier: [EarlierT
   var planner = Planner { census: Census(filed), policy }
   for table, frame in frames { planner.add_table(table, frame) }
 
-  var reader = Outsider(planner.census.blocks.size)
+  var reader = Outsider(planner.census.blocks.size, planner.census.shut_blocks())
   for table in earlier { planner.add_earlier_table(table, edit reader) }
 
   for sum, secret in planner.secrets {
@@ -135,14 +136,18 @@ fn Planner.add_sensitive_blocks(edit self) {
 
 fn Planner.add_dominated_sums(edit self, frames: [Frame]) {
   for sum in series.dominated_sums(@census, Set.of(frames.map(frame => frame.period)), @policy) {
-    _ = @secrets.get_or_insert(sum, @series_secret(sum))
+    _ = @secrets.get_or_insert(sum, @secret_for(sum))
   }
 }
 
-// These blocks are all of one district and class.
-fn Planner.series_secret(self, sum: Sum, is_sum: Bool = true) -> Secret {
-  Block { district, class, .. } = @census.blocks[sum[0]]
-  months = sum.map(block => @census.blocks[block].month).sorted()
+fn Planner.secret_for(self, sum: Sum, is_sum: Bool = true) -> Secret {
+  blocks = sum.map(block => @census.blocks[block]).sorted_by(block => block.month)
+  Block { district, class, .. } = blocks[0]
+  if blocks.any(block => block.district != district or block.class != class) {
+    return :scattered(blocks)
+  }
+
+  months = blocks.map(block => block.month)
   if is_sum { :series(district, class, months) } else { :combination(district, class, months) }
 }
 
@@ -169,7 +174,7 @@ fn Planner.cover_secrets(edit self, take reader: Outsider, sparse: SparseBlocks?
     if reader.secret_settled_by(doubt) is some(number) {
       @covers[entry.key] = numbered[number]
     } else if sparse?.settled_by(doubt, reader) is some(blocks) {
-      secret = @series_secret(blocks, is_sum: reader.is_settled_by(doubt, blocks))
+      secret = @secret_for(blocks, is_sum: reader.is_settled_by(doubt, blocks))
       cover = Cover { secret, blocks }
       @covers[entry.key] = cover
 
@@ -177,7 +182,7 @@ fn Planner.cover_secrets(edit self, take reader: Outsider, sparse: SparseBlocks?
       reader.add_secret(entry.key)
       numbered.push(cover)
     } else {
-      reader.eliminate(doubt)
+      reader.learn(entry.key)
     }
   }
 
@@ -209,7 +214,8 @@ fn Planner.revise_covers(edit self, public: Outsider) {
 fn Planner.holds(self, cover: Cover, sum: Sum, public: Outsider) -> Bool {
   doubt = public.doubt_about(sum)
   match cover.secret {
-    :combination(_, _, _) => public.combination_settled_by(doubt, cover.blocks) is not none
+    :combination(_, _, _) | :scattered(_) =>
+      public.combination_settled_by(doubt, cover.blocks) is not none
     // It's named for the line's other blanks, and the line may have gained one since.
     :blanks_in_row(_, _) | :blanks_in_column(_, _) => {
       line = @lines.first_where(line => line.remainder == cover.secret) else panic("it's a line's")
