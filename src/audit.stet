@@ -25,16 +25,33 @@ pub fn passes(
     every table in tables { hides_blanks(table, earlier + tables, filed) }
   }
 
-  // Nor can an earlier blank, or a district and class's sum that's unfit to publish, over one month
-  // or a table's period. The exception is one that `Knowledge` finds in the earlier tables alone.
+  // Nor can the other secrets, even by counting each place that had no guests as 0.
   claim if result {
-    every area: Area {
-      if is_blank_in(earlier, area) or is_sensitive(area, earlier + tables, filed, policy) {
-        Knowledge(earlier, filed).has(area)
-          or not deduction.can_be_worked_out(area, earlier + tables, filed)
-      }
+    hides_secrets(tables, earlier, filed, policy)
+      and hides_secrets(tables, earlier, filed.filter(each => each.nights > 0), policy)
+  }
+
+  // That reader has some of the blanks, such as those that are 0.
+  blanks = deduction.cells_of(tables, are_shown: false)
+  withstands_reader(blanks, tables, earlier, filed, policy)
+    and withstands_reader([], tables, earlier, filed.filter(each => each.nights > 0), policy)
+}
+
+// Checks the tables against a reader who knows that there are no guests outside `filed`'s blocks.
+fn withstands_reader(
+  blanks: List<Area>,
+  tables: [PublicTable],
+  earlier: [PublicTable],
+  filed: [Return],
+  policy: Policy,
+) -> Bool {
+  claim if result {
+    every area in blanks {
+      not deduction.can_be_worked_out(area, earlier + tables, filed)
     }
   }
+
+  claim if result { hides_secrets(tables, earlier, filed, policy) }
 
   public = earlier + tables
   (before, after) = (Knowledge(earlier, filed), Knowledge(public, filed))
@@ -42,7 +59,6 @@ pub fn passes(
     return false
   }
 
-  blanks = deduction.cells_of(tables, are_shown: false)
   secrets =
     blanks + deduction.cells_of(earlier, are_shown: false) + sensitive_sums(public, filed, policy)
   prove every area: Area {
@@ -68,6 +84,22 @@ pub spec fn hides_blanks(table: PublicTable, public: [PublicTable], filed: [Retu
     every j in 0..table.frame.columns.size {
       deduction.has_figure(table, i, j)
         or not deduction.can_be_worked_out(deduction.area_at(table.frame, i, j), public, filed)
+    }
+  }
+}
+
+// No earlier blank can be worked out, nor a district and class's sum that's unfit to publish, over
+// one month or a table's period. The exception is one that `Knowledge` finds in the earlier tables.
+spec fn hides_secrets(
+  tables: [PublicTable],
+  earlier: [PublicTable],
+  filed: [Return],
+  policy: Policy,
+) -> Bool {
+  every area: Area {
+    if is_blank_in(earlier, area) or is_sensitive(area, earlier + tables, filed, policy) {
+      Knowledge(earlier, filed).has(area)
+        or not deduction.can_be_worked_out(area, earlier + tables, filed)
     }
   }
 }

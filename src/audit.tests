@@ -34,13 +34,17 @@ fn with_slips(edit rng: Rng, take tables: List<Table>, filed: [Return]) -> List<
 fn is_safe(tables: [Table], earlier: [Table], filed: [Return], policy: Policy) -> Bool {
   before = reader.known_from(reader.cells_of(earlier, filed))
   after = reader.known_from(reader.cells_of(earlier + tables, filed))
+  shut = reader.shut_sums(filed)
   periods = (earlier + tables).map(table => table.frame.period)
   others = blanks_of(earlier, filed) + reader.sensitive_sums(periods, filed, policy)
+  sparse = reader.months_with_too_few(filed, policy.min_contributors)
+  readers = [(before, after), (algebra.echelon(before + shut), algebra.echelon(after + shut))]
 
   not blanks_of(tables, filed).any(sum => algebra.follows_from(after, sum))
-    and others.all(sum => algebra.follows_from(after, sum) == algebra.follows_from(before, sum))
-    and reader.months_with_too_few(filed, policy.min_contributors)
-      .all(sums => { unknown_count(after, sums) == unknown_count(before, sums) })
+    and readers.all(((was, now)) => {
+      others.all(sum => algebra.follows_from(now, sum) == algebra.follows_from(was, sum))
+        and sparse.all(sums => unknown_count(now, sums) == unknown_count(was, sums))
+    })
 }
 
 // How many more figures it would take to give a reader all of these sums.
