@@ -625,6 +625,33 @@ test "the totals of two tables don't differ by a dominated sum and a hotel that 
   })
 }
 
+test "a quarter less January doesn't give away one hotel, or two, that were regraded meanwhile" {
+  count = each(1, 2)
+  with_server(() => {
+    island = island_of([
+      Group { district: "East", class: "Inn", hotels: [[100], [110], [120]] },
+      Group { district: "West", class: "Inn", hotels: [[200; 3], [210; 3], [220; 3]] },
+      Group { district: "West", class: "Villa", hotels: [[300; 3], [310; 3], [320; 3]] },
+    ])
+
+    for at, inn in island.hotels[..count] {
+      _ = inn.file("2026-02", 81)
+      _ = island.head.put("/hotels/{inn.hotel}", hotel_form("hotel{at}", "East", "Villa"))
+      expect inn.file("2026-03", 122).text_at("class") == "Villa"
+    }
+
+    january = publish(island, [table_form("district", "class", "2026-01", "2026-01")])
+    expect public_figures(january) == "[[330,0,330],[630,930,1560],[960,930,1890]]"
+
+    quarter = publish(island, [table_form("district", "class", "2026-01", "2026-03")])
+    totals = "[{2220 + 81 * count},{2790 + 122 * count},{5010 + 203 * count}]"
+    expect public_figures(quarter) == "[[null,null,null],[null,null,null],{totals}]"
+    expect island.head.get("/releases/{quarter}").text_at("tables.0.cells.0.2.blank.explanation")
+      == "It would give away a sum or other combination, with too few hotels in it, of "
+        + "East / Inn in 2026-02; East / Villa in 2026-03."
+  })
+}
+
 // A release that's waiting for the head, and what it was compiled from.
 data Staged { id: Text, layouts: List<Layout>, policy: Policy }
 
