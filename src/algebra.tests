@@ -17,6 +17,11 @@ pub fn adds(basis: [List<Int>], more: [Int], wanted: [Int]) -> Bool {
   rest.any(count => count != 0) and can_derive([reduced(basis, more)], rest)
 }
 
+// How many more vectors this basis would need, for all of `wanted` to follow from it.
+pub fn unknown_count(basis: [List<Int>], wanted: [List<Int>]) -> Int {
+  echelon(wanted.map(vector => reduced(basis, vector))).size
+}
+
 // Returns vectors that say the same, each of which is 0 wherever an earlier one begins.
 pub fn echelon(given: [List<Int>]) -> List<List<Int>> {
   var basis = List<List<Int>>()

@@ -37,19 +37,14 @@ fn is_safe(tables: [Table], earlier: [Table], filed: [Return], policy: Policy) -
   shut = reader.shut_sums(filed)
   periods = (earlier + tables).map(table => table.frame.period)
   others = blanks_of(earlier, filed) + reader.sensitive_sums(periods, filed, policy)
-  sparse = reader.months_with_too_few(filed, policy.min_contributors)
+  sparse = reader.sparse_groups(filed, policy.min_contributors)
   readers = [(before, after), (algebra.echelon(before + shut), algebra.echelon(after + shut))]
 
   not blanks_of(tables, filed).any(sum => algebra.follows_from(after, sum))
     and readers.all(((was, now)) => {
       others.all(sum => algebra.follows_from(now, sum) == algebra.follows_from(was, sum))
-        and sparse.all(sums => unknown_count(now, sums) == unknown_count(was, sums))
+        and sparse.all(sums => algebra.unknown_count(now, sums) == algebra.unknown_count(was, sums))
     })
-}
-
-// How many more figures it would take to give a reader all of these sums.
-fn unknown_count(known: List<List<Int>>, sums: List<List<Int>>) -> Int {
-  algebra.echelon(known + sums).size - known.size
 }
 
 fn blanks_of(tables: [Table], filed: [Return]) -> List<List<Int>> {

@@ -5,6 +5,7 @@ import ./islands {
   as_earlier, pick, random_frames, random_island, random_policy, frames_for, seasonal_layouts,
   seasonal_island,
 }
+import ./layout { Layout }
 import ./plain_planner
 import ./reader { check_reader, check_refusal, check_release, check_table }
 import ./reasons { Case }
@@ -88,12 +89,9 @@ test "no release gives away a district and class's sum that says too much" (seed
   }
 }
 
-// Few of the islands above have tables that differ by a dominated sum. About a third of these do.
-test "no two tables differ by a sum that one hotel dominates" (seed: u64) {
-  var rng = random.new(seed), published = List<Table>()
-  policy = random_policy(edit rng)
-  filed = islands.chained_island(edit rng, policy)
-  for layouts in islands.crossing_releases(edit rng) {
+fn check_in_turn(releases: [List<Layout>], filed: [Return], policy: Policy) {
+  var published = List<Table>()
+  for layouts in releases {
     frames = frames_for(layouts, filed)
     tables = compile.compile(frames, filed, policy, as_earlier(published)) catch refusal {
       check_refusal(frames[refusal.spot.table], refusal.spot, published, filed, policy)
@@ -103,6 +101,21 @@ test "no two tables differ by a sum that one hotel dominates" (seed: u64) {
     check_release(tables, published, filed, policy)
     published += tables
   }
+}
+
+// Few of the islands above have tables that differ by a dominated sum. About a third of these do.
+test "no two tables differ by a sum that one hotel dominates" (seed: u64) {
+  var rng = random.new(seed)
+  policy = random_policy(edit rng)
+  filed = islands.chained_island(edit rng, policy)
+  check_in_turn(islands.crossing_releases(edit rng), filed, policy)
+}
+
+test "no release gives away hotels that have changed their district or class" (seed: u64) {
+  var rng = random.new(seed)
+  policy = random_policy(edit rng)
+  filed = islands.moving_island(edit rng, policy)
+  check_in_turn(islands.growing_releases(edit rng), filed, policy)
 }
 
 test "the reason for each further blank is true" (seed: u64) {

@@ -177,9 +177,42 @@ pub fn crossing_releases(edit rng: Rng) -> List<List<Layout>> {
   if rng.below(2) == 0 { [layouts] } else { layouts.map(layout => [layout]) }
 }
 
+// North is steady. East's hotels are all open in the first month, and then some stop filing. The
+// rest may be regraded, or their district renamed, in any month.
+pub fn moving_island(edit rng: Rng, policy: Policy) -> List<Return> {
+  staying = 1 + rng.below(policy.min_contributors)
+  var filed = List<Return>()
+  for number in 1..=season {
+    district: Name = if number > 1 and rng.below(6) == 0 { "West" } else { "East" }
+    for hotel in 0..=policy.min_contributors {
+      for class in classes[..2] {
+        block = Block { month: month(number), district: "North", class }
+        filed.push(Return { hotel: "{class} {hotel}", block, nights: 100 })
+      }
+
+      if number > 1 and hotel >= staying { continue }
+      class = if number == 1 { classes[0] } else { pick(edit rng, classes[..2]) }
+      block = Block { month: month(number), district, class }
+      filed.push(Return { hotel: "{hotel}", block, nights: if number == 1 { 50 } else { 10 } })
+    }
+  }
+
+  rng.shuffle(edit filed)
+  filed
+}
+
+// Three releases, each of one table for the season so far.
+pub fn growing_releases(edit rng: Rng) -> List<List<Layout>> {
+  [1, 3, season].map(last => {
+    period = Period { from: month(1), through: month(last) }
+    usual = Layout { title: "Nights", rows: :district, columns: :class, period }
+    List.filled(1, if rng.below(4) == 0 { random_layout(edit rng, period) } else { usual })
+  })
+}
+
 // An island of any of those kinds, and some releases to ask of it.
 pub fn any_island(edit rng: Rng, policy: Policy) -> (List<Return>, List<List<Frame>>) {
-  match rng.below(5) {
+  match rng.below(6) {
     0 => {
       filed = chained_island(edit rng, policy)
       (filed, crossing_releases(edit rng).map(layouts => frames_for(layouts, filed)))
@@ -187,6 +220,10 @@ pub fn any_island(edit rng: Rng, policy: Policy) -> (List<Return>, List<List<Fra
     1 | 2 => {
       filed = seasonal_island(edit rng)
       (filed, List.filled_by(3, _ => frames_for(seasonal_layouts(edit rng, filed), filed)))
+    }
+    3 => {
+      filed = moving_island(edit rng, policy)
+      (filed, growing_releases(edit rng).map(layouts => frames_for(layouts, filed)))
     }
     else => {
       filed = random_island(edit rng)

@@ -32,7 +32,7 @@ pub fn blanks_for(
   secrets = hidden.keys()
     + earlier_cells.filter(cell => cell.figure is none).map(cell => cell.counts)
     + reader.sensitive_sums(periods, filed, policy)
-  sparse = reader.months_with_too_few(filed, policy.min_contributors)
+  sparse = reader.sparse_groups(filed, policy.min_contributors)
   shut = reader.shut_sums(filed)
   largest_first = cells.sorted_by(cell => (-reader.nights(cell, filed), -block_count(cell, filed)))
 
@@ -48,7 +48,7 @@ pub fn blanks_for(
       if not told.is_empty()
           or algebra.follows_from(with_shut, cell)
           or secrets.any(sum => algebra.adds(with_shut, cell, sum))
-          or sparse.any(months => algebra.can_derive(with_shut + months, cell)) {
+          or sparse.any(sums => algebra.can_derive(with_shut + sums, cell)) {
         hidden[cell] = Hiding { known, remainders: told }
       } else {
         known = algebra.echelon(known + [cell])

@@ -48,9 +48,12 @@ pub fn known_from(cells: [Seen]) -> List<List<Int>> {
 // Each district and class's sum over a month in which it had no guests. Adding one of these to a
 // secret leaves the same number, so a reader who has that has the secret.
 pub fn shut_sums(filed: [Return]) -> List<List<Int>> {
+  monthly_sums(filed).filter(counts => nights(counts, filed) == 0)
+}
+
+fn monthly_sums(filed: [Return]) -> List<List<Int>> {
   Set.of(filed.map(each => each.block))
     .map(block => sum_over(block.district, block.class, [block.month], filed))
-    .filter(counts => nights(counts, filed) == 0)
 }
 
 fn lines_of(rows: [List<Seen>]) -> List<List<Seen>> {
@@ -174,7 +177,7 @@ fn places_of(filed: [Return]) -> List<(Name, Name)> {
 }
 
 // Each choice of months in which a district and class has too few hotels, as its sum in each.
-pub fn months_with_too_few(filed: [Return], fewest: Int) -> List<List<List<Int>>> {
+fn months_with_too_few(filed: [Return], fewest: Int) -> List<List<List<Int>>> {
   var choices: List<List<YearMonth>> = [[]]
   for month in every_month() { choices += choices.map(months => months + [month]) }
 
@@ -188,6 +191,36 @@ pub fn months_with_too_few(filed: [Return], fewest: Int) -> List<List<List<Int>>
   }
 
   found
+}
+
+// Each choice of too few of a district and class's hotels, as the monthly sums that have no other
+// hotel, wherever those are.
+fn sums_of_too_few_hotels(filed: [Return], fewest: Int) -> List<List<List<Int>>> {
+  sums = monthly_sums(filed)
+    .filter(counts => nights(counts, filed) > 0)
+    .map(counts => (counts, hotels_in(counts, filed)))
+  var found = List<List<List<Int>>>()
+  for (district, class) in places_of(filed) {
+    local = hotels_in(sum_over(district, class, every_month(), filed), filed)
+    var choices: List<Set<Text>> = [Set()]
+    for (_, hotels) in sums {
+      if not local.has_all(hotels) { continue }
+      for choice in choices.map(others => others.union(hotels)) {
+        if choice.size < fewest { choices.push_unique(choice) }
+      }
+    }
+
+    for choice in choices {
+      found.push(sums.filter(((_, hotels)) => choice.has_all(hotels)).map(((counts, _)) => counts))
+    }
+  }
+
+  found
+}
+
+// Lists of monthly sums, of which a reader may have no combination.
+pub fn sparse_groups(filed: [Return], fewest: Int) -> List<List<List<Int>>> {
+  months_with_too_few(filed, fewest) + sums_of_too_few_hotels(filed, fewest)
 }
 
 // Each district and class's sum that says too much, over one month or one of these periods.
@@ -233,8 +266,12 @@ pub fn check_release(tables: [Table], earlier: [Table], filed: [Return], policy:
     expect algebra.follows_from(shut_after, sum) == algebra.follows_from(shut_before, sum)
   }
 
+  for sums in sums_of_too_few_hotels(filed, policy.min_contributors) {
+    expect algebra.unknown_count(shut_after, sums) == algebra.unknown_count(shut_before, sums)
+  }
+
   // Nor does a reader learn anything of who was shut.
-  expect shut_after.size - after.size == shut_before.size - before.size
+  expect algebra.unknown_count(after, shut) == algebra.unknown_count(before, shut)
 }
 
 fn every_month() -> List<YearMonth> { month(1).through(month(season)) }
