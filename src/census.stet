@@ -1,7 +1,8 @@
 // Groups returns into numbered blocks. A cell is then a `Sum` of blocks, and two cells hold the
 // same returns exactly when their Sums are equal, whatever their tables call them.
 import ./layout { Frame, Heading }
-import ./survey { Block, Return }
+import ./sensitivity
+import ./survey { Block, Name, Return }
 
 // Block numbers, in rising order.
 pub type Sum = List<Size>
@@ -63,6 +64,29 @@ pub fn Census.shut_blocks(self) -> Sum {
   List
     .filled_by(@blocks.size, number => Size(number))
     .filter(number => @filed_by_block[number].all(each => each.nights == 0))
+}
+
+// Groups these blocks by district and class. A block also goes with any other district and class in
+// which all of its hotels have had guests, as when they've been regraded or their district renamed.
+pub fn Census.by_place_of_hotels(self, blocks: [Size]) -> List<Sum> {
+  var places_of = Map<Text, Set<(Name, Name)>>()
+  for number, Block { district, class, .. } in @blocks {
+    for hotel in sensitivity.contributors(@filed_by_block[number]) {
+      places_of.get_or_insert(hotel, Set()).add((district, class))
+    }
+  }
+
+  var groups = Map<(Name, Name), Sum>()
+  for number in blocks {
+    var places = Set.of([(@blocks[number].district, @blocks[number].class)])
+    for at, hotel in sensitivity.contributors(@filed_by_block[number]).keys() {
+      places = if at == 0 { places_of[hotel] } else { places.intersection(places_of[hotel]) }
+    }
+
+    for place in places { groups.get_or_insert(place, []).push(number) }
+  }
+
+  groups.values()
 }
 
 // The Sum of a cell that holds these returns.

@@ -647,7 +647,7 @@ test "a quarter less January doesn't give away one hotel, or two, that were regr
     totals = "[{2220 + 81 * count},{2790 + 122 * count},{5010 + 203 * count}]"
     expect public_figures(quarter) == "[[null,null,null],[null,null,null],{totals}]"
     expect island.head.get("/releases/{quarter}").text_at("tables.0.cells.0.2.blank.explanation")
-      == "It would give away a sum or other combination, with too few hotels in it, of "
+      == "It would give away a sum or other combination of "
         + "East / Inn in 2026-02; East / Villa in 2026-03."
   })
 }

@@ -75,7 +75,7 @@ fn describe(secret: Secret) -> Text {
       places = blocks
         .group_by(block => "{block.district} / {block.class}")
         .map((place, there) => "{place} in {listed(there.map(block => block.month))}")
-      "a sum or other combination, with too few hotels in it, of {places.join("; ")}"
+      "a sum or other combination of {places.join("; ")}"
     }
   }
 }

@@ -20,8 +20,7 @@ test "a secret of several districts or classes names the months of each" {
   })
 
   expect describe(:scattered(blocks))
-    == "a sum or other combination, with too few hotels in it, of "
-      + "East / Inn in 2026-01 and 2026-03; East / Villa in 2026-02"
+    == "a sum or other combination of East / Inn in 2026-01 and 2026-03; East / Villa in 2026-02"
 }
 
 test "each kind of blank has its own explanation, with the release's thresholds" {

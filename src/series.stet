@@ -27,33 +27,38 @@ pub fn dominated_sums(census: Census, periods: Set<Period>, policy: Policy) -> L
 pub type SparseBlocks {
   min_contributors: Int,
   hotels: Map<Size, Set<Text>>,  // each one's contributors
-  series: List<Sum>,             // grouped by district and class
-  series_of: Map<Size, Size>,
+  groups: List<Sum>,             // one for each district and class
+  groups_of: Map<Size, List<Size>>,
 }
 
 pub fn SparseBlocks.new(census: Census, policy: Policy) -> SparseBlocks {
-  var hotels = Map<Size, Set<Text>>(), series_of = Map<Size, Size>()
+  var hotels = Map<Size, Set<Text>>(), groups_of = Map<Size, List<Size>>()
   for block in 0..census.blocks.size {
     contributors = sensitivity.contributors(census.returns_in([block]))
     if contributors.size < policy.min_contributors { hotels[block] = contributors }
   }
 
-  series = by_series(census, hotels.keys())
-  for at, blocks in series {
-    for block in blocks { series_of[block] = at }
+  groups = census.by_place_of_hotels(hotels.keys())
+  for at, blocks in groups {
+    for block in blocks { groups_of.get_or_insert(block, []).push(at) }
   }
 
-  SparseBlocks { min_contributors: policy.min_contributors, hotels, series, series_of }
+  SparseBlocks { min_contributors: policy.min_contributors, hotels, groups, groups_of }
 }
 
 // Returns blocks that have too few hotels between them, and whose sum the reader would have without
-// this doubt. Their difference, or any other combination, counts too. They're of one district and
-// class, unless they have no hotels at all.
+// this doubt. Their difference, or any other combination, counts too. They're of one group, unless
+// they have no hotels at all.
 pub fn SparseBlocks.settled_by(self, doubt: Doubt, reader: Outsider) -> Sum? {
   if reader.is_all_shut(doubt) { return doubt.keys().sorted() }
-  touched = Set.of(reader.blocks_touched_by(doubt).filter_map(block => @series_of.get(block)))
+
+  var touched = Set<Size>()
+  for block in reader.blocks_touched_by(doubt) {
+    touched.extend(@groups_of.get(block) else continue)
+  }
+
   for at in touched {
-    if @search(@series[at], doubt, reader) is some(blocks) { return blocks }
+    if @search(@groups[at], doubt, reader) is some(blocks) { return blocks }
   }
 
   none

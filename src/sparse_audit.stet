@@ -8,24 +8,22 @@ import ./sensitivity
 // that's cut short finds nothing, since refusing would leave no way to stage those tables.
 const max_tries = 1_000
 
-// Whether `after` has a combination of one district and class's blocks that `before` doesn't, and
-// whose blocks have fewer than `fewest` hotels between them.
+// Whether `after` has a combination of blocks that `before` doesn't, and that has fewer than
+// `fewest` hotels in it, all from one district and class.
 pub fn finds_leak(census: Census, before: Outsider, after: Outsider, fewest: Int) -> Bool {
   hotels = List.filled_by(census.blocks.size, block => sensitivity.contributors(census.returns_in([
     Size(block),
   ])))
   sparse =
     List.filled_by(hotels.size, block => Size(block)).filter(block => hotels[block].size < fewest)
-  sparse
-    .group_by(block => (census.blocks[block].district, census.blocks[block].class))
-    .any((_, blocks) => {
-      start = Known {
-        before: before.known_combinations(blocks),
-        after: after.known_combinations(blocks),
-      }
+  census.by_place_of_hotels(sparse).any(blocks => {
+    start = Known {
+      before: before.known_combinations(blocks),
+      after: after.known_combinations(blocks),
+    }
 
-      search(start, hotels, fewest)
-    })
+    search(start, hotels, fewest)
+  })
 }
 
 // Each list is a basis of the combinations that a reader has, among the blocks that are still in
