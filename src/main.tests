@@ -768,12 +768,10 @@ test "whatever is filed, staged and approved, a reader of the server finds nothi
   })
 }
 
-// Stages a copy of a release as the service once stored them, with no blank for a sum over months.
+// Stages a copy of a release as an earlier build might have, with no blank for a sum over months.
 fn backdate(caller: http.SignedIn<Text>, request: http.Request, id: Str) -> http.Response {
   database.write(request, caller, (state, tx) => {
-    Release { title, staged_by, staged_at, policy, basis, tables, .. } =
-      access.release(state, access.writer_for(state, tx), id, :stage)
-    var former = Release { title, staged_by, staged_at, policy, basis, tables }
+    var former = access.release(state, access.writer_for(state, tx), id, :stage)
     for edit table in former.tables {
       for edit row in table.cells {
         for edit cell in row {
@@ -817,7 +815,7 @@ fn stage_backdated(island: Island, tables: [Text]) -> Text {
   island.sam.post("/releases/{stage(island.sam, tables).text_at("id")}/backdate", "").body
 }
 
-test "a release from before sums over months were protected is approved only if it's safe" {
+test "a release that an earlier build staged is approved only if it's safe" {
   scenarios.run(main_with_backdate, settings: head_settings, () => {
     island = island_with([[40, 47]])
     (districts, classes) = (two_months("district", "month"), two_months("class", "month"))
