@@ -768,14 +768,21 @@ test "whatever is filed, staged and approved, a reader of the server finds nothi
   })
 }
 
-// Stages a copy of a release as an earlier build might have, with no blank for a sum over months.
-fn backdate(caller: http.SignedIn<Text>, request: http.Request, id: Str) -> http.Response {
+// Stages a copy of a release as an earlier build might have, without some of its blanks. Its cells
+// are numbered from 0, through all of its tables.
+fn stage_copy(
+  caller: http.SignedIn<Text>,
+  request: http.Request,
+  id: Str,
+  is_shown: fn(Int, Cell) -> Bool,
+) -> http.Response {
   database.write(request, caller, (state, tx) => {
-    var former = access.release(state, access.writer_for(state, tx), id, :stage)
+    var former = access.release(state, access.writer_for(state, tx), id, :stage), number = 0
     for edit table in former.tables {
       for edit row in table.cells {
         for edit cell in row {
-          if cell.blank is some(:protects(:series(_, _, _))) { cell.blank = none }
+          if is_shown(number, cell) { cell.blank = none }
+          number += 1
         }
       }
     }
@@ -786,9 +793,24 @@ fn backdate(caller: http.SignedIn<Text>, request: http.Request, id: Str) -> http
   })
 }
 
+// The copy has no blank for a sum over months.
+fn backdate(caller: http.SignedIn<Text>, request: http.Request, id: Str) -> http.Response {
+  stage_copy(caller, request, id, (_, cell) => cell.blank is some(:protects(:series(_, _, _))))
+}
+
+fn uncover(
+  caller: http.SignedIn<Text>,
+  request: http.Request,
+  id: Str,
+  cell: Int,
+) -> http.Response {
+  stage_copy(caller, request, id, (number, _) => number == cell)
+}
+
 fn add_routes_and_backdate(edit router: http.Router<Text>) {
   add_routes(edit router)
   router.write("POST /releases/:id/backdate", backdate)
+  router.write("POST /releases/:id/uncover/:cell", uncover)
 }
 
 fn serve_with_backdate() {
@@ -825,6 +847,26 @@ test "a release that an earlier build staged is approved only if it's safe" {
     // Now it's the publication that this would be subtracted from.
     expect approve(island.head, stage_backdated(island, [classes])).text_at("error") == "outdated"
     expect anonymous().get("/publications").int_at("publications.size") == 1
+  })
+}
+
+test "a stored release that lacks any one of its blanks isn't published" {
+  scenarios.run(main_with_backdate, settings: head_settings, () => {
+    island = island_with([[40, 47]])
+    staged = stage(island.sam, [two_months("district", "class"), two_months("class", "month")])
+    id = staged.text_at("id")
+
+    var refused = 0
+    for cell in 0..18 {
+      former = island.sam.post("/releases/{id}/uncover/{cell}", "").body
+      blanks = island.head.get("/releases/{former}").int_at("release.blanks")
+      if blanks == staged.int_at("blanks") { continue }
+      expect approve(island.head, former).status() == 409
+      refused += 1
+    }
+
+    expect refused > 0 and refused == staged.int_at("blanks")
+    expect approve(island.head, id).status() == 200
   })
 }
 
