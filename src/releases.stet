@@ -104,7 +104,6 @@ fn stage(caller: SignedIn<Text>, request: Request, form: ReleaseForm) -> Respons
       policy,
       basis: compiled.basis,
       tables: compiled.tables,
-      protects_series: true,
     }
 
     summary = summary_of(state, id, release)
@@ -169,14 +168,13 @@ fn preview(caller: SignedIn<Text>, request: Request, id: Str) -> Response {
   http.json(200, body)
 }
 
-// A release that was staged without protecting sums over several months may lack some blanks, so
-// it's compiled again. That's done before the change, and holds for as long as its basis does.
+// An earlier build may have staged the release with too few blanks, so it's compiled and audited
+// again. That's done before the change, and holds for as long as its basis does.
 fn approve(caller: SignedIn<Text>, request: Request, id: Str) -> Response {
   has_its_blanks = database.read(request, state => {
     viewer = access.viewer_for(state, caller)
     release = access.release(state, viewer, id, :decide)
-    release.protects_series
-      or (state.is_current(release.basis) and staging.compiles_alike(state, viewer, release))
+    state.is_current(release.basis) and staging.compiles_alike(state, viewer, release)
   })
 
   database.write(request, caller, (state, tx) => {

@@ -27,8 +27,9 @@ pub data Release {
   policy: Policy,
   basis: Basis,
   tables: List<Table>,
-  protects_series: Bool = false,  // whether it was compiled to protect sums over several months
 }
+
+pub Release is store.Row { removed = ["protects_series"] }
 
 pub fn Release.public_version(self) -> Publication { publication.public_version(@title, @tables) }
 
