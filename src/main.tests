@@ -236,6 +236,22 @@ test "regrading a hotel leaves its earlier returns in their class" {
   })
 }
 
+test "a district isn't split in two when its only hotel is amended with another spelling" {
+  with_server(() => {
+    head = log_in("head")
+    palms = open_hotel(head, "palms", "east", "Inn")
+    _ = palms.file("2027-01", 100)
+    _ = head.put("/hotels/{palms.hotel}", hotel_form("palms", "East", "Inn"))
+    for name in ["reef", "cove"] {
+      _ = open_hotel(head, name, "East", "Inn").file("2027-01", 110)
+    }
+
+    id = stage(join("sam", invite_statistician(head, "sam"))).text_at("id")
+    expect head.get("/releases/{id}/preview").json_at("tables.0.guest_nights")
+      == "[[320,320],[320,320]]"
+  })
+}
+
 test "the head sees each figure of a staged release, and the reason for each blank" {
   with_server(() => {
     island = open_island()
