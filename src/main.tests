@@ -3,6 +3,7 @@ import csv
 import json { Json }
 import random { Rng }
 import tasks
+import unicode
 import server/access_test { Customer }
 import server/private_rows { Private }
 import server/request_search
@@ -249,6 +250,28 @@ test "a district isn't split in two when its only hotel is amended with another 
     id = stage(join("sam", invite_statistician(head, "sam"))).text_at("id")
     expect head.get("/releases/{id}/preview").json_at("tables.0.guest_nights")
       == "[[320,320],[320,320]]"
+  })
+}
+
+test "however hotels are amended, no table has a heading in two spellings" (seed: u64) {
+  var rng = random.new(seed)
+  names: List<Text> = ["east", "East", "EAST", "côte", "CÔTE"]
+  with_server(() => {
+    head = log_in("head")
+    hotels = List.filled_by(2, at => open_hotel(head, "hotel{at}", "East", "East"))
+    for month in 1..=4 {
+      at = rng.below(2)
+      form = hotel_form("hotel{at}", islands.pick(edit rng, names), islands.pick(edit rng, names))
+      expect head.put("/hotels/{hotels[at].hotel}", form).status() == 200
+      expect hotels[at].file("2026-0{month}", 100).status() == 200
+    }
+
+    sam = join("sam", invite_statistician(head, "sam"))
+    id = stage(sam, [table_form("district", "class", "2026-01", "2026-04")]).text_at("id")
+    table = json.decode<PublicTables>(head.get("/releases/{id}/preview").body).tables[0]
+    for labels in [table.rows, table.columns] {
+      expect Set.of(labels.map(label => unicode.lower(label))).size == labels.size
+    }
   })
 }
 
