@@ -4,8 +4,8 @@ import json { Json }
 import unicode
 import server/http { Created, Reply, Request, Response, SignedIn }
 import server/verbs { Verbs }
-import ./access
-import ./state { database, State }
+import ./access { Viewer }
+import ./state { database, Filing, State }
 import ./survey { Hotel, Name }
 
 pub fn add_routes(edit router: http.Router<Text>) {
@@ -31,9 +31,10 @@ fn list(caller: SignedIn<Text>, request: Request) -> Register {
 
 fn register(caller: SignedIn<Text>, request: Request, form: HotelForm) -> Response {
   database.write(request, caller, (state, tx) => {
-    access.writer_for(state, tx).permit(:keep_register)
+    viewer = access.writer_for(state, tx)
+    viewer.permit(:keep_register)
     id = tx.new_id()
-    hotel = entry_for(state, id, form)
+    hotel = entry_for(state, viewer, id, form)
     state.hotels.insert(id, hotel)
     Created(view_of(id, hotel)).respond()
   })
@@ -42,17 +43,19 @@ fn register(caller: SignedIn<Text>, request: Request, form: HotelForm) -> Respon
 // The returns that it has already filed keep the district and class that it had then.
 fn amend(caller: SignedIn<Text>, request: Request, id: Str, form: HotelForm) -> Response {
   database.write(request, caller, (state, tx) => {
-    access.writer_for(state, tx).permit(:keep_register)
+    viewer = access.writer_for(state, tx)
+    viewer.permit(:keep_register)
     if not state.hotels.has(id) { fail error.not_found() }
-    hotel = entry_for(state, id, form)
+    hotel = entry_for(state, viewer, id, form)
     state.hotels.put(id, hotel)
     http.json_of(200, view_of(id, hotel))
   })
 }
 
 // A hotel that was entered twice would count as two contributors, and "north" beside "North" would
-// split a district in two. So a name can't be repeated, and the other hotels' spellings are kept.
-fn entry_for(state: State, id: Str, form: HotelForm) -> Hotel {
+// split a district in two. So a name can't be repeated, and a spelling is kept for as long as
+// another hotel or any return has it.
+fn entry_for(state: State, viewer: Viewer, id: Str, form: HotelForm) -> Hotel {
   others = state.hotels.all().to_list().filter(((key, _)) => key != id).map(((_, hotel)) => hotel)
   if spelling_among(others.map(other => other.name), form.name) is not none {
     fail error.conflict("Another hotel has that name.", code: "name_taken")
@@ -61,11 +64,23 @@ fn entry_for(state: State, id: Str, form: HotelForm) -> Hotel {
   is_total = [form.district, form.class].any(name => unicode.name_key(name) == "total")
   error.check(not is_total, "A district or a class can't be called Total.")
 
-  Hotel {
-    name: form.name,
-    district: spelling_among(others.map(other => other.district), form.district) else form.district,
-    class: spelling_among(others.map(other => other.class), form.class) else form.class,
-  }
+  district = spelling_among(others.map(other => other.district), form.district)
+    else spelling_in_returns(state, viewer, form.district, filing => filing.district)
+  class = spelling_among(others.map(other => other.class), form.class)
+    else spelling_in_returns(state, viewer, form.class, filing => filing.class)
+  Hotel { name: form.name, district: district else form.district, class: class else form.class }
+}
+
+fn spelling_in_returns(
+  state: State,
+  viewer: Viewer,
+  typed: Str,
+  name_of: fn(Filing) -> Name,
+) -> Name? {
+  var names = Set<Name>()
+  for row in state.filings.all() { names.add(name_of(access.read_filing(viewer, row.value()))) }
+
+  spelling_among(names.keys(), typed)
 }
 
 fn spelling_among(names: [Name], typed: Str) -> Name? {
