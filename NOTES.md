@@ -1,7 +1,19 @@
 # Notes
 
-## Open question
+## Open questions
 
+- Should a sum of two hotels be protected when they're of different classes or districts? For now it
+  isn't. If one inn and one villa stay open, East's quarter less its January gives their sum, and each
+  can find the other's. In one table, a hotel that's alone in a blank can work along a row and down a
+  column to another's return. Protecting these would hide more cells.
+- Should a dominated sum be protected over months that aren't a table's period? For now it isn't. A
+  quarter less January can give 205, of which one hotel has 203, and a table for February and March is
+  then refused for good.
+- Should a head's open invitations end when that head is removed? For now they last out their week, so
+  a former head who kept a code can join as a statistician and read every return.
+- Should tightening the thresholds outdate the releases that are waiting? For now they can still be
+  approved, under the old ones.
+- Should correcting a return move it to the hotel's new district or class? For now it does.
 - Should a blank be shown after all, if cells that were hidden after it leave it protecting nothing by
   itself? For now it stays hidden, which is the safer choice, and its explanation says what it would
   have given away before.
@@ -15,9 +27,12 @@
 5. Nothing is public until the unit's head approves it, and what they approved never changes.
 6. Only a hotel can file its returns, and only it and the unit's staff can read them.
 7. No adding and subtracting of published figures, from one release or several, gives a district and
-   class's sum with too few hotels in it, whichever months it covers.
+   class's sum with too few hotels in it, whichever months it covers. Nor does it give those hotels'
+   sum across the other districts and classes that they've been in.
 8. Nor does it give a district and class's sum for a published table's period, if one hotel
    dominates it.
+9. Nor does it give any of those sums, or a sensitive cell, together with places that had no guests,
+   since that's the same number.
 
 ## Other rules
 
@@ -26,6 +41,7 @@
   differ by one hotel's figure.
 - A hotel that had no guests isn't a contributor. A cell whose returns are all 0 is hidden, and a
   cell with no returns shows 0, even if its hotels just haven't filed.
+- A cell is hidden if it would give a sum of places that had no guests, which would show that each is 0.
 - Over several months, a hotel counts once, and its share is that of all its months together.
 - A total is hidden like any other cell. Further blanks fall on the smaller figures first.
 - A hotel that's alone in a blank can't find a sensitive figure by subtracting its own from that
@@ -37,14 +53,15 @@
 - Where some months of a district and class have too few hotels between them, a cell is also hidden
   if it would give their difference, or any other combination of them. So is a cell for which ruling
   that out would take too long, which needs many hotels that take turns to open.
-- A further blank's explanation names what a reader would have if that one cell were shown. If that's
-  no longer so of any secret, because of cells that were hidden after it, the explanation says what it
-  would have given away before. A release keeps the explanations that it was staged with.
+- A further blank's explanation names what a reader would have if that one cell were shown, and leaves
+  out any zeros that come with it. If that's no longer so of any secret, because of cells that were
+  hidden after it, the explanation says what it would have given away before. A release keeps the
+  explanations that it was staged with.
 - A release keeps the thresholds that it was staged under.
 - A release is outdated, and has to be staged again, once a return in its months changes, or another
   release that shares a month with it is published. That includes sharing through other published tables.
-- A release that was staged without rules 7 and 8 is compiled again when the head approves it. If its
-  blanks would differ, the approval fails with `outdated`, though the release is listed as `staged`.
+- A release is compiled again when the head approves it. If an earlier build staged it and its blanks
+  would now differ, the approval fails with `outdated`, though the release is listed as `staged`.
 - The head can't stage a release, and a statistician can't approve one. A decision is final.
 - A return is for a month that has ended (in UTC), from 2000 on, and has 0 to 10,000,000 guest nights.
   It counts under the district and class that the hotel had when it was last filed.
@@ -52,7 +69,7 @@
 - A release has up to 20 tables, 36 months and 20,000 cells. The register holds 1,000 hotels, and
   none is ever removed.
 - Names are compared without regard to case. Two hotels can't share one, a district or a class keeps
-  the spelling that other hotels have for it, and neither can be called Total.
+  the spelling that another hotel or any return has for it, and neither can be called Total.
 - An invitation's code works once, within a week, for whoever holds it. So the head is trusted not to
   use one themselves. Someone who forgets their password is removed and invited again.
 - A head can remove any account but their own, including a former head's.

@@ -117,25 +117,29 @@ That the route then saves those tables and revisions, under the server's thresho
 
 **Checked on every call.** The planner that chooses the further blanks isn't proved, so a release is
 only staged if its finished tables pass these checks (src/audit.stet). Otherwise the reply is a 500.
+They're run again before it's published, which is only tested.
 
 - No row or column has exactly one blank. This check is proved.
 - No blank can be found by any number of additions and subtractions and a division, across the
   release's tables and the published ones that were fetched. This check is proved, for any divisor
   below 2^31 - 1 (src/deduction.stet).
 - Nor can an earlier blank, or a district and class's sum that's unfit to publish, over one month or
-  the period of any of those tables. This check is proved too, except that it lets off what the earlier
-  tables already gave away, and finding those is only tested.
-- Nor can a district and class's sum that has too few hotels, over any choice of months. This check is
-  only tested. It gives up on a district and class after 1,000 tries, which takes a high
-  `MIN_CONTRIBUTORS` and many hotels that take turns to open, and then the rule rests on the planner.
+  the period of any of those tables, even by a reader who knows which places had no guests. This check
+  is proved too, except that it lets off what the earlier tables already gave away, and finding those
+  is only tested.
+- Nor can a sum of too few of a district and class's hotels, over any choice of months, even if they
+  were regraded. This check is only tested. It gives up on a district and class after 1,000 tries,
+  which takes many hotels that take turns to open or have been regraded, and then the rule rests on
+  the planner.
 
-A release that an earlier build staged wasn't put through the last three. Each change also checks that
-the register holds at most 1,000 hotels.
+Each change also checks that the register holds at most 1,000 hotels.
 
 **Only tested,** mostly on random islands and thresholds against a reader who solves the equations,
 both in the compiler and through the server's routes:
 
 - The planner's blanks pass those checks, so that a valid release is staged.
+- A reader who knows which places had no guests can't find any other sensitive cell, though they may
+  find a further blank. Other readers can't find a sum of those places.
 - What a row's or a column's blanks add up to is itself fit to publish, even to a hotel that's alone in
   some of them, unless earlier publications already give that sum.
 - Nothing is hidden if each district and class is fit to publish in each month. Otherwise the blanks
@@ -151,9 +155,12 @@ by using its own figures across several rows and columns. These sums also remain
 - A district and class's sum that has enough hotels but a dominant one, over several months that
   aren't a table's period. A quarter less January may give such a sum for February and March.
 - A sum across several districts or classes that no table shows, unless it's the blanks of one row or
-  column. That includes a hotel's sum across the classes that it has been graded in.
+  column, or has too few hotels that have all been in one district and class. A district's quarter
+  less its January may give the sum of one inn and one villa.
 - A sum that earlier publications already give away. A dominated one can't be taken back when a later
   table makes its months a period.
 
-Staging 20 tables for 150 hotels takes about 0.3 s. The largest release, in slow/largest.sh, takes
-15 to 20 s, and one of that size may need 1 GB.
+Staging 20 tables for 150 hotels takes about 0.5 s. The largest release, in slow/largest.sh, takes
+about 20 s, and one of that size may need 1 GB. Approving takes as long again. Both grow with the
+published tables that overlap it, directly or through others: four such releases over nine years took
+the server to 1.7 GB, and a request may use 2 GB.

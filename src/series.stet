@@ -1,5 +1,5 @@
-// Finds the sums of one district and class, over several months, that would say too much. No table
-// has to show such a sum for it to be the difference between two that do.
+// Finds the sums of one district and class's hotels, over several months, that would say too much.
+// No table has to show such a sum for it to be the difference between two that do.
 import ./census { Census, Sum }
 import ./layout { Period }
 import ./outsider { Doubt, Outsider }
