@@ -138,8 +138,9 @@ Each change also checks that the register holds at most 1,000 hotels.
 both in the compiler and through the server's routes:
 
 - The planner's blanks pass those checks, so that a valid release is staged.
-- A reader who knows which places had no guests can't find any other sensitive cell, though they may
-  find a further blank. Other readers can't find a sum of those places.
+- A reader who knows which places had no guests can't find any other sensitive cell, unless earlier
+  publications already give it, though they may find a further blank. Other readers can't find a sum of
+  those places.
 - What a row's or a column's blanks add up to is itself fit to publish, even to a hotel that's alone in
   some of them, unless earlier publications already give that sum.
 - Nothing is hidden if each district and class is fit to publish in each month. Otherwise the blanks
