@@ -691,6 +691,69 @@ test "a quarter less January doesn't give away one hotel, or two, that were regr
   })
 }
 
+// Publishes January and then the quarter, and returns the quarter's id. Only one of East's inns
+// stays open after January.
+fn publish_quarter_with(east_villas: List<List<Int>>) -> Text {
+  island = island_of([
+    Group { district: "East", class: "Inn", hotels: [[100, 81, 122], [110, 0, 0], [120, 0, 0]] },
+    Group { district: "East", class: "Villa", hotels: east_villas },
+    Group { district: "North", class: "Inn", hotels: [[300; 3], [300; 3], [300; 3]] },
+    Group { district: "North", class: "Villa", hotels: [[250; 3], [250; 3], [250; 3]] },
+    Group { district: "West", class: "Inn", hotels: [[200; 3], [200; 3], [200; 3]] },
+    Group { district: "West", class: "Villa", hotels: [[150; 3], [150; 3], [150; 3]] },
+  ])
+
+  january = publish(island, [table_form("district", "class", "2026-01", "2026-01")])
+  expect public_figures(january) == "[[330,180,510],[900,750,1650],[600,450,1050],[1830,1380,3210]]"
+  publish(island, [table_form("district", "class", "2026-01", "2026-03")])
+}
+
+test "a quarter less January doesn't give away the sum of one inn and one villa" {
+  with_server(() => {
+    quarter = publish_quarter_with([[50, 70, 90], [60, 0, 0], [70, 0, 0]])
+    expect public_figures(quarter)
+      == "[[null,null,null],[2700,2250,4950],[null,null,null],[5033,3940,8973]]"
+
+    seen = log_in("head").get("/releases/{quarter}")
+    expect seen.text_at("tables.0.cells.2.2.blank.reason") == "prevents_subtraction"
+    expect seen.text_at("tables.0.cells.2.2.blank.explanation")
+      == "It would give away a sum or other combination of "
+        + "East / Inn in 2026-02 and 2026-03; East / Villa in 2026-02 and 2026-03."
+  })
+}
+
+test "a quarter less January may give the sum of one inn and two villas" {
+  with_server(() => {
+    expect public_figures(publish_quarter_with([[50, 70, 90], [60, 65, 75], [70, 0, 0]]))
+      == "[[null,null,1013],[2700,2250,4950],[null,null,3150],[5033,4080,9113]]"
+  })
+}
+
+test "a row and a column don't give away the difference between two lone hotels" {
+  with_server(() => {
+    island = island_of([
+      Group { district: "North", class: "Inn", hotels: [[40]] },
+      Group { district: "North", class: "Resort", hotels: [[300], [300], [300]] },
+      Group { district: "North", class: "Villa", hotels: [[1000], [1000], [1000]] },
+      Group { district: "South", class: "Inn", hotels: [[50], [50], [50]] },
+      Group { district: "South", class: "Resort", hotels: [[250]] },
+      Group { district: "South", class: "Villa", hotels: [[1100], [1100], [1100]] },
+      Group { district: "West", class: "Inn", hotels: [[400], [400], [400]] },
+      Group { district: "West", class: "Resort", hotels: [[500], [500], [500]] },
+      Group { district: "West", class: "Villa", hotels: [[1200], [1200], [1200]] },
+    ])
+
+    // With West's 1500, (2650 - 1500) - (3940 - 3000) would be South's resort less North's inn.
+    id = publish(island, [table_form("district", "class", "2026-01", "2026-01")])
+    expect public_figures(id)
+      == "[[null,null,3000,3940],[null,null,3300,3700],[null,null,3600,6300],"
+        + "[1390,2650,9900,13940]]"
+    expect island.head.get("/releases/{id}").text_at("tables.0.cells.2.1.blank.explanation")
+      == "It would give away a sum or other combination of "
+        + "North / Inn in 2026-01; South / Resort in 2026-01."
+  })
+}
+
 // A release that's waiting for the head, and what it was compiled from.
 data Staged { id: Text, layouts: List<Layout>, policy: Policy }
 
