@@ -118,6 +118,13 @@ test "no release gives away hotels that have changed their district or class" (s
   check_in_turn(islands.growing_releases(edit rng), filed, policy)
 }
 
+test "no release gives away one hotel or two, wherever they are" (seed: u64) {
+  var rng = random.new(seed)
+  policy = random_policy(edit rng)
+  filed = islands.thin_island(edit rng, policy)
+  check_in_turn(islands.growing_releases(edit rng), filed, policy)
+}
+
 test "the reason for each further blank is true" (seed: u64) {
   var rng = random.new(seed), earlier = List<Table>()
   policy = random_policy(edit rng)

@@ -210,9 +210,36 @@ pub fn growing_releases(edit rng: Rng) -> List<List<Layout>> {
   })
 }
 
+// Every district has every class, and a few of those have one hotel or two. In others, all but one
+// or two shut after the first month.
+pub fn thin_island(edit rng: Rng, policy: Policy) -> List<Return> {
+  class_count = 2 + rng.below(2)
+  var filed = List<Return>()
+  for district in districts[..3] {
+    for class in classes[..class_count] {
+      few = pick(edit rng, [1, 1, 1, 2])
+      enough = policy.min_contributors
+      (at_first, later) = pick(edit rng, [(enough, enough), (enough, few), (few, few)])
+      size = 1 + rng.below(20)
+      for hotel in 0..at_first {
+        for number in 1..=3 {
+          filed.push(Return {
+            hotel: "{district} {class} {hotel}",
+            block: Block { month: month(number), district, class },
+            nights: if number == 1 or hotel < later { Nights(10 * size + rng.below(3)) } else { 0 },
+          })
+        }
+      }
+    }
+  }
+
+  rng.shuffle(edit filed)
+  filed
+}
+
 // An island of any of those kinds, and some releases to ask of it.
 pub fn any_island(edit rng: Rng, policy: Policy) -> (List<Return>, List<List<Frame>>) {
-  match rng.below(6) {
+  match rng.below(7) {
     0 => {
       filed = chained_island(edit rng, policy)
       (filed, crossing_releases(edit rng).map(layouts => frames_for(layouts, filed)))
@@ -223,6 +250,10 @@ pub fn any_island(edit rng: Rng, policy: Policy) -> (List<Return>, List<List<Fra
     }
     3 => {
       filed = moving_island(edit rng, policy)
+      (filed, growing_releases(edit rng).map(layouts => frames_for(layouts, filed)))
+    }
+    4 => {
+      filed = thin_island(edit rng, policy)
       (filed, growing_releases(edit rng).map(layouts => frames_for(layouts, filed)))
     }
     else => {

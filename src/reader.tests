@@ -218,9 +218,28 @@ fn sums_of_too_few_hotels(filed: [Return], fewest: Int) -> List<List<List<Int>>>
   found
 }
 
+// Each choice of one hotel or two, from anywhere, as the monthly sums that have no other hotel.
+pub fn sums_of_two_hotels(filed: [Return]) -> List<List<List<Int>>> {
+  sums = monthly_sums(filed)
+    .map(counts => (counts, hotels_in(counts, filed)))
+    .filter(((_, hotels)) => 1 <= hotels.size <= 2)
+  hotels = Set.of(sums.flat_map(((_, there)) => there.keys())).keys()
+  var found = Set<List<List<Int>>>()
+  for at, first in hotels {
+    for second in hotels[at..] {
+      pair = Set.of([first, second])
+      found.add(sums.filter(((_, there)) => pair.has_all(there)).map(((counts, _)) => counts))
+    }
+  }
+
+  found.keys()
+}
+
 // Lists of monthly sums, of which a reader may have no combination.
 pub fn sparse_groups(filed: [Return], fewest: Int) -> List<List<List<Int>>> {
-  months_with_too_few(filed, fewest) + sums_of_too_few_hotels(filed, fewest)
+  months_with_too_few(filed, fewest)
+    + sums_of_too_few_hotels(filed, fewest)
+    + sums_of_two_hotels(filed)
 }
 
 // Each district and class's sum that says too much, over one month or one of these periods.
@@ -266,7 +285,7 @@ pub fn check_release(tables: [Table], earlier: [Table], filed: [Return], policy:
     expect algebra.follows_from(shut_after, sum) == algebra.follows_from(shut_before, sum)
   }
 
-  for sums in sums_of_too_few_hotels(filed, policy.min_contributors) {
+  for sums in sums_of_too_few_hotels(filed, policy.min_contributors) + sums_of_two_hotels(filed) {
     expect algebra.unknown_count(shut_after, sums) == algebra.unknown_count(shut_before, sums)
   }
 
