@@ -2,10 +2,6 @@
 
 ## Open questions
 
-- Should a sum of two hotels be protected when they're of different classes or districts? For now it
-  isn't. If one inn and one villa stay open, East's quarter less its January gives their sum, and each
-  can find the other's. In one table, a hotel that's alone in a blank can work along a row and down a
-  column to another's return. Protecting these would hide more cells.
 - Should a dominated sum be protected over months that aren't a table's period? For now it isn't. A
   quarter less January can give 205, of which one hotel has 203, and a table for February and March is
   then refused for good.
@@ -33,6 +29,10 @@
    dominates it.
 9. Nor does it give any of those sums, or a sensitive cell, together with places that had no guests,
    since that's the same number.
+10. Nor does it give a sum, a difference or any other combination that holds the guests of only one
+    or two hotels, whatever their districts, classes and months, and counting places with no guests
+    as 0. So no hotel can find another's figure by using its own. The number is two, whatever
+    `MIN_CONTRIBUTORS` is.
 
 ## Other rules
 
@@ -53,6 +53,11 @@
 - Where some months of a district and class have too few hotels between them, a cell is also hidden
   if it would give their difference, or any other combination of them. So is a cell for which ruling
   that out would take too long, which needs many hotels that take turns to open.
+- If earlier publications already give a combination of one or two hotels, that alone refuses nothing
+  either, and their other combinations are still protected.
+- A release may try 1,000,000 pairs of hotels for rule 10, on its largest figures first. After that,
+  each cell that needs a try is hidden. Its explanation says that ruling a leak out would take too
+  long, and names the districts, classes and months of which any leak would have one.
 - A further blank's explanation names what a reader would have if that one cell were shown, and leaves
   out any zeros that come with it. If that's no longer so of any secret, because of cells that were
   hidden after it, the explanation says what it would have given away before. A release keeps the

@@ -5,8 +5,8 @@ An HTTP service that compiles hotels' returns into tables that are safe to publi
 Hotels file their guest nights for each month. A statistician stages a release of tables by district,
 class or month, with totals. The service hides each cell that has too few hotels or one dominant
 hotel, and then the further cells that would give those away, or would give away such a sum of one
-district and class over several months. The unit's head inspects the reason for each blank, and
-approves the public version.
+district and class over several months, or any figure of just one or two hotels. The unit's head
+inspects the reason for each blank, and approves the public version.
 
 ## Running it
 
@@ -131,6 +131,8 @@ They're run again before it's published, which is only tested.
   were regraded. This check is only tested. It gives up on a district and class after 1,000 tries,
   which takes many hotels that take turns to open or have been regraded, and then the rule rests on
   the planner.
+- Nor can a sum, a difference or any other combination of one or two hotels' guests, whatever their
+  districts, classes and months, unless the earlier tables already gave it. This check is only tested.
 
 Each change also checks that the register holds at most 1,000 hotels.
 
@@ -148,16 +150,20 @@ both in the compiler and through the server's routes:
   that would give a secret away. They aren't always the fewest possible.
 - A further blank's explanation is true: it names a secret that showing that cell would give away, or
   says that it would have before further cells were hidden.
+- A release is still safe if the planner runs out of tries for pairs of hotels. It then hides cells
+  that the plain planner would show, and their explanations say so. That takes hundreds of lone
+  hotels that are often shut.
 - Who may call each route, and what survives a crash or a race.
 
-**Not promised:** that a reader can't narrow a blank down to a range, or that a hotel can't get further
-by using its own figures across several rows and columns. These sums also remain unprotected:
+**Not promised:** that a reader can't narrow a blank down to a range, or that hotels can't get further
+by pooling their figures. These sums also remain unprotected:
 
 - A district and class's sum that has enough hotels but a dominant one, over several months that
   aren't a table's period. A quarter less January may give such a sum for February and March.
-- A sum across several districts or classes that no table shows, unless it's the blanks of one row or
-  column, or has too few hotels that have all been in one district and class. A district's quarter
-  less its January may give the sum of one inn and one villa.
+- A sum of three hotels or more, across several districts or classes, that no table shows, unless
+  it's the blanks of one row or column, or has too few hotels that have all been in one district and
+  class. A district's quarter less its January may give the sum of one inn and two villas, and each
+  of those hotels then has the sum of the other two.
 - A sum that earlier publications already give away. A dominated one can't be taken back when a later
   table makes its months a period.
 

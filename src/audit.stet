@@ -55,7 +55,8 @@ fn withstands_reader(
 
   public = earlier + tables
   (before, after) = (Knowledge(earlier, filed), Knowledge(public, filed))
-  if sparse_audit.finds_leak(after.census, before.reader, after.reader, policy.min_contributors) {
+  if sparse_audit.finds_leak(after.census, before.reader, after.reader, policy.min_contributors)
+      or sparse_audit.finds_pair_leak(after.census, before.reader, after.reader) {
     return false
   }
 

@@ -1,5 +1,8 @@
+import random
 import time { YearMonth }
+import ./islands
 import ./layout { Dimension, Layout, Period }
+import ./reader
 import ./suppression { Spot }
 import ./survey { Block, Name, Nights }
 
@@ -178,14 +181,63 @@ fn three_by_two(figures: [List<Nights>]) -> Table {
 
 test "a blank's reason is one that still holds once all the others are hidden" {
   table = three_by_two([[90, 90, 90], [20], [40], [80], [80, 80, 80], [70]])
-  expect picture(table) == ["270 x x", "x x x", "x x 310", "x x 720"]
+  expect picture(table) == ["x x x", "x x x", "x x 310", "x x 720"]
 
   lone_hotel = Spot { table: 0, row: :district("South"), column: :class("Luxury") }
   expect table.cells[2][0].blank == :protects(:cell(lone_hotel))
+
+  // This one's first reason went with a figure that was hidden later.
+  other = three_by_two([[30, 30, 30], [90, 90, 90], [20, 20, 20], [40], [10, 10, 10], [80, 80]])
+  expect picture(other) == ["x x 360", "x x 100", "x x 190", "180 470 650"]
+  expect other.cells[2][0].blank == :protects(:cell(lone_hotel))
 }
 
 test "a blank that no longer gives a secret away by itself doesn't say that it would" {
+  table = three_by_two([[60, 60, 60], [10, 10, 10], [70, 70, 70], [10, 10, 10], [30], [90]])
+  expect picture(table) == ["x x x", "x x 240", "x x x", "420 150 570"]
+  expect table.cells[0][0].blank is some(:once_protected(:cell(_)))
+}
+
+test "a figure is shown if what it would be subtracted from is hidden to protect two hotels" {
   table = three_by_two([[90], [10], [10], [20, 20, 20], [60, 60, 60], [90, 90, 90]])
-  expect picture(table) == ["x x x", "x x x", "x x 450", "280 340 620"]
-  expect table.cells[1][1].blank is some(:once_protected(:cell(_)))
+  expect picture(table) == ["x x x", "x 60 x", "x x 450", "280 340 620"]
+}
+
+test "a release is safe however soon the search for two hotels runs out of tries" (seed: u64) {
+  var rng = random.new(seed), earlier = List<Table>()
+  policy = islands.random_policy(edit rng)
+  (filed, releases) = islands.any_island(edit rng, policy)
+  for frames in releases {
+    tries = Size(islands.pick(edit rng, [0, 1, 5, 20]))
+    plan = suppression.plan(frames, filed, policy, islands.as_earlier(earlier), tries) catch _ {
+      continue
+    }
+
+    tables = frames.map(frame => fill(frame, filed, policy, plan))
+    reader.check_release(tables, earlier, filed, policy)
+    expect audit.passes(public_forms(tables), public_forms(earlier), filed, policy)
+    earlier += tables
+  }
+}
+
+test "two hotels' sum that an earlier build published refuses nothing, and excuses no other" {
+  var filed = List<Return>()
+  for number in 1..=3 {
+    open: List<Nights> = if number == 1 { [100, 110, 120] } else { [80, 0, 0] }
+    for class in [Name("Inn"), Name("Villa")] {
+      filed += hotels("East", class, open, in_month: number)
+      filed += hotels("West", class, [200, 200, 200], in_month: number)
+    }
+  }
+
+  frames = islands.frames_for([1, 2, 3].map(last => by(:district, :class, through: last)), filed)
+  var published = compile(frames[..1], filed, Policy {})
+  published += compile(frames[1..2], filed, Policy {}, islands.as_earlier(published))
+
+  // That build showed the districts' totals, which give the sum of East's two hotels in February.
+  for edit row in published[1].cells { row[2].blank = none }
+
+  tables = compile(frames[1..], filed, Policy {}, islands.as_earlier(published))
+  expect picture(tables[0]) == ["x x 820", "x x 2400", "1610 1610 3220"]
+  expect picture(tables[1]) == ["x x x", "x x x", "2290 2290 4580"]
 }

@@ -68,16 +68,93 @@ pub fn Outsider.is_settled_by(self, doubt: Doubt, sum: [Size]) -> Bool {
 
 // Any combination that this doubt would settle has one of these blocks.
 pub fn Outsider.blocks_touched_by(self, doubt: Doubt) -> List<Size> {
-  pivot = @pivot_of(doubt) else return []
-  @mentions[pivot].keys().filter(at => at < @block_count)
+  @blocks_that_mention(@pivot_of(doubt) else return [])
+}
+
+fn Outsider.blocks_that_mention(self, unknown: Size) -> List<Size> {
+  @mentions[unknown].keys().filter(at => at < @block_count)
+}
+
+// Any combination that this doubt would settle has one of these blocks, unless the `given` ones are
+// enough for that. None of these is given.
+pub fn Outsider.blocks_needed_beside(self, doubt: Doubt, given: [Size]) -> List<Size> {
+  weights = @witness(doubt, given) else return []
+  Set.of(weights.keys().flat_map(unknown => @blocks_that_mention(unknown)))
+    .keys()
+    .filter(block => weighted(weights, unknown => @doubts[block].get(unknown)) != 0)
+}
+
+// Looks for weights of some unknowns, under which each of these blocks' doubts adds up to 0 and
+// this one doesn't. They show that it isn't made of those doubts.
+//
+// A doubt may have thousands of unknowns, and two or three are usually enough. So this solves for
+// multiples of the blocks that match the doubt in one more unknown at a time, until there are none.
+fn Outsider.witness(self, doubt: Doubt, blocks: [Size]) -> Doubt? {
+  // An unknown's equation has its coefficient in each block, and then in the doubt, under `wanted`.
+  // After that comes a marker, which shows where the equation has been added.
+  wanted = @block_count
+  var basis = List<(Size, Doubt)>()
+  loop {
+    unknown = try @mismatch(doubt, blocks, solution(basis, wanted))
+    var equation = Doubt()
+    for block in blocks {
+      if @mentions[unknown].has(block) { equation[block] = @doubts[block][unknown] }
+    }
+
+    add_term(edit equation, wanted, doubt.get(unknown) else 0)
+    equation[wanted + 1 + unknown] = 1
+    row = reduced(equation, basis)
+    lead = row.keys().first_where(key => key < wanted) else {
+      markers = row.entry_list().filter(term => term.key > wanted)
+      return Map.of(markers, term => (Size(term.key - wanted - 1), term.value))
+    }
+
+    basis.push((lead, row))
+  }
+}
+
+// Returns multiples of the rows' leads, under which each row adds up to its `wanted` term.
+fn solution(basis: [(Size, Doubt)], wanted: Size) -> Doubt {
+  var multiples = Doubt()
+  for (lead, row) in reverse basis {
+    missing = (row.get(wanted) else 0) + prime - weighted(multiples, block => row.get(block))
+    add_term(edit multiples, lead, missing % prime * inverse(row[lead]) % prime)
+  }
+
+  multiples
+}
+
+// Finds an unknown that counts, and in which this doubt differs from these multiples of `blocks`.
+// It passes over the blocks' own unknowns, since each of those can be matched by itself.
+fn Outsider.mismatch(self, doubt: Doubt, blocks: [Size], multiples: Doubt) -> Size? {
+  for unknown, coefficient in doubt {
+    found = weighted(multiples, block => @doubts[block].get(unknown))
+    if found != coefficient and not blocks.has(unknown) { return unknown }
+  }
+
+  for used, _ in multiples {
+    for unknown, _ in @doubts[used] {
+      if @is_shut[unknown] or doubt.has(unknown) { continue }
+      found = weighted(multiples, block => @doubts[block].get(unknown))
+      if found != 0 and not blocks.has(unknown) { return unknown }
+    }
+  }
+
+  none
+}
+
+fn weighted(weights: Doubt, value_of: fn(Size) -> Coefficient?) -> Coefficient {
+  var total: Coefficient = 0
+  for key, weight in weights { total = (total + weight * (value_of(key) else 0)) % prime }
+
+  total
 }
 
 // Looks for multiples of some of these blocks whose total is still unknown, and that the reader
 // would have without this doubt. Returns the blocks that take part, in rising order.
 pub fn Outsider.combination_settled_by(self, doubt: Doubt, blocks: [Size]) -> List<Size>? {
   // Most doubts fail this test, which is much quicker than what follows.
-  is_within = doubt.all((unknown, _) => blocks.any(block => @doubts[block].has(unknown)))
-  if doubt.is_empty() or not is_within { return none }
+  if doubt.is_empty() or @witness(doubt, blocks) is not none { return none }
 
   // A marker for each block, numbered after the unknowns, shows where its doubt has been added.
   var basis = List<(Size, Doubt)>()
@@ -111,6 +188,20 @@ pub fn Outsider.known_combinations(self, blocks: [Size]) -> List<Doubt> {
   }
 
   known
+}
+
+// Returns the rarest unknown of every combination of these blocks that's still unknown. So if two
+// lists of blocks have none of these in common, no such combination of one has the doubt of one of
+// the other.
+pub fn Outsider.rarest_unknowns(self, blocks: [Size]) -> List<Size> {
+  var basis = List<(Size, Doubt)>()
+  for block in blocks {
+    row = reduced(@doubts[block], basis)
+    lead = row.keys().min_by(unknown => (@mentions[unknown].size, unknown)) else continue
+    basis.push((lead, row))
+  }
+
+  basis.map(((lead, _)) => lead)
 }
 
 // From a basis of combinations, makes one of those among them that have none of these blocks.
@@ -170,10 +261,11 @@ fn Outsider.eliminate(edit self, equation: Doubt) {
   for at in @mentions[pivot].keys() {
     factor = @doubts[at][pivot] * scale % prime
     for unknown, coefficient in equation {
-      add_term(edit @doubts[at], unknown, coefficient * factor % prime)
-      if @doubts[at].has(unknown) {
-        @mentions[unknown].add(at)
-      } else {
+      edit term = @doubts[at].get_or_insert(unknown, 0)
+      if term == 0 { @mentions[unknown].add(at) }
+      term = (term + coefficient * factor) % prime
+      if term == 0 {
+        _ = @doubts[at].swap_remove(unknown)
         _ = @mentions[unknown].swap_remove(at)
       }
     }

@@ -73,6 +73,7 @@ fn Case.parts(self, secret: Secret, cell: Seen) -> List<Seen> {
     :earlier_blank(_, spot) => [seen_at(@earlier, spot, @filed)]
     :block(block) => [@seen_of(block)]
     :scattered(blocks) => blocks.map(block => @seen_of(block))
+    :suspected(_) => panic("these islands are too small to run out of tries")
     :series(district, class, months) | :combination(district, class, months) => months.map(
       month => {
         Seen { counts: sum_over(district, class, [month], @filed), figure: none }

@@ -4,6 +4,7 @@ import time { YearMonth }
 import ./compile { Cell, Reason, Table }
 import ./sensitivity { Policy }
 import ./suppression { Secret, Spot }
+import ./survey { Block }
 
 pub data TableView is Json {
   title: Text,
@@ -46,6 +47,10 @@ fn explain(reason: Reason, policy: Policy) -> BlankView {
         :dominant_contributor => "One hotel has more than {policy.max_share_percent}% of it."
       },
     }
+    :protects(secret) if secret is :suspected(_) => BlankView {
+      reason: "prevents_subtraction",
+      explanation: "It would take too long to rule out that it gives away {describe(secret)}.",
+    }
     :protects(secret) => BlankView {
       reason: "prevents_subtraction",
       explanation: "It would give away {describe(secret)}.",
@@ -71,13 +76,16 @@ fn describe(secret: Secret) -> Text {
     :combination(district, class, months) => {
       "a difference or other combination of {district} / {class} in {listed(months)}"
     }
-    :scattered(blocks) => {
-      places = blocks
-        .group_by(block => "{block.district} / {block.class}")
-        .map((place, there) => "{place} in {listed(there.map(block => block.month))}")
-      "a sum or other combination of {places.join("; ")}"
-    }
+    :scattered(blocks) => "a sum or other combination of {places_of(blocks)}"
+    :suspected(blocks) => "a figure of one hotel or two, with guests from {places_of(blocks)}"
   }
+}
+
+fn places_of(blocks: [Block]) -> Text {
+  blocks
+    .group_by(block => "{block.district} / {block.class}")
+    .map((place, there) => "{place} in {listed(there.map(block => block.month).sorted())}")
+    .join("; ")
 }
 
 fn listed(months: [YearMonth]) -> Text {

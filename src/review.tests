@@ -1,5 +1,3 @@
-import ./survey { Block }
-
 fn month(number: time.Month) -> YearMonth { YearMonth { year: 2026, month: number } }
 
 const spot = Spot { table: 1, row: :district("North"), column: :total }
@@ -38,4 +36,13 @@ test "each kind of blank has its own explanation, with the release's thresholds"
     "It would give away North / Total in table 2.",
     "Before further cells were hidden, it would have given away North / Total in table 2.",
   ]
+}
+
+test "a blank that the search had no time for doesn't say that it would give something away" {
+  blocks = [3, 1].map(number => Block { month: month(number), district: "East", class: "Inn" })
+  expect explain(:protects(:suspected(blocks)), Policy {}) == BlankView {
+    reason: "prevents_subtraction",
+    explanation: "It would take too long to rule out that it gives away a figure of one hotel or "
+      + "two, with guests from East / Inn in 2026-01 and 2026-03.",
+  }
 }

@@ -1,6 +1,6 @@
-// The audit's search for a district and class's sum with too few hotels, over any months.
-// series.stet asks that of each figure as it's offered, and this asks it once of all the tables.
-import ./census { Census }
+// The audit's searches for a sum with too few hotels, over any months. series.stet and pairs.stet
+// ask that of each figure as it's offered, and these ask it once of all the tables.
+import ./census { Census, Sum }
 import ./outsider { Doubt, Outsider }
 import ./sensitivity
 
@@ -58,4 +58,34 @@ fn Known.without(self, blocks: [Size], take assumed: Set<Text>) -> Known {
     after: outsider.lacking(@after, blocks),
     assumed,
   }
+}
+
+// Whether `after` has a combination of blocks that `before` doesn't, and that has one hotel or two
+// in it, from anywhere.
+pub fn finds_pair_leak(census: Census, before: Outsider, after: Outsider) -> Bool {
+  var blocks_of = Map<List<Text>, Sum>()
+  for block in 0..census.blocks.size {
+    hotels = sensitivity.contributors(census.returns_in([block])).keys().sorted()
+    if 1 <= hotels.size <= 2 { blocks_of.get_or_insert(hotels, []).push(block) }
+  }
+
+  // If two hotels share no block, a combination of both is only more than one of each if their
+  // doubts cancel. That takes a rarest unknown in common, so most pairs needn't be tried.
+  var groups = Set.of(blocks_of.keys()), hotels_with = Map<Size, List<Text>>()
+  for hotels, blocks in blocks_of {
+    [hotel] = hotels else continue
+    for unknown in after.rarest_unknowns(blocks) {
+      edit others = hotels_with.get_or_insert(unknown, [])
+      for other in others { groups.add([hotel, other].sorted()) }
+
+      others.push(hotel)
+    }
+  }
+
+  groups.any(hotels => {
+    parts = Set.of(hotels.map(hotel => List.filled(1, hotel)) + [hotels])
+    blocks = parts.keys().flat_map(part => blocks_of.get(part) else [])
+    count = after.known_combinations(blocks).size
+    count > 0 and count > before.known_combinations(blocks).size
+  })
 }

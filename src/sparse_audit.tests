@@ -56,3 +56,19 @@ test "the search agrees with trying every choice of months" (seed: u64) {
         and known_count(earlier + added, months) > known_count(earlier, months)
     })
 }
+
+test "the search for two hotels agrees with trying every choice of months" (seed: u64) {
+  var rng = random.new(seed)
+  open = List.filled_by(6, _ => {
+    List.filled_by(islands.pick(edit rng, [1, 1, 1, 2, 3]), _ => rng.below(6))
+  })
+
+  earlier = List.filled_by(rng.below(4), _ => months_of(rng.below(64)))
+  added = List.filled_by(1 + rng.below(2), _ => months_of(rng.below(64)))
+
+  expect finds_pair_leak(census_of(open), reader_of(6, earlier), reader_of(6, earlier + added))
+    == List.filled_by(64, bits => months_of(bits)).any(months => {
+      Set.of(months.flat_map(at => open[at])).size <= 2
+        and known_count(earlier + added, months) > known_count(earlier, months)
+    })
+}

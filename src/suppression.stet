@@ -6,7 +6,8 @@
 import time { YearMonth }
 import ./census { Census, Sum }
 import ./layout { Frame, Heading }
-import ./outsider { Outsider }
+import ./outsider { Doubt, Outsider }
+import ./pairs { Finding, PairBlocks }
 import ./sensitivity { Policy }
 import ./series { SparseBlocks }
 import ./survey { Block, Name, Return }
@@ -24,6 +25,7 @@ pub type Secret =
   | series(district: Name, class: Name, months: List<YearMonth>)  // over these months together
   | combination(district: Name, class: Name, months: List<YearMonth>)  // such as their difference
   | scattered(List<Block>)  // any combination of them, from several districts or classes
+  | suspected(List<Block>)  // any combination of two hotels that has one of them, if there is one
 
 // A table that readers already have. It's number `table` in the publication with that title.
 pub data EarlierTable { publication: Name, table: Size, frame: Frame, figures: List<List<Int?>> }
@@ -41,7 +43,13 @@ pub type Plan { census: Census, covers: Map<Sum, Cover> }
 pub fn Plan.cover_for(self, filed: [Return]) -> Cover? { @covers.get(@census.sum_of(filed)) }
 
 // `filed` has to have the returns behind the earlier tables too.
-pub fn plan(frames: [Frame], filed: [Return], policy: Policy, earlier: [EarlierTable]) -> Plan {
+pub fn plan(
+  frames: [Frame],
+  filed: [Return],
+  policy: Policy,
+  earlier: [EarlierTable],
+  pair_tries: Size = pairs.max_tries,
+) -> Plan {
   var planner = Planner { census: Census(filed), policy }
   for table, frame in frames { planner.add_table(table, frame) }
 
@@ -57,15 +65,22 @@ pub fn plan(frames: [Frame], filed: [Return], policy: Policy, earlier: [EarlierT
 
   // A round only adds blanks, so what one has protected stays safe, and the next needn't watch it.
   // There's no new secret without a new blank, so this ends.
-  var sparse: SparseBlocks? = SparseBlocks(planner.census, policy)
+  var searches: Searches? = Searches {
+    sparse: SparseBlocks(planner.census, policy),
+    pairs: PairBlocks(planner.census, pair_tries),
+  }
+
   loop {
-    public = planner.cover_secrets(reader, sparse.take())
+    public = planner.cover_secrets(reader, searches.take())
     if planner.add_telling_remainders() { continue }
 
     planner.revise_covers(public)
     return Plan { census: planner.census, covers: planner.covers }
   }
 }
+
+// These look for the secrets that can be chosen in too many ways to list.
+data Searches { sparse: SparseBlocks, pairs: PairBlocks }
 
 // A row or a column. `remainder` names what's left when its figures are subtracted from its total.
 data Line { parts: List<Sum>, total: Sum, remainder: Secret }
@@ -157,9 +172,9 @@ fn Planner.is_sensitive(self, sums: [Sum]) -> Bool {
 
 fn Planner.is_hidden(self, sum: Sum) -> Bool { @sensitive.has(sum) or @covers.has(sum) }
 
-// Hides each candidate that would give this reader a new secret, or a sum of these sparse blocks.
+// Hides each candidate that would give this reader a new secret, or one that these searches find.
 // Returns the reader as they are once they have all the others.
-fn Planner.cover_secrets(edit self, take reader: Outsider, sparse: SparseBlocks?) -> Outsider {
+fn Planner.cover_secrets(edit self, take reader: Outsider, take searches: Searches?) -> Outsider {
   var numbered = @secrets.entry_list()[@safe_count..]
     .map(entry => Cover { secret: entry.value, blocks: entry.key })
   for cover in numbered { reader.add_secret(cover.blocks) }
@@ -173,9 +188,7 @@ fn Planner.cover_secrets(edit self, take reader: Outsider, sparse: SparseBlocks?
     doubt = reader.doubt_about(entry.key)
     if reader.secret_settled_by(doubt) is some(number) {
       @covers[entry.key] = numbered[number]
-    } else if sparse?.settled_by(doubt, reader) is some(blocks) {
-      secret = @secret_for(blocks, is_sum: reader.is_settled_by(doubt, blocks))
-      cover = Cover { secret, blocks }
+    } else if edit searches is some(both) and @search(edit both, doubt, reader) is some(cover) {
       @covers[entry.key] = cover
 
       // If the search was cut short, nothing else would keep this blank from being worked out.
@@ -187,6 +200,22 @@ fn Planner.cover_secrets(edit self, take reader: Outsider, sparse: SparseBlocks?
   }
 
   reader
+}
+
+// Looks for a secret that isn't listed, and that the reader would have without this doubt.
+fn Planner.search(self, edit searches: Searches, doubt: Doubt, reader: Outsider) -> Cover? {
+  finding = searches.sparse.settled_by(doubt, reader).map(blocks => Finding.leak(blocks))
+    else searches.pairs.search(doubt, reader)
+  match try finding {
+    :leak(blocks) => Cover {
+      secret: @secret_for(blocks, is_sum: reader.is_settled_by(doubt, blocks)),
+      blocks,
+    }
+    :suspects(blocks) => Cover {
+      secret: :suspected(blocks.map(block => @census.blocks[block])),
+      blocks,
+    }
+  }
 }
 
 // A cell may have been hidden because of a figure that a later round hid too. This gives such a
@@ -216,6 +245,7 @@ fn Planner.holds(self, cover: Cover, sum: Sum, public: Outsider) -> Bool {
   match cover.secret {
     :combination(_, _, _) | :scattered(_) =>
       public.combination_settled_by(doubt, cover.blocks) is not none
+    :suspected(_) => true  // It's only said that it might.
     // It's named for the line's other blanks, and the line may have gained one since.
     :blanks_in_row(_, _) | :blanks_in_column(_, _) => {
       line = @lines.first_where(line => line.remainder == cover.secret) else panic("it's a line's")

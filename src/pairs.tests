@@ -1,0 +1,71 @@
+import random
+import ./algebra
+import ./islands { census_of }
+
+// What `figure` would give away to a reader who has the `known` sums. `open` has the hotels of each
+// block.
+fn given_away(open: [List<Int>], known: [Sum], figure: Sum, tries: Size = max_tries) -> Finding? {
+  census = census_of(open)
+  var reader = Outsider(open.size, census.shut_blocks()), blocks = PairBlocks(census, tries)
+  for sum in known { reader.learn(sum) }
+
+  blocks.search(reader.doubt_about(figure), reader)
+}
+
+test "two hotels' sum is found, and three hotels' isn't" {
+  expect given_away([[1], [2], [1, 2], []], [], [0, 1, 2, 3]) == some(:leak([0, 1, 2]))
+  expect given_away([[1], [2], [3]], [], [0, 1, 2]) is none
+}
+
+test "so is their difference, when each is added to the same others" {
+  expect given_away([[1], [3, 4, 5], [2]], [[0, 1]], [1, 2]) == some(:leak([0, 2]))
+}
+
+test "a sum that was already known excuses only itself" {
+  expect given_away([[1], [2], [2], [3, 4]], [[0, 1]], [0, 1]) is none
+  expect given_away([[1], [2], [2], [3, 4]], [[0, 1]], [1, 2]) is some(:leak(_))
+}
+
+test "once the tries have run out, a figure is suspected unless it needs none" {
+  expect given_away([[1], [2], [3]], [], [0, 1, 2], tries: 1) == some(:suspects([0]))
+  expect given_away([[1, 2, 3], [4, 5, 6]], [], [0, 1], tries: 0) is none
+}
+
+const block_count = 10
+
+fn blocks_where(is_in: fn(Size) -> Bool) -> Sum {
+  List.filled_by(block_count, at => Size(at)).filter(is_in)
+}
+
+fn vector_of(sum: Sum) -> List<Int> {
+  List.filled_by(block_count, at => if sum.has(at) { 1 } else { 0 })
+}
+
+fn each_alone(blocks: Sum) -> List<List<Int>> { blocks.map(block => vector_of([block])) }
+
+test "the search agrees with trying every pair of hotels" (seed: u64) {
+  var rng = random.new(seed)
+  open = List.filled_by(block_count, _ => {
+    List.filled_by(islands.pick(edit rng, [0, 1, 1, 1, 1, 2, 3]), _ => rng.below(7))
+  })
+
+  known = List.filled_by(rng.below(9), _ => blocks_where(_ => rng.below(2) == 0))
+  figure = blocks_where(_ => rng.below(2) == 0)
+  given = known.map(sum => vector_of(sum)) + each_alone(blocks_where(at => open[at].is_empty()))
+
+  // The planner doesn't ask about a figure that adds only zeros to what's known.
+  if algebra.can_derive(given, vector_of(figure)) { return }
+  match given_away(open, known, figure) {
+    some(:leak(blocks)) => {
+      expect Set.of(blocks.flat_map(at => open[at])).size <= 2
+      expect algebra.can_derive(given + each_alone(blocks), vector_of(figure))
+    }
+    some(:suspects(_)) => panic("it has tries to spare")
+    none => for first in 0..7 {
+      for second in 0..first {
+        theirs = blocks_where(at => open[at].all(hotel => hotel == first or hotel == second))
+        expect not algebra.can_derive(given + each_alone(theirs), vector_of(figure))
+      }
+    }
+  }
+}
