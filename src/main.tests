@@ -32,9 +32,13 @@ fn hotel_form(name: Str, district: Str, class: Str) -> Text {
   json.object().put("name", name).put("district", district).put("class", class).finish()
 }
 
-fn join(name: Str, invited: Reply) -> TestClient {
+fn accept(name: Str, invited: Reply) -> Reply {
   form = json.object().put("code", invited.text_at("code")).put("password", "{name} password")
-  expect anonymous().post("/join", form.finish()).status() == 204
+  anonymous().post("/join", form.finish())
+}
+
+fn join(name: Str, invited: Reply) -> TestClient {
+  expect accept(name, invited).status() == 204
   log_in(name)
 }
 
@@ -174,6 +178,45 @@ test "a new head can remove the old one, but not themselves" {
     }
 
     expect old_head.get("/releases").status() == 401
+  })
+}
+
+fn add_head(name: Str) -> TestClient {
+  kill()
+  start(["HEAD_NAME={name}", "HEAD_PASSWORD={name} password"])
+  log_in(name)
+}
+
+data AccountList is Json { accounts: List<ListedAccount> }
+data ListedAccount { id: Text, name: Text }
+
+// Each account's id, by its name.
+fn accounts_of(head: TestClient) -> Map<Text, Text> {
+  listed = json.decode<AccountList>(head.get("/accounts").body).accounts
+  Map.of(listed, account => (account.name, account.id))
+}
+
+fn remove_account(head: TestClient, name: Str) -> Reply {
+  head.delete("/accounts/{accounts_of(head)[name]}")
+}
+
+test "a removed head can't get back in with an invitation's code that they kept" {
+  with_server(() => {
+    head = log_in("head")
+    sam = join("sam", invite_statistician(head, "sam"))
+    spare = invite_statistician(head, "spare")
+    _ = invite_statistician(head, "other")
+
+    next = add_head("next")
+    expect remove_account(next, "other").status() == 204
+    expect accounts_of(next).keys().sorted() == ["head", "next", "sam", "spare"]
+
+    expect remove_account(next, "head").status() == 204
+    refused = accept("spare", spare)
+    expect refused.status() == 403 and refused.text_at("error") == "bad_code"
+    expect accounts_of(next).keys().sorted() == ["next", "sam"]
+    expect invite_statistician(next, "spare").status() == 201
+    expect sam.get("/hotels").status() == 200
   })
 }
 
