@@ -220,6 +220,75 @@ test "a removed head can't get back in with an invitation's code that they kept"
   })
 }
 
+// `codes` has every invitation that's unused, even if its account has gone.
+data Roster {
+  heads: Map<Text, TestClient>,
+  joined: Set<Text> = Set(),
+  waiting: Set<Text> = Set(),
+  codes: Map<Text, Reply> = Map(),
+}
+
+fn Roster.names(self) -> List<Text> { (@heads.keys() + @joined.keys() + @waiting.keys()).sorted() }
+
+fn Roster.try_code(edit self, name: Text) {
+  invited = @codes.swap_remove(name) else panic("it's been invited")
+  is_open = @waiting.swap_remove(name)
+  expect accept(name, invited).status() == if is_open { 204 } else { 403 }
+  if is_open { @joined.add(name) }
+}
+
+fn Roster.remove(edit self, by: Str, name: Str) {
+  expect remove_account(@heads[by], name).status() == if name == by { 403 } else { 204 }
+  if name == by { return }
+  if @heads.swap_remove(name) is not none { @waiting = Set() }
+  _ = @joined.swap_remove(name)
+  _ = @waiting.swap_remove(name)
+}
+
+test "a code works just until its account or any head is removed, whoever invited it" (seed: u64) {
+  var rng = random.new(seed)
+  with_server(() => {
+    var roster = Roster { heads: Map.of_pairs([("head", log_in("head"))]) }
+    palms = roster.heads["head"].post("/hotels", hotel_form("Palms", "North", "Inn")).text_at("id")
+    for step in 0..12 {
+      (name, by) = ("person{step}", islands.pick(edit rng, roster.heads.keys()))
+      match rng.below(7) {
+        0 | 1 => roster.heads[name] = add_head(name)
+        2 => if not roster.codes.is_empty() {
+          roster.try_code(islands.pick(edit rng, roster.codes.keys()))
+        }
+        3 | 4 => roster.remove(by, islands.pick(edit rng, roster.names()))
+        else => {
+          roster.waiting.add(name)
+          roster.codes[name] = if rng.below(2) == 0 {
+            invite_statistician(roster.heads[by], name)
+          } else {
+            invite_hotelier(roster.heads[by], name, palms)
+          }
+        }
+      }
+
+      expect accounts_of(roster.heads[by]).keys().sorted() == roster.names()
+    }
+
+    for name in roster.codes.keys() { roster.try_code(name) }
+  })
+}
+
+test "a head who invites while they're being removed is left with no code that works" {
+  with_server(() => {
+    head = log_in("head")
+    next = add_head("next")
+    id = accounts_of(next)["head"]
+    replies = simulate(only: [], () => tasks.map_index(2, at => {
+      if at == 0 { invite_statistician(head, "spare") } else { next.delete("/accounts/{id}") }
+    }))
+
+    expect replies[1].status() == 204 and accounts_of(next).keys() == ["next"]
+    if replies[0].status() == 201 { expect accept("spare", replies[0]).status() == 403 }
+  })
+}
+
 test "a removed account, or an old password, no longer works" {
   with_server(() => {
     head = log_in("head")
