@@ -5,8 +5,6 @@
 - Should a dominated sum be protected over months that aren't a table's period? For now it isn't. A
   quarter less January can give 205, of which one hotel has 203, and a table for February and March is
   then refused for good.
-- Should a head's open invitations end when that head is removed? For now they last out their week, so
-  a former head who kept a code can join as a statistician and read every return.
 - Should tightening the thresholds outdate the releases that are waiting? For now they can still be
   approved, under the old ones.
 - Should correcting a return move it to the hotel's new district or class? For now it does.
@@ -77,4 +75,5 @@
   the spelling that another hotel or any return has for it, and neither can be called Total.
 - An invitation's code works once, within a week, for whoever holds it. So the head is trusted not to
   use one themselves. Someone who forgets their password is removed and invited again.
-- A head can remove any account but their own, including a former head's.
+- A head can remove any account but their own, including a former head's. Removing a head also removes
+  every account that hasn't joined yet, whoever invited it. Removing anyone else leaves those alone.

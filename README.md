@@ -69,7 +69,7 @@ first, 50 at a time: pass a reply's `next` as `?cursor=`.
 | `POST /logout`, `POST /password` | any account | The second takes `{old_password, new_password}` |
 | `POST /accounts` | head | `{name, role, hotel}` gives an invitation's `code`. The role is `statistician`, or `hotel` with a hotel's id |
 | `POST /join` | anyone | `{code, password}` accepts an invitation |
-| `GET /accounts`, `DELETE /accounts/:id` | head | |
+| `GET /accounts`, `DELETE /accounts/:id` | head | Removing a head also removes the accounts that haven't joined |
 | `GET /hotels`, `POST /hotels`, `PUT /hotels/:id` | staff | `{name, district, class}` |
 | `PUT /returns/:month` | hotel | `{guest_nights}` files or corrects a month, such as 2026-01 |
 | `GET /returns`, `DELETE /returns/:month` | hotel | Its own returns |
@@ -153,7 +153,7 @@ both in the compiler and through the server's routes:
 - A release is still safe if the planner runs out of tries for pairs of hotels. It then hides cells
   that the plain planner would show, and their explanations say so. That takes hundreds of lone
   hotels that are often shut.
-- Who may call each route, and what survives a crash or a race.
+- Who may call each route, that no invitation outlasts a head's removal, and what survives a crash or a race.
 
 **Not promised:** that a reader can't narrow a blank down to a range, or that hotels can't get further
 by pooling their figures. These sums also remain unprotected:

@@ -82,11 +82,19 @@ fn invite(head: Staff<Text>, request: Request, invitation: Invitation) -> Respon
 }
 
 // A head may remove another, or a former head would keep their access. Since nobody removes
-// themselves, one head is always left.
+// themselves, one head is always left. A removed head may have seen any invitation's code, so the
+// accounts that haven't joined go with them.
 fn remove(head: Staff<Text>, request: Request, id: Str) -> Response {
   database.write(request, head, (_, tx) => {
     if id == tx.user_id { fail error.forbidden("You can't remove your own account.") }
+    was_head = tx.members.get(id)?.role == some(Role.head.rank)
     members.remove_account(edit tx, id, members.allowed_by_app(), database)
+    if was_head {
+      for invitee in tx.members.list().items.filter(member => member.invited) {
+        members.remove_account(edit tx, invitee.id, members.as_staff(head), database)
+      }
+    }
+
     http.empty(204)
   })
 }
