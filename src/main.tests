@@ -633,6 +633,39 @@ fn public_figures(id: Str, table: Int = 0) -> Text {
   anonymous().get("/publications/{id}").json_at("tables.{table}.guest_nights")
 }
 
+fn status_after_restart(head: TestClient, given: [Text]) -> Text {
+  kill()
+  start(given)
+  head.get("/releases").text_at("releases.0.status")
+}
+
+test "a waiting release is outdated while either threshold is stricter than its own" {
+  with_server(() => {
+    island = island_of([Group { district: "East", class: "Inn", hotels: [[60], [20], [20]] }])
+    id = stage(island.sam, [table_form("district", "class", "2026-01", "2026-01")]).text_at("id")
+    stricter: List<List<Text>> = [
+      ["MIN_CONTRIBUTORS=4", "MAX_SHARE_PERCENT=70"],
+      ["MIN_CONTRIBUTORS=3", "MAX_SHARE_PERCENT=50"],
+      ["MIN_CONTRIBUTORS=4", "MAX_SHARE_PERCENT=80"],
+    ]
+
+    for given in stricter {
+      expect status_after_restart(island.head, given) == "outdated"
+      refused = approve(island.head, id)
+      expect refused.status() == 409 and refused.text_at("error") == "outdated"
+      expect anonymous().get("/publications").int_at("publications.size") == 0
+    }
+
+    looser: List<Text> = ["MIN_CONTRIBUTORS=3", "MAX_SHARE_PERCENT=80"]
+    expect status_after_restart(island.head, looser) == "staged"
+    expect approve(island.head, id).text_at("status") == "published"
+
+    expect status_after_restart(island.head, stricter[0]) == "published"
+    expect approve(island.head, id).text_at("error") == "already_decided"
+    expect public_figures(id) == "[[100,100],[100,100]]"
+  })
+}
+
 // Publishes January, February, March and then the quarter, and returns their ids. The rows are
 // East, North and West.
 fn publish_quarter(east: List<List<Int>>) -> List<Text> {
