@@ -666,6 +666,33 @@ test "a waiting release is outdated while either threshold is stricter than its 
   })
 }
 
+fn settings_for(policy: Policy) -> List<Text> {
+  ["MIN_CONTRIBUTORS={policy.min_contributors}", "MAX_SHARE_PERCENT={policy.max_share_percent}"]
+}
+
+test "a release is published just if the thresholds in force are no stricter" (seed: u64) {
+  var rng = random.new(seed)
+  (then, now) = (islands.random_policy(edit rng), islands.random_policy(edit rng))
+  is_loose =
+    then.min_contributors < now.min_contributors or then.max_share_percent > now.max_share_percent
+  with_server(() => {
+    island = island_of([Group { district: "East", class: "Inn", hotels: [[60], [20], [20]] }])
+    kill()
+    start(settings_for(then))
+    january = [table_form("district", "class", "2026-01", "2026-01")]
+    rejected = stage(island.sam, january).text_at("id")
+    expect island.head.post("/releases/{rejected}/reject", `{"note":"No"}`).status() == 200
+    id = stage(island.sam, january).text_at("id")
+
+    status = status_after_restart(island.head, settings_for(now))
+    expect status == if is_loose { "outdated" } else { "staged" }
+    expect island.head.get("/releases/{id}").text_at("release.status") == status
+    expect island.head.get("/releases/{rejected}").text_at("release.status") == "rejected"
+    expect approve(island.head, id).status() == if is_loose { 409 } else { 200 }
+    expect anonymous().get("/publications/{id}").status() == if is_loose { 404 } else { 200 }
+  })
+}
+
 // Publishes January, February, March and then the quarter, and returns their ids. The rows are
 // East, North and West.
 fn publish_quarter(east: List<List<Int>>) -> List<Text> {
@@ -925,10 +952,7 @@ fn History.correct(edit self, edit rng: Rng, hotels: Map<Text, Hotelier>) {
 fn History.restart(edit self, edit rng: Rng) {
   @policy = islands.random_policy(edit rng)
   kill()
-  start([
-    "MIN_CONTRIBUTORS={@policy.min_contributors}",
-    "MAX_SHARE_PERCENT={@policy.max_share_percent}",
-  ])
+  start(settings_for(@policy))
 }
 
 // The server has to refuse just what the compiler would if it had every return and publication.
@@ -977,6 +1001,10 @@ fn History.approve(edit self, head: TestClient, staged: Staged) -> Bool {
   })
 
   reader.check_release(tables, @published, @filed, staged.policy)
+  for cell in reader.cells_of(tables, @filed) {
+    expect cell.figure is none or not reader.says_too_much(cell.counts, @filed, @policy)
+  }
+
   @published += tables
   true
 }

@@ -1,4 +1,5 @@
 // The stored data, and the rules that every change to it follows.
+import settings
 import time { YearMonth }
 import server/private_rows { Private }
 import server/saved_state { Tx }
@@ -168,6 +169,18 @@ pub State is saved_state.Stored {
     kept_as_approved =
       tx.keeps_rule("only what the head approved is published, and it never changes", as_approved)
     proved require kept_as_approved
+
+    policy = settings.Given<Policy>.get().value
+    strict_enough = publications.all_changes(before.publications, (id, _, _) => {
+      before.releases.get(id) is some(stored)
+        and stored.read(private_rows.read_as(stored.owner)) is some(release)
+        and release.policy.min_contributors >= policy.min_contributors
+        and release.policy.max_share_percent <= policy.max_share_percent
+    })
+
+    kept_strict_enough =
+      tx.keeps_rule("nothing is published under looser thresholds than the server's", strict_enough)
+    proved require kept_strict_enough
 
     closes_months = publications.all_changes(before.publications, (_, _, published) => {
       published is some(publication) and publication.months().all(month => {

@@ -4,11 +4,17 @@
 import ./layout { Frame, Period }
 import ./publication { PublicTable }
 
-// Returns whether the rules let this account make the edit.
-fn is_allowed(before: State, user_id: Str, role: Role, make_edit: fn(edit State)) -> Bool {
+// Returns whether the rules let this account make the edit, on a server with these thresholds.
+fn is_allowed(
+  before: State,
+  user_id: Str,
+  role: Role,
+  make_edit: fn(edit State),
+  policy: Policy = Policy {},
+) -> Bool {
   var after = copy before, tx = saved_state.fake_tx(user_id, Moment.epoch(), role: role.rank)
   make_edit(edit after)
-  saved_state.run_rules(before, after, edit tx)
+  with settings.Given = settings.give(policy) { saved_state.run_rules(before, after, edit tx) }
   tx.broken_rule is none
 }
 
@@ -163,4 +169,12 @@ test "a publication is up to date, and closes its months" {
 
   before.revise(january)
   expect not is_allowed(before, "hal", :head, state => publish(edit state, "January"))
+}
+
+test "nothing is published under looser thresholds than the server's" {
+  var before = State {}
+  add_release(edit before, "January")
+  policy = Policy { min_contributors: each(3, 4), max_share_percent: each(69, 70, 71) }
+  expect is_allowed(before, "hal", :head, state => publish(edit state, "January"), policy)
+    == (policy.min_contributors == 3 and policy.max_share_percent != 69)
 }
