@@ -5,8 +5,6 @@
 - Should a dominated sum be protected over months that aren't a table's period? For now it isn't. A
   quarter less January can give 205, of which one hotel has 203, and a table for February and March is
   then refused for good.
-- Should tightening the thresholds outdate the releases that are waiting? For now they can still be
-  approved, under the old ones.
 - Should correcting a return move it to the hotel's new district or class? For now it does.
 - Should a blank be shown after all, if cells that were hidden after it leave it protecting nothing by
   itself? For now it stays hidden, which is the safer choice, and its explanation says what it would
@@ -31,6 +29,7 @@
     or two hotels, whatever their districts, classes and months, and counting places with no guests
     as 0. So no hotel can find another's figure by using its own. The number is two, whatever
     `MIN_CONTRIBUTORS` is.
+11. Nothing is published under thresholds looser than those in force when it's approved.
 
 ## Other rules
 
@@ -60,7 +59,8 @@
   out any zeros that come with it. If that's no longer so of any secret, because of cells that were
   hidden after it, the explanation says what it would have given away before. A release keeps the
   explanations that it was staged with.
-- A release keeps the thresholds that it was staged under.
+- A release keeps the thresholds that it was staged under. While either of the server's is stricter,
+  a waiting release is `outdated`. Loosening outdates nothing, and decided releases don't change.
 - A release is outdated, and has to be staged again, once a return in its months changes, or another
   release that shares a month with it is published. That includes sharing through other published tables.
 - A release is compiled again when the head approves it. If an earlier build staged it and its blanks

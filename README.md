@@ -103,6 +103,8 @@ That the route then saves those tables and revisions, under the server's thresho
 - Only a statistician stages a release, and nobody edits one.
 - Only the head publishes, and only the public version of a release whose recorded revisions are still
   current. Each change to a return revises its month, and so does each publication.
+- Nothing is published from a release whose thresholds are looser than the server's. That it's listed
+  as `outdated` meanwhile is only tested.
 - A publication or a decision never changes.
 
 **Proved** of who sees what:

@@ -31,11 +31,19 @@ pub fn add_routes(edit router: http.Router<Text>) {
 
 type Status = staged | outdated | published | rejected
 
+// Whether it has today's returns and publications, and thresholds no looser than the server's.
+fn is_up_to_date(state: State, release: Release) -> Bool {
+  policy = settings.Given<Policy>.get().value
+  state.is_current(release.basis)
+    and release.policy.min_contributors >= policy.min_contributors
+    and release.policy.max_share_percent <= policy.max_share_percent
+}
+
 fn status_of(state: State, id: Str, release: Release) -> Status {
   match state.decisions.get(id)?.verdict {
     some(:approved) => :published
     some(:rejected(_)) => :rejected
-    none => if state.is_current(release.basis) { :staged } else { :outdated }
+    none => if is_up_to_date(state, release) { :staged } else { :outdated }
   }
 }
 
@@ -174,13 +182,13 @@ fn approve(caller: SignedIn<Text>, request: Request, id: Str) -> Response {
   has_its_blanks = database.read(request, state => {
     viewer = access.viewer_for(state, caller)
     release = access.release(state, viewer, id, :decide)
-    state.is_current(release.basis) and staging.compiles_alike(state, viewer, release)
+    is_up_to_date(state, release) and staging.compiles_alike(state, viewer, release)
   })
 
   database.write(request, caller, (state, tx) => {
     release = access.release(state, access.writer_for(state, tx), id, :decide)
     decide(edit state, tx, id, :approved)
-    if not has_its_blanks or not state.is_current(release.basis) {
+    if not has_its_blanks or not is_up_to_date(state, release) {
       fail error.conflict(
         "What it was compiled from has changed. Stage it again.",
         code: "outdated",
