@@ -349,6 +349,23 @@ test "regrading a hotel leaves its earlier returns in their class" {
   })
 }
 
+test "a correction keeps its return's district and class, and a new return takes the hotel's" {
+  with_server(() => {
+    head = log_in("head")
+    palms = open_hotel(head, "palms", "East", "Inn")
+    _ = palms.file("2026-01", 100)
+    expect head.put("/hotels/{palms.hotel}", hotel_form("palms", "East", "Resort")).status() == 200
+
+    corrected = `{"month":"2026-01","district":"East","class":"Inn","guest_nights":101}`
+    expect palms.file("2026-01", 101).body == corrected
+    expect palms.client.get("/returns").json_at("returns.0") == corrected
+    expect palms.file("2026-02", 90).text_at("class") == "Resort"
+
+    expect palms.client.delete("/returns/2026-01").status() == 204
+    expect palms.file("2026-01", 101).text_at("class") == "Resort"
+  })
+}
+
 test "a district isn't split in two when its only hotel is amended with another spelling" {
   with_server(() => {
     head = log_in("head")
