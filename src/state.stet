@@ -132,6 +132,18 @@ pub State is saved_state.Stored {
       tx.keeps_rule("a return changes only in an open month, and revises it", is_revised)
     proved require kept_is_revised
 
+    stays_in_place = filings.all_changes(before.filings, (_, was, now) => {
+      (some(first), some(second)) = (was, now) else return true
+      first.read(private_rows.read_as(first.owner)) is some(filed)
+        and second.read(private_rows.read_as(second.owner)) is some(corrected)
+        and corrected.district == filed.district
+        and corrected.class == filed.class
+    })
+
+    kept_stays_in_place =
+      tx.keeps_rule("a correction keeps its return's district and class", stays_in_place)
+    proved require kept_stays_in_place
+
     never_go_back = months.all_changes(before.months, (month, _, _) => {
       (was, now) = (before.month(month), after.month(month))
       now.revision > was.revision and (now.is_closed or not was.is_closed)

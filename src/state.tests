@@ -77,6 +77,22 @@ test "a return changes only in an open month, and revises it" {
   expect not is_allowed(before, "pat", :hotel, state => add_filing(edit state, "palms", "palms"))
 }
 
+test "a correction keeps its return's district and class" {
+  var before = State {}
+  before.hotel_of_account.put("pat", "palms")
+  add_filing(edit before, "palms", "palms")
+  corrected = Filing {
+    district: each("North", "South"),
+    class: each("Luxury", "Inn"),
+    guest_nights: 101,
+  }
+
+  expect is_allowed(before, "pat", :hotel, state => {
+    state.filings.put(("palms", january), Private("palms", corrected))
+    state.revise(january)
+  }) == (corrected.district == "North" and corrected.class == "Luxury")
+}
+
 test "a month is never reopened, and a revision never comes again" {
   var before = State {}
   before.close([january])
