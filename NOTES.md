@@ -5,7 +5,6 @@
 - Should a dominated sum be protected over months that aren't a table's period? For now it isn't. A
   quarter less January can give 205, of which one hotel has 203, and a table for February and March is
   then refused for good.
-- Should correcting a return move it to the hotel's new district or class? For now it does.
 - Should a blank be shown after all, if cells that were hidden after it leave it protecting nothing by
   itself? For now it stays hidden, which is the safer choice, and its explanation says what it would
   have given away before.
@@ -67,7 +66,8 @@
   would now differ, the approval fails with `outdated`, though the release is listed as `staged`.
 - The head can't stage a release, and a statistician can't approve one. A decision is final.
 - A return is for a month that has ended (in UTC), from 2000 on, and has 0 to 10,000,000 guest nights.
-  It counts under the district and class that the hotel had when it was last filed.
+  A correction keeps its district and class. A month with no return, including one that was
+  withdrawn, takes the hotel's present ones.
 - Every month of a table has to have at least one return.
 - A release has up to 20 tables, 36 months and 20,000 cells. The register holds 1,000 hotels, and
   none is ever removed.

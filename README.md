@@ -100,6 +100,8 @@ That the route then saves those tables and revisions, under the server's thresho
 **Proved** of every route that changes the data, and also checked at each change (src/state.stet):
 
 - Only a hotel changes its returns, and not once their month is published.
+- A correction keeps its return's district and class. That a new return takes the hotel's present
+  ones is only tested.
 - Only a statistician stages a release, and nobody edits one.
 - Only the head publishes, and only the public version of a release whose recorded revisions are still
   current. Each change to a return revises its month, and so does each publication.

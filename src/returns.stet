@@ -67,21 +67,23 @@ const first_year = 2000
 
 data ReturnForm is Json { guest_nights: Nights }
 
-// A second return for the same month replaces the first.
+// A second return for the same month corrects the first, and keeps its district and class.
 fn file(caller: SignedIn<Text>, request: Request, month: YearMonth, form: ReturnForm) -> Response {
   database.write(request, caller, (state, tx) => {
-    id = access.writer_for(state, tx).own_hotel()
+    viewer = access.writer_for(state, tx)
+    id = viewer.own_hotel()
     has_ended = month.last_day() < time.date(tx.now)
     error.check(
       month.year >= first_year and has_ended,
       "Name a month that has ended, from 2000 on.",
     )
 
-    hotel = state.hotels.get(id) else panic("a hotel is never removed")
-    filing = Filing {
-      district: hotel.district,
-      class: hotel.class,
-      guest_nights: form.guest_nights,
+    guest_nights = form.guest_nights
+    filing = if state.filings.get((id, month)) is some(stored) {
+      Filing { ..access.read_filing(viewer, stored), guest_nights }
+    } else {
+      hotel = state.hotels.get(id) else panic("a hotel is never removed")
+      Filing { district: hotel.district, class: hotel.class, guest_nights }
     }
 
     begin_change(edit state, month)
