@@ -120,6 +120,26 @@ test "the register has each hotel once, and one spelling of each district and cl
   })
 }
 
+test "a stray space or an invisible character makes no new hotel or district" {
+  with_server(() => {
+    head = log_in("head")
+    expect head.post("/hotels", hotel_form("Sea View", "East End", "Inn")).status() == 201
+    for at, typed in ["East  End", "East\u{a0}End", "East End\u{200b}"] {
+      expect head.post("/hotels", hotel_form("hotel{at}", typed, "Inn")).text_at("district")
+        == "East End"
+    }
+
+    again = head.post("/hotels", hotel_form("Sea  View", "East End", "Inn"))
+    expect again.status() == 409 and again.text_at("error") == "name_taken"
+
+    total = head.post("/hotels", hotel_form("Reef", "Total\u{200b}", "Inn"))
+    expect total.status() == 400
+    expect total.body == head.post("/hotels", hotel_form("Reef", "Total", "Inn")).body
+    expect head.post("/hotels", hotel_form("Reef", "EastEnd", "Inn")).text_at("district")
+      == "EastEnd"
+  })
+}
+
 test "only the head invites, and a code works once" {
   with_server(() => {
     head = log_in("head")
