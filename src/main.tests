@@ -140,6 +140,75 @@ test "a stray space or an invisible character makes no new hotel or district" {
   })
 }
 
+const spaces: List<Text> = [" ", "\u{a0}", "\u{2003}", "\u{202f}", "\u{3000}"]
+const invisibles: List<Text> = ["\u{ad}", "\u{34f}", "\u{200b}", "\u{3164}", "\u{fe0f}", "\u{feff}"]
+
+// Any white space, with an invisible character on either side.
+fn stray_gap(edit rng: Rng) -> Text {
+  inside = List.filled_by(rng.below(3), _ => islands.pick(edit rng, spaces + invisibles))
+  islands.pick(edit rng, invisibles) + inside.join("") + islands.pick(edit rng, invisibles)
+}
+
+// The same name to a reader, with other case, other spaces and invisible characters.
+fn mistyped(edit rng: Rng, name: Str) -> Text {
+  var typed = if rng.below(3) == 0 { stray_gap(edit rng) } else { "" }
+  for char in unicode.nfd(if rng.below(2) == 0 { unicode.upper(name) } else { name }).chars {
+    if char == ' ' {
+      for _ in 0..=rng.below(3) { typed += islands.pick(edit rng, spaces) }
+    } else {
+      typed.push_char(char)
+    }
+
+    if rng.below(4) == 0 { typed += islands.pick(edit rng, invisibles) }
+  }
+
+  typed + if rng.below(3) == 0 { stray_gap(edit rng) } else { "" }
+}
+
+test "however a name is mistyped, it's the same hotel, district or class" (seed: u64) {
+  var rng = random.new(seed)
+  with_server(() => {
+    head = log_in("head")
+    first = open_hotel(head, "first", "Côte Est", "Guest House")
+    _ = first.file("2027-01", 100)
+
+    // Half the time, only a return still has the spelling.
+    (district, class) = islands.pick(edit rng, [("Côte Est", "Guest House"), ("West", "Inn")])
+    _ = head.put("/hotels/{first.hotel}", hotel_form("Sea View", district, class))
+
+    form = hotel_form("Reef", mistyped(edit rng, "Côte Est"), mistyped(edit rng, "Guest House"))
+    reef = head.post("/hotels", form)
+    expect reef.text_at("district") == "Côte Est" and reef.text_at("class") == "Guest House"
+
+    twin = hotel_form(mistyped(edit rng, "Sea View"), "West", "Inn")
+    expect head.post("/hotels", twin).text_at("error") == "name_taken"
+    expect head.put("/hotels/{reef.text_at("id")}", twin).text_at("error") == "name_taken"
+
+    total = mistyped(edit rng, "Total")
+    for each in [hotel_form("Cove", total, "Inn"), hotel_form("Cove", "West", total)] {
+      expect head.post("/hotels", each).status() == 400
+    }
+  })
+}
+
+test "a name of nothing but spaces and invisible characters is refused as an empty one" (
+  seed: u64,
+) {
+  var rng = random.new(seed)
+  with_server(() => {
+    head = log_in("head")
+    for at in 0..3 {
+      replies = ["", stray_gap(edit rng)].map(typed => {
+        var names: List<Text> = ["Palms", "North", "Inn"]
+        names[at] = typed
+        head.post("/hotels", hotel_form(names[0], names[1], names[2]))
+      })
+
+      expect replies[1].status() == 400 and replies[1].body == replies[0].body
+    }
+  })
+}
+
 test "only the head invites, and a code works once" {
   with_server(() => {
     head = log_in("head")
