@@ -71,8 +71,13 @@
 - Every month of a table has to have at least one return.
 - A release has up to 20 tables, 36 months and 20,000 cells. The register holds 1,000 hotels, and
   none is ever removed.
-- Names are compared without regard to case. Two hotels can't share one, a district or a class keeps
-  the spelling that another hotel or any return has for it, and neither can be called Total.
+- Names of hotels, districts and classes are compared without regard to case. Any run of white space
+  counts as one space, and Unicode's default ignorable characters count as nothing. A name that's
+  nothing else is refused as an empty one is, and so is one with a tab or a mark of direction.
+- Two hotels can't share a name, a district or a class keeps the spelling that another hotel or any
+  return has for it, and neither can be called Total.
+- Names and returns that an earlier build stored stay as they are, even in two spellings. An amendment
+  may leave a hotel's name, district or class unchanged, or move it to the other spelling.
 - An invitation's code works once, within a week, for whoever holds it. So the head is trusted not to
   use one themselves. Someone who forgets their password is removed and invited again.
 - A head can remove any account but their own, including a former head's. Removing a head also removes

@@ -14,7 +14,21 @@ pub fn add_routes(edit router: http.Router<Text>) {
   router.write("PUT /hotels/:id", amend)
 }
 
-data HotelForm is Json { name: Name, district: Name, class: Name }
+// Names that differ only in case, in their spaces or in invisible characters have the same key.
+fn key_of(name: Str) -> Text {
+  var visible = ""
+  for char in name.chars {
+    if not unicode.is_default_ignorable(char) { visible.push_char(char) }
+  }
+
+  unicode.name_key(unicode.words(visible).join(" "))
+}
+
+// `Name` doesn't ask this, since an earlier build may have stored a name that's all invisible.
+type TypedName = Name
+  where key_of(it) != "", "must be 1 to 100 characters, with no space at either end"
+
+data HotelForm is Json { name: TypedName, district: TypedName, class: TypedName }
 data HotelView is Json { id: Text, name: Text, district: Text, class: Text }
 data Register is Json { hotels: List<HotelView> }
 
@@ -54,21 +68,33 @@ fn amend(caller: SignedIn<Text>, request: Request, id: Str, form: HotelForm) -> 
 
 // A hotel that was entered twice would count as two contributors, and "north" beside "North" would
 // split a district in two. So a name can't be repeated, and a spelling is kept for as long as
-// another hotel or any return has it.
+// another hotel or any return has it. What an amendment leaves as it is stays so, even if an
+// earlier build let it in beside another spelling.
 fn entry_for(state: State, viewer: Viewer, id: Str, form: HotelForm) -> Hotel {
+  stored = state.hotels.get(id)
   others = state.hotels.all().to_list().filter(((key, _)) => key != id).map(((_, hotel)) => hotel)
-  if spelling_among(others.map(other => other.name), form.name) is not none {
+  if stored?.name != some(form.name)
+      and spelling_among(others.map(other => other.name), form.name) is not none {
     fail error.conflict("Another hotel has that name.", code: "name_taken")
   }
 
-  is_total = [form.district, form.class].any(name => unicode.name_key(name) == "total")
+  is_total = [form.district, form.class].any(name => key_of(name) == "total")
   error.check(not is_total, "A district or a class can't be called Total.")
 
-  district = spelling_among(others.map(other => other.district), form.district)
-    else spelling_in_returns(state, viewer, form.district, filing => filing.district)
-  class = spelling_among(others.map(other => other.class), form.class)
-    else spelling_in_returns(state, viewer, form.class, filing => filing.class)
-  Hotel { name: form.name, district: district else form.district, class: class else form.class }
+  var hotel = Hotel { name: form.name, district: form.district, class: form.class }
+  if stored?.district != some(hotel.district) {
+    hotel.district = spelling_among(others.map(other => other.district), form.district)
+      else spelling_in_returns(state, viewer, form.district, filing => filing.district)
+      else form.district
+  }
+
+  if stored?.class != some(hotel.class) {
+    hotel.class = spelling_among(others.map(other => other.class), form.class)
+      else spelling_in_returns(state, viewer, form.class, filing => filing.class)
+      else form.class
+  }
+
+  hotel
 }
 
 fn spelling_in_returns(
@@ -83,7 +109,9 @@ fn spelling_in_returns(
   spelling_among(names.keys(), typed)
 }
 
+// An earlier build may have stored several, and then the one with the same spaces comes first.
 fn spelling_among(names: [Name], typed: Str) -> Name? {
-  key = unicode.name_key(typed)
-  names.first_where(name => unicode.name_key(name) == key)
+  key = key_of(typed)
+  alike = names.filter(name => key_of(name) == key)
+  alike.first_where(name => unicode.name_key(name) == unicode.name_key(typed)) else alike.first()
 }
