@@ -2,12 +2,7 @@
 
 ## Open questions
 
-- Should a dominated sum be protected over months that aren't a table's period? For now it isn't. A
-  quarter less January can give 205, of which one hotel has 203, and a table for February and March is
-  then refused for good.
-- Should a blank be shown after all, if cells that were hidden after it leave it protecting nothing by
-  itself? For now it stays hidden, which is the safer choice, and its explanation says what it would
-  have given away before.
+None.
 
 ## Rules that must always hold
 
@@ -54,6 +49,7 @@
 - A release may try 1,000,000 pairs of hotels for rule 10, on its largest figures first. After that,
   each cell that needs a try is hidden. Its explanation says that ruling a leak out would take too
   long, and names the districts, classes and months of which any leak would have one.
+- A blank stays hidden even if later blanks leave it protecting nothing by itself.
 - A further blank's explanation names what a reader would have if that one cell were shown, and leaves
   out any zeros that come with it. If that's no longer so of any secret, because of cells that were
   hidden after it, the explanation says what it would have given away before. A release keeps the

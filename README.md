@@ -157,13 +157,15 @@ both in the compiler and through the server's routes:
 - A release is still safe if the planner runs out of tries for pairs of hotels. It then hides cells
   that the plain planner would show, and their explanations say so. That takes hundreds of lone
   hotels that are often shut.
+- Stray spaces and invisible characters make no new hotel, district or class.
 - Who may call each route, that no invitation outlasts a head's removal, and what survives a crash or a race.
 
 **Not promised:** that a reader can't narrow a blank down to a range, or that hotels can't get further
 by pooling their figures. These sums also remain unprotected:
 
-- A district and class's sum that has enough hotels but a dominant one, over several months that
-  aren't a table's period. A quarter less January may give such a sum for February and March.
+- A district and class's sum that has enough hotels, so at least three, but a dominant one, over
+  several months that aren't a table's period. A quarter less January may give such a sum for February
+  and March.
 - A sum of three hotels or more, across several districts or classes, that no table shows, unless
   it's the blanks of one row or column, or has too few hotels that have all been in one district and
   class. A district's quarter less its January may give the sum of one inn and two villas, and each
