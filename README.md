@@ -156,9 +156,10 @@ both in the compiler and through the server's routes:
   says that it would have before further cells were hidden.
 - A release is still safe if the planner runs out of tries for pairs of hotels. It then hides cells
   that the plain planner would show, and their explanations say so. That takes hundreds of lone
-  hotels that are often shut.
+  hotels that are often shut or regraded.
 - Stray spaces and invisible characters make no new hotel, district or class.
-- Who may call each route, that no invitation outlasts a head's removal, and what survives a crash or a race.
+- Who may call each route, that no invitation outlasts a head's removal, and what survives a crash
+  or a race.
 
 **Not promised:** that a reader can't narrow a blank down to a range, or that hotels can't get further
 by pooling their figures. These sums also remain unprotected:
@@ -174,6 +175,6 @@ by pooling their figures. These sums also remain unprotected:
   table makes its months a period.
 
 Staging 20 tables for 150 hotels takes about 0.5 s. The largest release, in slow/largest.sh, takes
-about 20 s, and one of that size may need 1 GB. Approving takes as long again. Both grow with the
+about 15 s, and one of that size may need 1 GB. Approving takes as long again. Both grow with the
 published tables that overlap it, directly or through others: four such releases over nine years took
 the server to 1.7 GB, and a request may use 2 GB.
