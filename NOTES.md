@@ -2,7 +2,9 @@
 
 ## Open questions
 
-None.
+- Should a group's member stay protected after the thresholds are loosened enough to make it fit to
+  publish? For now it doesn't: a figure that no table had is judged under the thresholds in force, as
+  a district and class's sum is. With `subtotal` it was a blank, and so it stays hidden.
 
 ## Rules that must always hold
 
@@ -24,6 +26,10 @@ None.
     as 0. So no hotel can find another's figure by using its own. The number is two, whatever
     `MIN_CONTRIBUTORS` is.
 11. Nothing is published under thresholds looser than those in force when it's approved.
+12. No adding and subtracting of published figures gives a sensitive figure of a group's member, unless
+    earlier publications already gave it. That's each sensitive cell that a table would have if all its
+    groups were subtotals, in its own release and in later ones.
+13. A group's figure is the exact sum of the returns of just those members that the public is told of.
 
 ## Other rules
 
@@ -37,10 +43,18 @@ None.
 - A total is hidden like any other cell. Further blanks fall on the smaller figures first.
 - A hotel that's alone in a blank can't find a sensitive figure by subtracting its own from that
   row's or column's blanks.
+- A subtotal and its members are protected as a row and its total are. So are the blanks of the whole
+  row or column, apart from those under a visible subtotal, since a reader can subtract that.
+- What's left of a group's visible cell, after subtracting all that one other table of the same period
+  shows within it, is protected if it's unfit to publish. Either table may be the earlier. A cell is
+  within it if all its guests are, whatever its headings. Where a row's figure and a column's overlap
+  there, what's left after taking just the rows first, or just the columns first, is protected too.
 - A blank of an earlier publication stays hidden in later ones. If a sensitive cell can already be
-  worked out from earlier ones, as after the settings are tightened, staging fails with `already_known`.
-- If earlier publications already give a district and class's sum away, that alone refuses nothing,
-  and its other sums are still protected. It's `already_known` only if a new table has it as a cell.
+  worked out from earlier ones, as after the settings are tightened, staging fails with `already_known`,
+  and the message names the cell's row and column.
+- If earlier publications already give away a district and class's sum, or a member's figure, that alone
+  refuses nothing, and its other sums are still protected. It's `already_known` only if a new table has
+  it as a cell.
 - Where some months of a district and class have too few hotels between them, a cell is also hidden
   if it would give their difference, or any other combination of them. So is a cell for which ruling
   that out would take too long, which needs many hotels that take turns to open.
@@ -65,15 +79,21 @@ None.
   A correction keeps its district and class. A month with no return, including one that was
   withdrawn, takes the hotel's present ones.
 - Every month of a table has to have at least one return.
-- A release has up to 20 tables, 36 months and 20,000 cells. The register holds 1,000 hotels, and
-  none is ever removed.
-- Names of hotels, districts and classes are compared without regard to case. Any run of white space
-  counts as one space, and Unicode's default ignorable characters count as nothing. A name that's
+- A release has up to 20 tables, 36 months and 20,000 cells, counted as if every group were a subtotal.
+  The register holds 1,000 hotels, and none is ever removed.
+- A group is refused with `bad_group` if it has fewer than two members, or its side is by month. So it
+  is if a member is repeated on that side, or no hotel or return of any month has it, or if its name is
+  Total, another group's on that side, or one that could be a member there.
+- A group or a member with no returns in the period has no heading. A group that has one lists all its
+  members, and a release keeps its groups whatever happens to the register.
+- Names of hotels, districts, classes and groups are compared without regard to case. Any run of white
+  space counts as one space, and Unicode's default ignorable characters count as nothing. A name that's
   nothing else is refused as an empty one is, and so is one with a tab or a mark of direction.
 - Two hotels can't share a name, a district or a class keeps the spelling that another hotel or any
   return has for it, and neither can be called Total.
 - Names and returns that an earlier build stored stay as they are, even in two spellings. An amendment
-  may leave a hotel's name, district or class unchanged, or move it to the other spelling.
+  may leave a hotel's name, district or class unchanged, or move it to the other spelling. A group
+  with such a member holds both spellings, and lists both.
 - An invitation's code works once, within a week, for whoever holds it. So the head is trusted not to
   use one themselves. Someone who forgets their password is removed and invited again.
 - A head can remove any account but their own, including a former head's. Removing a head also removes
