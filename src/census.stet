@@ -40,19 +40,25 @@ pub fn Census.sums_in(self, frame: Frame) -> List<List<Sum>> {
       :month(block.month),
       :total,
     ]
-    in_columns = headings.filter_map(heading => columns.get(heading))
+    in_columns = headings.flat_map(heading => columns.get(heading) else [])
     for heading in headings {
-      i = rows.get(heading) else continue
-      for j in in_columns { sums[i][j].push(number) }
+      for i in rows.get(heading) else continue {
+        for j in in_columns { sums[i][j].push(number) }
+      }
     }
   }
 
   sums
 }
 
-// A frame has no heading twice.
-fn positions_of(headings: [Heading]) -> Map<Heading, Size> {
-  Map.of_pairs(List.filled_by(headings.size, at => (headings[at], Size(at))))
+// Where each heading's returns are counted: under itself, and under its group.
+fn positions_of(headings: [Heading]) -> Map<Heading, List<Size>> {
+  var positions = Map<Heading, List<Size>>()
+  for at, heading in headings {
+    for each in heading.members() + [heading] { positions.get_or_insert(each, []).push(at) }
+  }
+
+  positions
 }
 
 pub fn Census.returns_in(self, sum: [Size]) -> List<Return> {

@@ -1,7 +1,7 @@
 import random
 import time { YearMonth }
 import ./islands
-import ./layout { Dimension, Layout, Period }
+import ./layout { Dimension, Group, Layout, Period }
 import ./reader
 import ./suppression { Spot }
 import ./survey { Block, Name, Nights }
@@ -240,4 +240,56 @@ test "two hotels' sum that an earlier build published refuses nothing, and excus
   tables = compile(frames[1..], filed, Policy {}, islands.as_earlier(published))
   expect picture(tables[0]) == ["x x 820", "x x 2400", "1610 1610 3220"]
   expect picture(tables[1]) == ["x x x", "x x x", "2290 2290 4580"]
+}
+
+fn group(name: Name, members: List<Name>, subtotal: Bool = false) -> Group {
+  Group { name, members, subtotal }
+}
+
+fn by_district_in(row_groups: List<Group>) -> Layout {
+  Layout { ..by(:district, :class), row_groups }
+}
+
+// Each row's label, and then its figures.
+fn labelled(table: Table) -> List<Text> {
+  rows = picture(table)
+  List.filled_by(rows.size, at => "{table.frame.rows[at].label()} {rows[at]}")
+}
+
+fn steady_island() -> List<Return> {
+  hotels("East", "Inn", [1, 1, 1])
+    + hotels("North", "Inn", [10, 10, 10])
+    + hotels("South", "Inn", [100, 100, 100])
+    + hotels("West", "Villa", [1000, 1000, 1000])
+    + hotels("Hills", "Inn", [5, 5, 5], in_month: 2)
+    + hotels("Cays", "Inn", [5, 5, 5], in_month: 2)
+}
+
+test "a group replaces its members, and is sorted by its own name" {
+  layout = by_district_in([group("Rest", ["East", "West"])])
+  expect labelled(release([layout], steady_island())[0])
+    == ["North 30 0 30", "Rest 3 3000 3003", "South 300 0 300", "Total 333 3000 3333"]
+}
+
+test "a subtotal comes just after its members, and the total counts each return once" {
+  layout = by_district_in([group("Rest", ["East", "West"], subtotal: true)])
+  expect labelled(release([layout], steady_island())[0]) == [
+    "North 30 0 30",
+    "East 3 0 3",
+    "West 0 3000 3000",
+    "Rest 3 3000 3003",
+    "South 300 0 300",
+    "Total 333 3000 3333",
+  ]
+}
+
+test "a group or a member with no returns in the period has no heading" {
+  filed = steady_island()
+  unused = by_district_in([group("Away", ["Cays", "Hills"], subtotal: each(false, true))])
+  expect release([unused], filed) == release([by(:district, :class)], filed)
+
+  [table] = release([by_district_in([group("Up", ["East", "Hills"], subtotal: true)])], filed)
+    else panic("there's one table")
+  expect table.frame.rows.map(row => row.label())
+    == ["North", "South", "East", "Up", "West", "Total"]
 }

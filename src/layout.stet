@@ -31,10 +31,26 @@ pub fn months_in(periods: [Period]) -> List<YearMonth> {
   Set.of(periods.flat_map(period => period.months())).keys().sorted()
 }
 
-// A table as a statistician asks for it.
-pub data Layout { title: Name, rows: Dimension, columns: Dimension, period: Period }
+// Districts or classes that share a heading. Those of a `subtotal` keep their own as well.
+pub data Group { name: Name, members: List<Name>, subtotal: Bool }
 
-pub type Heading = district(Name) | class(Name) | month(YearMonth) | total
+// A table as a statistician asks for it. No two groups of one side share a member.
+pub data Layout {
+  title: Name,
+  rows: Dimension,
+  columns: Dimension,
+  period: Period,
+  row_groups: List<Group> = [],
+  column_groups: List<Group> = [],
+}
+
+pub type Heading =
+  | district(Name)
+  | class(Name)
+  | month(YearMonth)
+  | total
+  | districts(Group)
+  | classes(Group)
 
 pub fn Heading.covers(self, block: Block) -> Bool {
   match self {
@@ -42,6 +58,8 @@ pub fn Heading.covers(self, block: Block) -> Bool {
     :class(name) => block.class == name
     :month(month) => block.month == month
     :total => true
+    :districts(group) => group.members.has(block.district)
+    :classes(group) => group.members.has(block.class)
   }
 }
 
@@ -50,13 +68,24 @@ pub fn Heading.label(self) -> Text {
     :district(name) | :class(name) => name
     :month(month) => "{month}"
     :total => "Total"
+    :districts(group) | :classes(group) => group.name
+  }
+}
+
+// The headings that a group's members would have. Any other heading has none.
+pub fn Heading.members(self) -> List<Heading> {
+  match self {
+    :districts(group) => group.members.map(name => Heading.district(name))
+    :classes(group) => group.members.map(name => Heading.class(name))
+    :district(_) | :class(_) | :month(_) | :total => []
   }
 }
 
 // A table without its figures. Its last row and its last column are the totals.
 pub data Frame { title: Name, period: Period, rows: List<Heading>, columns: List<Heading> }
 
-// Has a heading for each district, class or month that has returns in the period.
+// Has a heading for each district, class, month or group that has returns in the period, unless a
+// group replaces it.
 pub fn Layout.frame(self, blocks: [Block]) -> Frame {
   claim promises.is_frame_for(result, self, blocks)
 
@@ -64,16 +93,42 @@ pub fn Layout.frame(self, blocks: [Block]) -> Frame {
   Frame {
     title: @title,
     period: @period,
-    rows: headings(@rows, in_period),
-    columns: headings(@columns, in_period),
+    rows: headings(@rows, @row_groups, in_period),
+    columns: headings(@columns, @column_groups, in_period),
   }
 }
 
-fn headings(dimension: Dimension, blocks: [Block]) -> List<Heading> {
-  claim promises.divides(result, dimension, blocks)
+fn headings(dimension: Dimension, groups: [Group], blocks: [Block]) -> List<Heading> {
+  claim promises.divides(result, dimension, groups, blocks)
 
-  distinct = Set.of(blocks.map(block => heading_of(dimension, block))).keys()
-  distinct.sorted_by(heading => heading.label()) + [Heading.total]
+  ungrouped = Set.of(blocks.map(block => heading_of(dimension, block))).keys()
+  kept = ungrouped.filter(heading => groups.all(group => group.subtotal or not group.has(heading)))
+  added = groups
+    .filter_map(group => group.heading(dimension))
+    .filter(heading => blocks.any(block => heading.covers(block)))
+  distinct = Set.of(kept + added).keys()
+  distinct.sorted_by(heading => position_of(heading, groups)) + [Heading.total]
+}
+
+fn Group.has(self, heading: Heading) -> Bool {
+  match heading {
+    :district(name) | :class(name) => @members.has(name)
+    :month(_) | :total | :districts(_) | :classes(_) => false
+  }
+}
+
+fn Group.heading(self, dimension: Dimension) -> Heading? {
+  match dimension {
+    :district => :districts(self)
+    :class => :classes(self)
+    :month => none
+  }
+}
+
+// Headings are sorted by their labels, except that a subtotal's members come just before it.
+fn position_of(heading: Heading, groups: [Group]) -> (Text, Int, Text) {
+  group = groups.first_where(group => group.has(heading)) else return (heading.label(), 1, "")
+  (Text(group.name), 0, heading.label())
 }
 
 fn heading_of(dimension: Dimension, block: Block) -> Heading {

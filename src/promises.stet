@@ -1,9 +1,9 @@
 // What a release promises, in the specification's words. compile.stet's claims use these terms.
 // They repeat a little of the code on purpose, so that one slip can't change both.
 import ./compile { Cell, Table }
-import ./layout { Dimension, Frame, Heading, Layout }
+import ./layout { Dimension, Frame, Group, Heading, Layout }
 import ./sensitivity { Policy }
-import ./survey { Block, Return }
+import ./survey { Block, Name, Return }
 
 pub spec fn is_under(heading: Heading, block: Block) -> Bool {
   match heading {
@@ -11,26 +11,41 @@ pub spec fn is_under(heading: Heading, block: Block) -> Bool {
     :class(name) => name == block.class
     :month(month) => month == block.month
     :total => true
+    :districts(group) => group.members.has(block.district)
+    :classes(group) => group.members.has(block.class)
   }
 }
 
-spec fn is_of(heading: Heading, dimension: Dimension) -> Bool {
+// It's of this dimension, and is either one of these groups or isn't replaced by one.
+spec fn is_of(heading: Heading, dimension: Dimension, groups: [Group]) -> Bool {
   match heading {
-    :district(_) => dimension is :district
-    :class(_) => dimension is :class
+    :district(name) => dimension is :district and not is_replaced(name, groups)
+    :class(name) => dimension is :class and not is_replaced(name, groups)
     :month(_) => dimension is :month
     :total => false
+    :districts(group) => dimension is :district and groups.has(group)
+    :classes(group) => dimension is :class and groups.has(group)
   }
 }
 
-// The total comes last. Each other heading is of this dimension, has some block under it and comes
-// just once, and no block is left without one.
-pub spec fn divides(headings: [Heading], dimension: Dimension, blocks: [Block]) -> Bool {
+spec fn is_replaced(name: Name, groups: [Group]) -> Bool {
+  any group in groups { not group.subtotal and group.members.has(name) }
+}
+
+// The total comes last. The others are just those of this dimension and these groups that have some
+// block under them. Each comes once, and no block is left without one.
+pub spec fn divides(
+  headings: [Heading],
+  dimension: Dimension,
+  groups: [Group],
+  blocks: [Block],
+) -> Bool {
   if headings.last() is not some(:total) { return false }
   parts = headings[..headings.size - 1]
   parts.all_distinct(heading => heading)
-    and (every heading in parts {
-      is_of(heading, dimension) and any block in blocks { is_under(heading, block) }
+    and (every heading: Heading {
+      parts.has(heading)
+        == (is_of(heading, dimension, groups) and any block in blocks { is_under(heading, block) })
     })
     and every block in blocks {
       any heading in parts { is_under(heading, block) }
@@ -42,8 +57,8 @@ pub spec fn is_frame_for(frame: Frame, layout: Layout, blocks: [Block]) -> Bool 
   in_period = blocks.filter(block => layout.period.from <= block.month <= layout.period.through)
   frame.title == layout.title
     and frame.period == layout.period
-    and divides(frame.rows, layout.rows, in_period)
-    and divides(frame.columns, layout.columns, in_period)
+    and divides(frame.rows, layout.rows, layout.row_groups, in_period)
+    and divides(frame.columns, layout.columns, layout.column_groups, in_period)
 }
 
 // The returns that a reader takes the cell in row `i` and column `j` to be about.

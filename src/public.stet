@@ -102,6 +102,7 @@ spec fn is_label(label: Str, heading: Heading) -> Bool {
     :district(name) | :class(name) => label == name
     :month(month) => label == "{month}"
     :total => label == "Total"
+    :districts(group) | :classes(group) => label == group.name
   }
 }
 
