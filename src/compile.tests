@@ -293,3 +293,37 @@ test "a group or a member with no returns in the period has no heading" {
   expect table.frame.rows.map(row => row.label())
     == ["North", "South", "East", "Up", "West", "Total"]
 }
+
+// Compiles each release with those before it published, and returns all their tables.
+fn in_turn(releases: [List<Layout>], filed: [Return]) -> List<Table> {
+  var published = List<Table>()
+  for layouts in releases {
+    frames = islands.frames_for(layouts, filed)
+    published += compile(frames, filed, Policy {}, islands.as_earlier(published))
+  }
+
+  published
+}
+
+test "three groupings don't add up to a member's sensitive total, in one release or in several" {
+  filed = hotels("East", "Inn", [10, 10, 10])
+    + hotels("East", "Resort", [900])
+    + hotels("North", "Inn", [1000, 1000, 1000])
+    + hotels("South", "Inn", [800, 800, 800])
+    + hotels("West", "Inn", [600, 600, 600])
+  pairings: List<List<Group>> = [
+    [group("ES", ["East", "South"]), group("NW", ["North", "West"])],
+    [group("EW", ["East", "West"]), group("NS", ["North", "South"])],
+    [group("EN", ["East", "North"]), group("SW", ["South", "West"])],
+  ]
+
+  layouts = pairings.map(row_groups => Layout { ..by(:district, :month), row_groups })
+  tables = in_turn(if each(true, false) { [layouts] } else { layouts.map(one => [one]) }, filed)
+  expect tables.map(table => labelled(table)) == [
+    ["ES 3330 3330", "NW 4800 4800", "Total 8130 8130"],
+    ["EW 2730 2730", "NS 5400 5400", "Total 8130 8130"],
+    ["EN x x", "SW x x", "Total 8130 8130"],
+  ]
+
+  expect tables[2].cells[1][0].blank is some(:protects(:member(_, :district("East"), _)))
+}

@@ -40,16 +40,20 @@ test "a reader who has several releases finds no more" (seed: u64) {
   }
 }
 
-test "nothing is hidden if every block is fit to publish" (seed: u64) {
-  var rng = random.new(seed)
-  filed = random_island(edit rng).flat_map(each => {
+// Makes three equal hotels of each one, all with guests.
+fn tripled(filed: [Return]) -> List<Return> {
+  filed.flat_map(each => {
     ["a", "b", "c"].map(twin => Return {
       ..each,
       hotel: "{each.hotel}{twin}",
       nights: each.nights + 1,
     })
   })
+}
 
+test "nothing is hidden if every block is fit to publish" (seed: u64) {
+  var rng = random.new(seed)
+  filed = tripled(random_island(edit rng))
   for table in compile.compile(random_frames(edit rng, filed), filed, Policy {}) {
     expect table.cells.all(row => row.all(cell => cell.blank is none))
   }
@@ -136,15 +140,52 @@ test "the reason for each further blank is true" (seed: u64) {
   }
 }
 
+fn check_blanks(tables: [Table], earlier: [Table], filed: [Return], policy: Policy) {
+  frames = tables.map(table => table.frame)
+  blanks = reader.cells_of(tables, filed).filter(cell => cell.figure is none)
+  expect Set.of(blanks.map(cell => cell.counts))
+    == Set.of(plain_planner.blanks_for(frames, earlier, filed, policy).keys())
+}
+
 test "a release has just the blanks that a plain planner chooses" (seed: u64) {
   var rng = random.new(seed), earlier = List<Table>()
   policy = random_policy(edit rng)
   (filed, releases) = islands.any_island(edit rng, policy)
   for frames in releases {
     tables = compile.compile(frames, filed, policy, as_earlier(earlier)) catch _ { continue }
-    blanks = reader.cells_of(tables, filed).filter(cell => cell.figure is none)
-    expect Set.of(blanks.map(cell => cell.counts))
-      == Set.of(plain_planner.blanks_for(frames, earlier, filed, policy).keys())
+    check_blanks(tables, earlier, filed, policy)
     earlier += tables
   }
+}
+
+// The thresholds may change between releases, so that a member is already known when it turns out
+// to be sensitive.
+test "grouped tables give nothing away, and have a plain planner's blanks and true reasons" (
+  seed: u64,
+) {
+  var rng = random.new(seed), earlier = List<Table>()
+  var policy = random_policy(edit rng)
+  (filed, releases) = islands.grouped_island(edit rng, policy)
+  for frames in releases {
+    if rng.below(6) == 0 { policy = random_policy(edit rng) }
+    tables = compile.compile(frames, filed, policy, as_earlier(earlier)) catch refusal {
+      check_refusal(frames[refusal.spot.table], refusal.spot, earlier, filed, policy)
+      continue
+    }
+
+    check_release(tables, earlier, filed, policy)
+    reasons.check_reasons(Case { tables, earlier, filed, policy })
+    check_blanks(tables, earlier, filed, policy)
+    earlier += tables
+  }
+}
+
+test "nothing is hidden in grouped tables either, if every block is fit to publish" (seed: u64) {
+  var rng = random.new(seed), earlier = List<Table>()
+  (sparse, releases) = islands.grouped_island(edit rng, Policy {})
+  for frames in releases {
+    earlier += compile.compile(frames, tripled(sparse), Policy {}, as_earlier(earlier))
+  }
+
+  expect earlier.all(table => table.blank_count() == 0)
 }

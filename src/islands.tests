@@ -3,7 +3,7 @@ import random { Rng }
 import time { YearMonth }
 import ./census { Census }
 import ./compile { Table }
-import ./layout { Dimension, Frame, Layout, Period }
+import ./layout { Dimension, Frame, Group, Layout, Period }
 import ./sensitivity { Policy }
 import ./suppression { EarlierTable }
 import ./survey { Block, Name, Nights, Return }
@@ -261,6 +261,70 @@ pub fn any_island(edit rng: Rng, policy: Policy) -> (List<Return>, List<List<Fra
       (filed, List.filled_by(3, _ => random_frames(edit rng, filed)))
     }
   }
+}
+
+// Six districts, most of which are too small or too lopsided to publish in some class.
+fn scattered_island(edit rng: Rng, policy: Policy) -> List<Return> {
+  (class_count, month_count) = (1 + rng.below(3), 1 + rng.below(2))
+  enough = Int(policy.min_contributors)
+  var filed = List<Return>()
+  for district in districts + [Name("Capital"), Name("Hills")] {
+    for class in classes[..class_count] {
+      size = pick(edit rng, [0, 10, 10, 20, 20, 50, 50, 100])
+      for hotel in 0..pick(edit rng, [0, 0, 1, 2, 2, enough, enough, enough]) {
+        times = if rng.below(8) == 0 { 12 } else { 1 }
+        for number in 1..=month_count {
+          filed.push(Return {
+            hotel: "{district} {class} {hotel}",
+            block: Block { month: month(number), district, class },
+            nights: if rng.below(15) == 0 { 0 } else { Nights(size * times) },
+          })
+        }
+      }
+    }
+  }
+
+  rng.shuffle(edit filed)
+  filed
+}
+
+// Up to two groups. A member may have no returns, as Cays never does.
+fn random_groups(edit rng: Rng, side: Dimension, filed: [Return]) -> List<Group> {
+  if side is :month or rng.below(3) == 0 { return [] }
+  names = filed.map(each => if side is :district { each.block.district } else { each.block.class })
+  var left = Set.of(names + [Name("Cays")]).keys(), groups = List<Group>()
+  rng.shuffle(edit left)
+  for name in [Name("Coast"), Name("Rest")][..1 + rng.below(2)] {
+    if left.size < 2 { break }
+    members = left.split_off(left.size - 2 - rng.below(min(left.size - 1, 3))).sorted()
+    groups.push(Group { name, members, subtotal: false })
+  }
+
+  groups
+}
+
+pub fn with_groups(edit rng: Rng, layout: Layout, filed: [Return]) -> Layout {
+  row_groups = random_groups(edit rng, layout.rows, filed)
+  Layout { ..layout, row_groups, column_groups: random_groups(edit rng, layout.columns, filed) }
+}
+
+// An island, and three releases whose tables are grouped in different ways, or not at all. Most of
+// them share a period.
+pub fn grouped_island(edit rng: Rng, policy: Policy) -> (List<Return>, List<List<Frame>>) {
+  filed = match rng.below(6) {
+    0 => random_island(edit rng)
+    1 => thin_island(edit rng, policy)
+    else => scattered_island(edit rng, policy)
+  }
+
+  shared = Period { from: month(1), through: month(1 + rng.below(2)) }
+  releases = List.filled_by(3, _ => List.filled_by(1 + rng.below(2), _ => {
+    period = if rng.below(5) == 0 { random_period(edit rng, 3) } else { shared }
+    layout = random_layout(edit rng, period)
+    with_groups(edit rng, layout, filed).frame(filed.map(each => each.block))
+  }))
+
+  (filed, releases)
 }
 
 // One district and class, with these hotels open in each month. A month's block has its position.

@@ -72,6 +72,21 @@ pub fn Heading.label(self) -> Text {
   }
 }
 
+// A group's label with its members, as in "Rest (East + South)".
+pub fn Heading.full_label(self) -> Text {
+  match self {
+    :districts(group) | :classes(group) => "{group.name} ({group.members.join(" + ")})"
+    :district(_) | :class(_) | :month(_) | :total => @label()
+  }
+}
+
+pub fn Heading.group(self) -> Group? {
+  match self {
+    :districts(group) | :classes(group) => group
+    :district(_) | :class(_) | :month(_) | :total => none
+  }
+}
+
 // The headings that a group's members would have. Any other heading has none.
 pub fn Heading.members(self) -> List<Heading> {
   match self {
@@ -83,6 +98,23 @@ pub fn Heading.members(self) -> List<Heading> {
 
 // A table without its figures. Its last row and its last column are the totals.
 pub data Frame { title: Name, period: Period, rows: List<Heading>, columns: List<Heading> }
+
+pub fn Frame.has_groups(self) -> Bool {
+  (@rows + @columns).any(heading => heading.group() is not none)
+}
+
+// It has the headings that this one would have if all its groups were subtotals.
+pub fn Frame.with_members(self, blocks: [Block]) -> Frame {
+  in_period = blocks.filter(block => @period.has(block.month))
+  Frame { ..self, rows: with_members(@rows, in_period), columns: with_members(@columns, in_period) }
+}
+
+fn with_members(headings: [Heading], blocks: [Block]) -> List<Heading> {
+  headings.flat_map(heading => {
+    if heading.group()?.subtotal != some(false) { return [heading] }
+    heading.members().filter(member => blocks.any(block => member.covers(block))) + [heading]
+  })
+}
 
 // Has a heading for each district, class, month or group that has returns in the period, unless a
 // group replaces it.

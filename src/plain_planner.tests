@@ -28,8 +28,9 @@ pub fn blanks_for(
     Map.of(cells.filter(cell => says_too_much(cell, filed, policy)), cell => (cell, Hiding {}))
 
   earlier_cells = reader.cells_of(earlier, filed)
-  periods = (frames + earlier.map(table => table.frame)).map(frame => frame.period)
-  secrets = hidden.keys()
+  all_frames = frames + earlier.map(table => table.frame)
+  periods = all_frames.map(frame => frame.period)
+  secrets = reader.sensitive_cells(all_frames, filed, policy)
     + earlier_cells.filter(cell => cell.figure is none).map(cell => cell.counts)
     + reader.sensitive_sums(periods, filed, policy)
   sparse = reader.sparse_groups(filed, policy.min_contributors)

@@ -18,6 +18,13 @@ fn is_under(heading: Heading, block: Block) -> Bool {
     or heading == :district(block.district)
     or heading == :class(block.class)
     or heading == :month(block.month)
+    or members_of(heading).any(member => is_under(member, block))
+}
+
+fn members_of(heading: Heading) -> List<Heading> {
+  if heading is :districts(group) { return group.members.map(name => Heading.district(name)) }
+  if heading is :classes(group) { return group.members.map(name => Heading.class(name)) }
+  []
 }
 
 pub fn counts_in(period: Period, row: Heading, column: Heading, filed: [Return]) -> List<Int> {
@@ -250,6 +257,20 @@ pub fn sensitive_sums(periods: [Period], filed: [Return], policy: Policy) -> Lis
     .filter(counts => says_too_much(counts, filed, policy))
 }
 
+// Each sensitive cell that these tables would have if all their groups were subtotals.
+pub fn sensitive_cells(frames: [Frame], filed: [Return], policy: Policy) -> List<List<Int>> {
+  var cells = List<List<Int>>()
+  for Frame { period, rows, columns, .. } in frames {
+    for row in rows + rows.flat_map(each => members_of(each)) {
+      for column in columns + columns.flat_map(each => members_of(each)) {
+        cells.push(counts_in(period, row, column, filed))
+      }
+    }
+  }
+
+  cells.filter(counts => says_too_much(counts, filed, policy))
+}
+
 // Checks every rule of a release that follows these others. They may have had other thresholds, or
 // none at all, so what they've already given away isn't held against it.
 pub fn check_release(tables: [Table], earlier: [Table], filed: [Return], policy: Policy) {
@@ -273,7 +294,7 @@ pub fn check_release(tables: [Table], earlier: [Table], filed: [Return], policy:
     .filter(blanks => is_telling(blanks, filed, policy))
     .map(blanks => added(blanks, filed))
   secrets = earlier_cells.filter(cell => cell.figure is none).map(cell => cell.counts)
-    + cells.map(cell => cell.counts).filter(counts => says_too_much(counts, filed, policy))
+    + sensitive_cells((earlier + tables).map(table => table.frame), filed, policy)
     + remainders
     + sensitive_sums((earlier + tables).map(table => table.frame.period), filed, policy)
     + months_with_too_few(filed, policy.min_contributors)

@@ -72,6 +72,9 @@ fn Case.parts(self, secret: Secret, cell: Seen) -> List<Seen> {
     :cell(spot) => [seen_at(@tables, spot, @filed)]
     :earlier_blank(_, spot) => [seen_at(@earlier, spot, @filed)]
     :block(block) => [@seen_of(block)]
+    :member(period, row, column) => [
+      Seen { counts: counts_in(period, row, column, @filed), figure: none },
+    ]
     :scattered(blocks) => blocks.map(block => @seen_of(block))
     :suspected(_) => panic("these islands are too small to run out of tries")
     :series(district, class, months) | :combination(district, class, months) => months.map(

@@ -2,6 +2,7 @@
 import json { Json }
 import time { YearMonth }
 import ./compile { Cell, Reason, Table }
+import ./layout { Period }
 import ./sensitivity { Policy }
 import ./suppression { Secret, Spot }
 import ./survey { Block }
@@ -68,9 +69,9 @@ fn describe(secret: Secret) -> Text {
     :earlier_blank(publication, spot) => "{locate(spot)} of “{publication}”, which is published"
     :block(block) => "{block.district} / {block.class} in {block.month}, which is sensitive"
     :blanks_in_row(table, row) =>
-      "the sum of the other blanks in row {row.label()} of table {table + 1}"
+      "the sum of the other blanks in row {row.full_label()} of table {table + 1}"
     :blanks_in_column(table, column) => {
-      "the sum of the other blanks in column {column.label()} of table {table + 1}"
+      "the sum of the other blanks in column {column.full_label()} of table {table + 1}"
     }
     :series(district, class, months) => "{district} / {class} in {listed(months)}, taken together"
     :combination(district, class, months) => {
@@ -78,6 +79,9 @@ fn describe(secret: Secret) -> Text {
     }
     :scattered(blocks) => "a sum or other combination of {places_of(blocks)}"
     :suspected(blocks) => "a figure of one hotel or two, with guests from {places_of(blocks)}"
+    :member(period, row, column) => {
+      "{row.full_label()} / {column.full_label()} in {span(period)}, which is sensitive"
+    }
   }
 }
 
@@ -94,6 +98,14 @@ fn listed(months: [YearMonth]) -> Text {
   labels[..labels.size - 1].join(", ") + " and " + labels[labels.size - 1]
 }
 
+fn span(period: Period) -> Text {
+  if period.from == period.through {
+    "{period.from}"
+  } else {
+    "{period.from} through {period.through}"
+  }
+}
+
 fn locate(spot: Spot) -> Text {
-  "{spot.row.label()} / {spot.column.label()} in table {spot.table + 1}"
+  "{spot.row.full_label()} / {spot.column.full_label()} in table {spot.table + 1}"
 }

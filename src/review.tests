@@ -1,3 +1,5 @@
+import ./layout { Group, Heading }
+
 fn month(number: time.Month) -> YearMonth { YearMonth { year: 2026, month: number } }
 
 const spot = Spot { table: 1, row: :district("North"), column: :total }
@@ -19,6 +21,16 @@ test "a secret of several districts or classes names the months of each" {
 
   expect describe(:scattered(blocks))
     == "a sum or other combination of East / Inn in 2026-01 and 2026-03; East / Villa in 2026-02"
+}
+
+const rest = Heading.districts(Group { name: "Rest", members: ["East", "South"], subtotal: false })
+
+test "a secret of a group, or of its member, names the districts or classes" {
+  expect describe(:cell(Spot { ..spot, row: rest })) == "Rest (East + South) / Total in table 2"
+  expect describe(:member(Period { from: month(1), through: month(1) }, :district("East"), :total))
+    == "East / Total in 2026-01, which is sensitive"
+  expect describe(:member(Period { from: month(1), through: month(3) }, rest, :class("Inn")))
+    == "Rest (East + South) / Inn in 2026-01 through 2026-03, which is sensitive"
 }
 
 test "each kind of blank has its own explanation, with the release's thresholds" {

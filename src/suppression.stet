@@ -5,7 +5,7 @@
 // out either, since whoever had it would have the secret too.
 import time { YearMonth }
 import ./census { Census, Sum }
-import ./layout { Frame, Heading }
+import ./layout { Frame, Heading, Period }
 import ./outsider { Doubt, Outsider }
 import ./pairs { Finding, PairBlocks }
 import ./sensitivity { Policy }
@@ -26,6 +26,7 @@ pub type Secret =
   | combination(district: Name, class: Name, months: List<YearMonth>)  // such as their difference
   | scattered(List<Block>)  // any combination of them, from several districts or classes
   | suspected(List<Block>)  // any combination of two hotels that has one of them, if there is one
+  | member(period: Period, row: Heading, column: Heading)  // a cell, if its groups were subtotals
 
 // A table that readers already have. It's number `table` in the publication with that title.
 pub data EarlierTable { publication: Name, table: Size, frame: Frame, figures: List<List<Int?>> }
@@ -60,8 +61,10 @@ pub fn plan(
     if secret is :cell(spot) and reader.knows(sum) { fail AlreadyKnown { spot } }
   }
 
+  all_frames = frames + earlier.map(table => table.frame)
   planner.add_sensitive_blocks()
-  planner.add_dominated_sums(frames + earlier.map(table => table.frame))
+  planner.add_dominated_sums(all_frames)
+  planner.add_sensitive_members(all_frames.filter(frame => frame.has_groups()))
 
   // A round only adds blanks, so what one has protected stays safe, and the next needn't watch it.
   // There's no new secret without a new blank, so this ends.
@@ -152,6 +155,19 @@ fn Planner.add_sensitive_blocks(edit self) {
 fn Planner.add_dominated_sums(edit self, frames: [Frame]) {
   for sum in series.dominated_sums(@census, Set.of(frames.map(frame => frame.period)), @policy) {
     _ = @secrets.get_or_insert(sum, @secret_for(sum))
+  }
+}
+
+// Protects each sensitive cell that these tables would have if all their groups were subtotals.
+fn Planner.add_sensitive_members(edit self, frames: [Frame]) {
+  for frame in frames {
+    full = frame.with_members(@census.blocks)
+    for i, sums in @census.sums_in(full) {
+      for j, sum in sums {
+        if @secrets.has(sum) or @candidates.has(sum) or not @is_sensitive([sum]) { continue }
+        @secrets[sum] = :member(full.period, full.rows[i], full.columns[j])
+      }
+    }
   }
 }
 
@@ -253,7 +269,7 @@ fn Planner.holds(self, cover: Cover, sum: Sum, public: Outsider) -> Bool {
       others.flat_map(part => part).sorted() == cover.blocks
         and public.is_settled_by(doubt, cover.blocks)
     }
-    :cell(_) | :earlier_blank(_, _) | :block(_) | :series(_, _, _) =>
+    :cell(_) | :earlier_blank(_, _) | :block(_) | :series(_, _, _) | :member(_, _, _) =>
       public.is_settled_by(doubt, cover.blocks)
   }
 }
