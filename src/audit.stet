@@ -3,6 +3,7 @@
 import random
 import ./census { Census, Sum }
 import ./deduction { Amount, Area }
+import ./group_audit
 import ./layout { Frame, Period }
 import ./outsider { Coefficient, Outsider, prime }
 import ./publication { PublicTable }
@@ -60,14 +61,20 @@ fn withstands_reader(
     return false
   }
 
-  secrets =
-    blanks + deduction.cells_of(earlier, are_shown: false) + sensitive_sums(public, filed, policy)
+  secrets = blanks
+    + deduction.cells_of(earlier, are_shown: false)
+    + sensitive_sums(public, filed, policy)
+    + group_audit.members_secrets(public, filed, policy)
   prove every area: Area {
     if is_blank_in(earlier, area) { secrets.has(area) }
   }
 
   prove every area: Area {
     if is_sensitive(area, public, filed, policy) { secrets.has(area) }
+  }
+
+  prove every area: Area {
+    if group_audit.is_members_secret(area, public, filed, policy) { secrets.has(area) }
   }
 
   for seed in 0..max_shifts {
@@ -90,7 +97,8 @@ pub spec fn hides_blanks(table: PublicTable, public: [PublicTable], filed: [Retu
 }
 
 // No earlier blank can be worked out, nor a district and class's sum that's unfit to publish, over
-// one month or a table's period. The exception is one that `Knowledge` finds in the earlier tables.
+// one month or a table's period, nor a sensitive figure of a group's member. The exception is one
+// that `Knowledge` finds in the earlier tables.
 spec fn hides_secrets(
   tables: [PublicTable],
   earlier: [PublicTable],
@@ -98,7 +106,9 @@ spec fn hides_secrets(
   policy: Policy,
 ) -> Bool {
   every area: Area {
-    if is_blank_in(earlier, area) or is_sensitive(area, earlier + tables, filed, policy) {
+    if is_blank_in(earlier, area)
+        or is_sensitive(area, earlier + tables, filed, policy)
+        or group_audit.is_members_secret(area, earlier + tables, filed, policy) {
       Knowledge(earlier, filed).has(area)
         or not deduction.can_be_worked_out(area, earlier + tables, filed)
     }

@@ -35,8 +35,10 @@ fn is_safe(tables: [Table], earlier: [Table], filed: [Return], policy: Policy) -
   before = reader.known_from(reader.cells_of(earlier, filed))
   after = reader.known_from(reader.cells_of(earlier + tables, filed))
   shut = reader.shut_sums(filed)
-  periods = (earlier + tables).map(table => table.frame.period)
-  others = blanks_of(earlier, filed) + reader.sensitive_sums(periods, filed, policy)
+  frames = (earlier + tables).map(table => table.frame)
+  others = blanks_of(earlier, filed)
+    + reader.sensitive_sums(frames.map(frame => frame.period), filed, policy)
+    + reader.sensitive_cells(frames, filed, policy, members_only: true)
   sparse = reader.sparse_groups(filed, policy.min_contributors)
   readers = [(before, after), (algebra.echelon(before + shut), algebra.echelon(after + shut))]
 
@@ -52,10 +54,8 @@ fn blanks_of(tables: [Table], filed: [Return]) -> List<List<Int>> {
 }
 
 // Some releases are published with their slips, so later ones meet sums that are known.
-test "the audit passes just the releases that the reader finds nothing in" (seed: u64) {
-  var rng = random.new(seed), earlier = List<Table>()
-  policy = islands.random_policy(edit rng)
-  (filed, releases) = islands.any_island(edit rng, policy)
+fn check_audit(edit rng: Rng, releases: [List<Frame>], filed: [Return], policy: Policy) {
+  var earlier = List<Table>()
   for frames in releases {
     planned = compile.compile(frames, filed, policy, islands.as_earlier(earlier)) catch _ {
       continue
@@ -65,4 +65,18 @@ test "the audit passes just the releases that the reader finds nothing in" (seed
     expect audited(tables, earlier, filed, policy) == is_safe(tables, earlier, filed, policy)
     earlier += if rng.below(3) == 0 { tables } else { planned }
   }
+}
+
+test "the audit passes just the releases that the reader finds nothing in" (seed: u64) {
+  var rng = random.new(seed)
+  policy = islands.random_policy(edit rng)
+  (filed, releases) = islands.any_island(edit rng, policy)
+  check_audit(edit rng, releases, filed, policy)
+}
+
+test "the audit passes just the grouped releases that the reader finds nothing in" (seed: u64) {
+  var rng = random.new(seed)
+  policy = islands.random_policy(edit rng)
+  (filed, releases) = islands.grouped_island(edit rng, policy)
+  check_audit(edit rng, releases, filed, policy)
 }

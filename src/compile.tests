@@ -326,4 +326,9 @@ test "three groupings don't add up to a member's sensitive total, in one release
   ]
 
   expect tables[2].cells[1][0].blank is some(:protects(:member(_, :district("East"), _)))
+
+  // The audit wouldn't let the last table through without its blanks.
+  careless = public_forms(release(layouts[2..], filed))
+  expect audit.passes(careless, [], filed, Policy {})
+  expect not audit.passes(careless, public_forms(tables[..2]), filed, Policy {})
 }

@@ -258,11 +258,18 @@ pub fn sensitive_sums(periods: [Period], filed: [Return], policy: Policy) -> Lis
 }
 
 // Each sensitive cell that these tables would have if all their groups were subtotals.
-pub fn sensitive_cells(frames: [Frame], filed: [Return], policy: Policy) -> List<List<Int>> {
+pub fn sensitive_cells(
+  frames: [Frame],
+  filed: [Return],
+  policy: Policy,
+  members_only: Bool = false,
+) -> List<List<Int>> {
   var cells = List<List<Int>>()
   for Frame { period, rows, columns, .. } in frames {
+    members = (rows + columns).flat_map(each => members_of(each))
     for row in rows + rows.flat_map(each => members_of(each)) {
       for column in columns + columns.flat_map(each => members_of(each)) {
+        if members_only and not members.has(row) and not members.has(column) { continue }
         cells.push(counts_in(period, row, column, filed))
       }
     }

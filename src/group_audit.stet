@@ -1,0 +1,105 @@
+// Lists the sensitive figures of groups' members, for the audit to check that none can be found.
+import ./deduction { Area }
+import ./layout { Frame, Heading, Period }
+import ./promises
+import ./publication { PublicTable }
+import ./sensitivity { Policy }
+import ./survey { Return }
+
+// It's unfit to publish, and one of these tables would have it in a member's row or column if all
+// its groups were subtotals.
+pub spec fn is_members_secret(
+  area: Area,
+  public: [PublicTable],
+  filed: [Return],
+  policy: Policy,
+) -> Bool {
+  is_unfit(area, filed, policy) and any table in public { is_members_cell(area, table.frame) }
+}
+
+spec fn is_members_cell(area: Area, frame: Frame) -> Bool {
+  (in_rows, in_columns) = (is_member(area.row, frame.rows), is_member(area.column, frame.columns))
+  area.period == frame.period
+    and (in_rows or in_columns)
+    and (in_rows or frame.rows.has(area.row))
+    and (in_columns or frame.columns.has(area.column))
+}
+
+spec fn is_member(member: Heading, headings: [Heading]) -> Bool {
+  any heading in headings {
+    match (heading, member) {
+      (:districts(group), :district(name)) | (:classes(group), :class(name)) =>
+        group.members.has(name)
+      else => false
+    }
+  }
+}
+
+spec fn is_unfit(area: Area, filed: [Return], policy: Policy) -> Bool {
+  summed = filed
+    .filter(each => {
+      area.period.from <= each.block.month <= area.period.through
+        and promises.is_under(area.row, each.block)
+    })
+    .filter(each => promises.is_under(area.column, each.block))
+  not sensitivity.is_fit_to_publish(summed, policy)
+}
+
+pub fn members_secrets(public: [PublicTable], filed: [Return], policy: Policy) -> List<Area> {
+  claim every area: Area {
+    if is_members_secret(area, public, filed, policy) { result.has(area) }
+  }
+
+  var found = List<Area>()
+  for table in public { found += secrets_in(table.frame, filed, policy) }
+
+  found
+}
+
+fn secrets_in(frame: Frame, filed: [Return], policy: Policy) -> List<Area> {
+  claim every area: Area {
+    if is_members_cell(area, frame) and is_unfit(area, filed, policy) { result.has(area) }
+  }
+
+  (rows, columns) = (members_in(frame.rows), members_in(frame.columns))
+  unfit_among(frame.period, rows, frame.columns + columns, filed, policy)
+    + unfit_among(frame.period, frame.rows, columns, filed, policy)
+}
+
+fn members_in(headings: [Heading]) -> List<Heading> {
+  claim every member: Heading {
+    if is_member(member, headings) { result.has(member) }
+  }
+
+  headings.flat_map(heading => heading.members())
+}
+
+fn unfit_among(
+  period: Period,
+  rows: [Heading],
+  columns: [Heading],
+  filed: [Return],
+  policy: Policy,
+) -> List<Area> {
+  claim every row in rows {
+    every column in columns {
+      if is_unfit(Area { period, row, column }, filed, policy) {
+        result.has(Area { period, row, column })
+      }
+    }
+  }
+
+  if columns.is_empty() { return [] }
+  var found = List<Area>()
+  for row in rows {
+    in_row = filed.filter(each => period.has(each.block.month) and row.covers(each.block))
+    for column in columns {
+      summed = in_row.filter(each => column.covers(each.block))
+      if sensitivity.risk_of(summed, policy) is not none {
+        found.push(Area { period, row, column })
+      }
+    }
+  }
+
+  found
+}
