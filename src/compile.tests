@@ -332,3 +332,38 @@ test "three groupings don't add up to a member's sensitive total, in one release
   expect audit.passes(careless, [], filed, Policy {})
   expect not audit.passes(careless, public_forms(tables[..2]), filed, Policy {})
 }
+
+// The first column of a table of districts A to E, in which Rest is a subtotal of A, B and C.
+fn with_subtotal(figures: [List<Nights>]) -> List<Cell> {
+  districts: List<Name> = ["A", "B", "C", "D", "E"]
+  var filed = hotels("Z", "Inn", [900, 900, 900])
+  for at, district in districts { filed += hotels(district, "Inn", figures[at]) }
+
+  layout = by_district_in([group("Rest", districts[..3].sorted(), subtotal: true)])
+  release([layout], filed)[0].cells.map(row => row[0])
+}
+
+// The rows come in the order D, E, A, B, C, Rest, Z and Total.
+fn shown_with_subtotal(figures: [List<Nights>]) -> Text {
+  with_subtotal(figures).map(cell => cell.shown().map(nights => "{nights}") else "x").join(" ")
+}
+
+test "what a subtotal's blanks add up to is protected, as a column's is" {
+  expect shown_with_subtotal([[50, 50], [60, 60], [100; 3], [200; 3], [300; 3]])
+    == "600 900 x x 300 520 2700 4720"
+
+  // Everyone would know that the large hotel had nearly 830.
+  lopsided: List<List<Nights>> = [[800], [10, 10, 10], [200; 3], [300; 3], [400; 3]]
+  expect shown_with_subtotal(lopsided) == "900 1200 x x x 1430 2700 6230"
+  expect with_subtotal(lopsided)[4].blank
+    is some(:protects(:blanks_under(_, [:district("A"), :district("B")])))
+
+  // The hotel that's alone could find the cell of the other two.
+  expect shown_with_subtotal([[50], [60, 60], [100; 3], [200; 3], [300; 3]])
+    == "600 900 x x x 470 2700 4670"
+}
+
+test "the blanks outside a visible subtotal aren't covered by those inside it" {
+  expect shown_with_subtotal([[500, 500], [600, 600], [700; 3], [800], [10, 10, 10]])
+    == "x x x x 2100 4300 x 7830"
+}

@@ -173,6 +173,10 @@ test "grouped tables give nothing away, and have a plain planner's blanks and tr
       continue
     }
 
+    if earlier.is_empty() {
+      for table in tables { check_table(table, filed, policy) }
+    }
+
     check_release(tables, earlier, filed, policy)
     reasons.check_reasons(Case { tables, earlier, filed, policy })
     check_blanks(tables, earlier, filed, policy)

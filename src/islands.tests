@@ -297,7 +297,7 @@ fn random_groups(edit rng: Rng, side: Dimension, filed: [Return]) -> List<Group>
   for name in [Name("Coast"), Name("Rest")][..1 + rng.below(2)] {
     if left.size < 2 { break }
     members = left.split_off(left.size - 2 - rng.below(min(left.size - 1, 3))).sorted()
-    groups.push(Group { name, members, subtotal: false })
+    groups.push(Group { name, members, subtotal: rng.below(2) == 0 })
   }
 
   groups

@@ -10,10 +10,7 @@ import ./survey { Return }
 
 // Why a figure was hidden: what the reader had when it was offered, and the lines whose blanks' sum
 // it would have given them.
-pub data Hiding { known: List<List<Int>> = [], remainders: List<Secret> = [] }
-
-// A row or a column, with its total last.
-data Line { name: Secret, cells: List<List<Int>> }
+pub data Hiding { known: List<List<Int>> = [], remainders: List<Secret?> = [] }
 
 // Returns the `counts` of each cell that has to be hidden.
 pub fn blanks_for(
@@ -22,8 +19,7 @@ pub fn blanks_for(
   filed: [Return],
   policy: Policy,
 ) -> Map<List<Int>, Hiding> {
-  lines = lines_in(frames, filed)
-  cells = Set.of(lines.flat_map(line => line.cells)).keys()
+  cells = Set.of(frames.flat_map(frame => cells_in(frame, filed))).keys()
   var hidden =
     Map.of(cells.filter(cell => says_too_much(cell, filed, policy)), cell => (cell, Hiding {}))
 
@@ -37,7 +33,7 @@ pub fn blanks_for(
   shut = reader.shut_sums(filed)
   largest_first = cells.sorted_by(cell => (-reader.nights(cell, filed), -block_count(cell, filed)))
 
-  var remainders = Set<(Secret, List<Int>)>()
+  var remainders = Set<(Secret?, List<Int>)>()
   loop {
     // The second reader also counts the places that had no guests as 0.
     var known = reader.known_from(earlier_cells), with_shut = algebra.echelon(known + shut)
@@ -58,7 +54,7 @@ pub fn blanks_for(
     }
 
     count_before = remainders.size
-    for line in lines {
+    for line in reader.lines_in(frames, filed, subtotal => hidden.has(subtotal)) {
       blanks =
         line.cells.filter(cell => hidden.has(cell)).map(counts => Seen { counts, figure: none })
       if not hidden.has(line.cells[line.cells.size - 1])
@@ -71,21 +67,10 @@ pub fn blanks_for(
   }
 }
 
-fn lines_in(frames: [Frame], filed: [Return]) -> List<Line> {
-  var lines = List<Line>()
-  for table, Frame { period, rows, columns, .. } in frames {
-    lines += rows.map(row => Line {
-      name: :blanks_in_row(table, row),
-      cells: columns.map(column => counts_in(period, row, column, filed)),
-    })
-
-    lines += columns.map(column => Line {
-      name: :blanks_in_column(table, column),
-      cells: rows.map(row => counts_in(period, row, column, filed)),
-    })
-  }
-
-  lines
+fn cells_in(frame: Frame, filed: [Return]) -> List<List<Int>> {
+  frame.rows.flat_map(
+    row => frame.columns.map(column => counts_in(frame.period, row, column, filed))
+  )
 }
 
 fn block_count(counts: [Int], filed: [Return]) -> Int {

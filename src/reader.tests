@@ -67,6 +67,54 @@ fn lines_of(rows: [List<Seen>]) -> List<List<Seen>> {
   copy rows + List.filled_by(rows[0].size, j => rows.map(row => row[j]))
 }
 
+// Cells that add up to the last of them. `name` is none unless it's a plain row or column.
+pub data Line { name: Secret?, cells: List<List<Int>> }
+
+// Each row and column, and each subtotal with its members. In a row or a column, a subtotal stands
+// for its members unless it `is_split`.
+pub fn lines_in(frames: [Frame], filed: [Return], is_split: fn(List<Int>) -> Bool) -> List<Line> {
+  var lines = List<Line>()
+  for table, Frame { period, rows, columns, .. } in frames {
+    for row in rows {
+      cells = Map.of(columns, column => (column, counts_in(period, row, column, filed)))
+      lines += lines_among(cells, :blanks_in_row(table, row), is_split)
+    }
+
+    for column in columns {
+      cells = Map.of(rows, row => (row, counts_in(period, row, column, filed)))
+      lines += lines_among(cells, :blanks_in_column(table, column), is_split)
+    }
+  }
+
+  lines
+}
+
+fn lines_among(
+  cells: Map<Heading, List<Int>>,
+  name: Secret,
+  is_split: fn(List<Int>) -> Bool,
+) -> List<Line> {
+  var lines = List<Line>(), whole = copy cells
+  for heading, counts in cells {
+    members = members_of(heading).filter(member => cells.has(member))
+    if members.is_empty() { continue }
+    lines.push(Line { name: none, cells: members.map(member => cells[member]) + [counts] })
+    left_out: List<Heading> = if is_split(counts) { [heading] } else { members }
+    whole.retain((other, _) => not left_out.has(other))
+  }
+
+  lines + [Line { name: if lines.is_empty() { name } else { none }, cells: whole.values() }]
+}
+
+// The same, as the public sees them.
+fn seen_lines(tables: [Table], filed: [Return], is_split: fn(Seen) -> Bool) -> List<List<Seen>> {
+  tables.flat_map(table => {
+    seen = Map.of(cells_of([table], filed), cell => (cell.counts, cell))
+    lines_in([table.frame], filed, counts => is_split(seen[counts]))
+      .map(line => line.cells.map(counts => seen[counts]))
+  })
+}
+
 pub fn added(cells: [Seen], filed: [Return]) -> List<Int> {
   List.filled_by(filed.size, at => cells.sum(cell => cell.counts[at]))
 }
@@ -120,7 +168,15 @@ fn hotels_in(counts: [Int], filed: [Return]) -> Set<Text> {
 }
 
 pub fn check_table(table: Table, filed: [Return], policy: Policy) {
-  for line in lines_of(rows_of(table, filed)) {
+  lines = if table.frame.has_groups() {
+    seen_lines([table], filed, _ => true)
+      + seen_lines([table], filed, _ => false)
+      + seen_lines([table], filed, subtotal => subtotal.figure is none)
+  } else {
+    lines_of(rows_of(table, filed))
+  }
+
+  for line in lines {
     (parts, total) = (line[..line.size - 1], line[line.size - 1])
     expect added(parts, filed) == total.counts
     expect line.count(cell => cell.figure is none) != 1
@@ -295,7 +351,7 @@ pub fn check_release(tables: [Table], earlier: [Table], filed: [Return], policy:
   lines = tables.flat_map(table => lines_of(rows_of(table, filed)))
   expect lines.all(line => line.count(cell => cell.figure is none) != 1)
 
-  remainders = lines
+  remainders = seen_lines(tables, filed, subtotal => subtotal.figure is none)
     .filter(line => line[line.size - 1].figure is not none)
     .map(line => line.filter(cell => cell.figure is none))
     .filter(blanks => is_telling(blanks, filed, policy))

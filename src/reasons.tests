@@ -33,7 +33,7 @@ fn Case.check_former_reason(self, secret: Secret, cell: Seen, known: List<List<I
   frames = @tables.map(table => table.frame)
   hiding = plain_planner.blanks_for(frames, @earlier, @filed, @policy)[cell.counts]
   if secret is :blanks_in_row(_, _) | :blanks_in_column(_, _) {
-    expect hiding.remainders.has(secret)
+    expect hiding.remainders.has(some(secret))
   } else {
     expect @is_secret(secret, cell) and @tells(secret, cell, hiding.known)
     expect not @tells(secret, cell, known)
@@ -45,6 +45,10 @@ fn Case.is_secret(self, secret: Secret, cell: Seen) -> Bool {
     :earlier_blank(_, spot) => seen_at(@earlier, spot, @filed).figure is none
     :blanks_in_row(_, _) | :blanks_in_column(_, _) =>
       reader.is_telling(@parts(secret, cell), @filed, @policy)
+    :blanks_under(_, _) => {
+      blanks = @parts(secret, cell)
+      blanks.all(blank => blank.figure is none) and reader.is_telling(blanks, @filed, @policy)
+    }
     else => says_too_much(added(@parts(secret, cell), @filed), @filed, @policy)
   }
 }
@@ -82,6 +86,11 @@ fn Case.parts(self, secret: Secret, cell: Seen) -> List<Seen> {
         Seen { counts: sum_over(district, class, [month], @filed), figure: none }
       }
     )
+    :blanks_under(total, parts) => parts.map(part => {
+      is_row = @tables[total.table].frame.rows.has(part)
+      spot = if is_row { Spot { ..total, row: part } } else { Spot { ..total, column: part } }
+      seen_at(@tables, spot, @filed)
+    })
     :blanks_in_row(table, row) => {
       @other_blanks(@tables[table].frame.columns.map(column => Spot { table, row, column }), cell)
     }

@@ -82,6 +82,9 @@ fn describe(secret: Secret) -> Text {
     :member(period, row, column) => {
       "{row.full_label()} / {column.full_label()} in {span(period)}, which is sensitive"
     }
+    :blanks_under(total, parts) => {
+      "the sum of the blanks for {joined(parts.map(part => part.full_label()))} under {locate(total)}"
+    }
   }
 }
 
@@ -92,8 +95,9 @@ fn places_of(blocks: [Block]) -> Text {
     .join("; ")
 }
 
-fn listed(months: [YearMonth]) -> Text {
-  labels = months.map(month => "{month}")
+fn listed(months: [YearMonth]) -> Text { joined(months.map(month => "{month}")) }
+
+fn joined(labels: [Text]) -> Text {
   if labels.size == 1 { return labels[0] }
   labels[..labels.size - 1].join(", ") + " and " + labels[labels.size - 1]
 }

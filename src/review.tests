@@ -31,6 +31,8 @@ test "a secret of a group, or of its member, names the districts or classes" {
     == "East / Total in 2026-01, which is sensitive"
   expect describe(:member(Period { from: month(1), through: month(3) }, rest, :class("Inn")))
     == "Rest (East + South) / Inn in 2026-01 through 2026-03, which is sensitive"
+  expect describe(:blanks_under(Spot { ..spot, row: rest }, rest.members()))
+    == "the sum of the blanks for East and South under Rest (East + South) / Total in table 2"
 }
 
 test "each kind of blank has its own explanation, with the release's thresholds" {

@@ -27,6 +27,7 @@ pub type Secret =
   | scattered(List<Block>)  // any combination of them, from several districts or classes
   | suspected(List<Block>)  // any combination of two hotels that has one of them, if there is one
   | member(period: Period, row: Heading, column: Heading)  // a cell, if its groups were subtotals
+  | blanks_under(total: Spot, parts: List<Heading>)  // added together, where there are subtotals
 
 // A table that readers already have. It's number `table` in the publication with that title.
 pub data EarlierTable { publication: Name, table: Size, frame: Frame, figures: List<List<Int?>> }
@@ -85,8 +86,12 @@ pub fn plan(
 // These look for the secrets that can be chosen in too many ways to list.
 data Searches { sparse: SparseBlocks, pairs: PairBlocks }
 
-// A row or a column. `remainder` names what's left when its figures are subtracted from its total.
-data Line { parts: List<Sum>, total: Sum, remainder: Secret }
+// A row, a column, or a subtotal and its members. `spot` is its total's. `remainder` names what's
+// left when its figures are subtracted from that, unless there are subtotals.
+data Line { parts: List<Part>, total: Sum, spot: Spot, remainder: Secret? }
+
+// Only a subtotal has `members`.
+data Part { heading: Heading, sum: Sum, members: List<Part> }
 
 type Planner {
   census: Census,
@@ -105,16 +110,47 @@ fn Planner.add_table(edit self, table: Size, frame: Frame) {
   for i, row in frame.rows {
     for j, column in frame.columns { @add_figure(grid[i][j], Spot { table, row, column }) }
 
-    @lines.push(line_of(grid[i], :blanks_in_row(table, row)))
+    @lines += lines_along(frame.columns, grid[i], :blanks_in_row(table, row), column => {
+      Spot { table, row, column }
+    })
   }
 
   for j, column in frame.columns {
-    @lines.push(line_of(grid.map(sums => sums[j]), :blanks_in_column(table, column)))
+    sums = grid.map(in_row => in_row[j])
+    @lines += lines_along(frame.rows, sums, :blanks_in_column(table, column), row => {
+      Spot { table, row, column }
+    })
   }
 }
 
-fn line_of(sums: [Sum], take remainder: Secret) -> Line {
-  Line { parts: copy sums[..sums.size - 1], total: sums[sums.size - 1], remainder }
+// The lines of one row or column: one for each subtotal, and then one for the whole of it.
+fn lines_along(
+  headings: [Heading],
+  sums: [Sum],
+  take remainder: Secret,
+  spot_of: fn(Heading) -> Spot,
+) -> List<Line> {
+  var lines = List<Line>(), parts = List<Part>()
+  for at, heading in headings[..headings.size - 1] {
+    // A subtotal's members come just before it.
+    own = Set.of(heading.members())
+    others = parts.find_last_where(part => not own.has(part.heading))
+    members = parts.split_off(others.map(last => last + 1) else 0)
+    if not members.is_empty() {
+      lines.push(Line { parts: members, total: sums[at], spot: spot_of(heading), remainder: none })
+    }
+
+    parts.push(Part { heading, sum: sums[at], members })
+  }
+
+  lines + [
+    Line {
+      parts,
+      total: sums[sums.size - 1],
+      spot: spot_of(:total),
+      remainder: if lines.is_empty() { remainder } else { none },
+    },
+  ]
 }
 
 fn Planner.add_figure(edit self, sum: Sum, take spot: Spot) {
@@ -264,13 +300,18 @@ fn Planner.holds(self, cover: Cover, sum: Sum, public: Outsider) -> Bool {
     :suspected(_) => true  // It's only said that it might.
     // It's named for the line's other blanks, and the line may have gained one since.
     :blanks_in_row(_, _) | :blanks_in_column(_, _) => {
-      line = @lines.first_where(line => line.remainder == cover.secret) else panic("it's a line's")
-      others = line.parts.filter(part => part != sum and @is_hidden(part))
-      others.flat_map(part => part).sorted() == cover.blocks
+      line =
+        @lines.first_where(line => line.remainder == some(cover.secret)) else panic("it's a line's")
+      others = @blanks_among(line.parts).filter(part => part.sum != sum)
+      others.flat_map(part => part.sum).sorted() == cover.blocks
         and public.is_settled_by(doubt, cover.blocks)
     }
-    :cell(_) | :earlier_blank(_, _) | :block(_) | :series(_, _, _) | :member(_, _, _) =>
-      public.is_settled_by(doubt, cover.blocks)
+    :cell(_)
+      | :earlier_blank(_, _)
+      | :block(_)
+      | :series(_, _, _)
+      | :member(_, _, _)
+      | :blanks_under(_, _) => public.is_settled_by(doubt, cover.blocks)
   }
 }
 
@@ -280,14 +321,24 @@ fn Planner.add_telling_remainders(edit self) -> Bool {
   count_before = @secrets.size
   for at in 0..@lines.size {
     line = @lines[at]
-    blanks = line.parts.filter(part => @is_hidden(part))
+    parts = @blanks_among(line.parts)
+    blanks = parts.map(part => part.sum)
     if @is_hidden(line.total) or not @examined.add(blanks) { continue }
     if @is_telling(blanks) {
-      _ = @secrets.get_or_insert(blanks.flat_map(sum => sum).sorted(), line.remainder)
+      secret = line.remainder else :blanks_under(line.spot, parts.map(part => part.heading))
+      _ = @secrets.get_or_insert(blanks.flat_map(sum => sum).sorted(), secret)
     }
   }
 
   @secrets.size > count_before
+}
+
+// What's left of these parts after subtracting each visible one, and each visible member of the
+// rest.
+fn Planner.blanks_among(self, parts: [Part]) -> List<Part> {
+  parts
+    .filter(part => @is_hidden(part.sum))
+    .flat_map(part => if part.members.is_empty() { [part] } else { @blanks_among(part.members) })
 }
 
 // Whether the sum of these blanks is sensitive itself, or is once a hotel that's alone in some of
