@@ -367,3 +367,53 @@ test "the blanks outside a visible subtotal aren't covered by those inside it" {
   expect shown_with_subtotal([[500, 500], [600, 600], [700; 3], [800], [10, 10, 10]])
     == "x x x x 2100 4300 x 7830"
 }
+
+// Coast less West is East and South, nearly all of which is East's one hotel.
+fn coast_island() -> List<Return> {
+  hotels("East", "Inn", [900])
+    + hotels("South", "Inn", [20, 20])
+    + hotels("West", "Inn", [200, 200, 200])
+    + hotels("Capital", "Inn", [500, 500, 500])
+    + hotels("Hills", "Inn", [250, 250])
+    + hotels("North", "Inn", [300, 300])
+}
+
+fn coast_and_inland() -> Layout {
+  by_district_in([
+    group("Coast", ["East", "South", "West"]),
+    group("Inland", ["Capital", "Hills", "North"]),
+  ])
+}
+
+// The label and the total of each row whose total is visible.
+fn visible_totals(table: Table) -> List<Text> {
+  labelled(table)
+    .filter(row => not row.ends_with("x"))
+    .map(row => "{row.cut(' ').0} {row.cut_last(' ').1 else ""}")
+}
+
+test "what's left of a group is protected, whichever table comes first" {
+  (grouped, plain) = (coast_and_inland(), by(:district, :class))
+  releases: List<List<Layout>> = if each(true, false) {
+    [[grouped], [plain]]
+  } else {
+    [[grouped, plain]]
+  }
+
+  expect in_turn(releases, coast_island()).map(table => visible_totals(table))
+    == [["Coast 1540", "Inland 2600", "Total 4140"], ["Capital 1500", "Total 4140"]]
+  expect in_turn([[plain], [grouped]], coast_island()).map(table => visible_totals(table))
+    == [["Capital 1500", "West 600", "Total 4140"], ["Total 4140"]]
+}
+
+test "a figure is within a group if all that it adds to it is a place that had no guests" {
+  filed = coast_island() + hotels("Cays", "Inn", [0])
+  [inland] = coast_and_inland().row_groups[1..] else panic("there are two groups")
+  first = by_district_in([
+    group("Coast", ["East", "South", "West"]),
+    Group { ..inland, members: inland.members + [Name("Cays")] },
+  ])
+
+  second = by_district_in([group("Leeward", ["Cays", "West"])])
+  expect visible_totals(in_turn([[first], [second]], filed)[1]) == ["Capital 1500", "Total 4140"]
+}

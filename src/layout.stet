@@ -87,6 +87,8 @@ pub fn Heading.group(self) -> Group? {
   }
 }
 
+pub fn Heading.is_group(self) -> Bool { self is :districts(_) | :classes(_) }
+
 // The headings that a group's members would have. Any other heading has none.
 pub fn Heading.members(self) -> List<Heading> {
   match self {
@@ -99,9 +101,7 @@ pub fn Heading.members(self) -> List<Heading> {
 // A table without its figures. Its last row and its last column are the totals.
 pub data Frame { title: Name, period: Period, rows: List<Heading>, columns: List<Heading> }
 
-pub fn Frame.has_groups(self) -> Bool {
-  (@rows + @columns).any(heading => heading.group() is not none)
-}
+pub fn Frame.has_groups(self) -> Bool { (@rows + @columns).any(heading => heading.is_group()) }
 
 // It has the headings that this one would have if all its groups were subtotals.
 pub fn Frame.with_members(self, blocks: [Block]) -> Frame {

@@ -24,7 +24,8 @@ pub fn blanks_for(
     Map.of(cells.filter(cell => says_too_much(cell, filed, policy)), cell => (cell, Hiding {}))
 
   earlier_cells = reader.cells_of(earlier, filed)
-  all_frames = frames + earlier.map(table => table.frame)
+  shown_earlier = reader.shown_in(earlier, filed)
+  all_frames = earlier.map(table => table.frame) + frames
   periods = all_frames.map(frame => frame.period)
   secrets = reader.sensitive_cells(all_frames, filed, policy)
     + earlier_cells.filter(cell => cell.figure is none).map(cell => cell.counts)
@@ -62,6 +63,13 @@ pub fn blanks_for(
         remainders.add((line.name, added(blanks, filed)))
       }
     }
+
+    if remainders.size > count_before { continue }
+    leftovers = reader.sensitive_leftovers(all_frames, (table, cell) => {
+      if table < earlier.size { shown_earlier[table].has(cell) } else { not hidden.has(cell) }
+    }, filed, policy)
+
+    for sum in leftovers { remainders.add((none, sum)) }
 
     if remainders.size == count_before { return hidden }
   }

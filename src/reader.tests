@@ -334,6 +334,67 @@ pub fn sensitive_cells(
   cells.filter(counts => says_too_much(counts, filed, policy))
 }
 
+// What's left of each group's visible cell, after subtracting what one other table of the same
+// period shows within it, if that says too much. Places that had no guests are left out.
+pub fn sensitive_leftovers(
+  frames: [Frame],
+  is_shown: fn(Int, List<Int>) -> Bool,
+  filed: [Return],
+  policy: Policy,
+) -> List<List<Int>> {
+  shut = shut_sums(filed)
+  is_open = List.filled_by(filed.size, at => not shut.any(sum => sum[at] == 1))
+  var shown = List<Shown>()
+  for table, Frame { period, rows, columns, .. } in frames {
+    for i, row in rows {
+      for j, column in columns {
+        counts = counts_in(period, row, column, filed)
+        if not is_shown(table, counts) { continue }
+        is_grouped = not (members_of(row) + members_of(column)).is_empty()
+        held =
+          Set.of(List.filled_by(filed.size, at => at).filter(at => counts[at] == 1 and is_open[at]))
+        shown.push(Shown { table, i, j, is_grouped, held })
+      }
+    }
+  }
+
+  var found = List<Set<Int>>()
+  for whole in shown.filter(cell => cell.is_grouped) {
+    for table, frame in frames {
+      if table == whole.table or frame.period != frames[whole.table].period { continue }
+      within = shown.filter(cell => cell.table == table and whole.held.has_all(cell.held))
+      found.push(whole.held.difference(Set.of(within.flat_map(cell => cell.held.keys()))))
+      found.push(less_each(whole.held, within.sorted_by(cell => (cell.i, cell.j)).reversed()))
+      found.push(less_each(whole.held, within.sorted_by(cell => (cell.j, cell.i)).reversed()))
+    }
+  }
+
+  found
+    .map(left => List.filled_by(filed.size, at => if left.has(at) { 1 } else { 0 }))
+    .filter(counts => says_too_much(counts, filed, policy))
+}
+
+// A visible cell, and the positions of the returns that it holds.
+data Shown { table: Int, i: Int, j: Int, is_grouped: Bool, held: Set<Int> }
+
+// Subtracts each cell in turn, unless some of it has gone already.
+fn less_each(take left: Set<Int>, cells: [Shown]) -> Set<Int> {
+  for cell in cells {
+    if left.has_all(cell.held) { left = left.difference(cell.held) }
+  }
+
+  left
+}
+
+// The `counts` of each table's visible cells.
+pub fn shown_in(tables: [Table], filed: [Return]) -> List<Set<List<Int>>> {
+  tables.map(table => {
+    Set.of(
+      cells_of([table], filed).filter(cell => cell.figure is not none).map(cell => cell.counts)
+    )
+  })
+}
+
 // Checks every rule of a release that follows these others. They may have had other thresholds, or
 // none at all, so what they've already given away isn't held against it.
 pub fn check_release(tables: [Table], earlier: [Table], filed: [Return], policy: Policy) {
@@ -356,10 +417,13 @@ pub fn check_release(tables: [Table], earlier: [Table], filed: [Return], policy:
     .map(line => line.filter(cell => cell.figure is none))
     .filter(blanks => is_telling(blanks, filed, policy))
     .map(blanks => added(blanks, filed))
+  frames = (earlier + tables).map(table => table.frame)
+  shown = shown_in(earlier + tables, filed)
   secrets = earlier_cells.filter(cell => cell.figure is none).map(cell => cell.counts)
-    + sensitive_cells((earlier + tables).map(table => table.frame), filed, policy)
+    + sensitive_cells(frames, filed, policy)
+    + sensitive_leftovers(frames, (table, counts) => shown[table].has(counts), filed, policy)
     + remainders
-    + sensitive_sums((earlier + tables).map(table => table.frame.period), filed, policy)
+    + sensitive_sums(frames.map(frame => frame.period), filed, policy)
     + months_with_too_few(filed, policy.min_contributors)
       .map(months => List.filled_by(filed.size, at => months.sum(sum => sum[at])))
   shut = shut_sums(filed)

@@ -79,7 +79,7 @@ fn Case.parts(self, secret: Secret, cell: Seen) -> List<Seen> {
     :member(period, row, column) => [
       Seen { counts: counts_in(period, row, column, @filed), figure: none },
     ]
-    :scattered(blocks) => blocks.map(block => @seen_of(block))
+    :scattered(blocks) | :leftover(blocks) => blocks.map(block => @seen_of(block))
     :suspected(_) => panic("these islands are too small to run out of tries")
     :series(district, class, months) | :combination(district, class, months) => months.map(
       month => {

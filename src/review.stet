@@ -85,6 +85,7 @@ fn describe(secret: Secret) -> Text {
     :blanks_under(total, parts) => {
       "the sum of the blanks for {joined(parts.map(part => part.full_label()))} under {locate(total)}"
     }
+    :leftover(blocks) => "the part of a group that's made up of {places_of(blocks)}"
   }
 }
 

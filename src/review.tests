@@ -21,6 +21,8 @@ test "a secret of several districts or classes names the months of each" {
 
   expect describe(:scattered(blocks))
     == "a sum or other combination of East / Inn in 2026-01 and 2026-03; East / Villa in 2026-02"
+  expect describe(:leftover(blocks[..2].map(block => block)))
+    == "the part of a group that's made up of East / Inn in 2026-01; East / Villa in 2026-02"
 }
 
 const rest = Heading.districts(Group { name: "Rest", members: ["East", "South"], subtotal: false })

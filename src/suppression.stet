@@ -6,6 +6,7 @@
 import time { YearMonth }
 import ./census { Census, Sum }
 import ./layout { Frame, Heading, Period }
+import ./leftovers { Leftovers }
 import ./outsider { Doubt, Outsider }
 import ./pairs { Finding, PairBlocks }
 import ./sensitivity { Policy }
@@ -28,6 +29,7 @@ pub type Secret =
   | suspected(List<Block>)  // any combination of two hotels that has one of them, if there is one
   | member(period: Period, row: Heading, column: Heading)  // a cell, if its groups were subtotals
   | blanks_under(total: Spot, parts: List<Heading>)  // added together, where there are subtotals
+  | leftover(List<Block>)  // their sum, which is a group's cell less what another table shows of it
 
 // A table that readers already have. It's number `table` in the publication with that title.
 pub data EarlierTable { publication: Name, table: Size, frame: Frame, figures: List<List<Int?>> }
@@ -52,7 +54,9 @@ pub fn plan(
   earlier: [EarlierTable],
   pair_tries: Size = pairs.max_tries,
 ) -> Plan {
-  var planner = Planner { census: Census(filed), policy }
+  census = Census(filed)
+  all_frames = frames + earlier.map(table => table.frame)
+  var planner = Planner { leftovers: Leftovers(census, all_frames), census, policy }
   for table, frame in frames { planner.add_table(table, frame) }
 
   var reader = Outsider(planner.census.blocks.size, planner.census.shut_blocks())
@@ -62,7 +66,6 @@ pub fn plan(
     if secret is :cell(spot) and reader.knows(sum) { fail AlreadyKnown { spot } }
   }
 
-  all_frames = frames + earlier.map(table => table.frame)
   planner.add_sensitive_blocks()
   planner.add_dominated_sums(all_frames)
   planner.add_sensitive_members(all_frames.filter(frame => frame.has_groups()))
@@ -76,7 +79,7 @@ pub fn plan(
 
   loop {
     public = planner.cover_secrets(reader, searches.take())
-    if planner.add_telling_remainders() { continue }
+    if planner.add_telling_remainders() or planner.add_sensitive_leftovers() { continue }
 
     planner.revise_covers(public)
     return Plan { census: planner.census, covers: planner.covers }
@@ -96,6 +99,7 @@ data Part { heading: Heading, sum: Sum, members: List<Part> }
 type Planner {
   census: Census,
   policy: Policy,
+  leftovers: Leftovers,
   lines: List<Line> = [],
   sensitive: Set<Sum> = Set(),
   candidates: Map<Sum, Int> = Map(),  // the other figures, and their guest nights
@@ -107,6 +111,7 @@ type Planner {
 
 fn Planner.add_table(edit self, table: Size, frame: Frame) {
   grid = @census.sums_in(frame)
+  @leftovers.add_table(frame, grid, (_, _) => true)
   for i, row in frame.rows {
     for j, column in frame.columns { @add_figure(grid[i][j], Spot { table, row, column }) }
 
@@ -167,6 +172,7 @@ fn Planner.add_figure(edit self, sum: Sum, take spot: Spot) {
 // The reader has its figures, and still mustn't find its blanks.
 fn Planner.add_earlier_table(edit self, earlier: EarlierTable, edit reader: Outsider) {
   grid = @census.sums_in(earlier.frame)
+  @leftovers.add_table(earlier.frame, grid, (i, j) => earlier.figures[i][j] is not none)
   for i, row in earlier.frame.rows {
     for j, column in earlier.frame.columns {
       if earlier.figures[i][j] is none {
@@ -311,7 +317,8 @@ fn Planner.holds(self, cover: Cover, sum: Sum, public: Outsider) -> Bool {
       | :block(_)
       | :series(_, _, _)
       | :member(_, _, _)
-      | :blanks_under(_, _) => public.is_settled_by(doubt, cover.blocks)
+      | :blanks_under(_, _)
+      | :leftover(_) => public.is_settled_by(doubt, cover.blocks)
   }
 }
 
@@ -328,6 +335,20 @@ fn Planner.add_telling_remainders(edit self) -> Bool {
       secret = line.remainder else :blanks_under(line.spot, parts.map(part => part.heading))
       _ = @secrets.get_or_insert(blanks.flat_map(sum => sum).sorted(), secret)
     }
+  }
+
+  @secrets.size > count_before
+}
+
+// Makes a secret of what's left of a group's figure, if that's unfit to publish. Returns whether it
+// found a new one.
+fn Planner.add_sensitive_leftovers(edit self) -> Bool {
+  count_before = @secrets.size
+  @leftovers.forget(sum => @sensitive.has(sum) or @covers.has(sum))
+  for sum in @leftovers.find(
+    sum => sensitivity.risk_of(@census.returns_in(sum), @policy) is not none
+  ) {
+    _ = @secrets.get_or_insert(sum, :leftover(sum.map(block => @census.blocks[block])))
   }
 
   @secrets.size > count_before
