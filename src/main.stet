@@ -13,6 +13,7 @@ import ./access { Role }
 import ./accounts
 import ./hotels
 import ./public
+import ./refusals
 import ./releases
 import ./returns
 import ./sensitivity { Policy }
@@ -58,7 +59,7 @@ fn main() {
         port,
         http_config,
         sign_in,
-        http.coded_errors,
+        refusals.respond,
         add_routes,
         store: database.upkeep(),
       )

@@ -712,6 +712,8 @@ test "a cell that's already public can't be hidden by a stricter setting" {
     start(["MIN_CONTRIBUTORS=4"])
     refused = stage(island.sam)
     expect refused.text_at("error") == "already_known" and refused.text_at("field") == "tables[0]"
+    expect refused.text_at("message")
+      == "tables[0]: The sensitive cell East / Resort can be worked out from earlier publications."
   })
 }
 
@@ -1202,7 +1204,7 @@ fn serve_with_backdate() {
       scenarios.port,
       http.Config { staff_role: Role.head.rank },
       sign_in,
-      http.coded_errors,
+      refusals.respond,
       add_routes_and_backdate,
       store: database.upkeep(),
     )

@@ -111,6 +111,4 @@ fn span(period: Period) -> Text {
   }
 }
 
-fn locate(spot: Spot) -> Text {
-  "{spot.row.full_label()} / {spot.column.full_label()} in table {spot.table + 1}"
-}
+fn locate(spot: Spot) -> Text { "{spot.label()} in table {spot.table + 1}" }

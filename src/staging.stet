@@ -7,9 +7,11 @@ import ./access { Viewer }
 import ./compile { Table }
 import ./layout { Frame, Layout }
 import ./promises
+import ./refusals
 import ./sensitivity { Policy }
 import ./sources { Sources }
 import ./state { Basis, Release, State }
+import ./suppression { Spot }
 import ./survey { Block, Return }
 import ./publication
 
@@ -72,15 +74,19 @@ pub fn compile_from(state: State, viewer: Viewer, layouts: [Layout], policy: Pol
   error.check(cell_count <= max_cells, "A release may have 20,000 cells.", code: "too_many_cells")
 
   tables = compile.compile(frames, filed, policy, earlier) catch known {
-    refusal = error.conflict(
-      "A sensitive cell of this table can be worked out from earlier publications.",
-      code: "already_known",
-    )
-    fail error.with_field(refusal, "tables[{known.spot.table}]")
+    fail already_known(known.spot)
   }
 
   proof other_months_break_no_promise(tables, stored, months, policy)
   Compiled { tables, basis: months.keys().map(month => (month, state.month(month).revision)) }
+}
+
+fn already_known(spot: Spot) -> error.Error {
+  refusals.explained(
+    error.conflict(code: "already_known"),
+    "tables[{spot.table}]",
+    "The sensitive cell {spot.label()} can be worked out from earlier publications.",
+  )
 }
 
 // Whether compiling its tables now would give the same public version. Its basis has to be current.

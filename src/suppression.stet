@@ -16,6 +16,8 @@ import ./survey { Block, Name, Return }
 // Where a cell is. `table` counts from 0.
 pub data Spot { table: Size, row: Heading, column: Heading }
 
+pub fn Spot.label(self) -> Text { "{@row.full_label()} / {@column.full_label()}" }
+
 // Something that a reader mustn't be able to work out.
 pub type Secret =
   | cell(Spot)
