@@ -98,6 +98,12 @@ pub fn Heading.members(self) -> List<Heading> {
   }
 }
 
+// The groups that have these headings, in order, or none if there aren't any.
+pub fn groups_among(headings: [Heading]) -> List<Group>? {
+  groups = headings.filter_map(heading => heading.group())
+  if groups.is_empty() { none } else { groups }
+}
+
 // A table without its figures. Its last row and its last column are the totals.
 pub data Frame { title: Name, period: Period, rows: List<Heading>, columns: List<Heading> }
 

@@ -8,7 +8,7 @@ import json { Json }
 import server/http { Anyone, Request, Response }
 import server/sheets
 import server/verbs { Verbs }
-import ./layout { Heading }
+import ./layout { Frame, Group, Heading }
 import ./publication { Publication, PublicTable }
 import ./state { database, State }
 
@@ -59,6 +59,8 @@ data TableView {
   through: Text,
   rows: List<Text>,
   columns: List<Text>,
+  row_groups: List<Group>?,
+  column_groups: List<Group>?,
   guest_nights: List<List<Int?>>,
 }
 
@@ -90,7 +92,22 @@ spec fn shows(view: TableView, table: PublicTable) -> Bool {
     and view.through == "{frame.period.through}"
     and are_labels(view.rows, frame.rows)
     and are_labels(view.columns, frame.columns)
+    and are_groups(view.row_groups, frame.rows)
+    and are_groups(view.column_groups, frame.columns)
     and view.guest_nights == table.figures
+}
+
+// It lists the group of each heading that has one, in order. A side without any has no list.
+spec fn are_groups(listed: List<Group>?, headings: [Heading]) -> Bool {
+  groups = headings.filter_map(heading => match heading {
+    :districts(group) | :classes(group) => some(group)
+    else => none
+  })
+
+  match listed {
+    some(given) => groups.size > 0 and given == groups
+    none => groups.size == 0
+  }
 }
 
 spec fn are_labels(labels: [Text], headings: [Heading]) -> Bool {
@@ -116,6 +133,8 @@ fn table_view(table: PublicTable) -> TableView {
     through: "{frame.period.through}",
     rows: frame.rows.map(row => row.label()),
     columns: frame.columns.map(column => column.label()),
+    row_groups: layout.groups_among(frame.rows),
+    column_groups: layout.groups_among(frame.columns),
     guest_nights: table.figures,
   }
 }
@@ -145,9 +164,9 @@ fn published_sheet(state: State, id: Str, number: TableNumber) -> List<List<Text
 fn sheet_for(table: PublicTable) -> List<List<Text>> {
   claim is_sheet_for(result, table)
 
-  view = table_view(table)
-  [[view.title] + view.columns] + List.filled_by(view.rows.size, i => {
-    [view.rows[i]] + view.guest_nights[i].map(figure => figure.map(n => "{n}") else "x")
+  Frame { title, rows, columns, .. } = table.frame
+  [[Text(title)] + columns.map(column => column.full_label())] + List.filled_by(rows.size, i => {
+    [rows[i].full_label()] + table.figures[i].map(figure => figure.map(n => "{n}") else "x")
   })
 }
 
@@ -155,16 +174,25 @@ fn sheet_for(table: PublicTable) -> List<List<Text>> {
 spec fn is_sheet_for(sheet: [List<Text>], table: PublicTable) -> Bool {
   frame = table.frame
   sheet.size == 1 + frame.rows.size
-    and sheet[0].size > 0
+    and sheet[0].size == 1 + frame.columns.size
     and sheet[0][0] == frame.title
-    and are_labels(sheet[0][1..], frame.columns)
+    and (every j, heading in frame.columns { is_sheet_label(sheet[0][j + 1], heading) })
     and every i, heading in frame.rows {
       i < table.figures.size and is_row_for(sheet[i + 1], heading, table.figures[i])
     }
 }
 
+// A sheet has nowhere else to list a group's members.
+spec fn is_sheet_label(label: Str, heading: Heading) -> Bool {
+  if heading is :districts(_) | :classes(_) {
+    label == heading.full_label()
+  } else {
+    is_label(label, heading)
+  }
+}
+
 spec fn is_row_for(row: [Text], heading: Heading, figures: [Int?]) -> Bool {
-  row.size == 1 + figures.size and is_label(row[0], heading) and every j, figure in figures {
+  row.size == 1 + figures.size and is_sheet_label(row[0], heading) and every j, figure in figures {
     match figure {
       some(nights) => parsed_int(row[j + 1]) == nights
       none => row[j + 1] == "x"

@@ -2,7 +2,7 @@
 import json { Json }
 import time { YearMonth }
 import ./compile { Cell, Reason, Table }
-import ./layout { Period }
+import ./layout { Group, Period }
 import ./sensitivity { Policy }
 import ./suppression { Secret, Spot }
 import ./survey { Block }
@@ -13,6 +13,8 @@ pub data TableView is Json {
   through: YearMonth,
   rows: List<Text>,
   columns: List<Text>,
+  row_groups: List<Group>?,
+  column_groups: List<Group>?,
   cells: List<List<CellView>>,
 }
 
@@ -27,6 +29,8 @@ pub fn view_of(table: Table, policy: Policy) -> TableView {
     through: frame.period.through,
     rows: frame.rows.map(row => row.label()),
     columns: frame.columns.map(column => column.label()),
+    row_groups: layout.groups_among(frame.rows),
+    column_groups: layout.groups_among(frame.columns),
     cells: table.cells.map(row => row.map(cell => cell_view(cell, policy))),
   }
 }
