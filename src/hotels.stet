@@ -6,27 +6,13 @@ import server/http { Created, Reply, Request, Response, SignedIn }
 import server/verbs { Verbs }
 import ./access { Viewer }
 import ./state { database, Filing, State }
-import ./survey { Hotel, Name }
+import ./survey { Hotel, Name, TypedName, key_of }
 
 pub fn add_routes(edit router: http.Router<Text>) {
   router.read("GET /hotels", list)
   router.write("POST /hotels", register)
   router.write("PUT /hotels/:id", amend)
 }
-
-// Names that differ only in case, in their spaces or in invisible characters have the same key.
-fn key_of(name: Str) -> Text {
-  var visible = ""
-  for char in name.chars {
-    if not unicode.is_default_ignorable(char) { visible.push_char(char) }
-  }
-
-  unicode.name_key(unicode.words(visible).join(" "))
-}
-
-// `Name` doesn't ask this, since an earlier build may have stored a name that's all invisible.
-type TypedName = Name
-  where key_of(it) != "", "must be 1 to 100 characters, with no space at either end"
 
 data HotelForm is Json { name: TypedName, district: TypedName, class: TypedName }
 data HotelView is Json { id: Text, name: Text, district: Text, class: Text }

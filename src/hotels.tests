@@ -2,7 +2,12 @@ import server/saved_state
 import ./access { Role }
 
 // What's stored for this form, in a register that an earlier build let stray spaces into.
-fn entered(id: Str, name: TypedName, district: TypedName, class: TypedName = "Inn") -> Hotel {
+fn entered(
+  id: Str,
+  name: survey.TypedName,
+  district: survey.TypedName,
+  class: survey.TypedName = "Inn",
+) -> Hotel {
   var state = State {}
   state.hotels.put("first", Hotel { name: "Sea  View", district: "East  End", class: "Inn" })
   state.hotels.put("second", Hotel { name: "Sea View", district: "East End", class: "Inn" })

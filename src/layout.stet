@@ -107,6 +107,8 @@ pub fn groups_among(headings: [Heading]) -> List<Group>? {
 // A table without its figures. Its last row and its last column are the totals.
 pub data Frame { title: Name, period: Period, rows: List<Heading>, columns: List<Heading> }
 
+pub fn Frame.cell_count(self) -> Int { @rows.size * @columns.size }
+
 pub fn Frame.has_groups(self) -> Bool { (@rows + @columns).any(heading => heading.is_group()) }
 
 // It has the headings that this one would have if all its groups were subtotals.

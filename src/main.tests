@@ -1034,6 +1034,168 @@ test "a row and a column don't give away the difference between two lone hotels"
   })
 }
 
+fn group_form(name: Str, members: [Text], subtotal: Bool = false) -> Text {
+  form = json.object().put("name", name).put("members", members)
+  if subtotal { form.put("subtotal", true).finish() } else { form.finish() }
+}
+
+fn with_groups(table: Str, key: Str, groups: [Text]) -> Text {
+  "{table.trim_suffix("}")},\"{key}\":[{groups.join(",")}]}"
+}
+
+fn january(rows: Str = "district", columns: Str = "class") -> Text {
+  table_form(rows, columns, "2026-01", "2026-01")
+}
+
+fn january_in(groups: [Text]) -> Text { with_groups(january(), "row_groups", groups) }
+
+fn equal_hotels(district: Text, class: Text, count: Size, nights: List<Int>) -> Group {
+  Group { district, class, hotels: List.filled(count, nights) }
+}
+
+// East and South are too small to publish by class.
+fn four_districts() -> Island {
+  island_of([
+    equal_hotels("Capital", "Inn", 3, [400]),
+    equal_hotels("Capital", "Resort", 3, [1000]),
+    equal_hotels("East", "Inn", 2, [50]),
+    equal_hotels("East", "Resort", 2, [500]),
+    equal_hotels("South", "Inn", 2, [60]),
+    equal_hotels("South", "Resort", 2, [400]),
+    equal_hotels("West", "Inn", 3, [300]),
+    equal_hotels("West", "Resort", 3, [900]),
+  ])
+}
+
+const with_rest = "[[1200,3000,4200],[220,1800,2020],[900,2700,3600],[2320,7500,9820]]"
+
+test "a group is published with its members, whatever happens to the register" {
+  is_amended = each(false, true)
+  with_server(() => {
+    island = four_districts()
+    id = stage(island.sam, [january_in([group_form("Rest", ["south", "East"])])]).text_at("id")
+    if is_amended {
+      for at in 10..14 {
+        form = hotel_form("hotel{at}", "West", if at < 12 { "Inn" } else { "Resort" })
+        expect island.head.put("/hotels/{island.hotels[at].hotel}", form).status() == 200
+      }
+    }
+
+    expect approve(island.head, id).int_at("blanks") == 0
+    expect public_figures(id) == with_rest
+    for path in ["/releases/{id}", "/releases/{id}/preview", "/publications/{id}"] {
+      seen = island.head.get(path)
+      expect seen.json_at("tables.0.rows") == `["Capital","Rest","West","Total"]`
+      expect seen.json_at("tables.0.row_groups")
+        == `[{"name":"Rest","members":["East","South"],"subtotal":false}]`
+      expect not seen.contains("column_groups")
+    }
+
+    sheet = csv.rows(anonymous().get("/publications/{id}/tables/1/csv").body, ',')
+    expect sheet[2] == ["Rest (East + South)", "220", "1800", "2020"]
+  })
+}
+
+test "a subtotal is published after its members" {
+  with_server(() => {
+    id = publish(four_districts(), [january_in([group_form("Rest", ["south", "East"], true)])])
+    published = anonymous().get("/publications/{id}")
+    expect published.json_at("tables.0.rows") == `["Capital","East","South","Rest","West","Total"]`
+    expect published.json_at("tables.0.row_groups.0.subtotal") == "true"
+    expect public_figures(id)
+      == "[[1200,3000,4200],[null,null,1100],[null,null,920],"
+        + "[220,1800,2020],[900,2700,3600],[2320,7500,9820]]"
+  })
+}
+
+test "a group that makes no sense is refused by name, and stages nothing" {
+  with_server(() => {
+    island = four_districts()
+    rest = group_form("Rest", ["East", "South"])
+    refused: List<(Text, Text)> = [
+      ("Rest", january_in([group_form("Rest", [])])),
+      ("Rest", january_in([group_form("Rest", ["East"])])),
+      ("Rest", january_in([group_form("Rest", ["East", "east"])])),
+      ("Rest", january_in([group_form("Rest", ["East", "Suoth"])])),
+      ("Rest", january_in([group_form("Rest", ["East", "Inn"])])),
+      ("Leeward", january_in([rest, group_form("Leeward", ["South", "West"])])),
+      ("rest", january_in([rest, group_form("rest", ["Capital", "West"])])),
+      ("total", january_in([group_form("total", ["East", "South"])])),
+      ("West", january_in([group_form("West", ["East", "South"])])),
+      ("East", january_in([group_form("East", ["East", "South"])])),
+      ("Rest", with_groups(january("month", "district"), "row_groups", [rest])),
+      ("Rest", with_groups(january("district", "month"), "column_groups", [rest])),
+      ("Rest", with_groups(january(), "column_groups", [rest])),
+    ]
+
+    for (name, table) in refused {
+      reply = stage(island.sam, [january(), table])
+      expect reply.status() == 400 and reply.text_at("error") == "bad_group"
+      expect reply.text_at("message").contains("The group “{name}”")
+      expect reply.text_at("field").starts_with("tables[1].")
+    }
+
+    expect island.head.get("/releases").int_at("releases.size") == 0
+    expect stage(island.hotels[0].client, [refused[0].1]).status() == 403
+  })
+}
+
+test "a member may have only a hotel, or only returns, and the two sides' names are apart" {
+  with_server(() => {
+    island = four_districts()
+    _ = island.head.post("/hotels", hotel_form("New", "Hills", "Inn"))
+    moved = open_hotel(island.head, "moved", "Cays", "Inn")
+    _ = moved.file("2025-06", 10)
+    _ = island.head.put("/hotels/{moved.hotel}", hotel_form("moved", "West", "Inn"))
+    expect stage(island.sam, [january_in([group_form("Cays", ["East", "South"])])]).status() == 400
+
+    id = publish(island, [
+      january_in([group_form("Rest", ["East", "South", "Hills"])]),
+      with_groups(
+        january_in([group_form("Inn", ["East", "South"]), group_form("Away", ["Hills", "Cays"])]),
+        "column_groups",
+        [group_form("Away", ["Resort", "Inn"])],
+      ),
+    ])
+
+    published = anonymous().get("/publications/{id}")
+    expect public_figures(id) == with_rest
+    expect published.json_at("tables.0.row_groups.0.members") == `["East","Hills","South"]`
+    expect published.int_at("tables.1.row_groups.size") == 1
+    expect public_figures(id, 1) == "[[4200,4200],[2020,2020],[3600,3600],[9820,9820]]"
+  })
+}
+
+test "however a group's names are mistyped, they're the same names" (seed: u64) {
+  var rng = random.new(seed)
+  with_server(() => {
+    island =
+      island_of([equal_hotels("Côte Est", "Inn", 1, [5]), equal_hotels("West", "Inn", 1, [5])])
+    members = [mistyped(edit rng, "West"), mistyped(edit rng, "Côte Est")]
+    id = stage(island.sam, [january_in([group_form("Rest", members)])]).text_at("id")
+    expect island.head.get("/releases/{id}").json_at("tables.0.row_groups.0.members")
+      == `["Côte Est","West"]`
+    for name in ["Total", "Côte Est"] {
+      group = group_form(mistyped(edit rng, name), members)
+      expect stage(island.sam, [january_in([group])]).text_at("error") == "bad_group"
+    }
+  })
+}
+
+test "a release's cells are counted as if every group were a subtotal" {
+  with_server(() => {
+    island = island_of(List.filled_by(30, at => equal_hotels("D{at}", "C{at}", 1, [5])))
+    halves = ["D", "C"].map(side => [0, 15].map(first => {
+      group_form("From {first}", List.filled_by(15, at => "{side}{first + at}"))
+    }))
+
+    // With its members, that's 33 by 33 cells. 18 tables have 19,602 of them.
+    table = with_groups(january_in(halves[0]), "column_groups", halves[1])
+    expect stage(island.sam, List.filled(19, table)).text_at("error") == "too_many_cells"
+    expect stage(island.sam, List.filled(18, table)).status() == 201
+  })
+}
+
 // A release that's waiting for the head, and what it was compiled from.
 data Staged { id: Text, layouts: List<Layout>, policy: Policy }
 

@@ -7,7 +7,8 @@ import server/http { Created, Reply, Request, Response, SignedIn }
 import server/private_rows { Private }
 import server/saved_state { Tx }
 import server/verbs { Verbs }
-import ./access
+import ./access { Viewer }
+import ./groups { GroupForm, Spellings }
 import ./layout { Dimension, Layout, Period }
 import ./public
 import ./review { TableView }
@@ -80,16 +81,32 @@ data TableForm {
   columns: Dimension,
   from: YearMonth,
   through: YearMonth,
+  row_groups: List<GroupForm> = [],
+  column_groups: List<GroupForm> = [],
 }
 
 type TableForms = List<TableForm> where 1 <= it.size <= 20
 data ReleaseForm is Json { title: Name, tables: TableForms }
 
-fn layout_of(form: TableForm) -> Layout {
-  TableForm { title, rows, columns, from, through } = form
+fn layouts_of(forms: [TableForm], state: State, viewer: Viewer) -> List<Layout> {
+  has_groups =
+    forms.any(form => not form.row_groups.is_empty() or not form.column_groups.is_empty())
+  spellings = if has_groups { Spellings.stored_in(state, viewer) } else { Spellings.empty() }
+  List.filled_by(forms.size, at => layout_of(forms[at], spellings, "tables[{at}]"))
+}
+
+fn layout_of(form: TableForm, spellings: Spellings, field: Str) -> Layout {
+  TableForm { title, rows, columns, from, through, row_groups, column_groups } = form
   error.check(rows != columns, "A table's rows and columns have to differ.")
   error.check(from <= through, "A table's period can't end before it begins.")
-  Layout { title, rows, columns, period: Period { from, through } }
+  Layout {
+    title,
+    rows,
+    columns,
+    period: Period { from, through },
+    row_groups: spellings.groups_for(row_groups, rows, "{field}.row_groups"),
+    column_groups: spellings.groups_for(column_groups, columns, "{field}.column_groups"),
+  }
 }
 
 // The tables are compiled before the change, so that other writers don't wait for that. If one of
@@ -99,7 +116,7 @@ fn stage(caller: SignedIn<Text>, request: Request, form: ReleaseForm) -> Respons
   compiled = database.read(request, state => {
     viewer = access.viewer_for(state, caller)
     viewer.permit(:stage)
-    staging.compile_from(state, viewer, form.tables.map(table => layout_of(table)), policy)
+    staging.compile_from(state, viewer, layouts_of(form.tables, state, viewer), policy)
   })
 
   database.write(request, caller, (state, tx) => {

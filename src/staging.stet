@@ -70,7 +70,8 @@ pub fn compile_from(state: State, viewer: Viewer, layouts: [Layout], policy: Pol
     other_months_add_no_heading(frame, layouts[at], blocks, stored, months)
   }
 
-  cell_count = frames.sum(frame => frame.rows.size * frame.columns.size)
+  // The cells of a group's members are protected, and so are work, even if no table has them.
+  cell_count = frames.sum(frame => frame.with_members(blocks).cell_count())
   error.check(cell_count <= max_cells, "A release may have 20,000 cells.", code: "too_many_cells")
 
   tables = compile.compile(frames, filed, policy, earlier) catch known {

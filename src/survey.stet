@@ -21,3 +21,17 @@ pub data Block { month: YearMonth, district: Name, class: Name }
 
 // `hotel` is the hotel's id.
 pub data Return { hotel: Text, block: Block, nights: Nights }
+
+// Names that differ only in case, in their spaces or in invisible characters have the same key.
+pub fn key_of(name: Str) -> Text {
+  var visible = ""
+  for char in name.chars {
+    if not unicode.is_default_ignorable(char) { visible.push_char(char) }
+  }
+
+  unicode.name_key(unicode.words(visible).join(" "))
+}
+
+// `Name` doesn't ask this, since an earlier build may have stored a name that's all invisible.
+pub type TypedName = Name
+  where key_of(it) != "", "must be 1 to 100 characters, with no space at either end"
