@@ -1196,12 +1196,141 @@ test "a release's cells are counted as if every group were a subtotal" {
   })
 }
 
+test "a hotel that was regraded within a group counts once in it" {
+  with_server(() => {
+    island = island_of([
+      Group { district: "East", class: "Inn", hotels: [[40], [50, 50]] },
+      equal_hotels("North", "Inn", 3, [100, 100]),
+      equal_hotels("West", "Villa", 3, [200, 200]),
+    ])
+
+    regraded = island.hotels[0]
+    _ = island.head.put("/hotels/{regraded.hotel}", hotel_form("hotel0", "East", "Villa"))
+    expect regraded.file("2026-02", 45).text_at("class") == "Villa"
+
+    small = group_form("Small", ["Inn", "Villa"])
+    id = publish(island, [with_groups(two_months("district", "class"), "column_groups", [small])])
+    expect public_figures(id) == "[[null,null],[null,null],[1200,1200],[1985,1985]]"
+
+    seen = island.head.get("/releases/{id}")
+    expect seen.json_at("tables.0.columns") == `["Small","Total"]`
+    expect seen.json_at("tables.0.column_groups")
+      == `[{"name":"Small","members":["Inn","Villa"],"subtotal":false}]`
+    expect seen.int_at("tables.0.cells.0.0.contributors") == 2
+    expect seen.text_at("tables.0.cells.0.0.blank.reason") == "too_few_contributors"
+  })
+}
+
+// Why the first cell of this row is hidden, if it's to prevent subtraction.
+fn explanation_of(island: Island, id: Str, table: Int, row: Int) -> Text {
+  seen = island.head.get("/releases/{id}")
+  expect seen.text_at("tables.{table}.cells.{row}.0.blank.reason") == "prevents_subtraction"
+  seen.text_at("tables.{table}.cells.{row}.0.blank.explanation")
+}
+
+test "three groupings of the districts don't give away one that a hotel dominates" {
+  with_server(() => {
+    island = island_of([
+      equal_hotels("East", "Inn", 3, [10]),
+      equal_hotels("East", "Resort", 1, [900]),
+      equal_hotels("North", "Inn", 3, [1000]),
+      equal_hotels("South", "Inn", 3, [800]),
+      equal_hotels("West", "Inn", 3, [600]),
+    ])
+
+    pairings: List<List<Text>> = [
+      [group_form("EN", ["East", "North"]), group_form("SW", ["South", "West"])],
+      [group_form("ES", ["East", "South"]), group_form("NW", ["North", "West"])],
+      [group_form("EW", ["East", "West"]), group_form("NS", ["North", "South"])],
+    ]
+
+    id = publish(
+      island,
+      pairings.map(groups => with_groups(january("district", "month"), "row_groups", groups)),
+    )
+    expect public_figures(id, 0) == "[[null,null],[null,null],[8130,8130]]"
+    expect public_figures(id, 1) == "[[3330,3330],[4800,4800],[8130,8130]]"
+    expect public_figures(id, 2) == "[[2730,2730],[5400,5400],[8130,8130]]"
+    for row in 0..2 {
+      expect explanation_of(island, id, 0, row)
+        == "It would give away East / 2026-01, which is sensitive."
+    }
+  })
+}
+
+fn six_districts() -> Island {
+  island_of([
+    equal_hotels("East", "Inn", 1, [900]),
+    equal_hotels("South", "Inn", 2, [20]),
+    equal_hotels("West", "Inn", 3, [200]),
+    equal_hotels("Capital", "Inn", 3, [500]),
+    equal_hotels("Hills", "Inn", 2, [250]),
+    equal_hotels("North", "Inn", 2, [300]),
+  ])
+}
+
+fn coast_and_inland() -> Text {
+  january_in([
+    group_form("Coast", ["East", "South", "West"]),
+    group_form("Inland", ["Capital", "Hills", "North"]),
+  ])
+}
+
+const east_and_south = "It would give away the part of a group that's made up of East / Inn in 2026-01; South / Inn in 2026-01."
+
+test "a later table doesn't show what would leave too little of a published group" {
+  with_server(() => {
+    island = six_districts()
+    expect public_figures(publish(island, [coast_and_inland()]))
+      == "[[1540,1540],[2600,2600],[4140,4140]]"
+
+    id = publish(island, [january()])
+    expect public_figures(id) == "[[1500,1500]," + "[null,null],".repeat(5) + "[4140,4140]]"
+    expect explanation_of(island, id, 0, 5) == east_and_south
+  })
+}
+
+test "a group is hidden if a published table would leave too little of it" {
+  with_server(() => {
+    island = six_districts()
+    expect public_figures(publish(island, [january()]))
+      == "[[1500,1500]," + "[null,null],".repeat(4) + "[600,600],[4140,4140]]"
+
+    id = publish(island, [coast_and_inland()])
+    expect public_figures(id) == "[[null,null],[null,null],[4140,4140]]"
+    for row in 0..2 { expect explanation_of(island, id, 0, row) == east_and_south }
+  })
+}
+
+test "a cell that's already known is named, and can be grouped with another" {
+  with_server(() => {
+    island = island_of([
+      equal_hotels("East", "Inn", 3, [100]),
+      equal_hotels("North", "Inn", 4, [300]),
+      equal_hotels("West", "Inn", 4, [200]),
+    ])
+
+    _ = publish(island, [january()])
+    kill()
+    start(["MIN_CONTRIBUTORS=4"])
+    for table in [january(), january_in([group_form("Coast", ["East", "West"], true)])] {
+      refused = stage(island.sam, [table])
+      expect refused.status() == 409 and refused.text_at("error") == "already_known"
+      expect refused.text_at("message").contains("East / Inn")
+    }
+
+    id = publish(island, [january_in([group_form("Coast", ["East", "West"])])])
+    expect public_figures(id) == "[[1100,1100],[1200,1200],[2300,2300]]"
+  })
+}
+
 // A release that's waiting for the head, and what it was compiled from.
 data Staged { id: Text, layouts: List<Layout>, policy: Policy }
 
 // What a random run has done to the server so far.
 data History {
   filed: List<Return>,
+  uses_groups: Bool,
   policy: Policy = Policy {},
   waiting: List<Staged> = [],
   published: List<Table> = [],
@@ -1225,12 +1354,27 @@ fn History.restart(edit self, edit rng: Rng) {
   start(settings_for(@policy))
 }
 
+fn form_for(asked: Layout) -> Text {
+  var form =
+    table_form(asked.rows.name, asked.columns.name, "{asked.period.from}", "{asked.period.through}")
+  for (key, groups) in [("row_groups", asked.row_groups), ("column_groups", asked.column_groups)] {
+    if groups.is_empty() { continue }
+    form = with_groups(form, key, groups.map(group => {
+      group_form(group.name, group.members.map(name => Text(name)), group.subtotal)
+    }))
+  }
+
+  form
+}
+
 // The server has to refuse just what the compiler would if it had every return and publication.
 fn History.stage(edit self, edit rng: Rng, sam: TestClient) -> Staged? {
-  layouts = islands.seasonal_layouts(edit rng, @filed)
-  reply = stage(sam, layouts.map(each => {
-    table_form(each.rows.name, each.columns.name, "{each.period.from}", "{each.period.through}")
-  }))
+  var layouts = islands.seasonal_layouts(edit rng, @filed)
+  if @uses_groups {
+    layouts = layouts.map(each => islands.with_groups(edit rng, each, @filed))
+  }
+
+  reply = stage(sam, layouts.map(each => form_for(each)))
 
   months = layouts.flat_map(each => each.period.months())
   if months.any(month => not @filed.any(each => each.block.month == month)) {
@@ -1281,15 +1425,18 @@ fn History.approve(edit self, head: TestClient, staged: Staged) -> Bool {
 
 type Move = correct | restart | stage | approve | stage_and_approve
 
-test "whatever is filed, staged and approved, a reader of the server finds nothing" (seed: u64) {
-  set_time_limit(2m)
+fn play_history(seed: u64, uses_groups: Bool) {
   var rng = random.new(seed)
-  var history = History { filed: islands.seasonal_island(edit rng) }
+  var history = History { filed: islands.seasonal_island(edit rng), uses_groups }
   if history.filed.is_empty() { return }
 
   with_server(() => {
     head = log_in("head")
     sam = join("sam", invite_statistician(head, "sam"))
+    if uses_groups {
+      _ = head.post("/hotels", hotel_form("Unopened", "Cays", "Cays"))
+    }
+
     var hotels = Map<Text, Hotelier>()
     for Return { hotel, block, nights } in history.filed {
       if not hotels.has(hotel) {
@@ -1311,6 +1458,16 @@ test "whatever is filed, staged and approved, a reader of the server finds nothi
       }
     }
   })
+}
+
+test "whatever is filed, staged and approved, a reader of the server finds nothing" (seed: u64) {
+  set_time_limit(2m)
+  play_history(seed, uses_groups: false)
+}
+
+test "nor does a reader of the server find anything when tables have groups" (seed: u64) {
+  set_time_limit(2m)
+  play_history(seed, uses_groups: true)
 }
 
 // Stages a copy of a release as an earlier build might have, without some of its blanks. Its cells

@@ -84,7 +84,13 @@ fn describe(secret: Secret) -> Text {
     :scattered(blocks) => "a sum or other combination of {places_of(blocks)}"
     :suspected(blocks) => "a figure of one hotel or two, with guests from {places_of(blocks)}"
     :member(period, row, column) => {
-      "{row.full_label()} / {column.full_label()} in {span(period)}, which is sensitive"
+      when = if [row, column].any(heading => heading is :month(_)) {
+        ""
+      } else {
+        " in {span(period)}"
+      }
+
+      "{row.full_label()} / {column.full_label()}{when}, which is sensitive"
     }
     :blanks_under(total, parts) => {
       "the sum of the blanks for {joined(parts.map(part => part.full_label()))} under {locate(total)}"
