@@ -248,6 +248,8 @@ fn Knowledge.new(tables: [PublicTable], filed: [Return]) -> Knowledge {
 
   // Taking the shortest first keeps the reader's doubts short.
   var reader = Outsider(census.blocks.size)
+  for sum in census.finest_cells(tables.map(table => table.frame)) { reader.bundle(sum) }
+
   for sum in shown.keys().sorted_by(sum => sum.size) { reader.learn(sum) }
 
   Knowledge { census, reader }

@@ -51,6 +51,24 @@ pub fn Census.sums_in(self, frame: Frame) -> List<List<Sum>> {
   sums
 }
 
+// The cells that all of these tables' others are made of, shortest first. A reader needs these to
+// keep up with tables that are grouped differently, so there are none unless a table has groups.
+pub fn Census.finest_cells(self, frames: [Frame]) -> List<Sum> {
+  if not frames.any(frame => frame.has_groups()) { return [] }
+  var cells = Set<Sum>()
+  for frame in frames {
+    full = frame.with_members(@blocks)
+    finest = Frame { ..full, rows: finest_of(full.rows), columns: finest_of(full.columns) }
+    for sums in @sums_in(finest) { cells.extend(sums) }
+  }
+
+  cells.keys().sorted_by(sum => sum.size)
+}
+
+fn finest_of(headings: [Heading]) -> List<Heading> {
+  headings.filter(heading => heading is not :total and not heading.is_group())
+}
+
 // Where each heading's returns are counted: under itself, and under its group.
 fn positions_of(headings: [Heading]) -> Map<Heading, List<Size>> {
   var positions = Map<Heading, List<Size>>()

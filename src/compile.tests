@@ -1,4 +1,4 @@
-import random
+import random { Rng }
 import time { YearMonth }
 import ./islands
 import ./layout { Dimension, Group, Layout, Period }
@@ -203,10 +203,8 @@ test "a figure is shown if what it would be subtracted from is hidden to protect
   expect picture(table) == ["x x x", "x 60 x", "x x 450", "280 340 620"]
 }
 
-test "a release is safe however soon the search for two hotels runs out of tries" (seed: u64) {
-  var rng = random.new(seed), earlier = List<Table>()
-  policy = islands.random_policy(edit rng)
-  (filed, releases) = islands.any_island(edit rng, policy)
+fn check_with_few_tries(edit rng: Rng, releases: [List<Frame>], filed: [Return], policy: Policy) {
+  var earlier = List<Table>()
   for frames in releases {
     tries = Size(islands.pick(edit rng, [0, 1, 5, 20]))
     plan = suppression.plan(frames, filed, policy, islands.as_earlier(earlier), tries) catch _ {
@@ -218,6 +216,20 @@ test "a release is safe however soon the search for two hotels runs out of tries
     expect audit.passes(public_forms(tables), public_forms(earlier), filed, policy)
     earlier += tables
   }
+}
+
+test "a release is safe however soon the search for two hotels runs out of tries" (seed: u64) {
+  var rng = random.new(seed)
+  policy = islands.random_policy(edit rng)
+  (filed, releases) = islands.any_island(edit rng, policy)
+  check_with_few_tries(edit rng, releases, filed, policy)
+}
+
+test "so is a release with groups" (seed: u64) {
+  var rng = random.new(seed)
+  policy = islands.random_policy(edit rng)
+  (filed, releases) = islands.grouped_island(edit rng, policy)
+  check_with_few_tries(edit rng, releases, filed, policy)
 }
 
 test "two hotels' sum that an earlier build published refuses nothing, and excuses no other" {

@@ -8,6 +8,9 @@
 //
 // A block is `shut` if it had no guests. It hides nothing that it's added to, so its unknown is
 // eliminated last, and counts only in a doubt that has no other.
+//
+// A `bundle` is a sum that takes over the unknown of one of its blocks. That changes no answer, but
+// figures that are made of bundles have much shorter doubts.
 
 // Coefficients are kept modulo a prime, so that they can be divided exactly and never overflow.
 pub const prime = 2_147_483_647
@@ -19,9 +22,10 @@ pub type Doubt = Map<Size, Coefficient>
 
 pub type Outsider {
   block_count: Size,
-  is_shut: List<Bool>,        // for each block
-  doubts: List<Doubt>,        // one for each block, and then one for each secret
-  mentions: List<Set<Size>>,  // for each unknown, the doubts that have it
+  is_shut: List<Bool>,                     // for each block
+  doubts: List<Doubt>,                     // one for each block, and then one for each secret
+  mentions: List<Set<Size>>,               // for each unknown, the doubts that have it
+  bundles: Map<Size, List<Size>> = Map(),  // the unknowns that stand for several blocks
 }
 
 // Blocks are numbered from 0, and a `sum` below lists the numbers of its blocks.
@@ -37,13 +41,64 @@ pub fn Outsider.new(block_count: Size, shut: [Size] = []) -> Outsider {
   }
 }
 
+// Makes a bundle of this sum's shut blocks, and one of the rest. The reader mustn't have any
+// figures yet.
+pub fn Outsider.bundle(edit self, sum: [Size]) {
+  for is_shut in [false, true] {
+    blocks = sum.filter(block => @is_shut[block] == is_shut)
+    if blocks.size < 2 { continue }
+    var equation = @whole_doubt_about(blocks)
+    free = equation.keys().filter(unknown => not @bundles.has(unknown))
+    pivot = free.min_by(unknown => @mentions[unknown].size) else continue
+
+    // What's subtracted from each doubt is now the sum less its own unknown, which is 0.
+    scale = prime - inverse(equation[pivot])
+    add_term(edit equation, pivot, prime - 1)
+    @add_to_doubts(pivot, equation, scale)
+    @bundles[pivot] = blocks
+  }
+}
+
+// The blocks that a doubt's unknowns come to, in rising order.
+pub fn Outsider.blocks_in(self, doubt: Doubt) -> List<Size> {
+  var multiples = Doubt()
+  for unknown, coefficient in doubt {
+    for block in @bundles.get(unknown) else [unknown] {
+      add_term(edit multiples, block, coefficient)
+    }
+  }
+
+  multiples.keys().sorted()
+}
+
 pub fn Outsider.knows(self, sum: [Size]) -> Bool { @doubt_about(sum).is_empty() }
 
 pub fn Outsider.learn(edit self, sum: [Size]) { @eliminate(@whole_doubt_about(sum)) }
 
+// Treats these multiples of blocks as one more block, and returns its number. The reader mustn't
+// have any secrets yet.
+pub fn Outsider.add_block(edit self, multiples: Doubt) -> Size {
+  require @doubts.size == @block_count
+
+  var doubt = Doubt()
+  for block, multiple in multiples {
+    for unknown, coefficient in @doubts[block] {
+      add_term(edit doubt, unknown, multiple * coefficient % prime)
+    }
+  }
+
+  @add_doubt(doubt)
+  @is_shut.push(false)
+  @mentions.push(Set())
+  @block_count += 1
+  @block_count - 1
+}
+
 // Has `secret_settled_by` watch this sum. Secrets are numbered from 0 as they're added.
-pub fn Outsider.add_secret(edit self, sum: [Size]) {
-  doubt = @whole_doubt_about(sum)
+pub fn Outsider.add_secret(edit self, sum: [Size]) { @add_doubt(@whole_doubt_about(sum)) }
+
+fn Outsider.add_doubt(edit self, take doubt: Doubt) {
+  doubt.shrink_to_fit()  // since most of its blocks' unknowns may have canceled
   for unknown, _ in doubt { @mentions[unknown].add(@doubts.size) }
 
   @doubts.push(doubt)
@@ -129,18 +184,22 @@ fn solution(basis: [(Size, Doubt)], wanted: Size) -> Doubt {
 fn Outsider.mismatch(self, doubt: Doubt, blocks: [Size], multiples: Doubt) -> Size? {
   for unknown, coefficient in doubt {
     found = weighted(multiples, block => @doubts[block].get(unknown))
-    if found != coefficient and not blocks.has(unknown) { return unknown }
+    if found != coefficient and not @is_own(unknown, blocks) { return unknown }
   }
 
   for used, _ in multiples {
     for unknown, _ in @doubts[used] {
       if @is_shut[unknown] or doubt.has(unknown) { continue }
       found = weighted(multiples, block => @doubts[block].get(unknown))
-      if found != 0 and not blocks.has(unknown) { return unknown }
+      if found != 0 and not @is_own(unknown, blocks) { return unknown }
     }
   }
 
   none
+}
+
+fn Outsider.is_own(self, unknown: Size, blocks: [Size]) -> Bool {
+  blocks.has(unknown) and not @bundles.has(unknown)
 }
 
 fn weighted(weights: Doubt, value_of: fn(Size) -> Coefficient?) -> Coefficient {
@@ -257,9 +316,14 @@ fn Outsider.pivot_of(self, doubt: Doubt) -> Size? {
 // Takes `equation` as known, and subtracts it from each doubt that has its pivot.
 fn Outsider.eliminate(edit self, equation: Doubt) {
   pivot = @pivot_of(equation) else return
-  scale = prime - inverse(equation[pivot])
+  @add_to_doubts(pivot, equation, prime - inverse(equation[pivot]))
+  @mentions[pivot].shrink_to_fit()
+}
+
+// Adds `equation` to each doubt that has `pivot`, `scale` times as often as it has that.
+fn Outsider.add_to_doubts(edit self, pivot: Size, equation: Doubt, scale: Int) {
   for at in @mentions[pivot].keys() {
-    factor = @doubts[at][pivot] * scale % prime
+    (factor, size_before) = (@doubts[at][pivot] * scale % prime, @doubts[at].size)
     for unknown, coefficient in equation {
       edit term = @doubts[at].get_or_insert(unknown, 0)
       if term == 0 { @mentions[unknown].add(at) }
@@ -269,6 +333,8 @@ fn Outsider.eliminate(edit self, equation: Doubt) {
         _ = @mentions[unknown].swap_remove(at)
       }
     }
+
+    if @doubts[at].size < size_before / 2 { @doubts[at].shrink_to_fit() }
   }
 }
 
@@ -288,6 +354,7 @@ fn Outsider.is_multiple(self, a: Doubt, b: Doubt, pivot: Size) -> Bool {
 
 // By Fermat's little theorem, this is `number` to the power of `prime - 2`.
 fn inverse(number: Coefficient) -> Coefficient {
+  if number == 1 or number == prime - 1 { return number }  // as most are
   var product: Coefficient = 1, square = number, exponent = prime - 2
   while exponent > 0 {
     if exponent % 2 == 1 { product = product * square % prime }

@@ -126,3 +126,33 @@ test "a shut block hides nothing that it's added to" (
   expect (reader.secret_settled_by(doubt) == 0) == is_given_away
   expect reader.is_settled_by(doubt, blocks_of(secret)) == is_given_away
 }
+
+test "bundles change nothing that a reader has, or would have" (
+  bundles: List<Sum>,
+  shut: Sum,
+  offered: List<Sum>,
+  secret: Sum,
+  among: Sum,
+) {
+  var plain = Outsider(6, blocks_of(shut)), bundled = Outsider(6, blocks_of(shut))
+  for sum in bundles { bundled.bundle(blocks_of(sum)) }
+
+  plain.add_secret(blocks_of(secret))
+  bundled.add_secret(blocks_of(secret))
+  open = blocks_of(among).filter(block => not shut[block])
+  for sum in offered.map(each => blocks_of(each)) {
+    (doubt, other) = (plain.doubt_about(sum), bundled.doubt_about(sum))
+    expect bundled.knows(sum) == plain.knows(sum)
+    expect bundled.is_all_shut(other) == plain.is_all_shut(doubt)
+    if bundled.is_all_shut(other) {
+      blocks = bundled.blocks_in(other)
+      expect blocks.all(block => shut[block])
+        and plain.combination_settled_by(doubt, blocks) is not none
+    } else {
+      expect bundled.combination_settled_by(other, open)
+        == plain.combination_settled_by(doubt, open)
+    }
+
+    expect bundled.offer(sum) == plain.offer(sum)
+  }
+}

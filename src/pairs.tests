@@ -69,3 +69,35 @@ test "the search agrees with trying every pair of hotels" (seed: u64) {
     }
   }
 }
+
+test "a narrowed search finds a leak just when the full one does" (seed: u64) {
+  var rng = random.new(seed)
+  open = List.filled_by(block_count, _ => {
+    List.filled_by(islands.pick(edit rng, [0, 1, 1, 1, 1, 2, 3]), _ => rng.below(5))
+  })
+
+  census = census_of(open)
+  figures = List.filled_by(9, _ => blocks_where(_ => rng.below(3) == 0))
+  var fullest = Outsider(block_count), reader = Outsider(block_count, census.shut_blocks())
+  for sum in census.shut_blocks().map(block => List.filled(1, block)) + figures {
+    fullest.learn(sum)
+  }
+
+  for sum in figures { reader.bundle(sum) }
+
+  var narrowed = PairBlocks(census, max_tries)
+  narrowed.narrow(fullest, edit reader)
+  for at, figure in figures {
+    doubt = reader.doubt_about(figure)
+    if not reader.is_all_shut(doubt) {
+      found = narrowed.search(doubt, reader)
+      expect (found is none) == (given_away(open, figures[..at], figure) is none)
+      if found is some(:leak(blocks)) {
+        expect Set.of(blocks.flat_map(block => open[block])).size <= 2
+        expect reader.combination_settled_by(doubt, blocks) is not none
+      }
+    }
+
+    reader.learn(figure)
+  }
+}

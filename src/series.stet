@@ -50,7 +50,7 @@ pub fn SparseBlocks.new(census: Census, policy: Policy) -> SparseBlocks {
 // this doubt. Their difference, or any other combination, counts too. They're of one group, unless
 // they have no hotels at all.
 pub fn SparseBlocks.settled_by(self, doubt: Doubt, reader: Outsider) -> Sum? {
-  if reader.is_all_shut(doubt) { return doubt.keys().sorted() }
+  if reader.is_all_shut(doubt) { return reader.blocks_in(doubt) }
 
   var touched = Set<Size>()
   for block in reader.blocks_touched_by(doubt) {

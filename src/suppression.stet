@@ -62,6 +62,9 @@ pub fn plan(
   for table, frame in frames { planner.add_table(table, frame) }
 
   var reader = Outsider(planner.census.blocks.size, planner.census.shut_blocks())
+  finest = planner.census.finest_cells(all_frames)
+  for sum in finest { reader.bundle(sum) }
+
   for table in earlier { planner.add_earlier_table(table, edit reader) }
 
   for sum, secret in planner.secrets {
@@ -72,11 +75,16 @@ pub fn plan(
   planner.add_dominated_sums(all_frames)
   planner.add_sensitive_members(all_frames.filter(frame => frame.has_groups()))
 
+  var pair_blocks = PairBlocks(planner.census, pair_tries)
+  if not finest.is_empty() {
+    pair_blocks.narrow(reader_of(finest, planner.census), edit reader)
+  }
+
   // A round only adds blanks, so what one has protected stays safe, and the next needn't watch it.
   // There's no new secret without a new blank, so this ends.
   var searches: Searches? = Searches {
     sparse: SparseBlocks(planner.census, policy),
-    pairs: PairBlocks(planner.census, pair_tries),
+    pairs: pair_blocks,
   }
 
   loop {
@@ -86,6 +94,16 @@ pub fn plan(
     planner.revise_covers(public)
     return Plan { census: planner.census, covers: planner.covers }
   }
+}
+
+// A reader who has these sums, and knows which places had no guests.
+fn reader_of(sums: [Sum], census: Census) -> Outsider {
+  var reader = Outsider(census.blocks.size)
+  for block in census.shut_blocks() { reader.learn([block]) }
+
+  for sum in sums { reader.learn(sum) }
+
+  reader
 }
 
 // These look for the secrets that can be chosen in too many ways to list.

@@ -1,7 +1,8 @@
 #!/usr/bin/env python3
-"""Takes an island through the built server: three years of returns, and a release of 20 tables.
+"""Takes an island through the built server: three years of returns, and releases of up to 20 tables.
 
-Usage: island.py [HOTELS DISTRICTS CLASSES], with the server's path in PROGRAM and a free port in PORT.
+Usage: island.py [HOTELS DISTRICTS CLASSES [RELEASE...]], with the server's path in PROGRAM and a free
+port in PORT. Each RELEASE is plain or grouped.
 """
 import http.client
 import json
@@ -13,7 +14,8 @@ import tempfile
 import time
 from concurrent.futures import ThreadPoolExecutor
 
-HOTELS, DISTRICTS, CLASSES = map(int, sys.argv[1:] or (60, 6, 4))
+HOTELS, DISTRICTS, CLASSES = map(int, sys.argv[1:4] or (60, 6, 4))
+RELEASES = sys.argv[4:] or ["plain", "plain", "grouped", "grouped"]
 MONTHS = [f"{2022 + number // 12}-{number % 12 + 1:02}" for number in range(36)]
 
 
@@ -64,12 +66,40 @@ def table(rows, columns, first, last):
     return {"title": "Nights", "rows": rows, "columns": columns, "from": first, "through": last}
 
 
+def grouped(tables, returns, rng):
+    """Groups each table in a way of its own, and keeps as many as fit in a release."""
+    cells, kept = 0, []
+    for plain in tables:
+        asked, sizes = dict(plain), []
+        for side, key in (("rows", "row_groups"), ("columns", "column_groups")):
+            names = sorted({each[plain[side]] for each in returns})
+            if plain[side] != "month":
+                rng.shuffle(names)
+                size = rng.randrange(2, 7)
+                asked[key] = [
+                    {"name": f"Group {at}", "members": names[at : at + size], "subtotal": rng.random() < 0.5}
+                    for at in range(0, len(names) - 1, size)
+                ]
+            sizes.append(len(names) + len(asked.get(key, [])) + 1)
+
+        if cells + sizes[0] * sizes[1] <= 20_000:
+            cells += sizes[0] * sizes[1]
+            kept.append(asked)
+    return kept
+
+
 def check(asked, published, returns):
+    # A reader goes by the members that the publication lists.
+    row_groups, column_groups = (
+        {member: [group["name"]] for group in published.get(key, []) for member in group["members"]}
+        for key in ("row_groups", "column_groups")
+    )
     sums = {}
     for each in returns:
         if asked["from"] <= each["month"] <= asked["through"]:
-            for row in (each[asked["rows"]], "Total"):
-                for column in (each[asked["columns"]], "Total"):
+            own_row, own_column = each[asked["rows"]], each[asked["columns"]]
+            for row in (own_row, *row_groups.get(own_row, []), "Total"):
+                for column in (own_column, *column_groups.get(own_column, []), "Total"):
                     sums[row, column] = sums.get((row, column), 0) + each["guest_nights"]
 
     figures = published["guest_nights"]
@@ -87,18 +117,19 @@ def run():
         returns = [each for filed in pool.map(lambda n: file_hotel(head, n), range(HOTELS)) for each in filed]
 
     # Periods that overlap link the tables most tightly, which is the most work.
-    tables = [table(rows, "month", MONTHS[0], MONTHS[-1]) for rows in ("district", "class")]
-    tables += [table("district", "class", MONTHS[at], MONTHS[at + 18]) for at in range(18)]
+    plain = [table(rows, "month", MONTHS[0], MONTHS[-1]) for rows in ("district", "class")]
+    plain += [table("district", "class", MONTHS[at], MONTHS[at + 18]) for at in range(18)]
 
-    # The second release has the first to protect as well.
-    for _ in range(2):
+    # Each release has those before it to protect as well.
+    for number, kind in enumerate(RELEASES):
+        tables = grouped(plain, returns, random.Random(number)) if kind == "grouped" else plain
         release = timed("POST", "/releases", statistician, {"title": "Three years", "tables": tables})["id"]
         timed("GET", f"/releases/{release}", head)
         timed("POST", f"/releases/{release}/approve", head)
         for asked, published in zip(tables, timed("GET", f"/publications/{release}")["tables"]):
             check(asked, published, returns)
 
-    for name, count in (("hotels", HOTELS), ("accounts", HOTELS + 2), ("releases", 2)):
+    for name, count in (("hotels", HOTELS), ("accounts", HOTELS + 2), ("releases", len(RELEASES))):
         assert len(timed("GET", f"/{name}", head)[name]) == count, name
 
 
