@@ -1196,6 +1196,15 @@ test "a release's cells are counted as if every group were a subtotal" {
   })
 }
 
+test "every table of a release can have groups of long names" {
+  with_server(() => {
+    names = List.filled_by(40, at => "{at}".pad_end(100, 'x'))
+    island = island_of(names.map(name => equal_hotels(name, "Inn", 1, [5])))
+    expect stage(island.sam, List.filled(20, january_in([group_form("All", names)]))).status()
+      == 201
+  })
+}
+
 test "a hotel that was regraded within a group counts once in it" {
   with_server(() => {
     island = island_of([
