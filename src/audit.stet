@@ -61,22 +61,7 @@ fn withstands_reader(
     return false
   }
 
-  secrets = blanks
-    + deduction.cells_of(earlier, are_shown: false)
-    + sensitive_sums(public, filed, policy)
-    + group_audit.members_secrets(public, filed, policy)
-  prove every area: Area {
-    if is_blank_in(earlier, area) { secrets.has(area) }
-  }
-
-  prove every area: Area {
-    if is_sensitive(area, public, filed, policy) { secrets.has(area) }
-  }
-
-  prove every area: Area {
-    if group_audit.is_members_secret(area, public, filed, policy) { secrets.has(area) }
-  }
-
+  secrets = blanks + other_secrets(tables, earlier, filed, policy)
   for seed in 0..max_shifts {
     doubtful = deduction.doubtful(secrets, public, filed, after.random_shift(u64(seed)))
     if doubtful.all(area => before.has(area)) and not Set.of(blanks).has_any(Set.of(doubtful)) {
@@ -106,13 +91,47 @@ spec fn hides_secrets(
   policy: Policy,
 ) -> Bool {
   every area: Area {
-    if is_blank_in(earlier, area)
-        or is_sensitive(area, earlier + tables, filed, policy)
-        or group_audit.is_members_secret(area, earlier + tables, filed, policy) {
+    if is_secret(area, tables, earlier, filed, policy) {
       Knowledge(earlier, filed).has(area)
         or not deduction.can_be_worked_out(area, earlier + tables, filed)
     }
   }
+}
+
+spec fn is_secret(
+  area: Area,
+  tables: [PublicTable],
+  earlier: [PublicTable],
+  filed: [Return],
+  policy: Policy,
+) -> Bool {
+  is_blank_in(earlier, area)
+    or is_sensitive(area, earlier + tables, filed, policy)
+    or group_audit.is_members_secret(area, earlier + tables, filed, policy)
+}
+
+fn other_secrets(
+  tables: [PublicTable],
+  earlier: [PublicTable],
+  filed: [Return],
+  policy: Policy,
+) -> List<Area> {
+  claim every area: Area {
+    if is_secret(area, tables, earlier, filed, policy) { result.has(area) }
+  }
+
+  public = earlier + tables
+  blanks = deduction.cells_of(earlier, are_shown: false)
+  prove every area: Area {
+    if is_blank_in(earlier, area) { blanks.has(area) }
+  }
+
+  sums = sensitive_sums(public, filed, policy)
+  prove every area: Area {
+    if is_sensitive(area, public, filed, policy) { sums.has(area) }
+  }
+
+  blanks + sums + group_audit.members_secrets(public, filed, policy)
 }
 
 spec fn is_blank_in(tables: [PublicTable], area: Area) -> Bool {
@@ -256,8 +275,14 @@ fn Knowledge.new(tables: [PublicTable], filed: [Return]) -> Knowledge {
 }
 
 fn Knowledge.has(self, area: Area) -> Bool {
-  frame = Frame { title: "Sum", period: area.period, rows: [area.row], columns: [area.column] }
-  @reader.knows(@census.sums_in(frame)[0][0])
+  var sum = Sum()
+  for number, block in @census.blocks {
+    if area.period.has(block.month) and area.row.covers(block) and area.column.covers(block) {
+      sum.push(number)
+    }
+  }
+
+  @reader.knows(sum)
 }
 
 // Shifts the blocks as freely as it can without moving a figure that the reader has.

@@ -81,11 +81,12 @@ fn unfit_among(
   filed: [Return],
   policy: Policy,
 ) -> List<Area> {
-  claim every row in rows {
-    every column in columns {
-      if is_unfit(Area { period, row, column }, filed, policy) {
-        result.has(Area { period, row, column })
-      }
+  claim every area: Area {
+    if area.period == period
+        and rows.has(area.row)
+        and columns.has(area.column)
+        and is_unfit(area, filed, policy) {
+      result.has(area)
     }
   }
 

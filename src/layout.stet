@@ -141,13 +141,53 @@ pub fn Layout.frame(self, blocks: [Block]) -> Frame {
 fn headings(dimension: Dimension, groups: [Group], blocks: [Block]) -> List<Heading> {
   claim promises.divides(result, dimension, groups, blocks)
 
-  ungrouped = Set.of(blocks.map(block => heading_of(dimension, block))).keys()
-  kept = ungrouped.filter(heading => groups.all(group => group.subtotal or not group.has(heading)))
-  added = groups
+  distinct =
+    Set.of(own_headings(dimension, groups, blocks) + group_headings(dimension, groups, blocks))
+  sorted = distinct.keys().sorted_by(heading => position_of(heading, groups))
+  prove every heading: Heading {
+    sorted.has(heading) == promises.is_needed(heading, dimension, groups, blocks)
+  }
+
+  prove every block in blocks {
+    any heading in sorted { promises.is_under(heading, block) }
+  } by {
+    has_a_heading(block, dimension, groups, blocks)
+  }
+
+  sorted + [Heading.total]
+}
+
+proof fn has_a_heading(block: Block, dimension: Dimension, groups: [Group], blocks: [Block]) {
+  require blocks.has(block)
+  claim any heading: Heading {
+    promises.is_needed(heading, dimension, groups, blocks) and promises.is_under(heading, block)
+  }
+
+  own = heading_of(dimension, block)
+  heading = groups.first_where(group => group.has(own))?.heading(dimension) else own
+  prove promises.is_needed(heading, dimension, groups, blocks) and promises.is_under(heading, block)
+}
+
+// Those of districts, classes or months that no group replaces.
+fn own_headings(dimension: Dimension, groups: [Group], blocks: [Block]) -> List<Heading> {
+  claim every heading: Heading {
+    result.has(heading)
+      == (not heading.is_group() and promises.is_needed(heading, dimension, groups, blocks))
+  }
+
+  distinct = Set.of(blocks.map(block => heading_of(dimension, block))).keys()
+  distinct.filter(heading => groups.all(group => group.subtotal or not group.has(heading)))
+}
+
+fn group_headings(dimension: Dimension, groups: [Group], blocks: [Block]) -> List<Heading> {
+  claim every heading: Heading {
+    result.has(heading)
+      == (heading.is_group() and promises.is_needed(heading, dimension, groups, blocks))
+  }
+
+  groups
     .filter_map(group => group.heading(dimension))
     .filter(heading => blocks.any(block => heading.covers(block)))
-  distinct = Set.of(kept + added).keys()
-  distinct.sorted_by(heading => position_of(heading, groups)) + [Heading.total]
 }
 
 fn Group.has(self, heading: Heading) -> Bool {

@@ -32,6 +32,15 @@ spec fn is_replaced(name: Name, groups: [Group]) -> Bool {
   any group in groups { not group.subtotal and group.members.has(name) }
 }
 
+pub spec fn is_needed(
+  heading: Heading,
+  dimension: Dimension,
+  groups: [Group],
+  blocks: [Block],
+) -> Bool {
+  is_of(heading, dimension, groups) and any block in blocks { is_under(heading, block) }
+}
+
 // The total comes last. The others are just those of this dimension and these groups that have some
 // block under them. Each comes once, and no block is left without one.
 pub spec fn divides(
@@ -44,8 +53,7 @@ pub spec fn divides(
   parts = headings[..headings.size - 1]
   parts.all_distinct(heading => heading)
     and (every heading: Heading {
-      parts.has(heading)
-        == (is_of(heading, dimension, groups) and any block in blocks { is_under(heading, block) })
+      parts.has(heading) == is_needed(heading, dimension, groups, blocks)
     })
     and every block in blocks {
       any heading in parts { is_under(heading, block) }

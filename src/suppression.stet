@@ -377,9 +377,13 @@ fn Planner.add_sensitive_leftovers(edit self) -> Bool {
 // What's left of these parts after subtracting each visible one, and each visible member of the
 // rest.
 fn Planner.blanks_among(self, parts: [Part]) -> List<Part> {
-  parts
-    .filter(part => @is_hidden(part.sum))
-    .flat_map(part => if part.members.is_empty() { [part] } else { @blanks_among(part.members) })
+  parts.filter(part => @is_hidden(part.sum)).flat_map(part => {
+    if part.members.is_empty() {
+      [part]
+    } else {
+      part.members.filter(member => @is_hidden(member.sum))
+    }
+  })
 }
 
 // Whether the sum of these blanks is sensitive itself, or is once a hotel that's alone in some of
