@@ -121,17 +121,9 @@ fn other_secrets(
   }
 
   public = earlier + tables
-  blanks = deduction.cells_of(earlier, are_shown: false)
-  prove every area: Area {
-    if is_blank_in(earlier, area) { blanks.has(area) }
-  }
-
-  sums = sensitive_sums(public, filed, policy)
-  prove every area: Area {
-    if is_sensitive(area, public, filed, policy) { sums.has(area) }
-  }
-
-  blanks + sums + group_audit.members_secrets(public, filed, policy)
+  deduction.cells_of(earlier, are_shown: false)
+    + sensitive_sums(public, filed, policy)
+    + group_audit.members_secrets(public, filed, policy)
 }
 
 spec fn is_blank_in(tables: [PublicTable], area: Area) -> Bool {
