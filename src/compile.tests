@@ -429,3 +429,26 @@ test "a figure is within a group if all that it adds to it is a place that had n
   second = by_district_in([group("Leeward", ["Cays", "West"])])
   expect visible_totals(in_turn([[first], [second]], filed)[1]) == ["Capital 1500", "Total 4140"]
 }
+
+test "a member's total stays protected in later releases, though they have no groups" {
+  var filed = hotels("East", "Inn", [10, 10, 10])
+    + hotels("East", "Resort", [900])
+    + hotels("East", "Inn", [2000, 2000, 2000], in_month: 2)
+  for number in 1..=2 {
+    filed += hotels("North", "Inn", [3000, 3000, 3000], in_month: number)
+    filed += hotels("South", "Inn", [4000, 4000, 4000], in_month: number)
+    filed += hotels("North", "Resort", [500, 500, 500], in_month: number)
+  }
+
+  // East's two months, less its February, would be January's 930.
+  later = [by(:district, :class, through: 2), by(:district, :class, from: 2, through: 2)]
+  expect visible_totals(release(later, filed)[1]).has("East 6000")
+
+  first = Layout {
+    ..by(:district, :month),
+    row_groups: [group("Rest", ["East", "North", "South"])],
+  }
+
+  february = in_turn([[first], later], filed)[2]
+  expect february.cells[0][2].blank is some(:protects(:member(_, :district("East"), _)))
+}
