@@ -80,7 +80,7 @@
   withdrawn, takes the hotel's present ones.
 - Every month of a table has to have at least one return.
 - A release has up to 20 tables, 36 months and 20,000 cells, counted as if every group were a subtotal.
-  The register holds 1,000 hotels, and none is ever removed.
+  Its request may be 4 MB. The register holds 1,000 hotels, and none is ever removed.
 - A group is refused with `bad_group` if it has fewer than two members, or its side is by month. So it
   is if a member is repeated on that side, or no hotel or return of any month has it, or if its name is
   Total, another group's on that side, or one that could be a member there.

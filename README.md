@@ -3,10 +3,11 @@
 An HTTP service that compiles hotels' returns into tables that are safe to publish.
 
 Hotels file their guest nights for each month. A statistician stages a release of tables by district,
-class or month, with totals. The service hides each cell that has too few hotels or one dominant
-hotel, and then the further cells that would give those away, or would give away such a sum of one
-district and class over several months, or any figure of just one or two hotels. The unit's head
-inspects the reason for each blank, and approves the public version.
+class or month, with totals, and may combine districts or classes in groups. The service hides each
+cell that has too few hotels or one dominant hotel, and then the further cells that would give those
+away, or would give away such a sum of one district and class over several months, or any figure of
+just one or two hotels. The unit's head inspects the reason for each blank, and approves the public
+version.
 
 ## Running it
 
@@ -58,6 +59,34 @@ North has one hotel, and South is hidden so that North can't be found from the t
 | South | x | x |
 | Total | 3507 | 3507 |
 
+### Groups
+
+A table that's mostly blank can combine its districts or classes, with `row_groups` and
+`column_groups`:
+
+```sh
+release=$(call POST /releases $sam '{"title": "January", "tables": [{"title": "Guest nights",
+  "rows": "district", "columns": "class", "from": "2026-01", "through": "2026-01",
+  "row_groups": [{"name": "Rest", "members": ["North", "South"]}]}]}' | field id)
+call POST /releases/$release/approve $head
+call GET /publications/$release/tables/1/csv
+```
+
+| Guest nights | Resort | Total |
+|-|-|-|
+| East | 1800 | 1800 |
+| Rest (North + South) | 1707 | 1707 |
+| Total | 3507 | 3507 |
+
+A group replaces its members, and is sorted by its own name. With `"subtotal": true`, the members keep
+their headings, just before the group's. In the inspection, the preview and the publication, `rows` and
+`columns` have a group's name, and the same two keys list the groups that have headings, each with all
+its members. A side without any has no such key.
+
+A group's cell is judged on its own returns. Further cells are hidden to protect a member's sensitive
+figures, the blanks under a subtotal, and what's left of a group after subtracting what another table
+of the same period shows of it. So tables that are grouped alike tend to have the fewest blanks.
+
 ## Routes
 
 Bodies are JSON. "Staff" are the statisticians and the head. The two lists of releases come newest
@@ -74,7 +103,7 @@ first, 50 at a time: pass a reply's `next` as `?cursor=`.
 | `PUT /returns/:month` | hotel | `{guest_nights}` files or corrects a month, such as 2026-01 |
 | `GET /returns`, `DELETE /returns/:month` | hotel | Its own returns |
 | `GET /hotels/:id/returns` | staff | |
-| `POST /releases` | statistician | `{title, tables: [{title, rows, columns, from, through}]}`. Rows and columns are two of `district`, `class` and `month` |
+| `POST /releases` | statistician | `{title, tables: [{title, rows, columns, from, through}]}`. Rows and columns are two of `district`, `class` and `month`. A table may add `row_groups` and `column_groups`, each a list of `{name, members, subtotal}` |
 | `GET /releases` | staff | Each is `staged`, `outdated`, `rejected` or `published` |
 | `GET /releases/:id` | staff | Every figure, the reason for each blank, and who hasn't filed |
 | `GET /releases/:id/preview` | staff | What the public would get |
@@ -86,9 +115,11 @@ first, 50 at a time: pass a reply's `next` as `?cursor=`.
 
 **Proved** of the tables that staging compiles, for whatever is stored (src/promises.stet has the wording):
 
-- Every figure is the exact sum of the stored returns under its row, its column and its period.
-- A table has one heading for each district, class or month that has returns in its period, and then
-  the total. That they're in order is only tested.
+- Every figure is the exact sum of the stored returns under its row, its column and its period. For a
+  group, those are the returns of just the members that its heading has.
+- A table has one heading for each district, class, month or group that has returns in its period,
+  unless a group replaces it, and then the total. That they're in order is only tested, and so is
+  turning the typed groups into stored names, or refusing them.
 - Every cell with too few contributors, or a dominant one, is hidden, and marked with which it is. No
   other cell is marked that way.
 - Cells that hold the same returns are hidden together, in all of a release's tables.
@@ -112,8 +143,9 @@ That the route then saves those tables and revisions, under the server's thresho
 **Proved** of who sees what:
 
 - The public version has each visible figure unchanged, and no figure for a blank.
-- Its JSON reads back as that version, and its CSV's rows have its labels and figures, with an x for
-  each blank. Quoting those rows, and sending either, are only tested.
+- Its JSON reads back as that version, with each group's members, and its CSV's rows have its labels
+  and figures, with an x for each blank. How a CSV's label spells out a group's members is only tested,
+  and so are quoting those rows, and sending either.
 - What the three public routes read doesn't depend on anything stored but the publications and the
   head's decisions, even when they refuse (src/public_privacy.stet).
 - A hotel's account can't open another hotel's stored return, or a stored release. That its replies
@@ -128,9 +160,10 @@ They're run again before it's published, which is only tested.
   release's tables and the published ones that were fetched. This check is proved, for any divisor
   below 2^31 - 1 (src/deduction.stet).
 - Nor can an earlier blank, or a district and class's sum that's unfit to publish, over one month or
-  the period of any of those tables, even by a reader who knows which places had no guests. This check
-  is proved too, except that it lets off what the earlier tables already gave away, and finding those
-  is only tested.
+  the period of any of those tables, nor a sensitive cell that one of them would have for a member if
+  all its groups were subtotals, even by a reader who knows which places had no guests. This check is
+  proved too, except that it lets off what the earlier tables already gave away, and finding those is
+  only tested.
 - Nor can a sum of too few of a district and class's hotels, over any choice of months, even if they
   were regraded. This check is only tested. It gives up on a district and class after 1,000 tries,
   which takes many hotels that take turns to open or have been regraded, and then the rule rests on
@@ -147,8 +180,10 @@ both in the compiler and through the server's routes:
 - A reader who knows which places had no guests can't find any other sensitive cell, unless earlier
   publications already give it, though they may find a further blank. Other readers can't find a sum of
   those places.
-- What a row's or a column's blanks add up to is itself fit to publish, even to a hotel that's alone in
-  some of them, unless earlier publications already give that sum.
+- What the blanks of a row, a column or a subtotal add up to is itself fit to publish, even to a hotel
+  that's alone in some of them, unless earlier publications already give that sum.
+- What's left of a group's visible cell, after subtracting what one other table of the same period shows
+  within it, can't be found if it's unfit to publish, unless earlier publications already give it.
 - Nothing is hidden if each district and class is fit to publish in each month. Otherwise the blanks
   are just those of a slow, plain planner, which offers the figures largest first and hides each one
   that would give a secret away. They aren't always the fewest possible.
@@ -156,7 +191,7 @@ both in the compiler and through the server's routes:
   says that it would have before further cells were hidden.
 - A release is still safe if the planner runs out of tries for pairs of hotels. It then hides cells
   that the plain planner would show, and their explanations say so. That takes hundreds of lone
-  hotels that are often shut or regraded.
+  hotels that are often shut or regraded, or that a dozen tables group in different ways.
 - Stray spaces and invisible characters make no new hotel, district or class.
 - Who may call each route, that no invitation outlasts a head's removal, and what survives a crash
   or a race.
@@ -168,13 +203,23 @@ by pooling their figures. These sums also remain unprotected:
   several months that aren't a table's period. A quarter less January may give such a sum for February
   and March.
 - A sum of three hotels or more, across several districts or classes, that no table shows, unless
-  it's the blanks of one row or column, or has too few hotels that have all been in one district and
-  class. A district's quarter less its January may give the sum of one inn and two villas, and each
-  of those hotels then has the sum of the other two.
+  it's the blanks of one row, column or subtotal, a member's cell, what one table leaves of a group,
+  or has too few hotels that have all been in one district and class. A district's quarter less its
+  January may give the sum of one inn and two villas, and each of those hotels then has the sum of
+  the other two.
+- So what's left of a group isn't protected, if it has three hotels or more and is none of those, when
+  finding it takes two other tables, a table of another period, or a group that only partly overlaps it.
+  Nor is such a sum of one member, over months that its table has no cell for.
+- What a hotel that's alone in a member has after taking its own figure from the group's, unless the
+  group is a subtotal. It's the same as for any hotel in a visible cell: a sum of two others or more.
 - A sum that earlier publications already give away. A dominated one can't be taken back when a later
   table makes its months a period.
 
 Staging 20 tables for 150 hotels takes about 0.5 s. The largest release, in slow/largest.sh, takes
 about 15 s, and one of that size may need 1 GB. Approving takes as long again. Both grow with the
 published tables that overlap it, directly or through others: four such releases over nine years took
-the server to 1.7 GB, and a request may use 2 GB.
+the server to 1.7 GB, and a request may use 2 GB and two minutes.
+
+Groups cost most when each table has different ones. The largest such release in slow/largest.sh takes
+about 25 s, and a second one over the same months 40 s. The slowest that we could make took about a
+minute, and a second release like it, over the same months, went past those limits.
