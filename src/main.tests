@@ -1622,6 +1622,7 @@ fn with_publication(scene: fn()) {
   with_server(() => {
     head = log_in("head")
     _ = open_hotel(head, "first", "North", "Resort").file("2026-12", 100)
+    _ = head.post("/hotels", hotel_form("second", "South", "Inn"))
     sam = join("sam", invite_statistician(head, "sam"))
     december = [table_form("district", "class", from: "2026-12", through: "2026-12")]
     expect approve(head, stage(sam, december).text_at("id")).status() == 200
@@ -1644,7 +1645,12 @@ fn set_up_customer(name: Str) -> Customer {
   for month in ["2027-01", "2027-02"] { _ = hotelier.file(month, 100) }
 
   _ = hotelier.client.delete("/returns/2027-02")
-  _ = head.post("/releases/{stage(statistician).text_at("id")}/reject", `{"note":"Not yet"}`)
+  by_row = with_groups(table_form("district", "class"), "row_groups", [
+    group_form("All", ["North", "South"]),
+  ])
+  grouped = with_groups(by_row, "column_groups", [group_form("All", ["Inn", "Resort"], true)])
+  rejected = stage(statistician, [grouped]).text_at("id")
+  _ = head.post("/releases/{rejected}/reject", `{"note":"Not yet"}`)
   _ = stage(statistician)
 
   Customer {
