@@ -2,9 +2,9 @@
 
 ## Open questions
 
-- Should a group's member stay protected after the thresholds are loosened enough to make it fit to
-  publish? For now it doesn't: a figure that no table had is judged under the thresholds in force, as
-  a district and class's sum is. With `subtotal` it was a blank, and so it stays hidden.
+- May a table show its change on months that were never published? For now it may, and approving it
+  closes those months, since the changes give their figures away. The other choice is to leave them
+  open, and give no change until they've been published.
 
 ## Rules that must always hold
 
@@ -30,6 +30,11 @@
     earlier publications already gave it. That's each sensitive cell that a table would have if all its
     groups were subtotals, in its own release and in later ones.
 13. A group's figure is the exact sum of the returns of just those members that the public is told of.
+14. Every change that's shown comes from the exact sums of the two years' returns, and is rounded only
+    once.
+15. Asking for the change alters none of a release's figures or blanks.
+16. A figure and its change give the year before's figure, so that counts as published, exactly, under
+    all of these rules, in its own release and in later ones. A blank has no change.
 
 ## Other rules
 
@@ -49,6 +54,18 @@
   shows within it, is protected if it's unfit to publish. Either table may be the earlier. A cell is
   within it if all its guests are, whatever its headings. Where a row's figure and a column's overlap
   there, what's left after taking just the rows first, or just the columns first, is protected too.
+- A group's member is judged under the thresholds in force, so it's no longer protected once they're
+  loosened enough to make it fit. With `subtotal` it was a blank, and so it stays hidden.
+- A change is null if its cell is blank, or if the earlier figure is 0, is unfit to publish under the
+  release's thresholds, or would give a secret away. That holds for a change of -100 too. The staff see
+  the same changes as the public, and no reason for a null.
+- The earlier figures are judged as the same tables for the year before would be, in a release that
+  followed this one. Further blanks fall first on those that would give no change anyway. One that's
+  sensitive and already known has no change, and refuses nothing.
+- An earlier figure that gave no change isn't a blank, so a later table may show it. A sensitive one is
+  protected as a group's member is.
+- The months that a table is compared with count as its release's own for being outdated, for who
+  hasn't filed, and for being closed on approval, even if every change is null.
 - A blank of an earlier publication stays hidden in later ones. If a sensitive cell can already be
   worked out from earlier ones, as after the settings are tightened, staging fails with `already_known`,
   and the message names the cell's row and column.
@@ -78,9 +95,11 @@
 - A return is for a month that has ended (in UTC), from 2000 on, and has 0 to 10,000,000 guest nights.
   A correction keeps its district and class. A month with no return, including one that was
   withdrawn, takes the hotel's present ones.
-- Every month of a table has to have at least one return.
+- Every month of a table has to have at least one return, and so has each that it's compared with. The
+  refusal names the earliest of the latter, among all the release's tables.
 - A release has up to 20 tables, 36 months and 20,000 cells, counted as if every group were a subtotal.
-  Its request may be 4 MB. The register holds 1,000 hotels, and none is ever removed.
+  The year before adds to neither count. Its request may be 4 MB. The register holds 1,000 hotels, and
+  none is ever removed.
 - A group is refused with `bad_group` if it has fewer than two members, or its side is by month. So it
   is if a member is repeated on that side, or no hotel or return of any month has it, or if its name is
   Total, another group's on that side, or one that could be a member there.
