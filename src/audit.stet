@@ -82,8 +82,8 @@ pub spec fn hides_blanks(table: PublicTable, public: [PublicTable], filed: [Retu
 }
 
 // No earlier blank can be worked out, nor a district and class's sum that's unfit to publish, over
-// one month or a table's period, nor a sensitive figure of a group's member. The exception is one
-// that `Knowledge` finds in the earlier tables.
+// one month or a table's period, nor a sensitive figure of a group's member or an implied table.
+// The exception is one that `Knowledge` finds in the earlier tables.
 spec fn hides_secrets(
   tables: [PublicTable],
   earlier: [PublicTable],
@@ -121,14 +121,14 @@ fn other_secrets(
   }
 
   public = earlier + tables
-  deduction.cells_of(earlier, are_shown: false)
+  deduction.cells_of(earlier.filter(table => not table.frame.is_implied), are_shown: false)
     + sensitive_sums(public, filed, policy)
     + group_audit.members_secrets(public, filed, policy)
 }
 
 spec fn is_blank_in(tables: [PublicTable], area: Area) -> Bool {
   any table in tables {
-    any i in 0..table.frame.rows.size {
+    not table.frame.is_implied and any i in 0..table.frame.rows.size {
       any j in 0..table.frame.columns.size {
         area == deduction.area_at(table.frame, i, j) and not deduction.has_figure(table, i, j)
       }

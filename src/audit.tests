@@ -36,26 +36,28 @@ fn is_safe(tables: [Table], earlier: [Table], filed: [Return], policy: Policy) -
   after = reader.known_from(reader.cells_of(earlier + tables, filed))
   shut = reader.shut_sums(filed)
   frames = (earlier + tables).map(table => table.frame)
-  others = blanks_of(earlier, filed)
+  others = reader.blanks_of(earlier, filed)
     + reader.sensitive_sums(frames.map(frame => frame.period), filed, policy)
     + reader.sensitive_cells(frames, filed, policy, members_only: true)
+    + reader.sensitive_cells(frames.filter(frame => frame.is_implied), filed, policy)
   sparse = reader.sparse_groups(filed, policy.min_contributors)
   readers = [(before, after), (algebra.echelon(before + shut), algebra.echelon(after + shut))]
 
-  not blanks_of(tables, filed).any(sum => algebra.follows_from(after, sum))
+  not reader.blanks_of(tables, filed).any(sum => algebra.follows_from(after, sum))
     and readers.all(((was, now)) => {
       others.all(sum => algebra.follows_from(now, sum) == algebra.follows_from(was, sum))
         and sparse.all(sums => algebra.unknown_count(now, sums) == algebra.unknown_count(was, sums))
     })
 }
 
-fn blanks_of(tables: [Table], filed: [Return]) -> List<List<Int>> {
-  reader.cells_of(tables, filed).filter(cell => cell.figure is none).map(cell => cell.counts)
-}
-
 // Some releases are published with their slips, so later ones meet sums that are known.
-fn check_audit(edit rng: Rng, releases: [List<Frame>], filed: [Return], policy: Policy) {
-  var earlier = List<Table>()
+fn check_audit(
+  edit rng: Rng,
+  releases: [List<Frame>],
+  filed: [Return],
+  policy: Policy,
+  take earlier: List<Table> = [],
+) {
   for frames in releases {
     planned = compile.compile(frames, filed, policy, islands.as_earlier(earlier)) catch _ {
       continue
@@ -79,4 +81,14 @@ test "the audit passes just the grouped releases that the reader finds nothing i
   policy = islands.random_policy(edit rng)
   (filed, releases) = islands.grouped_island(edit rng, policy)
   check_audit(edit rng, releases, filed, policy)
+}
+
+test "nor does the audit differ from the reader when an earlier table was only implied" (
+  seed: u64,
+) {
+  var rng = random.new(seed)
+  policy = islands.random_policy(edit rng)
+  (filed, releases) = islands.grouped_or_not(edit rng, policy)
+  implied = islands.implied_by_chance(edit rng, compile.compile(releases[0], filed, policy))
+  check_audit(edit rng, releases[1..], filed, policy, implied)
 }

@@ -193,3 +193,23 @@ test "nothing is hidden in grouped tables either, if every block is fit to publi
 
   expect earlier.all(table => table.blank_count() == 0)
 }
+
+test "a release keeps an implied table's secrets, and hides no more than a plain planner" (
+  seed: u64,
+) {
+  var rng = random.new(seed)
+  policy = random_policy(edit rng)
+  (filed, releases) = islands.grouped_or_not(edit rng, policy)
+  var earlier = islands.implied_by_chance(edit rng, compile.compile(releases[0], filed, policy))
+  for frames in releases[1..] {
+    tables = compile.compile(frames, filed, policy, as_earlier(earlier)) catch refusal {
+      check_refusal(frames[refusal.spot.table], refusal.spot, earlier, filed, policy)
+      continue
+    }
+
+    check_release(tables, earlier, filed, policy)
+    reasons.check_reasons(Case { tables, earlier, filed, policy })
+    check_blanks(tables, earlier, filed, policy)
+    earlier += tables
+  }
+}

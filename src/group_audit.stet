@@ -1,4 +1,5 @@
-// Lists the sensitive figures of groups' members, for the audit to check that none can be found.
+// Lists the sensitive figures of groups' members and of implied tables, which no blank stands for,
+// for the audit to check that none can be found.
 import ./deduction { Area }
 import ./layout { Frame, Heading, Period }
 import ./promises
@@ -7,7 +8,7 @@ import ./sensitivity { Policy }
 import ./survey { Return }
 
 // It's unfit to publish, and one of these tables would have it in a member's row or column if all
-// its groups were subtotals.
+// its groups were subtotals. Any cell of an implied table counts.
 pub spec fn is_members_secret(
   area: Area,
   public: [PublicTable],
@@ -20,7 +21,7 @@ pub spec fn is_members_secret(
 spec fn is_members_cell(area: Area, frame: Frame) -> Bool {
   (in_rows, in_columns) = (is_member(area.row, frame.rows), is_member(area.column, frame.columns))
   area.period == frame.period
-    and (in_rows or in_columns)
+    and (in_rows or in_columns or frame.is_implied)
     and (in_rows or frame.rows.has(area.row))
     and (in_columns or frame.columns.has(area.column))
 }
@@ -62,8 +63,9 @@ fn secrets_in(frame: Frame, filed: [Return], policy: Policy) -> List<Area> {
   }
 
   (rows, columns) = (members_in(frame.rows), members_in(frame.columns))
+  unseen_columns = if frame.is_implied { frame.columns + columns } else { columns }
   unfit_among(frame.period, rows, frame.columns + columns, filed, policy)
-    + unfit_among(frame.period, frame.rows, columns, filed, policy)
+    + unfit_among(frame.period, frame.rows, unseen_columns, filed, policy)
 }
 
 fn members_in(headings: [Heading]) -> List<Heading> {

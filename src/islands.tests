@@ -327,6 +327,26 @@ pub fn grouped_island(edit rng: Rng, policy: Policy) -> (List<Return>, List<List
   (filed, releases)
 }
 
+pub fn grouped_or_not(edit rng: Rng, policy: Policy) -> (List<Return>, List<List<Frame>>) {
+  if rng.below(2) == 0 { grouped_island(edit rng, policy) } else { any_island(edit rng, policy) }
+}
+
+// An implied table that gives just some of this one's visible figures.
+pub fn implied_by(take table: Table, is_given: fn(Size, Size) -> Bool) -> Table {
+  table.frame.is_implied = true
+  for i, edit row in table.cells {
+    for j, edit cell in row {
+      if not is_given(i, j) { cell.blank = :sensitive(:too_few_contributors) }  // Nobody reads why.
+    }
+  }
+
+  table
+}
+
+pub fn implied_by_chance(edit rng: Rng, tables: [Table]) -> List<Table> {
+  tables.map(table => implied_by(table, (_, _) => rng.below(4) > 0))
+}
+
 // One district and class, with these hotels open in each month. A month's block has its position.
 pub fn census_of(open: [List<Int>]) -> Census {
   var filed = List<Return>()

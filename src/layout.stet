@@ -105,7 +105,17 @@ pub fn groups_among(headings: [Heading]) -> List<Group>? {
 }
 
 // A table without its figures. Its last row and its last column are the totals.
-pub data Frame { title: Name, period: Period, rows: List<Heading>, columns: List<Heading> }
+//
+// Nobody is shown a table that `is_implied`, but readers can work out some of its figures from
+// another table's changes on the year before. Its other cells aren't blanks: they just aren't
+// given.
+pub data Frame {
+  title: Name,
+  period: Period,
+  rows: List<Heading>,
+  columns: List<Heading>,
+  is_implied: Bool = false,
+}
 
 pub fn Frame.cell_count(self) -> Int { @rows.size * @columns.size }
 

@@ -28,7 +28,7 @@ pub fn blanks_for(
   all_frames = earlier.map(table => table.frame) + frames
   periods = all_frames.map(frame => frame.period)
   secrets = reader.sensitive_cells(all_frames, filed, policy)
-    + earlier_cells.filter(cell => cell.figure is none).map(cell => cell.counts)
+    + reader.blanks_of(earlier, filed)
     + reader.sensitive_sums(periods, filed, policy)
   sparse = reader.sparse_groups(filed, policy.min_contributors)
   shut = reader.shut_sums(filed)

@@ -48,6 +48,13 @@ pub fn cells_of(tables: [Table], filed: [Return]) -> List<Seen> {
   tables.flat_map(table => rows_of(table, filed).flat_map(row => row))
 }
 
+// The `counts` of each blank. An implied table has none, whatever figures it lacks.
+pub fn blanks_of(tables: [Table], filed: [Return]) -> List<List<Int>> {
+  cells_of(tables.filter(table => not table.frame.is_implied), filed)
+    .filter(cell => cell.figure is none)
+    .map(cell => cell.counts)
+}
+
 pub fn known_from(cells: [Seen]) -> List<List<Int>> {
   algebra.echelon(cells.filter(cell => cell.figure is not none).map(cell => cell.counts))
 }
@@ -419,7 +426,7 @@ pub fn check_release(tables: [Table], earlier: [Table], filed: [Return], policy:
     .map(blanks => added(blanks, filed))
   frames = (earlier + tables).map(table => table.frame)
   shown = shown_in(earlier + tables, filed)
-  secrets = earlier_cells.filter(cell => cell.figure is none).map(cell => cell.counts)
+  secrets = blanks_of(earlier, filed)
     + sensitive_cells(frames, filed, policy)
     + sensitive_leftovers(frames, (table, counts) => shown[table].has(counts), filed, policy)
     + remainders

@@ -29,7 +29,7 @@ pub type Secret =
   | combination(district: Name, class: Name, months: List<YearMonth>)  // such as their difference
   | scattered(List<Block>)  // any combination of them, from several districts or classes
   | suspected(List<Block>)  // any combination of two hotels that has one of them, if there is one
-  | member(period: Period, row: Heading, column: Heading)  // a cell, if its groups were subtotals
+  | member(period: Period, row: Heading, column: Heading)  // a member's cell, or an implied one
   | blanks_under(total: Spot, parts: List<Heading>)  // added together, where there are subtotals
   | leftover(List<Block>)  // their sum, which is a group's cell less what another table shows of it
 
@@ -73,7 +73,7 @@ pub fn plan(
 
   planner.add_sensitive_blocks()
   planner.add_dominated_sums(all_frames)
-  planner.add_sensitive_members(all_frames.filter(frame => frame.has_groups()))
+  planner.add_unseen_cells(all_frames.filter(frame => frame.has_groups() or frame.is_implied))
 
   var pair_blocks = PairBlocks(planner.census, pair_tries)
   if not finest.is_empty() {
@@ -195,11 +195,11 @@ fn Planner.add_earlier_table(edit self, earlier: EarlierTable, edit reader: Outs
   @leftovers.add_table(earlier.frame, grid, (i, j) => earlier.figures[i][j] is not none)
   for i, row in earlier.frame.rows {
     for j, column in earlier.frame.columns {
-      if earlier.figures[i][j] is none {
+      if earlier.figures[i][j] is not none {
+        reader.learn(grid[i][j])
+      } else if not earlier.frame.is_implied {
         spot = Spot { table: earlier.table, row, column }
         _ = @secrets.get_or_insert(grid[i][j], :earlier_blank(earlier.publication, spot))
-      } else {
-        reader.learn(grid[i][j])
       }
     }
   }
@@ -220,8 +220,9 @@ fn Planner.add_dominated_sums(edit self, frames: [Frame]) {
   }
 }
 
-// Protects each sensitive cell that these tables would have if all their groups were subtotals.
-fn Planner.add_sensitive_members(edit self, frames: [Frame]) {
+// Protects each sensitive cell that these tables would have if they were shown, and all their
+// groups were subtotals.
+fn Planner.add_unseen_cells(edit self, frames: [Frame]) {
   for frame in frames {
     full = frame.with_members(@census.blocks)
     for i, sums in @census.sums_in(full) {
