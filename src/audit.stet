@@ -38,6 +38,23 @@ pub fn passes(
     and withstands_reader([], tables, earlier, filed.filter(each => each.nights > 0), policy)
 }
 
+// The same for implied tables, which have no blanks of their own. `earlier` has to have the tables
+// whose changes imply them.
+pub fn passes_implied(
+  implied: [PublicTable],
+  earlier: [PublicTable],
+  filed: [Return],
+  policy: Policy,
+) -> Bool {
+  claim if result {
+    hides_secrets(implied, earlier, filed, policy)
+      and hides_secrets(implied, earlier, filed.filter(each => each.nights > 0), policy)
+  }
+
+  withstands_reader([], implied, earlier, filed, policy)
+    and withstands_reader([], implied, earlier, filed.filter(each => each.nights > 0), policy)
+}
+
 // Checks the tables against a reader who knows that there are no guests outside `filed`'s blocks.
 fn withstands_reader(
   blanks: List<Area>,

@@ -7,6 +7,7 @@ import ./publication { PublicTable }
 import ./sensitivity { Policy, Risk }
 import ./suppression { EarlierTable, Plan, Secret }
 import ./survey { Return }
+import ./year_on_year { Comparison }
 
 // A cell `once_protected` a secret if it would have given it away before further cells were hidden.
 pub type Reason = sensitive(Risk) | protects(Secret) | once_protected(Secret)
@@ -18,8 +19,8 @@ pub fn Cell.shown(self) -> Int? {
   if @blank is none { @nights } else { none }
 }
 
-// `cells` is a list of rows.
-pub data Table { frame: Frame, cells: List<List<Cell>> }
+// `cells` is a list of rows. It has a `comparison` if it asked for its changes on the year before.
+pub data Table { frame: Frame, cells: List<List<Cell>>, comparison: Comparison? = none }
 
 pub fn Table.blank_count(self) -> Int {
   @cells.sum(row => row.count(cell => cell.blank is not none))
@@ -76,11 +77,11 @@ fn public_forms(tables: [Table]) -> List<PublicTable> {
   tables.map(table => publication.public_table(table))
 }
 
-fn published_forms(earlier: [EarlierTable]) -> List<PublicTable> {
+pub fn published_forms(earlier: [EarlierTable]) -> List<PublicTable> {
   earlier.map(table => PublicTable { frame: table.frame, figures: table.figures })
 }
 
-fn fill(frame: Frame, filed: [Return], policy: Policy, plan: Plan) -> Table {
+pub fn fill(frame: Frame, filed: [Return], policy: Policy, plan: Plan) -> Table {
   claim result.frame == frame and promises.has_every_cell(result)
   claim every i, row in result.cells {
     every j, cell in row {

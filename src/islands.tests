@@ -7,6 +7,8 @@ import ./layout { Dimension, Frame, Group, Layout, Period }
 import ./sensitivity { Policy }
 import ./suppression { EarlierTable }
 import ./survey { Block, Name, Nights, Return }
+import ./publication
+import ./year_on_year
 
 const districts: List<Name> = ["East", "North", "South", "West"]
 const classes: List<Name> = ["Budget", "Luxury", "Villa"]
@@ -129,6 +131,22 @@ pub fn as_earlier(published: [Table]) -> List<EarlierTable> {
     frame: published[at].frame,
     figures: published[at].cells.map(row => row.map(cell => cell.shown())),
   })
+}
+
+// What staging would make of these layouts, if it had every return and publication.
+pub fn release(
+  layouts: [Layout],
+  filed: [Return],
+  policy: Policy = Policy {},
+  published: [Table] = [],
+) -> List<Table> {
+  earlier = as_earlier(published) + publication.implied_by(published).map(table => {
+    EarlierTable { publication: "Earlier", table: 0, frame: table.frame, figures: table.figures }
+  })
+
+  tables = compile.compile(frames_for(layouts, filed), filed, policy, earlier)
+  frames = layouts.map(layout => layout.implied_frame(filed.map(each => each.block)))
+  year_on_year.with_changes(tables, frames, filed, policy, earlier)
 }
 
 // Each district has one class or two, in a chain: East has Budget, North has Budget and Luxury, and

@@ -42,6 +42,18 @@ pub data Layout {
   period: Period,
   row_groups: List<Group> = [],
   column_groups: List<Group> = [],
+  year_on_year: Bool = false,
+}
+
+// The same table for the year before, if this one asks for its changes. The year 0 has none.
+pub fn Layout.compared_with(self) -> Layout? {
+  if not @year_on_year { return none }
+  period = Period { from: try year_before(@period.from), through: try year_before(@period.through) }
+  Layout { ..self, period }
+}
+
+fn year_before(month: YearMonth) -> YearMonth? {
+  YearMonth { ..month, year: try time.Year.of(month.year - 1) }
 }
 
 pub type Heading =
@@ -61,6 +73,12 @@ pub fn Heading.covers(self, block: Block) -> Bool {
     :districts(group) => group.members.has(block.district)
     :classes(group) => group.members.has(block.class)
   }
+}
+
+// Whether this is what the other would be in the same table for the year before.
+pub fn Heading.is_year_before(self, other: Heading) -> Bool {
+  (:month(earlier), :month(later)) = (self, other) else return self == other
+  year_before(later) == some(earlier)
 }
 
 pub fn Heading.label(self) -> Text {
@@ -107,8 +125,7 @@ pub fn groups_among(headings: [Heading]) -> List<Group>? {
 // A table without its figures. Its last row and its last column are the totals.
 //
 // Nobody is shown a table that `is_implied`, but readers can work out some of its figures from
-// another table's changes on the year before. Its other cells aren't blanks: they just aren't
-// given.
+// another table's changes on the year before. Its other cells aren't blanks.
 pub data Frame {
   title: Name,
   period: Period,
@@ -146,6 +163,11 @@ pub fn Layout.frame(self, blocks: [Block]) -> Frame {
     rows: headings(@rows, @row_groups, in_period),
     columns: headings(@columns, @column_groups, in_period),
   }
+}
+
+// Its headings are the earlier year's own, so that the total leaves nothing that has none.
+pub fn Layout.implied_frame(self, blocks: [Block]) -> Frame? {
+  Frame { ..(try @compared_with()).frame(blocks), is_implied: true }
 }
 
 fn headings(dimension: Dimension, groups: [Group], blocks: [Block]) -> List<Heading> {

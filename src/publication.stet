@@ -44,3 +44,8 @@ spec fn is_public_form(public: PublicTable, table: Table) -> Bool {
 pub fn public_table(table: Table) -> PublicTable {
   PublicTable { frame: table.frame, figures: table.cells.map(row => row.map(cell => cell.shown())) }
 }
+
+// The tables for the year before that these ones' changes imply.
+pub fn implied_by(tables: [Table]) -> List<PublicTable> {
+  tables.filter_map(table => table.comparison?.implied)
+}

@@ -112,7 +112,7 @@ fn Case.other_blanks(self, line: [Spot], cell: Seen) -> List<Seen> {
 }
 
 fn seen_at(tables: [Table], spot: Spot, filed: [Return]) -> Seen {
-  Table { frame, cells } = tables[spot.table]
+  Table { frame, cells, .. } = tables[spot.table]
   i = frame.rows.find(spot.row) else panic("the table has no such row")
   j = frame.columns.find(spot.column) else panic("the table has no such column")
   Seen {

@@ -48,18 +48,20 @@ pub type Plan { census: Census, covers: Map<Sum, Cover> }
 // If the cell that holds these returns is hidden to protect a secret, says which.
 pub fn Plan.cover_for(self, filed: [Return]) -> Cover? { @covers.get(@census.sum_of(filed)) }
 
-// `filed` has to have the returns behind the earlier tables too.
+// `filed` has to have the returns behind the earlier tables too. The `wanted` cells are offered
+// before all the others.
 pub fn plan(
   frames: [Frame],
   filed: [Return],
   policy: Policy,
   earlier: [EarlierTable],
   pair_tries: Size = pairs.max_tries,
+  wanted: Set<Spot> = Set(),
 ) -> Plan {
   census = Census(filed)
   all_frames = frames + earlier.map(table => table.frame)
   var planner = Planner { leftovers: Leftovers(census, all_frames), census, policy }
-  for table, frame in frames { planner.add_table(table, frame) }
+  for table, frame in frames { planner.add_table(table, frame, wanted) }
 
   var reader = Outsider(planner.census.blocks.size, planner.census.shut_blocks())
   finest = planner.census.finest_cells(all_frames)
@@ -67,8 +69,10 @@ pub fn plan(
 
   for table in earlier { planner.add_earlier_table(table, edit reader) }
 
+  // An implied table has no blank to promise that its cell is unknown.
   for sum, secret in planner.secrets {
-    if secret is :cell(spot) and reader.knows(sum) { fail AlreadyKnown { spot } }
+    :cell(spot) = secret else continue
+    if not frames[spot.table].is_implied and reader.knows(sum) { fail AlreadyKnown { spot } }
   }
 
   planner.add_sensitive_blocks()
@@ -123,17 +127,22 @@ type Planner {
   lines: List<Line> = [],
   sensitive: Set<Sum> = Set(),
   candidates: Map<Sum, Int> = Map(),  // the other figures, and their guest nights
+  wanted: Set<Sum> = Set(),
   secrets: Map<Sum, Secret> = Map(),
   safe_count: Size = 0,              // how many of the secrets earlier rounds have protected
   covers: Map<Sum, Cover> = Map(),   // the candidates that are hidden, and what each protects
   examined: Set<List<Sum>> = Set(),  // the lists of a line's blanks that needn't be judged again
 }
 
-fn Planner.add_table(edit self, table: Size, frame: Frame) {
+fn Planner.add_table(edit self, table: Size, frame: Frame, wanted: Set<Spot>) {
   grid = @census.sums_in(frame)
   @leftovers.add_table(frame, grid, (_, _) => true)
   for i, row in frame.rows {
-    for j, column in frame.columns { @add_figure(grid[i][j], Spot { table, row, column }) }
+    for j, column in frame.columns {
+      spot = Spot { table, row, column }
+      if wanted.has(spot) { @wanted.add(grid[i][j]) }
+      @add_figure(grid[i][j], spot)
+    }
 
     @lines += lines_along(frame.columns, grid[i], :blanks_in_row(table, row), column => {
       Spot { table, row, column }
@@ -262,7 +271,7 @@ fn Planner.cover_secrets(edit self, take reader: Outsider, take searches: Search
 
   // Of two equal figures, one may be a total that adds only zeros to the other.
   largest_first = @candidates.entry_list().sorted_by(entry => (-entry.value, -entry.key.size))
-  for entry in largest_first {
+  for entry in largest_first.sorted_by(entry => not @wanted.has(entry.key)) {
     if @covers.has(entry.key) { continue }
     doubt = reader.doubt_about(entry.key)
     if reader.secret_settled_by(doubt) is some(number) {

@@ -1,0 +1,104 @@
+import time { YearMonth }
+import ./islands { month }
+import ./layout { Group, Layout, Period }
+import ./survey { Block, Name, Nights }
+
+// These hotels' returns for January of this year. A hotel is known by its district, its class and
+// its position.
+fn hotels(year: time.Year, district: Name, figures: [Nights], class: Name = "Inn") -> List<Return> {
+  block = Block { month: YearMonth { year, month: 1 }, district, class }
+  List.filled_by(figures.size, at => {
+    Return { hotel: "{district} {class} {at}", block, nights: figures[at] }
+  })
+}
+
+fn january(year: time.Year, row_groups: List<Group> = []) -> Layout {
+  only = YearMonth { year, month: 1 }
+  period = Period { from: only, through: only }
+  Layout { title: "Nights", rows: :district, columns: :month, period, row_groups }
+}
+
+fn asking(layout: Layout) -> Layout { Layout { ..layout, year_on_year: true } }
+
+// Each row's label and last change, with an x for a null.
+fn picture(table: Table) -> List<Text> {
+  changes = table.comparison?.changes else panic("it has changes")
+  List.filled_by(changes.size, i => {
+    last = changes[i][changes[i].size - 1].map(change => "{change}") else "x"
+    "{table.frame.rows[i].label()} {last}"
+  })
+}
+
+fn changes_in_2027(filed: [Return], earlier: [Table] = []) -> List<Text> {
+  picture(islands.release([asking(january(2027))], filed, Policy {}, earlier)[0])
+}
+
+fn steady(year: time.Year) -> List<Return> {
+  hotels(year, "East", [100; 3]) + hotels(year, "South", [200; 3]) + hotels(year, "West", [300; 3])
+}
+
+test "a blank has no change, even if the year before is public" {
+  filed = steady(2026) + steady(2027) + hotels(2026, "North", [50; 3]) + hotels(2027, "North", [75])
+  earlier = if each(false, true) { islands.release([january(2026)], filed) } else { [] }
+  expect changes_in_2027(filed, earlier)
+    == ["East x", "North x", "South 0.0", "West 0.0", "Total -3.8"]
+}
+
+test "a change gives neither a sensitive figure of the year before, nor what would give that away" {
+  north: List<Nights> = each([75], [25, 50], [65, 5, 5])
+  filed =
+    steady(2026) + steady(2027) + hotels(2026, "North", north) + hotels(2027, "North", [50; 3])
+  earlier = if each(false, true) { islands.release([january(2026)], filed) } else { [] }
+  expect changes_in_2027(filed, earlier)
+    == ["East x", "North x", "South 0.0", "West 0.0", "Total 4.0"]
+}
+
+test "the total's change doesn't give away a district that has no heading now" {
+  filed = steady(2026) + steady(2027) + hotels(2026, "North", [200])
+  expect changes_in_2027(filed) == ["East x", "South 0.0", "West 0.0", "Total -10.0"]
+}
+
+test "nor does it give away such a district's total, if one hotel dominates that" {
+  north = hotels(2026, "North", [180]) + hotels(2026, "North", [10, 10], class: "Villa")
+  expect changes_in_2027(steady(2026) + steady(2027) + north)
+    == ["East x", "South 0.0", "West 0.0", "Total -10.0"]
+}
+
+test "a group's change doesn't give away a member of the year before" {
+  filed = steady(2026) + steady(2027) + hotels(2026, "North", [75]) + hotels(2027, "North", [50; 3])
+  rest = Group { name: "Rest", members: ["North", "South"], subtotal: false }
+  tables = islands.release([asking(january(2027, [rest])), asking(january(2027))], filed)
+  expect picture(tables[0]) == ["East 0.0", "Rest 11.1", "West 0.0", "Total 4.0"]
+  expect picture(tables[1]) == ["East 0.0", "North x", "South x", "West 0.0", "Total 4.0"]
+}
+
+test "a change doesn't give away a blank of its own release" {
+  filed = steady(2026) + steady(2027) + hotels(2026, "North", [75]) + hotels(2027, "North", [50; 3])
+  tables = islands.release([january(2026), asking(january(2027))], filed)
+  expect tables[0].comparison is none
+  expect picture(tables[1]) == ["East x", "North x", "South 0.0", "West 0.0", "Total 4.0"]
+}
+
+test "an earlier figure that would give no change is the first to be hidden" {
+  now = hotels(2027, "East", [400; 3])
+    + hotels(2027, "South", [200; 3])
+    + hotels(2027, "West", [10; 3])
+    + hotels(2027, "North", [45])
+  expect changes_in_2027(steady(2026) + hotels(2026, "North", [75]) + now)
+    == ["East 300.0", "North x", "South 0.0", "West x", "Total 0.0"]
+}
+
+test "an earlier figure that gave no change isn't a blank, and a later table may show it" {
+  filed = steady(2026) + steady(2027) + hotels(2026, "North", [50; 3]) + hotels(2027, "North", [75])
+  earlier = islands.release([asking(january(2027))], filed)
+  expect islands.release([january(2026)], filed, Policy {}, earlier)[0].blank_count() == 0
+}
+
+test "a published figure that stricter thresholds make sensitive has no change" {
+  filed = [time.Year(2026), 2027].flat_map(year => hotels(year, "West", [200; 4]))
+    + hotels(2026, "East", [100; 3])
+    + hotels(2027, "East", [100; 4])
+  earlier = islands.release([january(2026)], filed)
+  tables = islands.release([asking(january(2027))], filed, Policy { min_contributors: 4 }, earlier)
+  expect picture(tables[0]) == ["East x", "West 0.0", "Total 9.1"]
+}
