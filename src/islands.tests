@@ -349,6 +349,64 @@ pub fn grouped_or_not(edit rng: Rng, policy: Policy) -> (List<Return>, List<List
   if rng.below(2) == 0 { grouped_island(edit rng, policy) } else { any_island(edit rng, policy) }
 }
 
+pub fn a_year_on(month: YearMonth) -> YearMonth { YearMonth { ..month, year: month.year + 1 } }
+
+// January and February of 2026 and of 2027. No hotel is regraded.
+pub fn two_seasons(edit rng: Rng) -> List<Return> {
+  months = [month(1), month(2), a_year_on(month(1)), a_year_on(month(2))]
+  seasonal_island(edit rng).filter_map(each => {
+    Return {
+      ..each,
+      block: Block { ..each.block, month: try months.get(each.block.month.month - 1) },
+    }
+  })
+}
+
+// The same months. Most places are fit to publish in 2027, whatever they were before, and some
+// districts or classes have gone or have new names.
+pub fn two_years(edit rng: Rng, policy: Policy) -> List<Return> {
+  if rng.below(5) == 0 { return two_seasons(edit rng) }
+  (island, _) = grouped_or_not(edit rng, policy)
+  var filed = island.filter(each => each.block.month <= month(2))
+  if filed.is_empty() { return [] }
+
+  (gone, renamed) = (pick(edit rng, districts + classes), pick(edit rng, districts + classes))
+  enough = Int(policy.min_contributors)
+  for Block { month: before, district, class } in Set.of(filed.map(each => each.block)) {
+    if district == gone or class == gone { continue }
+    block = Block {
+      month: a_year_on(before),
+      district: if district == renamed { "Bay" } else { district },
+      class: if class == renamed { "Lodge" } else { class },
+    }
+
+    nights = Nights(1 + rng.below(40))
+    for hotel in 0..if rng.below(6) == 0 { rng.below(3) } else { enough } {
+      filed.push(Return { hotel: "{district} {class} {hotel}", block, nights })
+    }
+  }
+
+  rng.shuffle(edit filed)
+  filed
+}
+
+// Tables of either year, or of both. Most of those that reach 2027 ask for their changes.
+pub fn yearly_layouts(edit rng: Rng, filed: [Return]) -> List<Layout> {
+  List.filled_by(1 + rng.below(2), _ => {
+    var period = random_period(edit rng, 2)
+    kind = rng.below(9)
+    if kind >= 3 { period.through = a_year_on(period.through) }
+    if kind >= 4 { period.from = a_year_on(period.from) }
+
+    plain = Layout {
+      ..random_layout(edit rng, period),
+      year_on_year: kind >= 3 and rng.below(6) > 0,
+    }
+
+    if rng.below(3) == 0 { with_groups(edit rng, plain, filed) } else { plain }
+  })
+}
+
 // An implied table that gives just some of this one's visible figures.
 pub fn implied_by(take table: Table, is_given: fn(Size, Size) -> Bool) -> Table {
   table.frame.is_implied = true

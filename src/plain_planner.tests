@@ -12,12 +12,14 @@ import ./survey { Return }
 // it would have given them.
 pub data Hiding { known: List<List<Int>> = [], remainders: List<Secret?> = [] }
 
-// Returns the `counts` of each cell that has to be hidden.
+// Returns the `counts` of each cell that has to be hidden. Those that are `wanted` are offered
+// first.
 pub fn blanks_for(
   frames: [Frame],
   earlier: [Table],
   filed: [Return],
   policy: Policy,
+  wanted: Set<List<Int>> = Set(),
 ) -> Map<List<Int>, Hiding> {
   cells = Set.of(frames.flat_map(frame => cells_in(frame, filed))).keys()
   var hidden =
@@ -32,7 +34,9 @@ pub fn blanks_for(
     + reader.sensitive_sums(periods, filed, policy)
   sparse = reader.sparse_groups(filed, policy.min_contributors)
   shut = reader.shut_sums(filed)
-  largest_first = cells.sorted_by(cell => (-reader.nights(cell, filed), -block_count(cell, filed)))
+  largest_first = cells.sorted_by(cell => {
+    (not wanted.has(cell), -reader.nights(cell, filed), -block_count(cell, filed))
+  })
 
   var remainders = Set<(Secret?, List<Int>)>()
   loop {

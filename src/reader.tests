@@ -3,7 +3,6 @@
 import time { YearMonth }
 import ./algebra
 import ./compile { Table }
-import ./islands { month, season }
 import ./layout { Frame, Heading, Period }
 import ./sensitivity { Policy }
 import ./suppression { Secret, Spot }
@@ -249,7 +248,7 @@ fn places_of(filed: [Return]) -> List<(Name, Name)> {
 // Each choice of months in which a district and class has too few hotels, as its sum in each.
 fn months_with_too_few(filed: [Return], fewest: Int) -> List<List<List<Int>>> {
   var choices: List<List<YearMonth>> = [[]]
-  for month in every_month() { choices += choices.map(months => months + [month]) }
+  for month in every_month(filed) { choices += choices.map(months => months + [month]) }
 
   var found = List<List<List<Int>>>()
   for (district, class) in places_of(filed) {
@@ -271,7 +270,7 @@ fn sums_of_too_few_hotels(filed: [Return], fewest: Int) -> List<List<List<Int>>>
     .map(counts => (counts, hotels_in(counts, filed)))
   var found = List<List<List<Int>>>()
   for (district, class) in places_of(filed) {
-    local = hotels_in(sum_over(district, class, every_month(), filed), filed)
+    local = hotels_in(sum_over(district, class, every_month(filed), filed), filed)
     var choices: List<Set<Text>> = [Set()]
     for (_, hotels) in sums {
       if not local.has_all(hotels) { continue }
@@ -314,7 +313,7 @@ pub fn sparse_groups(filed: [Return], fewest: Int) -> List<List<List<Int>>> {
 
 // Each district and class's sum that says too much, over one month or one of these periods.
 pub fn sensitive_sums(periods: [Period], filed: [Return], policy: Policy) -> List<List<Int>> {
-  single_months = every_month().map(month => Period { from: month, through: month })
+  single_months = every_month(filed).map(month => Period { from: month, through: month })
   (single_months + periods)
     .flat_map(period => sums_over(period.from.through(period.through), filed))
     .filter(counts => says_too_much(counts, filed, policy))
@@ -409,14 +408,15 @@ pub fn check_release(tables: [Table], earlier: [Table], filed: [Return], policy:
   before = known_from(earlier_cells)
   after = known_from(earlier_cells + cells)
   for cell in cells {
-    if cell.figure is some(figure) {
-      expect figure == nights(cell.counts, filed) and not says_too_much(cell.counts, filed, policy)
-    } else {
-      expect not algebra.follows_from(after, cell.counts)
-    }
+    some(figure) = cell.figure else continue
+    expect figure == nights(cell.counts, filed) and not says_too_much(cell.counts, filed, policy)
   }
 
-  lines = tables.flat_map(table => lines_of(rows_of(table, filed)))
+  for blank in blanks_of(tables, filed) { expect not algebra.follows_from(after, blank) }
+
+  lines = tables
+    .filter(table => not table.frame.is_implied)
+    .flat_map(table => lines_of(rows_of(table, filed)))
   expect lines.all(line => line.count(cell => cell.figure is none) != 1)
 
   remainders = seen_lines(tables, filed, subtotal => subtotal.figure is none)
@@ -448,4 +448,6 @@ pub fn check_release(tables: [Table], earlier: [Table], filed: [Return], policy:
   expect algebra.unknown_count(after, shut) == algebra.unknown_count(before, shut)
 }
 
-fn every_month() -> List<YearMonth> { month(1).through(month(season)) }
+fn every_month(filed: [Return]) -> List<YearMonth> {
+  Set.of(filed.map(each => each.block.month)).keys().sorted()
+}

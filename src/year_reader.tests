@@ -1,0 +1,122 @@
+// The reader of reader.tests, who also works the year before's figures out from a table's changes.
+import random
+import time { YearMonth }
+import ./compile { Cell, Table }
+import ./islands
+import ./layout { Frame, Heading, Layout, Period }
+import ./percent { Change }
+import ./plain_planner
+import ./reader { Seen, counts_in, nights }
+import ./sensitivity { Policy }
+import ./survey { Return }
+import ./publication
+
+fn month_before(month: YearMonth) -> YearMonth { month.plus_months(-12) else panic("it's recent") }
+
+fn heading_before(heading: Heading) -> Heading {
+  if heading is :month(month) { :month(month_before(month)) } else { heading }
+}
+
+fn period_before(period: Period) -> Period {
+  Period { from: month_before(period.from), through: month_before(period.through) }
+}
+
+// The `counts` of what this cell is compared with.
+fn counts_before(frame: Frame, i: Int, j: Int, filed: [Return]) -> List<Int> {
+  (row, column) = (heading_before(frame.rows[i]), heading_before(frame.columns[j]))
+  counts_in(period_before(frame.period), row, column, filed)
+}
+
+// The table that this layout would have had a year earlier.
+fn frame_before(asked: Layout, filed: [Return]) -> Frame {
+  earlier = Layout { ..asked, period: period_before(asked.period) }
+  Frame { ..earlier.frame(filed.map(each => each.block)), is_implied: true }
+}
+
+// That table, with each figure that the changes give.
+fn worked_out(asked: Layout, table: Table, filed: [Return]) -> Table {
+  changes = table.comparison?.changes else panic("it asked for them")
+  var given = Set<(Heading, Heading)>()
+  for i, row in table.frame.rows {
+    for j, column in table.frame.columns {
+      if changes[i][j] is not none { given.add((heading_before(row), heading_before(column))) }
+    }
+  }
+
+  frame = frame_before(asked, filed)
+  cells = frame.rows.map(row => frame.columns.map(column => {
+    figure = nights(counts_in(frame.period, row, column, filed), filed)
+    Cell { nights: figure, contributors: 0, blank: none }
+  }))
+
+  islands.implied_by(Table { frame, cells }, (i, j) => given.has((frame.rows[i], frame.columns[j])))
+}
+
+// By long division, as it was done by hand.
+fn plain_change(now: Int, before: Int) -> Change {
+  gap = (now - before).abs() * 1_000
+  tenths = gap / before + if gap % before * 2 >= before { 1 } else { 0 }
+  Change.units(if now < before { -tenths } else { tenths })
+}
+
+// Checks a release's changes, and returns the tables that they imply. `known` has all that readers
+// had before it, including what was implied.
+pub fn check_changes(
+  layouts: [Layout],
+  tables: [Table],
+  known: [Table],
+  filed: [Return],
+  policy: Policy,
+) -> List<Table> {
+  var implied = List<Table>(), wanted = Set<List<Int>>()
+  for at, table in tables {
+    expect (table.comparison is not none) == layouts[at].year_on_year
+    if not layouts[at].year_on_year { continue }
+    implied.push(worked_out(layouts[at], table, filed))
+    for i, row in table.cells {
+      for j, cell in row {
+        if cell.blank is none { wanted.add(counts_before(table.frame, i, j, filed)) }
+      }
+    }
+  }
+
+  expect publication.implied_by(tables) == implied.map(table => publication.public_table(table))
+  if implied.is_empty() { return [] }
+  reader.check_release(implied, known + tables, filed, policy)
+
+  frames = implied.map(table => table.frame)
+  hidden = plain_planner.blanks_for(frames, known + tables, filed, policy, wanted)
+  for table in tables {
+    changes = table.comparison?.changes else continue
+    expect changes == List.filled_by(table.cells.size, i => {
+      List.filled_by(table.cells[i].size, j => {
+        counts = counts_before(table.frame, i, j, filed)
+        if hidden.has(counts) or nights(counts, filed) == 0 { return none }
+        plain_change(try table.cells[i][j].shown(), nights(counts, filed))
+      })
+    })
+  }
+
+  implied
+}
+
+test "changes are exact, give nothing away, and are withheld just where a plain planner's are" (
+  seed: u64,
+) {
+  var rng = random.new(seed), published = List<Table>(), known = List<Table>()
+  var policy = islands.random_policy(edit rng)
+  filed = islands.two_years(edit rng, policy)
+  for _ in 0..3 {
+    if rng.below(6) == 0 { policy = islands.random_policy(edit rng) }
+    layouts = islands.yearly_layouts(edit rng, filed)
+    tables = islands.release(layouts, filed, policy, published) catch refusal {
+      frame = islands.frames_for(layouts, filed)[refusal.spot.table]
+      reader.check_refusal(frame, refusal.spot, known, filed, policy)
+      continue
+    }
+
+    reader.check_release(tables, known, filed, policy)
+    known += tables + check_changes(layouts, tables, known, filed, policy)
+    published += tables
+  }
+}
