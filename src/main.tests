@@ -1333,6 +1333,141 @@ test "a cell that's already known is named, and can be grouped with another" {
   })
 }
 
+// Hotels of one district and class, with each one's figure for January 2025 and January 2026.
+data Trend { district: Text, class: Text = "Inn", count: Size = 3, before: Int?, now: Int? }
+
+fn island_over(trends: [Trend]) -> Island {
+  head = log_in("head")
+  var hotels = List<Hotelier>()
+  for trend in trends {
+    for _ in 0..trend.count {
+      hotelier = open_hotel(head, "hotel{hotels.size}", trend.district, trend.class)
+      for (month, figure) in [("2025-01", trend.before), ("2026-01", trend.now)] {
+        if figure is some(nights) { expect hotelier.file(month, nights).status() == 200 }
+      }
+
+      hotels.push(hotelier)
+    }
+  }
+
+  Island { head, sam: join("sam", invite_statistician(head, "sam")), hotels }
+}
+
+fn with_change(table: Str, value: Str = "true") -> Text {
+  "{table.trim_suffix("}")},\"year_on_year\":{value}}"
+}
+
+fn january_before() -> Text { table_form("district", "class", "2025-01", "2025-01") }
+
+// Publishes January 2025, and then this table with its changes.
+fn publish_both_years(island: Island, table: Text = january()) -> Text {
+  _ = publish(island, [january_before()])
+  publish(island, [with_change(table)])
+}
+
+fn public_changes(id: Str, table: Int = 0) -> Text {
+  anonymous().get("/publications/{id}").json_at("tables.{table}.change_percent")
+}
+
+fn east_and_west(east_resorts: Int? = 900) -> Island {
+  island_over([
+    Trend { district: "East", before: 100, now: 110 },
+    Trend { district: "East", class: "Resort", before: 1000, now: east_resorts },
+    Trend { district: "West", before: 200, now: 200 },
+    Trend { district: "West", class: "Resort", before: 800, now: 900 },
+  ])
+}
+
+const east_and_west_figures = "[[330,2700,3030],[600,2700,3300],[930,5400,6330]]"
+const east_and_west_changes = "[[10.0,-10.0,-8.2],[0.0,12.5,10.0],[3.3,0.0,0.5]]"
+
+test "a table's changes on the year before are the same in all three views" {
+  with_server(() => {
+    island = east_and_west()
+    id = publish_both_years(island)
+    kill()
+    start([])
+    expect public_figures(id) == east_and_west_figures
+    for path in ["/releases/{id}", "/releases/{id}/preview", "/publications/{id}"] {
+      expect island.head.get(path).json_at("tables.0.change_percent") == east_and_west_changes
+    }
+  })
+}
+
+test "a place that has stopped filing has fallen by 100%" {
+  with_server(() => {
+    expect public_changes(publish_both_years(east_and_west(east_resorts: none)))
+      == "[[10.0,-100.0,-90.0],[0.0,12.5,10.0],[3.3,-50.0,-42.4]]"
+  })
+}
+
+test "staging names the first month that has no returns to compare with" {
+  with_server(() => {
+    island = east_and_west()
+    _ = publish(island, [january_before()])
+    for hotel in island.hotels {
+      for month in ["2026-02", "2026-03"] { _ = hotel.file(month, 100) }
+    }
+
+    (quarter, march, unfiled) = (
+      table_form("district", "class", "2026-01", "2026-03"),
+      table_form("district", "class", "2026-03", "2026-03"),
+      table_form("district", "class", "2026-01", "2026-04"),
+    )
+
+    asked: List<List<Text>> = [[quarter], [march, quarter], [unfiled]]
+    for tables in asked {
+      refused = stage(island.sam, tables.map(table => with_change(table)))
+      expect refused.status() == 409 and refused.text_at("error") == "no_returns"
+      expect refused.text_at("message")
+        == "tables: There are no returns for 2025-02 to compare with."
+    }
+
+    first_year = table_form("district", "class", "0000-01", "0000-01")
+    expect stage(island.sam, [with_change(first_year)]).text_at("error") == "no_returns"
+    expect island.head.get("/releases").int_at("releases.size") == 1
+    expect stage(island.sam, [quarter]).status() == 201
+  })
+}
+
+test "only a table that asks has its changes" {
+  with_server(() => {
+    island = east_and_west()
+    _ = publish(island, [january_before()])
+    expect stage(island.sam, [with_change(january(), `"yes"`)]).status() == 400
+
+    id = publish(island, [with_change(january()), with_change(january(), "false"), january()])
+    for table in 0..3 {
+      expect public_figures(id, table) == east_and_west_figures
+      for path in ["/releases/{id}", "/releases/{id}/preview", "/publications/{id}"] {
+        expect island.head.get(path).json_at("tables.{table}").contains("change_percent")
+          == (table == 0)
+      }
+    }
+  })
+}
+
+test "a month that's compared with outdates a release, and is closed by its approval" {
+  with_server(() => {
+    island = east_and_west()
+    late = open_hotel(island.head, "late", "East", "Inn")
+    first = stage(island.sam, [with_change(january())]).text_at("id")
+    _ = island.hotels[0].file("2025-01", 130)
+    expect approve(island.head, first).text_at("error") == "outdated"
+
+    waiting = stage(island.sam, [january_before()]).text_at("id")
+    second = stage(island.sam, [with_change(january())]).text_at("id")
+    expect island.head.get("/releases/{second}").json_at("missing_returns")
+      == `[{"month":"2025-01","hotels":["late"]},{"month":"2026-01","hotels":["late"]}]`
+    expect approve(island.head, second).status() == 200
+    expect public_changes(second) == "[[0.0,-10.0,-9.0],[0.0,12.5,10.0],[0.0,0.0,0.0]]"
+
+    // The changes give January 2025's figures, and new ones would differ from them by one hotel's.
+    expect late.file("2025-01", 5).text_at("error") == "month_closed"
+    expect approve(island.head, waiting).text_at("error") == "outdated"
+  })
+}
+
 // A release that's waiting for the head, and what it was compiled from.
 data Staged { id: Text, layouts: List<Layout>, policy: Policy }
 

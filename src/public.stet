@@ -9,6 +9,7 @@ import server/http { Anyone, Request, Response }
 import server/sheets
 import server/verbs { Verbs }
 import ./layout { Frame, Group, Heading }
+import ./percent { Changes }
 import ./publication { Publication, PublicTable }
 import ./state { database, State }
 
@@ -62,6 +63,7 @@ data TableView {
   row_groups: List<Group>?,
   column_groups: List<Group>?,
   guest_nights: List<List<Int?>>,
+  change_percent: Changes?,
 }
 
 pub fn json_for(publication: Publication) -> Text {
@@ -95,6 +97,7 @@ spec fn shows(view: TableView, table: PublicTable) -> Bool {
     and are_groups(view.row_groups, frame.rows)
     and are_groups(view.column_groups, frame.columns)
     and view.guest_nights == table.figures
+    and view.change_percent == table.changes
 }
 
 // It lists the group of each heading that has one, in order. A side without any has no list.
@@ -136,6 +139,7 @@ fn table_view(table: PublicTable) -> TableView {
     row_groups: layout.groups_among(frame.rows),
     column_groups: layout.groups_among(frame.columns),
     guest_nights: table.figures,
+    change_percent: table.changes,
   }
 }
 

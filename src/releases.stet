@@ -84,6 +84,7 @@ data TableForm {
   through: YearMonth,
   row_groups: List<GroupForm> = [],
   column_groups: List<GroupForm> = [],
+  year_on_year: Bool = false,
 }
 
 type TableForms = List<TableForm> where 1 <= it.size <= 20
@@ -97,7 +98,7 @@ fn layouts_of(forms: [TableForm], state: State, viewer: Viewer) -> List<Layout> 
 }
 
 fn layout_of(form: TableForm, spellings: Spellings, field: Str) -> Layout {
-  TableForm { title, rows, columns, from, through, row_groups, column_groups } = form
+  TableForm { title, rows, columns, from, through, row_groups, column_groups, year_on_year } = form
   error.check(rows != columns, "A table's rows and columns have to differ.")
   error.check(from <= through, "A table's period can't end before it begins.")
   Layout {
@@ -107,6 +108,7 @@ fn layout_of(form: TableForm, spellings: Spellings, field: Str) -> Layout {
     period: Period { from, through },
     row_groups: spellings.groups_for(row_groups, rows, "{field}.row_groups"),
     column_groups: spellings.groups_for(column_groups, columns, "{field}.column_groups"),
+    year_on_year,
   }
 }
 
@@ -117,7 +119,7 @@ fn stage(caller: SignedIn<Text>, request: Request, form: ReleaseForm) -> Respons
   compiled = database.read(request, state => {
     viewer = access.viewer_for(state, caller)
     viewer.permit(:stage)
-    staging.compile_from(state, viewer, layouts_of(form.tables, state, viewer), policy)
+    staging.compile_with_changes(state, viewer, layouts_of(form.tables, state, viewer), policy)
   })
 
   database.write(request, caller, (state, tx) => {
@@ -177,7 +179,7 @@ fn inspect(caller: SignedIn<Text>, request: Request, id: Str) -> Inspection {
 // Approval shuts these hotels out of those months, so the head should know of them.
 fn missing_returns(state: State, release: Release) -> List<Missing> {
   hotels = state.hotels.all().to_list()
-  layout.months_in(release.tables.map(table => table.frame.period)).filter_map(month => {
+  release.public_version().months().filter_map(month => {
     late = hotels.filter(((id, _)) => not state.filings.has((id, month)))
     if late.is_empty() { return none }
     Missing { month, hotels: late.map(((_, hotel)) => Text(hotel.name)) }

@@ -3,6 +3,7 @@ import json { Json }
 import time { YearMonth }
 import ./compile { Cell, Reason, Table }
 import ./layout { Group, Period }
+import ./percent { Changes }
 import ./sensitivity { Policy }
 import ./suppression { Secret, Spot }
 import ./survey { Block }
@@ -16,6 +17,7 @@ pub data TableView is Json {
   row_groups: List<Group>?,
   column_groups: List<Group>?,
   cells: List<List<CellView>>,
+  change_percent: Changes?,
 }
 
 data CellView { guest_nights: Int, contributors: Int, blank: BlankView? }
@@ -32,6 +34,7 @@ pub fn view_of(table: Table, policy: Policy) -> TableView {
     row_groups: layout.groups_among(frame.rows),
     column_groups: layout.groups_among(frame.columns),
     cells: table.cells.map(row => row.map(cell => cell_view(cell, policy))),
+    change_percent: table.comparison?.changes,
   }
 }
 

@@ -1,5 +1,5 @@
 // Fetches what a release is compiled from: its months' returns, and the published tables that a
-// reader could subtract from it.
+// reader could subtract from it. Those include the tables that published changes imply.
 import time { YearMonth }
 import server/private_rows { Private }
 import ./access { Viewer }
@@ -36,7 +36,7 @@ pub spec fn are_complete(
 ) -> Bool {
   filed == stored_returns(state).filter(each => months.has(each.block.month)) and every id: Text {
     if state.publications.row(id) is some(publication) {
-      every number, table in publication.tables {
+      every number, table in publication.known_tables() {
         if has_any_of(months, table.frame.period) {
           has_all_of(months, table.frame.period) and lists(earlier, publication, number)
         }
@@ -67,13 +67,13 @@ spec fn has_any_of(months: Set<YearMonth>, period: Period) -> Bool {
 }
 
 spec fn lists(earlier: [EarlierTable], publication: Publication, number: Int) -> Bool {
-  require 0 <= number < publication.tables.size
+  require 0 <= number < publication.known_tables().size
 
   any listed in earlier {
     listed.publication == publication.title
       and listed.table == number
-      and listed.frame == publication.tables[number].frame
-      and listed.figures == publication.tables[number].figures
+      and listed.frame == publication.known_tables()[number].frame
+      and listed.figures == publication.known_tables()[number].figures
   }
 }
 
@@ -83,7 +83,7 @@ fn with_linked_months(state: State, take months: Set<YearMonth>) -> Set<YearMont
   claim every month in old months { result.has(month) }
   claim every id: Text {
     if state.publications.row(id) is some(publication) {
-      every table in publication.tables {
+      every table in publication.known_tables() {
         if has_any_of(result, table.frame.period) { has_all_of(result, table.frame.period) }
       }
     }
@@ -104,7 +104,7 @@ fn with_linked_months(state: State, take months: Set<YearMonth>) -> Set<YearMont
 fn published_periods(state: State) -> Set<Period> {
   claim every id: Text {
     if state.publications.row(id) is some(publication) {
-      every table in publication.tables { result.has(table.frame.period) }
+      every table in publication.known_tables() { result.has(table.frame.period) }
     }
   }
 
@@ -112,11 +112,11 @@ fn published_periods(state: State) -> Set<Period> {
   for row in state.publications.all() {
     invariant every id: Text {
       if state.publications.row(id) is some(publication) and not _rest.rows_left().has(id) {
-        every table in publication.tables { periods.has(table.frame.period) }
+        every table in publication.known_tables() { periods.has(table.frame.period) }
       }
     }
 
-    periods.extend(row.value().tables.map(table => table.frame.period))
+    periods.extend(row.value().periods())
   }
 
   periods
@@ -145,7 +145,7 @@ fn tables_of(publication: Publication, months: Set<YearMonth>) -> List<EarlierTa
   claim lists_all(result, publication, months)
 
   var found = List<EarlierTable>()
-  for table, PublicTable { frame, figures } in publication.tables {
+  for table, PublicTable { frame, figures, .. } in publication.tables + publication.implied {
     if not months.has(frame.period.from) { continue }
     found.push(EarlierTable { publication: publication.title, table, frame, figures })
   }
@@ -159,7 +159,7 @@ spec fn lists_all(
   publication: Publication,
   months: Set<YearMonth>,
 ) -> Bool {
-  every number, table in publication.tables {
+  every number, table in publication.known_tables() {
     if months.has(table.frame.period.from) { lists(earlier, publication, number) }
   }
 }

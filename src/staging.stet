@@ -14,6 +14,7 @@ import ./state { Basis, Release, State }
 import ./suppression { Spot }
 import ./survey { Block, Return }
 import ./publication
+import ./year_on_year
 
 // These keep a release to what one request can compile.
 const max_months = 36
@@ -21,7 +22,44 @@ const max_cells = 20_000
 
 pub data Compiled { tables: List<Table>, basis: Basis }
 
-pub fn compile_from(state: State, viewer: Viewer, layouts: [Layout], policy: Policy) -> Compiled {
+// The figures and blanks are compiled first, with no thought for the year before.
+pub fn compile_with_changes(
+  state: State,
+  viewer: Viewer,
+  layouts: [Layout],
+  policy: Policy,
+) -> Compiled {
+  periods = layouts.filter_map(layout => layout.compared_with()?.period)
+  if periods.is_empty() { return compile_from(state, viewer, layouts, policy) }
+
+  var both_years = months_of(layouts)
+  compared = layout.months_in(periods)
+  both_years.extend(compared)
+  Sources { months, filed, earlier } = sources.fetch(state, viewer, both_years)
+  blocks = Set.of(filed.map(each => each.block)).keys()
+  check_returns(compared, blocks)
+
+  plain = compile_from(state, viewer, layouts, policy).tables
+  frames = layouts.map(layout => layout.implied_frame(blocks))
+  tables = year_on_year.with_changes(plain, frames, filed, policy, earlier)
+  Compiled { tables, basis: basis_for(state, months) }
+}
+
+fn check_returns(compared: [YearMonth], blocks: [Block]) {
+  filed_for = Set.of(blocks.map(block => block.month))
+  month = compared.first_where(month => not filed_for.has(month)) else return
+  fail refusals.explained(
+    error.conflict(code: "no_returns"),
+    "tables",
+    "There are no returns for {month} to compare with.",
+  )
+}
+
+fn basis_for(state: State, months: Set<YearMonth>) -> Basis {
+  months.keys().map(month => (month, state.month(month).revision))
+}
+
+fn compile_from(state: State, viewer: Viewer, layouts: [Layout], policy: Policy) -> Compiled {
   // Each table is the one that was asked for, and keeps its promises about all the stored returns.
   spec stored = sources.stored_returns(state)
   claim if succeeds {
@@ -79,7 +117,7 @@ pub fn compile_from(state: State, viewer: Viewer, layouts: [Layout], policy: Pol
   }
 
   proof other_months_break_no_promise(tables, stored, months, policy)
-  Compiled { tables, basis: months.keys().map(month => (month, state.month(month).revision)) }
+  Compiled { tables, basis: basis_for(state, months) }
 }
 
 fn already_known(spot: Spot) -> error.Error {
@@ -92,10 +130,17 @@ fn already_known(spot: Spot) -> error.Error {
 
 // Whether compiling its tables now would give the same public version. Its basis has to be current.
 pub fn compiles_alike(state: State, viewer: Viewer, release: Release) -> Bool {
-  months = Set.of(release.basis.map(((month, _)) => month))
-  Sources { filed, earlier, .. } = sources.fetch(state, viewer, months)
   frames = release.tables.map(table => table.frame)
-  tables = compile.compile(frames, filed, release.policy, earlier) catch _ { return false }
+  own = sources.fetch(state, viewer, Set.of(layout.months_in(frames.map(frame => frame.period))))
+  var tables = compile.compile(frames, own.filed, release.policy, own.earlier) catch _ {
+    return false
+  }
+
+  implied = release.tables.map(table => table.comparison?.implied.frame)
+  if implied.any(frame => frame is not none) {
+    both = sources.fetch(state, viewer, Set.of(release.basis.map(((month, _)) => month)))
+    tables = year_on_year.with_changes(tables, implied, both.filed, release.policy, both.earlier)
+  }
 
   publication.public_version(release.title, tables) == release.public_version()
 }
