@@ -1394,6 +1394,109 @@ test "a table's changes on the year before are the same in all three views" {
   })
 }
 
+fn lines_at(path: Str) -> List<Text> {
+  anonymous().get(path).body.trim_prefix("\u{feff}").lines().map(line => Text(line))
+}
+
+fn sheet_of_changes(id: Str) -> List<Text> { lines_at("/publications/{id}/tables/1/changes/csv") }
+
+test "a table's changes can be downloaded as CSV, apart from its figures" {
+  with_server(() => {
+    id = publish_both_years(east_and_west())
+    heading: Text = "By district and class,Inn,Resort,Total"
+    expect sheet_of_changes(id)
+      == [heading, "East,10.0,-10.0,-8.2", "West,0.0,12.5,10.0", "Total,3.3,0.0,0.5"]
+    expect lines_at("/publications/{id}/tables/1/csv")
+      == [heading, "East,330,2700,3030", "West,600,2700,3300", "Total,930,5400,6330"]
+    expect anonymous().get("/publications/{id}/tables/1/changes/csv").header("content-type")
+      == anonymous().get("/publications/{id}/tables/1/csv").header("content-type")
+  })
+}
+
+test "the changes' CSV guards its labels as the table's own does" {
+  with_server(() => {
+    districts: List<Text> = ["-a", "007", "=1+1", `a, "b"`, "a;=b"]
+    id = publish_both_years(island_over(districts.map(district => {
+      Trend { district, class: "@Inn", before: 100, now: 90 }
+    })))
+
+    own = csv.rows(anonymous().get("/publications/{id}/tables/1/csv").body, ',')
+    changes = csv.rows(anonymous().get("/publications/{id}/tables/1/changes/csv").body, ',')
+    expect changes[0] == own[0] and changes[3][0] == "'=1+1"
+    for at in 1..own.size { expect changes[at] == [own[at][0], "-10.0", "-10.0"] }
+  })
+}
+
+test "a change's halves go away from zero, and a small fall is a plain 0" {
+  with_server(() => {
+    id = publish_both_years(island_over([
+      Trend { district: "East", before: 100, now: 100 },
+      Trend { district: "East", count: 1, before: 100, now: 101 },
+      Trend { district: "North", before: 100, now: 100 },
+      Trend { district: "North", count: 1, before: 100, now: 99 },
+      Trend { district: "West", count: 2, before: 1000, now: 1000 },
+      Trend { district: "West", count: 1, before: 1000, now: 999 },
+    ]))
+
+    expect public_changes(id) == "[[0.3,0.3],[-0.3,-0.3],[0.0,0.0],[0.0,0.0]]"
+    expect sheet_of_changes(id)[3..] == ["West,0.0,0.0", "Total,0.0,0.0"]
+  })
+}
+
+test "each month is compared with its own, however those were published" {
+  with_server(() => {
+    island = island_over([
+      Trend { district: "East", before: 100, now: 150 },
+      Trend { district: "West", before: 300, now: 300 },
+    ])
+
+    for at, hotel in island.hotels {
+      _ = hotel.file("2025-02", if at < 3 { 200 } else { 400 })
+      _ = hotel.file("2026-02", if at < 3 { 100 } else { 500 })
+    }
+
+    _ = publish(island, [table_form("district", "class", "2025-02", "2025-02")])
+    expect public_changes(publish_both_years(island, two_months("district", "month")))
+      == "[[50.0,-50.0,-16.7],[0.0,25.0,14.3],[12.5,0.0,5.0]]"
+  })
+}
+
+test "a group is compared with the same members" {
+  subtotal = each(true, false)
+  with_server(() => {
+    island = island_over([
+      Trend { district: "East", before: 100, now: 150 },
+      Trend { district: "South", before: 200, now: 210 },
+      Trend { district: "West", before: 300, now: 270 },
+    ])
+
+    id = publish_both_years(island, january_in([group_form("Rest", ["East", "South"], subtotal)]))
+    members = if subtotal { "[50.0,50.0],[5.0,5.0]," } else { "" }
+    expect public_changes(id) == "[{members}[20.0,20.0],[-10.0,-10.0],[5.0,5.0]]"
+    expect csv.rows(anonymous().get("/publications/{id}/tables/1/changes/csv").body, ',')
+      .has(["Rest (East + South)", "20.0", "20.0"])
+  })
+}
+
+test "a return is compared under the district that it was filed with" {
+  with_server(() => {
+    island = island_over([
+      Trend { district: "East", before: 100, now: 100 },
+      Trend { district: "South", before: 200, now: none },
+    ])
+
+    for at in 3..6 {
+      moved = island.hotels[at]
+      _ = island.head.put("/hotels/{moved.hotel}", hotel_form("hotel{at}", "Hills", "Inn"))
+      _ = moved.file("2026-01", 220)
+    }
+
+    id = publish_both_years(island)
+    expect public_changes(id) == "[[0.0,0.0],[null,null],[6.7,6.7]]"
+    expect sheet_of_changes(id).has("Hills,x,x")
+  })
+}
+
 test "a place that has stopped filing has fallen by 100%" {
   with_server(() => {
     expect public_changes(publish_both_years(east_and_west(east_resorts: none)))
@@ -1433,7 +1536,7 @@ test "staging names the first month that has no returns to compare with" {
 test "only a table that asks has its changes" {
   with_server(() => {
     island = east_and_west()
-    _ = publish(island, [january_before()])
+    earlier = publish(island, [january_before()])
     expect stage(island.sam, [with_change(january(), `"yes"`)]).status() == 400
 
     id = publish(island, [with_change(january()), with_change(january(), "false"), january()])
@@ -1443,6 +1546,12 @@ test "only a table that asks has its changes" {
         expect island.head.get(path).json_at("tables.{table}").contains("change_percent")
           == (table == 0)
       }
+    }
+
+    expect anonymous().get("/publications/{earlier}/tables/1/changes/csv").status() == 404
+    for number in 0..=4 {
+      expect anonymous().get("/publications/{id}/tables/{number}/changes/csv").status()
+        == if number == 1 { 200 } else { 404 }
     }
   })
 }

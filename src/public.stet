@@ -9,7 +9,7 @@ import server/http { Anyone, Request, Response }
 import server/sheets
 import server/verbs { Verbs }
 import ./layout { Frame, Group, Heading }
-import ./percent { Changes }
+import ./percent { Change, Changes }
 import ./publication { Publication, PublicTable }
 import ./state { database, State }
 
@@ -17,6 +17,7 @@ pub fn add_routes(edit router: http.Router<Text>) {
   router.read("GET /publications", list)
   router.read("GET /publications/:id", show)
   router.read("GET /publications/:id/tables/:number/csv", download)
+  router.read("GET /publications/:id/tables/:number/changes/csv", download_changes)
 }
 
 data Wanted is http.Query { cursor: Text = "" }
@@ -147,10 +148,33 @@ pub type TableNumber = Int where it >= 1
 
 fn download(_: Anyone, request: Request, id: Str, number: TableNumber) -> Response {
   rows = database.read(request, state => published_sheet(state, id, number))
+  sheets.download("table-{number}.csv", written(rows))
+}
+
+fn written(rows: [List<Text>]) -> csv.Writer {
   var sheet = csv.Writer.for_people(',', [:words])
   for row in rows { sheet.write_row(row) }
 
-  sheets.download("table-{number}.csv", sheet)
+  sheet
+}
+
+fn download_changes(_: Anyone, request: Request, id: Str, number: TableNumber) -> Response {
+  rows = database.read(request, state => published_changes(state, id, number))
+  text = "\u{feff}" + line_for(rows[0]) + rows[1..].map(row => line_of_changes(row)).join("")
+  http.bytes(200, sheets.content_type, text.into_bytes())
+    .as_attachment("table-{number}-changes.csv")
+}
+
+fn line_for(row: List<Text>) -> Text {
+  var sheet = written([row])
+  sheet.take_text()
+}
+
+// The writer quotes any row with a minus sign, in case that starts a formula. A change never does,
+// so this leaves a row to the writer only if its label needs it.
+fn line_of_changes(row: List<Text>) -> Text {
+  label = row[0]
+  if line_for([label]) == "{label}\r\n" { row.join(",") + "\r\n" } else { line_for(row) }
 }
 
 fn published_sheet(state: State, id: Str, number: TableNumber) -> List<List<Text>> {
@@ -163,27 +187,56 @@ fn published_sheet(state: State, id: Str, number: TableNumber) -> List<List<Text
   sheet_for(error.found(error.found(state.publications.get(id)).tables.get(number - 1)))
 }
 
+fn published_changes(state: State, id: Str, number: TableNumber) -> List<List<Text>> {
+  claim match state.publications.row(id)?.tables.get(number - 1) {
+    some(table) if table.changes is some(changes) =>
+      succeeds and is_sheet_of_changes(result, table.frame, changes)
+    else => fails
+  }
+
+  table = error.found(error.found(state.publications.get(id)).tables.get(number - 1))
+  sheet_of_changes(table.frame, error.found(table.changes))
+}
+
 // A blank is an x, as is usual in official statistics, since a spreadsheet takes an empty cell
 // for 0.
 fn sheet_for(table: PublicTable) -> List<List<Text>> {
   claim is_sheet_for(result, table)
 
-  Frame { title, rows, columns, .. } = table.frame
-  [[Text(title)] + columns.map(column => column.full_label())] + List.filled_by(rows.size, i => {
-    [rows[i].full_label()] + table.figures[i].map(figure => figure.map(n => "{n}") else "x")
-  })
+  labelled(table.frame, i => table.figures[i].map(figure => figure.map(n => "{n}") else "x"))
+}
+
+fn sheet_of_changes(frame: Frame, changes: Changes) -> List<List<Text>> {
+  claim is_sheet_of_changes(result, frame, changes)
+
+  labelled(frame, i => changes[i].map(change => change.map(percent => "{percent}") else "x"))
+}
+
+fn labelled(frame: Frame, entries_in: fn(Size) -> List<Text>) -> List<List<Text>> {
+  Frame { title, rows, columns, .. } = frame
+  [[Text(title)] + columns.map(column => column.full_label())]
+    + List.filled_by(rows.size, i => [rows[i].full_label()] + entries_in(i))
 }
 
 // The first row has the title and the columns' labels. Each other has a label and then its figures.
 spec fn is_sheet_for(sheet: [List<Text>], table: PublicTable) -> Bool {
-  frame = table.frame
+  has_first_row(sheet, table.frame) and every i, heading in table.frame.rows {
+    i < table.figures.size and is_row_for(sheet[i + 1], heading, table.figures[i])
+  }
+}
+
+spec fn is_sheet_of_changes(sheet: [List<Text>], frame: Frame, changes: Changes) -> Bool {
+  has_first_row(sheet, frame) and every i, heading in frame.rows {
+    i < changes.size and is_row_of_changes(sheet[i + 1], heading, changes[i])
+  }
+}
+
+// It has that row, and one more for each of the table's.
+spec fn has_first_row(sheet: [List<Text>], frame: Frame) -> Bool {
   sheet.size == 1 + frame.rows.size
     and sheet[0].size == 1 + frame.columns.size
     and sheet[0][0] == frame.title
-    and (every j, heading in frame.columns { is_sheet_label(sheet[0][j + 1], heading) })
-    and every i, heading in frame.rows {
-      i < table.figures.size and is_row_for(sheet[i + 1], heading, table.figures[i])
-    }
+    and every j, heading in frame.columns { is_sheet_label(sheet[0][j + 1], heading) }
 }
 
 // A sheet has nowhere else to list a group's members.
@@ -199,6 +252,15 @@ spec fn is_row_for(row: [Text], heading: Heading, figures: [Int?]) -> Bool {
   row.size == 1 + figures.size and is_sheet_label(row[0], heading) and every j, figure in figures {
     match figure {
       some(nights) => parsed_int(row[j + 1]) == nights
+      none => row[j + 1] == "x"
+    }
+  }
+}
+
+spec fn is_row_of_changes(row: [Text], heading: Heading, changes: [Change?]) -> Bool {
+  row.size == 1 + changes.size and is_sheet_label(row[0], heading) and every j, change in changes {
+    match change {
+      some(percent) => row[j + 1] == "{percent}"
       none => row[j + 1] == "x"
     }
   }

@@ -3,7 +3,11 @@
 part of public
 
 // Every public route that reads the stored data. Add a case for each new one.
-pub type Get = catalog(cursor: Text) | json(id: Text) | sheet(id: Text, number: TableNumber)
+pub type Get =
+  | catalog(cursor: Text)
+  | json(id: Text)
+  | sheet(id: Text, number: TableNumber)
+  | changes(id: Text, number: TableNumber)
 
 type Outcome = catalog(Catalog) | json(Text) | sheet(List<List<Text>>) | refused(error.Error)
 
@@ -16,6 +20,7 @@ fn reply_to(state: State, get: Get) -> Outcome {
     :catalog(cursor) => :catalog(catalog(state, cursor))
     :json(id) => :json(published_json(state, id))
     :sheet(id, number) => :sheet(published_sheet(state, id, number))
+    :changes(id, number) => :sheet(published_changes(state, id, number))
   }
 }
 
