@@ -13,9 +13,11 @@ import server/verbs { Verbs }
 import ./compile { Cell, Table }
 import ./islands
 import ./layout { Layout }
+import ./percent { Changes }
 import ./reader
 import ./state { Release }
 import ./survey { Return }
+import ./year_reader
 
 with scenarios
 
@@ -1577,20 +1579,73 @@ test "a month that's compared with outdates a release, and is closed by its appr
   })
 }
 
+test "of an approval and a correction to the year before at the same time, just one succeeds" {
+  with_server(() => {
+    island = east_and_west()
+    id = stage(island.sam, [with_change(january())]).text_at("id")
+    statuses = simulate(only: [], () => tasks.map_index(2, at => {
+      if at == 0 { return island.hotels[0].file("2025-01", 130).status() }
+      approve(island.head, id).status()
+    }))
+
+    expect statuses.sorted() == [200, 409]
+  })
+}
+
+test "a later release doesn't give away a hotel by its difference from what the changes gave" {
+  with_server(() => {
+    island = east_and_west()
+    _ = island.hotels[0].file("2025-02", 55)
+    expect public_changes(publish(island, [with_change(january())])) == east_and_west_changes
+
+    // East's inns would have 355, and their change gives January's 300.
+    later = publish(island, [table_form("district", "class", "2025-01", "2025-02")])
+    expect public_figures(later) == "[[null,3000,null],[600,2400,3000],[null,5400,null]]"
+  })
+}
+
+test "the year before counts toward neither of a release's limits" {
+  with_server(() => {
+    island = island_over(List.filled_by(31, at => {
+      Trend {
+        district: "D{at}",
+        class: "C{at}",
+        count: 1,
+        before: 5,
+        now: if at < 30 { 5 } else { none },
+      }
+    }))
+
+    // That's 19,220 cells, and the year before has 20,480.
+    expect stage(island.sam, List.filled(20, with_change(january()))).status() == 201
+
+    for year in 2022..=2025 {
+      for month in 1..=12 { _ = island.hotels[0].file("{year}-{month.zero_pad(2)}", 5) }
+    }
+
+    three_years = table_form("district", "class", "2023-01", "2025-12")
+    expect stage(island.sam, [with_change(three_years)]).status() == 201
+  })
+}
+
 // A release that's waiting for the head, and what it was compiled from.
 data Staged { id: Text, layouts: List<Layout>, policy: Policy }
 
-// What a random run has done to the server so far.
+// What a random run's tables ask for.
+type Asking = plain | groups | changes
+
+// What a random run has done to the server so far. `known` has the implied tables too.
 data History {
   filed: List<Return>,
-  uses_groups: Bool,
+  asking: Asking,
   policy: Policy = Policy {},
   waiting: List<Staged> = [],
   published: List<Table> = [],
+  known: List<Table> = [],
 }
 
 fn History.is_closed(self, each: Return) -> Bool {
-  @published.any(table => table.frame.period.has(each.block.month))
+  @known.any(table => table.frame.period.has(each.block.month))
 }
 
 fn History.correct(edit self, edit rng: Rng, hotels: Map<Text, Hotelier>) {
@@ -1617,19 +1672,26 @@ fn form_for(asked: Layout) -> Text {
     }))
   }
 
-  form
+  if asked.year_on_year { with_change(form) } else { form }
 }
 
 // The server has to refuse just what the compiler would if it had every return and publication.
 fn History.stage(edit self, edit rng: Rng, sam: TestClient) -> Staged? {
-  var layouts = islands.seasonal_layouts(edit rng, @filed)
-  if @uses_groups {
+  var layouts = if @asking is :changes {
+    islands.yearly_layouts(edit rng, @filed)
+  } else {
+    islands.seasonal_layouts(edit rng, @filed)
+  }
+
+  if @asking is :groups {
     layouts = layouts.map(each => islands.with_groups(edit rng, each, @filed))
   }
 
   reply = stage(sam, layouts.map(each => form_for(each)))
 
-  months = layouts.flat_map(each => each.period.months())
+  months = (layouts + layouts.filter_map(each => each.compared_with())).flat_map(
+    each => each.period.months()
+  )
   if months.any(month => not @filed.any(each => each.block.month == month)) {
     expect reply.text_at("error") == "no_returns"
     return none
@@ -1640,16 +1702,30 @@ fn History.stage(edit self, edit rng: Rng, sam: TestClient) -> Staged? {
     return none
   }
 
-  Staged { id: reply.text_at("id"), layouts, policy: @policy }
+  id = reply.text_at("id")
+  if layouts.any(each => each.year_on_year) {
+    plain = stage(sam, layouts.map(each => form_for(Layout { ..each, year_on_year: false })))
+    (with_it, without) = (sam.get("/releases/{id}"), sam.get("/releases/{plain.text_at("id")}"))
+    for at in 0..layouts.size {
+      expect with_it.json_at("tables.{at}.cells") == without.json_at("tables.{at}.cells")
+    }
+  }
+
+  Staged { id, layouts, policy: @policy }
 }
 
 fn History.compiled(self, layouts: [Layout], policy: Policy) -> List<Table>? {
-  frames = islands.frames_for(layouts, @filed)
-  compile.compile(frames, @filed, policy, islands.as_earlier(@published)) catch _ { return none }
+  islands.release(layouts, @filed, policy, @published) catch _ { return none }
 }
 
 data PublicTables is Json { tables: List<PublicFigures> }
-data PublicFigures { rows: List<Text>, columns: List<Text>, guest_nights: List<List<Int?>> }
+
+data PublicFigures {
+  rows: List<Text>,
+  columns: List<Text>,
+  guest_nights: List<List<Int?>>,
+  change_percent: Changes?,
+}
 
 // Returns false if it's outdated. Otherwise the public has to get what compiling it now would give.
 fn History.approve(edit self, head: TestClient, staged: Staged) -> Bool {
@@ -1665,28 +1741,37 @@ fn History.approve(edit self, head: TestClient, staged: Staged) -> Bool {
     rows: table.frame.rows.map(row => row.label()),
     columns: table.frame.columns.map(column => column.label()),
     guest_nights: table.cells.map(row => row.map(cell => cell.shown())),
+    change_percent: table.comparison?.changes,
   })
 
-  reader.check_release(tables, @published, @filed, staged.policy)
+  reader.check_release(tables, @known, @filed, staged.policy)
   for cell in reader.cells_of(tables, @filed) {
     expect cell.figure is none or not reader.says_too_much(cell.counts, @filed, @policy)
   }
 
+  @known += tables
+    + year_reader.check_changes(staged.layouts, tables, @known, @filed, staged.policy)
   @published += tables
   true
 }
 
 type Move = correct | restart | stage | approve | stage_and_approve
 
-fn play_history(seed: u64, uses_groups: Bool) {
+fn play_history(seed: u64, asking: Asking) {
   var rng = random.new(seed)
-  var history = History { filed: islands.seasonal_island(edit rng), uses_groups }
+  filed = if asking is :changes {
+    islands.two_seasons(edit rng)
+  } else {
+    islands.seasonal_island(edit rng)
+  }
+
+  var history = History { filed, asking }
   if history.filed.is_empty() { return }
 
   with_server(() => {
     head = log_in("head")
     sam = join("sam", invite_statistician(head, "sam"))
-    if uses_groups {
+    if asking is not :plain {
       _ = head.post("/hotels", hotel_form("Unopened", "Cays", "Cays"))
     }
 
@@ -1715,12 +1800,17 @@ fn play_history(seed: u64, uses_groups: Bool) {
 
 test "whatever is filed, staged and approved, a reader of the server finds nothing" (seed: u64) {
   set_time_limit(2m)
-  play_history(seed, uses_groups: false)
+  play_history(seed, :plain)
 }
 
 test "nor does a reader of the server find anything when tables have groups" (seed: u64) {
   set_time_limit(2m)
-  play_history(seed, uses_groups: true)
+  play_history(seed, :groups)
+}
+
+test "nor when they show their changes, which alter no figure, blank or reason" (seed: u64) {
+  set_time_limit(2m)
+  play_history(seed, :changes)
 }
 
 // Stages a copy of a release as an earlier build might have, without some of its blanks. Its cells
@@ -1865,10 +1955,12 @@ test "a name with a comma, a quote or a formula in it shifts no figure of the CS
 fn with_publication(scene: fn()) {
   with_server(() => {
     head = log_in("head")
-    _ = open_hotel(head, "first", "North", "Resort").file("2026-12", 100)
+    first = open_hotel(head, "first", "North", "Resort")
+    for month in ["2025-12", "2026-01", "2026-12"] { _ = first.file(month, 100) }
+
     _ = head.post("/hotels", hotel_form("second", "South", "Inn"))
     sam = join("sam", invite_statistician(head, "sam"))
-    december = [table_form("district", "class", from: "2026-12", through: "2026-12")]
+    december = [with_change(table_form("district", "class", "2026-12", "2026-12"))]
     expect approve(head, stage(sam, december).text_at("id")).status() == 200
     scene()
   })
@@ -1893,7 +1985,7 @@ fn set_up_customer(name: Str) -> Customer {
     group_form("All", ["North", "South"]),
   ])
   grouped = with_groups(by_row, "column_groups", [group_form("All", ["Inn", "Resort"], true)])
-  rejected = stage(statistician, [grouped]).text_at("id")
+  rejected = stage(statistician, [with_change(grouped)]).text_at("id")
   _ = head.post("/releases/{rejected}/reject", `{"note":"Not yet"}`)
   _ = stage(statistician)
 
@@ -1940,6 +2032,40 @@ test "other hotels and the public can't tell how two blanks divide their sum" {
       },
     )
     _ = publish(island, [table_form("district", "class")])
+  })
+}
+
+test "nor can they tell from the changes how two hidden figures of the year before divide" {
+  two_worlds.run(with_server, worlds => {
+    island = island_over([
+      Trend { district: "North", count: 1, before: 100, now: 100 },
+      Trend { district: "North", count: 2, before: none, now: 100 },
+      Trend { district: "South", before: 200, now: 200 },
+      Trend { district: "West", before: 300, now: 330 },
+    ])
+
+    (north, south) = (island.hotels[0], island.hotels[3])
+    _ = worlds.secretly_either(
+      owner: north.client,
+      outsiders: [island.hotels[6].client, anonymous()],
+      () => {
+        _ = south.file("2025-01", 190)
+        north.file("2025-01", 110)
+      },
+      () => {
+        _ = south.file("2025-01", 230)
+        north.file("2025-01", 70)
+      },
+    )
+    id = publish(island, [with_change(january())])
+    expect sheet_of_changes(id)[1..]
+      == ["North,x,x", "South,x,x", "West,10.0,10.0", "Total,18.1,18.1"]
+
+    account = island.head.get("/accounts").text_at("accounts.0.id")
+    for outsider in [island.hotels[6].client, anonymous()] {
+      _ = outsider.delete("/returns/2025-01")
+      _ = outsider.delete("/accounts/{account}")
+    }
   })
 }
 
