@@ -24,7 +24,7 @@ pub fn add_routes(edit router: http.Router<Text>) {
   router.write("POST /releases/:id/reject", reject)
 
   // A small island's release takes well under a second. These leave room for slow/largest.sh.
-  router.with(http.Options { cpu: 60s, time_limit: 120s, memory: 2 << 30 }, group => {
+  router.with(http.Options { cpu: 60s, time_limit: 5m, memory: 2 << 30 }, group => {
     // Every table spells out its groups, and 20,000 cells have room for some 10,000 long names.
     group.with(http.Options { max_body: 4 << 20 }, large => large.write("POST /releases", stage))
     group.write("POST /releases/:id/approve", approve)

@@ -2,7 +2,7 @@
 """Takes an island through the built server: three years of returns, and releases of up to 20 tables.
 
 Usage: island.py [HOTELS DISTRICTS CLASSES [RELEASE...]], with the server's path in PROGRAM and a free
-port in PORT. Each RELEASE is plain or grouped.
+port in PORT. Each RELEASE is plain or grouped, and asks for its changes if +changes follows that.
 """
 import http.client
 import json
@@ -13,14 +13,16 @@ import sys
 import tempfile
 import time
 from concurrent.futures import ThreadPoolExecutor
+from decimal import ROUND_HALF_UP, Decimal
 
 HOTELS, DISTRICTS, CLASSES = map(int, sys.argv[1:4] or (60, 6, 4))
-RELEASES = sys.argv[4:] or ["plain", "plain", "grouped", "grouped"]
+RELEASES = sys.argv[4:] or ["plain", "plain", "grouped", "grouped", "plain+changes", "grouped+changes"]
 MONTHS = [f"{2022 + number // 12}-{number % 12 + 1:02}" for number in range(36)]
+YEAR_BEFORE = [f"2021-{number:02}" for number in range(1, 13) if any("+changes" in kind for kind in RELEASES)]
 
 
 def call(method, path, token=None, body=None):
-    connection = http.client.HTTPConnection("127.0.0.1", int(os.environ["PORT"]), timeout=180)
+    connection = http.client.HTTPConnection("127.0.0.1", int(os.environ["PORT"]), timeout=360)
     headers = {"Content-Type": "application/json"}
     if token:
         headers["Authorization"] = f"Bearer {token}"
@@ -29,7 +31,7 @@ def call(method, path, token=None, body=None):
     text = response.read()
     connection.close()
     assert response.status < 300, (method, path, response.status, text)
-    return json.loads(text) if text else None
+    return json.loads(text, parse_float=Decimal) if text else None
 
 
 def timed(method, path, token=None, body=None):
@@ -56,7 +58,7 @@ def file_hotel(head, number):
     token = invite(head, f"hotel{number}", role="hotel", hotel=hotel)
     size = 10 << rng.randrange(9)
     filed = []
-    for month in MONTHS:
+    for month in MONTHS + YEAR_BEFORE:
         nights = 0 if rng.randrange(15) == 0 else size + rng.randrange(size)
         filed.append(call("PUT", f"/returns/{month}", token, {"guest_nights": nights}))
     return filed
@@ -88,7 +90,7 @@ def grouped(tables, returns, rng):
     return kept
 
 
-def check(asked, published, returns):
+def sums_for(asked, published, returns):
     # A reader goes by the members that the publication lists.
     row_groups, column_groups = (
         {member: [group["name"]] for group in published.get(key, []) for member in group["members"]}
@@ -101,13 +103,29 @@ def check(asked, published, returns):
             for row in (own_row, *row_groups.get(own_row, []), "Total"):
                 for column in (own_column, *column_groups.get(own_column, []), "Total"):
                     sums[row, column] = sums.get((row, column), 0) + each["guest_nights"]
+    return sums
 
+
+def check(asked, published, returns):
+    sums = sums_for(asked, published, returns)
     figures = published["guest_nights"]
     for row, line in zip(published["rows"], figures):
         for column, figure in zip(published["columns"], line):
             assert figure in (None, sums.get((row, column), 0)), (row, column, figure)
     assert all(list(line).count(None) != 1 for line in figures + list(zip(*figures)))
     assert figures[-1][-1] is not None, "the grand total is hidden"
+
+
+def check_changes(asked, published, returns):
+    a_year_on = [each | {"month": f"{int(each['month'][:4]) + 1}{each['month'][4:]}"} for each in returns]
+    sums = sums_for(asked, published, a_year_on)
+    changes = published["change_percent"]
+    for row, figures, line in zip(published["rows"], published["guest_nights"], changes, strict=True):
+        for column, now, change in zip(published["columns"], figures, line, strict=True):
+            if change is not None:
+                exact = Decimal(100 * (now - sums[row, column])) / sums[row, column]
+                assert change == exact.quantize(Decimal("0.1"), ROUND_HALF_UP), (row, column, change)
+    assert changes[-1][-1] is not None, "the grand total has no change"
 
 
 def run():
@@ -122,12 +140,16 @@ def run():
 
     # Each release has those before it to protect as well.
     for number, kind in enumerate(RELEASES):
-        tables = grouped(plain, returns, random.Random(number)) if kind == "grouped" else plain
+        tables = grouped(plain, returns, random.Random(number)) if kind.startswith("grouped") else plain
+        if kind.endswith("+changes"):
+            tables = [asked | {"year_on_year": True} for asked in tables]
         release = timed("POST", "/releases", statistician, {"title": "Three years", "tables": tables})["id"]
         timed("GET", f"/releases/{release}", head)
         timed("POST", f"/releases/{release}/approve", head)
         for asked, published in zip(tables, timed("GET", f"/publications/{release}")["tables"]):
             check(asked, published, returns)
+            if "year_on_year" in asked:
+                check_changes(asked, published, returns)
 
     for name, count in (("hotels", HOTELS), ("accounts", HOTELS + 2), ("releases", len(RELEASES))):
         assert len(timed("GET", f"/{name}", head)[name]) == count, name
