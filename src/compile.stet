@@ -33,7 +33,8 @@ pub fn compile(
   earlier: [EarlierTable] = [],
 ) -> List<Table> {
   claim if succeeds {
-    result.size == frames.size and every at, table in result { table.frame == frames[at] }
+    result.size == frames.size
+      and every at, table in result { table.frame == frames[at] and table.comparison is none }
   }
 
   claim if succeeds {
@@ -82,7 +83,7 @@ pub fn published_forms(earlier: [EarlierTable]) -> List<PublicTable> {
 }
 
 pub fn fill(frame: Frame, filed: [Return], policy: Policy, plan: Plan) -> Table {
-  claim result.frame == frame and promises.has_every_cell(result)
+  claim result.frame == frame and result.comparison is none and promises.has_every_cell(result)
   claim every i, row in result.cells {
     every j, cell in row {
       cell == cell_of(promises.returns_at(result, i, j, filed), policy, plan)

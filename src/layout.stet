@@ -47,6 +47,10 @@ pub data Layout {
 
 // The same table for the year before, if this one asks for its changes. The year 0 has none.
 pub fn Layout.compared_with(self) -> Layout? {
+  claim (result is not none)
+    == (@year_on_year and @period.from.year > 0 and @period.through.year > 0)
+  claim if result is some(earlier) { promises.is_period_before(earlier.period, @period) }
+
   if not @year_on_year { return none }
   period = Period { from: try year_before(@period.from), through: try year_before(@period.through) }
   Layout { ..self, period }
@@ -77,6 +81,12 @@ pub fn Heading.covers(self, block: Block) -> Bool {
 
 // Whether this is what the other would be in the same table for the year before.
 pub fn Heading.is_year_before(self, other: Heading) -> Bool {
+  claim if result {
+    every block: Block {
+      promises.is_under(self, block) == promises.was_under(other, block)
+    }
+  }
+
   (:month(earlier), :month(later)) = (self, other) else return self == other
   year_before(later) == some(earlier)
 }

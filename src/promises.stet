@@ -1,7 +1,9 @@
 // What a release promises, in the specification's words. compile.stet's claims use these terms.
 // They repeat a little of the code on purpose, so that one slip can't change both.
+import time { YearMonth }
 import ./compile { Cell, Table }
-import ./layout { Dimension, Frame, Group, Heading, Layout }
+import ./layout { Dimension, Frame, Group, Heading, Layout, Period }
+import ./percent
 import ./sensitivity { Policy }
 import ./survey { Block, Name, Return }
 
@@ -156,5 +158,69 @@ pub spec fn are_kept(tables: [Table], filed: [Return], policy: Policy) -> Bool {
       and gives_true_risks(table, filed, policy)
       and has_no_lone_blank(table)
       and every other in tables { hide_alike(table, other, filed) }
+  }
+}
+
+pub spec fn is_year_before(earlier: YearMonth, later: YearMonth) -> Bool {
+  earlier.year + 1 == later.year and earlier.month == later.month
+}
+
+pub spec fn is_period_before(earlier: Period, later: Period) -> Bool {
+  is_year_before(earlier.from, later.from) and is_year_before(earlier.through, later.through)
+}
+
+// The period has this month of the next year.
+pub spec fn was_in(period: Period, month: YearMonth) -> Bool {
+  (from, through) = (period.from, period.through)
+  from.year * 12 + from.month
+    <= (month.year + 1) * 12 + month.month
+    <= through.year * 12 + through.month
+}
+
+pub spec fn was_under(heading: Heading, block: Block) -> Bool {
+  if heading is :month(month) {
+    is_year_before(block.month, month)
+  } else {
+    is_under(heading, block)
+  }
+}
+
+// The returns of the same row and column, in the same months a year earlier.
+pub spec fn returns_before(frame: Frame, i: Int, j: Int, filed: [Return]) -> [Return] {
+  require 0 <= i < frame.rows.size and 0 <= j < frame.columns.size
+
+  filed
+    .filter(each => was_in(frame.period, each.block.month) and was_under(frame.rows[i], each.block))
+    .filter(each => was_under(frame.columns[j], each.block))
+}
+
+// There's an entry for each cell. One that isn't null is of a visible cell, and compares it with
+// the exact sum of the year before, which is fit to publish too.
+pub spec fn has_true_changes(table: Table, filed: [Return], policy: Policy) -> Bool {
+  changes = table.comparison?.changes else return true
+  has_every_cell(table) and changes.size == table.cells.size and every i, row in table.cells {
+    changes[i].size == row.size and every j, cell in row {
+      if changes[i][j] is some(change) {
+        is_true_change(change, cell, returns_before(table.frame, i, j, filed), policy)
+      }
+    }
+  }
+}
+
+pub spec fn is_true_change(
+  change: percent.Change,
+  cell: Cell,
+  before: [Return],
+  policy: Policy,
+) -> Bool {
+  cell.blank is none
+    and percent.is_change(change, cell.nights, before.sum(each => each.nights))
+    and sensitivity.is_fit_to_publish(before, policy)
+}
+
+// They're the same tables, but for their changes.
+pub spec fn have_same_cells(tables: [Table], others: [Table]) -> Bool {
+  tables.size == others.size and every at, table in tables {
+    table.frame == others[at].frame and table.cells == others[at].cells
   }
 }

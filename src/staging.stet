@@ -29,6 +29,42 @@ pub fn compile_with_changes(
   layouts: [Layout],
   policy: Policy,
 ) -> Compiled {
+  // Each table is the one that was asked for, and keeps its promises about all the stored returns.
+  spec stored = sources.stored_returns(state)
+  claim if succeeds {
+    any compile_from(_, _, _, _) returned plain {
+      promises.have_same_cells(result.tables, plain.tables)
+    }
+  }
+
+  claim if succeeds {
+    result.tables.size == layouts.size and every at, table in result.tables {
+      promises.is_frame_for(table.frame, layouts[at], stored.map(each => each.block))
+    }
+  }
+
+  claim if succeeds { promises.are_kept(result.tables, stored, policy) }
+  claim if succeeds {
+    every table in result.tables { promises.has_true_changes(table, stored, policy) }
+  }
+
+  // The changes are chosen with every linked month and published table in view.
+  claim before year_on_year.with_changes(_, _, given, _, published) {
+    any sources.fetch(_, _, _) returned fetched {
+      has_both_years(fetched.months, layouts)
+        and given == fetched.filed
+        and published == fetched.earlier
+    }
+  }
+
+  // A revision of any of those months outdates it, and it isn't outdated to begin with.
+  claim if succeeds {
+    state.is_current(result.basis) and any sources.fetch(_, _, _) returned fetched {
+      has_both_years(fetched.months, layouts)
+        and every month in fetched.months { result.basis.has((month, state.month(month).revision)) }
+    }
+  }
+
   periods = layouts.filter_map(layout => layout.compared_with()?.period)
   if periods.is_empty() { return compile_from(state, viewer, layouts, policy) }
 
@@ -38,11 +74,24 @@ pub fn compile_with_changes(
   Sources { months, filed, earlier } = sources.fetch(state, viewer, both_years)
   blocks = Set.of(filed.map(each => each.block)).keys()
   check_returns(compared, blocks)
+  prove has_both_years(months, layouts)
 
   plain = compile_from(state, viewer, layouts, policy).tables
   frames = layouts.map(layout => layout.implied_frame(blocks))
   tables = year_on_year.with_changes(plain, frames, filed, policy, earlier)
+  prove every table in tables { promises.has_true_changes(table, stored, policy) } by {
+    other_months_alter_no_change(table, stored, months, policy)
+  }
+
   Compiled { tables, basis: basis_for(state, months) }
+}
+
+// It has each table's months, and those that it's compared with.
+spec fn has_both_years(months: Set<YearMonth>, layouts: [Layout]) -> Bool {
+  every layout in layouts {
+    sources.has_all_of(months, layout.period)
+      and if layout.compared_with() is some(earlier) { sources.has_all_of(months, earlier.period) }
+  }
 }
 
 fn check_returns(compared: [YearMonth], blocks: [Block]) {
@@ -56,6 +105,9 @@ fn check_returns(compared: [YearMonth], blocks: [Block]) {
 }
 
 fn basis_for(state: State, months: Set<YearMonth>) -> Basis {
+  claim state.is_current(result)
+  claim every month in months { result.has((month, state.month(month).revision)) }
+
   months.keys().map(month => (month, state.month(month).revision))
 }
 
@@ -69,6 +121,9 @@ fn compile_from(state: State, viewer: Viewer, layouts: [Layout], policy: Policy)
   }
 
   claim if succeeds { promises.are_kept(result.tables, stored, policy) }
+  claim if succeeds {
+    every table in result.tables { table.comparison is none }
+  }
 
   // The blanks are chosen with every linked month and published table in view.
   claim before compile.compile(_, given, _, published) {
@@ -80,7 +135,8 @@ fn compile_from(state: State, viewer: Viewer, layouts: [Layout], policy: Policy)
   // A revision of any of those months outdates it, and it isn't outdated to begin with.
   claim if succeeds {
     state.is_current(result.basis) and any sources.fetch(_, _, _) returned fetched {
-      every month in fetched.months { result.basis.has((month, state.month(month).revision)) }
+      (every layout in layouts { sources.has_all_of(fetched.months, layout.period) })
+        and every month in fetched.months { result.basis.has((month, state.month(month).revision)) }
     }
   }
 

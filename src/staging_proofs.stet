@@ -57,3 +57,37 @@ proof fn other_months_are_in_no_cell(table: Table, stored: [Return], months: Set
     }
   }
 }
+
+proof fn other_months_alter_no_change(
+  table: Table,
+  stored: [Return],
+  months: Set<YearMonth>,
+  policy: Policy,
+) {
+  require table.comparison is none or every month: YearMonth {
+    if promises.was_in(table.frame.period, month) { months.has(month) }
+  }
+
+  require promises.has_true_changes(
+    table,
+    stored.filter(each => months.has(each.block.month)),
+    policy,
+  )
+  claim promises.has_true_changes(table, stored, policy)
+
+  if table.comparison is none { return }
+  other_months_are_not_compared(table.frame, stored, months)
+}
+
+proof fn other_months_are_not_compared(frame: Frame, stored: [Return], months: Set<YearMonth>) {
+  require every month: YearMonth {
+    if promises.was_in(frame.period, month) { months.has(month) }
+  }
+
+  claim every i in 0..frame.rows.size {
+    every j in 0..frame.columns.size {
+      promises.returns_before(frame, i, j, stored.filter(each => months.has(each.block.month)))
+        == promises.returns_before(frame, i, j, stored)
+    }
+  }
+}

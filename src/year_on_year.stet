@@ -5,11 +5,13 @@
 // followed it, and a change is shown only where both years' cells are visible.
 import ./audit
 import ./compile { Table }
+import ./deduction
 import ./layout { Frame, Heading }
-import ./percent { Changes }
+import ./percent { Change, Changes }
+import ./promises
 import ./publication { PublicTable }
 import ./sensitivity { Policy }
-import ./suppression { EarlierTable, Spot }
+import ./suppression { EarlierTable, Plan, Spot }
 import ./survey { Return }
 
 // `implied` is the table for the year before, with just the figures that the changes give.
@@ -24,7 +26,23 @@ pub fn with_changes(
   policy: Policy,
   earlier: [EarlierTable],
 ) -> List<Table> {
-  known = earlier + List.filled_by(tables.size, at => as_published(tables[at], Size(at)))
+  claim promises.have_same_cells(result, tables)
+  claim every at, table in result { (table.comparison is none) == (frames[at] is none) }
+  claim every at, table in result {
+    if promises.has_every_cell(tables[at]) and is_year_before(frames[at], tables[at].frame) {
+      promises.has_true_changes(table, filed, policy)
+    }
+  }
+
+  // What the changes imply is audited with the release's own tables in view.
+  claim audit.passes_implied(
+    publication.implied_by(result),
+    compile.published_forms(known_after(earlier, tables)),
+    filed,
+    policy,
+  )
+
+  known = known_after(earlier, tables)
   var asked = List<Frame>(), wanted = Set<Spot>()
   for at, frame in frames {
     some(before) = frame else continue
@@ -37,8 +55,8 @@ pub fn with_changes(
   }
 
   compared = List.filled_by(tables.size, at => {
-    before = frames[at].map(frame => compile.fill(frame, filed, policy, plan))
-    Table { ..tables[at], comparison: before.map(table => compare(tables[at], table)) }
+    comparison = frames[at].map(frame => compare(tables[at], frame, filed, policy, plan))
+    Table { ..tables[at], comparison }
   })
 
   implied = publication.implied_by(compared)
@@ -49,9 +67,16 @@ pub fn with_changes(
   compared
 }
 
-fn as_published(table: Table, number: Size) -> EarlierTable {
-  PublicTable { frame, figures, .. } = publication.public_table(table)
-  EarlierTable { publication: frame.title, table: number, frame, figures }
+pub spec fn is_year_before(earlier: Frame?, later: Frame) -> Bool {
+  if earlier is some(frame) { promises.is_period_before(frame.period, later.period) }
+}
+
+// What readers will have once these tables are published too.
+fn known_after(earlier: [EarlierTable], tables: [Table]) -> List<EarlierTable> {
+  earlier + List.filled_by(tables.size, table => {
+    PublicTable { frame, figures, .. } = publication.public_table(tables[table])
+    EarlierTable { publication: frame.title, table, frame, figures }
+  })
 }
 
 // The cells of the year before that would give a change, if they may be shown.
@@ -77,23 +102,87 @@ fn visible_later(frame: Frame, now: Table) -> List<List<Bool>> {
   })
 }
 
-fn compare(now: Table, before: Table) -> Comparison {
-  is_wanted = visible_later(before.frame, now)
+fn compare(now: Table, frame: Frame, filed: [Return], policy: Policy, plan: Plan) -> Comparison {
+  claim result.implied.frame == frame
+  claim if promises.has_every_cell(now)
+      and promises.is_period_before(frame.period, now.frame.period) {
+    promises.has_true_changes(Table { ..now, comparison: result }, filed, policy)
+  }
+
+  before = compile.fill(frame, filed, policy, plan)
+  is_wanted = visible_later(frame, now)
   figures = List.filled_by(before.cells.size, i => List.filled_by(before.cells[i].size, j => {
     cell = before.cells[i][j]
     if is_wanted[i][j] and cell.nights > 0 { cell.shown() } else { none }
   }))
 
-  implied = PublicTable { frame: before.frame, figures }
-  Comparison { changes: changes_on(implied, now), implied }
+  implied = PublicTable { frame, figures }
+  changes = changes_on(implied, now)
+  prove every i, row in changes {
+    every j, entry in row {
+      if promises.has_every_cell(now)
+          and promises.is_period_before(frame.period, now.frame.period)
+          and entry is some(change) {
+        promises.is_true_change(
+          change,
+          now.cells[i][j],
+          promises.returns_before(now.frame, i, j, filed),
+          policy,
+        )
+      }
+    }
+  } by {
+    cells_hold_the_year_before(before, now.frame, filed)
+  }
+
+  Comparison { changes, implied }
+}
+
+proof fn cells_hold_the_year_before(before: Table, now: Frame, filed: [Return]) {
+  claim every k, earlier_row in before.frame.rows {
+    every l, earlier_column in before.frame.columns {
+      every i, row in now.rows {
+        every j, column in now.columns {
+          if promises.is_period_before(before.frame.period, now.period)
+              and earlier_row.is_year_before(row)
+              and earlier_column.is_year_before(column) {
+            promises.returns_at(before, k, l, filed) == promises.returns_before(now, i, j, filed)
+          }
+        }
+      }
+    }
+  }
 }
 
 fn changes_on(implied: PublicTable, now: Table) -> Changes {
+  // No change gives a figure that the implied table lacks.
+  claim result.size == now.frame.rows.size and every i, row in result {
+    row.size == now.frame.columns.size and every j, entry in row {
+      if entry is some(change) { comes_from(change, implied, now, i, j) }
+    }
+  }
+
   rows = now.frame.rows.map(row => position_before(row, implied.frame.rows))
   columns = now.frame.columns.map(column => position_before(column, implied.frame.columns))
   List.filled_by(rows.size, i => List.filled_by(columns.size, j => {
     percent.change(try now.cells[i][j].shown(), try implied.figures[try rows[i]][try columns[j]])
   }))
+}
+
+spec fn comes_from(change: Change, implied: PublicTable, now: Table, i: Int, j: Int) -> Bool {
+  require 0 <= i < now.frame.rows.size and 0 <= j < now.frame.columns.size
+
+  now.cells.get(i)?.get(j) is some(cell)
+    and cell.blank is none
+    and any k, row in implied.frame.rows {
+      any l, column in implied.frame.columns {
+        row.is_year_before(now.frame.rows[i])
+          and column.is_year_before(now.frame.columns[j])
+          and deduction.has_figure(implied, k, l)
+          and implied.figures[k][l] is some(before)
+          and percent.is_change(change, cell.nights, before)
+      }
+    }
 }
 
 fn position_before(heading: Heading, earlier: [Heading]) -> Size? {
