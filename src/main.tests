@@ -1410,8 +1410,12 @@ test "a table's changes can be downloaded as CSV, apart from its figures" {
       == [heading, "East,10.0,-10.0,-8.2", "West,0.0,12.5,10.0", "Total,3.3,0.0,0.5"]
     expect lines_at("/publications/{id}/tables/1/csv")
       == [heading, "East,330,2700,3030", "West,600,2700,3300", "Total,930,5400,6330"]
-    expect anonymous().get("/publications/{id}/tables/1/changes/csv").header("content-type")
-      == anonymous().get("/publications/{id}/tables/1/csv").header("content-type")
+
+    own = anonymous().get("/publications/{id}/tables/1/csv")
+    changes = anonymous().get("/publications/{id}/tables/1/changes/csv")
+    for name in ["content-type", "content-security-policy", "referrer-policy", "cache-control"] {
+      expect changes.header(name) == own.header(name)
+    }
   })
 }
 

@@ -161,8 +161,13 @@ fn written(rows: [List<Text>]) -> csv.Writer {
 fn download_changes(_: Anyone, request: Request, id: Str, number: TableNumber) -> Response {
   rows = database.read(request, state => published_changes(state, id, number))
   text = "\u{feff}" + line_for(rows[0]) + rows[1..].map(row => line_of_changes(row)).join("")
+
+  // `sheets.download` sends the same headers, but takes only what a writer wrote.
   http.bytes(200, sheets.content_type, text.into_bytes())
     .as_attachment("table-{number}-changes.csv")
+    .header("content-security-policy", "sandbox; default-src 'none'")
+    .header("referrer-policy", "no-referrer")
+    .header("cache-control", "private, no-store")
 }
 
 fn line_for(row: List<Text>) -> Text {
