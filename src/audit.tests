@@ -92,3 +92,17 @@ test "nor does the audit differ from the reader when an earlier table was only i
   implied = islands.implied_by_chance(edit rng, compile.compile(releases[0], filed, policy))
   check_audit(edit rng, releases[1..], filed, policy, implied)
 }
+
+test "the audit passes just the implied tables that the reader finds nothing in" (seed: u64) {
+  var rng = random.new(seed)
+  policy = islands.random_policy(edit rng)
+  (filed, releases) = islands.grouped_or_not(edit rng, policy)
+  earlier = compile.compile(releases[0], filed, policy)
+  planned = compile.compile(releases[1], filed, policy, islands.as_earlier(earlier)) catch _ {
+    return
+  }
+
+  implied = islands.implied_by_chance(edit rng, with_slips(edit rng, planned, filed))
+  expect passes_implied(public_forms(implied), public_forms(earlier), filed, policy)
+    == is_safe(implied, earlier, filed, policy)
+}
