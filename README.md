@@ -87,6 +87,38 @@ A group's cell is judged on its own returns. Further cells are hidden to protect
 figures, the blanks under a subtotal, and what's left of a group after subtracting what another table
 of the same period shows of it. So tables that are grouped alike tend to have the fewest blanks.
 
+### The change on the year before
+
+A table with `"year_on_year": true` also has `change_percent`, shaped like `guest_nights`. Here each
+hotel had 50 fewer guest nights a year earlier:
+
+```sh
+for nights in 777 500 600 700 300 310 320; do
+  call PUT /returns/2025-01 $(log_in hotel$nights) '{"guest_nights": '$((nights - 50))'}'
+done
+
+release=$(call POST /releases $sam '{"title": "January", "tables": [{"title": "Guest nights",
+  "rows": "district", "columns": "class", "from": "2026-01", "through": "2026-01",
+  "year_on_year": true}]}' | field id)
+call POST /releases/$release/approve $head
+call GET /publications/$release/tables/1/changes/csv
+```
+
+| Guest nights | Resort | Total |
+|-|-|-|
+| East | 9.1 | 9.1 |
+| North | x | x |
+| South | x | x |
+| Total | 11.1 | 11.1 |
+
+A change is 100 × (now − before) / before, to one decimal place, with halves away from zero. It's
+against the returns that were filed under the same row and column, in the same months a year earlier.
+If one of those months has no returns, staging fails with `no_returns`.
+
+A figure and its change give the earlier figure, so **approving the changes publishes the year before
+too**, and closes its months to corrections. A change is null if its cell is blank, or if the earlier
+figure is 0 or has to be hidden.
+
 ## Routes
 
 Bodies are JSON. "Staff" are the statisticians and the head. The two lists of releases come newest
@@ -103,13 +135,14 @@ first, 50 at a time: pass a reply's `next` as `?cursor=`.
 | `PUT /returns/:month` | hotel | `{guest_nights}` files or corrects a month, such as 2026-01 |
 | `GET /returns`, `DELETE /returns/:month` | hotel | Its own returns |
 | `GET /hotels/:id/returns` | staff | |
-| `POST /releases` | statistician | `{title, tables: [{title, rows, columns, from, through}]}`. Rows and columns are two of `district`, `class` and `month`. A table may add `row_groups` and `column_groups`, each a list of `{name, members, subtotal}` |
+| `POST /releases` | statistician | `{title, tables: [{title, rows, columns, from, through}]}`. Rows and columns are two of `district`, `class` and `month`. A table may add `row_groups` and `column_groups`, each a list of `{name, members, subtotal}`, and `year_on_year` |
 | `GET /releases` | staff | Each is `staged`, `outdated`, `rejected` or `published` |
 | `GET /releases/:id` | staff | Every figure, the reason for each blank, and who hasn't filed |
 | `GET /releases/:id/preview` | staff | What the public would get |
 | `POST /releases/:id/approve`, `…/reject` | head | A rejection takes `{note}` |
 | `GET /publications`, `GET /publications/:id` | anyone | A blank is `null`. The last row and column are the totals |
 | `GET /publications/:id/tables/:number/csv` | anyone | A blank is `x`. Tables count from 1 |
+| `GET /publications/:id/tables/:number/changes/csv` | anyone | A null is `x`. It's 404 for a table that didn't ask |
 
 ## How sure it is
 
@@ -124,7 +157,13 @@ first, 50 at a time: pass a reply's `next` as `?cursor=`.
   other cell is marked that way.
 - Cells that hold the same returns are hidden together, in all of a release's tables.
 - Staging fetches every published table that shares a month with the release, or with another such
-  table, and all the returns of their months. It records each of those months' revisions.
+  table, and all the returns of their months. It records each of those months' revisions. That takes in
+  the months that a table is compared with, and the tables that published changes imply.
+- Every change that's shown is that of its cell's exact sum on the exact sum a year earlier, rounded
+  once. Its cell is visible, and the earlier sum is fit to publish. That a change is given wherever it
+  can be, and just for the tables that ask, is only tested.
+- Adding the changes alters no heading, figure or blank of the tables that were compiled first. That
+  those are the same as if nobody had asked is only tested.
 
 That the route then saves those tables and revisions, under the server's thresholds, is only tested.
 
@@ -135,18 +174,19 @@ That the route then saves those tables and revisions, under the server's thresho
   ones is only tested.
 - Only a statistician stages a release, and nobody edits one.
 - Only the head publishes, and only the public version of a release whose recorded revisions are still
-  current. Each change to a return revises its month, and so does each publication.
+  current. Each change to a return revises its month, and so does each publication, which also
+  closes its tables' months and those of the tables that its changes imply.
 - Nothing is published from a release whose thresholds are looser than the server's. That it's listed
   as `outdated` meanwhile is only tested.
 - A publication or a decision never changes.
 
 **Proved** of who sees what:
 
-- The public version has each visible figure unchanged, and no figure for a blank.
+- The public version has each visible figure and each change as it was, and no figure for a blank.
 - Its JSON reads back as that version, with each group's members, and its CSV's rows have its labels
-  and figures, with an x for each blank. How a CSV's label spells out a group's members is only tested,
-  and so are quoting those rows, and sending either.
-- What the three public routes read doesn't depend on anything stored but the publications and the
+  and figures or changes, with an x for each blank or null. How a CSV spells a change, or a group's
+  members, is only tested, and so are quoting those rows, and sending either.
+- What the four public routes read doesn't depend on anything stored but the publications and the
   head's decisions, even when they refuse (src/public_privacy.stet).
 - A hotel's account can't open another hotel's stored return, or a stored release. That its replies
   tell it nothing else about them is only tested.
@@ -171,7 +211,11 @@ They're run again before it's published, which is only tested.
 - Nor can a sum, a difference or any other combination of one or two hotels' guests, whatever their
   districts, classes and months, unless the earlier tables already gave it. This check is only tested.
 
-Each change also checks that the register holds at most 1,000 hotels.
+The earlier figures that changes give are checked too, with all but the first of those checks, as if
+they were a later release with no blanks of its own. From then on, the third check also covers each
+sensitive cell that their table would have for the year before.
+
+Each change to the data also checks that the register holds at most 1,000 hotels.
 
 **Only tested,** mostly on random islands and thresholds against a reader who solves the equations,
 both in the compiler and through the server's routes:
@@ -187,6 +231,9 @@ both in the compiler and through the server's routes:
 - Nothing is hidden if each district and class is fit to publish in each month. Otherwise the blanks
   are just those of a slow, plain planner, which offers the figures largest first and hides each one
   that would give a secret away. They aren't always the fewest possible.
+- A reader who works out the year before from the changes finds no more than those rules allow, in that
+  release or a later one. A change is withheld just where the plain planner would hide the earlier
+  figure, if it offered first those whose cells are visible now.
 - A further blank's explanation is true: it names a secret that showing that cell would give away, or
   says that it would have before further cells were hidden.
 - A release is still safe if the planner runs out of tries for pairs of hotels. It then hides cells
@@ -212,14 +259,20 @@ by pooling their figures. These sums also remain unprotected:
   Nor is such a sum of one member, over months that its table has no cell for.
 - What a hotel that's alone in a member has after taking its own figure from the group's, unless the
   group is a subtotal. It's the same as for any hotel in a visible cell: a sum of two others or more.
+- In a later release, a sum of three hotels or more from the year before, across several districts or
+  classes, that was only protected as the sum of a row's or a column's withheld figures.
 - A sum that earlier publications already give away. A dominated one can't be taken back when a later
   table makes its months a period.
 
 Staging 20 tables for 150 hotels takes about 0.5 s. The largest release, in slow/largest.sh, takes
 about 15 s, and one of that size may need 1 GB. Approving takes as long again. Both grow with the
 published tables that overlap it, directly or through others: four such releases over nine years took
-the server to 1.7 GB, and a request may use 2 GB and two minutes.
+the server to 1.7 GB, and a request may use 2 GB and five minutes.
 
 Groups cost most when each table has different ones. The largest such release in slow/largest.sh takes
 about 25 s, and a second one over the same months 40 s. The slowest that we could make took about a
-minute, and a second release like it, over the same months, went past those limits.
+minute, and a second release like it, over the same months, needed more than 2 GB.
+
+Asking for the changes doubles the time, or a little more, since the year before is planned as a second
+release would be. With them, the largest release takes about 25 s, the grouped one 50 s, and a second
+grouped one 100 s and 1 GB.
