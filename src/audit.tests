@@ -97,10 +97,9 @@ test "the audit passes just the implied tables that the reader finds nothing in"
   var rng = random.new(seed)
   policy = islands.random_policy(edit rng)
   (filed, releases) = islands.grouped_or_not(edit rng, policy)
-  earlier = compile.compile(releases[0], filed, policy)
-  planned = compile.compile(releases[1], filed, policy, islands.as_earlier(earlier)) catch _ {
-    return
-  }
+  earlier = if releases.size > 1 { compile.compile(releases[0], filed, policy) } else { [] }
+  frames = releases[releases.size - 1]
+  planned = compile.compile(frames, filed, policy, islands.as_earlier(earlier)) catch _ { return }
 
   implied = islands.implied_by_chance(edit rng, with_slips(edit rng, planned, filed))
   expect passes_implied(public_forms(implied), public_forms(earlier), filed, policy)
