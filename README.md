@@ -273,6 +273,6 @@ Groups cost most when each table has different ones. The largest such release in
 about 25 s, and a second one over the same months 40 s. The slowest that we could make took about a
 minute, and a second release like it, over the same months, needed more than 2 GB.
 
-Asking for the changes doubles the time, or a little more, since the year before is planned as a second
-release would be. With them, the largest release takes about 25 s, the grouped one 50 s, and a second
-grouped one 100 s and 1 GB.
+Asking for the changes takes two to five times as long, since the year before is planned as a second
+release would be. With them, the largest release takes about 25 s, the grouped one about a minute, and a
+second grouped one 100 to 140 s and 1 GB.
