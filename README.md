@@ -146,26 +146,31 @@ first, 50 at a time: pass a reply's `next` as `?cursor=`.
 
 ## How sure it is
 
+A figure is *fit to publish* if enough hotels had guests and none dominates it, or if it has no returns
+and so shows 0. Any other is *sensitive*. A *further blank* is a fit figure that's hidden to protect
+another, and the *planner* chooses those.
+
 **Proved** of the tables that staging compiles, for whatever is stored (src/promises.stet has the wording):
 
 - Every figure is the exact sum of the stored returns under its row, its column and its period. For a
   group, those are the returns of just the members that its heading has.
 - A table has one heading for each district, class, month or group that has returns in its period,
-  unless a group replaces it, and then the total. That they're in order is only tested, and so is
-  turning the typed groups into stored names, or refusing them.
-- Every cell with too few contributors, or a dominant one, is hidden, and marked with which it is. No
-  other cell is marked that way.
+  unless a group replaces it, and then the total. That they're in order is only tested.
+- Every sensitive cell is hidden, and marked as having too few hotels or a dominant one. No other cell
+  is marked that way.
 - Cells that hold the same returns are hidden together, in all of a release's tables.
 - Staging fetches every published table that shares a month with the release, or with another such
-  table, and all the returns of their months. It records each of those months' revisions. That takes in
-  the months that a table is compared with, and the tables that published changes imply.
-- Every change that's shown is that of its cell's exact sum on the exact sum a year earlier, rounded
-  once. Its cell is visible, and the earlier sum is fit to publish. That a change is given wherever it
-  can be, and just for the tables that ask, is only tested.
-- Adding the changes alters no heading, figure or blank of the tables that were compiled first. That
-  those are the same as if nobody had asked is only tested.
+  table, and all the returns of their months. It records each month's revision, a count that shows
+  whether the month has changed since. A table with changes counts for its year before too.
+- Every change that's shown comes from the exact sums of the two years' returns, and is rounded once.
+  Its cell is visible, and the earlier sum is fit to publish. That a change is given wherever it can be,
+  and just for the tables that ask, is only tested.
+- Asking for the changes alters no heading, figure or blank. That's proved of the last step, which adds
+  them. That the steps before it take no notice of the request is only tested.
 
-That the route then saves those tables and revisions, under the server's thresholds, is only tested.
+The route around this is only tested: reading the tables and groups from the request, using the server's
+thresholds, and saving the result. Nor is it proved that staging succeeds, and a very large release can
+run out of memory.
 
 **Proved** of every route that changes the data, and also checked at each change (src/state.stet):
 
@@ -174,8 +179,8 @@ That the route then saves those tables and revisions, under the server's thresho
   ones is only tested.
 - Only a statistician stages a release, and nobody edits one.
 - Only the head publishes, and only the public version of a release whose recorded revisions are still
-  current. Each change to a return revises its month, and so does each publication, which also
-  closes its tables' months and those of the tables that its changes imply.
+  current. Each change to a return revises its month. Each publication revises and closes its tables'
+  months, and the earlier months that it records for its changes.
 - Nothing is published from a release whose thresholds are looser than the server's. That it's listed
   as `outdated` meanwhile is only tested.
 - A publication or a decision never changes.
@@ -185,7 +190,8 @@ That the route then saves those tables and revisions, under the server's thresho
 - The public version has each visible figure and each change as it was, and no figure for a blank.
 - Its JSON reads back as that version, with each group's members, and its CSV's rows have its labels
   and figures or changes, with an x for each blank or null. How a CSV spells a change, or a group's
-  members, is only tested, and so are quoting those rows, and sending either.
+  members, is only tested, and so are writing the file and sending either reply. Writing it puts a `'`
+  before a label that a spreadsheet might misread, so a month's row begins `'2026-01`.
 - What the four public routes read doesn't depend on anything stored but the publications and the
   head's decisions, even when they refuse (src/public_privacy.stet).
 - A hotel's account can't open another hotel's stored return, or a stored release. That its replies
@@ -211,9 +217,14 @@ They're run again before it's published, which is only tested.
 - Nor can a sum, a difference or any other combination of one or two hotels' guests, whatever their
   districts, classes and months, unless the earlier tables already gave it. This check is only tested.
 
-The earlier figures that changes give are checked too, with all but the first of those checks, as if
-they were a later release with no blanks of its own. From then on, the third check also covers each
-sensitive cell that their table would have for the year before.
+A figure and its change give the year before's figure, so those figures go through the last three
+checks too, with the release's own tables counted as earlier ones. So it's the third check, with its
+exception, that keeps a change from giving away one of the release's blanks. That check also covers each
+sensitive cell of the year before, from then on, unless the release's own figures or earlier ones
+already give it.
+
+A release records the earlier figures and months that its changes give. These checks, later releases and
+the closing of months all go by that record. That it leaves nothing out is only tested.
 
 Each change to the data also checks that the register holds at most 1,000 hotels.
 
