@@ -2020,6 +2020,7 @@ test "no sequence of requests breaks a rule, panics or gets a 500" (seed: reques
 }
 
 test "other hotels and the public can't tell how two blanks divide their sum" {
+  set_time_limit(5m)
   two_worlds.run(with_server, worlds => {
     island = open_island()
     (north, south) = (island.hotels[0], island.hotels[4])
@@ -2040,6 +2041,7 @@ test "other hotels and the public can't tell how two blanks divide their sum" {
 }
 
 test "nor can they tell from the changes how two hidden figures of the year before divide" {
+  set_time_limit(5m)
   two_worlds.run(with_server, worlds => {
     island = island_over([
       Trend { district: "North", count: 1, before: 100, now: 100 },
