@@ -973,6 +973,103 @@ test "a quarter less January doesn't give away one hotel, or two, that were regr
   })
 }
 
+fn with_minimum(fewest: Int, scene: fn()) {
+  scenarios.run(main, settings: head_settings + ["MIN_CONTRIBUTORS={fewest}"], scene)
+}
+
+// Four of each class, and then some more inns, of which the second and the third are regraded after
+// December. Only those inns have guests in February. `in_december` files that month's returns.
+fn regraded_inns(february: [Int], in_december: fn(Island)) -> Island {
+  classes: List<Text> = ["Inn", "Villa", "Resort"]
+  island = island_of(
+    classes.map(class => equal_hotels("East", class, 4, []))
+      + [equal_hotels("East", "Inn", february.size, [])]
+  )
+
+  in_december(island)
+  for (at, class) in [(13, "Villa"), (14, "Resort")] {
+    _ = island.head.put("/hotels/{island.hotels[at].hotel}", hotel_form("hotel{at}", "East", class))
+  }
+
+  for at, hotel in island.hotels {
+    _ = hotel.file("2026-01", 100)
+    _ = hotel.file("2026-02", if at < 12 { 0 } else { february[at - 12] })
+  }
+
+  island
+}
+
+fn file_december(island: Island, is_published: Bool) {
+  for hotel in island.hotels { _ = hotel.file("2025-12", 100) }
+
+  if is_published {
+    _ = publish(island, [table_form("district", "class", "2025-12", "2025-12")])
+  }
+}
+
+fn february() -> Text { table_form("district", "class", "2026-02", "2026-02") }
+
+const both_januaries = "[[500,500,500,1500],[500,500,500,1500]]"
+const all_blank = "[[null,null,null,null],[null,null,null,null]]"
+
+test "too few hotels are protected if they shared a class in a month that's in no linked table" {
+  is_published = each(true, false)
+  with_minimum(4, () => {
+    island = regraded_inns([200, 210, 220], it => file_december(it, is_published))
+    expect public_figures(publish(island, [january()])) == both_januaries
+    expect public_figures(publish(island, [two_months("district", "class")])) == all_blank
+    expect public_figures(publish(island, [february()])) == all_blank
+  })
+}
+
+test "nor does one release give away the sum of those hotels" {
+  with_minimum(4, () => {
+    island = regraded_inns([200, 210, 220], it => file_december(it, false))
+    id = publish(island, [january(), two_months("district", "class")])
+    expect not (public_figures(id, 0).contains("1500") and public_figures(id, 1).contains("2130"))
+  })
+}
+
+test "the sum of enough regraded hotels is shown" {
+  with_minimum(4, () => {
+    island = regraded_inns([200, 210, 220, 230], it => file_december(it, true))
+    for (table, total) in [
+      (january(), 1600),
+      (two_months("district", "class"), 2460),
+      (february(), 860),
+    ] {
+      expect public_figures(publish(island, [table])).ends_with(",{total}]]")
+    }
+  })
+}
+
+// Files a return as an inn, for a month that no table has, and leaves the hotel in `class`.
+fn file_as_inn(island: Island, at: Int, class: Str, nights: Int = 100) {
+  hotel = island.hotels[at]
+  _ = island.head.put("/hotels/{hotel.hotel}", hotel_form("hotel{at}", "East", "Inn"))
+  expect hotel.file("2026-06", nights).status() == 200
+  _ = island.head.put("/hotels/{hotel.hotel}", hotel_form("hotel{at}", "East", class))
+}
+
+test "a return of another month outdates a release just if it changes its blanks" {
+  nights = each(100, 0)
+  with_minimum(4, () => {
+    island = regraded_inns([200, 210, 220], _ => {})
+    _ = publish(island, [january()])
+    id = stage(island.sam, [two_months("district", "class")]).text_at("id")
+    expect island.head.get("/releases/{id}/preview").contains("2130")
+
+    file_as_inn(island, 13, "Villa")
+    file_as_inn(island, 14, "Resort", nights)
+    approval = approve(island.head, id)
+    expect if nights > 0 {
+      approval.text_at("error") == "outdated"
+    } else {
+      approval.status() == 200
+    }
+  })
+}
+
 // Publishes January and then the quarter, and returns the quarter's id. Only one of East's inns
 // stays open after January.
 fn publish_quarter_with(east_villas: List<List<Int>>) -> Text {
