@@ -219,6 +219,48 @@ pub fn moving_island(edit rng: Rng, policy: Policy) -> List<Return> {
   filed
 }
 
+// Each class has enough steady hotels, which shut in February 2026. A few more are spread over the
+// classes and stay open. In April or May, most of those file under one district and class.
+pub fn regraded_island(edit rng: Rng, policy: Policy) -> List<Return> {
+  months = [month(1), month(2), a_year_on(month(1)), a_year_on(month(2))]
+  steady = 3 * policy.min_contributors
+  (home, home_class) = (pick(edit rng, districts[..2]), pick(edit rng, classes))
+  var filed = List<Return>()
+  for hotel in 0..steady + policy.min_contributors - pick(edit rng, [0, 1, 1, 1, 2]) {
+    for each in months {
+      block = Block { month: each, district: "East", class: classes[hotel % 3] }
+      nights: Nights = if hotel < steady and each == month(2) { 0 } else { 100 }
+      filed.push(Return { hotel: "{hotel}", block, nights })
+    }
+
+    if hotel < steady { continue }
+    class = if rng.below(12) == 0 { pick(edit rng, classes) } else { home_class }
+    block = Block { month: month(4 + rng.below(2)), district: home, class }
+    filed.push(Return { hotel: "{hotel}", block, nights: pick(edit rng, figures) })
+  }
+
+  rng.shuffle(edit filed)
+  filed
+}
+
+// A table of January and one of January through February, in one release or in two. Each is of
+// 2026, or has its changes on that.
+pub fn releases_to_february(edit rng: Rng) -> List<List<Layout>> {
+  layouts = [1, 2].map(last => {
+    year_on_year = rng.below(3) == 0
+    (from, through) = (month(1), month(last))
+    period = if year_on_year {
+      Period { from: a_year_on(from), through: a_year_on(through) }
+    } else {
+      Period { from, through }
+    }
+
+    Layout { title: "Nights", rows: :district, columns: :class, period, year_on_year }
+  })
+
+  if rng.below(3) == 0 { [layouts] } else { layouts.map(layout => [layout]) }
+}
+
 // Three releases, each of one table for the season so far.
 pub fn growing_releases(edit rng: Rng) -> List<List<Layout>> {
   [1, 3, season].map(last => {

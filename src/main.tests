@@ -1856,6 +1856,25 @@ fn History.approve(edit self, head: TestClient, staged: Staged) -> Bool {
   true
 }
 
+// Registers these returns' hotels, and amends each one whenever its next return needs that.
+fn file_all(head: TestClient, filed: [Return]) -> Map<Text, Hotelier> {
+  var hotels = Map<Text, Hotelier>(), forms = Map<Text, Text>()
+  for Return { hotel, block, nights } in filed {
+    name = "hotel{hotels.keys().find(hotel) else hotels.size}"
+    form = hotel_form(name, block.district, block.class)
+    if not hotels.has(hotel) {
+      hotels[hotel] = open_hotel(head, name, block.district, block.class)
+    } else if form != forms[hotel] {
+      expect head.put("/hotels/{hotels[hotel].hotel}", form).status() == 200
+    }
+
+    forms[hotel] = form
+    expect hotels[hotel].file("{block.month}", nights).status() == 200
+  }
+
+  hotels
+}
+
 type Move = correct | restart | stage | approve | stage_and_approve
 
 fn play_history(seed: u64, asking: Asking) {
@@ -1876,15 +1895,7 @@ fn play_history(seed: u64, asking: Asking) {
       _ = head.post("/hotels", hotel_form("Unopened", "Cays", "Cays"))
     }
 
-    var hotels = Map<Text, Hotelier>()
-    for Return { hotel, block, nights } in history.filed {
-      if not hotels.has(hotel) {
-        hotels[hotel] = open_hotel(head, "hotel{hotels.size}", block.district, block.class)
-      }
-
-      expect hotels[hotel].file("{block.month}", nights).status() == 200
-    }
-
+    hotels = file_all(head, history.filed)
     for _ in 0..10 {
       match islands.pick(edit rng, Move.all) {
         :correct => history.correct(edit rng, hotels)
@@ -1912,6 +1923,23 @@ test "nor does a reader of the server find anything when tables have groups" (se
 test "nor when they show their changes, which alter no figure, blank or reason" (seed: u64) {
   set_time_limit(2m)
   play_history(seed, :changes)
+}
+
+test "nor when hotels were regraded, in whichever months their returns are stored" (seed: u64) {
+  set_time_limit(2m)
+  var rng = random.new(seed)
+  policy = Policy { min_contributors: islands.pick(edit rng, [4, 4, 5]) }
+  var history = History { filed: islands.regraded_island(edit rng, policy), asking: :plain, policy }
+  releases = islands.releases_to_february(edit rng)
+  with_minimum(policy.min_contributors, () => {
+    head = log_in("head")
+    sam = join("sam", invite_statistician(head, "sam"))
+    _ = file_all(head, history.filed)
+    for asked in releases {
+      id = stage(sam, asked.map(each => form_for(each))).text_at("id")
+      expect history.approve(head, Staged { id, layouts: asked, policy })
+    }
+  })
 }
 
 // Stages a copy of a release as an earlier build might have, without some of its blanks. Its cells
