@@ -16,7 +16,8 @@
 6. Only a hotel can file its returns, and only it and the unit's staff can read them.
 7. No adding and subtracting of published figures, from one release or several, gives a district and
    class's sum with too few hotels in it, whichever months it covers. Nor does it give those hotels'
-   sum across the other districts and classes that they've been in.
+   sum across the other districts and classes that they've been in. A hotel has been in one if any
+   stored return has guests of it there, whether or not that month is published or in any table.
 8. Nor does it give a district and class's sum for a published table's period, if one hotel
    dominates it.
 9. Nor does it give any of those sums, or a sensitive cell, together with places that had no guests,
@@ -89,8 +90,9 @@
   a waiting release is `outdated`. Loosening outdates nothing, and decided releases don't change.
 - A release is outdated, and has to be staged again, once a return in its months changes, or another
   release that shares a month with it is published. That includes sharing through other published tables.
-- A release is compiled again when the head approves it. If an earlier build staged it and its blanks
-  would now differ, the approval fails with `outdated`, though the release is listed as `staged`.
+- A release is compiled again when the head approves it. If its blanks or changes would now differ, the
+  approval fails with `outdated`, though the release is listed as `staged`. That happens if an earlier
+  build staged it, or if a return of any month has changed where its hotels have been, under rule 7.
 - The head can't stage a release, and a statistician can't approve one. A decision is final.
 - A return is for a month that has ended (in UTC), from 2000 on, and has 0 to 10,000,000 guest nights.
   A correction keeps its district and class. A month with no return, including one that was

@@ -162,6 +162,8 @@ another, and the *planner* chooses those.
 - Staging fetches every published table that shares a month with the release, or with another such
   table, and all the returns of their months. It records each month's revision, a count that shows
   whether the month has changed since. A table with changes counts for its year before too.
+- It's also given every district and class in which each hotel has had guests, in any stored month.
+  What it does with those is only tested.
 - Every change that's shown comes from the exact sums of the two years' returns, and is rounded once.
   Its cell is visible, and the earlier sum is fit to publish. That a change is given wherever it can be,
   and just for the tables that ask, is only tested.
@@ -211,9 +213,9 @@ They're run again before it's published, which is only tested.
   proved too, except that it lets off what the earlier tables already gave away, and finding those is
   only tested.
 - Nor can a sum of too few of a district and class's hotels, over any choice of months, even if they
-  were regraded. This check is only tested. It gives up on a district and class after 1,000 tries,
-  which takes many hotels that take turns to open or have been regraded, and then the rule rests on
-  the planner.
+  were regraded, in whichever month. This check is only tested. It gives up on a district and class
+  after 1,000 tries, which takes many hotels that take turns to open or have been regraded, and then
+  the rule rests on the planner.
 - Nor can a sum, a difference or any other combination of one or two hotels' guests, whatever their
   districts, classes and months, unless the earlier tables already gave it. This check is only tested.
 

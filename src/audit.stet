@@ -9,17 +9,19 @@ import ./outsider { Coefficient, Outsider, prime }
 import ./publication { PublicTable }
 import ./sensitivity { Policy }
 import ./sparse_audit
-import ./survey { Block, Name, Return }
+import ./survey { Block, Name, Return, Stint }
 
 // A random shift misses a safe sum about once in 2^31 times, and a release may have 2^16 of them.
 const max_shifts = 3
 
-// `filed` has to have the returns behind the earlier tables too.
+// `filed` has to have the returns behind the earlier tables too, and `stints` says where its
+// hotels were in other months.
 pub fn passes(
   tables: [PublicTable],
   earlier: [PublicTable],
   filed: [Return],
   policy: Policy,
+  stints: Set<Stint> = Set(),
 ) -> Bool {
   // No blank of these tables can be worked out, from them and the earlier ones.
   claim if result {
@@ -34,8 +36,15 @@ pub fn passes(
 
   // That reader has some of the blanks, such as those that are 0.
   blanks = deduction.cells_of(tables, are_shown: false)
-  withstands_reader(blanks, tables, earlier, filed, policy)
-    and withstands_reader([], tables, earlier, filed.filter(each => each.nights > 0), policy)
+  withstands_reader(blanks, tables, earlier, filed, policy, stints)
+    and withstands_reader(
+      [],
+      tables,
+      earlier,
+      filed.filter(each => each.nights > 0),
+      policy,
+      stints,
+    )
 }
 
 // The same for implied tables, which have no blanks of their own. `earlier` has to have the tables
@@ -45,14 +54,22 @@ pub fn passes_implied(
   earlier: [PublicTable],
   filed: [Return],
   policy: Policy,
+  stints: Set<Stint> = Set(),
 ) -> Bool {
   claim if result {
     hides_secrets(implied, earlier, filed, policy)
       and hides_secrets(implied, earlier, filed.filter(each => each.nights > 0), policy)
   }
 
-  withstands_reader([], implied, earlier, filed, policy)
-    and withstands_reader([], implied, earlier, filed.filter(each => each.nights > 0), policy)
+  withstands_reader([], implied, earlier, filed, policy, stints)
+    and withstands_reader(
+      [],
+      implied,
+      earlier,
+      filed.filter(each => each.nights > 0),
+      policy,
+      stints,
+    )
 }
 
 // Checks the tables against a reader who knows that there are no guests outside `filed`'s blocks.
@@ -62,6 +79,7 @@ fn withstands_reader(
   earlier: [PublicTable],
   filed: [Return],
   policy: Policy,
+  stints: Set<Stint>,
 ) -> Bool {
   claim if result {
     every area in blanks {
@@ -73,8 +91,9 @@ fn withstands_reader(
 
   public = earlier + tables
   (before, after) = (Knowledge(earlier, filed), Knowledge(public, filed))
-  if sparse_audit.finds_leak(after.census, before.reader, after.reader, policy.min_contributors)
-      or sparse_audit.finds_pair_leak(after.census, before.reader, after.reader) {
+  if sparse_audit.finds_leak(
+    after.census, before.reader, after.reader, policy.min_contributors, stints,
+  ) or sparse_audit.finds_pair_leak(after.census, before.reader, after.reader) {
     return false
   }
 

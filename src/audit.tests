@@ -2,6 +2,7 @@ import random { Rng }
 import ./algebra
 import ./compile { Table }
 import ./islands
+import ./layout { Layout }
 import ./reader
 
 fn audited(tables: [Table], earlier: [Table], filed: [Return], policy: Policy) -> Bool {
@@ -104,4 +105,23 @@ test "the audit passes just the implied tables that the reader finds nothing in"
   implied = islands.implied_by_chance(edit rng, with_slips(edit rng, planned, filed))
   expect passes_implied(public_forms(implied), public_forms(earlier), filed, policy)
     == is_safe(implied, earlier, filed, policy)
+}
+
+test "the audit knows of the stints in months that it isn't given" (seed: u64) {
+  var rng = random.new(seed)
+  policy = Policy { min_contributors: islands.pick(edit rng, [4, 5]) }
+  stored = islands.regraded_island(edit rng, policy)
+  filed = stored.filter(each => each.block.month <= islands.month(2))
+  stints = Set.of(stored.filter(each => each.nights > 0).map(each => {
+    Stint { hotel: each.hotel, district: each.block.district, class: each.block.class }
+  }))
+
+  layouts = [1, 2].map(last => {
+    period = Period { from: islands.month(1), through: islands.month(last) }
+    Layout { title: "Nights", rows: :district, columns: :class, period }
+  })
+
+  careless = compile.compile(islands.frames_for(layouts, filed), filed, policy)
+  expect passes(public_forms(careless), [], filed, policy, stints)
+    == is_safe(careless, [], stored, policy)
 }

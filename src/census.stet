@@ -2,7 +2,7 @@
 // same returns exactly when their Sums are equal, whatever their tables call them.
 import ./layout { Frame, Heading }
 import ./sensitivity
-import ./survey { Block, Name, Return }
+import ./survey { Block, Name, Return, Stint }
 
 // Block numbers, in rising order.
 pub type Sum = List<Size>
@@ -92,12 +92,17 @@ pub fn Census.shut_blocks(self) -> Sum {
 
 // Groups these blocks by district and class. A block also goes with any other district and class in
 // which all of its hotels have had guests, as when they've been regraded or their district renamed.
-pub fn Census.by_place_of_hotels(self, blocks: [Size]) -> List<Sum> {
+// That may have been in these returns, or in any of the `stints`.
+pub fn Census.by_place_of_hotels(self, blocks: [Size], stints: Set<Stint>) -> List<Sum> {
   var places_of = Map<Text, Set<(Name, Name)>>()
   for number, Block { district, class, .. } in @blocks {
     for hotel in sensitivity.contributors(@filed_by_block[number]) {
       places_of.get_or_insert(hotel, Set()).add((district, class))
     }
+  }
+
+  for Stint { hotel, district, class } in stints {
+    places_of.get_or_insert(hotel, Set()).add((district, class))
   }
 
   var groups = Map<(Name, Name), Sum>()

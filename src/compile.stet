@@ -6,7 +6,7 @@ import ./promises
 import ./publication { PublicTable }
 import ./sensitivity { Policy, Risk }
 import ./suppression { EarlierTable, Plan, Secret }
-import ./survey { Return }
+import ./survey { Return, Stint }
 import ./year_on_year { Comparison }
 
 // A cell `once_protected` a secret if it would have given it away before further cells were hidden.
@@ -31,6 +31,7 @@ pub fn compile(
   filed: [Return],
   policy: Policy,
   earlier: [EarlierTable] = [],
+  stints: Set<Stint> = Set(),
 ) -> List<Table> {
   claim if succeeds {
     result.size == frames.size
@@ -61,13 +62,13 @@ pub fn compile(
 
   // audit.stet says what that rules out.
   claim if succeeds {
-    audit.passes(public_forms(result), published_forms(earlier), filed, policy)
+    audit.passes(public_forms(result), published_forms(earlier), filed, policy, stints)
   }
 
-  plan = suppression.plan(frames, filed, policy, earlier)
+  plan = suppression.plan(frames, filed, policy, earlier, stints)
   tables = frames.map(frame => fill(frame, filed, policy, plan))
   if tables.any(table => has_lone_blank(table)) { panic("a blank can be found by subtraction") }
-  if not audit.passes(public_forms(tables), published_forms(earlier), filed, policy) {
+  if not audit.passes(public_forms(tables), published_forms(earlier), filed, policy, stints) {
     panic("a secret can be worked out from the tables")
   }
 

@@ -207,7 +207,14 @@ fn check_with_few_tries(edit rng: Rng, releases: [List<Frame>], filed: [Return],
   var earlier = List<Table>()
   for frames in releases {
     tries = Size(islands.pick(edit rng, [0, 1, 5, 20]))
-    plan = suppression.plan(frames, filed, policy, islands.as_earlier(earlier), tries) catch _ {
+    plan = suppression.plan(
+      frames,
+      filed,
+      policy,
+      islands.as_earlier(earlier),
+      Set(),
+      tries,
+    ) catch _ {
       continue
     }
 

@@ -1070,6 +1070,28 @@ test "a return of another month outdates a release just if it changes its blanks
   })
 }
 
+test "a return that's saved while the head approves is reckoned with, if it's saved first" {
+  class = each("Inn", "Lodge")
+  with_minimum(4, () => {
+    island = regraded_inns([200, 210, 220], _ => {})
+    _ = publish(island, [january()])
+    id = stage(island.sam, [two_months("district", "class")]).text_at("id")
+    file_as_inn(island, 13, "Villa")
+    last = island.hotels[14]
+    _ = island.head.put("/hotels/{last.hotel}", hotel_form("hotel14", "East", class))
+
+    replies = simulate(only: [], () => tasks.map_index(2, at => {
+      if at == 0 { return approve(island.head, id) }
+      expect last.file("2026-06", 100).status() == 200
+      anonymous().get("/publications/{id}")
+    }))
+
+    // As a lodge, it changes no blank.
+    is_outdated = class == "Inn" and replies[1].status() == 404
+    expect replies[0].status() == if is_outdated { 409 } else { 200 }
+  })
+}
+
 // Publishes January and then the quarter, and returns the quarter's id. Only one of East's inns
 // stays open after January.
 fn publish_quarter_with(east_villas: List<List<Int>>) -> Text {

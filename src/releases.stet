@@ -13,6 +13,7 @@ import ./layout { Dimension, Layout, Period }
 import ./public
 import ./review { TableView }
 import ./sensitivity { Policy }
+import ./sources
 import ./staging
 import ./state { database, Decision, Note, Release, State, Verdict }
 import ./survey { Name }
@@ -196,17 +197,35 @@ fn preview(caller: SignedIn<Text>, request: Request, id: Str) -> Response {
   http.json(200, body)
 }
 
-// An earlier build may have staged the release with too few blanks, so it's compiled and audited
-// again. That's done before the change, and holds for as long as its basis does.
 fn approve(caller: SignedIn<Text>, request: Request, id: Str) -> Response {
-  has_its_blanks = database.read(request, state => {
+  loop {
+    response = try_approval(caller, request, id)
+    if response.status != check_again { return response }
+  }
+}
+
+// No client gets this status. It's how a change that saved nothing lets the request make another.
+const check_again = 412
+
+// The release may have too few blanks, if an earlier build staged it or a hotel has had a new stint
+// since, so it's compiled and audited again. That's done before the change, and holds for as long
+// as its basis and the stints do.
+fn try_approval(caller: SignedIn<Text>, request: Request, id: Str) -> Response {
+  (has_its_blanks, stints) = database.read(request, state => {
     viewer = access.viewer_for(state, caller)
     release = access.release(state, viewer, id, :decide)
-    is_up_to_date(state, release) and staging.compiles_alike(state, viewer, release)
+    is_alike = is_up_to_date(state, release) and staging.compiles_alike(state, viewer, release)
+    (is_alike, sources.stints_in(state, viewer))
   })
 
   database.write(request, caller, (state, tx) => {
-    release = access.release(state, access.writer_for(state, tx), id, :decide)
+    viewer = access.writer_for(state, tx)
+    release = access.release(state, viewer, id, :decide)
+    if sources.stints_in(state, viewer) != stints {
+      tx.rollback()
+      return http.empty(check_again)
+    }
+
     decide(edit state, tx, id, :approved)
     if not has_its_blanks or not is_up_to_date(state, release) {
       fail error.conflict(

@@ -4,6 +4,7 @@ import ./census { Census, Sum }
 import ./layout { Period }
 import ./outsider { Doubt, Outsider }
 import ./sensitivity { Policy }
+import ./survey { Stint }
 
 // Groups blocks by their district and class.
 fn by_series(census: Census, blocks: [Size]) -> List<Sum> {
@@ -31,14 +32,14 @@ pub type SparseBlocks {
   groups_of: Map<Size, List<Size>>,
 }
 
-pub fn SparseBlocks.new(census: Census, policy: Policy) -> SparseBlocks {
+pub fn SparseBlocks.new(census: Census, policy: Policy, stints: Set<Stint>) -> SparseBlocks {
   var hotels = Map<Size, Set<Text>>(), groups_of = Map<Size, List<Size>>()
   for block in 0..census.blocks.size {
     contributors = sensitivity.contributors(census.returns_in([block]))
     if contributors.size < policy.min_contributors { hotels[block] = contributors }
   }
 
-  groups = census.by_place_of_hotels(hotels.keys())
+  groups = census.by_place_of_hotels(hotels.keys(), stints)
   for at, blocks in groups {
     for block in blocks { groups_of.get_or_insert(block, []).push(at) }
   }

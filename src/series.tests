@@ -7,7 +7,7 @@ fn given_away(open: [List<Int>], known: [Sum], figure: Sum, policy: Policy = Pol
   var reader = Outsider(open.size)
   for sum in known { reader.learn(sum) }
 
-  SparseBlocks(census_of(open), policy).settled_by(reader.doubt_about(figure), reader)
+  SparseBlocks(census_of(open), policy, Set()).settled_by(reader.doubt_about(figure), reader)
 }
 
 test "months that each have too few hotels may be added up if they have enough between them" {

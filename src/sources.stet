@@ -1,5 +1,6 @@
 // Fetches what a release is compiled from: its months' returns, and the published tables that a
-// reader could subtract from it. Those include the tables that published changes imply.
+// reader could subtract from it. Those include the tables that published changes imply. It also
+// has each hotel's stints, whatever their months.
 import time { YearMonth }
 import server/private_rows { Private }
 import ./access { Viewer }
@@ -7,9 +8,14 @@ import ./layout { Period }
 import ./publication { Publication, PublicTable }
 import ./state { Filing, State }
 import ./suppression { EarlierTable }
-import ./survey { Block, Return }
+import ./survey { Block, Return, Stint }
 
-pub data Sources { months: Set<YearMonth>, filed: List<Return>, earlier: List<EarlierTable> }
+pub data Sources {
+  months: Set<YearMonth>,
+  filed: List<Return>,
+  earlier: List<EarlierTable>,
+  stints: Set<Stint>,
+}
 
 pub fn fetch(state: State, viewer: Viewer, wanted: Set<YearMonth>) -> Sources {
   claim if succeeds {
@@ -20,10 +26,12 @@ pub fn fetch(state: State, viewer: Viewer, wanted: Set<YearMonth>) -> Sources {
     are_complete(result.months, result.filed, result.earlier, state)
   }
 
+  claim if succeeds { has_every_stint(result.stints, state) }
+
   months = with_linked_months(state, wanted)
   filed = returns_for(state, viewer, months)
   earlier = published_tables(state, months)
-  Sources { months, filed, earlier }
+  Sources { months, filed, earlier, stints: stints_in(state, viewer) }
 }
 
 // `filed` is just the stored returns of these months. A published table that has any of the months
@@ -43,6 +51,15 @@ pub spec fn are_complete(
       }
     }
   }
+}
+
+// It has the district and class of every stored return that has guests.
+pub spec fn has_every_stint(stints: Set<Stint>, state: State) -> Bool {
+  every each in stored_returns(state) { each.nights == 0 or stints.has(stint_of(each)) }
+}
+
+spec fn stint_of(each: Return) -> Stint {
+  Stint { hotel: each.hotel, district: each.block.district, class: each.block.class }
 }
 
 // Every return that any hotel has filed.
@@ -180,4 +197,20 @@ fn returns_for(state: State, viewer: Viewer, months: Set<YearMonth>) -> List<Ret
   }
 
   filed
+}
+
+pub fn stints_in(state: State, viewer: Viewer) -> Set<Stint> {
+  claim if succeeds { has_every_stint(result, state) }
+
+  var stints = Set<Stint>()
+  for at, ((hotel, _), stored) in state.filings.all().to_list() {
+    invariant every each in stored_returns(state)[..at] {
+      each.nights == 0 or stints.has(stint_of(each))
+    }
+
+    Filing { district, class, guest_nights } = access.read_filing(viewer, stored)
+    if guest_nights > 0 { stints.add(Stint { hotel, district, class }) }
+  }
+
+  stints
 }

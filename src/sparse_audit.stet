@@ -3,6 +3,7 @@
 import ./census { Census, Sum }
 import ./outsider { Doubt, Outsider }
 import ./sensitivity
+import ./survey { Stint }
 
 // The search can take exponential time if `fewest` is high and many hotels take turns to open. One
 // that's cut short finds nothing, since refusing would leave no way to stage those tables.
@@ -10,13 +11,19 @@ const max_tries = 1_000
 
 // Whether `after` has a combination of blocks that `before` doesn't, and that has fewer than
 // `fewest` hotels in it, all from one district and class.
-pub fn finds_leak(census: Census, before: Outsider, after: Outsider, fewest: Int) -> Bool {
+pub fn finds_leak(
+  census: Census,
+  before: Outsider,
+  after: Outsider,
+  fewest: Int,
+  stints: Set<Stint>,
+) -> Bool {
   hotels = List.filled_by(census.blocks.size, block => sensitivity.contributors(census.returns_in([
     Size(block),
   ])))
   sparse =
     List.filled_by(hotels.size, block => Size(block)).filter(block => hotels[block].size < fewest)
-  census.by_place_of_hotels(sparse).any(blocks => {
+  census.by_place_of_hotels(sparse, stints).any(blocks => {
     start = Known {
       before: before.known_combinations(blocks),
       after: after.known_combinations(blocks),

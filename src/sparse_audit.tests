@@ -17,6 +17,7 @@ fn leaks(open: [List<Int>], earlier: List<Sum>, added: List<Sum>, fewest: Int = 
     reader_of(open.size, earlier),
     reader_of(open.size, earlier + added),
     fewest,
+    Set(),
   )
 }
 

@@ -48,12 +48,13 @@ pub fn compile_with_changes(
     every table in result.tables { promises.has_true_changes(table, stored, policy) }
   }
 
-  // The changes are chosen with every linked month and published table in view.
-  claim before year_on_year.with_changes(_, _, given, _, published) {
+  // The changes are chosen with every linked month, published table and stint in view.
+  claim before year_on_year.with_changes(_, _, given, _, published, all_stints) {
     any sources.fetch(_, _, _) returned fetched {
       has_both_years(fetched.months, layouts)
         and given == fetched.filed
         and published == fetched.earlier
+        and all_stints == fetched.stints
     }
   }
 
@@ -71,14 +72,14 @@ pub fn compile_with_changes(
   var both_years = months_of(layouts)
   compared = layout.months_in(periods)
   both_years.extend(compared)
-  Sources { months, filed, earlier } = sources.fetch(state, viewer, both_years)
+  Sources { months, filed, earlier, stints } = sources.fetch(state, viewer, both_years)
   blocks = Set.of(filed.map(each => each.block)).keys()
   check_returns(compared, blocks)
   prove has_both_years(months, layouts)
 
   plain = compile_from(state, viewer, layouts, policy).tables
   frames = layouts.map(layout => layout.implied_frame(blocks))
-  tables = year_on_year.with_changes(plain, frames, filed, policy, earlier)
+  tables = year_on_year.with_changes(plain, frames, filed, policy, earlier, stints)
   prove every table in tables { promises.has_true_changes(table, stored, policy) } by {
     other_months_alter_no_change(table, stored, months, policy)
   }
@@ -125,10 +126,10 @@ fn compile_from(state: State, viewer: Viewer, layouts: [Layout], policy: Policy)
     every table in result.tables { table.comparison is none }
   }
 
-  // The blanks are chosen with every linked month and published table in view.
-  claim before compile.compile(_, given, _, published) {
+  // The blanks are chosen with every linked month, published table and stint in view.
+  claim before compile.compile(_, given, _, published, all_stints) {
     any sources.fetch(_, _, _) returned fetched {
-      given == fetched.filed and published == fetched.earlier
+      given == fetched.filed and published == fetched.earlier and all_stints == fetched.stints
     }
   }
 
@@ -140,7 +141,7 @@ fn compile_from(state: State, viewer: Viewer, layouts: [Layout], policy: Policy)
     }
   }
 
-  Sources { months, filed, earlier } = sources.fetch(state, viewer, months_of(layouts))
+  Sources { months, filed, earlier, stints } = sources.fetch(state, viewer, months_of(layouts))
   blocks = Set.of(filed.map(each => each.block)).keys()
 
   // Publishing such a month would close it before anyone had filed.
@@ -168,7 +169,7 @@ fn compile_from(state: State, viewer: Viewer, layouts: [Layout], policy: Policy)
   cell_count = frames.sum(frame => frame.with_members(blocks).cell_count())
   error.check(cell_count <= max_cells, "A release may have 20,000 cells.", code: "too_many_cells")
 
-  tables = compile.compile(frames, filed, policy, earlier) catch known {
+  tables = compile.compile(frames, filed, policy, earlier, stints) catch known {
     fail already_known(known.spot)
   }
 
@@ -188,14 +189,16 @@ fn already_known(spot: Spot) -> error.Error {
 pub fn compiles_alike(state: State, viewer: Viewer, release: Release) -> Bool {
   frames = release.tables.map(table => table.frame)
   own = sources.fetch(state, viewer, Set.of(layout.months_in(frames.map(frame => frame.period))))
-  var tables = compile.compile(frames, own.filed, release.policy, own.earlier) catch _ {
+  var tables = compile.compile(frames, own.filed, release.policy, own.earlier, own.stints) catch _ {
     return false
   }
 
   implied = release.tables.map(table => table.comparison?.implied.frame)
   if implied.any(frame => frame is not none) {
     both = sources.fetch(state, viewer, Set.of(release.basis.map(((month, _)) => month)))
-    tables = year_on_year.with_changes(tables, implied, both.filed, release.policy, both.earlier)
+    tables = year_on_year.with_changes(
+      tables, implied, both.filed, release.policy, both.earlier, both.stints,
+    )
   }
 
   publication.public_version(release.title, tables) == release.public_version()

@@ -11,7 +11,7 @@ import ./outsider { Doubt, Outsider }
 import ./pairs { Finding, PairBlocks }
 import ./sensitivity { Policy }
 import ./series { SparseBlocks }
-import ./survey { Block, Name, Return }
+import ./survey { Block, Name, Return, Stint }
 
 // Where a cell is. `table` counts from 0.
 pub data Spot { table: Size, row: Heading, column: Heading }
@@ -48,13 +48,14 @@ pub type Plan { census: Census, covers: Map<Sum, Cover> }
 // If the cell that holds these returns is hidden to protect a secret, says which.
 pub fn Plan.cover_for(self, filed: [Return]) -> Cover? { @covers.get(@census.sum_of(filed)) }
 
-// `filed` has to have the returns behind the earlier tables too. The `wanted` cells are offered
-// before all the others.
+// `filed` has to have the returns behind the earlier tables too, and `stints` says where its
+// hotels were in other months. The `wanted` cells are offered before all the others.
 pub fn plan(
   frames: [Frame],
   filed: [Return],
   policy: Policy,
   earlier: [EarlierTable],
+  stints: Set<Stint>,
   pair_tries: Size = pairs.max_tries,
   wanted: Set<Spot> = Set(),
 ) -> Plan {
@@ -87,7 +88,7 @@ pub fn plan(
   // A round only adds blanks, so what one has protected stays safe, and the next needn't watch it.
   // There's no new secret without a new blank, so this ends.
   var searches: Searches? = Searches {
-    sparse: SparseBlocks(planner.census, policy),
+    sparse: SparseBlocks(planner.census, policy, stints),
     pairs: pair_blocks,
   }
 

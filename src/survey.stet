@@ -22,6 +22,9 @@ pub data Block { month: YearMonth, district: Name, class: Name }
 // `hotel` is the hotel's id.
 pub data Return { hotel: Text, block: Block, nights: Nights }
 
+// A district and class under which this hotel has had guests, in some month's return.
+pub data Stint { hotel: Text, district: Name, class: Name }
+
 // Names that differ only in case, in their spaces or in invisible characters have the same key.
 pub fn key_of(name: Str) -> Text {
   var visible = ""

@@ -12,7 +12,7 @@ import ./promises
 import ./publication { PublicTable }
 import ./sensitivity { Policy }
 import ./suppression { EarlierTable, Plan, Spot }
-import ./survey { Return }
+import ./survey { Return, Stint }
 
 // `implied` is the table for the year before, with just the figures that the changes give.
 pub data Comparison { changes: Changes, implied: PublicTable }
@@ -25,6 +25,7 @@ pub fn with_changes(
   filed: [Return],
   policy: Policy,
   earlier: [EarlierTable],
+  stints: Set<Stint> = Set(),
 ) -> List<Table> {
   claim promises.have_same_cells(result, tables)
   claim every at, table in result { (table.comparison is none) == (frames[at] is none) }
@@ -40,6 +41,7 @@ pub fn with_changes(
     compile.published_forms(known_after(earlier, tables)),
     filed,
     policy,
+    stints,
   )
 
   known = known_after(earlier, tables)
@@ -50,7 +52,7 @@ pub fn with_changes(
     asked.push(before)
   }
 
-  plan = suppression.plan(asked, filed, policy, known, wanted: wanted) catch _ {
+  plan = suppression.plan(asked, filed, policy, known, stints, wanted: wanted) catch _ {
     panic("an implied table is never refused")
   }
 
@@ -60,7 +62,7 @@ pub fn with_changes(
   })
 
   implied = publication.implied_by(compared)
-  if not audit.passes_implied(implied, compile.published_forms(known), filed, policy) {
+  if not audit.passes_implied(implied, compile.published_forms(known), filed, policy, stints) {
     panic("a secret can be worked out from the changes")
   }
 
