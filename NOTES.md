@@ -2,9 +2,7 @@
 
 ## Open questions
 
-- May a table show its change on months that were never published? For now it may, and approving it
-  closes those months, since the changes give their figures away. The other choice is to leave them
-  open, and give no change until they've been published.
+None.
 
 ## Rules that must always hold
 
@@ -66,7 +64,8 @@
 - An earlier figure that gave no change isn't a blank, so a later table may show it. A sensitive one is
   protected as a group's member is.
 - The months that a table is compared with count as its release's own for being outdated, for who
-  hasn't filed, and for being closed on approval, even if every change is null.
+  hasn't filed, and for being closed on approval, even if they were never published or every change
+  is null.
 - A blank of an earlier publication stays hidden in later ones. If a sensitive cell can already be
   worked out from earlier ones, as after the settings are tightened, staging fails with `already_known`,
   and the message names the cell's row and column.
