@@ -1727,6 +1727,84 @@ test "a later release doesn't give away a hotel by its difference from what the 
   })
 }
 
+// In 2025, North's inns and South's are too few to publish. Each district has three in 2026.
+fn north_and_south(north_count: Size, north: Int, south: Int) -> Island {
+  island_over([
+    Trend { district: "North", count: north_count, before: north, now: 500 },
+    Trend { district: "North", count: 3 - north_count, before: none, now: 500 },
+    Trend { district: "South", count: 2, before: south, now: 500 },
+    Trend { district: "South", count: 1, before: none, now: 500 },
+    Trend { district: "West", before: 700, now: 500 },
+    Trend { district: "East", class: "Villa", before: 300, now: 500 },
+  ])
+}
+
+fn monthly(rows: Str, month: Str) -> Text { table_form(rows, "month", month, month) }
+
+// A table of one month has each figure twice.
+fn twice(figures: Str) -> Text {
+  "[" + figures.split(' ').map(figure => "[{figure},{figure}]").join(",") + "]"
+}
+
+fn publish_district_changes(island: Island) -> Text {
+  id = publish(island, [with_change(monthly("district", "2026-01"))])
+  expect public_figures(id) == twice("1500 1500 1500 1500 6000")
+  public_changes(id)
+}
+
+test "a later table doesn't give away the sum that a withheld change protects" {
+  with_server(() => {
+    island = north_and_south(1, 1000, 10)
+    expect publish_district_changes(island) == twice("null null null -28.6 49.3")
+
+    kill()
+    start([])
+    expect public_figures(publish(island, [monthly("class", "2025-01")])) == twice("null null 4020")
+    expect public_figures(publish(island, [monthly("district", "2025-01")]))
+      == twice("null null null 2100 4020")
+  })
+}
+
+test "nor do a later table's changes give away that sum" {
+  with_server(() => {
+    island = north_and_south(1, 1000, 10)
+    _ = publish_district_changes(island)
+    id = publish(island, [with_change(monthly("class", "2026-01"))])
+    expect public_figures(id) == twice("4500 1500 6000")
+    expect public_changes(id) == twice("null null 49.3")
+  })
+}
+
+test "nor can a lone hotel later find the other figure that's withheld with its own" {
+  with_server(() => {
+    island = north_and_south(1, 1000, 1000)
+    _ = publish_district_changes(island)
+    expect public_figures(publish(island, [monthly("class", "2025-01")])) == twice("null null 6000")
+  })
+}
+
+test "a later table may give the sum of withheld figures, if that says nothing" {
+  with_server(() => {
+    island = north_and_south(2, 500, 1000)
+    expect publish_district_changes(island) == twice("66.7 null null -28.6 0.0")
+    expect public_figures(publish(island, [monthly("class", "2025-01")])) == twice("5100 900 6000")
+  })
+}
+
+test "a later table may show the figures that only a blank kept from having a change" {
+  with_server(() => {
+    island = island_over([
+      Trend { district: "East", before: 100, now: 110 },
+      Trend { district: "West", before: 300, now: 330 },
+      Trend { district: "North", count: 1, before: 200, now: 210 },
+      Trend { district: "North", count: 2, before: 150, now: none },
+    ])
+
+    expect public_figures(publish(island, [with_change(january())])) == twice("null null 990 1530")
+    expect public_figures(publish(island, [january_before()])) == twice("300 500 900 1700")
+  })
+}
+
 test "the year before counts toward neither of a release's limits" {
   with_server(() => {
     island = island_over(List.filled_by(31, at => {
