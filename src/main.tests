@@ -1783,6 +1783,62 @@ test "nor can a lone hotel later find the other figure that's withheld with its 
   })
 }
 
+test "that sum is protected though it's a blank that keeps the other figure from having a change" {
+  with_server(() => {
+    island = north_and_south(1, 1000, 10)
+    _ = island.hotels[9].client.delete("/returns/2026-01")
+    id = publish(island, [with_change(monthly("district", "2026-01"))])
+    expect public_figures(id).starts_with("[[null,null]")
+    expect public_figures(publish(island, [monthly("class", "2025-01")])) == twice("null null 4020")
+  })
+}
+
+test "it stays protected when the thresholds are loosened, as it would behind a blank" {
+  with_server(() => {
+    island = island_over([
+      Trend { district: "North", count: 1, before: 1000, now: 500 },
+      Trend { district: "North", count: 1, before: 10, now: 500 },
+      Trend { district: "South", count: 2, before: 10, now: 500 },
+      Trend { district: "North", count: 1, before: none, now: 500 },
+      Trend { district: "South", count: 1, before: none, now: 500 },
+      Trend { district: "West", before: 700, now: 500 },
+      Trend { district: "East", class: "Villa", before: 300, now: 500 },
+    ])
+
+    expect publish_district_changes(island) == twice("null null null -28.6 48.9")
+    kill()
+    start(["MAX_SHARE_PERCENT=99"])
+    expect public_figures(publish(island, [monthly("class", "2025-01")])) == twice("null null 4030")
+  })
+}
+
+test "so does what a withheld change leaves of a group" {
+  with_server(() => {
+    island = island_over(
+      [
+        Trend { district: "East", count: 1, before: 900, now: 100 },
+        Trend { district: "South", count: 2, before: 20, now: 100 },
+        Trend { district: "West", class: "Villa", before: 200, now: 100 },
+        Trend { district: "Capital", class: "Villa", before: 500, now: 100 },
+        Trend { district: "Hills", count: 2, before: 250, now: 100 },
+        Trend { district: "North", count: 2, before: 300, now: 100 },
+      ]
+        + ["East", "South", "Hills", "North"].map(district => {
+          Trend { district, count: 2, before: none, now: 100 }
+        })
+    )
+
+    districts = with_change(monthly("district", "2026-01"))
+    coast = with_groups(districts, "row_groups", [group_form("Coast", ["East", "South", "West"])])
+    id = publish(island, [coast, districts])
+    expect public_changes(id, 0) == twice("-80.0 -35.1 null null -49.3")
+    expect public_changes(id, 1) == twice("-80.0 null null null null null -49.3")
+
+    // The villas less Capital would be West, and Coast less West is nearly all one hotel's.
+    expect public_figures(publish(island, [monthly("class", "2025-01")])) == twice("null null 4140")
+  })
+}
+
 test "a later table may give the sum of withheld figures, if that says nothing" {
   with_server(() => {
     island = north_and_south(2, 500, 1000)
