@@ -404,11 +404,16 @@ pub fn two_seasons(edit rng: Rng) -> List<Return> {
   })
 }
 
-// The same months. Most places are fit to publish in 2027, whatever they were before, and some
-// districts or classes have gone or have new names.
+// The same months, on an island of any kind.
 pub fn two_years(edit rng: Rng, policy: Policy) -> List<Return> {
   if rng.below(5) == 0 { return two_seasons(edit rng) }
   (island, _) = grouped_or_not(edit rng, policy)
+  with_next_year(edit rng, island, policy)
+}
+
+// Most places are fit to publish in 2027, whatever they were before, and some districts or classes
+// have gone or have new names.
+fn with_next_year(edit rng: Rng, island: [Return], policy: Policy) -> List<Return> {
   var filed = island.filter(each => each.block.month <= month(2))
   if filed.is_empty() { return [] }
 
@@ -447,6 +452,26 @@ pub fn yearly_layouts(edit rng: Rng, filed: [Return]) -> List<Layout> {
 
     if rng.below(3) == 0 { with_groups(edit rng, plain, filed) } else { plain }
   })
+}
+
+// An island with many small districts, a release of its changes, and three more releases of the
+// same months, in either year. Their tables are grouped in different ways.
+pub fn withholding_island(edit rng: Rng, policy: Policy) -> (List<Return>, List<List<Layout>>) {
+  island = scattered_island(edit rng, policy)
+  filed = with_next_year(edit rng, island, policy)
+  (from, through) = (month(1), month(1 + rng.below(2)))
+  releases = List.filled_by(4, number => List.filled_by(1 + rng.below(2), _ => {
+    year_on_year = number == 0 or rng.below(3) == 0
+    period = if year_on_year {
+      Period { from: a_year_on(from), through: a_year_on(through) }
+    } else {
+      Period { from, through }
+    }
+
+    with_groups(edit rng, Layout { ..random_layout(edit rng, period), year_on_year }, filed)
+  }))
+
+  (filed, releases)
 }
 
 // An implied table that gives just some of this one's visible figures.

@@ -10,7 +10,10 @@ import ./survey { Return }
 
 // Why a figure was hidden: what the reader had when it was offered, and the lines whose blanks' sum
 // it would have given them.
-pub data Hiding { known: List<List<Int>> = [], remainders: List<Secret?> = [] }
+pub data Hiding { known: List<List<Int>> = [], remainders: List<Remainder> = [] }
+
+// What's left of a line's total or of a group's figure. Only a plain row's or column's has a name.
+pub data Remainder { name: Secret?, counts: List<Int>, is_of_line: Bool }
 
 // Returns the `counts` of each cell that has to be hidden. Those that are `wanted` are offered
 // first.
@@ -38,15 +41,16 @@ pub fn blanks_for(
     (not wanted.has(cell), -reader.nights(cell, filed), -block_count(cell, filed))
   })
 
-  var remainders = Set<(Secret?, List<Int>)>()
+  var remainders = Set<Remainder>()
   loop {
     // The second reader also counts the places that had no guests as 0.
     var known = reader.known_from(earlier_cells), with_shut = algebra.echelon(known + shut)
     for cell in largest_first {
       if hidden.has(cell) or algebra.follows_from(known, cell) { continue }
-      told = remainders.keys()
-        .filter(((_, sum)) => algebra.adds(known, cell, sum) or algebra.adds(with_shut, cell, sum))
-        .map(((name, _)) => name)
+      told = remainders.keys().filter(left => {
+        algebra.adds(known, cell, left.counts) or algebra.adds(with_shut, cell, left.counts)
+      })
+
       if not told.is_empty()
           or algebra.follows_from(with_shut, cell)
           or secrets.any(sum => algebra.adds(with_shut, cell, sum))
@@ -64,7 +68,11 @@ pub fn blanks_for(
         line.cells.filter(cell => hidden.has(cell)).map(counts => Seen { counts, figure: none })
       if not hidden.has(line.cells[line.cells.size - 1])
           and reader.is_telling(blanks, filed, policy) {
-        remainders.add((line.name, added(blanks, filed)))
+        remainders.add(Remainder {
+          name: line.name,
+          counts: added(blanks, filed),
+          is_of_line: true,
+        })
       }
     }
 
@@ -73,7 +81,9 @@ pub fn blanks_for(
       if table < earlier.size { shown_earlier[table].has(cell) } else { not hidden.has(cell) }
     }, filed, policy)
 
-    for sum in leftovers { remainders.add((none, sum)) }
+    for counts in leftovers {
+      remainders.add(Remainder { name: none, counts, is_of_line: false })
+    }
 
     if remainders.size == count_before { return hidden }
   }

@@ -33,7 +33,7 @@ fn Case.check_former_reason(self, secret: Secret, cell: Seen, known: List<List<I
   frames = @tables.map(table => table.frame)
   hiding = plain_planner.blanks_for(frames, @earlier, @filed, @policy)[cell.counts]
   if secret is :blanks_in_row(_, _) | :blanks_in_column(_, _) {
-    expect hiding.remainders.has(some(secret))
+    expect hiding.remainders.any(left => left.name == some(secret))
   } else {
     expect @is_secret(secret, cell) and @tells(secret, cell, hiding.known)
     expect not @tells(secret, cell, known)

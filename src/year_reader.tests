@@ -1,6 +1,7 @@
 // The reader of reader.tests, who also works the year before's figures out from a table's changes.
 import random
 import time { YearMonth }
+import ./algebra
 import ./compile { Cell, Table }
 import ./islands
 import ./layout { Frame, Heading, Layout, Period }
@@ -59,15 +60,12 @@ fn plain_change(now: Int, before: Int) -> Change {
   Change.units(if now < before { -tenths } else { tenths })
 }
 
-// Checks a release's changes, and returns the tables that they imply. `known` has all that readers
-// had before it, including what was implied.
-pub fn check_changes(
+// The tables that a release's changes imply, and the `counts` of their cells that are visible now.
+fn implied_by(
   layouts: [Layout],
   tables: [Table],
-  known: [Table],
   filed: [Return],
-  policy: Policy,
-) -> List<Table> {
+) -> (List<Table>, Set<List<Int>>) {
   var implied = List<Table>(), wanted = Set<List<Int>>()
   for at, table in tables {
     expect (table.comparison is not none) == layouts[at].year_on_year
@@ -80,6 +78,19 @@ pub fn check_changes(
     }
   }
 
+  (implied, wanted)
+}
+
+// Checks a release's changes, and returns the tables that they imply. `known` has all that readers
+// had before it, including what was implied.
+pub fn check_changes(
+  layouts: [Layout],
+  tables: [Table],
+  known: [Table],
+  filed: [Return],
+  policy: Policy,
+) -> List<Table> {
+  (implied, wanted) = implied_by(layouts, tables, filed)
   expect publication.implied_by(tables) == implied.map(table => publication.public_table(table))
   if implied.is_empty() { return [] }
   reader.check_release(implied, known + tables, filed, policy)
@@ -119,4 +130,51 @@ test "changes are exact, give nothing away, and are withheld just where a plain 
     known += tables + check_changes(layouts, tables, known, filed, policy)
     published += tables
   }
+}
+
+// What the plain planner hid these implied tables' figures for: each sensitive one, and each sum
+// that it kept a line or a group from leaving.
+fn protected_by(
+  implied: [Table],
+  wanted: Set<List<Int>>,
+  known: [Table],
+  filed: [Return],
+  policy: Policy,
+) -> List<List<Int>> {
+  frames = implied.map(table => table.frame)
+  var sums = List<List<Int>>()
+  for cell, hiding in plain_planner.blanks_for(frames, known, filed, policy, wanted) {
+    if reader.says_too_much(cell, filed, policy) { sums.push(cell) }
+    sums += hiding.remainders.map(left => left.counts)
+  }
+
+  sums
+}
+
+fn check_withholding(seed: u64) {
+  var rng = random.new(seed), published = List<Table>(), known = List<Table>()
+  var policy = islands.random_policy(edit rng), protected = List<List<Int>>()
+  (filed, releases) = islands.withholding_island(edit rng, policy)
+  for layouts in releases {
+    if rng.below(6) == 0 { policy = islands.random_policy(edit rng) }
+    tables = islands.release(layouts, filed, policy, published) catch _ { continue }
+    (implied, wanted) = implied_by(layouts, tables, filed)
+
+    for zeros in [List<List<Int>>(), reader.shut_sums(filed)] {
+      before = algebra.echelon(reader.known_from(reader.cells_of(known, filed)) + zeros)
+      after = algebra.echelon(before + reader.known_from(reader.cells_of(tables + implied, filed)))
+      for sum in protected {
+        expect algebra.follows_from(after, sum) == algebra.follows_from(before, sum)
+      }
+    }
+
+    protected += protected_by(implied, wanted, known + tables, filed, policy)
+    known += tables + implied
+    published += tables
+  }
+}
+
+test "whatever a figure was withheld to protect, no later figure or change gives it" (seed: u64) {
+  set_time_limit(2m)
+  check_withholding(seed)
 }
