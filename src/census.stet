@@ -1,7 +1,7 @@
 // Groups returns into numbered blocks. A cell is then a `Sum` of blocks, and two cells hold the
 // same returns exactly when their Sums are equal, whatever their tables call them.
 import ./layout { Frame, Heading }
-import ./sensitivity
+import ./sensitivity { Policy }
 import ./survey { Block, Name, Return, Stint }
 
 // Block numbers, in rising order.
@@ -81,6 +81,11 @@ fn positions_of(headings: [Heading]) -> Map<Heading, List<Size>> {
 
 pub fn Census.returns_in(self, sum: [Size]) -> List<Return> {
   sum.flat_map(number => @filed_by_block[number])
+}
+
+// Whether these sums, added together, are unfit to publish.
+pub fn Census.is_sensitive(self, sums: [Sum], policy: Policy) -> Bool {
+  sensitivity.risk_of(sums.flat_map(sum => @returns_in(sum)), policy) is not none
 }
 
 // The blocks that had no guests.

@@ -7,6 +7,7 @@ import time { YearMonth }
 import ./census { Census, Sum }
 import ./layout { Frame, Heading, Period }
 import ./leftovers { Leftovers }
+import ./lines { Line, Part }
 import ./outsider { Doubt, Outsider }
 import ./pairs { Finding, PairBlocks }
 import ./sensitivity { Policy }
@@ -114,13 +115,6 @@ fn reader_of(sums: [Sum], census: Census) -> Outsider {
 // These look for the secrets that can be chosen in too many ways to list.
 data Searches { sparse: SparseBlocks, pairs: PairBlocks }
 
-// A row, a column, or a subtotal and its members. `spot` is its total's. `remainder` names what's
-// left when its figures are subtracted from that, unless there are subtotals.
-data Line { parts: List<Part>, total: Sum, spot: Spot, remainder: Secret? }
-
-// Only a subtotal has `members`.
-data Part { heading: Heading, sum: Sum, members: List<Part> }
-
 type Planner {
   census: Census,
   policy: Policy,
@@ -144,48 +138,9 @@ fn Planner.add_table(edit self, table: Size, frame: Frame, wanted: Set<Spot>) {
       if wanted.has(spot) { @wanted.add(grid[i][j]) }
       @add_figure(grid[i][j], spot)
     }
-
-    @lines += lines_along(frame.columns, grid[i], :blanks_in_row(table, row), column => {
-      Spot { table, row, column }
-    })
   }
 
-  for j, column in frame.columns {
-    sums = grid.map(in_row => in_row[j])
-    @lines += lines_along(frame.rows, sums, :blanks_in_column(table, column), row => {
-      Spot { table, row, column }
-    })
-  }
-}
-
-// The lines of one row or column: one for each subtotal, and then one for the whole of it.
-fn lines_along(
-  headings: [Heading],
-  sums: [Sum],
-  take remainder: Secret,
-  spot_of: fn(Heading) -> Spot,
-) -> List<Line> {
-  var lines = List<Line>(), parts = List<Part>()
-  for at, heading in headings[..headings.size - 1] {
-    // A subtotal's members come just before it.
-    own = Set.of(heading.members())
-    others = parts.find_last_where(part => not own.has(part.heading))
-    members = parts.split_off(others.map(last => last + 1) else 0)
-    if not members.is_empty() {
-      lines.push(Line { parts: members, total: sums[at], spot: spot_of(heading), remainder: none })
-    }
-
-    parts.push(Part { heading, sum: sums[at], members })
-  }
-
-  lines + [
-    Line {
-      parts,
-      total: sums[sums.size - 1],
-      spot: spot_of(:total),
-      remainder: if lines.is_empty() { remainder } else { none },
-    },
-  ]
+  @lines += lines.lines_of(table, frame, grid)
 }
 
 fn Planner.add_figure(edit self, sum: Sum, take spot: Spot) {
@@ -218,7 +173,7 @@ fn Planner.add_earlier_table(edit self, earlier: EarlierTable, edit reader: Outs
 fn Planner.add_sensitive_blocks(edit self) {
   for number in 0..@census.blocks.size {
     sum: Sum = [Size(number)]
-    if @is_sensitive([sum]) {
+    if @census.is_sensitive([sum], @policy) {
       _ = @secrets.get_or_insert(sum, :block(@census.blocks[number]))
     }
   }
@@ -237,7 +192,10 @@ fn Planner.add_unseen_cells(edit self, frames: [Frame]) {
     full = frame.with_members(@census.blocks)
     for i, sums in @census.sums_in(full) {
       for j, sum in sums {
-        if @secrets.has(sum) or @candidates.has(sum) or not @is_sensitive([sum]) { continue }
+        if @secrets.has(sum) or @candidates.has(sum) or not @census.is_sensitive([sum], @policy) {
+          continue
+        }
+
         @secrets[sum] = :member(full.period, full.rows[i], full.columns[j])
       }
     }
@@ -253,10 +211,6 @@ fn Planner.secret_for(self, sum: Sum, is_sum: Bool = true) -> Secret {
 
   months = blocks.map(block => block.month)
   if is_sum { :series(district, class, months) } else { :combination(district, class, months) }
-}
-
-fn Planner.is_sensitive(self, sums: [Sum]) -> Bool {
-  sensitivity.risk_of(sums.flat_map(sum => @census.returns_in(sum)), @policy) is not none
 }
 
 fn Planner.is_hidden(self, sum: Sum) -> Bool { @sensitive.has(sum) or @covers.has(sum) }
@@ -362,7 +316,7 @@ fn Planner.add_telling_remainders(edit self) -> Bool {
     parts = @blanks_among(line.parts)
     blanks = parts.map(part => part.sum)
     if @is_hidden(line.total) or not @examined.add(blanks) { continue }
-    if @is_telling(blanks) {
+    if lines.is_telling(blanks, @census, @policy) {
       secret = line.remainder else :blanks_under(line.spot, parts.map(part => part.heading))
       _ = @secrets.get_or_insert(blanks.flat_map(sum => sum).sorted(), secret)
     }
@@ -395,19 +349,4 @@ fn Planner.blanks_among(self, parts: [Part]) -> List<Part> {
       part.members.filter(member => @is_hidden(member.sum))
     }
   })
-}
-
-// Whether the sum of these blanks is sensitive itself, or is once a hotel that's alone in some of
-// them has subtracted those.
-fn Planner.is_telling(self, blanks: [Sum]) -> Bool {
-  if @is_sensitive(blanks) { return true }
-  owned = blanks.map(sum => (sum, @sole_contributor(sum)))
-  Set.of(owned.filter_map(((_, owner)) => owner)).any(insider => {
-    @is_sensitive(owned.filter(((_, owner)) => owner != some(insider)).map(((sum, _)) => sum))
-  })
-}
-
-fn Planner.sole_contributor(self, sum: Sum) -> Text? {
-  [hotel] = sensitivity.contributors(@census.returns_in(sum)).keys() else return none
-  hotel
 }
