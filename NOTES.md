@@ -2,7 +2,8 @@
 
 ## Open questions
 
-None.
+- Should loosening the thresholds free what withheld figures protect? For now it doesn't, since it frees
+  no blank (rule 17). The other choice is to judge it under the thresholds in force, as a group's member is.
 
 ## Rules that must always hold
 
@@ -34,6 +35,8 @@ None.
 15. Asking for the change alters none of a release's figures or blanks.
 16. A figure and its change give the year before's figure, so that counts as published, exactly, under
     all of these rules, in its own release and in later ones. A blank has no change.
+17. Whatever the withheld figures of the year before protect, in a row, a column or a subtotal, no later
+    figure or change gives it, unless earlier publications already did.
 
 ## Other rules
 
@@ -61,8 +64,13 @@ None.
 - The earlier figures are judged as the same tables for the year before would be, in a release that
   followed this one. Further blanks fall first on those that would give no change anyway. One that's
   sensitive and already known has no change, and refuses nothing.
-- An earlier figure that gave no change isn't a blank, so a later table may show it. A sensitive one is
-  protected as a group's member is.
+- An earlier figure that gave no change isn't a blank, so a later table may show it. A sensitive one stays
+  protected. So does the sum of a line's sensitive ones, alone or with any of its other withheld figures,
+  if that's unfit to publish, or is to a hotel that's alone in some of them. Any other combination of
+  those figures counts too, if it has the sensitive ones.
+- Those figures and sums are judged under the thresholds of the release that withheld them. A sensitive
+  figure is also judged under those in force. A sum that's already out refuses nothing, and no longer
+  protects the larger sums that have it.
 - The months that a table is compared with count as its release's own for being outdated, for who
   hasn't filed, and for being closed on approval, even if they were never published or every change
   is null.

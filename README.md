@@ -117,7 +117,7 @@ If one of those months has no returns, staging fails with `no_returns`.
 
 A figure and its change give the earlier figure, so **approving the changes publishes the year before
 too**, and closes its months to corrections. A change is null if its cell is blank, or if the earlier
-figure is 0 or has to be hidden.
+figure is 0 or has to be hidden. Later releases keep whatever it was hidden to protect.
 
 ## Routes
 
@@ -247,6 +247,8 @@ both in the compiler and through the server's routes:
 - A reader who works out the year before from the changes finds no more than those rules allow, in that
   release or a later one. A change is withheld just where the plain planner would hide the earlier
   figure, if it offered first those whose cells are visible now.
+- What the withheld figures of a row, a column or a subtotal protect stays protected from later figures
+  and changes, even if the thresholds are loosened. The checks above don't look for it.
 - A further blank's explanation is true: it names a secret that showing that cell would give away, or
   says that it would have before further cells were hidden.
 - A release is still safe if the planner runs out of tries for pairs of hotels. It then hides cells
@@ -272,8 +274,6 @@ by pooling their figures. These sums also remain unprotected:
   Nor is such a sum of one member, over months that its table has no cell for.
 - What a hotel that's alone in a member has after taking its own figure from the group's, unless the
   group is a subtotal. It's the same as for any hotel in a visible cell: a sum of two others or more.
-- In a later release, a sum of three hotels or more from the year before, across several districts or
-  classes, that was only protected as the sum of a row's or a column's withheld figures.
 - A sum that earlier publications already give away. A dominated one can't be taken back when a later
   table makes its months a period.
 

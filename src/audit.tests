@@ -60,7 +60,7 @@ fn check_audit(
   take earlier: List<Table> = [],
 ) {
   for frames in releases {
-    planned = compile.compile(frames, filed, policy, islands.as_earlier(earlier)) catch _ {
+    planned = compile.compile(frames, filed, policy, islands.as_earlier(earlier, policy)) catch _ {
       continue
     }
 

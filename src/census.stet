@@ -79,6 +79,8 @@ fn positions_of(headings: [Heading]) -> Map<Heading, List<Size>> {
   positions
 }
 
+pub fn Census.named(self, sum: [Size]) -> List<Block> { sum.map(number => @blocks[number]) }
+
 pub fn Census.returns_in(self, sum: [Size]) -> List<Return> {
   sum.flat_map(number => @filed_by_block[number])
 }

@@ -143,8 +143,9 @@ test "the reason for each further blank is true" (seed: u64) {
 fn check_blanks(tables: [Table], earlier: [Table], filed: [Return], policy: Policy) {
   frames = tables.map(table => table.frame)
   blanks = reader.cells_of(tables, filed).filter(cell => cell.figure is none)
+  policies = List.filled(earlier.size, policy)
   expect Set.of(blanks.map(cell => cell.counts))
-    == Set.of(plain_planner.blanks_for(frames, earlier, filed, policy).keys())
+    == Set.of(plain_planner.blanks_for(frames, earlier, filed, policy, policies).keys())
 }
 
 test "a release has just the blanks that a plain planner chooses" (seed: u64) {
@@ -202,7 +203,7 @@ test "a release keeps an implied table's secrets, and hides no more than a plain
   (filed, releases) = islands.grouped_or_not(edit rng, policy)
   var earlier = islands.implied_by_chance(edit rng, compile.compile(releases[0], filed, policy))
   for frames in releases[1..] {
-    tables = compile.compile(frames, filed, policy, as_earlier(earlier)) catch refusal {
+    tables = compile.compile(frames, filed, policy, as_earlier(earlier, policy)) catch refusal {
       check_refusal(frames[refusal.spot.table], refusal.spot, earlier, filed, policy)
       continue
     }

@@ -124,24 +124,33 @@ pub fn seasonal_layouts(edit rng: Rng, filed: [Return]) -> List<Layout> {
   })
 }
 
-pub fn as_earlier(published: [Table]) -> List<EarlierTable> {
+// Any implied tables come from a release with these thresholds.
+pub fn as_earlier(published: [Table], policy: Policy = Policy {}) -> List<EarlierTable> {
   List.filled_by(published.size, at => EarlierTable {
     publication: "Earlier",
     table: at,
     frame: published[at].frame,
     figures: published[at].cells.map(row => row.map(cell => cell.shown())),
+    withheld_under: if published[at].frame.is_implied { policy } else { none },
   })
 }
 
-// What staging would make of these layouts, if it had every return and publication.
+// What staging would make of these layouts, if it had every return and publication. `policies` has
+// the thresholds of each published table that has changes.
 pub fn release(
   layouts: [Layout],
   filed: [Return],
   policy: Policy = Policy {},
   published: [Table] = [],
+  policies: [Policy] = [],
 ) -> List<Table> {
-  earlier = as_earlier(published) + publication.implied_by(published).map(table => {
-    EarlierTable { publication: "Earlier", table: 0, frame: table.frame, figures: table.figures }
+  implied = publication.implied_by(published)
+  earlier = as_earlier(published) + List.filled_by(implied.size, at => EarlierTable {
+    publication: "Earlier",
+    table: at,
+    frame: implied[at].frame,
+    figures: implied[at].figures,
+    withheld_under: policies[at],
   })
 
   tables = compile.compile(frames_for(layouts, filed), filed, policy, earlier)

@@ -1759,7 +1759,11 @@ test "a later table doesn't give away the sum that a withheld change protects" {
 
     kill()
     start([])
-    expect public_figures(publish(island, [monthly("class", "2025-01")])) == twice("null null 4020")
+    classes = publish(island, [monthly("class", "2025-01")])
+    expect public_figures(classes) == twice("null null 4020")
+    expect explanation_of(island, classes, 0, 0)
+      == "It would give away a sum or other combination of North / Inn in 2025-01; South / Inn in "
+        + "2025-01, which the changes in “Guest nights” keep back."
     expect public_figures(publish(island, [monthly("district", "2025-01")]))
       == twice("null null null 2100 4020")
   })
@@ -1786,9 +1790,10 @@ test "nor can a lone hotel later find the other figure that's withheld with its 
 test "that sum is protected though it's a blank that keeps the other figure from having a change" {
   with_server(() => {
     island = north_and_south(1, 1000, 10)
-    _ = island.hotels[9].client.delete("/returns/2026-01")
+    for at in [0, 9] { _ = island.hotels[at].client.delete("/returns/2026-01") }
+
     id = publish(island, [with_change(monthly("district", "2026-01"))])
-    expect public_figures(id).starts_with("[[null,null]")
+    expect public_figures(id) == twice("null null 1500 1500 5000")
     expect public_figures(publish(island, [monthly("class", "2025-01")])) == twice("null null 4020")
   })
 }
@@ -1891,7 +1896,8 @@ data Staged { id: Text, layouts: List<Layout>, policy: Policy }
 // What a random run's tables ask for.
 type Asking = plain | groups | changes
 
-// What a random run has done to the server so far. `known` has the implied tables too.
+// What a random run has done to the server so far. `known` has the implied tables too, and
+// `policies` the thresholds of each.
 data History {
   filed: List<Return>,
   asking: Asking,
@@ -1899,6 +1905,7 @@ data History {
   waiting: List<Staged> = [],
   published: List<Table> = [],
   known: List<Table> = [],
+  policies: List<Policy> = [],
 }
 
 fn History.is_closed(self, each: Return) -> Bool {
@@ -1972,7 +1979,7 @@ fn History.stage(edit self, edit rng: Rng, sam: TestClient) -> Staged? {
 }
 
 fn History.compiled(self, layouts: [Layout], policy: Policy) -> List<Table>? {
-  islands.release(layouts, @filed, policy, @published) catch _ { return none }
+  islands.release(layouts, @filed, policy, @published, @policies) catch _ { return none }
 }
 
 data PublicTables is Json { tables: List<PublicFigures> }
@@ -2006,8 +2013,10 @@ fn History.approve(edit self, head: TestClient, staged: Staged) -> Bool {
     expect cell.figure is none or not reader.says_too_much(cell.counts, @filed, @policy)
   }
 
-  @known += tables
-    + year_reader.check_changes(staged.layouts, tables, @known, @filed, staged.policy)
+  implied =
+    year_reader.check_changes(staged.layouts, tables, @known, @filed, staged.policy, @policies)
+  @policies.grow_by(implied.size, staged.policy)
+  @known += tables + implied
   @published += tables
   true
 }

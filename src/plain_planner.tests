@@ -3,7 +3,7 @@
 import ./algebra
 import ./compile { Table }
 import ./layout { Frame }
-import ./reader { Seen, added, counts_in, says_too_much }
+import ./reader { Guarded, Seen, added, counts_in, says_too_much }
 import ./sensitivity { Policy }
 import ./suppression { Secret }
 import ./survey { Return }
@@ -16,12 +16,13 @@ pub data Hiding { known: List<List<Int>> = [], remainders: List<Remainder> = [] 
 pub data Remainder { name: Secret?, counts: List<Int>, is_of_line: Bool }
 
 // Returns the `counts` of each cell that has to be hidden. Those that are `wanted` are offered
-// first.
+// first. `policies` has the thresholds of each earlier table that's implied.
 pub fn blanks_for(
   frames: [Frame],
   earlier: [Table],
   filed: [Return],
   policy: Policy,
+  policies: [Policy],
   wanted: Set<List<Int>> = Set(),
 ) -> Map<List<Int>, Hiding> {
   cells = Set.of(frames.flat_map(frame => cells_in(frame, filed))).keys()
@@ -41,7 +42,7 @@ pub fn blanks_for(
     (not wanted.has(cell), -reader.nights(cell, filed), -block_count(cell, filed))
   })
 
-  var remainders = Set<Remainder>()
+  var remainders = Set<Remainder>(), guarded: List<Guarded>? = none
   loop {
     // The second reader also counts the places that had no guests as 0.
     var known = reader.known_from(earlier_cells), with_shut = algebra.echelon(known + shut)
@@ -54,7 +55,8 @@ pub fn blanks_for(
       if not told.is_empty()
           or algebra.follows_from(with_shut, cell)
           or secrets.any(sum => algebra.adds(with_shut, cell, sum))
-          or sparse.any(sums => algebra.can_derive(with_shut + sums, cell)) {
+          or sparse.any(sums => algebra.can_derive(with_shut + sums, cell))
+          or (guarded else []).any(each => gives_away(cell, each, with_shut, filed)) {
         hidden[cell] = Hiding { known, remainders: told }
       } else {
         known = algebra.echelon(known + [cell])
@@ -85,8 +87,14 @@ pub fn blanks_for(
       remainders.add(Remainder { name: none, counts, is_of_line: false })
     }
 
-    if remainders.size == count_before { return hidden }
+    if remainders.size > count_before { continue }
+    if guarded is not none { return hidden }
+    guarded = reader.guarded_in(earlier, policies, filed)
   }
+}
+
+fn gives_away(cell: [Int], guarded: Guarded, known: List<List<Int>>, filed: [Return]) -> Bool {
+  algebra.adds(algebra.echelon(known + guarded.others), cell, reader.total_of(guarded.core, filed))
 }
 
 fn cells_in(frame: Frame, filed: [Return]) -> List<List<Int>> {

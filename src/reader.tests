@@ -73,8 +73,9 @@ fn lines_of(rows: [List<Seen>]) -> List<List<Seen>> {
   copy rows + List.filled_by(rows[0].size, j => rows.map(row => row[j]))
 }
 
-// Cells that add up to the last of them. `name` is none unless it's a plain row or column.
-pub data Line { name: Secret?, cells: List<List<Int>> }
+// Cells that add up to the last of them. `name` is none unless it's a plain row or column. `split`
+// has the subtotals whose members it has in their place.
+pub data Line { name: Secret?, cells: List<List<Int>>, split: List<List<Int>> = [] }
 
 // Each row and column, and each subtotal with its members. In a row or a column, a subtotal stands
 // for its members unless it `is_split`.
@@ -100,16 +101,17 @@ fn lines_among(
   name: Secret,
   is_split: fn(List<Int>) -> Bool,
 ) -> List<Line> {
-  var lines = List<Line>(), whole = copy cells
+  var lines = List<Line>(), whole = copy cells, split = List<List<Int>>()
   for heading, counts in cells {
     members = members_of(heading).filter(member => cells.has(member))
     if members.is_empty() { continue }
     lines.push(Line { name: none, cells: members.map(member => cells[member]) + [counts] })
     left_out: List<Heading> = if is_split(counts) { [heading] } else { members }
+    if is_split(counts) { split.push(counts) }
     whole.retain((other, _) => not left_out.has(other))
   }
 
-  lines + [Line { name: if lines.is_empty() { name } else { none }, cells: whole.values() }]
+  lines + [Line { name: if lines.is_empty() { name } else { none }, cells: whole.values(), split }]
 }
 
 // The same, as the public sees them.
@@ -390,6 +392,65 @@ fn less_each(take left: Set<Int>, cells: [Shown]) -> Set<Int> {
   }
 
   left
+}
+
+// Cells of an implied table, whose sum says too much. A reader mustn't get the `core`, even if
+// they're given the `others`.
+pub data Guarded { core: List<List<Int>>, others: List<List<Int>> }
+
+pub fn total_of(cells: [List<Int>], filed: [Return]) -> List<Int> {
+  List.filled_by(filed.size, at => cells.sum(counts => counts[at]))
+}
+
+// What the withheld figures of the implied tables among these protect. `policies` has the
+// thresholds of each, in order.
+pub fn guarded_in(tables: [Table], policies: [Policy], filed: [Return]) -> List<Guarded> {
+  var found = Set<Guarded>()
+  for at, table in tables.filter(table => table.frame.is_implied) {
+    (policy, given) = (policies[at], shown_in([table], filed)[0])
+    withheld = Set.of(cells_of([table], filed).map(cell => cell.counts))
+      .filter(counts => counts.has(1) and not given.has(counts))
+    sensitive = withheld.filter(counts => says_too_much(counts, filed, policy))
+    for counts in sensitive { found.add(Guarded { core: [counts], others: [] }) }
+
+    for line in lines_in([table.frame], filed, subtotal => withheld.has(subtotal)) {
+      cells = line.cells[..line.cells.size - 1].filter(counts => withheld.has(counts))
+
+      // A subtotal that's fit to publish may be subtracted, and its sensitive members with it.
+      optional = line.split
+        .filter(subtotal => not sensitive.has(subtotal))
+        .map(subtotal => cells.filter(cell => sensitive.has(cell) and is_within(cell, subtotal)))
+        .filter(members => not members.is_empty())
+      needed =
+        cells.filter(cell => sensitive.has(cell) and not optional.any(members => members.has(cell)))
+      fit = cells.filter(cell => not sensitive.has(cell)).map(cell => List.filled(1, cell))
+      for chosen in choices_of(optional) {
+        core = needed + chosen.flat_map(members => members)
+        for pieces in choices_of(optional.filter(members => not chosen.has(members)) + fit) {
+          if choices_of(pieces).all(part => {
+            blanks =
+              (core + part.flat_map(piece => piece)).map(counts => Seen { counts, figure: none })
+            is_telling(blanks, filed, policy)
+          }) {
+            found.add(Guarded { core, others: pieces.map(piece => total_of(piece, filed)) })
+          }
+        }
+      }
+    }
+  }
+
+  found.keys()
+}
+
+fn is_within(part: [Int], whole: [Int]) -> Bool {
+  List.filled_by(part.size, at => at).all(at => part[at] <= whole[at])
+}
+
+fn choices_of<T: Copy>(items: [T]) -> List<List<T>> {
+  var choices: List<List<T>> = [[]]
+  for item in items { choices += choices.map(chosen => chosen + [item]) }
+
+  choices
 }
 
 // The `counts` of each table's visible cells.

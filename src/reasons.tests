@@ -7,7 +7,7 @@ import ./sensitivity { Policy }
 import ./suppression { Secret, Spot }
 import ./survey { Block, Return }
 
-// `earlier` has to have been given to the compiler by `islands.as_earlier`.
+// `earlier` has to have been given to the compiler by `islands.as_earlier`, with this `policy`.
 pub data Case { tables: List<Table>, earlier: List<Table>, filed: List<Return>, policy: Policy }
 
 // Each names something that has to be kept secret, and that the reader doesn't have. They would
@@ -28,10 +28,12 @@ pub fn check_reasons(case: Case) {
   }
 }
 
+fn Case.policies(self) -> List<Policy> { List.filled(@earlier.size, @policy) }
+
 // The tables don't show what the reader had at the time, so this asks the plain planner.
 fn Case.check_former_reason(self, secret: Secret, cell: Seen, known: List<List<Int>>) {
   frames = @tables.map(table => table.frame)
-  hiding = plain_planner.blanks_for(frames, @earlier, @filed, @policy)[cell.counts]
+  hiding = plain_planner.blanks_for(frames, @earlier, @filed, @policy, @policies())[cell.counts]
   if secret is :blanks_in_row(_, _) | :blanks_in_column(_, _) {
     expect hiding.remainders.any(left => left.name == some(secret))
   } else {
@@ -49,6 +51,9 @@ fn Case.is_secret(self, secret: Secret, cell: Seen) -> Bool {
       blanks = @parts(secret, cell)
       blanks.all(blank => blank.figure is none) and reader.is_telling(blanks, @filed, @policy)
     }
+    :withheld(_, _) => reader.guarded_in(@earlier, @policies(), @filed).any(each => {
+      reader.total_of(each.core + each.others, @filed) == added(@parts(secret, cell), @filed)
+    })
     else => says_too_much(added(@parts(secret, cell), @filed), @filed, @policy)
   }
 }
@@ -61,7 +66,7 @@ fn Case.tells(self, secret: Secret, cell: Seen, known: List<List<Int>>) -> Bool 
 
 fn Case.tells_exactly(self, secret: Secret, cell: Seen, known: List<List<Int>>) -> Bool {
   parts = @parts(secret, cell)
-  if secret is :combination(_, _, _) | :scattered(_) {
+  if secret is :combination(_, _, _) | :scattered(_) | :withheld(_, _) {
     return not algebra.follows_from(known, cell.counts)
       and algebra.can_derive(known + parts.map(part => part.counts), cell.counts)
   }
@@ -79,8 +84,10 @@ fn Case.parts(self, secret: Secret, cell: Seen) -> List<Seen> {
     :member(period, row, column) => [
       Seen { counts: counts_in(period, row, column, @filed), figure: none },
     ]
-    :scattered(blocks) | :leftover(blocks) => blocks.map(block => @seen_of(block))
-    :suspected(_) => panic("these islands are too small to run out of tries")
+    :scattered(blocks) | :leftover(blocks) | :withheld(_, blocks) =>
+      blocks.map(block => @seen_of(block))
+    :suspected(_) | :suspected_withheld(_, _) =>
+      panic("these islands are too small to run out of tries")
     :series(district, class, months) | :combination(district, class, months) => months.map(
       month => {
         Seen { counts: sum_over(district, class, [month], @filed), figure: none }

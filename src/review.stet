@@ -55,7 +55,7 @@ fn explain(reason: Reason, policy: Policy) -> BlankView {
         :dominant_contributor => "One hotel has more than {policy.max_share_percent}% of it."
       },
     }
-    :protects(secret) if secret is :suspected(_) => BlankView {
+    :protects(secret) if secret is :suspected(_) | :suspected_withheld(_, _) => BlankView {
       reason: "prevents_subtraction",
       explanation: "It would take too long to rule out that it gives away {describe(secret)}.",
     }
@@ -99,6 +99,12 @@ fn describe(secret: Secret) -> Text {
       "the sum of the blanks for {joined(parts.map(part => part.full_label()))} under {locate(total)}"
     }
     :leftover(blocks) => "the part of a group that's made up of {places_of(blocks)}"
+    :withheld(publication, blocks) => {
+      "a sum or other combination of {places_of(blocks)}, which the changes in “{publication}” keep back"
+    }
+    :suspected_withheld(publication, blocks) => {
+      "a sum that the changes in “{publication}” keep back, with guests from {places_of(blocks)}"
+    }
   }
 }
 

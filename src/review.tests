@@ -62,3 +62,13 @@ test "a blank that the search had no time for doesn't say that it would give som
       + "two, with guests from East / Inn in 2026-01 and 2026-03.",
   }
 }
+
+test "a blank for what published changes keep back names their publication" {
+  blocks: List<Block> = [Block { month: month(1), district: "East", class: "Inn" }]
+  expect explain(:protects(:withheld("Winter", blocks)), Policy {}).explanation
+    == "It would give away a sum or other combination of East / Inn in 2026-01, which the changes "
+      + "in “Winter” keep back."
+  expect explain(:protects(:suspected_withheld("Winter", blocks)), Policy {}).explanation
+    == "It would take too long to rule out that it gives away a sum that the changes in “Winter” "
+      + "keep back, with guests from East / Inn in 2026-01."
+}

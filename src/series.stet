@@ -67,7 +67,7 @@ pub fn SparseBlocks.settled_by(self, doubt: Doubt, reader: Outsider) -> Sum? {
 
 // A search can take exponential time if `min_contributors` is high and many hotels take turns to
 // open. One that's cut short errs toward hiding the figure.
-const max_tries = 200
+pub const max_tries = 200
 
 // Looks for a combination of these blocks whose hotels include the `assumed` ones.
 data Attempt { blocks: Sum, assumed: Set<Text> }

@@ -6,6 +6,7 @@ import server/private_rows { Private }
 import ./access { Viewer }
 import ./layout { Period }
 import ./publication { Publication, PublicTable }
+import ./sensitivity { Policy }
 import ./state { Filing, State }
 import ./suppression { EarlierTable }
 import ./survey { Block, Return, Stint }
@@ -30,7 +31,7 @@ pub fn fetch(state: State, viewer: Viewer, wanted: Set<YearMonth>) -> Sources {
 
   months = with_linked_months(state, wanted)
   filed = returns_for(state, viewer, months)
-  earlier = published_tables(state, months)
+  earlier = published_tables(state, viewer, months)
   Sources { months, filed, earlier, stints: stints_in(state, viewer) }
 }
 
@@ -139,9 +140,11 @@ fn published_periods(state: State) -> Set<Period> {
   periods
 }
 
-fn published_tables(state: State, months: Set<YearMonth>) -> List<EarlierTable> {
-  claim every id: Text {
-    if state.publications.row(id) is some(publication) { lists_all(result, publication, months) }
+fn published_tables(state: State, viewer: Viewer, months: Set<YearMonth>) -> List<EarlierTable> {
+  claim if succeeds {
+    every id: Text {
+      if state.publications.row(id) is some(publication) { lists_all(result, publication, months) }
+    }
   }
 
   var found = List<EarlierTable>()
@@ -152,19 +155,34 @@ fn published_tables(state: State, months: Set<YearMonth>) -> List<EarlierTable> 
       }
     }
 
-    found += tables_of(row.value(), months)
+    policy = state.releases.read(
+      row.key(),
+      stored => copy access.read_release(viewer, stored).policy,
+    ) else panic("a publication keeps its release")
+    found += tables_of(row.value(), policy, months)
   }
 
   found
 }
 
-fn tables_of(publication: Publication, months: Set<YearMonth>) -> List<EarlierTable> {
+fn tables_of(
+  publication: Publication,
+  policy: Policy,
+  months: Set<YearMonth>,
+) -> List<EarlierTable> {
   claim lists_all(result, publication, months)
 
   var found = List<EarlierTable>()
   for table, PublicTable { frame, figures, .. } in publication.tables + publication.implied {
     if not months.has(frame.period.from) { continue }
-    found.push(EarlierTable { publication: publication.title, table, frame, figures })
+    withheld_under = if frame.is_implied { some(policy) } else { none }
+    found.push(EarlierTable {
+      publication: publication.title,
+      table,
+      frame,
+      figures,
+      withheld_under,
+    })
   }
 
   found

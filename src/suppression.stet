@@ -13,6 +13,7 @@ import ./pairs { Finding, PairBlocks }
 import ./sensitivity { Policy }
 import ./series { SparseBlocks }
 import ./survey { Block, Name, Return, Stint }
+import ./withheld { WithheldSums }
 
 // Where a cell is. `table` counts from 0.
 pub data Spot { table: Size, row: Heading, column: Heading }
@@ -33,9 +34,18 @@ pub type Secret =
   | member(period: Period, row: Heading, column: Heading)  // a member's cell, or an implied one
   | blanks_under(total: Spot, parts: List<Heading>)  // added together, where there are subtotals
   | leftover(List<Block>)  // their sum, which is a group's cell less what another table shows of it
+  | withheld(publication: Name, blocks: List<Block>)  // any combination that its changes protect
+  | suspected_withheld(publication: Name, blocks: List<Block>)  // with others, if there is one
 
-// A table that readers already have. It's number `table` in the publication with that title.
-pub data EarlierTable { publication: Name, table: Size, frame: Frame, figures: List<List<Int?>> }
+// A table that readers already have. It's number `table` in the publication with that title. An
+// implied one's other figures were `withheld_under` that release's thresholds.
+pub data EarlierTable {
+  publication: Name,
+  table: Size,
+  frame: Frame,
+  figures: List<List<Int?>>,
+  withheld_under: Policy? = none,
+}
 
 // This cell is sensitive, but can be worked out from earlier tables, so no blank would hide it.
 pub data AlreadyKnown { spot: Spot }
@@ -88,14 +98,21 @@ pub fn plan(
 
   // A round only adds blanks, so what one has protected stays safe, and the next needn't watch it.
   // There's no new secret without a new blank, so this ends.
-  var searches: Searches? = Searches {
-    sparse: SparseBlocks(planner.census, policy, stints),
-    pairs: pair_blocks,
-  }
+  var search: Search? = :few_hotels(SparseBlocks(planner.census, policy, stints), pair_blocks)
+  var has_sought_withheld = false
 
   loop {
-    public = planner.cover_secrets(reader, searches.take())
+    public = planner.cover_secrets(reader, search.take())
     if planner.add_telling_remainders() or planner.add_sensitive_leftovers() { continue }
+
+    // This comes last, so that it alters no release that's safe without it.
+    if not replace(edit has_sought_withheld, true) {
+      sums = WithheldSums(planner.census, earlier, policy, edit reader)
+      if not sums.is_empty() {
+        search = :withheld(sums)
+        continue
+      }
+    }
 
     planner.revise_covers(public)
     return Plan { census: planner.census, covers: planner.covers }
@@ -113,7 +130,7 @@ fn reader_of(sums: [Sum], census: Census) -> Outsider {
 }
 
 // These look for the secrets that can be chosen in too many ways to list.
-data Searches { sparse: SparseBlocks, pairs: PairBlocks }
+type Search = few_hotels(SparseBlocks, PairBlocks) | withheld(WithheldSums)
 
 type Planner {
   census: Census,
@@ -203,7 +220,7 @@ fn Planner.add_unseen_cells(edit self, frames: [Frame]) {
 }
 
 fn Planner.secret_for(self, sum: Sum, is_sum: Bool = true) -> Secret {
-  blocks = sum.map(block => @census.blocks[block]).sorted_by(block => block.month)
+  blocks = @census.named(sum).sorted_by(block => block.month)
   Block { district, class, .. } = blocks[0]
   if blocks.any(block => block.district != district or block.class != class) {
     return :scattered(blocks)
@@ -215,9 +232,9 @@ fn Planner.secret_for(self, sum: Sum, is_sum: Bool = true) -> Secret {
 
 fn Planner.is_hidden(self, sum: Sum) -> Bool { @sensitive.has(sum) or @covers.has(sum) }
 
-// Hides each candidate that would give this reader a new secret, or one that these searches find.
+// Hides each candidate that would give this reader a new secret, or one that this search finds.
 // Returns the reader as they are once they have all the others.
-fn Planner.cover_secrets(edit self, take reader: Outsider, take searches: Searches?) -> Outsider {
+fn Planner.cover_secrets(edit self, take reader: Outsider, take search: Search?) -> Outsider {
   var numbered = @secrets.entry_list()[@safe_count..]
     .map(entry => Cover { secret: entry.value, blocks: entry.key })
   for cover in numbered { reader.add_secret(cover.blocks) }
@@ -231,7 +248,7 @@ fn Planner.cover_secrets(edit self, take reader: Outsider, take searches: Search
     doubt = reader.doubt_about(entry.key)
     if reader.secret_settled_by(doubt) is some(number) {
       @covers[entry.key] = numbered[number]
-    } else if edit searches is some(both) and @search(edit both, doubt, reader) is some(cover) {
+    } else if edit search is some(given) and @search(edit given, doubt, reader) is some(cover) {
       @covers[entry.key] = cover
 
       // If the search was cut short, nothing else would keep this blank from being worked out.
@@ -246,18 +263,21 @@ fn Planner.cover_secrets(edit self, take reader: Outsider, take searches: Search
 }
 
 // Looks for a secret that isn't listed, and that the reader would have without this doubt.
-fn Planner.search(self, edit searches: Searches, doubt: Doubt, reader: Outsider) -> Cover? {
-  finding = searches.sparse.settled_by(doubt, reader).map(blocks => Finding.leak(blocks))
-    else searches.pairs.search(doubt, reader)
+fn Planner.search(self, edit search: Search, doubt: Doubt, reader: Outsider) -> Cover? {
+  finding = match edit search {
+    :few_hotels(sparse, pair_blocks) => {
+      sparse.settled_by(doubt, reader).map(blocks => Finding.leak(blocks))
+        else pair_blocks.search(doubt, reader)
+    }
+    :withheld(sums) => return sums.settled_by(doubt, reader, @census)
+  }
+
   match try finding {
     :leak(blocks) => Cover {
       secret: @secret_for(blocks, is_sum: reader.is_settled_by(doubt, blocks)),
       blocks,
     }
-    :suspects(blocks) => Cover {
-      secret: :suspected(blocks.map(block => @census.blocks[block])),
-      blocks,
-    }
+    :suspects(blocks) => Cover { secret: :suspected(@census.named(blocks)), blocks }
   }
 }
 
@@ -286,9 +306,9 @@ fn Planner.revise_covers(edit self, public: Outsider) {
 fn Planner.holds(self, cover: Cover, sum: Sum, public: Outsider) -> Bool {
   doubt = public.doubt_about(sum)
   match cover.secret {
-    :combination(_, _, _) | :scattered(_) =>
+    :combination(_, _, _) | :scattered(_) | :withheld(_, _) =>
       public.combination_settled_by(doubt, cover.blocks) is not none
-    :suspected(_) => true  // It's only said that it might.
+    :suspected(_) | :suspected_withheld(_, _) => true  // It's only said that it might.
     // It's named for the line's other blanks, and the line may have gained one since.
     :blanks_in_row(_, _) | :blanks_in_column(_, _) => {
       line =
@@ -333,7 +353,7 @@ fn Planner.add_sensitive_leftovers(edit self) -> Bool {
   for sum in @leftovers.find(
     sum => sensitivity.risk_of(@census.returns_in(sum), @policy) is not none
   ) {
-    _ = @secrets.get_or_insert(sum, :leftover(sum.map(block => @census.blocks[block])))
+    _ = @secrets.get_or_insert(sum, :leftover(@census.named(sum)))
   }
 
   @secrets.size > count_before

@@ -91,7 +91,8 @@ test "an earlier figure that would give no change is the first to be hidden" {
 test "an earlier figure that gave no change isn't a blank, and a later table may show it" {
   filed = steady(2026) + steady(2027) + hotels(2026, "North", [50; 3]) + hotels(2027, "North", [75])
   earlier = islands.release([asking(january(2027))], filed)
-  expect islands.release([january(2026)], filed, Policy {}, earlier)[0].blank_count() == 0
+  expect islands.release([january(2026)], filed, Policy {}, earlier, [Policy {}])[0].blank_count()
+    == 0
 }
 
 test "a published figure that stricter thresholds make sensitive has no change" {
@@ -101,4 +102,52 @@ test "a published figure that stricter thresholds make sensitive has no change" 
   earlier = islands.release([january(2026)], filed)
   tables = islands.release([asking(january(2027))], filed, Policy { min_contributors: 4 }, earlier)
   expect picture(tables[0]) == ["East x", "West 0.0", "Total 9.1"]
+}
+
+// The rows of a table for 2026 that are blank, once 2027's changes are published.
+fn blank_after_changes(filed: [Return], first: Layout, later: Layout) -> List<Text> {
+  earlier = islands.release([asking(first)], filed)
+  table = islands.release([later], filed, Policy {}, earlier, [Policy {}])[0]
+  List
+    .filled_by(table.cells.size, i => i)
+    .filter(i => table.cells[i][0].blank is not none)
+    .map(i => table.frame.rows[i].label())
+}
+
+fn group(name: Name, members: List<Name>, subtotal: Bool = false) -> Group {
+  Group { name, members, subtotal }
+}
+
+// Only West is still there in 2027, so no other district has a change.
+fn with_west(filed: [Return]) -> List<Return> {
+  filed + hotels(2026, "West", [900; 3]) + hotels(2027, "West", [900; 3])
+}
+
+test "a sum of some withheld figures is protected just if it says too much" {
+  filed = with_west(
+    hotels(2026, "A", [1000])
+      + hotels(2026, "B", [10; 3])
+      + hotels(2026, "C", [200; 3])
+      + hotels(2026, "D", [300; 3])
+  )
+
+  // C and D together would leave A and B, and B and D would leave A and C.
+  telling = january(2026, [group("One", ["A", "B", "West"]), group("Two", ["C", "D"])])
+  expect blank_after_changes(filed, january(2027), telling) == ["One", "Two"]
+  harmless = january(2026, [group("One", ["A", "C", "West"]), group("Two", ["B", "D"])])
+  expect blank_after_changes(filed, january(2027), harmless).is_empty()
+}
+
+test "a row's withheld figures are protected whether or not a subtotal's go with them" {
+  filed = with_west(
+    hotels(2026, "A", [1000])
+      + hotels(2026, "B", [10, 10])
+      + hotels(2026, "C", [300, 300])
+      + hotels(2026, "D", [300, 300])
+      + hotels(2026, "E", [400; 3])
+  )
+
+  first = january(2027, [group("Sub", ["C", "D"], subtotal: true)])
+  later = january(2026, [group("One", ["A", "B", "West"]), group("Two", ["C", "D", "E"])])
+  expect blank_after_changes(filed, first, later) == ["One", "Two"]
 }

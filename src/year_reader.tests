@@ -1,5 +1,5 @@
 // The reader of reader.tests, who also works the year before's figures out from a table's changes.
-import random
+import random { Rng }
 import time { YearMonth }
 import ./algebra
 import ./compile { Cell, Table }
@@ -82,13 +82,14 @@ fn implied_by(
 }
 
 // Checks a release's changes, and returns the tables that they imply. `known` has all that readers
-// had before it, including what was implied.
+// had before it, including what was implied, under `policies`.
 pub fn check_changes(
   layouts: [Layout],
   tables: [Table],
   known: [Table],
   filed: [Return],
   policy: Policy,
+  policies: [Policy],
 ) -> List<Table> {
   (implied, wanted) = implied_by(layouts, tables, filed)
   expect publication.implied_by(tables) == implied.map(table => publication.public_table(table))
@@ -96,7 +97,7 @@ pub fn check_changes(
   reader.check_release(implied, known + tables, filed, policy)
 
   frames = implied.map(table => table.frame)
-  hidden = plain_planner.blanks_for(frames, known + tables, filed, policy, wanted)
+  hidden = plain_planner.blanks_for(frames, known + tables, filed, policy, policies, wanted)
   for table in tables {
     changes = table.comparison?.changes else continue
     expect changes == List.filled_by(table.cells.size, i => {
@@ -111,25 +112,43 @@ pub fn check_changes(
   implied
 }
 
-test "changes are exact, give nothing away, and are withheld just where a plain planner's are" (
-  seed: u64,
-) {
-  var rng = random.new(seed), published = List<Table>(), known = List<Table>()
-  var policy = islands.random_policy(edit rng)
-  filed = islands.two_years(edit rng, policy)
-  for _ in 0..3 {
+// Releases these in turn, sometimes under new thresholds.
+fn check_in_turn(edit rng: Rng, releases: [List<Layout>], filed: [Return], take policy: Policy) {
+  var published = List<Table>(), known = List<Table>(), policies = List<Policy>()
+  for layouts in releases {
     if rng.below(6) == 0 { policy = islands.random_policy(edit rng) }
-    layouts = islands.yearly_layouts(edit rng, filed)
-    tables = islands.release(layouts, filed, policy, published) catch refusal {
-      frame = islands.frames_for(layouts, filed)[refusal.spot.table]
-      reader.check_refusal(frame, refusal.spot, known, filed, policy)
+    frames = islands.frames_for(layouts, filed)
+    tables = islands.release(layouts, filed, policy, published, policies) catch refusal {
+      reader.check_refusal(frames[refusal.spot.table], refusal.spot, known, filed, policy)
       continue
     }
 
     reader.check_release(tables, known, filed, policy)
-    known += tables + check_changes(layouts, tables, known, filed, policy)
+    expect Set.of(reader.blanks_of(tables, filed))
+      == Set.of(plain_planner.blanks_for(frames, known, filed, policy, policies).keys())
+    implied = check_changes(layouts, tables, known, filed, policy, policies)
+    policies.grow_by(implied.size, policy)
+    known += tables + implied
     published += tables
   }
+}
+
+test "changes are exact, give nothing away, and are withheld just where a plain planner's are" (
+  seed: u64,
+) {
+  var rng = random.new(seed)
+  policy = islands.random_policy(edit rng)
+  filed = islands.two_years(edit rng, policy)
+  releases = List.filled_by(3, _ => islands.yearly_layouts(edit rng, filed))
+  check_in_turn(edit rng, releases, filed, policy)
+}
+
+test "the releases that follow withheld changes hide just what a plain planner does" (seed: u64) {
+  set_time_limit(2m)
+  var rng = random.new(seed)
+  policy = islands.random_policy(edit rng)
+  (filed, releases) = islands.withholding_island(edit rng, policy)
+  check_in_turn(edit rng, releases, filed, policy)
 }
 
 // What the plain planner hid these implied tables' figures for: each sensitive one, and each sum
@@ -140,10 +159,11 @@ fn protected_by(
   known: [Table],
   filed: [Return],
   policy: Policy,
+  policies: [Policy],
 ) -> List<List<Int>> {
   frames = implied.map(table => table.frame)
   var sums = List<List<Int>>()
-  for cell, hiding in plain_planner.blanks_for(frames, known, filed, policy, wanted) {
+  for cell, hiding in plain_planner.blanks_for(frames, known, filed, policy, policies, wanted) {
     if reader.says_too_much(cell, filed, policy) { sums.push(cell) }
     sums += hiding.remainders.map(left => left.counts)
   }
@@ -153,11 +173,12 @@ fn protected_by(
 
 fn check_withholding(seed: u64) {
   var rng = random.new(seed), published = List<Table>(), known = List<Table>()
-  var policy = islands.random_policy(edit rng), protected = List<List<Int>>()
+  var policy = islands.random_policy(edit rng), policies = List<Policy>()
+  var protected = List<List<Int>>()
   (filed, releases) = islands.withholding_island(edit rng, policy)
   for layouts in releases {
     if rng.below(6) == 0 { policy = islands.random_policy(edit rng) }
-    tables = islands.release(layouts, filed, policy, published) catch _ { continue }
+    tables = islands.release(layouts, filed, policy, published, policies) catch _ { continue }
     (implied, wanted) = implied_by(layouts, tables, filed)
 
     for zeros in [List<List<Int>>(), reader.shut_sums(filed)] {
@@ -168,7 +189,8 @@ fn check_withholding(seed: u64) {
       }
     }
 
-    protected += protected_by(implied, wanted, known + tables, filed, policy)
+    protected += protected_by(implied, wanted, known + tables, filed, policy, policies)
+    policies.grow_by(implied.size, policy)
     known += tables + implied
     published += tables
   }

@@ -1,0 +1,203 @@
+// Finds the sums that the figures behind published changes were withheld to protect.
+//
+// Nothing records which those were, and a figure that gave no change needn't protect anything. But
+// each is a line's sensitive figures and some of its other withheld ones. So this guards all such
+// sums that say too much. They can be chosen in too many ways to list, and each figure is searched
+// for one that it would give away.
+import ./census { Census, Sum }
+import ./lines { Line, Part }
+import ./outsider { Doubt, Outsider }
+import ./sensitivity { Policy }
+import ./suppression { Cover, EarlierTable }
+import ./survey { Name }
+import ./pairs
+import ./series
+
+// Cells that are always added together.
+type Piece = List<Sum>
+
+// The `core` says too much under the policy, and still does with any one of the `others`.
+data Guarded { policy: Policy, core: Piece, others: List<Piece> }
+
+pub type WithheldSums {
+  guarded: List<(Guarded, Name)> = [],        // each with its publication's title
+  block_of: Map<Piece, Size> = Map(),         // the block that the reader has for each piece
+  guarded_by: Map<Size, List<Size>> = Map(),  // for each of those, the positions that have it
+}
+
+// The reader has the earlier tables, and mustn't have any secrets yet.
+pub fn WithheldSums.new(
+  census: Census,
+  earlier: [EarlierTable],
+  policy: Policy,
+  edit reader: Outsider,
+) -> WithheldSums {
+  var found = Map<Guarded, Name>()
+  for table in earlier {
+    for each in guarded_in(table, census, policy) {
+      _ = found.get_or_insert(each, table.publication)
+    }
+  }
+
+  var sums = WithheldSums {}
+  for each, publication in found {
+    if reader.knows(blocks_in(each.core)) { continue }
+    others = each.others.filter(piece => not reader.knows(blocks_in(piece)))
+    for piece in others + [each.core] {
+      block = sums.block_of.get_or_insert_by(piece, () => {
+        reader.add_block(Map.of(blocks_in(piece), block => (block, outsider.Coefficient(1))))
+      })
+
+      sums.guarded_by.get_or_insert(block, []).push(sums.guarded.size)
+    }
+
+    sums.guarded.push((Guarded { ..each, others }, publication))
+  }
+
+  sums
+}
+
+pub fn WithheldSums.is_empty(self) -> Bool { @guarded.is_empty() }
+
+fn blocks_in(piece: Piece) -> Sum { piece.flat_map(sum => sum).sorted() }
+
+fn guarded_in(table: EarlierTable, census: Census, in_force: Policy) -> List<Guarded> {
+  policy = table.withheld_under else return []
+  grid = census.sums_in(table.frame)
+  var given = Set.of([Sum()]), sensitive = Set<Sum>()
+  for i, sums in grid {
+    for j, sum in sums {
+      if table.figures[i][j] is not none {
+        given.add(sum)
+      } else if census.is_sensitive([sum], policy) {
+        sensitive.add(sum)
+      }
+    }
+  }
+
+  // The planner already protects those that are still sensitive.
+  loosened = sensitive.keys().filter(sum => not census.is_sensitive([sum], in_force))
+  loosened.map(sum => Guarded { policy, core: [sum], others: [] })
+    + lines.lines_of(table.table, table.frame, grid).flat_map(line => {
+      guarded_among(Withheld(line, given, sensitive), census, policy)
+    })
+}
+
+// A line's withheld figures. A subtotal that's fit to publish may yet be subtracted, and then its
+// members' figures go with it. So their sensitive ones are `optional`, and the others `needed`.
+data Withheld { needed: Piece = [], optional: List<Piece> = [], fit: List<Piece> = [] }
+
+fn Withheld.new(line: Line, given: Set<Sum>, sensitive: Set<Sum>) -> Withheld {
+  var found = Withheld {}
+  for Part { sum, members, .. } in line.parts {
+    if given.has(sum) { continue }
+    cells = if members.is_empty() { [sum] } else { members.map(member => member.sum) }
+    unfit = cells.filter(cell => sensitive.has(cell))
+    if sensitive.has(sum) {
+      found.needed += unfit
+    } else if not unfit.is_empty() {
+      found.optional.push(unfit)
+    }
+
+    for cell in cells {
+      if not given.has(cell) and not sensitive.has(cell) { found.fit.push([cell]) }
+    }
+  }
+
+  found
+}
+
+// A sum that says too much still does without the pieces that lack its largest hotel. So a core
+// needs only optional pieces that have a hotel in common, and that's usually just one.
+fn guarded_among(withheld: Withheld, census: Census, policy: Policy) -> List<Guarded> {
+  var choices: List<List<Piece>> = [[]]
+  for piece in withheld.optional {
+    choices += choices.map(chosen => chosen + [piece]).filter(more => share_a_hotel(more, census))
+  }
+
+  pieces = withheld.optional + withheld.fit
+  choices.filter_map(chosen => {
+    core = withheld.needed + chosen.flat_map(piece => piece)
+    if not lines.is_telling(core, census, policy) { return none }
+    others = pieces.filter(piece => {
+      not chosen.has(piece) and still_tells(core, piece, census, policy)
+    })
+
+    Guarded { policy, core, others }
+  })
+}
+
+fn still_tells(cells: Piece, more: Piece, census: Census, policy: Policy) -> Bool {
+  lines.is_telling(cells + more, census, policy)
+}
+
+fn share_a_hotel(pieces: [Piece], census: Census) -> Bool {
+  hotels = pieces.map(piece => sensitivity.contributors(census.returns_in(blocks_in(piece))))
+  pieces.size == 1 or hotels[0].any(hotel => hotels.all(there => there.has(hotel)))
+}
+
+// Looks for a guarded sum that the reader would have without this doubt. Any other combination of
+// its pieces counts too, if the core takes part.
+pub fn WithheldSums.settled_by(self, doubt: Doubt, reader: Outsider, census: Census) -> Cover? {
+  var touched = Set<Size>()
+  for block in reader.blocks_touched_by(doubt) {
+    touched.extend(@guarded_by.get(block) else continue)
+  }
+
+  for at in touched {
+    (guarded, publication) = @guarded[at]
+    match @search(guarded, doubt, reader, census) else continue {
+      :leak(blocks) => return Cover { secret: :withheld(publication, census.named(blocks)), blocks }
+      :suspects(blocks) => return Cover {
+        secret: :suspected_withheld(publication, census.named(blocks)),
+        blocks,
+      }
+    }
+  }
+
+  none
+}
+
+// Looks for a combination of the core and some of these others, which has the `assumed` cells.
+data Attempt { others: List<Piece>, assumed: Piece }
+
+fn WithheldSums.search(
+  self,
+  guarded: Guarded,
+  doubt: Doubt,
+  reader: Outsider,
+  census: Census,
+) -> pairs.Finding? {
+  Guarded { policy, core, others } = guarded
+  core_block = @block_of[core]
+  var pending: List<Attempt> = [Attempt { others, assumed: core }], tries = 0
+  while pending.pop() is some(attempt) {
+    tries += 1
+    if tries > series.max_tries { return :suspects(blocks_in(core)) }
+    blocks = attempt.others.map(piece => @block_of[piece])
+    found = reader.combination_settled_by(doubt, blocks + [core_block]) else continue
+    used = attempt.others.filter(piece => found.has(@block_of[piece]))
+    if found.has(core_block) {
+      more = used.flat_map(piece => piece)
+      if still_tells(core, more, census, policy) { return :leak(blocks_in(core + more)) }
+    } else if reader.combination_settled_by(reader.doubt_about([core_block]), blocks) is none {
+      continue
+    }
+
+    // What the reader knows may turn these pieces into others that do say too much, and those would
+    // lack one of these. Try each as the first that they lack.
+    var assumed = copy attempt.assumed
+    for piece in used {
+      if assumed.has(piece[0]) { continue }
+      without = attempt.others.filter(other => {
+        other != piece and (assumed.has(other[0]) or still_tells(assumed, other, census, policy))
+      })
+
+      pending.push(Attempt { others: without, assumed })
+      assumed += piece
+      if not lines.is_telling(assumed, census, policy) { break }
+    }
+  }
+
+  none
+}
