@@ -68,6 +68,8 @@
   protected. So does the sum of a line's sensitive ones, alone or with any of its other withheld figures,
   if that's unfit to publish, or is to a hotel that's alone in some of them. Any other combination of
   those figures counts too, if it has the sensitive ones.
+- So is what would be left of a group, if a table of the year before gave any one of its withheld
+  figures, or all of them.
 - Those figures and sums are judged under the thresholds of the release that withheld them. A sensitive
   figure is also judged under those in force. A sum that's already out refuses nothing, and no longer
   protects the larger sums that have it.

@@ -248,7 +248,8 @@ both in the compiler and through the server's routes:
   release or a later one. A change is withheld just where the plain planner would hide the earlier
   figure, if it offered first those whose cells are visible now.
 - What the withheld figures of a row, a column or a subtotal protect stays protected from later figures
-  and changes, even if the thresholds are loosened. The checks above don't look for it.
+  and changes, even if the thresholds are loosened. So does what a withheld change would leave of a
+  group. The checks above don't look for either.
 - A further blank's explanation is true: it names a secret that showing that cell would give away, or
   says that it would have before further cells were hidden.
 - A release is still safe if the planner runs out of tries for pairs of hotels. It then hides cells

@@ -7,8 +7,14 @@ import ./layout { Frame, Period }
 // blocks.
 data Figure { row: Size, column: Size, is_grouped: Bool, sum: Sum, open: Sum }
 
-// It `is_subtracted` once its figures, as they are now, have been taken from each group's.
-data Sheet { period: Period, figures: List<Figure>, is_subtracted: Bool = false }
+// It `is_subtracted` once its figures, as they are now, have been taken from each group's. An
+// implied table's `withheld` figures are fit to publish, and so may yet be shown.
+data Sheet {
+  period: Period,
+  figures: List<Figure>,
+  withheld: List<Figure>,
+  is_subtracted: Bool = false,
+}
 
 pub type Leftovers { is_shut: List<Bool>, grouped_periods: Set<Period>, sheets: List<Sheet> = [] }
 
@@ -21,24 +27,32 @@ pub fn Leftovers.new(census: Census, frames: [Frame]) -> Leftovers {
   Leftovers { is_shut, grouped_periods: Set.of(grouped.map(frame => frame.period)) }
 }
 
+pub type Standing = shown | withheld | hidden
+
+// Returns the table's number, unless it can leave nothing.
 pub fn Leftovers.add_table(
   edit self,
   frame: Frame,
   grid: [List<Sum>],
-  is_shown: fn(Size, Size) -> Bool,
-) {
-  if not @grouped_periods.has(frame.period) { return }
-  var figures = List<Figure>()
+  standing_of: fn(Size, Size) -> Standing,
+) -> Size? {
+  if not @grouped_periods.has(frame.period) { return none }
+  var figures = List<Figure>(), withheld = List<Figure>()
   for row, sums in grid {
     for column, sum in sums {
       open = sum.filter(block => not @is_shut[block])
-      if open.is_empty() or not is_shown(row, column) { continue }
+      if open.is_empty() { continue }
       is_grouped = frame.rows[row].is_group() or frame.columns[column].is_group()
-      figures.push(Figure { row, column, is_grouped, sum, open })
+      match standing_of(row, column) {
+        :shown => figures.push(Figure { row, column, is_grouped, sum, open })
+        :withheld => withheld.push(Figure { row, column, is_grouped, sum, open })
+        :hidden => {}
+      }
     }
   }
 
-  @sheets.push(Sheet { period: frame.period, figures })
+  @sheets.push(Sheet { period: frame.period, figures, withheld })
+  @sheets.size - 1
 }
 
 pub fn Leftovers.forget(edit self, is_hidden: fn(Sum) -> Bool) {
@@ -63,6 +77,32 @@ pub fn Leftovers.find(edit self, is_wanted: fn(Sum) -> Bool) -> List<Sum> {
   }
 
   for edit sheet in @sheets { sheet.is_subtracted = true }
+
+  found.keys()
+}
+
+// The leftovers that there would be if this table showed any one of its withheld figures, or all.
+pub fn Leftovers.behind_withheld(self, table: Size) -> List<Sum> {
+  sheet = @sheets[table]
+  if sheet.withheld.is_empty() { return [] }
+  var found = Set<Sum>(), own = Subtractor(sheet.figures, @is_shut.size)
+  var withheld = Subtractor(sheet.withheld, @is_shut.size)
+  for whole in @group_figures_beside(table) {
+    within = withheld.figures_within(whole).map(at => Set.of(sheet.withheld[at].open))
+    if within.is_empty() { continue }
+    choices = within + [Set.of(within.flat_map(blocks => blocks.keys()))]
+    for left in own.leftovers_of(whole) + [whole] {
+      for gone in choices { found.add(left.filter(block => not gone.has(block))) }
+    }
+  }
+
+  for at, other in @sheets {
+    if at == table or other.period != sheet.period { continue }
+    var subtractor = Subtractor(other.figures, @is_shut.size)
+    for figure in sheet.withheld {
+      if figure.is_grouped { found.extend(subtractor.leftovers_of(figure.open)) }
+    }
+  }
 
   found.keys()
 }
@@ -97,8 +137,7 @@ fn Subtractor.new(figures: [Figure], block_count: Size) -> Subtractor {
 // A row's figure and a column's may overlap, and then a reader can only subtract both if they can
 // add their common part back. So this also takes just the rows first, and just the columns first.
 fn Subtractor.leftovers_of(edit self, whole: Sum) -> List<Sum> {
-  @mark(whole, true)
-  within = whole.flat_map(block => @starting_at[block]).filter(at => @has_all_of(at))
+  within = @figures_within(whole)
 
   // A total or a subtotal comes after its parts, so each of these has it before them.
   rows_first = within.sorted_by(at => (-@figures[at].column, -@figures[at].row))
@@ -110,6 +149,13 @@ fn Subtractor.leftovers_of(edit self, whole: Sum) -> List<Sum> {
   found.push_unique(@subtract(whole, columns_first, may_overlap: false))
   @mark(whole, false)
   found.filter(left => 0 < left.size < whole.size)
+}
+
+fn Subtractor.figures_within(edit self, whole: Sum) -> List<Size> {
+  @mark(whole, true)
+  within = whole.flat_map(block => @starting_at[block]).filter(at => @has_all_of(at))
+  @mark(whole, false)
+  within
 }
 
 fn Subtractor.subtract(edit self, whole: Sum, order: [Size], may_overlap: Bool) -> Sum {

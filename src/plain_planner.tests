@@ -13,7 +13,7 @@ import ./survey { Return }
 pub data Hiding { known: List<List<Int>> = [], remainders: List<Remainder> = [] }
 
 // What's left of a line's total or of a group's figure. Only a plain row's or column's has a name.
-pub data Remainder { name: Secret?, counts: List<Int>, is_of_line: Bool }
+pub data Remainder { name: Secret?, counts: List<Int> }
 
 // Returns the `counts` of each cell that has to be hidden. Those that are `wanted` are offered
 // first. `policies` has the thresholds of each earlier table that's implied.
@@ -70,11 +70,7 @@ pub fn blanks_for(
         line.cells.filter(cell => hidden.has(cell)).map(counts => Seen { counts, figure: none })
       if not hidden.has(line.cells[line.cells.size - 1])
           and reader.is_telling(blanks, filed, policy) {
-        remainders.add(Remainder {
-          name: line.name,
-          counts: added(blanks, filed),
-          is_of_line: true,
-        })
+        remainders.add(Remainder { name: line.name, counts: added(blanks, filed) })
       }
     }
 
@@ -83,9 +79,7 @@ pub fn blanks_for(
       if table < earlier.size { shown_earlier[table].has(cell) } else { not hidden.has(cell) }
     }, filed, policy)
 
-    for counts in leftovers {
-      remainders.add(Remainder { name: none, counts, is_of_line: false })
-    }
+    for counts in leftovers { remainders.add(Remainder { name: none, counts }) }
 
     if remainders.size > count_before { continue }
     if guarded is not none { return hidden }

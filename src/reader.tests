@@ -350,6 +350,63 @@ pub fn sensitive_leftovers(
   filed: [Return],
   policy: Policy,
 ) -> List<List<Int>> {
+  shown = cells_where(frames, is_shown, filed)
+  var found = List<Set<Int>>()
+  for whole in shown.filter(cell => cell.is_grouped) {
+    for table, frame in frames {
+      if table == whole.table or frame.period != frames[whole.table].period { continue }
+      found += leftovers_of(whole, shown.filter(cell => cell.table == table))
+    }
+  }
+
+  found.map(left => counts_of(left, filed)).filter(counts => says_too_much(counts, filed, policy))
+}
+
+// The same, if one implied table showed any one of its withheld figures that's fit to publish, or
+// all of them. Those that the reader can work out count as shown.
+fn withheld_leftovers(tables: [Table], policies: [Policy], filed: [Return]) -> List<List<Int>> {
+  (frames, given) = (tables.map(table => table.frame), shown_in(tables, filed))
+  implied = List.filled_by(tables.size, at => at).filter(at => frames[at].is_implied)
+  known = algebra.echelon(known_from(cells_of(tables, filed)) + shut_sums(filed))
+  fit = cells_where(frames, (table, counts) => {
+    given[table].has(counts)
+      or (implied.find(table) is some(at) and not says_too_much(counts, filed, policies[at]))
+  }, filed)
+
+  shown = fit.filter(cell => algebra.follows_from(known, counts_of(cell.held, filed)))
+  var sums = List<List<Int>>()
+  for at, table in implied {
+    withheld = fit.filter(cell => cell.table == table and not shown.has(cell))
+    var found = List<Set<Int>>()
+    for other, frame in frames {
+      if other == table or frame.period != frames[table].period { continue }
+      theirs = shown.filter(cell => cell.table == other)
+      for whole in withheld.filter(cell => cell.is_grouped) { found += leftovers_of(whole, theirs) }
+
+      for whole in theirs.filter(cell => cell.is_grouped) {
+        within = withheld.map(cell => cell.held).filter(held => whole.held.has_all(held))
+        if within.is_empty() { continue }
+        for left in leftovers_of(whole, shown.filter(cell => cell.table == table)) + [whole.held] {
+          for gone in within + [Set.of(within.flat_map(held => held.keys()))] {
+            found.push(left.difference(gone))
+          }
+        }
+      }
+    }
+
+    sums += found
+      .map(left => counts_of(left, filed))
+      .filter(counts => says_too_much(counts, filed, policies[at]))
+  }
+
+  sums
+}
+
+fn cells_where(
+  frames: [Frame],
+  is_kept: fn(Int, List<Int>) -> Bool,
+  filed: [Return],
+) -> List<Shown> {
   shut = shut_sums(filed)
   is_open = List.filled_by(filed.size, at => not shut.any(sum => sum[at] == 1))
   var shown = List<Shown>()
@@ -357,7 +414,7 @@ pub fn sensitive_leftovers(
     for i, row in rows {
       for j, column in columns {
         counts = counts_in(period, row, column, filed)
-        if not is_shown(table, counts) { continue }
+        if not is_kept(table, counts) { continue }
         is_grouped = not (members_of(row) + members_of(column)).is_empty()
         held =
           Set.of(List.filled_by(filed.size, at => at).filter(at => counts[at] == 1 and is_open[at]))
@@ -366,20 +423,20 @@ pub fn sensitive_leftovers(
     }
   }
 
-  var found = List<Set<Int>>()
-  for whole in shown.filter(cell => cell.is_grouped) {
-    for table, frame in frames {
-      if table == whole.table or frame.period != frames[whole.table].period { continue }
-      within = shown.filter(cell => cell.table == table and whole.held.has_all(cell.held))
-      found.push(whole.held.difference(Set.of(within.flat_map(cell => cell.held.keys()))))
-      found.push(less_each(whole.held, within.sorted_by(cell => (cell.i, cell.j)).reversed()))
-      found.push(less_each(whole.held, within.sorted_by(cell => (cell.j, cell.i)).reversed()))
-    }
-  }
+  shown
+}
 
-  found
-    .map(left => List.filled_by(filed.size, at => if left.has(at) { 1 } else { 0 }))
-    .filter(counts => says_too_much(counts, filed, policy))
+fn leftovers_of(whole: Shown, cells: [Shown]) -> List<Set<Int>> {
+  within = cells.filter(cell => whole.held.has_all(cell.held))
+  [
+    whole.held.difference(Set.of(within.flat_map(cell => cell.held.keys()))),
+    less_each(whole.held, within.sorted_by(cell => (cell.i, cell.j)).reversed()),
+    less_each(whole.held, within.sorted_by(cell => (cell.j, cell.i)).reversed()),
+  ]
+}
+
+fn counts_of(held: Set<Int>, filed: [Return]) -> List<Int> {
+  List.filled_by(filed.size, at => if held.has(at) { 1 } else { 0 })
 }
 
 // A visible cell, and the positions of the returns that it holds.
@@ -405,7 +462,8 @@ pub fn total_of(cells: [List<Int>], filed: [Return]) -> List<Int> {
 // What the withheld figures of the implied tables among these protect. `policies` has the
 // thresholds of each, in order.
 pub fn guarded_in(tables: [Table], policies: [Policy], filed: [Return]) -> List<Guarded> {
-  var found = Set<Guarded>()
+  var found = Set.of(withheld_leftovers(tables, policies, filed)
+    .map(left => Guarded { core: [left], others: [] }))
   for at, table in tables.filter(table => table.frame.is_implied) {
     (policy, given) = (policies[at], shown_in([table], filed)[0])
     withheld = Set.of(cells_of([table], filed).map(cell => cell.counts))

@@ -148,7 +148,7 @@ type Planner {
 
 fn Planner.add_table(edit self, table: Size, frame: Frame, wanted: Set<Spot>) {
   grid = @census.sums_in(frame)
-  @leftovers.add_table(frame, grid, (_, _) => true)
+  _ = @leftovers.add_table(frame, grid, (_, _) => :shown)
   for i, row in frame.rows {
     for j, column in frame.columns {
       spot = Spot { table, row, column }
@@ -174,7 +174,12 @@ fn Planner.add_figure(edit self, sum: Sum, take spot: Spot) {
 // The reader has its figures, and still mustn't find its blanks.
 fn Planner.add_earlier_table(edit self, earlier: EarlierTable, edit reader: Outsider) {
   grid = @census.sums_in(earlier.frame)
-  @leftovers.add_table(earlier.frame, grid, (i, j) => earlier.figures[i][j] is not none)
+  _ = @leftovers.add_table(earlier.frame, grid, (i, j) => if earlier.figures[i][j] is none {
+    :hidden
+  } else {
+    :shown
+  })
+
   for i, row in earlier.frame.rows {
     for j, column in earlier.frame.columns {
       if earlier.figures[i][j] is not none {

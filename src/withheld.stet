@@ -1,10 +1,11 @@
 // Finds the sums that the figures behind published changes were withheld to protect.
 //
 // Nothing records which those were, and a figure that gave no change needn't protect anything. But
-// each is a line's sensitive figures and some of its other withheld ones. So this guards all such
-// sums that say too much. They can be chosen in too many ways to list, and each figure is searched
-// for one that it would give away.
+// each is a line's sensitive figures and some of its other withheld ones, or else what a withheld
+// figure would leave of a group. So this guards all such sums that say too much. They can be chosen
+// in too many ways to list, and each figure is searched for one that it would give away.
 import ./census { Census, Sum }
+import ./leftovers { Leftovers }
 import ./lines { Line, Part }
 import ./outsider { Doubt, Outsider }
 import ./sensitivity { Policy }
@@ -37,6 +38,10 @@ pub fn WithheldSums.new(
     for each in guarded_in(table, census, policy) {
       _ = found.get_or_insert(each, table.publication)
     }
+  }
+
+  for (each, publication) in guarded_leftovers(census, earlier, reader) {
+    _ = found.get_or_insert(each, publication)
   }
 
   var sums = WithheldSums {}
@@ -81,6 +86,36 @@ fn guarded_in(table: EarlierTable, census: Census, in_force: Policy) -> List<Gua
     + lines.lines_of(table.table, table.frame, grid).flat_map(line => {
       guarded_among(Withheld(line, given, sensitive), census, policy)
     })
+}
+
+fn guarded_leftovers(
+  census: Census,
+  earlier: [EarlierTable],
+  reader: Outsider,
+) -> List<(Guarded, Name)> {
+  periods = Set.of(earlier.filter(table => table.frame.is_implied).map(table => table.frame.period))
+  tables = earlier.filter(table => periods.has(table.frame.period))
+  var leftovers = Leftovers(census, tables.map(table => table.frame))
+  numbers = tables.map(table => {
+    grid = census.sums_in(table.frame)
+    leftovers.add_table(table.frame, grid, (i, j) => {
+      if table.figures[i][j] is not none { return :shown }
+      policy = table.withheld_under else return :hidden
+      if census.is_sensitive([grid[i][j]], policy) { return :hidden }
+      if reader.knows(grid[i][j]) { :shown } else { :withheld }
+    })
+  })
+
+  var found = List<(Guarded, Name)>()
+  for at, table in tables {
+    (some(number), some(policy)) = (numbers[at], table.withheld_under) else continue
+    for sum in leftovers.behind_withheld(number) {
+      if not census.is_sensitive([sum], policy) { continue }
+      found.push((Guarded { policy, core: [sum], others: [] }, table.publication))
+    }
+  }
+
+  found
 }
 
 // A line's withheld figures. A subtotal that's fit to publish may yet be subtracted, and then its
