@@ -151,3 +151,14 @@ test "a row's withheld figures are protected whether or not a subtotal's go with
   later = january(2026, [group("One", ["A", "B", "West"]), group("Two", ["C", "D", "E"])])
   expect blank_after_changes(filed, first, later) == ["One", "Two"]
 }
+
+test "what's left of a published group is protected, though stricter thresholds would hide that" {
+  filed = hotels(2026, "East", [500])
+    + hotels(2026, "South", [100, 100])
+    + [time.Year(2026), 2027].flat_map(year => hotels(year, "North", [100; 3]))
+  coast = january(2026, [group("Coast", ["East", "North", "South"])])
+  earlier = islands.release([coast], filed)
+  tables =
+    islands.release([asking(january(2027))], filed, Policy { max_share_percent: 40 }, earlier)
+  expect picture(tables[0]) == ["North x", "Total x"]
+}
