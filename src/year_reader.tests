@@ -9,7 +9,7 @@ import ./percent { Change }
 import ./plain_planner
 import ./reader { Seen, counts_in, nights }
 import ./sensitivity { Policy }
-import ./survey { Return }
+import ./survey { Block, Nights, Return }
 import ./publication
 
 fn month_before(month: YearMonth) -> YearMonth { month.plus_months(-12) else panic("it's recent") }
@@ -149,6 +149,26 @@ test "the releases that follow withheld changes hide just what a plain planner d
   policy = islands.random_policy(edit rng)
   (filed, releases) = islands.withholding_island(edit rng, policy)
   check_in_turn(edit rng, releases, filed, policy)
+}
+
+test "changes give nothing away when the groups before them had looser thresholds" (seed: u64) {
+  var rng = random.new(seed)
+  (others, releases) = islands.withholding_island(edit rng, Policy {})
+
+  // One hotel has half of the island's guests.
+  block = Block { month: islands.month(1), district: "East", class: "Budget" }
+  half = others.filter(each => each.block.month.year == 2026).sum(each => each.nights)
+  filed = others + [Return { hotel: "large", block, nights: Nights(half) }]
+  asked = releases[0].map(layout => Layout { ..layout, row_groups: [], column_groups: [] })
+  grouped = asked.map(layout => {
+    before = Layout { ..layout, period: period_before(layout.period), year_on_year: false }
+    islands.with_groups(edit rng, before, filed)
+  })
+
+  earlier = islands.release(grouped, filed, Policy { max_share_percent: 99 })
+  policy = Policy { max_share_percent: 34 }
+  tables = islands.release(asked, filed, policy, earlier)
+  _ = check_changes(asked, tables, earlier, filed, policy, [])
 }
 
 // What the plain planner hid these implied tables' figures for: each sensitive one, and each sum
