@@ -5,7 +5,7 @@ import ./layout { Frame, Period }
 
 // A visible cell. A place that had no guests changes no figure, so `open` has just its other
 // blocks.
-data Figure { row: Size, column: Size, is_grouped: Bool, sum: Sum, open: Sum }
+data Figure { row: Size, column: Size, is_grouped: Bool, is_offered: Bool, sum: Sum, open: Sum }
 
 // It `is_subtracted` once its figures, as they are now, have been taken from each group's. An
 // implied table's `withheld` figures are fit to publish, and so may yet be shown.
@@ -27,7 +27,8 @@ pub fn Leftovers.new(census: Census, frames: [Frame]) -> Leftovers {
   Leftovers { is_shut, grouped_periods: Set.of(grouped.map(frame => frame.period)) }
 }
 
-pub type Standing = shown | withheld | hidden
+// An `offered` figure may yet be hidden, and a `shown` one never is, even if it's sensitive now.
+pub type Standing = offered | shown | withheld | hidden
 
 // Returns the table's number, unless it can leave nothing.
 pub fn Leftovers.add_table(
@@ -41,13 +42,11 @@ pub fn Leftovers.add_table(
   for row, sums in grid {
     for column, sum in sums {
       open = sum.filter(block => not @is_shut[block])
-      if open.is_empty() { continue }
+      standing = standing_of(row, column)
+      if open.is_empty() or standing is :hidden { continue }
       is_grouped = frame.rows[row].is_group() or frame.columns[column].is_group()
-      match standing_of(row, column) {
-        :shown => figures.push(Figure { row, column, is_grouped, sum, open })
-        :withheld => withheld.push(Figure { row, column, is_grouped, sum, open })
-        :hidden => {}
-      }
+      figure = Figure { row, column, is_grouped, is_offered: standing is :offered, sum, open }
+      if standing is :withheld { withheld.push(figure) } else { figures.push(figure) }
     }
   }
 
@@ -58,7 +57,7 @@ pub fn Leftovers.add_table(
 pub fn Leftovers.forget(edit self, is_hidden: fn(Sum) -> Bool) {
   for edit sheet in @sheets {
     count_before = sheet.figures.size
-    sheet.figures.retain(figure => not is_hidden(figure.sum))
+    sheet.figures.retain(figure => not (figure.is_offered and is_hidden(figure.sum)))
     if sheet.figures.size < count_before { sheet.is_subtracted = false }
   }
 }

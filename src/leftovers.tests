@@ -29,9 +29,9 @@ fn left_by(shown: [(Int, Int)], other_period: Period = period) -> List<Sum> {
     grouped_periods: Set.of([period, other_period]),
   }
 
-  _ = found.add_table(grouped, [[[0, 1, 2, 3, 4, 5]]], (_, _) => :shown)
+  _ = found.add_table(grouped, [[[0, 1, 2, 3, 4, 5]]], (_, _) => :offered)
   _ = found.add_table(plain, plain_grid(), (i, j) => if shown.has((i, j)) {
-    :shown
+    :offered
   } else {
     :hidden
   })

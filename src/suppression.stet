@@ -148,7 +148,7 @@ type Planner {
 
 fn Planner.add_table(edit self, table: Size, frame: Frame, wanted: Set<Spot>) {
   grid = @census.sums_in(frame)
-  _ = @leftovers.add_table(frame, grid, (_, _) => :shown)
+  _ = @leftovers.add_table(frame, grid, (_, _) => :offered)
   for i, row in frame.rows {
     for j, column in frame.columns {
       spot = Spot { table, row, column }
