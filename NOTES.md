@@ -71,8 +71,8 @@
 - So is what would be left of a group, if a table of the year before gave any one of its withheld
   figures, or all of them.
 - Those figures and sums are judged under the thresholds of the release that withheld them. A sensitive
-  figure is also judged under those in force. A sum that's already out refuses nothing, and no longer
-  protects the larger sums that have it.
+  figure is also judged under those in force. A sum that's already out refuses nothing, and the others
+  are still protected.
 - The months that a table is compared with count as its release's own for being outdated, for who
   hasn't filed, and for being closed on approval, even if they were never published or every change
   is null.

@@ -84,14 +84,16 @@ pub fn Leftovers.find(edit self, is_wanted: fn(Sum) -> Bool) -> List<Sum> {
 pub fn Leftovers.behind_withheld(self, table: Size) -> List<Sum> {
   sheet = @sheets[table]
   if sheet.withheld.is_empty() { return [] }
-  var found = Set<Sum>(), own = Subtractor(sheet.figures, @is_shut.size)
-  var withheld = Subtractor(sheet.withheld, @is_shut.size)
+  figures = sheet.figures + sheet.withheld
+  var found = Set<Sum>(), own = Subtractor(figures, @is_shut.size)
   for whole in @group_figures_beside(table) {
-    within = withheld.figures_within(whole).map(at => Set.of(sheet.withheld[at].open))
-    if within.is_empty() { continue }
-    choices = within + [Set.of(within.flat_map(blocks => blocks.keys()))]
-    for left in own.leftovers_of(whole) + [whole] {
-      for gone in choices { found.add(left.filter(block => not gone.has(block))) }
+    within = own.figures_within(whole)
+    withheld = within.filter(at => at >= sheet.figures.size)
+    if withheld.size > 1 { found.extend(own.leftovers_after(whole, within)) }
+    for one in withheld {
+      found.extend(
+        own.leftovers_after(whole, within.filter(at => at < sheet.figures.size or at == one))
+      )
     }
   }
 
@@ -133,11 +135,14 @@ fn Subtractor.new(figures: [Figure], block_count: Size) -> Subtractor {
   Subtractor { figures, starting_at, is_left: List.filled(block_count, false) }
 }
 
-// A row's figure and a column's may overlap, and then a reader can only subtract both if they can
-// add their common part back. So this also takes just the rows first, and just the columns first.
 fn Subtractor.leftovers_of(edit self, whole: Sum) -> List<Sum> {
   within = @figures_within(whole)
+  @leftovers_after(whole, within)
+}
 
+// A row's figure and a column's may overlap, and then a reader can only subtract both if they can
+// add their common part back. So this also takes just the rows first, and just the columns first.
+fn Subtractor.leftovers_after(edit self, whole: Sum, within: [Size]) -> List<Sum> {
   // A total or a subtotal comes after its parts, so each of these has it before them.
   rows_first = within.sorted_by(at => (-@figures[at].column, -@figures[at].row))
   columns_first = within.sorted_by(at => (-@figures[at].row, -@figures[at].column))

@@ -13,7 +13,7 @@ import ./survey { Return }
 pub data Hiding { known: List<List<Int>> = [], remainders: List<Remainder> = [] }
 
 // What's left of a line's total or of a group's figure. Only a plain row's or column's has a name.
-pub data Remainder { name: Secret?, counts: List<Int> }
+pub data Remainder { name: Secret?, counts: List<Int>, is_of_group: Bool = false }
 
 // Returns the `counts` of each cell that has to be hidden. Those that are `wanted` are offered
 // first. `policies` has the thresholds of each earlier table that's implied.
@@ -79,7 +79,9 @@ pub fn blanks_for(
       if table < earlier.size { shown_earlier[table].has(cell) } else { not hidden.has(cell) }
     }, filed, policy)
 
-    for counts in leftovers { remainders.add(Remainder { name: none, counts }) }
+    for counts in leftovers {
+      remainders.add(Remainder { name: none, counts, is_of_group: true })
+    }
 
     if remainders.size > count_before { continue }
     if guarded is not none { return hidden }
@@ -87,8 +89,9 @@ pub fn blanks_for(
   }
 }
 
-fn gives_away(cell: [Int], guarded: Guarded, known: List<List<Int>>, filed: [Return]) -> Bool {
-  algebra.adds(algebra.echelon(known + guarded.others), cell, reader.total_of(guarded.core, filed))
+fn gives_away(cell: List<Int>, guarded: Guarded, known: List<List<Int>>, filed: [Return]) -> Bool {
+  (core, given) = (reader.total_of(guarded.core, filed), known + guarded.others)
+  algebra.can_derive(given + [core], cell) and algebra.can_derive(given + [cell], core)
 }
 
 fn cells_in(frame: Frame, filed: [Return]) -> List<List<Int>> {

@@ -384,12 +384,10 @@ fn withheld_leftovers(tables: [Table], policies: [Policy], filed: [Return]) -> L
       for whole in withheld.filter(cell => cell.is_grouped) { found += leftovers_of(whole, theirs) }
 
       for whole in theirs.filter(cell => cell.is_grouped) {
-        within = withheld.map(cell => cell.held).filter(held => whole.held.has_all(held))
+        within = withheld.filter(cell => not cell.held.is_empty() and whole.held.has_all(cell.held))
         if within.is_empty() { continue }
-        for left in leftovers_of(whole, shown.filter(cell => cell.table == table)) + [whole.held] {
-          for gone in within + [Set.of(within.flat_map(held => held.keys()))] {
-            found.push(left.difference(gone))
-          }
+        for more in within.map(cell => List.filled(1, cell)) + [within] {
+          found += leftovers_of(whole, shown.filter(cell => cell.table == table) + more)
         }
       }
     }
@@ -451,8 +449,8 @@ fn less_each(take left: Set<Int>, cells: [Shown]) -> Set<Int> {
   left
 }
 
-// Cells of an implied table, whose sum says too much. A reader mustn't get the `core`, even if
-// they're given the `others`.
+// Cells of an implied table, whose sum says too much. A reader mustn't gain any combination of
+// the `others` and the `core`'s sum that has the core.
 pub data Guarded { core: List<List<Int>>, others: List<List<Int>> }
 
 pub fn total_of(cells: [List<Int>], filed: [Return]) -> List<Int> {

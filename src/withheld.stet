@@ -46,8 +46,8 @@ pub fn WithheldSums.new(
 
   var sums = WithheldSums {}
   for each, publication in found {
-    if reader.knows(blocks_in(each.core)) { continue }
-    others = each.others.filter(piece => not reader.knows(blocks_in(piece)))
+    others = each.others.filter(piece => not is_out(blocks_in(piece), reader))
+    if others.is_empty() and is_out(blocks_in(each.core), reader) { continue }
     for piece in others + [each.core] {
       block = sums.block_of.get_or_insert_by(piece, () => {
         reader.add_block(Map.of(blocks_in(piece), block => (block, outsider.Coefficient(1))))
@@ -65,6 +65,12 @@ pub fn WithheldSums.new(
 pub fn WithheldSums.is_empty(self) -> Bool { @guarded.is_empty() }
 
 fn blocks_in(piece: Piece) -> Sum { piece.flat_map(sum => sum).sorted() }
+
+// Whether the reader has this sum, counting the places that had no guests as 0.
+fn is_out(sum: [Size], reader: Outsider) -> Bool {
+  doubt = reader.doubt_about(sum)
+  doubt.is_empty() or reader.is_all_shut(doubt)
+}
 
 fn guarded_in(table: EarlierTable, census: Census, in_force: Policy) -> List<Guarded> {
   policy = table.withheld_under else return []
@@ -102,7 +108,7 @@ fn guarded_leftovers(
       if table.figures[i][j] is not none { return :shown }
       policy = table.withheld_under else return :hidden
       if census.is_sensitive([grid[i][j]], policy) { return :hidden }
-      if reader.knows(grid[i][j]) { :shown } else { :withheld }
+      if is_out(grid[i][j], reader) { :shown } else { :withheld }
     })
   })
 
@@ -210,14 +216,16 @@ fn WithheldSums.search(
     tries += 1
     if tries > series.max_tries { return :suspects(blocks_in(core)) }
     blocks = attempt.others.map(piece => @block_of[piece])
-    found = reader.combination_settled_by(doubt, blocks + [core_block]) else continue
-    used = attempt.others.filter(piece => found.has(@block_of[piece]))
-    if found.has(core_block) {
-      more = used.flat_map(piece => piece)
-      if still_tells(core, more, census, policy) { return :leak(blocks_in(core + more)) }
-    } else if reader.combination_settled_by(reader.doubt_about([core_block]), blocks) is none {
-      continue
+    var found = reader.combination_settled_by(doubt, blocks + [core_block]) else continue
+
+    // A new combination of the others can be added to one that's out, and that has the core.
+    if not found.has(core_block) and not is_out([core_block], reader) {
+      found += reader.combination_settled_by(reader.doubt_about([core_block]), blocks) else continue
     }
+
+    used = attempt.others.filter(piece => found.has(@block_of[piece]))
+    more = used.flat_map(piece => piece)
+    if still_tells(core, more, census, policy) { return :leak(blocks_in(core + more)) }
 
     // What the reader knows may turn these pieces into others that do say too much, and those would
     // lack one of these. Try each as the first that they lack.

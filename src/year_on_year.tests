@@ -162,3 +162,22 @@ test "what's left of a published group is protected, though stricter thresholds 
     islands.release([asking(january(2027))], filed, Policy { max_share_percent: 40 }, earlier)
   expect picture(tables[0]) == ["North x", "Total x"]
 }
+
+test "a sum of withheld figures that's already out excuses no larger one" {
+  filed = with_west(
+    hotels(2026, "A", [1000])
+      + hotels(2026, "B", [10, 10])
+      + hotels(2026, "C", [10; 3])
+      + hotels(2026, "D", [300; 3], class: "Villa")
+  )
+
+  // This gave A and B's sum, as looser thresholds or an earlier build might have.
+  loose = Policy { max_share_percent: 99 }
+  first = january(2026, [group("One", ["A", "B"]), group("Two", ["C", "D", "West"])])
+  var earlier = islands.release([first], filed, loose)
+  earlier += islands.release([asking(january(2027))], filed, Policy {}, earlier)
+
+  later = Layout { ..january(2026), rows: :class }
+  expect islands.release([later], filed, Policy {}, earlier, [Policy {}])[0].cells[0][0].blank
+    is some(:protects(:withheld(_, _)))
+}

@@ -6,7 +6,7 @@ import ./compile { Cell, Table }
 import ./islands
 import ./layout { Frame, Heading, Layout, Period }
 import ./percent { Change }
-import ./plain_planner
+import ./plain_planner { Remainder }
 import ./reader { Seen, counts_in, nights }
 import ./sensitivity { Policy }
 import ./survey { Block, Nights, Return }
@@ -171,8 +171,8 @@ test "changes give nothing away when the groups before them had looser threshold
   _ = check_changes(asked, tables, earlier, filed, policy, [])
 }
 
-// What the plain planner hid these implied tables' figures for: each sensitive one, and each sum
-// that it kept a line or a group from leaving.
+// What the plain planner hid these implied tables' figures for: each sensitive one, each sum that
+// it kept a line from leaving, and each that one withheld change would leave of a group.
 fn protected_by(
   implied: [Table],
   wanted: Set<List<Int>>,
@@ -182,10 +182,15 @@ fn protected_by(
   policies: [Policy],
 ) -> List<List<Int>> {
   frames = implied.map(table => table.frame)
+  public = reader.known_from(reader.cells_of(known + implied, filed))
   var sums = List<List<Int>>()
   for cell, hiding in plain_planner.blanks_for(frames, known, filed, policy, policies, wanted) {
     if reader.says_too_much(cell, filed, policy) { sums.push(cell) }
-    sums += hiding.remainders.map(left => left.counts)
+    for Remainder { counts, is_of_group, .. } in hiding.remainders {
+      if not is_of_group or (wanted.has(cell) and algebra.adds(public, cell, counts)) {
+        sums.push(counts)
+      }
+    }
   }
 
   sums
