@@ -181,3 +181,26 @@ test "a sum of withheld figures that's already out excuses no larger one" {
   expect islands.release([later], filed, Policy {}, earlier, [Policy {}])[0].cells[0][0].blank
     is some(:protects(:withheld(_, _)))
 }
+
+test "what the changes leave of a group is protected, though other figures would leave less" {
+  february = YearMonth { year: 2026, month: 2 }
+  filed = hotels(2026, "East", [1500, 50, 50])
+    + hotels(2026, "South", [30])
+    + (hotels(2026, "East", [20; 3]) + hotels(2026, "South", [10; 3])).map(each => {
+      Return { ..each, block: Block { ..each.block, month: february } }
+    })
+    + hotels(2027, "South", [10; 3]).flat_map(each => [1, 2].map(number => {
+      Return { ..each, block: Block { ..each.block, month: islands.a_year_on(month(number)) } }
+    }))
+
+  // That gives Rest's January, which is all that East's February and South's would leave of it.
+  period = Period { from: month(1), through: february }
+  rest = Layout { ..january(2026, [group("Rest", ["East", "South"])]), period }
+  earlier = islands.release([rest], filed, Policy { max_share_percent: 99 })
+
+  now = Period { from: islands.a_year_on(period.from), through: islands.a_year_on(period.through) }
+  table =
+    islands.release([asking(Layout { ..january(2027), period: now })], filed, Policy {}, earlier)[0]
+  changes = table.comparison?.changes else panic("it has changes")
+  expect changes[0][1] is none
+}
