@@ -15,15 +15,15 @@ pub data Hiding { known: List<List<Int>> = [], remainders: List<Remainder> = [] 
 // What's left of a line's total or of a group's figure. Only a plain row's or column's has a name.
 pub data Remainder { name: Secret?, counts: List<Int>, is_of_group: Bool = false }
 
-// Returns the `counts` of each cell that has to be hidden. Those that are `wanted` are offered
-// first. `policies` has the thresholds of each earlier table that's implied.
+// Returns the `counts` of each cell that has to be hidden. Each implied frame has `wanted` ones,
+// which are offered first. `policies` has the thresholds of each earlier table that's implied.
 pub fn blanks_for(
   frames: [Frame],
   earlier: [Table],
   filed: [Return],
   policy: Policy,
   policies: [Policy],
-  wanted: Set<List<Int>> = Set(),
+  wanted: [Set<List<Int>>] = [],
 ) -> Map<List<Int>, Hiding> {
   cells = Set.of(frames.flat_map(frame => cells_in(frame, filed))).keys()
   var hidden =
@@ -39,7 +39,11 @@ pub fn blanks_for(
   sparse = reader.sparse_groups(filed, policy.min_contributors)
   shut = reader.shut_sums(filed)
   largest_first = cells.sorted_by(cell => {
-    (not wanted.has(cell), -reader.nights(cell, filed), -block_count(cell, filed))
+    (
+      not wanted.any(chosen => chosen.has(cell)),
+      -reader.nights(cell, filed),
+      -block_count(cell, filed),
+    )
   })
 
   var remainders = Set<Remainder>(), guarded: List<Guarded>? = none
@@ -65,28 +69,45 @@ pub fn blanks_for(
     }
 
     count_before = remainders.size
-    for line in reader.lines_in(frames, filed, subtotal => hidden.has(subtotal)) {
-      blanks =
-        line.cells.filter(cell => hidden.has(cell)).map(counts => Seen { counts, figure: none })
-      if not hidden.has(line.cells[line.cells.size - 1])
-          and reader.is_telling(blanks, filed, policy) {
-        remainders.add(Remainder { name: line.name, counts: added(blanks, filed) })
+
+    // Readers get only the wanted figures of an implied table, and those may leave other sums.
+    for are_wanted in [false, true] {
+      if remainders.size > count_before or (are_wanted and wanted.is_empty()) { break }
+      lacking = Set.of(cells.filter(cell => {
+        hidden.has(cell) or (are_wanted and not wanted.any(chosen => chosen.has(cell)))
+      }))
+
+      remainders.extend(telling_remainders(frames, lacking, filed, policy))
+      if remainders.size > count_before { break }
+      leftovers = reader.sensitive_leftovers(all_frames, (table, cell) => {
+        if table < earlier.size { return shown_earlier[table].has(cell) }
+        not hidden.has(cell) and (not are_wanted or wanted[table - earlier.size].has(cell))
+      }, filed, policy)
+
+      for counts in leftovers {
+        remainders.add(Remainder { name: none, counts, is_of_group: true })
       }
-    }
-
-    if remainders.size > count_before { continue }
-    leftovers = reader.sensitive_leftovers(all_frames, (table, cell) => {
-      if table < earlier.size { shown_earlier[table].has(cell) } else { not hidden.has(cell) }
-    }, filed, policy)
-
-    for counts in leftovers {
-      remainders.add(Remainder { name: none, counts, is_of_group: true })
     }
 
     if remainders.size > count_before { continue }
     if guarded is not none { return hidden }
     guarded = reader.guarded_in(earlier, policies, filed)
   }
+}
+
+fn telling_remainders(
+  frames: [Frame],
+  lacking: Set<List<Int>>,
+  filed: [Return],
+  policy: Policy,
+) -> List<Remainder> {
+  reader.lines_in(frames, filed, subtotal => lacking.has(subtotal)).filter_map(line => {
+    if lacking.has(line.cells[line.cells.size - 1]) { return none }
+    blanks =
+      line.cells.filter(cell => lacking.has(cell)).map(counts => Seen { counts, figure: none })
+    if not reader.is_telling(blanks, filed, policy) { return none }
+    Remainder { name: line.name, counts: added(blanks, filed) }
+  })
 }
 
 fn gives_away(cell: List<Int>, guarded: Guarded, known: List<List<Int>>, filed: [Return]) -> Bool {

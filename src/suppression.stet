@@ -6,7 +6,7 @@
 import time { YearMonth }
 import ./census { Census, Sum }
 import ./layout { Frame, Heading, Period }
-import ./leftovers { Leftovers }
+import ./leftovers { Leftovers, Standing }
 import ./lines { Line, Part }
 import ./outsider { Doubt, Outsider }
 import ./pairs { Finding, PairBlocks }
@@ -47,6 +47,10 @@ pub data EarlierTable {
   withheld_under: Policy? = none,
 }
 
+fn EarlierTable.standing_at(self, i: Size, j: Size) -> Standing {
+  if @figures[i][j] is none { :hidden } else { :shown }
+}
+
 // This cell is sensitive, but can be worked out from earlier tables, so no blank would hide it.
 pub data AlreadyKnown { spot: Spot }
 
@@ -72,7 +76,13 @@ pub fn plan(
 ) -> Plan {
   census = Census(filed)
   all_frames = frames + earlier.map(table => table.frame)
-  var planner = Planner { leftovers: Leftovers(census, all_frames), census, policy }
+  var planner = Planner {
+    leftovers: Leftovers(census, all_frames),
+    wanted_leftovers: Leftovers(census, if wanted.is_empty() { [] } else { all_frames }),
+    census,
+    policy,
+  }
+
   for table, frame in frames { planner.add_table(table, frame, wanted) }
 
   var reader = Outsider(planner.census.blocks.size, planner.census.shut_blocks())
@@ -103,7 +113,8 @@ pub fn plan(
 
   loop {
     public = planner.cover_secrets(reader, search.take())
-    if planner.add_telling_remainders() or planner.add_sensitive_leftovers() { continue }
+    if planner.add_remainders(:every_figure) { continue }
+    if not wanted.is_empty() and planner.add_remainders(:wanted_figures) { continue }
 
     // This comes last, so that it alters no release that's safe without it.
     if not replace(edit has_sought_withheld, true) {
@@ -136,6 +147,7 @@ type Planner {
   census: Census,
   policy: Policy,
   leftovers: Leftovers,
+  wanted_leftovers: Leftovers,  // without the implied figures that would give no change
   lines: List<Line> = [],
   sensitive: Set<Sum> = Set(),
   candidates: Map<Sum, Int> = Map(),  // the other figures, and their guest nights
@@ -157,6 +169,14 @@ fn Planner.add_table(edit self, table: Size, frame: Frame, wanted: Set<Spot>) {
     }
   }
 
+  _ = @wanted_leftovers.add_table(frame, grid, (i, j) => {
+    if wanted.has(Spot { table, row: frame.rows[i], column: frame.columns[j] }) {
+      :offered
+    } else {
+      :hidden
+    }
+  })
+
   @lines += lines.lines_of(table, frame, grid)
 }
 
@@ -174,12 +194,8 @@ fn Planner.add_figure(edit self, sum: Sum, take spot: Spot) {
 // The reader has its figures, and still mustn't find its blanks.
 fn Planner.add_earlier_table(edit self, earlier: EarlierTable, edit reader: Outsider) {
   grid = @census.sums_in(earlier.frame)
-  _ = @leftovers.add_table(earlier.frame, grid, (i, j) => if earlier.figures[i][j] is none {
-    :hidden
-  } else {
-    :shown
-  })
-
+  _ = @leftovers.add_table(earlier.frame, grid, (i, j) => earlier.standing_at(i, j))
+  _ = @wanted_leftovers.add_table(earlier.frame, grid, (i, j) => earlier.standing_at(i, j))
   for i, row in earlier.frame.rows {
     for j, column in earlier.frame.columns {
       if earlier.figures[i][j] is not none {
@@ -235,7 +251,9 @@ fn Planner.secret_for(self, sum: Sum, is_sum: Bool = true) -> Secret {
   if is_sum { :series(district, class, months) } else { :combination(district, class, months) }
 }
 
-fn Planner.is_hidden(self, sum: Sum) -> Bool { @sensitive.has(sum) or @covers.has(sum) }
+fn Planner.is_hidden(self, sum: Sum, reading: Reading) -> Bool {
+  @sensitive.has(sum) or @covers.has(sum) or (reading is :wanted_figures and not @wanted.has(sum))
+}
 
 // Hides each candidate that would give this reader a new secret, or one that this search finds.
 // Returns the reader as they are once they have all the others.
@@ -318,7 +336,7 @@ fn Planner.holds(self, cover: Cover, sum: Sum, public: Outsider) -> Bool {
     :blanks_in_row(_, _) | :blanks_in_column(_, _) => {
       line =
         @lines.first_where(line => line.remainder == some(cover.secret)) else panic("it's a line's")
-      others = @blanks_among(line.parts).filter(part => part.sum != sum)
+      others = @blanks_among(line.parts, :every_figure).filter(part => part.sum != sum)
       others.flat_map(part => part.sum).sorted() == cover.blocks
         and public.is_settled_by(doubt, cover.blocks)
     }
@@ -332,15 +350,24 @@ fn Planner.holds(self, cover: Cover, sum: Sum, public: Outsider) -> Bool {
   }
 }
 
+// Which of the figures that aren't hidden a reader gets. An implied table gives just the wanted
+// ones. What those leave usually says less than what they'd all leave, but that may be out already.
+type Reading = every_figure | wanted_figures
+
+// Returns whether it found a new secret.
+fn Planner.add_remainders(edit self, reading: Reading) -> Bool {
+  @add_telling_remainders(reading) or @add_sensitive_leftovers(reading)
+}
+
 // A line with a visible total tells everyone what its blanks add up to. This makes a secret of each
 // such sum that says too much, and returns whether it found a new one.
-fn Planner.add_telling_remainders(edit self) -> Bool {
+fn Planner.add_telling_remainders(edit self, reading: Reading) -> Bool {
   count_before = @secrets.size
   for at in 0..@lines.size {
     line = @lines[at]
-    parts = @blanks_among(line.parts)
+    parts = @blanks_among(line.parts, reading)
     blanks = parts.map(part => part.sum)
-    if @is_hidden(line.total) or not @examined.add(blanks) { continue }
+    if @is_hidden(line.total, reading) or not @examined.add(blanks) { continue }
     if lines.is_telling(blanks, @census, @policy) {
       secret = line.remainder else :blanks_under(line.spot, parts.map(part => part.heading))
       _ = @secrets.get_or_insert(blanks.flat_map(sum => sum).sorted(), secret)
@@ -352,12 +379,11 @@ fn Planner.add_telling_remainders(edit self) -> Bool {
 
 // Makes a secret of what's left of a group's figure, if that's unfit to publish. Returns whether it
 // found a new one.
-fn Planner.add_sensitive_leftovers(edit self) -> Bool {
+fn Planner.add_sensitive_leftovers(edit self, reading: Reading) -> Bool {
   count_before = @secrets.size
-  @leftovers.forget(sum => @sensitive.has(sum) or @covers.has(sum))
-  for sum in @leftovers.find(
-    sum => sensitivity.risk_of(@census.returns_in(sum), @policy) is not none
-  ) {
+  edit leftovers = if reading is :wanted_figures { @wanted_leftovers } else { @leftovers }
+  leftovers.forget(sum => @sensitive.has(sum) or @covers.has(sum))
+  for sum in leftovers.find(sum => @census.is_sensitive([sum], @policy)) {
     _ = @secrets.get_or_insert(sum, :leftover(@census.named(sum)))
   }
 
@@ -366,12 +392,12 @@ fn Planner.add_sensitive_leftovers(edit self) -> Bool {
 
 // What's left of these parts after subtracting each visible one, and each visible member of the
 // rest.
-fn Planner.blanks_among(self, parts: [Part]) -> List<Part> {
-  parts.filter(part => @is_hidden(part.sum)).flat_map(part => {
+fn Planner.blanks_among(self, parts: [Part], reading: Reading) -> List<Part> {
+  parts.filter(part => @is_hidden(part.sum, reading)).flat_map(part => {
     if part.members.is_empty() {
       [part]
     } else {
-      part.members.filter(member => @is_hidden(member.sum))
+      part.members.filter(member => @is_hidden(member.sum, reading))
     }
   })
 }

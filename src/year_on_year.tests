@@ -186,7 +186,9 @@ test "what the changes leave of a group is protected, though other figures would
   february = YearMonth { year: 2026, month: 2 }
   filed = hotels(2026, "East", [1500, 50, 50])
     + hotels(2026, "South", [30])
-    + (hotels(2026, "East", [20; 3]) + hotels(2026, "South", [10; 3])).map(each => {
+    + (
+      hotels(2026, "East", [20; 3]) + hotels(2026, "South", [10; 3]) + hotels(2026, "West", [10; 3])
+    ).map(each => {
       Return { ..each, block: Block { ..each.block, month: february } }
     })
     + hotels(2027, "South", [10; 3]).flat_map(each => [1, 2].map(number => {
@@ -203,4 +205,17 @@ test "what the changes leave of a group is protected, though other figures would
     islands.release([asking(Layout { ..january(2027), period: now })], filed, Policy {}, earlier)[0]
   changes = table.comparison?.changes else panic("it has changes")
   expect changes[0][1] is none
+}
+
+test "so is what they leave of a line's total" {
+  filed = with_west(
+    hotels(2026, "A", [1000], class: "Villa")
+      + hotels(2026, "B", [10, 10], class: "Villa")
+      + hotels(2026, "C", [10; 3])
+  )
+
+  // That gives A and B's sum. West's change would give theirs with C, which has no heading now.
+  classes = Layout { ..january(2026), rows: :class }
+  earlier = islands.release([classes], filed, Policy { max_share_percent: 99 })
+  expect changes_in_2027(filed, earlier) == ["West x", "Total -28.0"]
 }

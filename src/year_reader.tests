@@ -65,17 +65,20 @@ fn implied_by(
   layouts: [Layout],
   tables: [Table],
   filed: [Return],
-) -> (List<Table>, Set<List<Int>>) {
-  var implied = List<Table>(), wanted = Set<List<Int>>()
+) -> (List<Table>, List<Set<List<Int>>>) {
+  var implied = List<Table>(), wanted = List<Set<List<Int>>>()
   for at, table in tables {
     expect (table.comparison is not none) == layouts[at].year_on_year
     if not layouts[at].year_on_year { continue }
     implied.push(worked_out(layouts[at], table, filed))
+    var visible = Set<List<Int>>()
     for i, row in table.cells {
       for j, cell in row {
-        if cell.blank is none { wanted.add(counts_before(table.frame, i, j, filed)) }
+        if cell.blank is none { visible.add(counts_before(table.frame, i, j, filed)) }
       }
     }
+
+    wanted.push(visible)
   }
 
   (implied, wanted)
@@ -175,7 +178,7 @@ test "changes give nothing away when the groups before them had looser threshold
 // it kept a line from leaving, and each that one withheld change would leave of a group.
 fn protected_by(
   implied: [Table],
-  wanted: Set<List<Int>>,
+  wanted: [Set<List<Int>>],
   known: [Table],
   filed: [Return],
   policy: Policy,
@@ -187,7 +190,8 @@ fn protected_by(
   for cell, hiding in plain_planner.blanks_for(frames, known, filed, policy, policies, wanted) {
     if reader.says_too_much(cell, filed, policy) { sums.push(cell) }
     for Remainder { counts, is_of_group, .. } in hiding.remainders {
-      if not is_of_group or (wanted.has(cell) and algebra.adds(public, cell, counts)) {
+      if not is_of_group
+          or (wanted.any(visible => visible.has(cell)) and algebra.adds(public, cell, counts)) {
         sums.push(counts)
       }
     }
