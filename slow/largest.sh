@@ -7,3 +7,4 @@ export PORT="${PORT:-8095}"
 "$(dirname "$0")/../test/island.py" 1000 47 19 grouped grouped
 "$(dirname "$0")/../test/island.py" 1000 47 19 plain+changes plain+changes
 "$(dirname "$0")/../test/island.py" 1000 47 19 grouped+changes grouped+changes
+"$(dirname "$0")/shut_hotels.py"

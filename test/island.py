@@ -155,16 +155,21 @@ def run():
         assert len(timed("GET", f"/{name}", head)[name]) == count, name
 
 
-with tempfile.TemporaryDirectory() as data, tempfile.TemporaryFile("w+") as log:
-    settings = {"DATA": data, "HEAD_NAME": "head", "HEAD_PASSWORD": "head password"}
-    server = subprocess.Popen([os.environ["PROGRAM"]], env=os.environ | settings, stdout=subprocess.PIPE, stderr=log)
-    try:
-        assert server.stdout.readline(), "the server didn't start"
-        run()
-    except Exception:
-        log.seek(0)
-        sys.stderr.writelines(log.readlines()[-20:])
-        raise
-    finally:
-        server.terminate()
-        server.wait()
+def with_server(work):
+    with tempfile.TemporaryDirectory() as data, tempfile.TemporaryFile("w+") as log:
+        settings = {"DATA": data, "HEAD_NAME": "head", "HEAD_PASSWORD": "head password"}
+        server = subprocess.Popen([os.environ["PROGRAM"]], env=os.environ | settings, stdout=subprocess.PIPE, stderr=log)
+        try:
+            assert server.stdout.readline(), "the server didn't start"
+            work()
+        except Exception:
+            log.seek(0)
+            sys.stderr.writelines(log.readlines()[-20:])
+            raise
+        finally:
+            server.terminate()
+            server.wait()
+
+
+if __name__ == "__main__":
+    with_server(run)
