@@ -2,6 +2,7 @@
 import csv
 import json { Json }
 import random { Rng }
+import sim
 import tasks
 import unicode
 import server/access_test { Customer }
@@ -2206,6 +2207,75 @@ test "a stored release that lacks any one of its blanks isn't published" {
 
     expect refused > 0 and refused == staged.int_at("blanks")
     expect approve(island.head, id).status() == 200
+  })
+}
+
+fn add_routes_with_little_memory(edit router: http.Router<Text>) {
+  accounts.add_routes(edit router)
+  hotels.add_routes(edit router)
+  returns.add_routes(edit router)
+  releases.add_routes(edit router, settings.Given<Budget>.get().value.memory)
+}
+
+data Budget { memory: Int }
+
+fn serve_with_little_memory() {
+  budget = Budget { memory: settings.int("MEMORY", 1, 1 << 30) else (1 << 30) }
+  with settings.Given = settings.give(Policy {}),
+      settings.Given = settings.give(budget),
+      saved_state.Store = database.open() {
+    members.add_admin_from_env("HEAD_NAME", "HEAD_PASSWORD", database, role: Role.head.rank)
+    http.serve(
+      "127.0.0.1",
+      scenarios.port,
+      http.Config { staff_role: Role.head.rank },
+      sign_in,
+      refusals.respond,
+      add_routes_with_little_memory,
+      store: database.upkeep(),
+    )
+  }
+}
+
+fn main_with_little_memory() -> u8 {
+  serve_with_little_memory() catch _ { return 1 }
+  0
+}
+
+fn restart_with(memory: Int) {
+  kill()
+  start(["MEMORY={memory}"])
+}
+
+test "with the least memory that stages a release, the head can inspect and approve it" (
+  seed: u64,
+) {
+  set_time_limit(2m)
+  var rng = random.new(seed)
+  (filed, releases) = islands.withholding_island(edit rng, Policy {})
+  tables = releases.flat_map(layouts => layouts).map(each => form_for(each))
+  scenarios.run(main_with_little_memory, settings: head_settings, () => {
+    head = log_in("head")
+    sam = join("sam", invite_statistician(head, "sam"))
+    _ = file_all(head, filed)
+    _ = head.post("/hotels", hotel_form("Unopened", "Cays", "Cays"))
+    if stage(sam, tables).status() != 201 { return }
+
+    sim.allow_panics(20)  // since a request that's stopped at its limit counts as one
+    var too_little = 1 << 16, enough = 1 << 25
+    while enough - too_little > enough / 100 {
+      memory = (too_little * enough).isqrt()
+      restart_with(memory)
+      if stage(sam, tables).status() == 201 { enough = memory } else { too_little = memory }
+    }
+
+    restart_with(enough)
+    id = head.get("/releases").text_at("releases.0.id")
+    for path in ["/releases/{id}", "/releases/{id}/preview"] {
+      expect head.get(path).status() == 200
+    }
+
+    expect approve(head, id).status() == 200
   })
 }
 

@@ -18,14 +18,15 @@ import ./staging
 import ./state { database, Decision, Note, Release, State, Verdict }
 import ./survey { Name }
 
-pub fn add_routes(edit router: http.Router<Text>) {
+// `memory` is the most that one request may use.
+pub fn add_routes(edit router: http.Router<Text>, memory: Int = 2 << 30) {
   router.read("GET /releases", list)
   router.read("GET /releases/:id", inspect)
   router.read("GET /releases/:id/preview", preview)
   router.write("POST /releases/:id/reject", reject)
 
   // A small island's release takes well under a second. These leave room for slow/largest.sh.
-  router.with(http.Options { cpu: 60s, time_limit: 5m, memory: 2 << 30 }, group => {
+  router.with(http.Options { cpu: 60s, time_limit: 5m, memory }, group => {
     // Every table spells out its groups, and 20,000 cells have room for some 10,000 long names.
     group.with(http.Options { max_body: 4 << 20 }, large => large.write("POST /releases", stage))
     group.write("POST /releases/:id/approve", approve)
