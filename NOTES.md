@@ -37,6 +37,8 @@
     all of these rules, in its own release and in later ones. A blank has no change.
 17. Whatever the withheld figures of the year before protect, in a row, a column or a subtotal, no later
     figure or change gives it, unless earlier publications already did.
+18. A staged release can be approved, so long as nothing that it rests on has changed. One that's too
+    large fails when it's staged.
 
 ## Other rules
 

@@ -255,6 +255,7 @@ both in the compiler and through the server's routes:
 - A release is still safe if the planner runs out of tries for pairs of hotels. It then hides cells
   that the plain planner would show, and their explanations say so. That takes hundreds of lone
   hotels that are often shut or regraded, or that a dozen tables group in different ways.
+- A release that's staged with the least memory that will do can still be inspected and approved.
 - Stray spaces and invisible characters make no new hotel, district or class.
 - Who may call each route, that no invitation outlasts a head's removal, and what survives a crash
   or a race.
@@ -281,7 +282,10 @@ by pooling their figures. These sums also remain unprotected:
 Staging 20 tables for 150 hotels takes about 0.5 s. The largest release, in slow/largest.sh, takes
 about 15 s, and one of that size may need 1 GB. Approving takes as long again. Both grow with the
 published tables that overlap it, directly or through others: four such releases over nine years took
-the server to 1.7 GB, and a request may use 2 GB and five minutes.
+the server to 1.7 GB.
+
+A request may use 4 GB. Staging is held to 3 GB and five minutes, and approving has ten, so a release
+that's too large fails with a 500 when it's staged.
 
 Groups cost most when each table has different ones. The largest such release in slow/largest.sh takes
 about 25 s, and a second one over the same months 40 s. The slowest that we could make took about a

@@ -18,18 +18,23 @@ import ./staging
 import ./state { database, Decision, Note, Release, State, Verdict }
 import ./survey { Name }
 
-// `memory` is the most that one request may use.
-pub fn add_routes(edit router: http.Router<Text>, memory: Int = 2 << 30) {
-  router.read("GET /releases", list)
-  router.read("GET /releases/:id", inspect)
-  router.read("GET /releases/:id/preview", preview)
-  router.write("POST /releases/:id/reject", reject)
+// `memory` is the most that one request may use. Approving repeats the work of staging, so staging
+// gets less memory and less time, and it's there that a release is found to be too large.
+pub fn add_routes(edit router: http.Router<Text>, memory: Int = 4 << 30) {
+  router.with(http.Options { memory }, group => {
+    group.read("GET /releases", list)
+    group.read("GET /releases/:id", inspect)
+    group.read("GET /releases/:id/preview", preview)
+  })
 
   // A small island's release takes well under a second. These leave room for slow/largest.sh.
-  router.with(http.Options { cpu: 60s, time_limit: 5m, memory }, group => {
-    // Every table spells out its groups, and 20,000 cells have room for some 10,000 long names.
-    group.with(http.Options { max_body: 4 << 20 }, large => large.write("POST /releases", stage))
+  router.with(http.Options { cpu: 60s, time_limit: 10m, memory }, group => {
     group.write("POST /releases/:id/approve", approve)
+    group.write("POST /releases/:id/reject", reject)
+
+    // Every table spells out its groups, and 20,000 cells have room for some 10,000 long names.
+    staging_limits = http.Options { time_limit: 5m, memory: memory / 4 * 3, max_body: 4 << 20 }
+    group.with(staging_limits, inner => inner.write("POST /releases", stage))
   })
 }
 
@@ -214,9 +219,15 @@ const check_again = 412
 fn try_approval(caller: SignedIn<Text>, request: Request, id: Str) -> Response {
   (has_its_blanks, stints) = database.read(request, state => {
     viewer = access.viewer_for(state, caller)
-    release = access.release(state, viewer, id, :decide)
-    is_alike = is_up_to_date(state, release) and staging.compiles_alike(state, viewer, release)
-    (is_alike, sources.stints_in(state, viewer))
+    viewer.permit(:decide)
+
+    // A copy of the release would take memory that staging didn't need.
+    is_alike = state.releases.read(id, stored => {
+      release = access.read_release(viewer, stored)
+      is_up_to_date(state, release) and staging.compiles_alike(state, viewer, release)
+    })
+
+    (error.found(is_alike), sources.stints_in(state, viewer))
   })
 
   database.write(request, caller, (state, tx) => {
