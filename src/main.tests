@@ -572,6 +572,45 @@ test "a release is public once the head approves it, with nothing of what's hidd
   })
 }
 
+data Listed { id: Text }
+data Page is Json { publications: List<Listed>, next: Text? }
+
+// The ids on each page of the publications.
+fn pages_of_publications() -> List<List<Text>> {
+  var pages = List<List<Text>>(), cursor = ""
+  loop {
+    reply = anonymous().get("/publications?cursor={cursor.percent_encode()}")
+    page = json.decode<Page>(reply.body)
+    pages.push(page.publications.map(listed => listed.id))
+    cursor = page.next else return pages
+  }
+}
+
+// Stages a release for each month from January 2021 on, and returns their ids.
+fn stage_months(island: Island, count: Size) -> List<Text> {
+  List.filled_by(count, at => {
+    month = "{2021 + at / 12}-{(1 + at % 12).zero_pad(2)}"
+    for hotel in island.hotels { _ = hotel.file(month, 100) }
+
+    stage(island.sam, [table_form("district", "class", month, month)]).text_at("id")
+  })
+}
+
+test "the latest approval is listed first, across pages, and releases stay in the order of staging" {
+  with_server(() => {
+    island = island_of([equal_hotels("East", "Inn", 3, [])])
+    ids = stage_months(island, 60)
+    for id in reverse ids { expect approve(island.head, id).status() == 200 }
+
+    for _ in 0..2 {
+      expect pages_of_publications() == [copy ids[..50], copy ids[50..]]
+      expect island.head.get("/releases").text_at("releases.0.id") == ids[59]
+      kill()
+      start([])
+    }
+  })
+}
+
 test "a rejected release is never published, and the statistician sees why" {
   with_server(() => {
     island = open_island()
