@@ -611,6 +611,28 @@ test "the latest approval is listed first, across pages, and releases stay in th
   })
 }
 
+test "whenever each release is decided on, the list has just the approved ones, latest first" (
+  seed: u64,
+) {
+  var rng = random.new(seed)
+  with_server(() => {
+    island = island_of([equal_hotels("East", "Inn", 1, [])])
+    var ids = stage_months(island, 6), approved = List<Text>()
+    rng.shuffle(edit ids)
+    for id in ids {
+      scenarios.move_clock(islands.pick(edit rng, [0s, 0s, 1h, -1h]))
+      if rng.below(4) == 0 {
+        expect island.head.post("/releases/{id}/reject", `{"note":"No"}`).status() == 200
+      } else {
+        expect approve(island.head, id).status() == 200
+        approved.insert(0, id)
+      }
+
+      expect pages_of_publications() == [approved]
+    }
+  })
+}
+
 test "a rejected release is never published, and the statistician sees why" {
   with_server(() => {
     island = open_island()
