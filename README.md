@@ -121,8 +121,9 @@ figure is 0 or has to be hidden. Later releases keep whatever it was hidden to p
 
 ## Routes
 
-Bodies are JSON. "Staff" are the statisticians and the head. The two lists of releases come newest
-first, 50 at a time: pass a reply's `next` as `?cursor=`.
+Bodies are JSON. "Staff" are the statisticians and the head. `GET /releases` has the latest staging
+first, and `GET /publications` the latest approval. Both come 50 at a time: pass a reply's `next` as
+`?cursor=`.
 
 | Route | Who | |
 |-|-|-|
@@ -256,6 +257,8 @@ both in the compiler and through the server's routes:
   that the plain planner would show, and their explanations say so. That takes hundreds of lone
   hotels that are often shut or regraded, or that a dozen tables group in different ways.
 - A release that's staged with the least memory that will do can still be inspected and approved.
+- The publications are listed once each, latest approval first, even if the clock is set back. Those of
+  an earlier build go by their times.
 - Stray spaces and invisible characters make no new hotel, district or class.
 - Who may call each route, that no invitation outlasts a head's removal, and what survives a crash
   or a race.

@@ -29,15 +29,13 @@ fn list(_: Anyone, request: Request, wanted: Wanted) -> Catalog {
 }
 
 fn catalog(state: State, cursor: Str) -> Catalog {
-  page = state.publications.all().reversed().page(cursor, 50, (id, publication) => {
-    Entry { id, title: publication.title, published_at: published_at(state, id) }
+  page = state.decisions.all_by(it => it.approvals).reversed().page(cursor, 50, (id, approval) => {
+    title = state.publications.read(id, publication => Text(publication.title))
+      else panic("an approval is saved with its publication")
+    Entry { id, title, published_at: approval.at }
   })
 
   Catalog { publications: page.items, next: page.next }
-}
-
-fn published_at(state: State, id: Str) -> Moment {
-  state.decisions.get(id)?.at else panic("a publication is saved with its approval")
 }
 
 fn show(_: Anyone, request: Request, id: Str) -> Response {

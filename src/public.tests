@@ -1,5 +1,6 @@
 import ./islands
 import ./layout { Period }
+import ./state { Decision }
 
 const rest = Group { name: "Rest", members: ["East", "South"], subtotal: false }
 const small = Group { name: "Small", members: ["Inn", "Villa"], subtotal: true }
@@ -28,4 +29,15 @@ test "a sheet gives a group's members with its name" {
       ["Rest (East + South)", "7", "7", "7"],
       ["Total", "7", "7", "7"],
     ]
+}
+
+test "an earlier build's publications are listed by when they were approved, after any later ones" {
+  var state = State {}
+  for (id, second, published_before) in [("a", 20, 0), ("b", 30, 0), ("c", 10, 0), ("d", 5, 3)] {
+    at = Moment.from_seconds(second)
+    state.decisions.insert(id, Decision { by: "hal", at, verdict: :approved, published_before })
+    state.publications.insert(id, Publication { title: "Winter", tables: [] })
+  }
+
+  expect catalog(state, "").publications.map(entry => entry.id) == ["d", "b", "a", "c"]
 }

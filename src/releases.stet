@@ -268,5 +268,6 @@ fn decide(edit state: State, tx: Tx, id: Str, take verdict: Verdict) {
     fail error.conflict("This release has been decided on.", code: "already_decided")
   }
 
-  state.decisions.insert(id, Decision { by: tx.user_id, at: tx.now, verdict })
+  published_before = state.publications.size()
+  state.decisions.insert(id, Decision { by: tx.user_id, at: tx.now, verdict, published_before })
 }

@@ -36,7 +36,20 @@ pub fn Release.public_version(self) -> Publication { publication.public_version(
 
 pub type Note = Text where 1 <= it.char_count() <= 2_000
 pub type Verdict = approved | rejected(Note)
-pub data Decision { by: Text, at: Moment, verdict: Verdict }
+
+// `published_before` counts the publications that there were then, and is 0 if an earlier build
+// saved it.
+pub data Decision { by: Text, at: Moment, verdict: Verdict, published_before: Int = 0 }
+
+// The approvals, in order. The clock may stand still or go back, so it orders only an earlier
+// build's.
+pub data DecisionIndexes { approvals: store.Index<(Int, Moment)> }
+
+pub DecisionIndexes is store.Indexes<Text, Decision> {
+  fn add_keys(edit self, _id: Text, decision: Decision) {
+    if decision.verdict is :approved { @approvals.add((decision.published_before, decision.at)) }
+  }
+}
 
 // A release, its decision and its publication have the same id.
 pub type State {
@@ -45,7 +58,7 @@ pub type State {
   pub filings: store.Table<(Text, YearMonth), Private<Filing>> = store.Table(),
   pub months: store.Table<YearMonth, MonthRecord> = store.Table(),
   pub releases: store.Table<Text, Private<Release>> = store.Table(),
-  pub decisions: store.Table<Text, Decision> = store.Table(),
+  pub decisions: store.Table<Text, Decision, store.InMemory, DecisionIndexes> = store.Table(),
   pub publications: store.Table<Text, Publication> = store.Table(),
 }
 
