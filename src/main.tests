@@ -1217,6 +1217,25 @@ test "a row and a column don't give away the difference between two lone hotels"
   })
 }
 
+test "a blank that a search had no time for doesn't name a sum that's no secret" {
+  open = "AFGQ AFIL EFMN AHIN ADNO DFMQ DEMP GJLM DFHL DGJQ DHJP CEIL CHMP BKMQ KLMO BLOP"
+  months = List.filled_by(16, at => "{2024 + at / 12}-{(1 + at % 12).zero_pad(2)}")
+  with_minimum(7, () => {
+    island = island_of([equal_hotels("East", "Inn", 17, [])])
+    for at, letters in open.split(' ') {
+      for number, hotel in island.hotels {
+        _ = hotel.file(months[at], if letters.has(u8('A' + number)) { 100 } else { 0 })
+      }
+    }
+
+    tables = List.filled_by(14, at => table_form("district", "class", months[at], months[at + 2]))
+    expect explanation_of(island, stage(island.sam, tables).text_at("id"), 13, 0).starts_with(
+      "It would take too long to rule out that it gives away a figure of too few hotels, with "
+        + "guests from East / Inn in "
+    )
+  })
+}
+
 fn group_form(name: Str, members: [Text], subtotal: Bool = false) -> Text {
   form = json.object().put("name", name).put("members", members)
   if subtotal { form.put("subtotal", true).finish() } else { form.finish() }
