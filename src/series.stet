@@ -73,12 +73,15 @@ pub const max_tries = 200
 data Attempt { blocks: Sum, assumed: Set<Text> }
 
 fn SparseBlocks.search(self, blocks: Sum, doubt: Doubt, reader: Outsider) -> Sum? {
+  // The head is told that these blocks are a secret, so they really have too few hotels.
+  claim if result is some(found) { @hotels_in(found).size < @min_contributors }
+
   var pending: List<Attempt> = [Attempt { blocks, assumed: Set() }], tries = 0
   while pending.pop() is some(attempt) {
     tries += 1
     if tries > max_tries { return reader.combination_settled_by(doubt, blocks) }
     found = reader.combination_settled_by(doubt, attempt.blocks) else continue
-    hotels = Set.of(found.flat_map(block => @hotels[block].keys()))
+    hotels = @hotels_in(found)
     if hotels.size < @min_contributors { return found }
 
     // These have enough hotels. But what the reader knows may turn them into other blocks that
@@ -96,4 +99,8 @@ fn SparseBlocks.search(self, blocks: Sum, doubt: Doubt, reader: Outsider) -> Sum
   }
 
   none
+}
+
+fn SparseBlocks.hotels_in(self, blocks: Sum) -> Set<Text> {
+  Set.of(blocks.flat_map(block => @hotels[block].keys()))
 }
