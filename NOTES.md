@@ -86,7 +86,8 @@
   it as a cell.
 - Where some months of a district and class have too few hotels between them, a cell is also hidden
   if it would give their difference, or any other combination of them. So is a cell for which ruling
-  that out would take too long, which needs many hotels that take turns to open.
+  that out would take too long, which needs many hotels that take turns to open. Its explanation then
+  says so, as it does if the same happens with the sums of withheld figures.
 - If earlier publications already give a combination of one or two hotels, that alone refuses nothing
   either, and their other combinations are still protected.
 - A release may try 1,000,000 pairs of hotels for rule 10, on its largest figures first. After that,

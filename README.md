@@ -252,7 +252,8 @@ both in the compiler and through the server's routes:
   and changes, even if the thresholds are loosened. So does what a withheld change would leave of a
   group. The checks above don't look for either.
 - A further blank's explanation is true: it names a secret that showing that cell would give away, or
-  says that it would have before further cells were hidden.
+  says that it would have before further cells were hidden, or that ruling a leak out would take too
+  long.
 - A release is still safe if the planner runs out of tries for pairs of hotels. It then hides cells
   that the plain planner would show, and their explanations say so. That takes hundreds of lone
   hotels that are often shut or regraded, or that a dozen tables group in different ways.

@@ -86,7 +86,7 @@ fn Case.parts(self, secret: Secret, cell: Seen) -> List<Seen> {
     ]
     :scattered(blocks) | :leftover(blocks) | :withheld(_, blocks) =>
       blocks.map(block => @seen_of(block))
-    :suspected(_) | :suspected_withheld(_, _) =>
+    :suspected(_) | :suspected_few(_) | :suspected_withheld(_, _) =>
       panic("these islands are too small to run out of tries")
     :series(district, class, months) | :combination(district, class, months) => months.map(
       month => {

@@ -55,10 +55,11 @@ fn explain(reason: Reason, policy: Policy) -> BlankView {
         :dominant_contributor => "One hotel has more than {policy.max_share_percent}% of it."
       },
     }
-    :protects(secret) if secret is :suspected(_) | :suspected_withheld(_, _) => BlankView {
-      reason: "prevents_subtraction",
-      explanation: "It would take too long to rule out that it gives away {describe(secret)}.",
-    }
+    :protects(secret)
+      if secret is :suspected(_) | :suspected_few(_) | :suspected_withheld(_, _) => BlankView {
+        reason: "prevents_subtraction",
+        explanation: "It would take too long to rule out that it gives away {describe(secret)}.",
+      }
     :protects(secret) => BlankView {
       reason: "prevents_subtraction",
       explanation: "It would give away {describe(secret)}.",
@@ -86,6 +87,7 @@ fn describe(secret: Secret) -> Text {
     }
     :scattered(blocks) => "a sum or other combination of {places_of(blocks)}"
     :suspected(blocks) => "a figure of one hotel or two, with guests from {places_of(blocks)}"
+    :suspected_few(blocks) => "a figure of too few hotels, with guests from {places_of(blocks)}"
     :member(period, row, column) => {
       when = if [row, column].any(heading => heading is :month(_)) {
         ""

@@ -3,6 +3,7 @@
 import ./census { Census, Sum }
 import ./layout { Period }
 import ./outsider { Doubt, Outsider }
+import ./pairs { Finding }
 import ./sensitivity { Policy }
 import ./survey { Stint }
 
@@ -47,11 +48,11 @@ pub fn SparseBlocks.new(census: Census, policy: Policy, stints: Set<Stint>) -> S
   SparseBlocks { min_contributors: policy.min_contributors, hotels, groups, groups_of }
 }
 
-// Returns blocks that have too few hotels between them, and whose sum the reader would have without
-// this doubt. Their difference, or any other combination, counts too. They're of one group, unless
-// they have no hotels at all.
-pub fn SparseBlocks.settled_by(self, doubt: Doubt, reader: Outsider) -> Sum? {
-  if reader.is_all_shut(doubt) { return reader.blocks_in(doubt) }
+// Looks for blocks that have too few hotels between them, and whose sum the reader would have
+// without this doubt. Their difference, or any other combination, counts too. They're of one group,
+// unless they have no hotels at all.
+pub fn SparseBlocks.settled_by(self, doubt: Doubt, reader: Outsider) -> Finding? {
+  if reader.is_all_shut(doubt) { return :leak(reader.blocks_in(doubt)) }
 
   var touched = Set<Size>()
   for block in reader.blocks_touched_by(doubt) {
@@ -59,7 +60,7 @@ pub fn SparseBlocks.settled_by(self, doubt: Doubt, reader: Outsider) -> Sum? {
   }
 
   for at in touched {
-    if @search(@groups[at], doubt, reader) is some(blocks) { return blocks }
+    if @search(@groups[at], doubt, reader) is some(finding) { return finding }
   }
 
   none
@@ -72,17 +73,20 @@ pub const max_tries = 200
 // Looks for a combination of these blocks whose hotels include the `assumed` ones.
 data Attempt { blocks: Sum, assumed: Set<Text> }
 
-fn SparseBlocks.search(self, blocks: Sum, doubt: Doubt, reader: Outsider) -> Sum? {
+fn SparseBlocks.search(self, blocks: Sum, doubt: Doubt, reader: Outsider) -> Finding? {
   // The head is told that these blocks are a secret, so they really have too few hotels.
-  claim if result is some(found) { @hotels_in(found).size < @min_contributors }
+  claim if result is some(:leak(found)) { @hotels_in(found).size < @min_contributors }
 
   var pending: List<Attempt> = [Attempt { blocks, assumed: Set() }], tries = 0
   while pending.pop() is some(attempt) {
     tries += 1
-    if tries > max_tries { return reader.combination_settled_by(doubt, blocks) }
+    if tries > max_tries {
+      return :suspects(reader.blocks_touched_by(doubt).filter(block => @hotels.has(block)).sorted())
+    }
+
     found = reader.combination_settled_by(doubt, attempt.blocks) else continue
     hotels = @hotels_in(found)
-    if hotels.size < @min_contributors { return found }
+    if hotels.size < @min_contributors { return :leak(found) }
 
     // These have enough hotels. But what the reader knows may turn them into other blocks that
     // don't, and those would lack one of these hotels. Try each as the first that they lack.

@@ -3,7 +3,12 @@ import ./algebra
 import ./islands { census_of }
 
 // The months that `figure` would give away to a reader who has the `known` sums.
-fn given_away(open: [List<Int>], known: [Sum], figure: Sum, policy: Policy = Policy {}) -> Sum? {
+fn given_away(
+  open: [List<Int>],
+  known: [Sum],
+  figure: Sum,
+  policy: Policy = Policy {},
+) -> Finding? {
   var reader = Outsider(open.size)
   for sum in known { reader.learn(sum) }
 
@@ -12,25 +17,25 @@ fn given_away(open: [List<Int>], known: [Sum], figure: Sum, policy: Policy = Pol
 
 test "months that each have too few hotels may be added up if they have enough between them" {
   expect given_away([[1, 2], [2, 3]], [], [0, 1]) is none
-  expect given_away([[1, 2], [2, 1]], [], [0, 1]) == some([0, 1])
+  expect given_away([[1, 2], [2, 1]], [], [0, 1]) == some(:leak([0, 1]))
 }
 
 test "a sum with enough hotels can leave a remainder with too few" {
-  expect given_away([[1, 2], [3], [3], [3]], [[0, 1, 2, 3]], [0, 1]) == some([2, 3])
+  expect given_away([[1, 2], [3], [3], [3]], [[0, 1, 2, 3]], [0, 1]) == some(:leak([2, 3]))
 }
 
 test "one hotel's change between two months is protected too" {
-  expect given_away([[1], [1, 2, 3], [1]], [[0, 1]], [1, 2]) == some([0, 2])
+  expect given_away([[1], [1, 2, 3], [1]], [[0, 1]], [1, 2]) == some(:leak([0, 2]))
 }
 
 fn run_of(from: Size, count: Size) -> Sum { List.filled_by(count, at => Size(from + at)) }
 
-test "a search that would take too long counts as having found something" {
+test "a search that would take too long says so" {
   open: List<List<Int>> = List.filled_by(36, at => [at])
   known = List.filled_by(12, at => run_of(at, 13))
   policy = Policy { min_contributors: 10 }
   expect given_away(open, [], run_of(0, 36), policy) is none
-  expect given_away(open, known, run_of(0, 36), policy) is not none
+  expect given_away(open, known, run_of(0, 36), policy) is some(:suspects(_))
 }
 
 // The months among the first six whose bits are set.
@@ -54,7 +59,8 @@ test "the search agrees with trying every choice of months" (seed: u64) {
   })
 
   match given_away(open, known, figure, Policy { min_contributors: fewest }) {
-    some(months) => expect exposed.has(months)
+    some(:leak(months)) => expect exposed.has(months)
+    some(:suspects(_)) => panic("it has tries to spare")
     none => expect exposed.is_empty()
   }
 }

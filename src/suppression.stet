@@ -9,7 +9,7 @@ import ./layout { Frame, Heading, Period }
 import ./leftovers { Leftovers, Standing }
 import ./lines { Line, Part }
 import ./outsider { Doubt, Outsider }
-import ./pairs { Finding, PairBlocks }
+import ./pairs { PairBlocks }
 import ./sensitivity { Policy }
 import ./series { SparseBlocks }
 import ./survey { Block, Name, Return, Stint }
@@ -36,6 +36,7 @@ pub type Secret =
   | leftover(List<Block>)  // their sum, which is a group's cell less what another table shows of it
   | withheld(publication: Name, blocks: List<Block>)  // any combination that its changes protect
   | suspected_withheld(publication: Name, blocks: List<Block>)  // with others, if there is one
+  | suspected_few(List<Block>)  // the same as `suspected`, of too few hotels
 
 // A table that readers already have. It's number `table` in the publication with that title. An
 // implied one's other figures were `withheld_under` that release's thresholds.
@@ -287,20 +288,22 @@ fn Planner.cover_secrets(edit self, take reader: Outsider, take search: Search?)
 
 // Looks for a secret that isn't listed, and that the reader would have without this doubt.
 fn Planner.search(self, edit search: Search, doubt: Doubt, reader: Outsider) -> Cover? {
-  finding = match edit search {
+  match edit search {
     :few_hotels(sparse, pair_blocks) => {
-      sparse.settled_by(doubt, reader).map(blocks => Finding.leak(blocks))
-        else pair_blocks.search(doubt, reader)
-    }
-    :withheld(sums) => return sums.settled_by(doubt, reader, @census)
-  }
+      finding = sparse.settled_by(doubt, reader)
+      if finding is some(:suspects(blocks)) {
+        return Cover { secret: :suspected_few(@census.named(blocks)), blocks }
+      }
 
-  match try finding {
-    :leak(blocks) => Cover {
-      secret: @secret_for(blocks, is_sum: reader.is_settled_by(doubt, blocks)),
-      blocks,
+      match try (finding else pair_blocks.search(doubt, reader)) {
+        :leak(blocks) => Cover {
+          secret: @secret_for(blocks, is_sum: reader.is_settled_by(doubt, blocks)),
+          blocks,
+        }
+        :suspects(blocks) => Cover { secret: :suspected(@census.named(blocks)), blocks }
+      }
     }
-    :suspects(blocks) => Cover { secret: :suspected(@census.named(blocks)), blocks }
+    :withheld(sums) => sums.settled_by(doubt, reader, @census)
   }
 }
 
@@ -331,7 +334,8 @@ fn Planner.holds(self, cover: Cover, sum: Sum, public: Outsider) -> Bool {
   match cover.secret {
     :combination(_, _, _) | :scattered(_) | :withheld(_, _) =>
       public.combination_settled_by(doubt, cover.blocks) is not none
-    :suspected(_) | :suspected_withheld(_, _) => true  // It's only said that it might.
+    // It's only said that it might.
+    :suspected(_) | :suspected_few(_) | :suspected_withheld(_, _) => true
     // It's named for the line's other blanks, and the line may have gained one since.
     :blanks_in_row(_, _) | :blanks_in_column(_, _) => {
       line =
