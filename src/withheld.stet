@@ -7,12 +7,12 @@
 import ./census { Census, Sum }
 import ./leftovers { Leftovers }
 import ./lines { Line, Part }
-import ./outsider { Doubt, Outsider }
+import ./outsider { Coefficient, Doubt, Outsider }
+import ./pairs { Finding }
 import ./sensitivity { Policy }
+import ./series
 import ./suppression { Cover, EarlierTable }
 import ./survey { Name }
-import ./pairs
-import ./series
 
 // Cells that are always added together.
 type Piece = List<Sum>
@@ -50,7 +50,7 @@ pub fn WithheldSums.new(
     if others.is_empty() and is_out(blocks_in(each.core), reader) { continue }
     for piece in others + [each.core] {
       block = sums.block_of.get_or_insert_by(piece, () => {
-        reader.add_block(Map.of(blocks_in(piece), block => (block, outsider.Coefficient(1))))
+        reader.add_block(Map.of(blocks_in(piece), block => (block, Coefficient(1))))
       })
 
       sums.guarded_by.get_or_insert(block, []).push(sums.guarded.size)
@@ -208,7 +208,7 @@ fn WithheldSums.search(
   doubt: Doubt,
   reader: Outsider,
   census: Census,
-) -> pairs.Finding? {
+) -> Finding? {
   Guarded { policy, core, others } = guarded
   core_block = @block_of[core]
   var pending: List<Attempt> = [Attempt { others, assumed: core }], tries = 0
