@@ -2,8 +2,9 @@
 
 ## Open questions
 
-- Should loosening the thresholds free what withheld figures protect? For now it doesn't, since it frees
-  no blank (rule 17). The other choice is to judge it under the thresholds in force, as a group's member is.
+- Should loosening the thresholds free what a line's withheld figures protect (rule 17)? For now it
+  doesn't, since it frees no blank. The other choice is to judge that under the thresholds in force, as
+  a group's member is.
 
 ## Rules that must always hold
 
@@ -105,6 +106,8 @@
 - A release is compiled again when the head approves it. If its blanks or changes would now differ, the
   approval fails with `outdated`, though the release is listed as `staged`. That happens if an earlier
   build staged it, or if a return of any month has changed where its hotels have been, under rule 7.
+- Publications that an earlier build approved in the same millisecond are listed latest staging first,
+  since nothing stored says which came first.
 - The head can't stage a release, and a statistician can't approve one. A decision is final.
 - A return is for a month that has ended (in UTC), from 2000 on, and has 0 to 10,000,000 guest nights.
   A correction keeps its district and class. A month with no return, including one that was

@@ -249,8 +249,9 @@ both in the compiler and through the server's routes:
   release or a later one. A change is withheld just where the plain planner would hide the earlier
   figure, if it offered first those whose cells are visible now.
 - What the withheld figures of a row, a column or a subtotal protect stays protected from later figures
-  and changes, even if the thresholds are loosened. So does what a withheld change would leave of a
-  group. The checks above don't look for either.
+  and changes: its sensitive figures, and their sums with the others, even if the thresholds are
+  loosened. So does what a withheld change would leave of a group. The checks above don't look for
+  those sums.
 - A further blank's explanation is true: it names a secret that showing that cell would give away, or
   says that it would have before further cells were hidden, or that ruling a leak out would take too
   long.
@@ -280,6 +281,8 @@ by pooling their figures. These sums also remain unprotected:
   Nor is such a sum of one member, over months that its table has no cell for.
 - What a hotel that's alone in a member has after taking its own figure from the group's, unless the
   group is a subtotal. It's the same as for any hotel in a visible cell: a sum of two others or more.
+- In a later release, what's left of a group in the year before, if it was protected only by several
+  figures that had no change to withhold, since their cells are blank or gone now.
 - A sum that earlier publications already give away. A dominated one can't be taken back when a later
   table makes its months a period.
 
@@ -288,13 +291,15 @@ about 15 s, and one of that size may need 1 GB. Approving takes as long again. B
 published tables that overlap it, directly or through others: four such releases over nine years took
 the server to 1.7 GB.
 
-A request may use 4 GB. Staging is held to 3 GB and five minutes, and approving has ten, so a release
-that's too large fails with a 500 when it's staged.
-
 Groups cost most when each table has different ones. The largest such release in slow/largest.sh takes
-about 25 s, and a second one over the same months 40 s. The slowest that we could make took about a
-minute, and a second release like it, over the same months, needed more than 2 GB.
+about 25 s, and a second one over the same months 40 s.
 
 Asking for the changes takes two to five times as long, since the year before is planned as a second
 release would be. With them, the largest release takes about 25 s, the grouped one about a minute, and a
-second grouped one 100 to 140 s and 1 GB.
+second grouped one 100 to 140 s and 1.1 GB.
+
+**A request may use 4 GB.** Staging is held to 3 GB and five minutes, and approving has ten, so a release
+that's too large fails when it's staged. The largest that we've made have 1,000 hotels and 12 tables
+that are grouped differently, and take the server to about 2.3 GB. One has hotels that are mostly shut
+(slow/shut_hotels.py), and takes 40 s to stage or approve. Another has seasonal hotels and asks for its
+changes, and takes about three minutes.
