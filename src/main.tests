@@ -395,6 +395,37 @@ test "a removed account, or an old password, no longer works" {
   })
 }
 
+test "logging out ends just that session" {
+  with_server(() => {
+    first = join("sam", invite_statistician(log_in("head"), "sam"))
+    second = log_in("sam")
+    expect first.post("/logout", "").status() == 204
+    expect first.get("/hotels").status() == 401
+    expect second.get("/hotels").status() == 200
+  })
+}
+
+// Three inns in East, each of which has these figures from January 2026 on.
+fn three_inns(nights: List<Int> = [100]) -> Island {
+  island_of([equal_hotels("East", "Inn", 3, nights)])
+}
+
+test "removing a hotel's account leaves its returns, and the release that was staged from them" {
+  with_server(() => {
+    island = three_inns()
+    id = stage(island.sam, [january()]).text_at("id")
+    expect remove_account(island.head, "hotel0").status() == 204
+    expect island.hotels[0].client.get("/returns").status() == 401
+    expect island.head.get("/releases/{id}").text_at("release.status") == "staged"
+
+    successor = join("pat", invite_hotelier(island.head, "pat", island.hotels[0].hotel))
+    expect successor.get("/returns").json_at("returns")
+      == `[{"month":"2026-01","district":"East","class":"Inn","guest_nights":100}]`
+    expect approve(island.head, id).status() == 200
+    expect public_figures(id) == "[[300,300],[300,300]]"
+  })
+}
+
 // Every scene begins on 2027-03-01.
 test "a hotel files, corrects and withdraws its return for a month that has ended" {
   with_server(() => {
@@ -643,6 +674,49 @@ test "a rejected release is never published, and the statistician sees why" {
     expect approve(island.head, id).status() == 409
     expect anonymous().get("/publications/{id}").status() == 404
     expect island.sam.get("/releases/{id}").text_at("release.note") == "Add months"
+  })
+}
+
+fn reject(client: TestClient, id: Str, note: Str) -> Reply {
+  client.post("/releases/{id}/reject", json.object().put("note", note).finish())
+}
+
+test "the same figure filed again outdates a release, which can be rejected once, with a note" {
+  with_server(() => {
+    island = three_inns()
+    id = stage(island.sam, [january()]).text_at("id")
+    expect island.hotels[0].file("2026-01", 100).status() == 200
+    expect island.head.get("/releases/{id}").text_at("release.status") == "outdated"
+
+    for note in ["", "é".repeat(2_001)] { expect reject(island.head, id, note).status() == 400 }
+
+    expect reject(island.head, id, "é".repeat(2_000)).status() == 200
+    expect island.head.get("/releases/{id}").text_at("release.status") == "rejected"
+    again = reject(island.head, id, "é".repeat(2_000))
+    expect again.status() == 409 and again.text_at("error") == "already_decided"
+  })
+}
+
+data ReleasePage is Json { releases: List<Listed>, next: Text? }
+
+fn page_of_releases(client: TestClient, query: Str = "") -> ReleasePage {
+  json.decode<ReleasePage>(client.get("/releases{query}").body)
+}
+
+test "a release has up to 20 tables, and releases are listed 50 at a time, latest first" {
+  with_server(() => {
+    sam = three_inns().sam
+    expect stage(sam, List.filled(21, january())).status() == 400
+    largest = stage(sam, List.filled(20, january()))
+    expect largest.status() == 201
+
+    later = List.filled_by(50, _ => Listed { id: stage(sam, [january()]).text_at("id") })
+    first = page_of_releases(sam)
+    expect first.releases == later.reversed()
+
+    cursor = first.next else panic("there's a second page")
+    expect page_of_releases(sam, "?cursor={cursor.percent_encode()}")
+      == ReleasePage { releases: [Listed { id: largest.text_at("id") }], next: none }
   })
 }
 
@@ -2374,6 +2448,20 @@ test "a published table can be downloaded as CSV" {
     for number in [0, 2] {
       expect anonymous().get("/publications/{id}/tables/{number}/csv").status() == 404
     }
+  })
+}
+
+test "a month's row of a CSV begins with an apostrophe" {
+  with_server(() => {
+    table = `{"title":"Nights","rows":"month","columns":"district",`
+      + `"from":"2026-01","through":"2026-02"}`
+    id = publish(three_inns([100, 110]), [table])
+    expect csv.rows(anonymous().get("/publications/{id}/tables/1/csv").body, ',') == [
+      ["Nights", "East", "Total"],
+      ["'2026-01", "300", "300"],
+      ["'2026-02", "330", "330"],
+      ["Total", "630", "630"],
+    ]
   })
 }
 
