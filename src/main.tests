@@ -66,22 +66,52 @@ fn Hotelier.file(self, month: Str, guest_nights: Int) -> Reply {
   @client.put("/returns/{month}", json.object().put("guest_nights", guest_nights).finish())
 }
 
+// Hotels of one district and class. Each has a figure for every month from January 2026 on, and
+// they all have the one `before` for January 2025.
+data Place { district: Text, class: Text, hotels: List<List<Int>>, before: Int? = none }
+
+fn equal_hotels(district: Text, class: Text, count: Size, nights: List<Int>) -> Place {
+  Place { district, class, hotels: List.filled(count, nights) }
+}
+
+// Equal hotels, with each one's figure for January 2025 and for January 2026.
+fn trend(district: Text, before: Int?, now: Int?, class: Text = "Inn", count: Size = 3) -> Place {
+  nights: List<Int> = if now is some(figure) { [figure] } else { [] }
+  Place { ..equal_hotels(district, class, count, nights), before }
+}
+
+// Sam is the statistician.
 data Island { head: TestClient, sam: TestClient, hotels: List<Hotelier> }
 
-// Sam is the statistician. In January, North has one hotel, and East and South have three each.
-fn open_island() -> Island {
+// Registers these hotels as hotel0, hotel1 and so on, and has each file its returns.
+fn island_of(places: [Place]) -> Island {
   head = log_in("head")
   var hotels = List<Hotelier>()
-  for at, district in ["North", "East", "East", "East", "South", "South", "South"] {
-    hotelier = open_hotel(head, "hotel{at}", district, "Resort")
-    expect hotelier.file("2027-01", [777, 500, 600, 700, 300, 310, 320][at]).status() == 200
-    hotels.push(hotelier)
+  for place in places {
+    for figures in place.hotels {
+      hotelier = open_hotel(head, "hotel{hotels.size}", place.district, place.class)
+      if place.before is some(nights) { expect hotelier.file("2025-01", nights).status() == 200 }
+      for at, nights in figures {
+        expect hotelier.file("2026-0{at + 1}", nights).status() == 200
+      }
+
+      hotels.push(hotelier)
+    }
   }
 
   Island { head, sam: join("sam", invite_statistician(head, "sam")), hotels }
 }
 
-fn table_form(rows: Str, columns: Str, from: Str = "2027-01", through: Str = "2027-01") -> Text {
+// North has one hotel, and East and South have three each.
+fn seven_resorts() -> Island {
+  island_of([
+    Place { district: "North", class: "Resort", hotels: [[777]] },
+    Place { district: "East", class: "Resort", hotels: [[500], [600], [700]] },
+    Place { district: "South", class: "Resort", hotels: [[300], [310], [320]] },
+  ])
+}
+
+fn table_form(rows: Str, columns: Str, from: Str, through: Str) -> Text {
   json.object()
     .put("title", "By {rows} and {columns}")
     .put("rows", rows)
@@ -91,7 +121,7 @@ fn table_form(rows: Str, columns: Str, from: Str = "2027-01", through: Str = "20
     .finish()
 }
 
-fn stage(client: TestClient, tables: [Text] = [table_form("district", "class")]) -> Reply {
+fn stage(client: TestClient, tables: [Text] = [january()]) -> Reply {
   client.post("/releases", `{"title":"Guest nights","tables":[` + tables.join(",") + "]}")
 }
 
@@ -493,10 +523,10 @@ test "a district isn't split in two when its only hotel is amended with another 
   with_server(() => {
     head = log_in("head")
     palms = open_hotel(head, "palms", "east", "Inn")
-    _ = palms.file("2027-01", 100)
+    _ = palms.file("2026-01", 100)
     _ = head.put("/hotels/{palms.hotel}", hotel_form("palms", "East", "Inn"))
     for name in ["reef", "cove"] {
-      _ = open_hotel(head, name, "East", "Inn").file("2027-01", 110)
+      _ = open_hotel(head, name, "East", "Inn").file("2026-01", 110)
     }
 
     id = stage(join("sam", invite_statistician(head, "sam"))).text_at("id")
@@ -529,7 +559,7 @@ test "however hotels are amended, no table has a heading in two spellings" (seed
 
 test "the head sees each figure of a staged release, and the reason for each blank" {
   with_server(() => {
-    island = open_island()
+    island = seven_resorts()
     staged = stage(island.sam)
     expect staged.status() == 201 and staged.int_at("blanks") == 4
     expect island.head.get("/releases").text_at("releases.0.id") == staged.text_at("id")
@@ -547,7 +577,7 @@ test "the head sees each figure of a staged release, and the reason for each bla
 
 test "only a statistician stages a release, and hotels can't see it" {
   with_server(() => {
-    island = open_island()
+    island = seven_resorts()
     hotel = island.hotels[0].client
     expect stage(island.head).status() == 403 and stage(hotel).status() == 403
 
@@ -559,21 +589,21 @@ test "only a statistician stages a release, and hotels can't see it" {
 
 test "tables that make no sense are refused" {
   with_server(() => {
-    sam = open_island().sam
+    sam = seven_resorts().sam
     expect stage(sam, []).status() == 400
-    expect stage(sam, [table_form("class", "class")]).status() == 400
-    expect stage(sam, [table_form("class", "hotel")]).status() == 400
-    expect stage(sam, [table_form("class", "month", from: "2027-02")]).status() == 400
-    expect stage(sam, [table_form("class", "month", from: "2024-02")]).text_at("error")
+    expect stage(sam, [january("class", "class")]).status() == 400
+    expect stage(sam, [january("class", "hotel")]).status() == 400
+    expect stage(sam, [table_form("class", "month", "2026-02", "2026-01")]).status() == 400
+    expect stage(sam, [table_form("class", "month", "2023-02", "2026-01")]).text_at("error")
       == "no_returns"
-    expect stage(sam, [table_form("class", "month", from: "2024-01")]).text_at("error")
+    expect stage(sam, [table_form("class", "month", "2023-01", "2026-01")]).text_at("error")
       == "too_many_months"
   })
 }
 
 test "the thresholds are settings" {
   scenarios.run(main, settings: head_settings + ["MAX_SHARE_PERCENT=35"], () => {
-    island = open_island()
+    island = seven_resorts()
     seen = island.head.get("/releases/{stage(island.sam).text_at("id")}")
     expect seen.text_at("tables.0.cells.0.0.blank.explanation")
       == "One hotel has more than 35% of it."
@@ -582,7 +612,7 @@ test "the thresholds are settings" {
 
 test "a release is public once the head approves it, with nothing of what's hidden" {
   with_server(() => {
-    island = open_island()
+    island = seven_resorts()
     id = stage(island.sam).text_at("id")
     preview = island.head.get("/releases/{id}/preview")
     expect approve(island.sam, id).status() == 403
@@ -597,7 +627,7 @@ test "a release is public once the head approves it, with nothing of what's hidd
     expect published == preview.body and preview.header("content-type") == "application/json"
     expect published
       == `{"title":"Guest nights","tables":[{"title":"By district and class",`
-        + `"from":"2027-01","through":"2027-01","rows":["East","North","South","Total"],`
+        + `"from":"2026-01","through":"2026-01","rows":["East","North","South","Total"],`
         + `"columns":["Resort","Total"],`
         + `"guest_nights":[[1800,1800],[null,null],[null,null],[3507,3507]]}]}`
   })
@@ -666,7 +696,7 @@ test "whenever each release is decided on, the list has just the approved ones, 
 
 test "a rejected release is never published, and the statistician sees why" {
   with_server(() => {
-    island = open_island()
+    island = seven_resorts()
     id = stage(island.sam).text_at("id")
     expect island.sam.post("/releases/{id}/reject", `{"note":"No"}`).status() == 403
     expect island.head.post("/releases/{id}/reject", `{"note":"Add months"}`).status() == 200
@@ -722,43 +752,43 @@ test "a release has up to 20 tables, and releases are listed 50 at a time, lates
 
 test "a release can't be approved once one of its returns has changed" {
   with_server(() => {
-    island = open_island()
+    island = seven_resorts()
     first = stage(island.sam).text_at("id")
-    _ = island.hotels[1].file("2027-02", 1)
+    _ = island.hotels[1].file("2026-02", 1)
     expect island.head.get("/releases/{first}").text_at("release.status") == "staged"
 
-    _ = island.hotels[1].file("2027-01", 501)
+    _ = island.hotels[1].file("2026-01", 501)
     expect island.head.get("/releases/{first}").text_at("release.status") == "outdated"
     expect approve(island.head, first).text_at("error") == "outdated"
 
     second = stage(island.sam).text_at("id")
-    expect island.hotels[1].client.delete("/returns/2027-01").status() == 204
+    expect island.hotels[1].client.delete("/returns/2026-01").status() == 204
     expect approve(island.head, second).text_at("error") == "outdated"
   })
 }
 
 test "the head is told who hasn't filed, and a published month takes no more changes" {
   with_server(() => {
-    island = open_island()
+    island = seven_resorts()
     late = open_hotel(island.head, "late", "East", "Resort")
     id = stage(island.sam).text_at("id")
     expect island.head.get("/releases/{id}").json_at("missing_returns")
-      == `[{"month":"2027-01","hotels":["late"]}]`
+      == `[{"month":"2026-01","hotels":["late"]}]`
 
     expect approve(island.head, id).status() == 200
-    expect late.file("2027-01", 5).text_at("error") == "month_closed"
-    expect island.hotels[1].file("2027-01", 5).status() == 409
-    expect island.hotels[1].client.delete("/returns/2027-01").status() == 409
-    expect late.file("2027-02", 5).status() == 200
+    expect late.file("2026-01", 5).text_at("error") == "month_closed"
+    expect island.hotels[1].file("2026-01", 5).status() == 409
+    expect island.hotels[1].client.delete("/returns/2026-01").status() == 409
+    expect late.file("2026-02", 5).status() == 200
   })
 }
 
 // With `only: []` there are no faults, and just the order of the server's tasks changes.
 test "a correction that races with staging and approval is either counted or refused" {
   with_server(() => {
-    island = open_island()
+    island = seven_resorts()
     replies = simulate(only: [], () => tasks.map_index(2, at => {
-      if at == 0 { return island.hotels[1].file("2027-01", 501) }
+      if at == 0 { return island.hotels[1].file("2026-01", 501) }
       approve(island.head, stage(island.sam).text_at("id"))
     }))
 
@@ -779,12 +809,12 @@ test "of two approvals and a correction of one month at the same time, just one 
   with_server(() => {
     head = log_in("head")
     palms = open_hotel(head, "palms", "North", "Resort")
-    _ = palms.file("2027-01", 100)
+    _ = palms.file("2026-01", 100)
     sam = join("sam", invite_statistician(head, "sam"))
     ids = [stage(sam).text_at("id"), stage(sam).text_at("id")]
 
     statuses = simulate(only: [], () => tasks.map_index(3, at => {
-      if at == 2 { palms.file("2027-01", 101).status() } else { approve(head, ids[at]).status() }
+      if at == 2 { palms.file("2026-01", 101).status() } else { approve(head, ids[at]).status() }
     }))
 
     expect statuses.sorted() == [200, 409, 409]
@@ -793,13 +823,13 @@ test "of two approvals and a correction of one month at the same time, just one 
 
 test "whatever fails, a release is published and its month closed together, or neither is" {
   with_server(() => {
-    island = open_island()
+    island = seven_resorts()
     id = stage(island.sam).text_at("id")
     approval = simulate(() => approve(island.head, id))
 
     is_public = anonymous().get("/publications/{id}").status() == 200
     if approval.end is :status(200) { expect is_public }
-    expect island.hotels[1].file("2027-01", 501).status() == if is_public { 409 } else { 200 }
+    expect island.hotels[1].file("2026-01", 501).status() == if is_public { 409 } else { 200 }
   })
 }
 
@@ -809,15 +839,15 @@ fn publish(island: Island, tables: [Text]) -> Text {
 
 test "a later release doesn't give away a blank by its difference from an earlier one" {
   with_server(() => {
-    island = open_island()
-    _ = island.hotels[1].file("2027-02", 55)
-    both_months = [table_form("district", "class", through: "2027-02")]
+    island = seven_resorts()
+    _ = island.hotels[1].file("2026-02", 55)
+    both_months = [two_months("district", "class")]
     staged_early = stage(island.sam, both_months).text_at("id")
     expect island.head.get("/releases/{staged_early}/preview").json_at("tables.0.guest_nights")
       == "[[1855,1855],[null,null],[null,null],[3562,3562]]"
 
     // With January public, those figures would show February's only return.
-    _ = publish(island, [table_form("district", "class")])
+    _ = publish(island, [january()])
     expect approve(island.head, staged_early).text_at("error") == "outdated"
     later = publish(island, both_months)
     expect anonymous().get("/publications/{later}").json_at("tables.0.guest_nights")
@@ -827,24 +857,24 @@ test "a later release doesn't give away a blank by its difference from an earlie
 
 test "releases are linked through a table that shares a month with each" {
   with_server(() => {
-    island = open_island()
-    for hotel in island.hotels { _ = hotel.file("2026-11", 100) }
+    island = seven_resorts()
+    for hotel in island.hotels { _ = hotel.file("2025-11", 100) }
 
-    _ = island.hotels[1].file("2026-12", 55)
-    _ = publish(island, [table_form("class", "district", from: "2026-11", through: "2027-01")])
-    _ = publish(island, [table_form("class", "district", from: "2026-11", through: "2026-11")])
+    _ = island.hotels[1].file("2025-12", 55)
+    _ = publish(island, [table_form("class", "district", "2025-11", "2026-01")])
+    _ = publish(island, [table_form("class", "district", "2025-11", "2025-11")])
 
     // The second shares no month with this one, but the three together would show December.
-    january = publish(island, [table_form("class", "district")])
-    expect anonymous().get("/publications/{january}").json_at("tables.0.guest_nights.1")
+    last = publish(island, [january("class", "district")])
+    expect anonymous().get("/publications/{last}").json_at("tables.0.guest_nights.1")
       == "[null,null,null,null]"
   })
 }
 
 test "a cell that's already public can't be hidden by a stricter setting" {
   with_server(() => {
-    island = open_island()
-    _ = publish(island, [table_form("district", "class")])
+    island = seven_resorts()
+    _ = publish(island, [january()])
 
     kill()
     start(["MIN_CONTRIBUTORS=4"])
@@ -853,26 +883,6 @@ test "a cell that's already public can't be hidden by a stricter setting" {
     expect refused.text_at("message")
       == "tables[0]: The sensitive cell East / Resort can be worked out from earlier publications."
   })
-}
-
-// Hotels of one district and class. Each has a figure for every month from January 2026 on.
-data Group { district: Text, class: Text, hotels: List<List<Int>> }
-
-fn island_of(groups: [Group]) -> Island {
-  head = log_in("head")
-  var hotels = List<Hotelier>()
-  for group in groups {
-    for figures in group.hotels {
-      hotelier = open_hotel(head, "hotel{hotels.size}", group.district, group.class)
-      for at, nights in figures {
-        expect hotelier.file("2026-0{at + 1}", nights).status() == 200
-      }
-
-      hotels.push(hotelier)
-    }
-  }
-
-  Island { head, sam: join("sam", invite_statistician(head, "sam")), hotels }
 }
 
 fn public_figures(id: Str, table: Int = 0) -> Text {
@@ -887,8 +897,8 @@ fn status_after_restart(head: TestClient, given: [Text]) -> Text {
 
 test "a waiting release is outdated while either threshold is stricter than its own" {
   with_server(() => {
-    island = island_of([Group { district: "East", class: "Inn", hotels: [[60], [20], [20]] }])
-    id = stage(island.sam, [table_form("district", "class", "2026-01", "2026-01")]).text_at("id")
+    island = island_of([Place { district: "East", class: "Inn", hotels: [[60], [20], [20]] }])
+    id = stage(island.sam, [january()]).text_at("id")
     stricter: List<List<Text>> = [
       ["MIN_CONTRIBUTORS=4", "MAX_SHARE_PERCENT=70"],
       ["MIN_CONTRIBUTORS=3", "MAX_SHARE_PERCENT=50"],
@@ -922,13 +932,12 @@ test "a release is published just if the thresholds in force are no stricter" (s
   is_loose =
     then.min_contributors < now.min_contributors or then.max_share_percent > now.max_share_percent
   with_server(() => {
-    island = island_of([Group { district: "East", class: "Inn", hotels: [[60], [20], [20]] }])
+    island = island_of([Place { district: "East", class: "Inn", hotels: [[60], [20], [20]] }])
     kill()
     start(settings_for(then))
-    january = [table_form("district", "class", "2026-01", "2026-01")]
-    rejected = stage(island.sam, january).text_at("id")
+    rejected = stage(island.sam).text_at("id")
     expect island.head.post("/releases/{rejected}/reject", `{"note":"No"}`).status() == 200
-    id = stage(island.sam, january).text_at("id")
+    id = stage(island.sam).text_at("id")
 
     status = status_after_restart(island.head, settings_for(now))
     expect status == if is_loose { "outdated" } else { "staged" }
@@ -943,9 +952,9 @@ test "a release is published just if the thresholds in force are no stricter" (s
 // East, North and West.
 fn publish_quarter(east: List<List<Int>>) -> List<Text> {
   island = island_of([
-    Group { district: "East", class: "Guesthouse", hotels: east },
-    Group { district: "North", class: "Guesthouse", hotels: [[300; 3], [310; 3], [320; 3]] },
-    Group { district: "West", class: "Guesthouse", hotels: [[200; 3], [210; 3], [220; 3]] },
+    Place { district: "East", class: "Guesthouse", hotels: east },
+    Place { district: "North", class: "Guesthouse", hotels: [[300; 3], [310; 3], [320; 3]] },
+    Place { district: "West", class: "Guesthouse", hotels: [[200; 3], [210; 3], [220; 3]] },
   ])
 
   [(1, 1), (2, 2), (3, 3), (1, 3)].map(((from, through)) => {
@@ -996,9 +1005,9 @@ test "a quarter has no blank if each of its months was fit to publish" {
 // North is the luxury class and these budget hotels.
 fn island_with(north_budget: List<List<Int>>) -> Island {
   island_of([
-    Group { district: "North", class: "Luxury", hotels: [[100, 110], [120, 130], [140, 150]] },
-    Group { district: "North", class: "Budget", hotels: north_budget },
-    Group { district: "South", class: "Budget", hotels: [[60, 65], [70, 75], [80, 85]] },
+    Place { district: "North", class: "Luxury", hotels: [[100, 110], [120, 130], [140, 150]] },
+    Place { district: "North", class: "Budget", hotels: north_budget },
+    Place { district: "South", class: "Budget", hotels: [[60, 65], [70, 75], [80, 85]] },
   ])
 }
 
@@ -1047,14 +1056,14 @@ test "the totals of two tables don't differ by a sum that one hotel dominates" {
 test "a district's total doesn't give away its one open hotel, beside a class that was shut" {
   with_server(() => {
     island = island_of([
-      Group { district: "East", class: "Inn", hotels: [[100, 81, 122], [110, 0, 0], [120, 0, 0]] },
-      Group { district: "East", class: "Villa", hotels: [[50, 0, 0], [60, 0, 0], [70, 0, 0]] },
-      Group { district: "West", class: "Inn", hotels: [[200; 3], [210; 3], [220; 3]] },
-      Group { district: "West", class: "Villa", hotels: [[300; 3], [310; 3], [320; 3]] },
+      Place { district: "East", class: "Inn", hotels: [[100, 81, 122], [110, 0, 0], [120, 0, 0]] },
+      Place { district: "East", class: "Villa", hotels: [[50, 0, 0], [60, 0, 0], [70, 0, 0]] },
+      Place { district: "West", class: "Inn", hotels: [[200; 3], [210; 3], [220; 3]] },
+      Place { district: "West", class: "Villa", hotels: [[300; 3], [310; 3], [320; 3]] },
     ])
 
-    january = publish(island, [table_form("district", "class", "2026-01", "2026-01")])
-    expect public_figures(january) == "[[330,180,510],[630,930,1560],[960,1110,2070]]"
+    first = publish(island, [january()])
+    expect public_figures(first) == "[[330,180,510],[630,930,1560],[960,1110,2070]]"
 
     // East's 713, less January's 510, would be the open inn's 203.
     quarter = publish(island, [table_form("district", "class", "2026-01", "2026-03")])
@@ -1069,10 +1078,10 @@ test "a district's total doesn't give away its one open hotel, beside a class th
 test "the totals of two tables don't differ by a dominated sum and a hotel that was shut" {
   with_server(() => {
     island = island_of([
-      Group { district: "North", class: "Luxury", hotels: [[100, 110], [120, 130], [140, 150]] },
-      Group { district: "North", class: "Budget", hotels: [[90, 95], [5, 5], [6, 6]] },
-      Group { district: "South", class: "Budget", hotels: [[60, 65], [70, 75], [80, 85]] },
-      Group { district: "South", class: "Luxury", hotels: [[0, 0]] },
+      Place { district: "North", class: "Luxury", hotels: [[100, 110], [120, 130], [140, 150]] },
+      Place { district: "North", class: "Budget", hotels: [[90, 95], [5, 5], [6, 6]] },
+      Place { district: "South", class: "Budget", hotels: [[60, 65], [70, 75], [80, 85]] },
+      Place { district: "South", class: "Luxury", hotels: [[0, 0]] },
     ])
 
     // North's 957, less Luxury's 750, would be the budget hotels' 207.
@@ -1086,9 +1095,9 @@ test "a quarter less January doesn't give away one hotel, or two, that were regr
   count = each(1, 2)
   with_server(() => {
     island = island_of([
-      Group { district: "East", class: "Inn", hotels: [[100], [110], [120]] },
-      Group { district: "West", class: "Inn", hotels: [[200; 3], [210; 3], [220; 3]] },
-      Group { district: "West", class: "Villa", hotels: [[300; 3], [310; 3], [320; 3]] },
+      Place { district: "East", class: "Inn", hotels: [[100], [110], [120]] },
+      Place { district: "West", class: "Inn", hotels: [[200; 3], [210; 3], [220; 3]] },
+      Place { district: "West", class: "Villa", hotels: [[300; 3], [310; 3], [320; 3]] },
     ])
 
     for at, inn in island.hotels[..count] {
@@ -1097,8 +1106,8 @@ test "a quarter less January doesn't give away one hotel, or two, that were regr
       expect inn.file("2026-03", 122).text_at("class") == "Villa"
     }
 
-    january = publish(island, [table_form("district", "class", "2026-01", "2026-01")])
-    expect public_figures(january) == "[[330,0,330],[630,930,1560],[960,930,1890]]"
+    first = publish(island, [january()])
+    expect public_figures(first) == "[[330,0,330],[630,930,1560],[960,930,1890]]"
 
     quarter = publish(island, [table_form("district", "class", "2026-01", "2026-03")])
     totals = "[{2220 + 81 * count},{2790 + 122 * count},{5010 + 203 * count}]"
@@ -1232,16 +1241,16 @@ test "a return that's saved while the head approves is reckoned with, if it's sa
 // stays open after January.
 fn publish_quarter_with(east_villas: List<List<Int>>) -> Text {
   island = island_of([
-    Group { district: "East", class: "Inn", hotels: [[100, 81, 122], [110, 0, 0], [120, 0, 0]] },
-    Group { district: "East", class: "Villa", hotels: east_villas },
-    Group { district: "North", class: "Inn", hotels: [[300; 3], [300; 3], [300; 3]] },
-    Group { district: "North", class: "Villa", hotels: [[250; 3], [250; 3], [250; 3]] },
-    Group { district: "West", class: "Inn", hotels: [[200; 3], [200; 3], [200; 3]] },
-    Group { district: "West", class: "Villa", hotels: [[150; 3], [150; 3], [150; 3]] },
+    Place { district: "East", class: "Inn", hotels: [[100, 81, 122], [110, 0, 0], [120, 0, 0]] },
+    Place { district: "East", class: "Villa", hotels: east_villas },
+    Place { district: "North", class: "Inn", hotels: [[300; 3], [300; 3], [300; 3]] },
+    Place { district: "North", class: "Villa", hotels: [[250; 3], [250; 3], [250; 3]] },
+    Place { district: "West", class: "Inn", hotels: [[200; 3], [200; 3], [200; 3]] },
+    Place { district: "West", class: "Villa", hotels: [[150; 3], [150; 3], [150; 3]] },
   ])
 
-  january = publish(island, [table_form("district", "class", "2026-01", "2026-01")])
-  expect public_figures(january) == "[[330,180,510],[900,750,1650],[600,450,1050],[1830,1380,3210]]"
+  first = publish(island, [january()])
+  expect public_figures(first) == "[[330,180,510],[900,750,1650],[600,450,1050],[1830,1380,3210]]"
   publish(island, [table_form("district", "class", "2026-01", "2026-03")])
 }
 
@@ -1269,19 +1278,19 @@ test "a quarter less January may give the sum of one inn and two villas" {
 test "a row and a column don't give away the difference between two lone hotels" {
   with_server(() => {
     island = island_of([
-      Group { district: "North", class: "Inn", hotels: [[40]] },
-      Group { district: "North", class: "Resort", hotels: [[300], [300], [300]] },
-      Group { district: "North", class: "Villa", hotels: [[1000], [1000], [1000]] },
-      Group { district: "South", class: "Inn", hotels: [[50], [50], [50]] },
-      Group { district: "South", class: "Resort", hotels: [[250]] },
-      Group { district: "South", class: "Villa", hotels: [[1100], [1100], [1100]] },
-      Group { district: "West", class: "Inn", hotels: [[400], [400], [400]] },
-      Group { district: "West", class: "Resort", hotels: [[500], [500], [500]] },
-      Group { district: "West", class: "Villa", hotels: [[1200], [1200], [1200]] },
+      Place { district: "North", class: "Inn", hotels: [[40]] },
+      Place { district: "North", class: "Resort", hotels: [[300], [300], [300]] },
+      Place { district: "North", class: "Villa", hotels: [[1000], [1000], [1000]] },
+      Place { district: "South", class: "Inn", hotels: [[50], [50], [50]] },
+      Place { district: "South", class: "Resort", hotels: [[250]] },
+      Place { district: "South", class: "Villa", hotels: [[1100], [1100], [1100]] },
+      Place { district: "West", class: "Inn", hotels: [[400], [400], [400]] },
+      Place { district: "West", class: "Resort", hotels: [[500], [500], [500]] },
+      Place { district: "West", class: "Villa", hotels: [[1200], [1200], [1200]] },
     ])
 
     // With West's 1500, (2650 - 1500) - (3940 - 3000) would be South's resort less North's inn.
-    id = publish(island, [table_form("district", "class", "2026-01", "2026-01")])
+    id = publish(island, [january()])
     expect public_figures(id)
       == "[[null,null,3000,3940],[null,null,3300,3700],[null,null,3600,6300],"
         + "[1390,2650,9900,13940]]"
@@ -1324,10 +1333,6 @@ fn january(rows: Str = "district", columns: Str = "class") -> Text {
 }
 
 fn january_in(groups: [Text]) -> Text { with_groups(january(), "row_groups", groups) }
-
-fn equal_hotels(district: Text, class: Text, count: Size, nights: List<Int>) -> Group {
-  Group { district, class, hotels: List.filled(count, nights) }
-}
 
 // East and South are too small to publish by class.
 fn four_districts() -> Island {
@@ -1484,7 +1489,7 @@ test "every table of a release can have groups of long names" {
 test "a hotel that was regraded within a group counts once in it" {
   with_server(() => {
     island = island_of([
-      Group { district: "East", class: "Inn", hotels: [[40], [50, 50]] },
+      Place { district: "East", class: "Inn", hotels: [[40], [50, 50]] },
       equal_hotels("North", "Inn", 3, [100, 100]),
       equal_hotels("West", "Villa", 3, [200, 200]),
     ])
@@ -1609,26 +1614,6 @@ test "a cell that's already known is named, and can be grouped with another" {
   })
 }
 
-// Hotels of one district and class, with each one's figure for January 2025 and January 2026.
-data Trend { district: Text, class: Text = "Inn", count: Size = 3, before: Int?, now: Int? }
-
-fn island_over(trends: [Trend]) -> Island {
-  head = log_in("head")
-  var hotels = List<Hotelier>()
-  for trend in trends {
-    for _ in 0..trend.count {
-      hotelier = open_hotel(head, "hotel{hotels.size}", trend.district, trend.class)
-      for (month, figure) in [("2025-01", trend.before), ("2026-01", trend.now)] {
-        if figure is some(nights) { expect hotelier.file(month, nights).status() == 200 }
-      }
-
-      hotels.push(hotelier)
-    }
-  }
-
-  Island { head, sam: join("sam", invite_statistician(head, "sam")), hotels }
-}
-
 fn with_change(table: Str, value: Str = "true") -> Text {
   "{table.trim_suffix("}")},\"year_on_year\":{value}}"
 }
@@ -1646,11 +1631,11 @@ fn public_changes(id: Str, table: Int = 0) -> Text {
 }
 
 fn east_and_west(east_resorts: Int? = 900) -> Island {
-  island_over([
-    Trend { district: "East", before: 100, now: 110 },
-    Trend { district: "East", class: "Resort", before: 1000, now: east_resorts },
-    Trend { district: "West", before: 200, now: 200 },
-    Trend { district: "West", class: "Resort", before: 800, now: 900 },
+  island_of([
+    trend("East", before: 100, now: 110),
+    trend("East", before: 1000, now: east_resorts, class: "Resort"),
+    trend("West", before: 200, now: 200),
+    trend("West", before: 800, now: 900, class: "Resort"),
   ])
 }
 
@@ -1696,8 +1681,8 @@ test "a table's changes can be downloaded as CSV, apart from its figures" {
 test "the changes' CSV guards its labels as the table's own does" {
   with_server(() => {
     districts: List<Text> = ["-a", "007", "=1+1", `a, "b"`, "a;=b"]
-    id = publish_both_years(island_over(districts.map(district => {
-      Trend { district, class: "@Inn", before: 100, now: 90 }
+    id = publish_both_years(island_of(districts.map(district => {
+      trend(district, before: 100, now: 90, class: "@Inn")
     })))
 
     own = csv.rows(anonymous().get("/publications/{id}/tables/1/csv").body, ',')
@@ -1709,13 +1694,13 @@ test "the changes' CSV guards its labels as the table's own does" {
 
 test "a change's halves go away from zero, and a small fall is a plain 0" {
   with_server(() => {
-    id = publish_both_years(island_over([
-      Trend { district: "East", before: 100, now: 100 },
-      Trend { district: "East", count: 1, before: 100, now: 101 },
-      Trend { district: "North", before: 100, now: 100 },
-      Trend { district: "North", count: 1, before: 100, now: 99 },
-      Trend { district: "West", count: 2, before: 1000, now: 1000 },
-      Trend { district: "West", count: 1, before: 1000, now: 999 },
+    id = publish_both_years(island_of([
+      trend("East", before: 100, now: 100),
+      trend("East", before: 100, now: 101, count: 1),
+      trend("North", before: 100, now: 100),
+      trend("North", before: 100, now: 99, count: 1),
+      trend("West", before: 1000, now: 1000, count: 2),
+      trend("West", before: 1000, now: 999, count: 1),
     ]))
 
     expect public_changes(id) == "[[0.3,0.3],[-0.3,-0.3],[0.0,0.0],[0.0,0.0]]"
@@ -1725,10 +1710,7 @@ test "a change's halves go away from zero, and a small fall is a plain 0" {
 
 test "each month is compared with its own, however those were published" {
   with_server(() => {
-    island = island_over([
-      Trend { district: "East", before: 100, now: 150 },
-      Trend { district: "West", before: 300, now: 300 },
-    ])
+    island = island_of([trend("East", before: 100, now: 150), trend("West", before: 300, now: 300)])
 
     for at, hotel in island.hotels {
       _ = hotel.file("2025-02", if at < 3 { 200 } else { 400 })
@@ -1744,10 +1726,10 @@ test "each month is compared with its own, however those were published" {
 test "a group is compared with the same members" {
   subtotal = each(true, false)
   with_server(() => {
-    island = island_over([
-      Trend { district: "East", before: 100, now: 150 },
-      Trend { district: "South", before: 200, now: 210 },
-      Trend { district: "West", before: 300, now: 270 },
+    island = island_of([
+      trend("East", before: 100, now: 150),
+      trend("South", before: 200, now: 210),
+      trend("West", before: 300, now: 270),
     ])
 
     id = publish_both_years(island, january_in([group_form("Rest", ["East", "South"], subtotal)]))
@@ -1760,10 +1742,8 @@ test "a group is compared with the same members" {
 
 test "a return is compared under the district that it was filed with" {
   with_server(() => {
-    island = island_over([
-      Trend { district: "East", before: 100, now: 100 },
-      Trend { district: "South", before: 200, now: none },
-    ])
+    island =
+      island_of([trend("East", before: 100, now: 100), trend("South", before: 200, now: none)])
 
     for at in 3..6 {
       moved = island.hotels[at]
@@ -1884,13 +1864,13 @@ test "a later release doesn't give away a hotel by its difference from what the 
 
 // In 2025, North's inns and South's are too few to publish. Each district has three in 2026.
 fn north_and_south(north_count: Size, north: Int, south: Int) -> Island {
-  island_over([
-    Trend { district: "North", count: north_count, before: north, now: 500 },
-    Trend { district: "North", count: 3 - north_count, before: none, now: 500 },
-    Trend { district: "South", count: 2, before: south, now: 500 },
-    Trend { district: "South", count: 1, before: none, now: 500 },
-    Trend { district: "West", before: 700, now: 500 },
-    Trend { district: "East", class: "Villa", before: 300, now: 500 },
+  island_of([
+    trend("North", before: north, now: 500, count: north_count),
+    trend("North", before: none, now: 500, count: 3 - north_count),
+    trend("South", before: south, now: 500, count: 2),
+    trend("South", before: none, now: 500, count: 1),
+    trend("West", before: 700, now: 500),
+    trend("East", before: 300, now: 500, class: "Villa"),
   ])
 }
 
@@ -1955,14 +1935,14 @@ test "that sum is protected though it's a blank that keeps the other figure from
 
 test "it stays protected when the thresholds are loosened, as it would behind a blank" {
   with_server(() => {
-    island = island_over([
-      Trend { district: "North", count: 1, before: 1000, now: 500 },
-      Trend { district: "North", count: 1, before: 10, now: 500 },
-      Trend { district: "South", count: 2, before: 10, now: 500 },
-      Trend { district: "North", count: 1, before: none, now: 500 },
-      Trend { district: "South", count: 1, before: none, now: 500 },
-      Trend { district: "West", before: 700, now: 500 },
-      Trend { district: "East", class: "Villa", before: 300, now: 500 },
+    island = island_of([
+      trend("North", before: 1000, now: 500, count: 1),
+      trend("North", before: 10, now: 500, count: 1),
+      trend("South", before: 10, now: 500, count: 2),
+      trend("North", before: none, now: 500, count: 1),
+      trend("South", before: none, now: 500, count: 1),
+      trend("West", before: 700, now: 500),
+      trend("East", before: 300, now: 500, class: "Villa"),
     ])
 
     expect publish_district_changes(island) == twice("null null null -28.6 48.9")
@@ -1974,17 +1954,17 @@ test "it stays protected when the thresholds are loosened, as it would behind a 
 
 test "so does what a withheld change leaves of a group" {
   with_server(() => {
-    island = island_over(
+    island = island_of(
       [
-        Trend { district: "East", count: 1, before: 900, now: 100 },
-        Trend { district: "South", count: 2, before: 20, now: 100 },
-        Trend { district: "West", class: "Villa", before: 200, now: 100 },
-        Trend { district: "Capital", class: "Villa", before: 500, now: 100 },
-        Trend { district: "Hills", count: 2, before: 250, now: 100 },
-        Trend { district: "North", count: 2, before: 300, now: 100 },
+        trend("East", before: 900, now: 100, count: 1),
+        trend("South", before: 20, now: 100, count: 2),
+        trend("West", before: 200, now: 100, class: "Villa"),
+        trend("Capital", before: 500, now: 100, class: "Villa"),
+        trend("Hills", before: 250, now: 100, count: 2),
+        trend("North", before: 300, now: 100, count: 2),
       ]
         + ["East", "South", "Hills", "North"].map(district => {
-          Trend { district, count: 2, before: none, now: 100 }
+          trend(district, before: none, now: 100, count: 2)
         })
     )
 
@@ -2009,11 +1989,11 @@ test "a later table may give the sum of withheld figures, if that says nothing" 
 
 test "a later table may show the figures that only a blank kept from having a change" {
   with_server(() => {
-    island = island_over([
-      Trend { district: "East", before: 100, now: 110 },
-      Trend { district: "West", before: 300, now: 330 },
-      Trend { district: "North", count: 1, before: 200, now: 210 },
-      Trend { district: "North", count: 2, before: 150, now: none },
+    island = island_of([
+      trend("East", before: 100, now: 110),
+      trend("West", before: 300, now: 330),
+      trend("North", before: 200, now: 210, count: 1),
+      trend("North", before: 150, now: none, count: 2),
     ])
 
     expect public_figures(publish(island, [with_change(january())])) == twice("null null 990 1530")
@@ -2023,14 +2003,8 @@ test "a later table may show the figures that only a blank kept from having a ch
 
 test "the year before counts toward neither of a release's limits" {
   with_server(() => {
-    island = island_over(List.filled_by(31, at => {
-      Trend {
-        district: "D{at}",
-        class: "C{at}",
-        count: 1,
-        before: 5,
-        now: if at < 30 { 5 } else { none },
-      }
+    island = island_of(List.filled_by(31, at => {
+      trend("D{at}", before: 5, now: if at < 30 { 5 } else { none }, class: "C{at}", count: 1)
     }))
 
     // That's 19,220 cells, and the year before has 20,480.
@@ -2435,7 +2409,7 @@ test "with the least memory that stages a release, the head can inspect and appr
 
 test "a published table can be downloaded as CSV" {
   with_server(() => {
-    id = publish(open_island(), [table_form("district", "class")])
+    id = publish(seven_resorts(), [january()])
     sheet = anonymous().get("/publications/{id}/tables/1/csv").body.trim_prefix("\u{feff}")
     expect sheet.replace(`"`, "").lines() == [
       "By district and class,Resort,Total",
@@ -2468,11 +2442,11 @@ test "a month's row of a CSV begins with an apostrophe" {
 test "a name with a comma, a quote or a formula in it shifts no figure of the CSV" {
   with_server(() => {
     island = island_of([
-      Group { district: `=1+1`, class: `Inn, "small"`, hotels: [[10], [11], [12]] },
-      Group { district: "Côte; x", class: "x", hotels: [[20], [21], [22]] },
+      Place { district: `=1+1`, class: `Inn, "small"`, hotels: [[10], [11], [12]] },
+      Place { district: "Côte; x", class: "x", hotels: [[20], [21], [22]] },
     ])
 
-    id = publish(island, [table_form("district", "class", "2026-01", "2026-01")])
+    id = publish(island, [january()])
     sheet = anonymous().get("/publications/{id}/tables/1/csv").body
     expect csv.rows(sheet, ',') == [
       ["By district and class", `Inn, "small"`, "x", "Total"],
@@ -2513,13 +2487,12 @@ fn set_up_customer(name: Str) -> Customer {
   for month in ["2027-01", "2027-02"] { _ = hotelier.file(month, 100) }
 
   _ = hotelier.client.delete("/returns/2027-02")
-  by_row = with_groups(table_form("district", "class"), "row_groups", [
-    group_form("All", ["North", "South"]),
-  ])
+  open_month = table_form("district", "class", "2027-01", "2027-01")
+  by_row = with_groups(open_month, "row_groups", [group_form("All", ["North", "South"])])
   grouped = with_groups(by_row, "column_groups", [group_form("All", ["Inn", "Resort"], true)])
   rejected = stage(statistician, [with_change(grouped)]).text_at("id")
   _ = head.post("/releases/{rejected}/reject", `{"note":"Not yet"}`)
-  _ = stage(statistician)
+  _ = stage(statistician, [open_month])
 
   Customer {
     people: [hotelier.client],
@@ -2550,32 +2523,32 @@ test "no sequence of requests breaks a rule, panics or gets a 500" (seed: reques
 test "other hotels and the public can't tell how two blanks divide their sum" {
   set_time_limit(5m)
   two_worlds.run(with_server, worlds => {
-    island = open_island()
+    island = seven_resorts()
     (north, south) = (island.hotels[0], island.hotels[4])
     _ = worlds.secretly_either(
       owner: north.client,
       outsiders: [island.hotels[1].client, anonymous()],
       () => {
-        _ = south.file("2027-01", 290)
-        north.file("2027-01", 787)
+        _ = south.file("2026-01", 290)
+        north.file("2026-01", 787)
       },
       () => {
-        _ = south.file("2027-01", 330)
-        north.file("2027-01", 747)
+        _ = south.file("2026-01", 330)
+        north.file("2026-01", 747)
       },
     )
-    _ = publish(island, [table_form("district", "class")])
+    _ = publish(island, [january()])
   })
 }
 
 test "nor can they tell from the changes how two hidden figures of the year before divide" {
   set_time_limit(5m)
   two_worlds.run(with_server, worlds => {
-    island = island_over([
-      Trend { district: "North", count: 1, before: 100, now: 100 },
-      Trend { district: "North", count: 2, before: none, now: 100 },
-      Trend { district: "South", before: 200, now: 200 },
-      Trend { district: "West", before: 300, now: 330 },
+    island = island_of([
+      trend("North", before: 100, now: 100, count: 1),
+      trend("North", before: none, now: 100, count: 2),
+      trend("South", before: 200, now: 200),
+      trend("West", before: 300, now: 330),
     ])
 
     (north, south) = (island.hotels[0], island.hotels[3])
