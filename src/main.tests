@@ -602,7 +602,7 @@ test "tables that make no sense are refused" {
 }
 
 test "the thresholds are settings" {
-  scenarios.run(main, settings: head_settings + ["MAX_SHARE_PERCENT=35"], () => {
+  with_settings(["MAX_SHARE_PERCENT=35"], () => {
     island = seven_resorts()
     seen = island.head.get("/releases/{stage(island.sam).text_at("id")}")
     expect seen.text_at("tables.0.cells.0.0.blank.explanation")
@@ -1118,9 +1118,11 @@ test "a quarter less January doesn't give away one hotel, or two, that were regr
   })
 }
 
-fn with_minimum(fewest: Int, scene: fn()) {
-  scenarios.run(main, settings: head_settings + ["MIN_CONTRIBUTORS={fewest}"], scene)
+fn with_settings(given: [Str], scene: fn()) {
+  scenarios.run(main, settings: head_settings + given, scene)
 }
+
+fn with_minimum(fewest: Int, scene: fn()) { with_settings(["MIN_CONTRIBUTORS={fewest}"], scene) }
 
 // Four of each class, and then some more inns, of which the second and the third are regraded after
 // December. Only those inns have guests in February. `in_december` files that month's returns.
@@ -2275,14 +2277,24 @@ fn uncover(
   stage_copy(caller, request, id, (number, _) => number == cell)
 }
 
-fn add_routes_and_backdate(edit router: http.Router<Text>) {
-  add_routes(edit router)
+// The most that a request may use, from the setting MEMORY.
+data Budget { memory: Int }
+
+fn add_rigged_routes(edit router: http.Router<Text>) {
+  accounts.add_routes(edit router)
+  hotels.add_routes(edit router)
+  returns.add_routes(edit router)
+  releases.add_routes(edit router, settings.Given<Budget>.get().value.memory)
+  public.add_routes(edit router)
   router.write("POST /releases/:id/backdate", backdate)
   router.write("POST /releases/:id/uncover/:cell", uncover)
 }
 
-fn serve_with_backdate() {
-  with settings.Given = settings.give(Policy {}), saved_state.Store = database.open() {
+fn serve_rigged() {
+  budget = Budget { memory: settings.int("MEMORY", 1, 1 << 30) else (1 << 30) }
+  with settings.Given = settings.give(Policy {}),
+      settings.Given = settings.give(budget),
+      saved_state.Store = database.open() {
     members.add_admin_from_env("HEAD_NAME", "HEAD_PASSWORD", database, role: Role.head.rank)
     http.serve(
       "127.0.0.1",
@@ -2290,23 +2302,26 @@ fn serve_with_backdate() {
       http.Config { staff_role: Role.head.rank },
       sign_in,
       refusals.respond,
-      add_routes_and_backdate,
+      add_rigged_routes,
       store: database.upkeep(),
     )
   }
 }
 
-fn main_with_backdate() -> u8 {
-  serve_with_backdate() catch _ { return 1 }
+fn rigged_main() -> u8 {
+  serve_rigged() catch _ { return 1 }
   0
 }
+
+// This server can also be short of memory, and stage releases that lack some of their blanks.
+fn with_rigged_server(scene: fn()) { scenarios.run(rigged_main, settings: head_settings, scene) }
 
 fn stage_backdated(island: Island, tables: [Text]) -> Text {
   island.sam.post("/releases/{stage(island.sam, tables).text_at("id")}/backdate", "").body
 }
 
 test "a release that an earlier build staged is approved only if it's safe" {
-  scenarios.run(main_with_backdate, settings: head_settings, () => {
+  with_rigged_server(() => {
     island = island_with([[40, 47]])
     (districts, classes) = (two_months("district", "month"), two_months("class", "month"))
     expect approve(island.head, stage_backdated(island, [districts, classes])).status() == 409
@@ -2319,7 +2334,7 @@ test "a release that an earlier build staged is approved only if it's safe" {
 }
 
 test "a stored release that lacks any one of its blanks isn't published" {
-  scenarios.run(main_with_backdate, settings: head_settings, () => {
+  with_rigged_server(() => {
     island = island_with([[40, 47]])
     staged = stage(island.sam, [two_months("district", "class"), two_months("class", "month")])
     id = staged.text_at("id")
@@ -2338,38 +2353,6 @@ test "a stored release that lacks any one of its blanks isn't published" {
   })
 }
 
-fn add_routes_with_little_memory(edit router: http.Router<Text>) {
-  accounts.add_routes(edit router)
-  hotels.add_routes(edit router)
-  returns.add_routes(edit router)
-  releases.add_routes(edit router, settings.Given<Budget>.get().value.memory)
-}
-
-data Budget { memory: Int }
-
-fn serve_with_little_memory() {
-  budget = Budget { memory: settings.int("MEMORY", 1, 1 << 30) else (1 << 30) }
-  with settings.Given = settings.give(Policy {}),
-      settings.Given = settings.give(budget),
-      saved_state.Store = database.open() {
-    members.add_admin_from_env("HEAD_NAME", "HEAD_PASSWORD", database, role: Role.head.rank)
-    http.serve(
-      "127.0.0.1",
-      scenarios.port,
-      http.Config { staff_role: Role.head.rank },
-      sign_in,
-      refusals.respond,
-      add_routes_with_little_memory,
-      store: database.upkeep(),
-    )
-  }
-}
-
-fn main_with_little_memory() -> u8 {
-  serve_with_little_memory() catch _ { return 1 }
-  0
-}
-
 fn restart_with(memory: Int) {
   kill()
   start(["MEMORY={memory}"])
@@ -2382,7 +2365,7 @@ test "with the least memory that stages a release, the head can inspect and appr
   var rng = random.new(seed)
   (filed, releases) = islands.withholding_island(edit rng, Policy {})
   tables = releases.flat_map(layouts => layouts).map(each => form_for(each))
-  scenarios.run(main_with_little_memory, settings: head_settings, () => {
+  with_rigged_server(() => {
     head = log_in("head")
     sam = join("sam", invite_statistician(head, "sam"))
     _ = file_all(head, filed)
