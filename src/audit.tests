@@ -84,9 +84,7 @@ test "the audit passes just the grouped releases that the reader finds nothing i
   check_audit(edit rng, releases, filed, policy)
 }
 
-test "nor does the audit differ from the reader when an earlier table was only implied" (
-  seed: u64,
-) {
+test "the audit agrees with the reader when an earlier table was only implied" (seed: u64) {
   var rng = random.new(seed)
   policy = islands.random_policy(edit rng)
   (filed, releases) = islands.grouped_or_not(edit rng, policy)

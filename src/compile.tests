@@ -232,7 +232,9 @@ test "a release is safe however soon the search for two hotels runs out of tries
   check_with_few_tries(edit rng, releases, filed, policy)
 }
 
-test "so is a release with groups" (seed: u64) {
+test "a grouped release is safe however soon the search for two hotels runs out of tries" (
+  seed: u64,
+) {
   var rng = random.new(seed)
   policy = islands.random_policy(edit rng)
   (filed, releases) = islands.grouped_island(edit rng, policy)

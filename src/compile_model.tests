@@ -23,7 +23,7 @@ test "no reader can find a blank or a return, and every figure is exact" (seed: 
   check_reader(tables, filed, policy)
 }
 
-test "a reader who has several releases finds no more" (seed: u64) {
+test "no reader can find a blank or a return from several releases" (seed: u64) {
   var rng = random.new(seed), published = List<Table>()
   filed = random_island(edit rng)
   policy = random_policy(edit rng)
@@ -185,7 +185,7 @@ test "grouped tables give nothing away, and have a plain planner's blanks and tr
   }
 }
 
-test "nothing is hidden in grouped tables either, if every block is fit to publish" (seed: u64) {
+test "nothing is hidden in grouped tables if every block is fit to publish" (seed: u64) {
   var rng = random.new(seed), earlier = List<Table>()
   (sparse, releases) = islands.grouped_island(edit rng, Policy {})
   for frames in releases {

@@ -1169,7 +1169,7 @@ test "too few hotels are protected if they shared a class in a month that's in n
   })
 }
 
-test "nor does one release give away the sum of those hotels" {
+test "two tables of one release don't give away too few hotels that once shared a class" {
   with_minimum(4, () => {
     island = regraded_inns([200, 210, 220], it => file_december(it, false))
     id = publish(island, [january(), two_months("district", "class")])
@@ -1906,7 +1906,7 @@ test "a later table doesn't give away the sum that a withheld change protects" {
   })
 }
 
-test "nor do a later table's changes give away that sum" {
+test "a later table's changes don't give away the sum that a withheld change protects" {
   with_server(() => {
     island = north_and_south(1, 1000, 10)
     _ = publish_district_changes(island)
@@ -1916,7 +1916,7 @@ test "nor do a later table's changes give away that sum" {
   })
 }
 
-test "nor can a lone hotel later find the other figure that's withheld with its own" {
+test "a later table doesn't let a lone hotel find the other figure that's withheld with its own" {
   with_server(() => {
     island = north_and_south(1, 1000, 1000)
     _ = publish_district_changes(island)
@@ -1924,7 +1924,7 @@ test "nor can a lone hotel later find the other figure that's withheld with its 
   })
 }
 
-test "that sum is protected though it's a blank that keeps the other figure from having a change" {
+test "a sum of withheld figures is protected though it's a blank that keeps one from having a change" {
   with_server(() => {
     island = north_and_south(1, 1000, 10)
     for at in [0, 9] { _ = island.hotels[at].client.delete("/returns/2026-01") }
@@ -1935,7 +1935,7 @@ test "that sum is protected though it's a blank that keeps the other figure from
   })
 }
 
-test "it stays protected when the thresholds are loosened, as it would behind a blank" {
+test "a sum of withheld figures stays protected when the thresholds are loosened" {
   with_server(() => {
     island = island_of([
       trend("North", before: 1000, now: 500, count: 1),
@@ -1954,7 +1954,7 @@ test "it stays protected when the thresholds are loosened, as it would behind a 
   })
 }
 
-test "so does what a withheld change leaves of a group" {
+test "a later table doesn't give away what a withheld change leaves of a group" {
   with_server(() => {
     island = island_of(
       [
@@ -2211,17 +2211,21 @@ test "whatever is filed, staged and approved, a reader of the server finds nothi
   play_history(seed, :plain)
 }
 
-test "nor does a reader of the server find anything when tables have groups" (seed: u64) {
+test "a reader of the server finds nothing when tables have groups" (seed: u64) {
   set_time_limit(2m)
   play_history(seed, :groups)
 }
 
-test "nor when they show their changes, which alter no figure, blank or reason" (seed: u64) {
+test "a reader of the server finds nothing in changes, which alter no figure, blank or reason" (
+  seed: u64,
+) {
   set_time_limit(2m)
   play_history(seed, :changes)
 }
 
-test "nor when hotels were regraded, in whichever months their returns are stored" (seed: u64) {
+test "a reader of the server finds nothing of regraded hotels, whichever months they filed" (
+  seed: u64,
+) {
   set_time_limit(2m)
   var rng = random.new(seed)
   policy = Policy { min_contributors: islands.pick(edit rng, [4, 4, 5]) }
@@ -2524,7 +2528,7 @@ test "other hotels and the public can't tell how two blanks divide their sum" {
   })
 }
 
-test "nor can they tell from the changes how two hidden figures of the year before divide" {
+test "other hotels and the public can't tell from the changes how two withheld figures divide" {
   set_time_limit(5m)
   two_worlds.run(with_server, worlds => {
     island = island_of([

@@ -17,7 +17,7 @@ test "two hotels' sum is found, and three hotels' isn't" {
   expect given_away([[1], [2], [3]], [], [0, 1, 2]) is none
 }
 
-test "so is their difference, when each is added to the same others" {
+test "two hotels' difference is found, when each is added to the same others" {
   expect given_away([[1], [3, 4, 5], [2]], [[0, 1]], [1, 2]) == some(:leak([0, 2]))
 }
 

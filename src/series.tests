@@ -24,7 +24,7 @@ test "a sum with enough hotels can leave a remainder with too few" {
   expect given_away([[1, 2], [3], [3], [3]], [[0, 1, 2, 3]], [0, 1]) == some(:leak([2, 3]))
 }
 
-test "one hotel's change between two months is protected too" {
+test "one hotel's change between two months is protected" {
   expect given_away([[1], [1, 2, 3], [1]], [[0, 1]], [1, 2]) == some(:leak([0, 2]))
 }
 

@@ -58,7 +58,7 @@ test "the total's change doesn't give away a district that has no heading now" {
   expect changes_in_2027(filed) == ["East x", "South 0.0", "West 0.0", "Total -10.0"]
 }
 
-test "nor does it give away such a district's total, if one hotel dominates that" {
+test "the total's change doesn't give away a dominated district that has no heading now" {
   north = hotels(2026, "North", [180]) + hotels(2026, "North", [10, 10], class: "Villa")
   expect changes_in_2027(steady(2026) + steady(2027) + north)
     == ["East x", "South 0.0", "West 0.0", "Total -10.0"]
@@ -207,7 +207,7 @@ test "what the changes leave of a group is protected, though other figures would
   expect changes[0][1] is none
 }
 
-test "so is what they leave of a line's total" {
+test "what the changes leave of a line's total is protected, though other figures would leave less" {
   filed = with_west(
     hotels(2026, "A", [1000], class: "Villa")
       + hotels(2026, "B", [10, 10], class: "Villa")
