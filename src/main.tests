@@ -14,9 +14,20 @@ import server/verbs { Verbs }
 import ./compile { Cell, Table }
 import ./islands
 import ./layout { Layout }
-import ./percent { Changes }
 import ./reader
-import ./state { Release }
+import ./scenes/calls {
+  Hotelier, PublicFigures, PublicTables, accept, accounts_of, approve, file_all, invite_hotelier,
+  invite_statistician, join, lines_at, log_in, open_hotel, public_changes, public_figures, reject,
+  remove_account, sheet_of_changes, stage,
+}
+import ./scenes/forms {
+  february, form_for, group_form, hotel_form, january, january_before, january_in, mistyped,
+  monthly, stray_gap, table_form, two_months, with_change, with_groups,
+}
+import ./scenes/places {
+  Island, Place, equal_hotels, explanation_of, island_of, island_with, publish, seven_resorts,
+  three_inns, trend,
+}
 import ./survey { Return }
 import ./year_reader
 
@@ -25,107 +36,6 @@ with scenarios
 const head_settings: List<Str> = ["HEAD_NAME=head", "HEAD_PASSWORD=head password"]
 
 fn with_server(scene: fn()) { scenarios.run(main, settings: head_settings, scene) }
-
-fn log_in(name: Str) -> TestClient {
-  login = json.object().put("name", name).put("password", "{name} password").finish()
-  as_user(name).with_login(anonymous().post("/login", login))
-}
-
-fn hotel_form(name: Str, district: Str, class: Str) -> Text {
-  json.object().put("name", name).put("district", district).put("class", class).finish()
-}
-
-fn accept(name: Str, invited: Reply) -> Reply {
-  form = json.object().put("code", invited.text_at("code")).put("password", "{name} password")
-  anonymous().post("/join", form.finish())
-}
-
-fn join(name: Str, invited: Reply) -> TestClient {
-  expect accept(name, invited).status() == 204
-  log_in(name)
-}
-
-fn invite_statistician(head: TestClient, name: Str) -> Reply {
-  head.post("/accounts", json.object().put("name", name).put("role", "statistician").finish())
-}
-
-fn invite_hotelier(head: TestClient, name: Str, hotel: Str) -> Reply {
-  form = json.object().put("name", name).put("role", "hotel").put("hotel", hotel)
-  head.post("/accounts", form.finish())
-}
-
-data Hotelier { client: TestClient, hotel: Text }
-
-// Registers a hotel, and gives it an account of the same name.
-fn open_hotel(head: TestClient, name: Str, district: Str, class: Str) -> Hotelier {
-  hotel = head.post("/hotels", hotel_form(name, district, class)).text_at("id")
-  Hotelier { client: join(name, invite_hotelier(head, name, hotel)), hotel }
-}
-
-fn Hotelier.file(self, month: Str, guest_nights: Int) -> Reply {
-  @client.put("/returns/{month}", json.object().put("guest_nights", guest_nights).finish())
-}
-
-// Hotels of one district and class. Each has a figure for every month from January 2026 on, and
-// they all have the one `before` for January 2025.
-data Place { district: Text, class: Text, hotels: List<List<Int>>, before: Int? = none }
-
-fn equal_hotels(district: Text, class: Text, count: Size, nights: List<Int>) -> Place {
-  Place { district, class, hotels: List.filled(count, nights) }
-}
-
-// Equal hotels, with each one's figure for January 2025 and for January 2026.
-fn trend(district: Text, before: Int?, now: Int?, class: Text = "Inn", count: Size = 3) -> Place {
-  nights: List<Int> = if now is some(figure) { [figure] } else { [] }
-  Place { ..equal_hotels(district, class, count, nights), before }
-}
-
-// Sam is the statistician.
-data Island { head: TestClient, sam: TestClient, hotels: List<Hotelier> }
-
-// Registers these hotels as hotel0, hotel1 and so on, and has each file its returns.
-fn island_of(places: [Place]) -> Island {
-  head = log_in("head")
-  var hotels = List<Hotelier>()
-  for place in places {
-    for figures in place.hotels {
-      hotelier = open_hotel(head, "hotel{hotels.size}", place.district, place.class)
-      if place.before is some(nights) { expect hotelier.file("2025-01", nights).status() == 200 }
-      for at, nights in figures {
-        expect hotelier.file("2026-0{at + 1}", nights).status() == 200
-      }
-
-      hotels.push(hotelier)
-    }
-  }
-
-  Island { head, sam: join("sam", invite_statistician(head, "sam")), hotels }
-}
-
-// North has one hotel, and East and South have three each.
-fn seven_resorts() -> Island {
-  island_of([
-    Place { district: "North", class: "Resort", hotels: [[777]] },
-    Place { district: "East", class: "Resort", hotels: [[500], [600], [700]] },
-    Place { district: "South", class: "Resort", hotels: [[300], [310], [320]] },
-  ])
-}
-
-fn table_form(rows: Str, columns: Str, from: Str, through: Str) -> Text {
-  json.object()
-    .put("title", "By {rows} and {columns}")
-    .put("rows", rows)
-    .put("columns", columns)
-    .put("from", from)
-    .put("through", through)
-    .finish()
-}
-
-fn stage(client: TestClient, tables: [Text] = [january()]) -> Reply {
-  client.post("/releases", `{"title":"Guest nights","tables":[` + tables.join(",") + "]}")
-}
-
-fn approve(client: TestClient, id: Str) -> Reply { client.post("/releases/{id}/approve", "") }
 
 test "a registered hotel survives a crash, and strangers can't see it" {
   with_server(() => {
@@ -171,31 +81,6 @@ test "a stray space or an invisible character makes no new hotel or district" {
     expect head.post("/hotels", hotel_form("Reef", "EastEnd", "Inn")).text_at("district")
       == "EastEnd"
   })
-}
-
-const spaces: List<Text> = [" ", "\u{a0}", "\u{2003}", "\u{202f}", "\u{3000}"]
-const invisibles: List<Text> = ["\u{ad}", "\u{34f}", "\u{200b}", "\u{3164}", "\u{fe0f}", "\u{feff}"]
-
-// Any white space, with an invisible character on either side.
-fn stray_gap(edit rng: Rng) -> Text {
-  inside = List.filled_by(rng.below(3), _ => islands.pick(edit rng, spaces + invisibles))
-  islands.pick(edit rng, invisibles) + inside.join("") + islands.pick(edit rng, invisibles)
-}
-
-// The same name to a reader, with other case, other spaces and invisible characters.
-fn mistyped(edit rng: Rng, name: Str) -> Text {
-  var typed = if rng.below(3) == 0 { stray_gap(edit rng) } else { "" }
-  for char in unicode.nfd(if rng.below(2) == 0 { unicode.upper(name) } else { name }).chars {
-    if char == ' ' {
-      for _ in 0..=rng.below(3) { typed += islands.pick(edit rng, spaces) }
-    } else {
-      typed.push_char(char)
-    }
-
-    if rng.below(4) == 0 { typed += islands.pick(edit rng, invisibles) }
-  }
-
-  typed + if rng.below(3) == 0 { stray_gap(edit rng) } else { "" }
 }
 
 test "however a name is mistyped, it's the same hotel, district or class" (seed: u64) {
@@ -309,19 +194,6 @@ fn add_head(name: Str) -> TestClient {
   log_in(name)
 }
 
-data AccountList is Json { accounts: List<ListedAccount> }
-data ListedAccount { id: Text, name: Text }
-
-// Each account's id, by its name.
-fn accounts_of(head: TestClient) -> Map<Text, Text> {
-  listed = json.decode<AccountList>(head.get("/accounts").body).accounts
-  Map.of(listed, account => (account.name, account.id))
-}
-
-fn remove_account(head: TestClient, name: Str) -> Reply {
-  head.delete("/accounts/{accounts_of(head)[name]}")
-}
-
 test "a removed head can't get back in with an invitation's code that they kept" {
   with_server(() => {
     head = log_in("head")
@@ -433,11 +305,6 @@ test "logging out ends just that session" {
     expect first.get("/hotels").status() == 401
     expect second.get("/hotels").status() == 200
   })
-}
-
-// Three inns in East, each of which has these figures from January 2026 on.
-fn three_inns(nights: List<Int> = [100]) -> Island {
-  island_of([equal_hotels("East", "Inn", 3, nights)])
 }
 
 test "removing a hotel's account leaves its returns, and the release that was staged from them" {
@@ -707,10 +574,6 @@ test "a rejected release is never published, and the statistician sees why" {
   })
 }
 
-fn reject(client: TestClient, id: Str, note: Str) -> Reply {
-  client.post("/releases/{id}/reject", json.object().put("note", note).finish())
-}
-
 test "the same figure filed again outdates a release, which can be rejected once, with a note" {
   with_server(() => {
     island = three_inns()
@@ -833,10 +696,6 @@ test "whatever fails, a release is published and its month closed together, or n
   })
 }
 
-fn publish(island: Island, tables: [Text]) -> Text {
-  approve(island.head, stage(island.sam, tables).text_at("id")).text_at("id")
-}
-
 test "a later release doesn't give away a blank by its difference from an earlier one" {
   with_server(() => {
     island = seven_resorts()
@@ -883,10 +742,6 @@ test "a cell that's already public can't be hidden by a stricter setting" {
     expect refused.text_at("message")
       == "tables[0]: The sensitive cell East / Resort can be worked out from earlier publications."
   })
-}
-
-fn public_figures(id: Str, table: Int = 0) -> Text {
-  anonymous().get("/publications/{id}").json_at("tables.{table}.guest_nights")
 }
 
 fn status_after_restart(head: TestClient, given: [Text]) -> Text {
@@ -1001,17 +856,6 @@ test "a quarter has no blank if each of its months was fit to publish" {
     expect public_figures(ids[3]) == "[[863,863],[2790,2790],[1890,1890],[5543,5543]]"
   })
 }
-
-// North is the luxury class and these budget hotels.
-fn island_with(north_budget: List<List<Int>>) -> Island {
-  island_of([
-    Place { district: "North", class: "Luxury", hotels: [[100, 110], [120, 130], [140, 150]] },
-    Place { district: "North", class: "Budget", hotels: north_budget },
-    Place { district: "South", class: "Budget", hotels: [[60, 65], [70, 75], [80, 85]] },
-  ])
-}
-
-fn two_months(rows: Str, columns: Str) -> Text { table_form(rows, columns, "2026-01", "2026-02") }
 
 // Stages district by class, and returns why North / Budget is blank in it.
 fn reason_for_north_budget(island: Island) -> Text {
@@ -1153,8 +997,6 @@ fn file_december(island: Island, is_published: Bool) {
     _ = publish(island, [table_form("district", "class", "2025-12", "2025-12")])
   }
 }
-
-fn february() -> Text { table_form("district", "class", "2026-02", "2026-02") }
 
 const both_januaries = "[[500,500,500,1500],[500,500,500,1500]]"
 const all_blank = "[[null,null,null,null],[null,null,null,null]]"
@@ -1320,21 +1162,6 @@ test "a blank that a search had no time for doesn't name a sum that's no secret"
     )
   })
 }
-
-fn group_form(name: Str, members: [Text], subtotal: Bool = false) -> Text {
-  form = json.object().put("name", name).put("members", members)
-  if subtotal { form.put("subtotal", true).finish() } else { form.finish() }
-}
-
-fn with_groups(table: Str, key: Str, groups: [Text]) -> Text {
-  "{table.trim_suffix("}")},\"{key}\":[{groups.join(",")}]}"
-}
-
-fn january(rows: Str = "district", columns: Str = "class") -> Text {
-  table_form(rows, columns, "2026-01", "2026-01")
-}
-
-fn january_in(groups: [Text]) -> Text { with_groups(january(), "row_groups", groups) }
 
 // East and South are too small to publish by class.
 fn four_districts() -> Island {
@@ -1513,13 +1340,6 @@ test "a hotel that was regraded within a group counts once in it" {
   })
 }
 
-// Why the first cell of this row is hidden, if it's to prevent subtraction.
-fn explanation_of(island: Island, id: Str, table: Int, row: Int) -> Text {
-  seen = island.head.get("/releases/{id}")
-  expect seen.text_at("tables.{table}.cells.{row}.0.blank.reason") == "prevents_subtraction"
-  seen.text_at("tables.{table}.cells.{row}.0.blank.explanation")
-}
-
 test "three groupings of the districts don't give away one that a hotel dominates" {
   with_server(() => {
     island = island_of([
@@ -1616,20 +1436,10 @@ test "a cell that's already known is named, and can be grouped with another" {
   })
 }
 
-fn with_change(table: Str, value: Str = "true") -> Text {
-  "{table.trim_suffix("}")},\"year_on_year\":{value}}"
-}
-
-fn january_before() -> Text { table_form("district", "class", "2025-01", "2025-01") }
-
 // Publishes January 2025, and then this table with its changes.
 fn publish_both_years(island: Island, table: Text = january()) -> Text {
   _ = publish(island, [january_before()])
   publish(island, [with_change(table)])
-}
-
-fn public_changes(id: Str, table: Int = 0) -> Text {
-  anonymous().get("/publications/{id}").json_at("tables.{table}.change_percent")
 }
 
 fn east_and_west(east_resorts: Int? = 900) -> Island {
@@ -1656,12 +1466,6 @@ test "a table's changes on the year before are the same in all three views" {
     }
   })
 }
-
-fn lines_at(path: Str) -> List<Text> {
-  anonymous().get(path).body.trim_prefix("\u{feff}").lines().map(line => Text(line))
-}
-
-fn sheet_of_changes(id: Str) -> List<Text> { lines_at("/publications/{id}/tables/1/changes/csv") }
 
 test "a table's changes can be downloaded as CSV, apart from its figures" {
   with_server(() => {
@@ -1876,8 +1680,6 @@ fn north_and_south(north_count: Size, north: Int, south: Int) -> Island {
   ])
 }
 
-fn monthly(rows: Str, month: Str) -> Text { table_form(rows, "month", month, month) }
-
 // A table of one month has each figure twice.
 fn twice(figures: Str) -> Text {
   "[" + figures.split(' ').map(figure => "[{figure},{figure}]").join(",") + "]"
@@ -2057,19 +1859,6 @@ fn History.restart(edit self, edit rng: Rng) {
   start(settings_for(@policy))
 }
 
-fn form_for(asked: Layout) -> Text {
-  var form =
-    table_form(asked.rows.name, asked.columns.name, "{asked.period.from}", "{asked.period.through}")
-  for (key, groups) in [("row_groups", asked.row_groups), ("column_groups", asked.column_groups)] {
-    if groups.is_empty() { continue }
-    form = with_groups(form, key, groups.map(group => {
-      group_form(group.name, group.members.map(name => Text(name)), group.subtotal)
-    }))
-  }
-
-  if asked.year_on_year { with_change(form) } else { form }
-}
-
 // The server has to refuse just what the compiler would if it had every return and publication.
 fn History.stage(edit self, edit rng: Rng, sam: TestClient) -> Staged? {
   var layouts = if @asking is :changes {
@@ -2113,15 +1902,6 @@ fn History.compiled(self, layouts: [Layout], policy: Policy) -> List<Table>? {
   islands.release(layouts, @filed, policy, @published, @policies) catch _ { return none }
 }
 
-data PublicTables is Json { tables: List<PublicFigures> }
-
-data PublicFigures {
-  rows: List<Text>,
-  columns: List<Text>,
-  guest_nights: List<List<Int?>>,
-  change_percent: Changes?,
-}
-
 // Returns false if it's outdated. Otherwise the public has to get what compiling it now would give.
 fn History.approve(edit self, head: TestClient, staged: Staged) -> Bool {
   reply = approve(head, staged.id)
@@ -2150,25 +1930,6 @@ fn History.approve(edit self, head: TestClient, staged: Staged) -> Bool {
   @known += tables + implied
   @published += tables
   true
-}
-
-// Registers these returns' hotels, and amends each one whenever its next return needs that.
-fn file_all(head: TestClient, filed: [Return]) -> Map<Text, Hotelier> {
-  var hotels = Map<Text, Hotelier>(), forms = Map<Text, Text>()
-  for Return { hotel, block, nights } in filed {
-    name = "hotel{hotels.keys().find(hotel) else hotels.size}"
-    form = hotel_form(name, block.district, block.class)
-    if not hotels.has(hotel) {
-      hotels[hotel] = open_hotel(head, name, block.district, block.class)
-    } else if form != forms[hotel] {
-      expect head.put("/hotels/{hotels[hotel].hotel}", form).status() == 200
-    }
-
-    forms[hotel] = form
-    expect hotels[hotel].file("{block.month}", nights).status() == 200
-  }
-
-  hotels
 }
 
 type Move = correct | restart | stage | approve | stage_and_approve
