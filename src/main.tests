@@ -4,11 +4,10 @@ import json { Json }
 import random { Rng }
 import sim
 import tasks
-import unicode
 import server/access_test { Customer }
 import server/private_rows { Private }
 import server/request_search
-import server/scenarios { Reply, TestClient, anonymous, as_user, kill, start }
+import server/scenarios { TestClient, anonymous, as_user, kill, start }
 import server/two_worlds
 import server/verbs { Verbs }
 import ./compile { Cell, Table }
@@ -16,13 +15,13 @@ import ./islands
 import ./layout { Layout }
 import ./reader
 import ./scenes/calls {
-  Hotelier, PublicFigures, PublicTables, accept, accounts_of, approve, file_all, invite_hotelier,
-  invite_statistician, join, lines_at, log_in, open_hotel, public_changes, public_figures, reject,
-  remove_account, sheet_of_changes, stage,
+  Hotelier, PublicFigures, PublicTables, approve, file_all, invite_hotelier, invite_statistician,
+  join, lines_at, log_in, open_hotel, public_changes, public_figures, reject, sheet_of_changes,
+  stage,
 }
 import ./scenes/forms {
   february, form_for, group_form, hotel_form, january, january_before, january_in, mistyped,
-  monthly, stray_gap, table_form, two_months, with_change, with_groups,
+  monthly, table_form, two_months, with_change, with_groups,
 }
 import ./scenes/places {
   Island, Place, equal_hotels, explanation_of, island_of, island_with, publish, seven_resorts,
@@ -35,394 +34,7 @@ with scenarios
 
 const head_settings: List<Str> = ["HEAD_NAME=head", "HEAD_PASSWORD=head password"]
 
-fn with_server(scene: fn()) { scenarios.run(main, settings: head_settings, scene) }
-
-test "a registered hotel survives a crash, and strangers can't see it" {
-  with_server(() => {
-    head = log_in("head")
-    expect head.post("/hotels", hotel_form("Palms", "North", "Luxury")).status() == 201
-
-    kill()
-    start([])
-    expect head.get("/hotels").text_at("hotels.0.name") == "Palms"
-    expect anonymous().get("/hotels").status() == 401
-  })
-}
-
-test "the register has each hotel once, and one spelling of each district and class" {
-  with_server(() => {
-    head = log_in("head")
-    _ = head.post("/hotels", hotel_form("Palms", "North", "Luxury"))
-    expect head.post("/hotels", hotel_form("PALMS", "South", "Budget")).status() == 409
-    expect head.post("/hotels", hotel_form("Reef", "North ", "Budget")).status() == 400
-    expect head.post("/hotels", hotel_form("Reef", "North", "Total")).status() == 400
-    expect head.post("/hotels", hotel_form("", "North", "Budget")).status() == 400
-
-    reef = head.post("/hotels", hotel_form("Reef", "north", "LUXURY"))
-    expect reef.text_at("district") == "North" and reef.text_at("class") == "Luxury"
-  })
-}
-
-test "a stray space or an invisible character makes no new hotel or district" {
-  with_server(() => {
-    head = log_in("head")
-    expect head.post("/hotels", hotel_form("Sea View", "East End", "Inn")).status() == 201
-    for at, typed in ["East  End", "East\u{a0}End", "East End\u{200b}"] {
-      expect head.post("/hotels", hotel_form("hotel{at}", typed, "Inn")).text_at("district")
-        == "East End"
-    }
-
-    again = head.post("/hotels", hotel_form("Sea  View", "East End", "Inn"))
-    expect again.status() == 409 and again.text_at("error") == "name_taken"
-
-    total = head.post("/hotels", hotel_form("Reef", "Total\u{200b}", "Inn"))
-    expect total.status() == 400
-    expect total.body == head.post("/hotels", hotel_form("Reef", "Total", "Inn")).body
-    expect head.post("/hotels", hotel_form("Reef", "EastEnd", "Inn")).text_at("district")
-      == "EastEnd"
-  })
-}
-
-test "however a name is mistyped, it's the same hotel, district or class" (seed: u64) {
-  var rng = random.new(seed)
-  with_server(() => {
-    head = log_in("head")
-    first = open_hotel(head, "first", "Côte Est", "Guest House")
-    _ = first.file("2027-01", 100)
-
-    // Half the time, only a return still has the spelling.
-    (district, class) = islands.pick(edit rng, [("Côte Est", "Guest House"), ("West", "Inn")])
-    _ = head.put("/hotels/{first.hotel}", hotel_form("Sea View", district, class))
-
-    form = hotel_form("Reef", mistyped(edit rng, "Côte Est"), mistyped(edit rng, "Guest House"))
-    reef = head.post("/hotels", form)
-    expect reef.text_at("district") == "Côte Est" and reef.text_at("class") == "Guest House"
-
-    twin = hotel_form(mistyped(edit rng, "Sea View"), "West", "Inn")
-    expect head.post("/hotels", twin).text_at("error") == "name_taken"
-    expect head.put("/hotels/{reef.text_at("id")}", twin).text_at("error") == "name_taken"
-
-    total = mistyped(edit rng, "Total")
-    for each in [hotel_form("Cove", total, "Inn"), hotel_form("Cove", "West", total)] {
-      expect head.post("/hotels", each).status() == 400
-    }
-  })
-}
-
-test "a name of nothing but spaces and invisible characters is refused as an empty one" (
-  seed: u64,
-) {
-  var rng = random.new(seed)
-  with_server(() => {
-    head = log_in("head")
-    for at in 0..3 {
-      replies = ["", stray_gap(edit rng)].map(typed => {
-        var names: List<Text> = ["Palms", "North", "Inn"]
-        names[at] = typed
-        head.post("/hotels", hotel_form(names[0], names[1], names[2]))
-      })
-
-      expect replies[1].status() == 400 and replies[1].body == replies[0].body
-    }
-  })
-}
-
-test "only the head invites, and a code works once" {
-  with_server(() => {
-    head = log_in("head")
-    invited = invite_statistician(head, "sam")
-    sam = join("sam", invited)
-    again = json.object().put("code", invited.text_at("code")).put("password", "another password")
-    expect anonymous().post("/join", again.finish()).status() == 403
-
-    palms = sam.post("/hotels", hotel_form("Palms", "North", "Luxury")).text_at("id")
-    expect invite_hotelier(sam, "pat", palms).status() == 403
-    expect invite_hotelier(head, "pat", "nowhere").status() == 404
-    expect head.post("/accounts", `{"name":"pat","role":"hotel"}`).status() == 400
-    expect head.post("/accounts", `{"name":"pat","role":"head"}`).status() == 400
-
-    pat = join("pat", invite_hotelier(head, "pat", palms))
-    expect pat.get("/hotels").status() == 403 and pat.get("/accounts").status() == 403
-    expect head.get("/accounts").int_at("accounts.size") == 3
-  })
-}
-
-test "a name that has an open invitation can't be invited again" {
-  with_server(() => {
-    head = log_in("head")
-    palms = head.post("/hotels", hotel_form("Palms", "North", "Luxury")).text_at("id")
-    id = invite_hotelier(head, "pat", palms).text_at("id")
-    expect invite_hotelier(head, "pat", palms).status() == 409
-    expect invite_statistician(head, "PAT").status() == 409
-
-    expect head.delete("/accounts/{id}").status() == 204
-    expect invite_statistician(head, "pat").status() == 201
-  })
-}
-
-test "an invitation ends with its account" {
-  with_server(() => {
-    head = log_in("head")
-    invited = invite_statistician(head, "sam")
-    expect head.delete("/accounts/{invited.text_at("id")}").status() == 204
-
-    form = json.object().put("code", invited.text_at("code")).put("password", "sam password")
-    expect anonymous().post("/join", form.finish()).status() == 403
-  })
-}
-
-test "a new head can remove the old one, but not themselves" {
-  with_server(() => {
-    old_head = log_in("head")
-    kill()
-    start(["HEAD_NAME=next", "HEAD_PASSWORD=next password"])
-
-    new_head = log_in("next")
-    listed = new_head.get("/accounts")
-    for at in 0..2 {
-      expected = if listed.text_at("accounts.{at}.name") == "head" { 204 } else { 403 }
-      expect new_head.delete("/accounts/{listed.text_at("accounts.{at}.id")}").status() == expected
-    }
-
-    expect old_head.get("/releases").status() == 401
-  })
-}
-
-fn add_head(name: Str) -> TestClient {
-  kill()
-  start(["HEAD_NAME={name}", "HEAD_PASSWORD={name} password"])
-  log_in(name)
-}
-
-test "a removed head can't get back in with an invitation's code that they kept" {
-  with_server(() => {
-    head = log_in("head")
-    sam = join("sam", invite_statistician(head, "sam"))
-    spare = invite_statistician(head, "spare")
-    _ = invite_statistician(head, "other")
-
-    next = add_head("next")
-    expect remove_account(next, "other").status() == 204
-    expect accounts_of(next).keys().sorted() == ["head", "next", "sam", "spare"]
-
-    expect remove_account(next, "head").status() == 204
-    refused = accept("spare", spare)
-    expect refused.status() == 403 and refused.text_at("error") == "bad_code"
-    expect accounts_of(next).keys().sorted() == ["next", "sam"]
-    expect invite_statistician(next, "spare").status() == 201
-    expect sam.get("/hotels").status() == 200
-  })
-}
-
-// `codes` has every invitation that's unused, even if its account has gone.
-data Roster {
-  heads: Map<Text, TestClient>,
-  joined: Set<Text> = Set(),
-  waiting: Set<Text> = Set(),
-  codes: Map<Text, Reply> = Map(),
-}
-
-fn Roster.names(self) -> List<Text> { (@heads.keys() + @joined.keys() + @waiting.keys()).sorted() }
-
-fn Roster.try_code(edit self, name: Text) {
-  invited = @codes.swap_remove(name) else panic("it's been invited")
-  is_open = @waiting.swap_remove(name)
-  expect accept(name, invited).status() == if is_open { 204 } else { 403 }
-  if is_open { @joined.add(name) }
-}
-
-fn Roster.remove(edit self, by: Str, name: Str) {
-  expect remove_account(@heads[by], name).status() == if name == by { 403 } else { 204 }
-  if name == by { return }
-  if @heads.swap_remove(name) is not none { @waiting = Set() }
-  _ = @joined.swap_remove(name)
-  _ = @waiting.swap_remove(name)
-}
-
-test "a code works just until its account or any head is removed, whoever invited it" (seed: u64) {
-  var rng = random.new(seed)
-  with_server(() => {
-    var roster = Roster { heads: Map.of_pairs([("head", log_in("head"))]) }
-    palms = roster.heads["head"].post("/hotels", hotel_form("Palms", "North", "Inn")).text_at("id")
-    for step in 0..12 {
-      (name, by) = ("person{step}", islands.pick(edit rng, roster.heads.keys()))
-      match rng.below(7) {
-        0 | 1 => roster.heads[name] = add_head(name)
-        2 => if not roster.codes.is_empty() {
-          roster.try_code(islands.pick(edit rng, roster.codes.keys()))
-        }
-        3 | 4 => roster.remove(by, islands.pick(edit rng, roster.names()))
-        else => {
-          roster.waiting.add(name)
-          roster.codes[name] = if rng.below(2) == 0 {
-            invite_statistician(roster.heads[by], name)
-          } else {
-            invite_hotelier(roster.heads[by], name, palms)
-          }
-        }
-      }
-
-      expect accounts_of(roster.heads[by]).keys().sorted() == roster.names()
-    }
-
-    for name in roster.codes.keys() { roster.try_code(name) }
-  })
-}
-
-test "a head who invites while they're being removed is left with no code that works" {
-  with_server(() => {
-    head = log_in("head")
-    next = add_head("next")
-    id = accounts_of(next)["head"]
-    replies = simulate(only: [], () => tasks.map_index(2, at => {
-      if at == 0 { invite_statistician(head, "spare") } else { next.delete("/accounts/{id}") }
-    }))
-
-    expect replies[1].status() == 204 and accounts_of(next).keys() == ["next"]
-    if replies[0].status() == 201 { expect accept("spare", replies[0]).status() == 403 }
-  })
-}
-
-test "a removed account, or an old password, no longer works" {
-  with_server(() => {
-    head = log_in("head")
-    invited = invite_statistician(head, "sam")
-    sam = join("sam", invited)
-    expect head.delete("/accounts/{invited.text_at("id")}").status() == 204
-    expect sam.get("/hotels").status() == 401
-
-    change = `{"old_password":"head password","new_password":"a newer password"}`
-    expect head.post("/password", change).status() == 200
-    expect anonymous().post("/login", `{"name":"head","password":"head password"}`).status() == 401
-  })
-}
-
-test "logging out ends just that session" {
-  with_server(() => {
-    first = join("sam", invite_statistician(log_in("head"), "sam"))
-    second = log_in("sam")
-    expect first.post("/logout", "").status() == 204
-    expect first.get("/hotels").status() == 401
-    expect second.get("/hotels").status() == 200
-  })
-}
-
-test "removing a hotel's account leaves its returns, and the release that was staged from them" {
-  with_server(() => {
-    island = three_inns()
-    id = stage(island.sam, [january()]).text_at("id")
-    expect remove_account(island.head, "hotel0").status() == 204
-    expect island.hotels[0].client.get("/returns").status() == 401
-    expect island.head.get("/releases/{id}").text_at("release.status") == "staged"
-
-    successor = join("pat", invite_hotelier(island.head, "pat", island.hotels[0].hotel))
-    expect successor.get("/returns").json_at("returns")
-      == `[{"month":"2026-01","district":"East","class":"Inn","guest_nights":100}]`
-    expect approve(island.head, id).status() == 200
-    expect public_figures(id) == "[[300,300],[300,300]]"
-  })
-}
-
-// Every scene begins on 2027-03-01.
-test "a hotel files, corrects and withdraws its return for a month that has ended" {
-  with_server(() => {
-    palms = open_hotel(log_in("head"), "palms", "North", "Luxury")
-    expect palms.file("2027-02", 100).status() == 200 and palms.file("2027-02", 120).status() == 200
-    expect palms.client.get("/returns").json_at("returns")
-      == `[{"month":"2027-02","district":"North","class":"Luxury","guest_nights":120}]`
-
-    expect palms.file("2027-03", 1).status() == 400 and palms.file("1999-12", 1).status() == 400
-    expect palms.file("2027-13", 1).status() == 404
-    expect palms.file("2027-01", -1).status() == 400
-    expect palms.file("2027-01", 10_000_001).status() == 400
-
-    expect palms.client.delete("/returns/2027-02").status() == 204
-    expect palms.client.delete("/returns/2027-02").status() == 404
-  })
-}
-
-test "staff can read a hotel's returns but not file them, and other hotels can do neither" {
-  with_server(() => {
-    head = log_in("head")
-    palms = open_hotel(head, "palms", "North", "Luxury")
-    reef = open_hotel(head, "reef", "North", "Luxury")
-    _ = palms.file("2027-01", 100)
-
-    expect head.get("/hotels/{palms.hotel}/returns").int_at("returns.0.guest_nights") == 100
-    expect head.put("/returns/2027-01", `{"guest_nights":1}`).status() == 403
-    expect reef.client.get("/hotels/{palms.hotel}/returns").status() == 403
-    expect reef.client.get("/returns").int_at("returns.size") == 0
-  })
-}
-
-test "regrading a hotel leaves its earlier returns in their class" {
-  with_server(() => {
-    head = log_in("head")
-    palms = open_hotel(head, "palms", "North", "Luxury")
-    _ = palms.file("2027-01", 100)
-    expect head.put("/hotels/{palms.hotel}", hotel_form("palms", "North", "Budget")).status() == 200
-    _ = palms.file("2027-02", 100)
-
-    filed = palms.client.get("/returns")
-    expect filed.text_at("returns.0.class") == "Luxury"
-    expect filed.text_at("returns.1.class") == "Budget"
-  })
-}
-
-test "a correction keeps its return's district and class, and a new return takes the hotel's" {
-  with_server(() => {
-    head = log_in("head")
-    palms = open_hotel(head, "palms", "East", "Inn")
-    _ = palms.file("2026-01", 100)
-    expect head.put("/hotels/{palms.hotel}", hotel_form("palms", "East", "Resort")).status() == 200
-
-    corrected = `{"month":"2026-01","district":"East","class":"Inn","guest_nights":101}`
-    expect palms.file("2026-01", 101).body == corrected
-    expect palms.client.get("/returns").json_at("returns.0") == corrected
-    expect palms.file("2026-02", 90).text_at("class") == "Resort"
-
-    expect palms.client.delete("/returns/2026-01").status() == 204
-    expect palms.file("2026-01", 101).text_at("class") == "Resort"
-  })
-}
-
-test "a district isn't split in two when its only hotel is amended with another spelling" {
-  with_server(() => {
-    head = log_in("head")
-    palms = open_hotel(head, "palms", "east", "Inn")
-    _ = palms.file("2026-01", 100)
-    _ = head.put("/hotels/{palms.hotel}", hotel_form("palms", "East", "Inn"))
-    for name in ["reef", "cove"] {
-      _ = open_hotel(head, name, "East", "Inn").file("2026-01", 110)
-    }
-
-    id = stage(join("sam", invite_statistician(head, "sam"))).text_at("id")
-    expect head.get("/releases/{id}/preview").json_at("tables.0.guest_nights")
-      == "[[320,320],[320,320]]"
-  })
-}
-
-test "however hotels are amended, no table has a heading in two spellings" (seed: u64) {
-  var rng = random.new(seed)
-  names: List<Text> = ["east", "East", "EAST", "côte", "CÔTE"]
-  with_server(() => {
-    head = log_in("head")
-    hotels = List.filled_by(2, at => open_hotel(head, "hotel{at}", "East", "East"))
-    for month in 1..=4 {
-      at = rng.below(2)
-      form = hotel_form("hotel{at}", islands.pick(edit rng, names), islands.pick(edit rng, names))
-      expect head.put("/hotels/{hotels[at].hotel}", form).status() == 200
-      expect hotels[at].file("2026-0{month}", 100).status() == 200
-    }
-
-    sam = join("sam", invite_statistician(head, "sam"))
-    id = stage(sam, [table_form("district", "class", "2026-01", "2026-04")]).text_at("id")
-    table = json.decode<PublicTables>(head.get("/releases/{id}/preview").body).tables[0]
-    for labels in [table.rows, table.columns] {
-      expect Set.of(labels.map(label => unicode.lower(label))).size == labels.size
-    }
-  })
-}
+pub fn with_server(scene: fn()) { with_settings([], scene) }
 
 test "the head sees each figure of a staged release, and the reason for each blank" {
   with_server(() => {
