@@ -1,6 +1,6 @@
 // These tests run the real server on a simulated network, disk and clock.
 import csv
-import json { Json }
+import json
 import random { Rng }
 import sim
 import tasks
@@ -16,8 +16,7 @@ import ./layout { Layout }
 import ./reader
 import ./scenes/calls {
   Hotelier, PublicFigures, PublicTables, approve, file_all, invite_hotelier, invite_statistician,
-  join, lines_at, log_in, open_hotel, public_changes, public_figures, reject, sheet_of_changes,
-  stage,
+  join, lines_at, log_in, open_hotel, public_changes, public_figures, sheet_of_changes, stage,
 }
 import ./scenes/forms {
   february, form_for, group_form, hotel_form, january, january_before, january_in, mistyped,
@@ -25,7 +24,7 @@ import ./scenes/forms {
 }
 import ./scenes/places {
   Island, Place, equal_hotels, explanation_of, island_of, island_with, publish, seven_resorts,
-  three_inns, trend,
+  trend,
 }
 import ./survey { Return }
 import ./year_reader
@@ -35,278 +34,6 @@ with scenarios
 const head_settings: List<Str> = ["HEAD_NAME=head", "HEAD_PASSWORD=head password"]
 
 pub fn with_server(scene: fn()) { with_settings([], scene) }
-
-test "the head sees each figure of a staged release, and the reason for each blank" {
-  with_server(() => {
-    island = seven_resorts()
-    staged = stage(island.sam)
-    expect staged.status() == 201 and staged.int_at("blanks") == 4
-    expect island.head.get("/releases").text_at("releases.0.id") == staged.text_at("id")
-
-    seen = island.head.get("/releases/{staged.text_at("id")}")
-    expect seen.json_at("tables.0.rows") == `["East","North","South","Total"]`
-    expect seen.json_at("tables.0.cells.0.0") == `{"guest_nights":1800,"contributors":3}`
-    expect seen.int_at("tables.0.cells.1.0.guest_nights") == 777
-    expect seen.text_at("tables.0.cells.1.0.blank.reason") == "too_few_contributors"
-    expect seen.text_at("tables.0.cells.2.0.blank.reason") == "prevents_subtraction"
-    expect seen.text_at("tables.0.cells.2.0.blank.explanation")
-      == "It would give away North / Resort in table 1."
-  })
-}
-
-test "only a statistician stages a release, and hotels can't see it" {
-  with_server(() => {
-    island = seven_resorts()
-    hotel = island.hotels[0].client
-    expect stage(island.head).status() == 403 and stage(hotel).status() == 403
-
-    id = stage(island.sam).text_at("id")
-    expect hotel.get("/releases/{id}").status() == 403 and hotel.get("/releases").status() == 403
-    expect anonymous().get("/releases/{id}").status() == 401
-  })
-}
-
-test "tables that make no sense are refused" {
-  with_server(() => {
-    sam = seven_resorts().sam
-    expect stage(sam, []).status() == 400
-    expect stage(sam, [january("class", "class")]).status() == 400
-    expect stage(sam, [january("class", "hotel")]).status() == 400
-    expect stage(sam, [table_form("class", "month", "2026-02", "2026-01")]).status() == 400
-    expect stage(sam, [table_form("class", "month", "2023-02", "2026-01")]).text_at("error")
-      == "no_returns"
-    expect stage(sam, [table_form("class", "month", "2023-01", "2026-01")]).text_at("error")
-      == "too_many_months"
-  })
-}
-
-test "the thresholds are settings" {
-  with_settings(["MAX_SHARE_PERCENT=35"], () => {
-    island = seven_resorts()
-    seen = island.head.get("/releases/{stage(island.sam).text_at("id")}")
-    expect seen.text_at("tables.0.cells.0.0.blank.explanation")
-      == "One hotel has more than 35% of it."
-  })
-}
-
-test "a release is public once the head approves it, with nothing of what's hidden" {
-  with_server(() => {
-    island = seven_resorts()
-    id = stage(island.sam).text_at("id")
-    preview = island.head.get("/releases/{id}/preview")
-    expect approve(island.sam, id).status() == 403
-    expect anonymous().get("/publications/{id}").status() == 404
-    expect anonymous().get("/publications").int_at("publications.size") == 0
-
-    expect approve(island.head, id).text_at("status") == "published"
-    expect approve(island.head, id).status() == 409
-    expect anonymous().get("/publications").text_at("publications.0.id") == id
-
-    published = anonymous().get("/publications/{id}").body
-    expect published == preview.body and preview.header("content-type") == "application/json"
-    expect published
-      == `{"title":"Guest nights","tables":[{"title":"By district and class",`
-        + `"from":"2026-01","through":"2026-01","rows":["East","North","South","Total"],`
-        + `"columns":["Resort","Total"],`
-        + `"guest_nights":[[1800,1800],[null,null],[null,null],[3507,3507]]}]}`
-  })
-}
-
-data Listed { id: Text }
-data Page is Json { publications: List<Listed>, next: Text? }
-
-// The ids on each page of the publications.
-fn pages_of_publications() -> List<List<Text>> {
-  var pages = List<List<Text>>(), cursor = ""
-  loop {
-    reply = anonymous().get("/publications?cursor={cursor.percent_encode()}")
-    page = json.decode<Page>(reply.body)
-    pages.push(page.publications.map(listed => listed.id))
-    cursor = page.next else return pages
-  }
-}
-
-// Stages a release for each month from January 2021 on, and returns their ids.
-fn stage_months(island: Island, count: Size) -> List<Text> {
-  List.filled_by(count, at => {
-    month = "{2021 + at / 12}-{(1 + at % 12).zero_pad(2)}"
-    for hotel in island.hotels { _ = hotel.file(month, 100) }
-
-    stage(island.sam, [table_form("district", "class", month, month)]).text_at("id")
-  })
-}
-
-test "the latest approval is listed first, across pages, and releases stay in the order of staging" {
-  with_server(() => {
-    island = island_of([equal_hotels("East", "Inn", 3, [])])
-    ids = stage_months(island, 60)
-    for id in reverse ids { expect approve(island.head, id).status() == 200 }
-
-    for _ in 0..2 {
-      expect pages_of_publications() == [copy ids[..50], copy ids[50..]]
-      expect island.head.get("/releases").text_at("releases.0.id") == ids[59]
-      kill()
-      start([])
-    }
-  })
-}
-
-test "whenever each release is decided on, the list has just the approved ones, latest first" (
-  seed: u64,
-) {
-  var rng = random.new(seed)
-  with_server(() => {
-    island = island_of([equal_hotels("East", "Inn", 1, [])])
-    var ids = stage_months(island, 6), approved = List<Text>()
-    rng.shuffle(edit ids)
-    for id in ids {
-      scenarios.move_clock(islands.pick(edit rng, [0s, 0s, 1h, -1h]))
-      if rng.below(4) == 0 {
-        expect island.head.post("/releases/{id}/reject", `{"note":"No"}`).status() == 200
-      } else {
-        expect approve(island.head, id).status() == 200
-        approved.insert(0, id)
-      }
-
-      expect pages_of_publications() == [approved]
-    }
-  })
-}
-
-test "a rejected release is never published, and the statistician sees why" {
-  with_server(() => {
-    island = seven_resorts()
-    id = stage(island.sam).text_at("id")
-    expect island.sam.post("/releases/{id}/reject", `{"note":"No"}`).status() == 403
-    expect island.head.post("/releases/{id}/reject", `{"note":"Add months"}`).status() == 200
-
-    expect approve(island.head, id).status() == 409
-    expect anonymous().get("/publications/{id}").status() == 404
-    expect island.sam.get("/releases/{id}").text_at("release.note") == "Add months"
-  })
-}
-
-test "the same figure filed again outdates a release, which can be rejected once, with a note" {
-  with_server(() => {
-    island = three_inns()
-    id = stage(island.sam, [january()]).text_at("id")
-    expect island.hotels[0].file("2026-01", 100).status() == 200
-    expect island.head.get("/releases/{id}").text_at("release.status") == "outdated"
-
-    for note in ["", "é".repeat(2_001)] { expect reject(island.head, id, note).status() == 400 }
-
-    expect reject(island.head, id, "é".repeat(2_000)).status() == 200
-    expect island.head.get("/releases/{id}").text_at("release.status") == "rejected"
-    again = reject(island.head, id, "é".repeat(2_000))
-    expect again.status() == 409 and again.text_at("error") == "already_decided"
-  })
-}
-
-data ReleasePage is Json { releases: List<Listed>, next: Text? }
-
-fn page_of_releases(client: TestClient, query: Str = "") -> ReleasePage {
-  json.decode<ReleasePage>(client.get("/releases{query}").body)
-}
-
-test "a release has up to 20 tables, and releases are listed 50 at a time, latest first" {
-  with_server(() => {
-    sam = three_inns().sam
-    expect stage(sam, List.filled(21, january())).status() == 400
-    largest = stage(sam, List.filled(20, january()))
-    expect largest.status() == 201
-
-    later = List.filled_by(50, _ => Listed { id: stage(sam, [january()]).text_at("id") })
-    first = page_of_releases(sam)
-    expect first.releases == later.reversed()
-
-    cursor = first.next else panic("there's a second page")
-    expect page_of_releases(sam, "?cursor={cursor.percent_encode()}")
-      == ReleasePage { releases: [Listed { id: largest.text_at("id") }], next: none }
-  })
-}
-
-test "a release can't be approved once one of its returns has changed" {
-  with_server(() => {
-    island = seven_resorts()
-    first = stage(island.sam).text_at("id")
-    _ = island.hotels[1].file("2026-02", 1)
-    expect island.head.get("/releases/{first}").text_at("release.status") == "staged"
-
-    _ = island.hotels[1].file("2026-01", 501)
-    expect island.head.get("/releases/{first}").text_at("release.status") == "outdated"
-    expect approve(island.head, first).text_at("error") == "outdated"
-
-    second = stage(island.sam).text_at("id")
-    expect island.hotels[1].client.delete("/returns/2026-01").status() == 204
-    expect approve(island.head, second).text_at("error") == "outdated"
-  })
-}
-
-test "the head is told who hasn't filed, and a published month takes no more changes" {
-  with_server(() => {
-    island = seven_resorts()
-    late = open_hotel(island.head, "late", "East", "Resort")
-    id = stage(island.sam).text_at("id")
-    expect island.head.get("/releases/{id}").json_at("missing_returns")
-      == `[{"month":"2026-01","hotels":["late"]}]`
-
-    expect approve(island.head, id).status() == 200
-    expect late.file("2026-01", 5).text_at("error") == "month_closed"
-    expect island.hotels[1].file("2026-01", 5).status() == 409
-    expect island.hotels[1].client.delete("/returns/2026-01").status() == 409
-    expect late.file("2026-02", 5).status() == 200
-  })
-}
-
-// With `only: []` there are no faults, and just the order of the server's tasks changes.
-test "a correction that races with staging and approval is either counted or refused" {
-  with_server(() => {
-    island = seven_resorts()
-    replies = simulate(only: [], () => tasks.map_index(2, at => {
-      if at == 0 { return island.hotels[1].file("2026-01", 501) }
-      approve(island.head, stage(island.sam).text_at("id"))
-    }))
-
-    (correction, approval) = (replies[0], replies[1])
-    if approval.status() == 200 {
-      expect correction.status() == 200 or correction.text_at("error") == "month_closed"
-      east = anonymous()
-        .get("/publications/{approval.text_at("id")}")
-        .int_at("tables.0.guest_nights.0.0")
-      expect east == if correction.status() == 200 { 1801 } else { 1800 }
-    } else {
-      expect approval.text_at("error") == "outdated" and correction.status() == 200
-    }
-  })
-}
-
-test "of two approvals and a correction of one month at the same time, just one succeeds" {
-  with_server(() => {
-    head = log_in("head")
-    palms = open_hotel(head, "palms", "North", "Resort")
-    _ = palms.file("2026-01", 100)
-    sam = join("sam", invite_statistician(head, "sam"))
-    ids = [stage(sam).text_at("id"), stage(sam).text_at("id")]
-
-    statuses = simulate(only: [], () => tasks.map_index(3, at => {
-      if at == 2 { palms.file("2026-01", 101).status() } else { approve(head, ids[at]).status() }
-    }))
-
-    expect statuses.sorted() == [200, 409, 409]
-  })
-}
-
-test "whatever fails, a release is published and its month closed together, or neither is" {
-  with_server(() => {
-    island = seven_resorts()
-    id = stage(island.sam).text_at("id")
-    approval = simulate(() => approve(island.head, id))
-
-    is_public = anonymous().get("/publications/{id}").status() == 200
-    if approval.end is :status(200) { expect is_public }
-    expect island.hotels[1].file("2026-01", 501).status() == if is_public { 409 } else { 200 }
-  })
-}
 
 test "a later release doesn't give away a blank by its difference from an earlier one" {
   with_server(() => {
@@ -356,63 +83,8 @@ test "a cell that's already public can't be hidden by a stricter setting" {
   })
 }
 
-fn status_after_restart(head: TestClient, given: [Text]) -> Text {
-  kill()
-  start(given)
-  head.get("/releases").text_at("releases.0.status")
-}
-
-test "a waiting release is outdated while either threshold is stricter than its own" {
-  with_server(() => {
-    island = island_of([Place { district: "East", class: "Inn", hotels: [[60], [20], [20]] }])
-    id = stage(island.sam, [january()]).text_at("id")
-    stricter: List<List<Text>> = [
-      ["MIN_CONTRIBUTORS=4", "MAX_SHARE_PERCENT=70"],
-      ["MIN_CONTRIBUTORS=3", "MAX_SHARE_PERCENT=50"],
-      ["MIN_CONTRIBUTORS=4", "MAX_SHARE_PERCENT=80"],
-    ]
-
-    for given in stricter {
-      expect status_after_restart(island.head, given) == "outdated"
-      refused = approve(island.head, id)
-      expect refused.status() == 409 and refused.text_at("error") == "outdated"
-      expect anonymous().get("/publications").int_at("publications.size") == 0
-    }
-
-    looser: List<Text> = ["MIN_CONTRIBUTORS=3", "MAX_SHARE_PERCENT=80"]
-    expect status_after_restart(island.head, looser) == "staged"
-    expect approve(island.head, id).text_at("status") == "published"
-
-    expect status_after_restart(island.head, stricter[0]) == "published"
-    expect approve(island.head, id).text_at("error") == "already_decided"
-    expect public_figures(id) == "[[100,100],[100,100]]"
-  })
-}
-
-fn settings_for(policy: Policy) -> List<Text> {
+pub fn settings_for(policy: Policy) -> List<Text> {
   ["MIN_CONTRIBUTORS={policy.min_contributors}", "MAX_SHARE_PERCENT={policy.max_share_percent}"]
-}
-
-test "a release is published just if the thresholds in force are no stricter" (seed: u64) {
-  var rng = random.new(seed)
-  (then, now) = (islands.random_policy(edit rng), islands.random_policy(edit rng))
-  is_loose =
-    then.min_contributors < now.min_contributors or then.max_share_percent > now.max_share_percent
-  with_server(() => {
-    island = island_of([Place { district: "East", class: "Inn", hotels: [[60], [20], [20]] }])
-    kill()
-    start(settings_for(then))
-    rejected = stage(island.sam).text_at("id")
-    expect island.head.post("/releases/{rejected}/reject", `{"note":"No"}`).status() == 200
-    id = stage(island.sam).text_at("id")
-
-    status = status_after_restart(island.head, settings_for(now))
-    expect status == if is_loose { "outdated" } else { "staged" }
-    expect island.head.get("/releases/{id}").text_at("release.status") == status
-    expect island.head.get("/releases/{rejected}").text_at("release.status") == "rejected"
-    expect approve(island.head, id).status() == if is_loose { 409 } else { 200 }
-    expect anonymous().get("/publications/{id}").status() == if is_loose { 404 } else { 200 }
-  })
 }
 
 // Publishes January, February, March and then the quarter, and returns their ids. The rows are
@@ -574,7 +246,7 @@ test "a quarter less January doesn't give away one hotel, or two, that were regr
   })
 }
 
-fn with_settings(given: [Str], scene: fn()) {
+pub fn with_settings(given: [Str], scene: fn()) {
   scenarios.run(main, settings: head_settings + given, scene)
 }
 
@@ -1764,56 +1436,6 @@ test "with the least memory that stages a release, the head can inspect and appr
     }
 
     expect approve(head, id).status() == 200
-  })
-}
-
-test "a published table can be downloaded as CSV" {
-  with_server(() => {
-    id = publish(seven_resorts(), [january()])
-    sheet = anonymous().get("/publications/{id}/tables/1/csv").body.trim_prefix("\u{feff}")
-    expect sheet.replace(`"`, "").lines() == [
-      "By district and class,Resort,Total",
-      "East,1800,1800",
-      "North,x,x",
-      "South,x,x",
-      "Total,3507,3507",
-    ]
-
-    for number in [0, 2] {
-      expect anonymous().get("/publications/{id}/tables/{number}/csv").status() == 404
-    }
-  })
-}
-
-test "a month's row of a CSV begins with an apostrophe" {
-  with_server(() => {
-    table = `{"title":"Nights","rows":"month","columns":"district",`
-      + `"from":"2026-01","through":"2026-02"}`
-    id = publish(three_inns([100, 110]), [table])
-    expect csv.rows(anonymous().get("/publications/{id}/tables/1/csv").body, ',') == [
-      ["Nights", "East", "Total"],
-      ["'2026-01", "300", "300"],
-      ["'2026-02", "330", "330"],
-      ["Total", "630", "630"],
-    ]
-  })
-}
-
-test "a name with a comma, a quote or a formula in it shifts no figure of the CSV" {
-  with_server(() => {
-    island = island_of([
-      Place { district: `=1+1`, class: `Inn, "small"`, hotels: [[10], [11], [12]] },
-      Place { district: "Côte; x", class: "x", hotels: [[20], [21], [22]] },
-    ])
-
-    id = publish(island, [january()])
-    sheet = anonymous().get("/publications/{id}/tables/1/csv").body
-    expect csv.rows(sheet, ',') == [
-      ["By district and class", `Inn, "small"`, "x", "Total"],
-      ["'=1+1", "33", "0", "33"],
-      ["Côte; x", "0", "63", "63"],
-      ["Total", "33", "63", "96"],
-    ]
   })
 }
 
