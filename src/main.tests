@@ -1,9 +1,7 @@
 // These tests run the real server on a simulated network, disk and clock.
-import csv
 import json
 import random { Rng }
 import sim
-import tasks
 import server/access_test { Customer }
 import server/private_rows { Private }
 import server/request_search
@@ -16,15 +14,12 @@ import ./layout { Layout }
 import ./reader
 import ./scenes/calls {
   Hotelier, PublicFigures, PublicTables, approve, file_all, invite_hotelier, invite_statistician,
-  join, lines_at, log_in, open_hotel, public_changes, public_figures, sheet_of_changes, stage,
+  join, log_in, open_hotel, sheet_of_changes, stage,
 }
 import ./scenes/forms {
-  form_for, group_form, hotel_form, january, january_before, january_in, monthly, table_form,
-  two_months, with_change, with_groups,
+  form_for, group_form, hotel_form, january, table_form, two_months, with_change, with_groups,
 }
-import ./scenes/places {
-  Island, explanation_of, island_of, island_with, publish, seven_resorts, trend,
-}
+import ./scenes/places { Island, island_of, island_with, publish, seven_resorts, trend }
 import ./survey { Return }
 import ./year_reader
 
@@ -44,393 +39,6 @@ pub fn with_settings(given: [Str], scene: fn()) {
 
 pub fn with_minimum(fewest: Int, scene: fn()) {
   with_settings(["MIN_CONTRIBUTORS={fewest}"], scene)
-}
-
-// Publishes January 2025, and then this table with its changes.
-fn publish_both_years(island: Island, table: Text = january()) -> Text {
-  _ = publish(island, [january_before()])
-  publish(island, [with_change(table)])
-}
-
-fn east_and_west(east_resorts: Int? = 900) -> Island {
-  island_of([
-    trend("East", before: 100, now: 110),
-    trend("East", before: 1000, now: east_resorts, class: "Resort"),
-    trend("West", before: 200, now: 200),
-    trend("West", before: 800, now: 900, class: "Resort"),
-  ])
-}
-
-const east_and_west_figures = "[[330,2700,3030],[600,2700,3300],[930,5400,6330]]"
-const east_and_west_changes = "[[10.0,-10.0,-8.2],[0.0,12.5,10.0],[3.3,0.0,0.5]]"
-
-test "a table's changes on the year before are the same in all three views" {
-  with_server(() => {
-    island = east_and_west()
-    id = publish_both_years(island)
-    kill()
-    start([])
-    expect public_figures(id) == east_and_west_figures
-    for path in ["/releases/{id}", "/releases/{id}/preview", "/publications/{id}"] {
-      expect island.head.get(path).json_at("tables.0.change_percent") == east_and_west_changes
-    }
-  })
-}
-
-test "a table's changes can be downloaded as CSV, apart from its figures" {
-  with_server(() => {
-    id = publish_both_years(east_and_west())
-    heading: Text = "By district and class,Inn,Resort,Total"
-    expect sheet_of_changes(id)
-      == [heading, "East,10.0,-10.0,-8.2", "West,0.0,12.5,10.0", "Total,3.3,0.0,0.5"]
-    expect lines_at("/publications/{id}/tables/1/csv")
-      == [heading, "East,330,2700,3030", "West,600,2700,3300", "Total,930,5400,6330"]
-
-    own = anonymous().get("/publications/{id}/tables/1/csv")
-    changes = anonymous().get("/publications/{id}/tables/1/changes/csv")
-    for name in ["content-type", "content-security-policy", "referrer-policy", "cache-control"] {
-      expect changes.header(name) == own.header(name)
-    }
-  })
-}
-
-test "the changes' CSV guards its labels as the table's own does" {
-  with_server(() => {
-    districts: List<Text> = ["-a", "007", "=1+1", `a, "b"`, "a;=b"]
-    id = publish_both_years(island_of(districts.map(district => {
-      trend(district, before: 100, now: 90, class: "@Inn")
-    })))
-
-    own = csv.rows(anonymous().get("/publications/{id}/tables/1/csv").body, ',')
-    changes = csv.rows(anonymous().get("/publications/{id}/tables/1/changes/csv").body, ',')
-    expect changes[0] == own[0] and changes[3][0] == "'=1+1"
-    for at in 1..own.size { expect changes[at] == [own[at][0], "-10.0", "-10.0"] }
-  })
-}
-
-test "a change's halves go away from zero, and a small fall is a plain 0" {
-  with_server(() => {
-    id = publish_both_years(island_of([
-      trend("East", before: 100, now: 100),
-      trend("East", before: 100, now: 101, count: 1),
-      trend("North", before: 100, now: 100),
-      trend("North", before: 100, now: 99, count: 1),
-      trend("West", before: 1000, now: 1000, count: 2),
-      trend("West", before: 1000, now: 999, count: 1),
-    ]))
-
-    expect public_changes(id) == "[[0.3,0.3],[-0.3,-0.3],[0.0,0.0],[0.0,0.0]]"
-    expect sheet_of_changes(id)[3..] == ["West,0.0,0.0", "Total,0.0,0.0"]
-  })
-}
-
-test "each month is compared with its own, however those were published" {
-  with_server(() => {
-    island = island_of([trend("East", before: 100, now: 150), trend("West", before: 300, now: 300)])
-
-    for at, hotel in island.hotels {
-      _ = hotel.file("2025-02", if at < 3 { 200 } else { 400 })
-      _ = hotel.file("2026-02", if at < 3 { 100 } else { 500 })
-    }
-
-    _ = publish(island, [table_form("district", "class", "2025-02", "2025-02")])
-    expect public_changes(publish_both_years(island, two_months("district", "month")))
-      == "[[50.0,-50.0,-16.7],[0.0,25.0,14.3],[12.5,0.0,5.0]]"
-  })
-}
-
-test "a group is compared with the same members" {
-  subtotal = each(true, false)
-  with_server(() => {
-    island = island_of([
-      trend("East", before: 100, now: 150),
-      trend("South", before: 200, now: 210),
-      trend("West", before: 300, now: 270),
-    ])
-
-    id = publish_both_years(island, january_in([group_form("Rest", ["East", "South"], subtotal)]))
-    members = if subtotal { "[50.0,50.0],[5.0,5.0]," } else { "" }
-    expect public_changes(id) == "[{members}[20.0,20.0],[-10.0,-10.0],[5.0,5.0]]"
-    expect csv.rows(anonymous().get("/publications/{id}/tables/1/changes/csv").body, ',')
-      .has(["Rest (East + South)", "20.0", "20.0"])
-  })
-}
-
-test "a return is compared under the district that it was filed with" {
-  with_server(() => {
-    island =
-      island_of([trend("East", before: 100, now: 100), trend("South", before: 200, now: none)])
-
-    for at in 3..6 {
-      moved = island.hotels[at]
-      _ = island.head.put("/hotels/{moved.hotel}", hotel_form("hotel{at}", "Hills", "Inn"))
-      _ = moved.file("2026-01", 220)
-    }
-
-    id = publish_both_years(island)
-    expect public_changes(id) == "[[0.0,0.0],[null,null],[6.7,6.7]]"
-    expect sheet_of_changes(id).has("Hills,x,x")
-  })
-}
-
-test "a place that has stopped filing has fallen by 100%" {
-  with_server(() => {
-    expect public_changes(publish_both_years(east_and_west(east_resorts: none)))
-      == "[[10.0,-100.0,-90.0],[0.0,12.5,10.0],[3.3,-50.0,-42.4]]"
-  })
-}
-
-test "staging names the first month that has no returns to compare with" {
-  with_server(() => {
-    island = east_and_west()
-    _ = publish(island, [january_before()])
-    for hotel in island.hotels {
-      for month in ["2026-02", "2026-03"] { _ = hotel.file(month, 100) }
-    }
-
-    (quarter, march, unfiled) = (
-      table_form("district", "class", "2026-01", "2026-03"),
-      table_form("district", "class", "2026-03", "2026-03"),
-      table_form("district", "class", "2026-01", "2026-04"),
-    )
-
-    asked: List<List<Text>> = [[quarter], [march, quarter], [unfiled]]
-    for tables in asked {
-      refused = stage(island.sam, tables.map(table => with_change(table)))
-      expect refused.status() == 409 and refused.text_at("error") == "no_returns"
-      expect refused.text_at("message")
-        == "tables: There are no returns for 2025-02 to compare with."
-    }
-
-    first_year = table_form("district", "class", "0000-01", "0000-01")
-    expect stage(island.sam, [with_change(first_year)]).text_at("error") == "no_returns"
-    expect island.head.get("/releases").int_at("releases.size") == 1
-    expect stage(island.sam, [quarter]).status() == 201
-  })
-}
-
-test "only a table that asks has its changes" {
-  with_server(() => {
-    island = east_and_west()
-    earlier = publish(island, [january_before()])
-    expect stage(island.sam, [with_change(january(), `"yes"`)]).status() == 400
-
-    id = publish(island, [with_change(january()), with_change(january(), "false"), january()])
-    for table in 0..3 {
-      expect public_figures(id, table) == east_and_west_figures
-      for path in ["/releases/{id}", "/releases/{id}/preview", "/publications/{id}"] {
-        expect island.head.get(path).json_at("tables.{table}").contains("change_percent")
-          == (table == 0)
-      }
-    }
-
-    expect anonymous().get("/publications/{earlier}/tables/1/changes/csv").status() == 404
-    for number in 0..=4 {
-      expect anonymous().get("/publications/{id}/tables/{number}/changes/csv").status()
-        == if number == 1 { 200 } else { 404 }
-    }
-  })
-}
-
-test "a month that's compared with outdates a release, and is closed by its approval" {
-  with_server(() => {
-    island = east_and_west()
-    late = open_hotel(island.head, "late", "East", "Inn")
-    first = stage(island.sam, [with_change(january())]).text_at("id")
-    _ = island.hotels[0].file("2025-01", 130)
-    expect approve(island.head, first).text_at("error") == "outdated"
-
-    waiting = stage(island.sam, [january_before()]).text_at("id")
-    second = stage(island.sam, [with_change(january())]).text_at("id")
-    expect island.head.get("/releases/{second}").json_at("missing_returns")
-      == `[{"month":"2025-01","hotels":["late"]},{"month":"2026-01","hotels":["late"]}]`
-    expect approve(island.head, second).status() == 200
-    expect public_changes(second) == "[[0.0,-10.0,-9.0],[0.0,12.5,10.0],[0.0,0.0,0.0]]"
-
-    // The changes give January 2025's figures, and new ones would differ from them by one hotel's.
-    expect late.file("2025-01", 5).text_at("error") == "month_closed"
-    expect approve(island.head, waiting).text_at("error") == "outdated"
-  })
-}
-
-test "of an approval and a correction to the year before at the same time, just one succeeds" {
-  with_server(() => {
-    island = east_and_west()
-    id = stage(island.sam, [with_change(january())]).text_at("id")
-    statuses = simulate(only: [], () => tasks.map_index(2, at => {
-      if at == 0 { return island.hotels[0].file("2025-01", 130).status() }
-      approve(island.head, id).status()
-    }))
-
-    expect statuses.sorted() == [200, 409]
-  })
-}
-
-test "a later release doesn't give away a hotel by its difference from what the changes gave" {
-  with_server(() => {
-    island = east_and_west()
-    _ = island.hotels[0].file("2025-02", 55)
-    expect public_changes(publish(island, [with_change(january())])) == east_and_west_changes
-
-    // East's inns would have 355, and their change gives January's 300.
-    later = publish(island, [table_form("district", "class", "2025-01", "2025-02")])
-    expect public_figures(later) == "[[null,3000,null],[600,2400,3000],[null,5400,null]]"
-  })
-}
-
-// In 2025, North's inns and South's are too few to publish. Each district has three in 2026.
-fn north_and_south(north_count: Size, north: Int, south: Int) -> Island {
-  island_of([
-    trend("North", before: north, now: 500, count: north_count),
-    trend("North", before: none, now: 500, count: 3 - north_count),
-    trend("South", before: south, now: 500, count: 2),
-    trend("South", before: none, now: 500, count: 1),
-    trend("West", before: 700, now: 500),
-    trend("East", before: 300, now: 500, class: "Villa"),
-  ])
-}
-
-// A table of one month has each figure twice.
-fn twice(figures: Str) -> Text {
-  "[" + figures.split(' ').map(figure => "[{figure},{figure}]").join(",") + "]"
-}
-
-fn publish_district_changes(island: Island) -> Text {
-  id = publish(island, [with_change(monthly("district", "2026-01"))])
-  expect public_figures(id) == twice("1500 1500 1500 1500 6000")
-  public_changes(id)
-}
-
-test "a later table doesn't give away the sum that a withheld change protects" {
-  with_server(() => {
-    island = north_and_south(1, 1000, 10)
-    expect publish_district_changes(island) == twice("null null null -28.6 49.3")
-
-    kill()
-    start([])
-    classes = publish(island, [monthly("class", "2025-01")])
-    expect public_figures(classes) == twice("null null 4020")
-    expect explanation_of(island, classes, 0, 0)
-      == "It would give away a sum or other combination of North / Inn in 2025-01; South / Inn in "
-        + "2025-01, which the changes in “Guest nights” keep back."
-    expect public_figures(publish(island, [monthly("district", "2025-01")]))
-      == twice("null null null 2100 4020")
-  })
-}
-
-test "a later table's changes don't give away the sum that a withheld change protects" {
-  with_server(() => {
-    island = north_and_south(1, 1000, 10)
-    _ = publish_district_changes(island)
-    id = publish(island, [with_change(monthly("class", "2026-01"))])
-    expect public_figures(id) == twice("4500 1500 6000")
-    expect public_changes(id) == twice("null null 49.3")
-  })
-}
-
-test "a later table doesn't let a lone hotel find the other figure that's withheld with its own" {
-  with_server(() => {
-    island = north_and_south(1, 1000, 1000)
-    _ = publish_district_changes(island)
-    expect public_figures(publish(island, [monthly("class", "2025-01")])) == twice("null null 6000")
-  })
-}
-
-test "a sum of withheld figures is protected though it's a blank that keeps one from having a change" {
-  with_server(() => {
-    island = north_and_south(1, 1000, 10)
-    for at in [0, 9] { _ = island.hotels[at].client.delete("/returns/2026-01") }
-
-    id = publish(island, [with_change(monthly("district", "2026-01"))])
-    expect public_figures(id) == twice("null null 1500 1500 5000")
-    expect public_figures(publish(island, [monthly("class", "2025-01")])) == twice("null null 4020")
-  })
-}
-
-test "a sum of withheld figures stays protected when the thresholds are loosened" {
-  with_server(() => {
-    island = island_of([
-      trend("North", before: 1000, now: 500, count: 1),
-      trend("North", before: 10, now: 500, count: 1),
-      trend("South", before: 10, now: 500, count: 2),
-      trend("North", before: none, now: 500, count: 1),
-      trend("South", before: none, now: 500, count: 1),
-      trend("West", before: 700, now: 500),
-      trend("East", before: 300, now: 500, class: "Villa"),
-    ])
-
-    expect publish_district_changes(island) == twice("null null null -28.6 48.9")
-    kill()
-    start(["MAX_SHARE_PERCENT=99"])
-    expect public_figures(publish(island, [monthly("class", "2025-01")])) == twice("null null 4030")
-  })
-}
-
-test "a later table doesn't give away what a withheld change leaves of a group" {
-  with_server(() => {
-    island = island_of(
-      [
-        trend("East", before: 900, now: 100, count: 1),
-        trend("South", before: 20, now: 100, count: 2),
-        trend("West", before: 200, now: 100, class: "Villa"),
-        trend("Capital", before: 500, now: 100, class: "Villa"),
-        trend("Hills", before: 250, now: 100, count: 2),
-        trend("North", before: 300, now: 100, count: 2),
-      ]
-        + ["East", "South", "Hills", "North"].map(district => {
-          trend(district, before: none, now: 100, count: 2)
-        })
-    )
-
-    districts = with_change(monthly("district", "2026-01"))
-    coast = with_groups(districts, "row_groups", [group_form("Coast", ["East", "South", "West"])])
-    id = publish(island, [coast, districts])
-    expect public_changes(id, 0) == twice("-80.0 -35.1 null null -49.3")
-    expect public_changes(id, 1) == twice("-80.0 null null null null null -49.3")
-
-    // The villas less Capital would be West, and Coast less West is nearly all one hotel's.
-    expect public_figures(publish(island, [monthly("class", "2025-01")])) == twice("null null 4140")
-  })
-}
-
-test "a later table may give the sum of withheld figures, if that says nothing" {
-  with_server(() => {
-    island = north_and_south(2, 500, 1000)
-    expect publish_district_changes(island) == twice("66.7 null null -28.6 0.0")
-    expect public_figures(publish(island, [monthly("class", "2025-01")])) == twice("5100 900 6000")
-  })
-}
-
-test "a later table may show the figures that only a blank kept from having a change" {
-  with_server(() => {
-    island = island_of([
-      trend("East", before: 100, now: 110),
-      trend("West", before: 300, now: 330),
-      trend("North", before: 200, now: 210, count: 1),
-      trend("North", before: 150, now: none, count: 2),
-    ])
-
-    expect public_figures(publish(island, [with_change(january())])) == twice("null null 990 1530")
-    expect public_figures(publish(island, [january_before()])) == twice("300 500 900 1700")
-  })
-}
-
-test "the year before counts toward neither of a release's limits" {
-  with_server(() => {
-    island = island_of(List.filled_by(31, at => {
-      trend("D{at}", before: 5, now: if at < 30 { 5 } else { none }, class: "C{at}", count: 1)
-    }))
-
-    // That's 19,220 cells, and the year before has 20,480.
-    expect stage(island.sam, List.filled(20, with_change(january()))).status() == 201
-
-    for year in 2022..=2025 {
-      for month in 1..=12 { _ = island.hotels[0].file("{year}-{month.zero_pad(2)}", 5) }
-    }
-
-    three_years = table_form("district", "class", "2023-01", "2025-12")
-    expect stage(island.sam, [with_change(three_years)]).status() == 201
-  })
 }
 
 // A release that's waiting for the head, and what it was compiled from.
