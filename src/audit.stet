@@ -3,7 +3,7 @@
 import random
 import ./census { Census, Sum }
 import ./deduction { Amount, Area }
-import ./group_audit
+import ./unseen_audit
 import ./layout { Frame, Period }
 import ./outsider { Coefficient, Outsider, prime }
 import ./publication { PublicTable }
@@ -143,7 +143,7 @@ spec fn is_secret(
 ) -> Bool {
   is_blank_in(earlier, area)
     or is_sensitive(area, earlier + tables, filed, policy)
-    or group_audit.is_members_secret(area, earlier + tables, filed, policy)
+    or unseen_audit.is_unseen_secret(area, earlier + tables, filed, policy)
 }
 
 fn other_secrets(
@@ -159,7 +159,7 @@ fn other_secrets(
   public = earlier + tables
   deduction.cells_of(earlier.filter(table => not table.frame.is_implied), are_shown: false)
     + sensitive_sums(public, filed, policy)
-    + group_audit.members_secrets(public, filed, policy)
+    + unseen_audit.unseen_secrets(public, filed, policy)
 }
 
 spec fn is_blank_in(tables: [PublicTable], area: Area) -> Bool {

@@ -1,6 +1,6 @@
 // Groups returns into numbered blocks. A cell is then a `Sum` of blocks, and two cells hold the
 // same returns exactly when their Sums are equal, whatever their tables call them.
-import ./layout { Frame, Heading }
+import ./layout { Frame, Heading, Period }
 import ./sensitivity { Policy }
 import ./survey { Block, Name, Return, Stint }
 
@@ -95,6 +95,15 @@ pub fn Census.shut_blocks(self) -> Sum {
   List
     .filled_by(@blocks.size, number => Size(number))
     .filter(number => @filed_by_block[number].all(each => each.nights == 0))
+}
+
+// The Sum of each district and class over this period.
+pub fn Census.series_over(self, period: Period) -> List<Sum> {
+  List
+    .filled_by(@blocks.size, number => Size(number))
+    .filter(number => period.has(@blocks[number].month))
+    .group_by(number => (@blocks[number].district, @blocks[number].class))
+    .values()
 }
 
 // Groups these blocks by district and class. A block also goes with any other district and class in

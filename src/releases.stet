@@ -11,7 +11,7 @@ import ./access { Viewer }
 import ./groups { GroupForm, Spellings }
 import ./layout { Dimension, Layout, Period }
 import ./public
-import ./review { TableView }
+import ./inspection { TableView }
 import ./sensitivity { Policy }
 import ./sources
 import ./staging
@@ -178,7 +178,7 @@ fn inspect(caller: SignedIn<Text>, request: Request, id: Str) -> Inspection {
       release: summary_of(state, id, release),
       policy: release.policy,
       missing_returns: missing_returns(state, release),
-      tables: release.tables.map(table => review.view_of(table, release.policy)),
+      tables: release.tables.map(table => inspection.view_of(table, release.policy)),
     }
   })
 }

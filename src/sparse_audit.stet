@@ -1,4 +1,4 @@
-// The audit's searches for a sum with too few hotels, over any months. series.stet and pairs.stet
+// The audit's searches for a sum with too few hotels, over any months. sparse.stet and pairs.stet
 // ask that of each figure as it's offered, and these ask it once of all the tables.
 import ./census { Census, Sum }
 import ./outsider { Doubt, Outsider }

@@ -165,7 +165,7 @@ fn compile_from(state: State, viewer: Viewer, layouts: [Layout], policy: Policy)
     other_months_add_no_heading(frame, layouts[at], blocks, stored, months)
   }
 
-  // The cells of a group's members are protected, and so are work, even if no table has them.
+  // Protecting a member's cell is as much work as if the table showed it, so those count too.
   cell_count = frames.sum(frame => frame.with_members(blocks).cell_count())
   error.check(cell_count <= max_cells, "A release may have 20,000 cells.", code: "too_many_cells")
 

@@ -11,7 +11,7 @@ import ./lines { Line, Part }
 import ./outsider { Doubt, Outsider }
 import ./pairs { PairBlocks }
 import ./sensitivity { Policy }
-import ./series { SparseBlocks }
+import ./sparse as series { SparseBlocks }
 import ./survey { Block, Name, Return, Stint }
 import ./withheld { WithheldSums }
 
@@ -218,9 +218,15 @@ fn Planner.add_sensitive_blocks(edit self) {
   }
 }
 
+// Protects each district and class's sum over these tables' periods, if it has enough hotels but
+// one of them dominates it.
 fn Planner.add_dominated_sums(edit self, frames: [Frame]) {
-  for sum in series.dominated_sums(@census, Set.of(frames.map(frame => frame.period)), @policy) {
-    _ = @secrets.get_or_insert(sum, @secret_for(sum))
+  for period in Set.of(frames.map(frame => frame.period)) {
+    for sum in @census.series_over(period) {
+      if sensitivity.risk_of(@census.returns_in(sum), @policy) is some(:dominant_contributor) {
+        _ = @secrets.get_or_insert(sum, @secret_for(sum))
+      }
+    }
   }
 }
 

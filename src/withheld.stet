@@ -10,7 +10,6 @@ import ./lines { Line, Part }
 import ./outsider { Coefficient, Doubt, Outsider }
 import ./pairs { Finding }
 import ./sensitivity { Policy }
-import ./series
 import ./suppression { Cover, EarlierTable }
 import ./survey { Name }
 
@@ -199,6 +198,10 @@ pub fn WithheldSums.settled_by(self, doubt: Doubt, reader: Outsider, census: Cen
   none
 }
 
+// A search can take exponential time if a line has many small withheld figures. One that's cut
+// short errs toward hiding the figure.
+const max_tries = 200
+
 // Looks for a combination of the core and some of these others, which has the `assumed` cells.
 data Attempt { others: List<Piece>, assumed: Piece }
 
@@ -214,7 +217,7 @@ fn WithheldSums.search(
   var pending: List<Attempt> = [Attempt { others, assumed: core }], tries = 0
   while pending.pop() is some(attempt) {
     tries += 1
-    if tries > series.max_tries { return :suspects(blocks_in(core)) }
+    if tries > max_tries { return :suspects(blocks_in(core)) }
     blocks = attempt.others.map(piece => @block_of[piece])
     var found = reader.combination_settled_by(doubt, blocks + [core_block]) else continue
 

@@ -1,28 +1,10 @@
-// Finds the sums of one district and class's hotels, over several months, that would say too much.
-// No table has to show such a sum for it to be the difference between two that do.
+// Finds the sums of too few of one district and class's hotels, over any months. No table has to
+// show such a sum for it to be the difference between two that do.
 import ./census { Census, Sum }
-import ./layout { Period }
 import ./outsider { Doubt, Outsider }
 import ./pairs { Finding }
 import ./sensitivity { Policy }
 import ./survey { Stint }
-
-// Groups blocks by their district and class.
-fn by_series(census: Census, blocks: [Size]) -> List<Sum> {
-  blocks.group_by(block => (census.blocks[block].district, census.blocks[block].class)).values()
-}
-
-// Each district and class's sum over each of these periods, if it has enough hotels but one of them
-// dominates it.
-pub fn dominated_sums(census: Census, periods: Set<Period>, policy: Policy) -> List<Sum> {
-  every_block = List.filled_by(census.blocks.size, block => Size(block))
-  periods.keys().flat_map(period => {
-    in_period = every_block.filter(block => period.has(census.blocks[block].month))
-    by_series(census, in_period).filter(sum => {
-      sensitivity.risk_of(census.returns_in(sum), policy) is some(:dominant_contributor)
-    })
-  })
-}
 
 // The blocks that have too few hotels. A sum with too few is made only of these, but they can be
 // chosen in too many ways to list, so each figure is searched for one that it would give away.
@@ -68,7 +50,7 @@ pub fn SparseBlocks.settled_by(self, doubt: Doubt, reader: Outsider) -> Finding?
 
 // A search can take exponential time if `min_contributors` is high and many hotels take turns to
 // open. One that's cut short errs toward hiding the figure.
-pub const max_tries = 200
+const max_tries = 200
 
 // Looks for a combination of these blocks whose hotels include the `assumed` ones.
 data Attempt { blocks: Sum, assumed: Set<Text> }

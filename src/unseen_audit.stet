@@ -1,5 +1,5 @@
-// Lists the sensitive figures of groups' members and of implied tables, which no blank stands for,
-// for the audit to check that none can be found.
+// Lists the sensitive cells that are unseen, for the audit to check that none can be found. A cell
+// is unseen if it's a group's member's or an implied table's, since no blank need stand for those.
 import ./deduction { Area }
 import ./layout { Frame, Heading, Period }
 import ./promises
@@ -7,18 +7,18 @@ import ./publication { PublicTable }
 import ./sensitivity { Policy }
 import ./survey { Return }
 
-// It's unfit to publish, and one of these tables would have it in a member's row or column if all
-// its groups were subtotals. Any cell of an implied table counts.
-pub spec fn is_members_secret(
+pub spec fn is_unseen_secret(
   area: Area,
   public: [PublicTable],
   filed: [Return],
   policy: Policy,
 ) -> Bool {
-  is_unfit(area, filed, policy) and any table in public { is_members_cell(area, table.frame) }
+  is_unfit(area, filed, policy) and any table in public { is_unseen_cell(area, table.frame) }
 }
 
-spec fn is_members_cell(area: Area, frame: Frame) -> Bool {
+// The table would have it in a member's row or column if all its groups were subtotals. Any cell of
+// an implied table counts.
+spec fn is_unseen_cell(area: Area, frame: Frame) -> Bool {
   (in_rows, in_columns) = (is_member(area.row, frame.rows), is_member(area.column, frame.columns))
   area.period == frame.period
     and (in_rows or in_columns or frame.is_implied)
@@ -46,9 +46,9 @@ spec fn is_unfit(area: Area, filed: [Return], policy: Policy) -> Bool {
   not sensitivity.is_fit_to_publish(summed, policy)
 }
 
-pub fn members_secrets(public: [PublicTable], filed: [Return], policy: Policy) -> List<Area> {
+pub fn unseen_secrets(public: [PublicTable], filed: [Return], policy: Policy) -> List<Area> {
   claim every area: Area {
-    if is_members_secret(area, public, filed, policy) { result.has(area) }
+    if is_unseen_secret(area, public, filed, policy) { result.has(area) }
   }
 
   var found = List<Area>()
@@ -59,7 +59,7 @@ pub fn members_secrets(public: [PublicTable], filed: [Return], policy: Policy) -
 
 fn secrets_in(frame: Frame, filed: [Return], policy: Policy) -> List<Area> {
   claim every area: Area {
-    if is_members_cell(area, frame) and is_unfit(area, filed, policy) { result.has(area) }
+    if is_unseen_cell(area, frame) and is_unfit(area, filed, policy) { result.has(area) }
   }
 
   (rows, columns) = (members_in(frame.rows), members_in(frame.columns))

@@ -1,4 +1,4 @@
-// A release's tables as the unit's staff see them, with every figure and the reason for each blank.
+// A release's tables as the staff inspect them, with every figure and the reason for each blank.
 import json { Json }
 import time { YearMonth }
 import ./compile { Cell, Reason, Table }
