@@ -4,8 +4,9 @@ import ./audit
 import ./layout { Frame }
 import ./promises
 import ./publication { PublicTable }
+import ./secret { Secret }
 import ./sensitivity { Policy, Risk }
-import ./suppression { EarlierTable, Plan, Secret }
+import ./suppression { EarlierTable, Plan }
 import ./survey { Return, Stint }
 import ./year_on_year { Comparison }
 

@@ -3,7 +3,7 @@ import time { YearMonth }
 import ./islands
 import ./layout { Dimension, Group, Layout, Period }
 import ./reader
-import ./suppression { Spot }
+import ./secret { Spot }
 import ./survey { Block, Name, Nights }
 
 fn month(number: time.Month) -> YearMonth { YearMonth { year: 2026, month: number } }

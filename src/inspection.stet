@@ -4,8 +4,8 @@ import time { YearMonth }
 import ./compile { Cell, Reason, Table }
 import ./layout { Group, Period }
 import ./percent { Changes }
+import ./secret { Secret, Spot }
 import ./sensitivity { Policy }
-import ./suppression { Secret, Spot }
 import ./survey { Block }
 
 pub data TableView is Json {

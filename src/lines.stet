@@ -1,8 +1,8 @@
 // A table's lines, each of which adds up to a total, and what the blanks of one would say.
 import ./census { Census, Sum }
 import ./layout { Frame, Heading }
+import ./secret { Secret, Spot }
 import ./sensitivity { Policy }
-import ./suppression { Secret, Spot }
 
 // A row, a column, or a subtotal and its members. `spot` is its total's. `remainder` names what's
 // left when its figures are subtracted from that, unless there are subtotals.

@@ -2,6 +2,7 @@
 // classes and months. Either of two hotels could take its own figures out, and have the other's.
 import ./census { Census, Sum }
 import ./outsider { Doubt, Outsider }
+import ./secret { Finding }
 import ./sensitivity
 
 // Two hotels' numbers, the lower first. A hotel that's alone is paired with itself.
@@ -75,10 +76,6 @@ fn pair_from(hotels: [Size]) -> Pair? {
   (low, high) = (try hotels.min(), try hotels.max())
   if hotels.all(hotel => hotel == low or hotel == high) { (low, high) } else { none }
 }
-
-pub type Finding =
-  | leak(Sum)      // The reader would have a combination of these blocks.
-  | suspects(Sum)  // The tries have run out. If there's a leak, it has one of these.
 
 // Looks for a combination of one hotel or two that the reader would have without this doubt.
 pub fn PairBlocks.search(edit self, doubt: Doubt, reader: Outsider) -> Finding? {

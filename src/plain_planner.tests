@@ -4,8 +4,8 @@ import ./algebra
 import ./compile { Table }
 import ./layout { Frame }
 import ./reader { Guarded, Seen, added, counts_in, says_too_much }
+import ./secret { Secret }
 import ./sensitivity { Policy }
-import ./suppression { Secret }
 import ./survey { Return }
 
 // Why a figure was hidden: what the reader had when it was offered, and the lines whose blanks' sum

@@ -4,8 +4,8 @@ import time { YearMonth }
 import ./algebra
 import ./compile { Table }
 import ./layout { Frame, Heading, Period }
+import ./secret { Secret, Spot }
 import ./sensitivity { Policy }
-import ./suppression { Secret, Spot }
 import ./survey { Block, Name, Return }
 
 // A cell as the public sees it. `counts` has a 1 for each return that's in it, and a 0 for the

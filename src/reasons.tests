@@ -3,8 +3,8 @@ import ./algebra
 import ./compile { Table }
 import ./plain_planner
 import ./reader { Seen, added, counts_in, says_too_much, sum_over }
+import ./secret { Secret, Spot }
 import ./sensitivity { Policy }
-import ./suppression { Secret, Spot }
 import ./survey { Block, Return }
 
 // `earlier` has to have been given to the compiler by `islands.as_earlier`, with this `policy`.

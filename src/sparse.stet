@@ -2,7 +2,7 @@
 // show such a sum for it to be the difference between two that do.
 import ./census { Census, Sum }
 import ./outsider { Doubt, Outsider }
-import ./pairs { Finding }
+import ./secret { Finding }
 import ./sensitivity { Policy }
 import ./survey { Stint }
 

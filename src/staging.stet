@@ -8,10 +8,10 @@ import ./compile { Table }
 import ./layout { Frame, Layout }
 import ./promises
 import ./refusals
+import ./secret { Spot }
 import ./sensitivity { Policy }
 import ./sources { Sources }
 import ./state { Basis, Release, State }
-import ./suppression { Spot }
 import ./survey { Block, Return }
 import ./publication
 import ./year_on_year

@@ -3,40 +3,17 @@
 // It offers a release's figures to an `Outsider`, largest first, and hides each one that would give
 // a secret away. So totals are the last to be lost. A cell that's hidden this way can't be worked
 // out either, since whoever had it would have the secret too.
-import time { YearMonth }
 import ./census { Census, Sum }
-import ./layout { Frame, Heading, Period }
+import ./layout { Frame }
 import ./leftovers { Leftovers, Standing }
 import ./lines { Line, Part }
 import ./outsider { Doubt, Outsider }
 import ./pairs { PairBlocks }
+import ./secret { Cover, Secret, Spot }
 import ./sensitivity { Policy }
 import ./sparse as series { SparseBlocks }
 import ./survey { Block, Name, Return, Stint }
 import ./withheld { WithheldSums }
-
-// Where a cell is. `table` counts from 0.
-pub data Spot { table: Size, row: Heading, column: Heading }
-
-pub fn Spot.label(self) -> Text { "{@row.full_label()} / {@column.full_label()}" }
-
-// Something that a reader mustn't be able to work out.
-pub type Secret =
-  | cell(Spot)
-  | earlier_blank(publication: Name, spot: Spot)
-  | block(Block)  // which no table shows, but which may be the difference between two that do
-  | blanks_in_row(table: Size, row: Heading)  // added together
-  | blanks_in_column(table: Size, column: Heading)
-  | series(district: Name, class: Name, months: List<YearMonth>)  // over these months together
-  | combination(district: Name, class: Name, months: List<YearMonth>)  // such as their difference
-  | scattered(List<Block>)  // any combination of them, from several districts or classes
-  | suspected(List<Block>)  // any combination of two hotels that has one of them, if there is one
-  | member(period: Period, row: Heading, column: Heading)  // a member's cell, or an implied one
-  | blanks_under(total: Spot, parts: List<Heading>)  // added together, where there are subtotals
-  | leftover(List<Block>)  // their sum, which is a group's cell less what another table shows of it
-  | withheld(publication: Name, blocks: List<Block>)  // any combination that its changes protect
-  | suspected_withheld(publication: Name, blocks: List<Block>)  // with others, if there is one
-  | suspected_few(List<Block>)  // the same as `suspected`, of too few hotels
 
 // A table that readers already have. It's number `table` in the publication with that title. An
 // implied one's other figures were `withheld_under` that release's thresholds.
@@ -54,10 +31,6 @@ fn EarlierTable.standing_at(self, i: Size, j: Size) -> Standing {
 
 // This cell is sensitive, but can be worked out from earlier tables, so no blank would hide it.
 pub data AlreadyKnown { spot: Spot }
-
-// Why a candidate is hidden. `blocks` are those of its secret. It's `stale` if it would have given
-// that away by way of a figure that a later round hid too.
-pub data Cover { secret: Secret, blocks: Sum, is_stale: Bool = false }
 
 pub type Plan { census: Census, covers: Map<Sum, Cover> }
 

@@ -8,9 +8,9 @@ import ./census { Census, Sum }
 import ./leftovers { Leftovers }
 import ./lines { Line, Part }
 import ./outsider { Coefficient, Doubt, Outsider }
-import ./pairs { Finding }
+import ./secret { Cover, Finding }
 import ./sensitivity { Policy }
-import ./suppression { Cover, EarlierTable }
+import ./suppression { EarlierTable }
 import ./survey { Name }
 
 // Cells that are always added together.

@@ -10,8 +10,9 @@ import ./layout { Frame, Heading }
 import ./percent { Change, Changes }
 import ./promises
 import ./publication { PublicTable }
+import ./secret { Spot }
 import ./sensitivity { Policy }
-import ./suppression { EarlierTable, Plan, Spot }
+import ./suppression { EarlierTable, Plan }
 import ./survey { Return, Stint }
 
 // `implied` is the table for the year before, with just the figures that the changes give.
