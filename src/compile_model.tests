@@ -1,5 +1,6 @@
 // Plays reader.tests against the releases of small, random islands.
 import random { Rng }
+import ./archive { Archive }
 import ./compile { Table }
 import ./islands {
   as_earlier, pick, random_frames, random_island, random_policy, frames_for, seasonal_layouts,
@@ -143,9 +144,8 @@ test "the reason for each further blank is true" (seed: u64) {
 fn check_blanks(tables: [Table], earlier: [Table], filed: [Return], policy: Policy) {
   frames = tables.map(table => table.frame)
   blanks = reader.cells_of(tables, filed).filter(cell => cell.figure is none)
-  policies = List.filled(earlier.size, policy)
   expect Set.of(blanks.map(cell => cell.counts))
-    == Set.of(plain_planner.blanks_for(frames, earlier, filed, policy, policies).keys())
+    == Set.of(plain_planner.blanks_for(frames, Archive(earlier, policy), filed, policy).keys())
 }
 
 test "a release has just the blanks that a plain planner chooses" (seed: u64) {

@@ -1,14 +1,13 @@
 // Small, random islands, and tables to ask of them.
 import random { Rng }
 import time { YearMonth }
+import ./archive { Archive }
 import ./census { Census }
 import ./compile { Table }
 import ./layout { Dimension, Frame, Group, Layout, Period }
 import ./sensitivity { Policy }
 import ./suppression { EarlierTable }
 import ./survey { Block, Name, Nights, Return }
-import ./publication
-import ./year_on_year
 
 const districts: List<Name> = ["East", "North", "South", "West"]
 const classes: List<Name> = ["Budget", "Luxury", "Villa"]
@@ -126,36 +125,7 @@ pub fn seasonal_layouts(edit rng: Rng, filed: [Return]) -> List<Layout> {
 
 // Any implied tables come from a release with these thresholds.
 pub fn as_earlier(published: [Table], policy: Policy = Policy {}) -> List<EarlierTable> {
-  List.filled_by(published.size, at => EarlierTable {
-    publication: "Earlier",
-    table: at,
-    frame: published[at].frame,
-    figures: published[at].cells.map(row => row.map(cell => cell.shown())),
-    withheld_under: if published[at].frame.is_implied { policy } else { none },
-  })
-}
-
-// What staging would make of these layouts, if it had every return and publication. `policies` has
-// the thresholds of each published table that has changes.
-pub fn release(
-  layouts: [Layout],
-  filed: [Return],
-  policy: Policy = Policy {},
-  published: [Table] = [],
-  policies: [Policy] = [],
-) -> List<Table> {
-  implied = publication.implied_by(published)
-  earlier = as_earlier(published) + List.filled_by(implied.size, at => EarlierTable {
-    publication: "Earlier",
-    table: at,
-    frame: implied[at].frame,
-    figures: implied[at].figures,
-    withheld_under: policies[at],
-  })
-
-  tables = compile.compile(frames_for(layouts, filed), filed, policy, earlier)
-  frames = layouts.map(layout => layout.implied_frame(filed.map(each => each.block)))
-  year_on_year.with_changes(tables, frames, filed, policy, earlier)
+  Archive(published, policy).earlier()
 }
 
 // Each district has one class or two, in a chain: East has Budget, North has Budget and Luxury, and

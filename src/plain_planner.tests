@@ -1,7 +1,7 @@
 // A slow, plain way to choose a release's blanks, on the reader's vectors. It shares no logic with
 // suppression.stet, and hides a figure only if that very figure would give a secret away.
 import ./algebra
-import ./compile { Table }
+import ./archive { Archive }
 import ./layout { Frame }
 import ./reader { Guarded, Seen, added, counts_in, says_too_much }
 import ./secret { Secret }
@@ -16,19 +16,19 @@ pub data Hiding { known: List<List<Int>> = [], remainders: List<Remainder> = [] 
 pub data Remainder { name: Secret?, counts: List<Int>, is_of_group: Bool = false }
 
 // Returns the `counts` of each cell that has to be hidden. Each implied frame has `wanted` ones,
-// which are offered first. `policies` has the thresholds of each earlier table that's implied.
+// which are offered first.
 pub fn blanks_for(
   frames: [Frame],
-  earlier: [Table],
+  archive: Archive,
   filed: [Return],
   policy: Policy,
-  policies: [Policy],
   wanted: [Set<List<Int>>] = [],
 ) -> Map<List<Int>, Hiding> {
   cells = Set.of(frames.flat_map(frame => cells_in(frame, filed))).keys()
   var hidden =
     Map.of(cells.filter(cell => says_too_much(cell, filed, policy)), cell => (cell, Hiding {}))
 
+  earlier = archive.tables()
   earlier_cells = reader.cells_of(earlier, filed)
   shown_earlier = reader.shown_in(earlier, filed)
   all_frames = earlier.map(table => table.frame) + frames
@@ -91,7 +91,7 @@ pub fn blanks_for(
 
     if remainders.size > count_before { continue }
     if guarded is not none { return hidden }
-    guarded = reader.guarded_in(earlier, policies, filed)
+    guarded = reader.guarded_in(archive, filed)
   }
 }
 

@@ -2,6 +2,7 @@
 // each return as an unknown of its own, and shares no logic with the compiler.
 import time { YearMonth }
 import ./algebra
+import ./archive { Archive }
 import ./compile { Table }
 import ./layout { Frame, Heading, Period }
 import ./secret { Secret, Spot }
@@ -364,18 +365,19 @@ pub fn sensitive_leftovers(
 
 // The same, if one implied table showed any one of its withheld figures that's fit to publish, or
 // all of them. Those that the reader can work out count as shown.
-fn withheld_leftovers(tables: [Table], policies: [Policy], filed: [Return]) -> List<List<Int>> {
+fn withheld_leftovers(archive: Archive, filed: [Return]) -> List<List<Int>> {
+  tables = archive.tables()
   (frames, given) = (tables.map(table => table.frame), shown_in(tables, filed))
   implied = List.filled_by(tables.size, at => at).filter(at => frames[at].is_implied)
   known = algebra.echelon(known_from(cells_of(tables, filed)) + shut_sums(filed))
   fit = cells_where(frames, (table, counts) => {
     given[table].has(counts)
-      or (implied.find(table) is some(at) and not says_too_much(counts, filed, policies[at]))
+      or (implied.has(table) and not says_too_much(counts, filed, archive.policy_of(table)))
   }, filed)
 
   shown = fit.filter(cell => algebra.follows_from(known, counts_of(cell.held, filed)))
   var sums = List<List<Int>>()
-  for at, table in implied {
+  for table in implied {
     withheld = fit.filter(cell => cell.table == table and not shown.has(cell))
     var found = List<Set<Int>>()
     for other, frame in frames {
@@ -394,7 +396,7 @@ fn withheld_leftovers(tables: [Table], policies: [Policy], filed: [Return]) -> L
 
     sums += found
       .map(left => counts_of(left, filed))
-      .filter(counts => says_too_much(counts, filed, policies[at]))
+      .filter(counts => says_too_much(counts, filed, archive.policy_of(table)))
   }
 
   sums
@@ -457,13 +459,13 @@ pub fn total_of(cells: [List<Int>], filed: [Return]) -> List<Int> {
   List.filled_by(filed.size, at => cells.sum(counts => counts[at]))
 }
 
-// What the withheld figures of the implied tables among these protect. `policies` has the
-// thresholds of each, in order.
-pub fn guarded_in(tables: [Table], policies: [Policy], filed: [Return]) -> List<Guarded> {
-  var found = Set.of(withheld_leftovers(tables, policies, filed)
-    .map(left => Guarded { core: [left], others: [] }))
-  for at, table in tables.filter(table => table.frame.is_implied) {
-    (policy, given) = (policies[at], shown_in([table], filed)[0])
+// What the withheld figures of the archive's implied tables protect.
+pub fn guarded_in(archive: Archive, filed: [Return]) -> List<Guarded> {
+  leftovers = withheld_leftovers(archive, filed)
+  var found = Set.of(leftovers.map(left => Guarded { core: [left], others: [] }))
+  for at, table in archive.tables() {
+    if not table.frame.is_implied { continue }
+    (policy, given) = (archive.policy_of(at), shown_in([table], filed)[0])
     withheld = Set.of(cells_of([table], filed).map(cell => cell.counts))
       .filter(counts => counts.has(1) and not given.has(counts))
     sensitive = withheld.filter(counts => says_too_much(counts, filed, policy))

@@ -1,5 +1,6 @@
 // Checks what the head is told about each further blank, as the reader of reader.tests would.
 import ./algebra
+import ./archive { Archive }
 import ./compile { Table }
 import ./plain_planner
 import ./reader { Seen, added, counts_in, says_too_much, sum_over }
@@ -28,12 +29,12 @@ pub fn check_reasons(case: Case) {
   }
 }
 
-fn Case.policies(self) -> List<Policy> { List.filled(@earlier.size, @policy) }
+fn Case.archive(self) -> Archive { Archive(@earlier, @policy) }
 
 // The tables don't show what the reader had at the time, so this asks the plain planner.
 fn Case.check_former_reason(self, secret: Secret, cell: Seen, known: List<List<Int>>) {
   frames = @tables.map(table => table.frame)
-  hiding = plain_planner.blanks_for(frames, @earlier, @filed, @policy, @policies())[cell.counts]
+  hiding = plain_planner.blanks_for(frames, @archive(), @filed, @policy)[cell.counts]
   if secret is :blanks_in_row(_, _) | :blanks_in_column(_, _) {
     expect hiding.remainders.any(left => left.name == some(secret))
   } else {
@@ -51,7 +52,7 @@ fn Case.is_secret(self, secret: Secret, cell: Seen) -> Bool {
       blanks = @parts(secret, cell)
       blanks.all(blank => blank.figure is none) and reader.is_telling(blanks, @filed, @policy)
     }
-    :withheld(_, _) => reader.guarded_in(@earlier, @policies(), @filed).any(each => {
+    :withheld(_, _) => reader.guarded_in(@archive(), @filed).any(each => {
       reader.total_of(each.core + each.others, @filed) == added(@parts(secret, cell), @filed)
     })
     else => says_too_much(added(@parts(secret, cell), @filed), @filed, @policy)

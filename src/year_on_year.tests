@@ -1,7 +1,9 @@
 import time { YearMonth }
+import ./archive { Archive }
 import ./islands { month }
 import ./layout { Group, Layout, Period }
 import ./survey { Block, Name, Nights }
+import ./year_reader
 
 // These hotels' returns for January of this year. A hotel is known by its district, its class and
 // its position.
@@ -29,8 +31,19 @@ fn picture(table: Table) -> List<Text> {
   })
 }
 
-fn changes_in_2027(filed: [Return], earlier: [Table] = []) -> List<Text> {
-  picture(islands.release([asking(january(2027))], filed, Policy {}, earlier)[0])
+// What readers have once this table is published too.
+fn published(
+  layout: Layout,
+  filed: [Return],
+  policy: Policy = Policy {},
+  earlier: Archive = Archive(),
+) -> Archive {
+  tables = earlier.release([layout], filed, policy)
+  earlier.with_added(tables + year_reader.implied_by([layout], tables, filed), policy)
+}
+
+fn changes_in_2027(filed: [Return], earlier: Archive = Archive()) -> List<Text> {
+  picture(earlier.release([asking(january(2027))], filed)[0])
 }
 
 fn steady(year: time.Year) -> List<Return> {
@@ -39,7 +52,7 @@ fn steady(year: time.Year) -> List<Return> {
 
 test "a blank has no change, even if the year before is public" {
   filed = steady(2026) + steady(2027) + hotels(2026, "North", [50; 3]) + hotels(2027, "North", [75])
-  earlier = if each(false, true) { islands.release([january(2026)], filed) } else { [] }
+  earlier = if each(false, true) { published(january(2026), filed) } else { Archive() }
   expect changes_in_2027(filed, earlier)
     == ["East x", "North x", "South 0.0", "West 0.0", "Total -3.8"]
 }
@@ -48,7 +61,7 @@ test "a change gives neither a sensitive figure of the year before, nor what wou
   north: List<Nights> = each([75], [25, 50], [65, 5, 5])
   filed =
     steady(2026) + steady(2027) + hotels(2026, "North", north) + hotels(2027, "North", [50; 3])
-  earlier = if each(false, true) { islands.release([january(2026)], filed) } else { [] }
+  earlier = if each(false, true) { published(january(2026), filed) } else { Archive() }
   expect changes_in_2027(filed, earlier)
     == ["East x", "North x", "South 0.0", "West 0.0", "Total 4.0"]
 }
@@ -67,14 +80,14 @@ test "the total's change doesn't give away a dominated district that has no head
 test "a group's change doesn't give away a member of the year before" {
   filed = steady(2026) + steady(2027) + hotels(2026, "North", [75]) + hotels(2027, "North", [50; 3])
   rest = Group { name: "Rest", members: ["North", "South"], subtotal: false }
-  tables = islands.release([asking(january(2027, [rest])), asking(january(2027))], filed)
+  tables = Archive().release([asking(january(2027, [rest])), asking(january(2027))], filed)
   expect picture(tables[0]) == ["East 0.0", "Rest 11.1", "West 0.0", "Total 4.0"]
   expect picture(tables[1]) == ["East 0.0", "North x", "South x", "West 0.0", "Total 4.0"]
 }
 
 test "a change doesn't give away a blank of its own release" {
   filed = steady(2026) + steady(2027) + hotels(2026, "North", [75]) + hotels(2027, "North", [50; 3])
-  tables = islands.release([january(2026), asking(january(2027))], filed)
+  tables = Archive().release([january(2026), asking(january(2027))], filed)
   expect tables[0].comparison is none
   expect picture(tables[1]) == ["East x", "North x", "South 0.0", "West 0.0", "Total 4.0"]
 }
@@ -90,24 +103,23 @@ test "an earlier figure that would give no change is the first to be hidden" {
 
 test "an earlier figure that gave no change isn't a blank, and a later table may show it" {
   filed = steady(2026) + steady(2027) + hotels(2026, "North", [50; 3]) + hotels(2027, "North", [75])
-  earlier = islands.release([asking(january(2027))], filed)
-  expect islands.release([january(2026)], filed, Policy {}, earlier, [Policy {}])[0].blank_count()
-    == 0
+  earlier = published(asking(january(2027)), filed)
+  expect earlier.release([january(2026)], filed)[0].blank_count() == 0
 }
 
 test "a published figure that stricter thresholds make sensitive has no change" {
   filed = [time.Year(2026), 2027].flat_map(year => hotels(year, "West", [200; 4]))
     + hotels(2026, "East", [100; 3])
     + hotels(2027, "East", [100; 4])
-  earlier = islands.release([january(2026)], filed)
-  tables = islands.release([asking(january(2027))], filed, Policy { min_contributors: 4 }, earlier)
+  earlier = published(january(2026), filed)
+  tables = earlier.release([asking(january(2027))], filed, Policy { min_contributors: 4 })
   expect picture(tables[0]) == ["East x", "West 0.0", "Total 9.1"]
 }
 
 // The rows of a table for 2026 that are blank, once 2027's changes are published.
 fn blank_after_changes(filed: [Return], first: Layout, later: Layout) -> List<Text> {
-  earlier = islands.release([asking(first)], filed)
-  table = islands.release([later], filed, Policy {}, earlier, [Policy {}])[0]
+  earlier = published(asking(first), filed)
+  table = earlier.release([later], filed)[0]
   List
     .filled_by(table.cells.size, i => i)
     .filter(i => table.cells[i][0].blank is not none)
@@ -157,9 +169,8 @@ test "what's left of a published group is protected, though stricter thresholds 
     + hotels(2026, "South", [100, 100])
     + [time.Year(2026), 2027].flat_map(year => hotels(year, "North", [100; 3]))
   coast = january(2026, [group("Coast", ["East", "North", "South"])])
-  earlier = islands.release([coast], filed)
-  tables =
-    islands.release([asking(january(2027))], filed, Policy { max_share_percent: 40 }, earlier)
+  earlier = published(coast, filed)
+  tables = earlier.release([asking(january(2027))], filed, Policy { max_share_percent: 40 })
   expect picture(tables[0]) == ["North x", "Total x"]
 }
 
@@ -174,12 +185,10 @@ test "a sum of withheld figures that's already out excuses no larger one" {
   // This gave A and B's sum, as looser thresholds or an earlier build might have.
   loose = Policy { max_share_percent: 99 }
   first = january(2026, [group("One", ["A", "B"]), group("Two", ["C", "D", "West"])])
-  var earlier = islands.release([first], filed, loose)
-  earlier += islands.release([asking(january(2027))], filed, Policy {}, earlier)
+  earlier = published(asking(january(2027)), filed, earlier: published(first, filed, loose))
 
   later = Layout { ..january(2026), rows: :class }
-  expect islands.release([later], filed, Policy {}, earlier, [Policy {}])[0].cells[0][0].blank
-    is some(:protects(:withheld(_, _)))
+  expect earlier.release([later], filed)[0].cells[0][0].blank is some(:protects(:withheld(_, _)))
 }
 
 test "what the changes leave of a group is protected, though other figures would leave less" {
@@ -198,11 +207,10 @@ test "what the changes leave of a group is protected, though other figures would
   // That gives Rest's January, which is all that East's February and South's would leave of it.
   period = Period { from: month(1), through: february }
   rest = Layout { ..january(2026, [group("Rest", ["East", "South"])]), period }
-  earlier = islands.release([rest], filed, Policy { max_share_percent: 99 })
+  earlier = published(rest, filed, Policy { max_share_percent: 99 })
 
   now = Period { from: islands.a_year_on(period.from), through: islands.a_year_on(period.through) }
-  table =
-    islands.release([asking(Layout { ..january(2027), period: now })], filed, Policy {}, earlier)[0]
+  table = earlier.release([asking(Layout { ..january(2027), period: now })], filed)[0]
   changes = table.comparison?.changes else panic("it has changes")
   expect changes[0][1] is none
 }
@@ -216,6 +224,6 @@ test "what the changes leave of a line's total is protected, though other figure
 
   // That gives A and B's sum. West's change would give theirs with C, which has no heading now.
   classes = Layout { ..january(2026), rows: :class }
-  earlier = islands.release([classes], filed, Policy { max_share_percent: 99 })
+  earlier = published(classes, filed, Policy { max_share_percent: 99 })
   expect changes_in_2027(filed, earlier) == ["West x", "Total -28.0"]
 }

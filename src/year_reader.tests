@@ -2,6 +2,7 @@
 import random { Rng }
 import time { YearMonth }
 import ./algebra
+import ./archive { Archive }
 import ./compile { Cell, Table }
 import ./islands
 import ./layout { Frame, Heading, Layout, Period }
@@ -60,17 +61,21 @@ fn plain_change(now: Int, before: Int) -> Change {
   Change.units(if now < before { -tenths } else { tenths })
 }
 
-// The tables that a release's changes imply, and the `counts` of their cells that are visible now.
-fn implied_by(
-  layouts: [Layout],
-  tables: [Table],
-  filed: [Return],
-) -> (List<Table>, List<Set<List<Int>>>) {
-  var implied = List<Table>(), wanted = List<Set<List<Int>>>()
+// The tables that a release's changes imply, which have to be the ones that it records.
+pub fn implied_by(layouts: [Layout], tables: [Table], filed: [Return]) -> List<Table> {
+  var implied = List<Table>()
   for at, table in tables {
     expect (table.comparison is not none) == layouts[at].year_on_year
-    if not layouts[at].year_on_year { continue }
-    implied.push(worked_out(layouts[at], table, filed))
+    if layouts[at].year_on_year { implied.push(worked_out(layouts[at], table, filed)) }
+  }
+
+  expect publication.implied_by(tables) == implied.map(table => publication.public_table(table))
+  implied
+}
+
+// For each of those, the `counts` of its cells that are visible a year later.
+fn wanted_by(tables: [Table], filed: [Return]) -> List<Set<List<Int>>> {
+  tables.filter(table => table.comparison is not none).map(table => {
     var visible = Set<List<Int>>()
     for i, row in table.cells {
       for j, cell in row {
@@ -78,29 +83,26 @@ fn implied_by(
       }
     }
 
-    wanted.push(visible)
-  }
-
-  (implied, wanted)
+    visible
+  })
 }
 
-// Checks a release's changes, and returns the tables that they imply. `known` has all that readers
-// had before it, including what was implied, under `policies`.
+// Checks a release's changes, and returns the tables that they imply. The archive has all that
+// readers had before it.
 pub fn check_changes(
   layouts: [Layout],
   tables: [Table],
-  known: [Table],
+  archive: Archive,
   filed: [Return],
   policy: Policy,
-  policies: [Policy],
 ) -> List<Table> {
-  (implied, wanted) = implied_by(layouts, tables, filed)
-  expect publication.implied_by(tables) == implied.map(table => publication.public_table(table))
+  implied = implied_by(layouts, tables, filed)
   if implied.is_empty() { return [] }
-  reader.check_release(implied, known + tables, filed, policy)
+  known = archive.with_added(tables, policy)
+  reader.check_release(implied, known.tables(), filed, policy)
 
   frames = implied.map(table => table.frame)
-  hidden = plain_planner.blanks_for(frames, known + tables, filed, policy, policies, wanted)
+  hidden = plain_planner.blanks_for(frames, known, filed, policy, wanted_by(tables, filed))
   for table in tables {
     changes = table.comparison?.changes else continue
     expect changes == List.filled_by(table.cells.size, i => {
@@ -117,22 +119,20 @@ pub fn check_changes(
 
 // Releases these in turn, sometimes under new thresholds.
 fn check_in_turn(edit rng: Rng, releases: [List<Layout>], filed: [Return], take policy: Policy) {
-  var published = List<Table>(), known = List<Table>(), policies = List<Policy>()
+  var archive = Archive()
   for layouts in releases {
     if rng.below(6) == 0 { policy = islands.random_policy(edit rng) }
-    frames = islands.frames_for(layouts, filed)
-    tables = islands.release(layouts, filed, policy, published, policies) catch refusal {
+    (frames, known) = (islands.frames_for(layouts, filed), archive.tables())
+    tables = archive.release(layouts, filed, policy) catch refusal {
       reader.check_refusal(frames[refusal.spot.table], refusal.spot, known, filed, policy)
       continue
     }
 
     reader.check_release(tables, known, filed, policy)
     expect Set.of(reader.blanks_of(tables, filed))
-      == Set.of(plain_planner.blanks_for(frames, known, filed, policy, policies).keys())
-    implied = check_changes(layouts, tables, known, filed, policy, policies)
-    policies.grow_by(implied.size, policy)
-    known += tables + implied
-    published += tables
+      == Set.of(plain_planner.blanks_for(frames, archive, filed, policy).keys())
+    implied = check_changes(layouts, tables, archive, filed, policy)
+    archive.add(tables + implied, policy)
   }
 }
 
@@ -168,10 +168,10 @@ test "changes give nothing away when the groups before them had looser threshold
     islands.with_groups(edit rng, before, filed)
   })
 
-  earlier = islands.release(grouped, filed, Policy { max_share_percent: 99 })
+  loose = Policy { max_share_percent: 99 }
+  archive = Archive(Archive().release(grouped, filed, loose), loose)
   policy = Policy { max_share_percent: 34 }
-  tables = islands.release(asked, filed, policy, earlier)
-  _ = check_changes(asked, tables, earlier, filed, policy, [])
+  _ = check_changes(asked, archive.release(asked, filed, policy), archive, filed, policy)
 }
 
 // What the plain planner hid these implied tables' figures for: each sensitive one, each sum that
@@ -179,15 +179,14 @@ test "changes give nothing away when the groups before them had looser threshold
 fn protected_by(
   implied: [Table],
   wanted: [Set<List<Int>>],
-  known: [Table],
+  known: Archive,
   filed: [Return],
   policy: Policy,
-  policies: [Policy],
 ) -> List<List<Int>> {
   frames = implied.map(table => table.frame)
-  public = reader.known_from(reader.cells_of(known + implied, filed))
+  public = reader.known_from(reader.cells_of(known.tables() + implied, filed))
   var sums = List<List<Int>>()
-  for cell, hiding in plain_planner.blanks_for(frames, known, filed, policy, policies, wanted) {
+  for cell, hiding in plain_planner.blanks_for(frames, known, filed, policy, wanted) {
     if reader.says_too_much(cell, filed, policy) { sums.push(cell) }
     for Remainder { counts, is_of_group, .. } in hiding.remainders {
       if not is_of_group
@@ -201,27 +200,26 @@ fn protected_by(
 }
 
 fn check_withholding(seed: u64) {
-  var rng = random.new(seed), published = List<Table>(), known = List<Table>()
-  var policy = islands.random_policy(edit rng), policies = List<Policy>()
-  var protected = List<List<Int>>()
+  var rng = random.new(seed), archive = Archive(), protected = List<List<Int>>()
+  var policy = islands.random_policy(edit rng)
   (filed, releases) = islands.withholding_island(edit rng, policy)
   for layouts in releases {
     if rng.below(6) == 0 { policy = islands.random_policy(edit rng) }
-    tables = islands.release(layouts, filed, policy, published, policies) catch _ { continue }
-    (implied, wanted) = implied_by(layouts, tables, filed)
+    tables = archive.release(layouts, filed, policy) catch _ { continue }
+    implied = implied_by(layouts, tables, filed)
+    known = reader.known_from(reader.cells_of(archive.tables(), filed))
 
     for zeros in [List<List<Int>>(), reader.shut_sums(filed)] {
-      before = algebra.echelon(reader.known_from(reader.cells_of(known, filed)) + zeros)
+      before = algebra.echelon(known + zeros)
       after = algebra.echelon(before + reader.known_from(reader.cells_of(tables + implied, filed)))
       for sum in protected {
         expect algebra.follows_from(after, sum) == algebra.follows_from(before, sum)
       }
     }
 
-    protected += protected_by(implied, wanted, known + tables, filed, policy, policies)
-    policies.grow_by(implied.size, policy)
-    known += tables + implied
-    published += tables
+    archive.add(tables, policy)
+    protected += protected_by(implied, wanted_by(tables, filed), archive, filed, policy)
+    archive.add(implied, policy)
   }
 }
 

@@ -2,6 +2,7 @@
 import json
 import random { Rng }
 import server/scenarios { TestClient, anonymous, kill, start }
+import ../archive { Archive }
 import ../compile { Table }
 import ../islands
 import ../layout { Layout }
@@ -24,20 +25,17 @@ data Staged { id: Text, layouts: List<Layout>, policy: Policy }
 // What a random run's tables ask for.
 type Asking = plain | groups | changes
 
-// What a random run has done to the server so far. `known` has the implied tables too, and
-// `policies` the thresholds of each.
+// What a random run has done to the server so far.
 data History {
   filed: List<Return>,
   asking: Asking,
   policy: Policy = Policy {},
   waiting: List<Staged> = [],
-  published: List<Table> = [],
-  known: List<Table> = [],
-  policies: List<Policy> = [],
+  archive: Archive = Archive(),
 }
 
 fn History.is_closed(self, each: Return) -> Bool {
-  @known.any(table => table.frame.period.has(each.block.month))
+  @archive.tables().any(table => table.frame.period.has(each.block.month))
 }
 
 fn History.correct(edit self, edit rng: Rng, hotels: Map<Text, Hotelier>) {
@@ -94,7 +92,7 @@ fn History.stage(edit self, edit rng: Rng, sam: TestClient) -> Staged? {
 }
 
 fn History.compiled(self, layouts: [Layout], policy: Policy) -> List<Table>? {
-  islands.release(layouts, @filed, policy, @published, @policies) catch _ { return none }
+  @archive.release(layouts, @filed, policy) catch _ { return none }
 }
 
 // Returns false if it's outdated. Otherwise the public has to get what compiling it now would give.
@@ -114,16 +112,13 @@ fn History.approve(edit self, head: TestClient, staged: Staged) -> Bool {
     change_percent: table.comparison?.changes,
   })
 
-  reader.check_release(tables, @known, @filed, staged.policy)
+  reader.check_release(tables, @archive.tables(), @filed, staged.policy)
   for cell in reader.cells_of(tables, @filed) {
     expect cell.figure is none or not reader.says_too_much(cell.counts, @filed, @policy)
   }
 
-  implied =
-    year_reader.check_changes(staged.layouts, tables, @known, @filed, staged.policy, @policies)
-  @policies.grow_by(implied.size, staged.policy)
-  @known += tables + implied
-  @published += tables
+  implied = year_reader.check_changes(staged.layouts, tables, @archive, @filed, staged.policy)
+  @archive.add(tables + implied, staged.policy)
   true
 }
 
