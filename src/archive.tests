@@ -2,8 +2,8 @@
 import ./compile { Table }
 import ./islands
 import ./layout { Layout }
+import ./publication { EarlierTable }
 import ./sensitivity { Policy }
-import ./suppression { EarlierTable }
 import ./survey { Return }
 import ./year_on_year
 
@@ -30,15 +30,9 @@ pub fn Archive.tables(self) -> List<Table> { @entries.map(((table, _)) => table)
 pub fn Archive.policy_of(self, table: Int) -> Policy { @entries[table].1 }
 
 pub fn Archive.earlier(self) -> List<EarlierTable> {
-  List.filled_by(@entries.size, at => {
-    (table, policy) = @entries[at]
-    EarlierTable {
-      publication: "Earlier",
-      table: at,
-      frame: table.frame,
-      figures: table.cells.map(row => row.map(cell => cell.shown())),
-      withheld_under: if table.frame.is_implied { policy } else { none },
-    }
+  List.filled_by(@entries.size, number => {
+    (table, policy) = @entries[number]
+    EarlierTable { publication: "Earlier", number, policy, table: publication.public_table(table) }
   })
 }
 

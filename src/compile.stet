@@ -3,10 +3,10 @@
 import ./audit
 import ./layout { Frame }
 import ./promises
-import ./publication { PublicTable }
+import ./publication { EarlierTable, PublicTable }
 import ./secret { Secret }
 import ./sensitivity { Policy, Risk }
-import ./suppression { EarlierTable, Plan }
+import ./suppression { Plan }
 import ./survey { Return, Stint }
 import ./year_on_year { Comparison }
 
@@ -81,7 +81,7 @@ fn public_forms(tables: [Table]) -> List<PublicTable> {
 }
 
 pub fn published_forms(earlier: [EarlierTable]) -> List<PublicTable> {
-  earlier.map(table => PublicTable { frame: table.frame, figures: table.figures })
+  earlier.map(each => each.table)
 }
 
 pub fn fill(frame: Frame, filed: [Return], policy: Policy, plan: Plan) -> Table {

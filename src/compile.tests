@@ -120,12 +120,11 @@ test "a dominated sum is protected over an earlier table's period, though the ne
 
   [first] = release([by(:district, :month, through: 2)], filed) else panic("there's one table")
   expect picture(first) == ["401 406 807", "180 180 360", "581 586 1167"]
-  figures = first.cells.map(row => row.map(cell => cell.shown()))
-  earlier = EarlierTable { publication: "First", table: 0, frame: first.frame, figures }
+  earlier = islands.as_earlier([first])
 
   // With March, the classes' totals would give their sums for January and February.
   frame = by(:class, :month, through: 3).frame(filed.map(each => each.block))
-  [second] = compile([frame], filed, Policy {}, [earlier]) else panic("there's one table")
+  [second] = compile([frame], filed, Policy {}, earlier) else panic("there's one table")
   expect picture(second) == ["x x x 1017", "x x x 900", "581 586 750 1917"]
   expect second.cells[0][2].blank == :protects(:series("North", "Budget", [month(1), month(2)]))
 }

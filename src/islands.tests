@@ -5,8 +5,8 @@ import ./archive { Archive }
 import ./census { Census }
 import ./compile { Table }
 import ./layout { Dimension, Frame, Group, Layout, Period }
+import ./publication { EarlierTable }
 import ./sensitivity { Policy }
-import ./suppression { EarlierTable }
 import ./survey { Block, Name, Nights, Return }
 
 const districts: List<Name> = ["East", "North", "South", "West"]

@@ -4,6 +4,7 @@ import time { YearMonth }
 import ./compile { Table }
 import ./layout { Frame, Period }
 import ./percent { Changes }
+import ./sensitivity { Policy }
 import ./survey { Name }
 
 // `figures` is a list of rows, with none for each blank.
@@ -14,6 +15,22 @@ pub data Publication { title: Name, tables: List<PublicTable>, implied: List<Pub
 
 // Each table whose figures its readers have.
 pub spec fn Publication.known_tables(self) -> [PublicTable] { @tables + @implied }
+
+// A table that readers already have, with its publication's title, its position among the
+// `known_tables`, and the thresholds that it was released under.
+pub data EarlierTable { publication: Name, number: Size, policy: Policy, table: PublicTable }
+
+// Its tables as a later release has to reckon with them. `policy` is its own release's.
+pub fn Publication.as_earlier(self, policy: Policy) -> List<EarlierTable> {
+  claim result.size == @known_tables().size and every number, table in @known_tables() {
+    result[number] == EarlierTable { publication: @title, number, policy, table }
+  }
+
+  List.filled_by(@tables.size + @implied.size, number => {
+    table = if number < @tables.size { @tables[number] } else { @implied[number - @tables.size] }
+    EarlierTable { publication: @title, number, policy, table }
+  })
+}
 
 pub fn Publication.periods(self) -> List<Period> {
   @tables.map(table => table.frame.period) + @implied.map(table => table.frame.period)

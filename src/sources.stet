@@ -5,10 +5,9 @@ import time { YearMonth }
 import server/private_rows { Private }
 import ./access { Viewer }
 import ./layout { Period }
-import ./publication { Publication, PublicTable }
+import ./publication { EarlierTable, Publication }
 import ./sensitivity { Policy }
 import ./state { Filing, State }
-import ./suppression { EarlierTable }
 import ./survey { Block, Return, Stint }
 
 pub data Sources {
@@ -89,9 +88,8 @@ spec fn lists(earlier: [EarlierTable], publication: Publication, number: Int) ->
 
   any listed in earlier {
     listed.publication == publication.title
-      and listed.table == number
-      and listed.frame == publication.known_tables()[number].frame
-      and listed.figures == publication.known_tables()[number].figures
+      and listed.number == number
+      and listed.table == publication.known_tables()[number]
   }
 }
 
@@ -159,33 +157,20 @@ fn published_tables(state: State, viewer: Viewer, months: Set<YearMonth>) -> Lis
       row.key(),
       stored => copy access.read_release(viewer, stored).policy,
     ) else panic("a publication keeps its release")
-    found += tables_of(row.value(), policy, months)
+    found += tables_within(row.value(), policy, months)
   }
 
   found
 }
 
-fn tables_of(
+fn tables_within(
   publication: Publication,
   policy: Policy,
   months: Set<YearMonth>,
 ) -> List<EarlierTable> {
   claim lists_all(result, publication, months)
 
-  var found = List<EarlierTable>()
-  for table, PublicTable { frame, figures, .. } in publication.tables + publication.implied {
-    if not months.has(frame.period.from) { continue }
-    withheld_under = if frame.is_implied { some(policy) } else { none }
-    found.push(EarlierTable {
-      publication: publication.title,
-      table,
-      frame,
-      figures,
-      withheld_under,
-    })
-  }
-
-  found
+  publication.as_earlier(policy).filter(each => months.has(each.table.frame.period.from))
 }
 
 // It has each of the publication's tables that begins in one of these months.

@@ -9,25 +9,12 @@ import ./leftovers { Leftovers, Standing }
 import ./lines { Line, Part }
 import ./outsider { Doubt, Outsider }
 import ./pairs { PairBlocks }
+import ./publication { EarlierTable, PublicTable }
 import ./secret { Cover, Secret, Spot }
 import ./sensitivity { Policy }
 import ./sparse as series { SparseBlocks }
-import ./survey { Block, Name, Return, Stint }
+import ./survey { Block, Return, Stint }
 import ./withheld { WithheldSums }
-
-// A table that readers already have. It's number `table` in the publication with that title. An
-// implied one's other figures were `withheld_under` that release's thresholds.
-pub data EarlierTable {
-  publication: Name,
-  table: Size,
-  frame: Frame,
-  figures: List<List<Int?>>,
-  withheld_under: Policy? = none,
-}
-
-fn EarlierTable.standing_at(self, i: Size, j: Size) -> Standing {
-  if @figures[i][j] is none { :hidden } else { :shown }
-}
 
 // This cell is sensitive, but can be worked out from earlier tables, so no blank would hide it.
 pub data AlreadyKnown { spot: Spot }
@@ -49,7 +36,7 @@ pub fn plan(
   wanted: Set<Spot> = Set(),
 ) -> Plan {
   census = Census(filed)
-  all_frames = frames + earlier.map(table => table.frame)
+  all_frames = frames + earlier.map(each => each.table.frame)
   var planner = Planner {
     leftovers: Leftovers(census, all_frames),
     wanted_leftovers: Leftovers(census, if wanted.is_empty() { [] } else { all_frames }),
@@ -167,19 +154,24 @@ fn Planner.add_figure(edit self, sum: Sum, take spot: Spot) {
 
 // The reader has its figures, and still mustn't find its blanks.
 fn Planner.add_earlier_table(edit self, earlier: EarlierTable, edit reader: Outsider) {
-  grid = @census.sums_in(earlier.frame)
-  _ = @leftovers.add_table(earlier.frame, grid, (i, j) => earlier.standing_at(i, j))
-  _ = @wanted_leftovers.add_table(earlier.frame, grid, (i, j) => earlier.standing_at(i, j))
-  for i, row in earlier.frame.rows {
-    for j, column in earlier.frame.columns {
-      if earlier.figures[i][j] is not none {
+  PublicTable { frame, figures, .. } = earlier.table
+  grid = @census.sums_in(frame)
+  _ = @leftovers.add_table(frame, grid, (i, j) => standing_of(figures[i][j]))
+  _ = @wanted_leftovers.add_table(frame, grid, (i, j) => standing_of(figures[i][j]))
+  for i, row in frame.rows {
+    for j, column in frame.columns {
+      if figures[i][j] is not none {
         reader.learn(grid[i][j])
-      } else if not earlier.frame.is_implied {
-        spot = Spot { table: earlier.table, row, column }
+      } else if not frame.is_implied {
+        spot = Spot { table: earlier.number, row, column }
         _ = @secrets.get_or_insert(grid[i][j], :earlier_blank(earlier.publication, spot))
       }
     }
   }
+}
+
+fn standing_of(figure: Int?) -> Standing {
+  if figure is none { :hidden } else { :shown }
 }
 
 fn Planner.add_sensitive_blocks(edit self) {

@@ -8,9 +8,9 @@ import ./census { Census, Sum }
 import ./leftovers { Leftovers }
 import ./lines { Line, Part }
 import ./outsider { Coefficient, Doubt, Outsider }
+import ./publication { EarlierTable }
 import ./secret { Cover, Finding }
 import ./sensitivity { Policy }
-import ./suppression { EarlierTable }
 import ./survey { Name }
 
 // Cells that are always added together.
@@ -71,8 +71,9 @@ fn is_out(sum: [Size], reader: Outsider) -> Bool {
   doubt.is_empty() or reader.is_all_shut(doubt)
 }
 
-fn guarded_in(table: EarlierTable, census: Census, in_force: Policy) -> List<Guarded> {
-  policy = table.withheld_under else return []
+fn guarded_in(earlier: EarlierTable, census: Census, in_force: Policy) -> List<Guarded> {
+  EarlierTable { number, policy, table, .. } = earlier
+  if not table.frame.is_implied { return [] }
   grid = census.sums_in(table.frame)
   var given = Set.of([Sum()]), sensitive = Set<Sum>()
   for i, sums in grid {
@@ -88,7 +89,7 @@ fn guarded_in(table: EarlierTable, census: Census, in_force: Policy) -> List<Gua
   // The planner already protects those that are still sensitive.
   loosened = sensitive.keys().filter(sum => not census.is_sensitive([sum], in_force))
   loosened.map(sum => Guarded { policy, core: [sum], others: [] })
-    + lines.lines_of(table.table, table.frame, grid).flat_map(line => {
+    + lines.lines_of(number, table.frame, grid).flat_map(line => {
       guarded_among(Withheld(line, given, sensitive), census, policy)
     })
 }
@@ -98,25 +99,24 @@ fn guarded_leftovers(
   earlier: [EarlierTable],
   reader: Outsider,
 ) -> List<(Guarded, Name)> {
-  periods = Set.of(earlier.filter(table => table.frame.is_implied).map(table => table.frame.period))
-  tables = earlier.filter(table => periods.has(table.frame.period))
-  var leftovers = Leftovers(census, tables.map(table => table.frame))
-  numbers = tables.map(table => {
+  frames = earlier.map(each => each.table.frame)
+  periods = Set.of(frames.filter(frame => frame.is_implied).map(frame => frame.period))
+  var leftovers = Leftovers(census, frames.filter(frame => periods.has(frame.period)))
+  sheets = earlier.map((EarlierTable { policy, table, .. }) => {
+    if not periods.has(table.frame.period) { return none }
     grid = census.sums_in(table.frame)
     leftovers.add_table(table.frame, grid, (i, j) => {
       if table.figures[i][j] is not none { return :shown }
-      policy = table.withheld_under else return :hidden
-      if census.is_sensitive([grid[i][j]], policy) { return :hidden }
+      if not table.frame.is_implied or census.is_sensitive([grid[i][j]], policy) { return :hidden }
       if is_out(grid[i][j], reader) { :shown } else { :withheld }
     })
   })
 
   var found = List<(Guarded, Name)>()
-  for at, table in tables {
-    (some(number), some(policy)) = (numbers[at], table.withheld_under) else continue
-    for sum in leftovers.behind_withheld(number) {
+  for at, EarlierTable { publication, policy, .. } in earlier {
+    for sum in leftovers.behind_withheld(sheets[at] else continue) {
       if not census.is_sensitive([sum], policy) { continue }
-      found.push((Guarded { policy, core: [sum], others: [] }, table.publication))
+      found.push((Guarded { policy, core: [sum], others: [] }, publication))
     }
   }
 

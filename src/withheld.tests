@@ -1,7 +1,8 @@
 import random
 import ./algebra
 import ./islands
-import ./layout { Layout, Period }
+import ./layout { Frame, Layout, Period }
+import ./publication { PublicTable }
 import ./survey { Block, Nights, Return }
 
 // What `figure` would give away, once changes have withheld a whole column of districts. The first
@@ -20,13 +21,8 @@ fn given_away(small: [Nights], known: [Sum], figure: Sum) -> Cover? {
   period = Period { from: month, through: month }
   frame = Layout { title: "Nights", rows: :district, columns: :class, period }.frame(census.blocks)
   figures = frame.rows.map(_ => List<Int?>.filled(frame.columns.size, none))
-  earlier = EarlierTable {
-    publication: "Winter",
-    table: 0,
-    frame,
-    figures,
-    withheld_under: Policy {},
-  }
+  table = PublicTable { frame: Frame { ..frame, is_implied: true }, figures }
+  earlier = EarlierTable { publication: "Winter", number: 0, policy: Policy {}, table }
 
   var reader = Outsider(census.blocks.size)
   for sum in known { reader.learn(sum) }

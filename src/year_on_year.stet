@@ -9,10 +9,10 @@ import ./deduction
 import ./layout { Frame, Heading }
 import ./percent { Change, Changes }
 import ./promises
-import ./publication { PublicTable }
+import ./publication { EarlierTable, PublicTable }
 import ./secret { Spot }
 import ./sensitivity { Policy }
-import ./suppression { EarlierTable, Plan }
+import ./suppression { Plan }
 import ./survey { Return, Stint }
 
 // `implied` is the table for the year before, with just the figures that the changes give.
@@ -39,13 +39,13 @@ pub fn with_changes(
   // What the changes imply is audited with the release's own tables in view.
   claim audit.passes_implied(
     publication.implied_by(result),
-    compile.published_forms(known_after(earlier, tables)),
+    compile.published_forms(known_after(earlier, tables, policy)),
     filed,
     policy,
     stints,
   )
 
-  known = known_after(earlier, tables)
+  known = known_after(earlier, tables, policy)
   var asked = List<Frame>(), wanted = Set<Spot>()
   for at, frame in frames {
     some(before) = frame else continue
@@ -75,11 +75,8 @@ pub spec fn is_year_before(earlier: Frame?, later: Frame) -> Bool {
 }
 
 // What readers will have once these tables are published too.
-fn known_after(earlier: [EarlierTable], tables: [Table]) -> List<EarlierTable> {
-  earlier + List.filled_by(tables.size, table => {
-    PublicTable { frame, figures, .. } = publication.public_table(tables[table])
-    EarlierTable { publication: frame.title, table, frame, figures }
-  })
+fn known_after(earlier: [EarlierTable], tables: [Table], policy: Policy) -> List<EarlierTable> {
+  earlier + publication.public_version("This release", tables).as_earlier(policy)
 }
 
 // The cells of the year before that would give a change, if they may be shown.
