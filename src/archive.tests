@@ -1,5 +1,6 @@
 // The tables that readers have so far, for tests that publish one release after another.
 import ./compile { Table }
+import ./context { Context }
 import ./islands
 import ./layout { Layout }
 import ./publication { EarlierTable }
@@ -29,11 +30,19 @@ pub fn Archive.tables(self) -> List<Table> { @entries.map(((table, _)) => table)
 
 pub fn Archive.policy_of(self, table: Int) -> Policy { @entries[table].1 }
 
-pub fn Archive.earlier(self) -> List<EarlierTable> {
-  List.filled_by(@entries.size, number => {
-    (table, policy) = @entries[number]
-    EarlierTable { publication: "Earlier", number, policy, table: publication.public_table(table) }
+// `filed` has to have every return there is, so that no other month has a stint to add.
+pub fn Archive.context(self, filed: [Return], policy: Policy) -> Context {
+  earlier = List.filled_by(@entries.size, number => {
+    table = publication.public_table(@entries[number].0)
+    EarlierTable { publication: "Earlier", number, policy: @policy_of(number), table }
   })
+
+  Context { filed, policy, earlier, stints: Set() }
+}
+
+// The same, if these tables were all published under the same thresholds.
+pub fn context_of(filed: [Return], policy: Policy = Policy {}, published: [Table] = []) -> Context {
+  Archive(published, policy).context(filed, policy)
 }
 
 // What staging would make of these layouts next, if it had every return and publication.
@@ -43,8 +52,8 @@ pub fn Archive.release(
   filed: [Return],
   policy: Policy = Policy {},
 ) -> List<Table> {
-  earlier = @earlier()
-  tables = compile.compile(islands.frames_for(layouts, filed), filed, policy, earlier)
+  context = @context(filed, policy)
+  tables = compile.compile(islands.frames_for(layouts, filed), context)
   frames = layouts.map(layout => layout.implied_frame(filed.map(each => each.block)))
-  year_on_year.with_changes(tables, frames, filed, policy, earlier)
+  year_on_year.with_changes(tables, frames, context)
 }

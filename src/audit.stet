@@ -2,102 +2,78 @@
 // publication can't be taken back, so this runs whenever a release is compiled.
 import random
 import ./census { Census, Sum }
+import ./context { Context }
 import ./deduction { Amount, Area }
-import ./unseen_audit
 import ./layout { Frame, Period }
 import ./outsider { Coefficient, Outsider, prime }
 import ./publication { PublicTable }
 import ./sensitivity { Policy }
 import ./sparse_audit
-import ./survey { Block, Name, Return, Stint }
+import ./survey { Block, Name, Return }
+import ./unseen_audit
 
 // A random shift misses a safe sum about once in 2^31 times, and a release may have 2^16 of them.
 const max_shifts = 3
 
-// `filed` has to have the returns behind the earlier tables too, and `stints` says where its
-// hotels were in other months.
-pub fn passes(
-  tables: [PublicTable],
-  earlier: [PublicTable],
-  filed: [Return],
-  policy: Policy,
-  stints: Set<Stint> = Set(),
-) -> Bool {
+pub fn passes(tables: [PublicTable], context: Context) -> Bool {
   // No blank of these tables can be worked out, from them and the earlier ones.
   claim if result {
-    every table in tables { hides_blanks(table, earlier + tables, filed) }
+    every table in tables {
+      hides_blanks(table, context.earlier_tables() + tables, context.filed)
+    }
   }
 
   // Nor can the other secrets, even by counting each place that had no guests as 0.
   claim if result {
-    hides_secrets(tables, earlier, filed, policy)
-      and hides_secrets(tables, earlier, filed.filter(each => each.nights > 0), policy)
+    hides_secrets(tables, context) and hides_secrets(tables, without_zeros(context))
   }
 
   // That reader has some of the blanks, such as those that are 0.
   blanks = deduction.cells_of(tables, are_shown: false)
-  withstands_reader(blanks, tables, earlier, filed, policy, stints)
-    and withstands_reader(
-      [],
-      tables,
-      earlier,
-      filed.filter(each => each.nights > 0),
-      policy,
-      stints,
-    )
+  withstands_reader(blanks, tables, context)
+    and withstands_reader([], tables, without_zeros(context))
 }
 
-// The same for implied tables, which have no blanks of their own. `earlier` has to have the tables
-// whose changes imply them.
-pub fn passes_implied(
-  implied: [PublicTable],
-  earlier: [PublicTable],
-  filed: [Return],
-  policy: Policy,
-  stints: Set<Stint> = Set(),
-) -> Bool {
+// The same for implied tables, which have no blanks of their own. The context has to have the
+// tables whose changes imply them.
+pub fn passes_implied(implied: [PublicTable], context: Context) -> Bool {
   claim if result {
-    hides_secrets(implied, earlier, filed, policy)
-      and hides_secrets(implied, earlier, filed.filter(each => each.nights > 0), policy)
+    hides_secrets(implied, context) and hides_secrets(implied, without_zeros(context))
   }
 
-  withstands_reader([], implied, earlier, filed, policy, stints)
-    and withstands_reader(
-      [],
-      implied,
-      earlier,
-      filed.filter(each => each.nights > 0),
-      policy,
-      stints,
-    )
+  withstands_reader([], implied, context) and withstands_reader([], implied, without_zeros(context))
 }
 
-// Checks the tables against a reader who knows that there are no guests outside `filed`'s blocks.
-fn withstands_reader(
-  blanks: List<Area>,
-  tables: [PublicTable],
-  earlier: [PublicTable],
-  filed: [Return],
-  policy: Policy,
-  stints: Set<Stint>,
-) -> Bool {
+// The context of a reader who knows which places had no guests.
+fn without_zeros(context: Context) -> Context {
+  claim result == Context { ..context, filed: context.filed.filter(each => each.nights > 0) }
+
+  Context { ..context, filed: context.filed.filter(each => each.nights > 0) }
+}
+
+// Checks the tables against a reader who knows that there are no guests outside the context's
+// blocks.
+fn withstands_reader(blanks: List<Area>, tables: [PublicTable], context: Context) -> Bool {
   claim if result {
     every area in blanks {
-      not deduction.can_be_worked_out(area, earlier + tables, filed)
+      not deduction.can_be_worked_out(area, context.earlier_tables() + tables, context.filed)
     }
   }
 
-  claim if result { hides_secrets(tables, earlier, filed, policy) }
+  claim if result { hides_secrets(tables, context) }
 
-  public = earlier + tables
-  (before, after) = (Knowledge(earlier, filed), Knowledge(public, filed))
+  Context { filed, policy, stints, .. } = context
+  var public = context.earlier_tables()
+  before = Knowledge(public, filed)
+  public.extend(tables)
+  after = Knowledge(public, filed)
   if sparse_audit.finds_leak(
     after.census, before.reader, after.reader, policy.min_contributors, stints,
   ) or sparse_audit.finds_pair_leak(after.census, before.reader, after.reader) {
     return false
   }
 
-  secrets = blanks + other_secrets(tables, earlier, filed, policy)
+  secrets = blanks + other_secrets(tables, context)
   for seed in 0..max_shifts {
     doubtful = deduction.doubtful(secrets, public, filed, after.random_shift(u64(seed)))
     if doubtful.all(area => before.has(area)) and not Set.of(blanks).has_any(Set.of(doubtful)) {
@@ -120,46 +96,33 @@ pub spec fn hides_blanks(table: PublicTable, public: [PublicTable], filed: [Retu
 // No earlier blank can be worked out, nor a district and class's sum that's unfit to publish, over
 // one month or a table's period, nor a sensitive figure of a group's member or an implied table.
 // The exception is one that `Knowledge` finds in the earlier tables.
-spec fn hides_secrets(
-  tables: [PublicTable],
-  earlier: [PublicTable],
-  filed: [Return],
-  policy: Policy,
-) -> Bool {
+spec fn hides_secrets(tables: [PublicTable], context: Context) -> Bool {
+  earlier = context.earlier_tables()
   every area: Area {
-    if is_secret(area, tables, earlier, filed, policy) {
-      Knowledge(earlier, filed).has(area)
-        or not deduction.can_be_worked_out(area, earlier + tables, filed)
+    if is_secret(area, tables, context) {
+      Knowledge(earlier, context.filed).has(area)
+        or not deduction.can_be_worked_out(area, earlier + tables, context.filed)
     }
   }
 }
 
-spec fn is_secret(
-  area: Area,
-  tables: [PublicTable],
-  earlier: [PublicTable],
-  filed: [Return],
-  policy: Policy,
-) -> Bool {
+spec fn is_secret(area: Area, tables: [PublicTable], context: Context) -> Bool {
+  earlier = context.earlier_tables()
   is_blank_in(earlier, area)
-    or is_sensitive(area, earlier + tables, filed, policy)
-    or unseen_audit.is_unseen_secret(area, earlier + tables, filed, policy)
+    or is_sensitive(area, earlier + tables, context.filed, context.policy)
+    or unseen_audit.is_unseen_secret(area, earlier + tables, context.filed, context.policy)
 }
 
-fn other_secrets(
-  tables: [PublicTable],
-  earlier: [PublicTable],
-  filed: [Return],
-  policy: Policy,
-) -> List<Area> {
+fn other_secrets(tables: [PublicTable], context: Context) -> List<Area> {
   claim every area: Area {
-    if is_secret(area, tables, earlier, filed, policy) { result.has(area) }
+    if is_secret(area, tables, context) { result.has(area) }
   }
 
+  earlier = context.earlier_tables()
   public = earlier + tables
   deduction.cells_of(earlier.filter(table => not table.frame.is_implied), are_shown: false)
-    + sensitive_sums(public, filed, policy)
-    + unseen_audit.unseen_secrets(public, filed, policy)
+    + sensitive_sums(public, context.filed, context.policy)
+    + unseen_audit.unseen_secrets(public, context.filed, context.policy)
 }
 
 spec fn is_blank_in(tables: [PublicTable], area: Area) -> Bool {

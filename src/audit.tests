@@ -1,12 +1,14 @@
 import random { Rng }
 import ./algebra
+import ./archive { context_of }
 import ./compile { Table }
 import ./islands
 import ./layout { Layout }
 import ./reader
+import ./survey { Stint }
 
 fn audited(tables: [Table], earlier: [Table], filed: [Return], policy: Policy) -> Bool {
-  passes(public_forms(tables), public_forms(earlier), filed, policy)
+  passes(public_forms(tables), context_of(filed, policy, earlier))
 }
 
 fn public_forms(tables: [Table]) -> List<PublicTable> {
@@ -60,9 +62,7 @@ fn check_audit(
   take earlier: List<Table> = [],
 ) {
   for frames in releases {
-    planned = compile.compile(frames, filed, policy, islands.as_earlier(earlier, policy)) catch _ {
-      continue
-    }
+    planned = compile.compile(frames, context_of(filed, policy, earlier)) catch _ { continue }
 
     tables = with_slips(edit rng, planned, filed)
     expect audited(tables, earlier, filed, policy) == is_safe(tables, earlier, filed, policy)
@@ -88,7 +88,8 @@ test "the audit agrees with the reader when an earlier table was only implied" (
   var rng = random.new(seed)
   policy = islands.random_policy(edit rng)
   (filed, releases) = islands.grouped_or_not(edit rng, policy)
-  implied = islands.implied_by_chance(edit rng, compile.compile(releases[0], filed, policy))
+  implied =
+    islands.implied_by_chance(edit rng, compile.compile(releases[0], context_of(filed, policy)))
   check_audit(edit rng, releases[1..], filed, policy, implied)
 }
 
@@ -96,12 +97,17 @@ test "the audit passes just the implied tables that the reader finds nothing in"
   var rng = random.new(seed)
   policy = islands.random_policy(edit rng)
   (filed, releases) = islands.grouped_or_not(edit rng, policy)
-  earlier = if releases.size > 1 { compile.compile(releases[0], filed, policy) } else { [] }
+  earlier = if releases.size > 1 {
+    compile.compile(releases[0], context_of(filed, policy))
+  } else {
+    []
+  }
+
   frames = releases[releases.size - 1]
-  planned = compile.compile(frames, filed, policy, islands.as_earlier(earlier)) catch _ { return }
+  planned = compile.compile(frames, context_of(filed, policy, earlier)) catch _ { return }
 
   implied = islands.implied_by_chance(edit rng, with_slips(edit rng, planned, filed))
-  expect passes_implied(public_forms(implied), public_forms(earlier), filed, policy)
+  expect passes_implied(public_forms(implied), context_of(filed, policy, earlier))
     == is_safe(implied, earlier, filed, policy)
 }
 
@@ -119,7 +125,7 @@ test "the audit knows of the stints in months that it isn't given" (seed: u64) {
     Layout { title: "Nights", rows: :district, columns: :class, period }
   })
 
-  careless = compile.compile(islands.frames_for(layouts, filed), filed, policy)
-  expect passes(public_forms(careless), [], filed, policy, stints)
+  careless = compile.compile(islands.frames_for(layouts, filed), context_of(filed, policy))
+  expect passes(public_forms(careless), Context { ..context_of(filed, policy), stints })
     == is_safe(careless, [], stored, policy)
 }

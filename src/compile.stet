@@ -1,13 +1,14 @@
 // Turns returns into a release's tables, and holds the claims about them. suppression.stet proposes
 // the further blanks, and nothing here takes its word that they're enough: audit.stet checks them.
 import ./audit
+import ./context { Context }
 import ./layout { Frame }
 import ./promises
-import ./publication { EarlierTable, PublicTable }
+import ./publication { PublicTable }
 import ./secret { Secret }
 import ./sensitivity { Policy, Risk }
 import ./suppression { Plan }
-import ./survey { Return, Stint }
+import ./survey { Return }
 import ./year_on_year { Comparison }
 
 // A cell `once_protected` a secret if it would have given it away before further cells were hidden.
@@ -27,33 +28,31 @@ pub fn Table.blank_count(self) -> Int {
   @cells.sum(row => row.count(cell => cell.blank is not none))
 }
 
-pub fn compile(
-  frames: [Frame],
-  filed: [Return],
-  policy: Policy,
-  earlier: [EarlierTable] = [],
-  stints: Set<Stint> = Set(),
-) -> List<Table> {
+pub fn compile(frames: [Frame], context: Context) -> List<Table> {
   claim if succeeds {
     result.size == frames.size
       and every at, table in result { table.frame == frames[at] and table.comparison is none }
   }
 
   claim if succeeds {
-    every table in result { promises.is_exact(table, filed) }
+    every table in result { promises.is_exact(table, context.filed) }
   }
 
   claim if succeeds {
-    every table in result { promises.hides_what_is_sensitive(table, filed, policy) }
+    every table in result {
+      promises.hides_what_is_sensitive(table, context.filed, context.policy)
+    }
   }
 
   claim if succeeds {
-    every table in result { promises.gives_true_risks(table, filed, policy) }
+    every table in result {
+      promises.gives_true_risks(table, context.filed, context.policy)
+    }
   }
 
   claim if succeeds {
     every a in result {
-      every b in result { promises.hide_alike(a, b, filed) }
+      every b in result { promises.hide_alike(a, b, context.filed) }
     }
   }
 
@@ -62,14 +61,12 @@ pub fn compile(
   }
 
   // audit.stet says what that rules out.
-  claim if succeeds {
-    audit.passes(public_forms(result), published_forms(earlier), filed, policy, stints)
-  }
+  claim if succeeds { audit.passes(public_forms(result), context) }
 
-  plan = suppression.plan(frames, filed, policy, earlier, stints)
-  tables = frames.map(frame => fill(frame, filed, policy, plan))
+  plan = suppression.plan(frames, context)
+  tables = frames.map(frame => fill(frame, context.filed, context.policy, plan))
   if tables.any(table => has_lone_blank(table)) { panic("a blank can be found by subtraction") }
-  if not audit.passes(public_forms(tables), published_forms(earlier), filed, policy, stints) {
+  if not audit.passes(public_forms(tables), context) {
     panic("a secret can be worked out from the tables")
   }
 
@@ -78,10 +75,6 @@ pub fn compile(
 
 fn public_forms(tables: [Table]) -> List<PublicTable> {
   tables.map(table => publication.public_table(table))
-}
-
-pub fn published_forms(earlier: [EarlierTable]) -> List<PublicTable> {
-  earlier.map(each => each.table)
 }
 
 pub fn fill(frame: Frame, filed: [Return], policy: Policy, plan: Plan) -> Table {

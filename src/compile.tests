@@ -1,5 +1,6 @@
 import random { Rng }
 import time { YearMonth }
+import ./archive { context_of }
 import ./islands
 import ./layout { Dimension, Group, Layout, Period }
 import ./reader
@@ -33,7 +34,7 @@ fn by(
 
 fn release(layouts: [Layout], filed: [Return]) -> List<Table> {
   frames = layouts.map(layout => layout.frame(filed.map(each => each.block)))
-  compile(frames, filed, Policy {})
+  compile(frames, context_of(filed))
 }
 
 // The rows as the public sees them, with an x for each blank.
@@ -120,11 +121,10 @@ test "a dominated sum is protected over an earlier table's period, though the ne
 
   [first] = release([by(:district, :month, through: 2)], filed) else panic("there's one table")
   expect picture(first) == ["401 406 807", "180 180 360", "581 586 1167"]
-  earlier = islands.as_earlier([first])
 
   // With March, the classes' totals would give their sums for January and February.
   frame = by(:class, :month, through: 3).frame(filed.map(each => each.block))
-  [second] = compile([frame], filed, Policy {}, earlier) else panic("there's one table")
+  [second] = compile([frame], context_of(filed, Policy {}, [first])) else panic("there's one table")
   expect picture(second) == ["x x x 1017", "x x x 900", "581 586 750 1917"]
   expect second.cells[0][2].blank == :protects(:series("North", "Budget", [month(1), month(2)]))
 }
@@ -206,20 +206,12 @@ fn check_with_few_tries(edit rng: Rng, releases: [List<Frame>], filed: [Return],
   var earlier = List<Table>()
   for frames in releases {
     tries = Size(islands.pick(edit rng, [0, 1, 5, 20]))
-    plan = suppression.plan(
-      frames,
-      filed,
-      policy,
-      islands.as_earlier(earlier),
-      Set(),
-      tries,
-    ) catch _ {
-      continue
-    }
+    context = context_of(filed, policy, earlier)
+    plan = suppression.plan(frames, context, tries) catch _ { continue }
 
     tables = frames.map(frame => fill(frame, filed, policy, plan))
     reader.check_release(tables, earlier, filed, policy)
-    expect audit.passes(public_forms(tables), public_forms(earlier), filed, policy)
+    expect audit.passes(public_forms(tables), context)
     earlier += tables
   }
 }
@@ -251,13 +243,13 @@ test "two hotels' sum that an earlier build published refuses nothing, and excus
   }
 
   frames = islands.frames_for([1, 2, 3].map(last => by(:district, :class, through: last)), filed)
-  var published = compile(frames[..1], filed, Policy {})
-  published += compile(frames[1..2], filed, Policy {}, islands.as_earlier(published))
+  var published = compile(frames[..1], context_of(filed))
+  published += compile(frames[1..2], context_of(filed, Policy {}, published))
 
   // That build showed the districts' totals, which give the sum of East's two hotels in February.
   for edit row in published[1].cells { row[2].blank = none }
 
-  tables = compile(frames[1..], filed, Policy {}, islands.as_earlier(published))
+  tables = compile(frames[1..], context_of(filed, Policy {}, published))
   expect picture(tables[0]) == ["x x 820", "x x 2400", "1610 1610 3220"]
   expect picture(tables[1]) == ["x x x", "x x x", "2290 2290 4580"]
 }
@@ -319,7 +311,7 @@ fn in_turn(releases: [List<Layout>], filed: [Return]) -> List<Table> {
   var published = List<Table>()
   for layouts in releases {
     frames = islands.frames_for(layouts, filed)
-    published += compile(frames, filed, Policy {}, islands.as_earlier(published))
+    published += compile(frames, context_of(filed, Policy {}, published))
   }
 
   published
@@ -349,8 +341,8 @@ test "three groupings don't add up to a member's sensitive total, in one release
 
   // The audit wouldn't let the last table through without its blanks.
   careless = public_forms(release(layouts[2..], filed))
-  expect audit.passes(careless, [], filed, Policy {})
-  expect not audit.passes(careless, public_forms(tables[..2]), filed, Policy {})
+  expect audit.passes(careless, context_of(filed))
+  expect not audit.passes(careless, context_of(filed, Policy {}, tables[..2]))
 }
 
 // The first column of a table of districts A to E, in which Rest is a subtotal of A, B and C.

@@ -1,10 +1,9 @@
 // Plays reader.tests against the releases of small, random islands.
 import random { Rng }
-import ./archive { Archive }
+import ./archive { Archive, context_of }
 import ./compile { Table }
 import ./islands {
-  as_earlier, pick, random_frames, random_island, random_policy, frames_for, seasonal_layouts,
-  seasonal_island,
+  pick, random_frames, random_island, random_policy, frames_for, seasonal_layouts, seasonal_island,
 }
 import ./layout { Layout }
 import ./plain_planner
@@ -17,7 +16,7 @@ test "no reader can find a blank or a return, and every figure is exact" (seed: 
   var rng = random.new(seed)
   filed = random_island(edit rng)
   policy = random_policy(edit rng)
-  tables = compile.compile(random_frames(edit rng, filed), filed, policy)
+  tables = compile.compile(random_frames(edit rng, filed), context_of(filed, policy))
 
   for table in tables { check_table(table, filed, policy) }
 
@@ -30,7 +29,7 @@ test "no reader can find a blank or a return from several releases" (seed: u64) 
   policy = random_policy(edit rng)
   for _ in 0..3 {
     frames = random_frames(edit rng, filed)
-    tables = compile.compile(frames, filed, policy, as_earlier(published)) catch refusal {
+    tables = compile.compile(frames, context_of(filed, policy, published)) catch refusal {
       check_refusal(frames[refusal.spot.table], refusal.spot, published, filed, policy)
       continue
     }
@@ -55,7 +54,7 @@ fn tripled(filed: [Return]) -> List<Return> {
 test "nothing is hidden if every block is fit to publish" (seed: u64) {
   var rng = random.new(seed)
   filed = tripled(random_island(edit rng))
-  for table in compile.compile(random_frames(edit rng, filed), filed, Policy {}) {
+  for table in compile.compile(random_frames(edit rng, filed), context_of(filed)) {
     expect table.cells.all(row => row.all(cell => cell.blank is none))
   }
 }
@@ -63,7 +62,7 @@ test "nothing is hidden if every block is fit to publish" (seed: u64) {
 // Tables with a blank for each sensitive cell and no other, which often give a sum away.
 fn careless_release(edit rng: Rng, filed: [Return]) -> List<Table> {
   var tables =
-    compile.compile(frames_for(seasonal_layouts(edit rng, filed), filed), filed, Policy {})
+    compile.compile(frames_for(seasonal_layouts(edit rng, filed), filed), context_of(filed))
   for edit table in tables {
     for edit row in table.cells {
       for edit cell in row {
@@ -83,7 +82,7 @@ test "no release gives away a district and class's sum that says too much" (seed
   var published = if rng.below(4) == 0 { careless_release(edit rng, filed) } else { [] }
   for _ in 0..4 {
     frames = frames_for(seasonal_layouts(edit rng, filed), filed)
-    tables = compile.compile(frames, filed, policy, as_earlier(published)) catch refusal {
+    tables = compile.compile(frames, context_of(filed, policy, published)) catch refusal {
       check_refusal(frames[refusal.spot.table], refusal.spot, published, filed, policy)
       continue
     }
@@ -98,7 +97,7 @@ fn check_in_turn(releases: [List<Layout>], filed: [Return], policy: Policy) {
   var published = List<Table>()
   for layouts in releases {
     frames = frames_for(layouts, filed)
-    tables = compile.compile(frames, filed, policy, as_earlier(published)) catch refusal {
+    tables = compile.compile(frames, context_of(filed, policy, published)) catch refusal {
       check_refusal(frames[refusal.spot.table], refusal.spot, published, filed, policy)
       continue
     }
@@ -135,7 +134,7 @@ test "the reason for each further blank is true" (seed: u64) {
   policy = random_policy(edit rng)
   (filed, releases) = islands.any_island(edit rng, policy)
   for frames in releases {
-    tables = compile.compile(frames, filed, policy, as_earlier(earlier)) catch _ { continue }
+    tables = compile.compile(frames, context_of(filed, policy, earlier)) catch _ { continue }
     reasons.check_reasons(Case { tables, earlier, filed, policy })
     earlier += tables
   }
@@ -153,7 +152,7 @@ test "a release has just the blanks that a plain planner chooses" (seed: u64) {
   policy = random_policy(edit rng)
   (filed, releases) = islands.any_island(edit rng, policy)
   for frames in releases {
-    tables = compile.compile(frames, filed, policy, as_earlier(earlier)) catch _ { continue }
+    tables = compile.compile(frames, context_of(filed, policy, earlier)) catch _ { continue }
     check_blanks(tables, earlier, filed, policy)
     earlier += tables
   }
@@ -169,7 +168,7 @@ test "grouped tables give nothing away, and have a plain planner's blanks and tr
   (filed, releases) = islands.grouped_island(edit rng, policy)
   for frames in releases {
     if rng.below(6) == 0 { policy = random_policy(edit rng) }
-    tables = compile.compile(frames, filed, policy, as_earlier(earlier)) catch refusal {
+    tables = compile.compile(frames, context_of(filed, policy, earlier)) catch refusal {
       check_refusal(frames[refusal.spot.table], refusal.spot, earlier, filed, policy)
       continue
     }
@@ -189,7 +188,7 @@ test "nothing is hidden in grouped tables if every block is fit to publish" (see
   var rng = random.new(seed), earlier = List<Table>()
   (sparse, releases) = islands.grouped_island(edit rng, Policy {})
   for frames in releases {
-    earlier += compile.compile(frames, tripled(sparse), Policy {}, as_earlier(earlier))
+    earlier += compile.compile(frames, context_of(tripled(sparse), Policy {}, earlier))
   }
 
   expect earlier.all(table => table.blank_count() == 0)
@@ -201,9 +200,10 @@ test "a release keeps an implied table's secrets, and hides no more than a plain
   var rng = random.new(seed)
   policy = random_policy(edit rng)
   (filed, releases) = islands.grouped_or_not(edit rng, policy)
-  var earlier = islands.implied_by_chance(edit rng, compile.compile(releases[0], filed, policy))
+  var earlier =
+    islands.implied_by_chance(edit rng, compile.compile(releases[0], context_of(filed, policy)))
   for frames in releases[1..] {
-    tables = compile.compile(frames, filed, policy, as_earlier(earlier, policy)) catch refusal {
+    tables = compile.compile(frames, context_of(filed, policy, earlier)) catch refusal {
       check_refusal(frames[refusal.spot.table], refusal.spot, earlier, filed, policy)
       continue
     }

@@ -1,11 +1,9 @@
 // Small, random islands, and tables to ask of them.
 import random { Rng }
 import time { YearMonth }
-import ./archive { Archive }
 import ./census { Census }
 import ./compile { Table }
 import ./layout { Dimension, Frame, Group, Layout, Period }
-import ./publication { EarlierTable }
 import ./sensitivity { Policy }
 import ./survey { Block, Name, Nights, Return }
 
@@ -121,11 +119,6 @@ pub fn seasonal_layouts(edit rng: Rng, filed: [Return]) -> List<Layout> {
     period = if rng.below(2) == 0 { whole } else { random_period(edit rng, season) }
     random_layout(edit rng, period)
   })
-}
-
-// Any implied tables come from a release with these thresholds.
-pub fn as_earlier(published: [Table], policy: Policy = Policy {}) -> List<EarlierTable> {
-  Archive(published, policy).earlier()
 }
 
 // Each district has one class or two, in a chain: East has Budget, North has Budget and Luxury, and

@@ -8,7 +8,7 @@ import ./secret { Secret, Spot }
 import ./sensitivity { Policy }
 import ./survey { Block, Return }
 
-// `earlier` has to have been given to the compiler by `islands.as_earlier`, with this `policy`.
+// `earlier` has to have been given to the compiler by `archive.context_of`, with this `policy`.
 pub data Case { tables: List<Table>, earlier: List<Table>, filed: List<Return>, policy: Policy }
 
 // Each names something that has to be kept secret, and that the reader doesn't have. They would

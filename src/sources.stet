@@ -4,34 +4,31 @@
 import time { YearMonth }
 import server/private_rows { Private }
 import ./access { Viewer }
+import ./context { Context }
 import ./layout { Period }
 import ./publication { EarlierTable, Publication }
 import ./sensitivity { Policy }
 import ./state { Filing, State }
 import ./survey { Block, Return, Stint }
 
-pub data Sources {
-  months: Set<YearMonth>,
-  filed: List<Return>,
-  earlier: List<EarlierTable>,
-  stints: Set<Stint>,
-}
+// `months` has those that were asked for, and those that published tables link to them.
+pub data Sources { months: Set<YearMonth>, context: Context }
 
-pub fn fetch(state: State, viewer: Viewer, wanted: Set<YearMonth>) -> Sources {
+pub fn fetch(state: State, viewer: Viewer, asked: Set<YearMonth>, policy: Policy) -> Sources {
   claim if succeeds {
-    every month in wanted { result.months.has(month) }
+    result.context.policy == policy and every month in asked { result.months.has(month) }
   }
 
   claim if succeeds {
-    are_complete(result.months, result.filed, result.earlier, state)
+    are_complete(result.months, result.context.filed, result.context.earlier, state)
   }
 
-  claim if succeeds { has_every_stint(result.stints, state) }
+  claim if succeeds { has_every_stint(result.context.stints, state) }
 
-  months = with_linked_months(state, wanted)
+  months = with_linked_months(state, asked)
   filed = returns_for(state, viewer, months)
   earlier = published_tables(state, viewer, months)
-  Sources { months, filed, earlier, stints: stints_in(state, viewer) }
+  Sources { months, context: Context { filed, policy, earlier, stints: stints_in(state, viewer) } }
 }
 
 // `filed` is just the stored returns of these months. A published table that has any of the months

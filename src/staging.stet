@@ -49,18 +49,15 @@ pub fn compile_with_changes(
   }
 
   // The changes are chosen with every linked month, published table and stint in view.
-  claim before year_on_year.with_changes(_, _, given, _, published, all_stints) {
-    any sources.fetch(_, _, _) returned fetched {
-      has_both_years(fetched.months, layouts)
-        and given == fetched.filed
-        and published == fetched.earlier
-        and all_stints == fetched.stints
+  claim before year_on_year.with_changes(_, _, given) {
+    any sources.fetch(_, _, _, _) returned fetched {
+      has_both_years(fetched.months, layouts) and given == fetched.context
     }
   }
 
   // A revision of any of those months outdates it, and it isn't outdated to begin with.
   claim if succeeds {
-    state.is_current(result.basis) and any sources.fetch(_, _, _) returned fetched {
+    state.is_current(result.basis) and any sources.fetch(_, _, _, _) returned fetched {
       has_both_years(fetched.months, layouts)
         and every month in fetched.months { result.basis.has((month, state.month(month).revision)) }
     }
@@ -72,14 +69,14 @@ pub fn compile_with_changes(
   var both_years = months_of(layouts)
   compared = layout.months_in(periods)
   both_years.extend(compared)
-  Sources { months, filed, earlier, stints } = sources.fetch(state, viewer, both_years)
-  blocks = Set.of(filed.map(each => each.block)).keys()
+  Sources { months, context } = sources.fetch(state, viewer, both_years, policy)
+  blocks = Set.of(context.filed.map(each => each.block)).keys()
   check_returns(compared, blocks)
   prove has_both_years(months, layouts)
 
   plain = compile_from(state, viewer, layouts, policy).tables
   frames = layouts.map(layout => layout.implied_frame(blocks))
-  tables = year_on_year.with_changes(plain, frames, filed, policy, earlier, stints)
+  tables = year_on_year.with_changes(plain, frames, context)
   prove every table in tables { promises.has_true_changes(table, stored, policy) } by {
     other_months_alter_no_change(table, stored, months, policy)
   }
@@ -127,22 +124,20 @@ fn compile_from(state: State, viewer: Viewer, layouts: [Layout], policy: Policy)
   }
 
   // The blanks are chosen with every linked month, published table and stint in view.
-  claim before compile.compile(_, given, _, published, all_stints) {
-    any sources.fetch(_, _, _) returned fetched {
-      given == fetched.filed and published == fetched.earlier and all_stints == fetched.stints
-    }
+  claim before compile.compile(_, given) {
+    any sources.fetch(_, _, _, _) returned fetched { given == fetched.context }
   }
 
   // A revision of any of those months outdates it, and it isn't outdated to begin with.
   claim if succeeds {
-    state.is_current(result.basis) and any sources.fetch(_, _, _) returned fetched {
+    state.is_current(result.basis) and any sources.fetch(_, _, _, _) returned fetched {
       (every layout in layouts { sources.has_all_of(fetched.months, layout.period) })
         and every month in fetched.months { result.basis.has((month, state.month(month).revision)) }
     }
   }
 
-  Sources { months, filed, earlier, stints } = sources.fetch(state, viewer, months_of(layouts))
-  blocks = Set.of(filed.map(each => each.block)).keys()
+  Sources { months, context } = sources.fetch(state, viewer, months_of(layouts), policy)
+  blocks = Set.of(context.filed.map(each => each.block)).keys()
 
   // Publishing such a month would close it before anyone had filed.
   if Set.of(blocks.map(block => block.month)).size < months.size {
@@ -169,9 +164,7 @@ fn compile_from(state: State, viewer: Viewer, layouts: [Layout], policy: Policy)
   cell_count = frames.sum(frame => frame.with_members(blocks).cell_count())
   error.check(cell_count <= max_cells, "A release may have 20,000 cells.", code: "too_many_cells")
 
-  tables = compile.compile(frames, filed, policy, earlier, stints) catch known {
-    fail already_known(known.spot)
-  }
+  tables = compile.compile(frames, context) catch known { fail already_known(known.spot) }
 
   proof other_months_break_no_promise(tables, stored, months, policy)
   Compiled { tables, basis: basis_for(state, months) }
@@ -188,17 +181,15 @@ fn already_known(spot: Spot) -> error.Error {
 // Whether compiling its tables now would give the same public version. Its basis has to be current.
 pub fn compiles_alike(state: State, viewer: Viewer, release: Release) -> Bool {
   frames = release.tables.map(table => table.frame)
-  own = sources.fetch(state, viewer, Set.of(layout.months_in(frames.map(frame => frame.period))))
-  var tables = compile.compile(frames, own.filed, release.policy, own.earlier, own.stints) catch _ {
-    return false
-  }
+  months = Set.of(layout.months_in(frames.map(frame => frame.period)))
+  own = sources.fetch(state, viewer, months, release.policy)
+  var tables = compile.compile(frames, own.context) catch _ { return false }
 
   implied = release.tables.map(table => table.comparison?.implied.frame)
   if implied.any(frame => frame is not none) {
-    both = sources.fetch(state, viewer, Set.of(release.basis.map(((month, _)) => month)))
-    tables = year_on_year.with_changes(
-      tables, implied, both.filed, release.policy, both.earlier, both.stints,
-    )
+    both_years = Set.of(release.basis.map(((month, _)) => month))
+    both = sources.fetch(state, viewer, both_years, release.policy)
+    tables = year_on_year.with_changes(tables, implied, both.context)
   }
 
   publication.public_version(release.title, tables) == release.public_version()

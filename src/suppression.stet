@@ -4,6 +4,7 @@
 // a secret away. So totals are the last to be lost. A cell that's hidden this way can't be worked
 // out either, since whoever had it would have the secret too.
 import ./census { Census, Sum }
+import ./context { Context }
 import ./layout { Frame }
 import ./leftovers { Leftovers, Standing }
 import ./lines { Line, Part }
@@ -13,7 +14,7 @@ import ./publication { EarlierTable, PublicTable }
 import ./secret { Cover, Secret, Spot }
 import ./sensitivity { Policy }
 import ./sparse as series { SparseBlocks }
-import ./survey { Block, Return, Stint }
+import ./survey { Block, Return }
 import ./withheld { WithheldSums }
 
 // This cell is sensitive, but can be worked out from earlier tables, so no blank would hide it.
@@ -24,17 +25,14 @@ pub type Plan { census: Census, covers: Map<Sum, Cover> }
 // If the cell that holds these returns is hidden to protect a secret, says which.
 pub fn Plan.cover_for(self, filed: [Return]) -> Cover? { @covers.get(@census.sum_of(filed)) }
 
-// `filed` has to have the returns behind the earlier tables too, and `stints` says where its
-// hotels were in other months. The `wanted` cells are offered before all the others.
+// The `wanted` cells are offered before all the others.
 pub fn plan(
   frames: [Frame],
-  filed: [Return],
-  policy: Policy,
-  earlier: [EarlierTable],
-  stints: Set<Stint>,
+  context: Context,
   pair_tries: Size = pairs.max_tries,
   wanted: Set<Spot> = Set(),
 ) -> Plan {
+  Context { filed, policy, earlier, stints } = context
   census = Census(filed)
   all_frames = frames + earlier.map(each => each.table.frame)
   var planner = Planner {

@@ -5,47 +5,35 @@
 // followed it, and a change is shown only where both years' cells are visible.
 import ./audit
 import ./compile { Table }
+import ./context { Context }
 import ./deduction
 import ./layout { Frame, Heading }
 import ./percent { Change, Changes }
 import ./promises
-import ./publication { EarlierTable, PublicTable }
+import ./publication { PublicTable }
 import ./secret { Spot }
 import ./sensitivity { Policy }
 import ./suppression { Plan }
-import ./survey { Return, Stint }
+import ./survey { Return }
 
 // `implied` is the table for the year before, with just the figures that the changes give.
 pub data Comparison { changes: Changes, implied: PublicTable }
 
-// `frames` has an implied one for each table that asks for its changes. `filed` and `earlier` have
-// to cover both years.
-pub fn with_changes(
-  tables: [Table],
-  frames: [Frame?],
-  filed: [Return],
-  policy: Policy,
-  earlier: [EarlierTable],
-  stints: Set<Stint> = Set(),
-) -> List<Table> {
+// `frames` has an implied one for each table that asks for its changes. The context has to cover
+// both years.
+pub fn with_changes(tables: [Table], frames: [Frame?], take context: Context) -> List<Table> {
   claim promises.have_same_cells(result, tables)
   claim every at, table in result { (table.comparison is none) == (frames[at] is none) }
   claim every at, table in result {
     if promises.has_every_cell(tables[at]) and is_year_before(frames[at], tables[at].frame) {
-      promises.has_true_changes(table, filed, policy)
+      promises.has_true_changes(table, (old context).filed, (old context).policy)
     }
   }
 
   // What the changes imply is audited with the release's own tables in view.
-  claim audit.passes_implied(
-    publication.implied_by(result),
-    compile.published_forms(known_after(earlier, tables, policy)),
-    filed,
-    policy,
-    stints,
-  )
+  claim audit.passes_implied(publication.implied_by(result), after_publishing(old context, tables))
 
-  known = known_after(earlier, tables, policy)
+  known = after_publishing(context, tables)
   var asked = List<Frame>(), wanted = Set<Spot>()
   for at, frame in frames {
     some(before) = frame else continue
@@ -53,17 +41,17 @@ pub fn with_changes(
     asked.push(before)
   }
 
-  plan = suppression.plan(asked, filed, policy, known, stints, wanted: wanted) catch _ {
+  plan = suppression.plan(asked, known, wanted: wanted) catch _ {
     panic("an implied table is never refused")
   }
 
   compared = List.filled_by(tables.size, at => {
-    comparison = frames[at].map(frame => compare(tables[at], frame, filed, policy, plan))
+    comparison =
+      frames[at].map(frame => compare(tables[at], frame, known.filed, known.policy, plan))
     Table { ..tables[at], comparison }
   })
 
-  implied = publication.implied_by(compared)
-  if not audit.passes_implied(implied, compile.published_forms(known), filed, policy, stints) {
+  if not audit.passes_implied(publication.implied_by(compared), known) {
     panic("a secret can be worked out from the changes")
   }
 
@@ -74,9 +62,10 @@ pub spec fn is_year_before(earlier: Frame?, later: Frame) -> Bool {
   if earlier is some(frame) { promises.is_period_before(frame.period, later.period) }
 }
 
-// What readers will have once these tables are published too.
-fn known_after(earlier: [EarlierTable], tables: [Table], policy: Policy) -> List<EarlierTable> {
-  earlier + publication.public_version("This release", tables).as_earlier(policy)
+// The context as it will be once these tables are published too.
+fn after_publishing(take context: Context, tables: [Table]) -> Context {
+  context.earlier += publication.public_version("This release", tables).as_earlier(context.policy)
+  context
 }
 
 // The cells of the year before that would give a change, if they may be shown.
