@@ -15,11 +15,14 @@ import ./unseen_audit
 // A random shift misses a safe sum about once in 2^31 times, and a release may have 2^16 of them.
 const max_shifts = 3
 
+// Implied tables have no blanks of their own. To check those, the context has to have the tables
+// whose changes imply them.
 pub fn passes(tables: [PublicTable], context: Context) -> Bool {
   // No blank of these tables can be worked out, from them and the earlier ones.
   claim if result {
     every table in tables {
-      hides_blanks(table, context.earlier_tables() + tables, context.filed)
+      table.frame.is_implied
+        or hides_blanks(table, context.earlier_tables() + tables, context.filed)
     }
   }
 
@@ -29,19 +32,16 @@ pub fn passes(tables: [PublicTable], context: Context) -> Bool {
   }
 
   // That reader has some of the blanks, such as those that are 0.
-  blanks = deduction.cells_of(tables, are_shown: false)
-  withstands_reader(blanks, tables, context)
+  withstands_reader(blanks_in(tables), tables, context)
     and withstands_reader([], tables, without_zeros(context))
 }
 
-// The same for implied tables, which have no blanks of their own. The context has to have the
-// tables whose changes imply them.
-pub fn passes_implied(implied: [PublicTable], context: Context) -> Bool {
-  claim if result {
-    hides_secrets(implied, context) and hides_secrets(implied, without_zeros(context))
+fn blanks_in(tables: [PublicTable]) -> List<Area> {
+  claim every area: Area {
+    if is_blank_in(tables, area) { result.has(area) }
   }
 
-  withstands_reader([], implied, context) and withstands_reader([], implied, without_zeros(context))
+  deduction.cells_of(tables.filter(table => not table.frame.is_implied), are_shown: false)
 }
 
 // The context of a reader who knows which places had no guests.
@@ -120,7 +120,7 @@ fn other_secrets(tables: [PublicTable], context: Context) -> List<Area> {
 
   earlier = context.earlier_tables()
   public = earlier + tables
-  deduction.cells_of(earlier.filter(table => not table.frame.is_implied), are_shown: false)
+  blanks_in(earlier)
     + sensitive_sums(public, context.filed, context.policy)
     + unseen_audit.unseen_secrets(public, context.filed, context.policy)
 }

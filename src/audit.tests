@@ -107,8 +107,7 @@ test "the audit passes just the implied tables that the reader finds nothing in"
   planned = compile.compile(frames, context_of(filed, policy, earlier)) catch _ { return }
 
   implied = islands.implied_by_chance(edit rng, with_slips(edit rng, planned, filed))
-  expect passes_implied(public_forms(implied), context_of(filed, policy, earlier))
-    == is_safe(implied, earlier, filed, policy)
+  expect audited(implied, earlier, filed, policy) == is_safe(implied, earlier, filed, policy)
 }
 
 test "the audit knows of the stints in months that it isn't given" (seed: u64) {

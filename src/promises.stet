@@ -67,6 +67,7 @@ pub spec fn is_frame_for(frame: Frame, layout: Layout, blocks: [Block]) -> Bool 
   in_period = blocks.filter(block => layout.period.from <= block.month <= layout.period.through)
   frame.title == layout.title
     and frame.period == layout.period
+    and not frame.is_implied
     and divides(frame.rows, layout.rows, layout.row_groups, in_period)
     and divides(frame.columns, layout.columns, layout.column_groups, in_period)
 }

@@ -31,7 +31,7 @@ pub fn with_changes(tables: [Table], frames: [Frame?], take context: Context) ->
   }
 
   // What the changes imply is audited with the release's own tables in view.
-  claim audit.passes_implied(publication.implied_by(result), after_publishing(old context, tables))
+  claim audit.passes(publication.implied_by(result), after_publishing(old context, tables))
 
   known = after_publishing(context, tables)
   var asked = List<Frame>(), wanted = Set<Spot>()
@@ -51,7 +51,7 @@ pub fn with_changes(tables: [Table], frames: [Frame?], take context: Context) ->
     Table { ..tables[at], comparison }
   })
 
-  if not audit.passes_implied(publication.implied_by(compared), known) {
+  if not audit.passes(publication.implied_by(compared), known) {
     panic("a secret can be worked out from the changes")
   }
 
