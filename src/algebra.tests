@@ -1,25 +1,25 @@
 // A plain version of what outsider.stet works out, in whole numbers, for tests to compare it with.
 
-// Each vector says how many times each unknown is added. Returns whether `wanted` can be made from
+// Each vector says how many times each unknown is added. Returns whether `target` can be made from
 // multiples of those that are `given`.
-pub fn can_derive(given: [List<Int>], wanted: [Int]) -> Bool {
-  follows_from(echelon(given), wanted)
+pub fn can_derive(given: [List<Int>], target: [Int]) -> Bool {
+  follows_from(echelon(given), target)
 }
 
 // The same, for vectors that came from `echelon`.
-pub fn follows_from(basis: [List<Int>], wanted: [Int]) -> Bool {
-  reduced(basis, wanted).all(count => count == 0)
+pub fn follows_from(basis: [List<Int>], target: [Int]) -> Bool {
+  reduced(basis, target).all(count => count == 0)
 }
 
-// Whether `wanted` follows from this basis and one more vector, and not from the basis alone.
-pub fn adds(basis: [List<Int>], more: [Int], wanted: [Int]) -> Bool {
-  rest = reduced(basis, wanted)
+// Whether `target` follows from this basis and one more vector, and not from the basis alone.
+pub fn adds(basis: [List<Int>], more: [Int], target: [Int]) -> Bool {
+  rest = reduced(basis, target)
   rest.any(count => count != 0) and can_derive([reduced(basis, more)], rest)
 }
 
-// How many more vectors this basis would need, for all of `wanted` to follow from it.
-pub fn unknown_count(basis: [List<Int>], wanted: [List<Int>]) -> Int {
-  echelon(wanted.map(vector => reduced(basis, vector))).size
+// How many more vectors this basis would need, for all the `targets` to follow from it.
+pub fn unknown_count(basis: [List<Int>], targets: [List<Int>]) -> Int {
+  echelon(targets.map(vector => reduced(basis, vector))).size
 }
 
 // Returns vectors that say the same, each of which is 0 wherever an earlier one begins.

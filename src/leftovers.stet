@@ -30,14 +30,19 @@ pub fn Leftovers.new(census: Census, frames: [Frame]) -> Leftovers {
 // An `offered` figure may yet be hidden, and a `shown` one never is, even if it's sensitive now.
 pub type Standing = offered | shown | withheld | hidden
 
-// Returns the table's number, unless it can leave nothing.
+// Returns the table's number, which counts from 0.
 pub fn Leftovers.add_table(
   edit self,
   frame: Frame,
   grid: [List<Sum>],
   standing_of: fn(Size, Size) -> Standing,
-) -> Size? {
-  if not @grouped_periods.has(frame.period) { return none }
+) -> Size {
+  // With no group in its period, it can leave nothing.
+  if not @grouped_periods.has(frame.period) {
+    @sheets.push(Sheet { period: frame.period, figures: [], withheld: [], is_subtracted: true })
+    return @sheets.size - 1
+  }
+
   var figures = List<Figure>(), withheld = List<Figure>()
   for row, sums in grid {
     for column, sum in sums {
@@ -54,6 +59,17 @@ pub fn Leftovers.add_table(
   @sheets.size - 1
 }
 
+// The same tables, with just those offered figures whose table, row and column pass this test.
+pub fn Leftovers.offering_only(take self, is_kept: fn(Size, Size, Size) -> Bool) -> Leftovers {
+  for table, edit sheet in @sheets {
+    sheet.figures.retain(
+      figure => not figure.is_offered or is_kept(table, figure.row, figure.column)
+    )
+  }
+
+  self
+}
+
 pub fn Leftovers.forget(edit self, is_hidden: fn(Sum) -> Bool) {
   for edit sheet in @sheets {
     count_before = sheet.figures.size
@@ -62,15 +78,15 @@ pub fn Leftovers.forget(edit self, is_hidden: fn(Sum) -> Bool) {
   }
 }
 
-// Returns the leftovers that are wanted. It may leave out those that an earlier call found.
-pub fn Leftovers.find(edit self, is_wanted: fn(Sum) -> Bool) -> List<Sum> {
+// Returns the leftovers that are sensitive. It may leave out those that an earlier call found.
+pub fn Leftovers.find(edit self, is_sensitive: fn(Sum) -> Bool) -> List<Sum> {
   var found = Set<Sum>()
   for at, other in @sheets {
     if other.is_subtracted { continue }
     var subtractor = Subtractor(other.figures, @is_shut.size)
     for whole in @group_figures_beside(at) {
       for left in subtractor.leftovers_of(whole) {
-        if is_wanted(left) { found.add(left) }
+        if is_sensitive(left) { found.add(left) }
       }
     }
   }

@@ -11,6 +11,17 @@ pub data Line { parts: List<Part>, total: Sum, spot: Spot, remainder: Secret? }
 // Only a subtotal has `members`.
 pub data Part { heading: Heading, sum: Sum, members: List<Part> }
 
+// What's left of its parts after subtracting each visible one, and each visible member of the rest.
+pub fn Line.blanks(self, is_hidden: fn(Sum) -> Bool) -> List<Part> {
+  @parts.filter(part => is_hidden(part.sum)).flat_map(part => {
+    if part.members.is_empty() {
+      [part]
+    } else {
+      part.members.filter(member => is_hidden(member.sum))
+    }
+  })
+}
+
 // `grid` has the sum of each of this frame's cells.
 pub fn lines_of(table: Size, frame: Frame, grid: [List<Sum>]) -> List<Line> {
   var lines = List<Line>()

@@ -145,34 +145,34 @@ pub fn Outsider.blocks_needed_beside(self, doubt: Doubt, given: [Size]) -> List<
 // A doubt may have thousands of unknowns, and two or three are usually enough. So this solves for
 // multiples of the blocks that match the doubt in one more unknown at a time, until there are none.
 fn Outsider.witness(self, doubt: Doubt, blocks: [Size]) -> Doubt? {
-  // An unknown's equation has its coefficient in each block, and then in the doubt, under `wanted`.
+  // An unknown's equation has its coefficient in each block, and then in the doubt, under `target`.
   // After that comes a marker, which shows where the equation has been added.
-  wanted = @block_count
+  target = @block_count
   var basis = List<(Size, Doubt)>()
   loop {
-    unknown = try @mismatch(doubt, blocks, solution(basis, wanted))
+    unknown = try @mismatch(doubt, blocks, solution(basis, target))
     var equation = Doubt()
     for block in blocks {
       if @mentions[unknown].has(block) { equation[block] = @doubts[block][unknown] }
     }
 
-    add_term(edit equation, wanted, doubt.get(unknown) else 0)
-    equation[wanted + 1 + unknown] = 1
+    add_term(edit equation, target, doubt.get(unknown) else 0)
+    equation[target + 1 + unknown] = 1
     row = reduced(equation, basis)
-    lead = row.keys().first_where(key => key < wanted) else {
-      markers = row.entry_list().filter(term => term.key > wanted)
-      return Map.of(markers, term => (Size(term.key - wanted - 1), term.value))
+    lead = row.keys().first_where(key => key < target) else {
+      markers = row.entry_list().filter(term => term.key > target)
+      return Map.of(markers, term => (Size(term.key - target - 1), term.value))
     }
 
     basis.push((lead, row))
   }
 }
 
-// Returns multiples of the rows' leads, under which each row adds up to its `wanted` term.
-fn solution(basis: [(Size, Doubt)], wanted: Size) -> Doubt {
+// Returns multiples of the rows' leads, under which each row adds up to its `target` term.
+fn solution(basis: [(Size, Doubt)], target: Size) -> Doubt {
   var multiples = Doubt()
   for (lead, row) in reverse basis {
-    missing = (row.get(wanted) else 0) + prime - weighted(multiples, block => row.get(block))
+    missing = (row.get(target) else 0) + prime - weighted(multiples, block => row.get(block))
     add_term(edit multiples, lead, missing % prime * inverse(row[lead]) % prime)
   }
 

@@ -15,14 +15,14 @@ pub data Hiding { known: List<List<Int>> = [], remainders: List<Remainder> = [] 
 // What's left of a line's total or of a group's figure. Only a plain row's or column's has a name.
 pub data Remainder { name: Secret?, counts: List<Int>, is_of_group: Bool = false }
 
-// Returns the `counts` of each cell that has to be hidden. Each implied frame has `wanted` ones,
-// which are offered first.
+// Returns the `counts` of each cell that has to be hidden. For each implied frame, `changing` has
+// those that would give a change, which are offered first.
 pub fn blanks_for(
   frames: [Frame],
   archive: Archive,
   filed: [Return],
   policy: Policy,
-  wanted: [Set<List<Int>>] = [],
+  changing: [Set<List<Int>>] = [],
 ) -> Map<List<Int>, Hiding> {
   cells = Set.of(frames.flat_map(frame => cells_in(frame, filed))).keys()
   var hidden =
@@ -40,7 +40,7 @@ pub fn blanks_for(
   shut = reader.shut_sums(filed)
   largest_first = cells.sorted_by(cell => {
     (
-      not wanted.any(chosen => chosen.has(cell)),
+      not changing.any(chosen => chosen.has(cell)),
       -reader.nights(cell, filed),
       -block_count(cell, filed),
     )
@@ -70,18 +70,18 @@ pub fn blanks_for(
 
     count_before = remainders.size
 
-    // Readers get only the wanted figures of an implied table, and those may leave other sums.
-    for are_wanted in [false, true] {
-      if remainders.size > count_before or (are_wanted and wanted.is_empty()) { break }
+    // Readers get only the figures that give a change, and those may leave other sums.
+    for only_changing in [false, true] {
+      if remainders.size > count_before or (only_changing and changing.is_empty()) { break }
       lacking = Set.of(cells.filter(cell => {
-        hidden.has(cell) or (are_wanted and not wanted.any(chosen => chosen.has(cell)))
+        hidden.has(cell) or (only_changing and not changing.any(chosen => chosen.has(cell)))
       }))
 
       remainders.extend(telling_remainders(frames, lacking, filed, policy))
       if remainders.size > count_before { break }
       leftovers = reader.sensitive_leftovers(all_frames, (table, cell) => {
         if table < earlier.size { return shown_earlier[table].has(cell) }
-        not hidden.has(cell) and (not are_wanted or wanted[table - earlier.size].has(cell))
+        not hidden.has(cell) and (not only_changing or changing[table - earlier.size].has(cell))
       }, filed, policy)
 
       for counts in leftovers {

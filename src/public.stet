@@ -20,12 +20,12 @@ pub fn add_routes(edit router: http.Router<Text>) {
   router.read("GET /publications/:id/tables/:number/changes/csv", download_changes)
 }
 
-data Wanted is http.Query { cursor: Text = "" }
+data Paging is http.Query { cursor: Text = "" }
 data Entry { id: Text, title: Text, published_at: Moment }
 data Catalog is Json { publications: List<Entry>, next: Text? }
 
-fn list(_: Anyone, request: Request, wanted: Wanted) -> Catalog {
-  database.read(request, state => catalog(state, wanted.cursor))
+fn list(_: Anyone, request: Request, paging: Paging) -> Catalog {
+  database.read(request, state => catalog(state, paging.cursor))
 }
 
 fn catalog(state: State, cursor: Str) -> Catalog {

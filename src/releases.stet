@@ -147,14 +147,14 @@ fn stage(caller: SignedIn<Text>, request: Request, form: ReleaseForm) -> Respons
   })
 }
 
-data Wanted is http.Query { cursor: Text = "" }
+data Paging is http.Query { cursor: Text = "" }
 data Releases is Json { releases: List<Summary>, next: Text? }
 
-fn list(caller: SignedIn<Text>, request: Request, wanted: Wanted) -> Releases {
+fn list(caller: SignedIn<Text>, request: Request, paging: Paging) -> Releases {
   database.read(request, state => {
     viewer = access.viewer_for(state, caller)
     viewer.permit(:inspect)
-    page = state.releases.all().reversed().page(wanted.cursor, 50, (id, stored) => {
+    page = state.releases.all().reversed().page(paging.cursor, 50, (id, stored) => {
       summary_of(state, id, access.read_release(viewer, stored))
     })
 

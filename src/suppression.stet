@@ -2,18 +2,19 @@
 //
 // It offers a release's figures to an `Outsider`, largest first, and hides each one that would give
 // a secret away. So totals are the last to be lost. A cell that's hidden this way can't be worked
-// out either, since whoever had it would have the secret too.
+// out either, since whoever had it would have the secret too. One pass over all the figures is a
+// round, and `Planner.choose_blanks` says which rounds there are.
 import ./census { Census, Sum }
 import ./context { Context }
 import ./layout { Frame }
-import ./leftovers { Leftovers, Standing }
-import ./lines { Line, Part }
+import ./leftovers { Leftovers }
+import ./lines { Line }
 import ./outsider { Doubt, Outsider }
 import ./pairs { PairBlocks }
 import ./publication { EarlierTable, PublicTable }
 import ./secret { Cover, Secret, Spot }
-import ./sensitivity { Policy }
-import ./sparse as series { SparseBlocks }
+import ./sensitivity
+import ./sparse { SparseBlocks }
 import ./survey { Block, Return }
 import ./withheld { WithheldSums }
 
@@ -25,68 +26,140 @@ pub type Plan { census: Census, covers: Map<Sum, Cover> }
 // If the cell that holds these returns is hidden to protect a secret, says which.
 pub fn Plan.cover_for(self, filed: [Return]) -> Cover? { @covers.get(@census.sum_of(filed)) }
 
-// The `wanted` cells are offered before all the others.
-pub fn plan(
+pub fn plan(frames: [Frame], context: Context, pair_tries: Size = pairs.max_tries) -> Plan {
+  planner = Planner(frames, context)
+  if planner.known_cell() is some(spot) { fail AlreadyKnown { spot } }
+  planner.choose_blanks(pair_tries)
+}
+
+// Plans implied tables. `gives_change` says of each of their cells whether it would give a change,
+// if it weren't hidden. They're never refused, since they have no blank to promise that a cell is
+// unknown.
+pub fn plan_year_before(
   frames: [Frame],
+  gives_change: [List<List<Bool>>],
   context: Context,
-  pair_tries: Size = pairs.max_tries,
-  wanted: Set<Spot> = Set(),
 ) -> Plan {
-  Context { filed, policy, earlier, stints } = context
-  census = Census(filed)
-  all_frames = frames + earlier.map(each => each.table.frame)
-  var planner = Planner {
-    leftovers: Leftovers(census, all_frames),
-    wanted_leftovers: Leftovers(census, if wanted.is_empty() { [] } else { all_frames }),
-    census,
-    policy,
-  }
+  var planner = Planner(frames, context)
+  planner.favor_changes(frames, gives_change)
+  planner.choose_blanks(pairs.max_tries)
+}
 
-  for table, frame in frames { planner.add_table(table, frame, wanted) }
+type Planner {
+  context: read Context,
+  census: Census,
+  frames: List<Frame>,  // the new tables', and then the earlier ones'
+  finest: List<Sum>,    // the cells that those are made of, if any has groups
+  reader: Outsider,     // who has just the earlier tables
+  lines: List<Line> = [],
+  outlooks: List<Outlook> = [],
+  sensitive: Set<Sum> = Set(),
+  candidates: Map<Sum, Int> = Map(),  // the other figures, and their guest nights
+  queue: List<Sum> = [],              // the candidates, in the order that they're offered
+  secrets: Map<Sum, Secret> = Map(),
+  safe_count: Size = 0,              // how many of the secrets earlier rounds have protected
+  covers: Map<Sum, Cover> = Map(),   // the candidates that are hidden, and what each protects
+  examined: Set<List<Sum>> = Set(),  // the lists of a line's blanks that needn't be judged again
+}
 
-  var reader = Outsider(planner.census.blocks.size, planner.census.shut_blocks())
-  finest = planner.census.finest_cells(all_frames)
+// What readers may come to have: each figure that isn't hidden, except for those that they're
+// `lacking`. What those would leave of a total or a group is judged after every round.
+data Outlook { lacking: Set<Sum>, leftovers: Leftovers }
+
+fn Planner.new(frames: [Frame], context: Context) -> Planner {
+  census = Census(context.filed)
+  all_frames = frames + context.earlier.map(each => each.table.frame)
+  finest = census.finest_cells(all_frames)
+  var reader = Outsider(census.blocks.size, census.shut_blocks())
   for sum in finest { reader.bundle(sum) }
 
-  for table in earlier { planner.add_earlier_table(table, edit reader) }
+  var leftovers = Leftovers(census, all_frames)
+  var planner = Planner { context, census, frames: all_frames, finest, reader }
+  for table, frame in frames { planner.add_table(table, frame, edit leftovers) }
 
-  // An implied table has no blank to promise that its cell is unknown.
-  for sum, secret in planner.secrets {
-    :cell(spot) = secret else continue
-    if not frames[spot.table].is_implied and reader.knows(sum) { fail AlreadyKnown { spot } }
+  for table in context.earlier { planner.add_earlier_table(table, edit leftovers) }
+
+  planner.outlooks.push(Outlook { lacking: Set(), leftovers })
+
+  // Of two equal figures, one may be a total that adds only zeros to the other.
+  planner.queue = planner.candidates.keys()
+  planner.queue.sort_by(sum => (-planner.candidates[sum], -sum.size))
+  planner
+}
+
+// Finds a sensitive cell of the new tables that the earlier ones give away.
+fn Planner.known_cell(self) -> Spot? {
+  for sum, secret in @secrets {
+    if secret is :cell(spot) and @reader.knows(sum) { return spot }
   }
 
-  planner.add_sensitive_blocks()
-  planner.add_dominated_sums(all_frames)
-  planner.add_unseen_cells(all_frames.filter(frame => frame.has_groups() or frame.is_implied))
+  none
+}
 
-  var pair_blocks = PairBlocks(planner.census, pair_tries)
-  if not finest.is_empty() {
-    pair_blocks.narrow(reader_of(finest, planner.census), edit reader)
-  }
-
-  // A round only adds blanks, so what one has protected stays safe, and the next needn't watch it.
-  // There's no new secret without a new blank, so this ends.
-  var search: Search? = :few_hotels(SparseBlocks(planner.census, policy, stints), pair_blocks)
-  var has_sought_withheld = false
-
-  loop {
-    public = planner.cover_secrets(reader, search.take())
-    if planner.add_remainders(:every_figure) { continue }
-    if not wanted.is_empty() and planner.add_remainders(:wanted_figures) { continue }
-
-    // This comes last, so that it alters no release that's safe without it.
-    if not replace(edit has_sought_withheld, true) {
-      sums = WithheldSums(planner.census, earlier, policy, edit reader)
-      if not sums.is_empty() {
-        search = :withheld(sums)
-        continue
+// Offers first the figures that would give a change, so that the blanks fall on the others. Readers
+// never get those others, so this adds an outlook without them. What it leaves usually says less
+// than what all the figures would leave, but that may be out already.
+fn Planner.favor_changes(edit self, frames: [Frame], gives_change: [List<List<Bool>>]) {
+  var favored = Set<Sum>()
+  for table, frame in frames {
+    for i, sums in @census.sums_in(frame) {
+      for j, sum in sums {
+        if gives_change[table][i][j] { favored.add(sum) }
       }
     }
-
-    planner.revise_covers(public)
-    return Plan { census: planner.census, covers: planner.covers }
   }
+
+  if favored.is_empty() { return }
+  (first, last) =
+    (@queue.filter(sum => favored.has(sum)), @queue.filter(sum => not favored.has(sum)))
+  leftovers = @outlooks[0].leftovers.offering_only((table, i, j) => gives_change[table][i][j])
+  @outlooks.push(Outlook { lacking: Set.of(last), leftovers })
+  @queue = first + last
+}
+
+fn Planner.choose_blanks(take self, pair_tries: Size) -> Plan {
+  @add_sensitive_blocks()
+  @add_dominated_sums()
+  @add_unseen_cells()
+
+  // The first rounds protect the secrets that are now listed, and the sums of too few hotels.
+  few_hotels = @search_for_few_hotels(pair_tries)
+  var public = @run_rounds(few_hotels)
+
+  // What earlier changes keep back comes last, so that it alters no release that's safe without it.
+  withheld = WithheldSums(@census, @context.earlier, @context.policy, edit @reader)
+  if not withheld.is_empty() {
+    _ = take public  // since it's as large as the one that replaces it
+    public = @run_rounds(:withheld(withheld))
+  }
+
+  @revise_covers(public)
+  Plan { census: @census, covers: @covers }
+}
+
+// Runs a round with this search, and then another for as long as the blanks leave a new secret.
+// Returns the reader as they are once they have every figure that's left.
+//
+// A round only adds blanks, so what one has protected stays safe, and the next needn't watch it.
+// There's no new secret without a new blank, so this ends.
+fn Planner.run_rounds(edit self, take search: Search) -> Outsider {
+  var unused: Search? = search
+  loop {
+    public = @cover_secrets(unused.take())
+    if not @add_remainders() { return public }
+  }
+}
+
+// These look for the secrets that can be chosen in too many ways to list.
+type Search = few_hotels(SparseBlocks, PairBlocks) | withheld(WithheldSums)
+
+fn Planner.search_for_few_hotels(edit self, pair_tries: Size) -> Search {
+  var pair_blocks = PairBlocks(@census, pair_tries)
+  if not @finest.is_empty() {
+    pair_blocks.narrow(reader_of(@finest, @census), edit @reader)
+  }
+
+  :few_hotels(SparseBlocks(@census, @context.policy, @context.stints), pair_blocks)
 }
 
 // A reader who has these sums, and knows which places had no guests.
@@ -99,42 +172,12 @@ fn reader_of(sums: [Sum], census: Census) -> Outsider {
   reader
 }
 
-// These look for the secrets that can be chosen in too many ways to list.
-type Search = few_hotels(SparseBlocks, PairBlocks) | withheld(WithheldSums)
-
-type Planner {
-  census: Census,
-  policy: Policy,
-  leftovers: Leftovers,
-  wanted_leftovers: Leftovers,  // without the implied figures that would give no change
-  lines: List<Line> = [],
-  sensitive: Set<Sum> = Set(),
-  candidates: Map<Sum, Int> = Map(),  // the other figures, and their guest nights
-  wanted: Set<Sum> = Set(),
-  secrets: Map<Sum, Secret> = Map(),
-  safe_count: Size = 0,              // how many of the secrets earlier rounds have protected
-  covers: Map<Sum, Cover> = Map(),   // the candidates that are hidden, and what each protects
-  examined: Set<List<Sum>> = Set(),  // the lists of a line's blanks that needn't be judged again
-}
-
-fn Planner.add_table(edit self, table: Size, frame: Frame, wanted: Set<Spot>) {
+fn Planner.add_table(edit self, table: Size, frame: Frame, edit leftovers: Leftovers) {
   grid = @census.sums_in(frame)
-  _ = @leftovers.add_table(frame, grid, (_, _) => :offered)
+  _ = leftovers.add_table(frame, grid, (_, _) => :offered)
   for i, row in frame.rows {
-    for j, column in frame.columns {
-      spot = Spot { table, row, column }
-      if wanted.has(spot) { @wanted.add(grid[i][j]) }
-      @add_figure(grid[i][j], spot)
-    }
+    for j, column in frame.columns { @add_figure(grid[i][j], Spot { table, row, column }) }
   }
-
-  _ = @wanted_leftovers.add_table(frame, grid, (i, j) => {
-    if wanted.has(Spot { table, row: frame.rows[i], column: frame.columns[j] }) {
-      :offered
-    } else {
-      :hidden
-    }
-  })
 
   @lines += lines.lines_of(table, frame, grid)
 }
@@ -142,7 +185,7 @@ fn Planner.add_table(edit self, table: Size, frame: Frame, wanted: Set<Spot>) {
 fn Planner.add_figure(edit self, sum: Sum, take spot: Spot) {
   if @sensitive.has(sum) or @candidates.has(sum) { return }
   filed = @census.returns_in(sum)
-  if sensitivity.risk_of(filed, @policy) is none {
+  if sensitivity.risk_of(filed, @context.policy) is none {
     @candidates[sum] = filed.sum(each => each.nights)
   } else {
     @sensitive.add(sum)
@@ -151,15 +194,19 @@ fn Planner.add_figure(edit self, sum: Sum, take spot: Spot) {
 }
 
 // The reader has its figures, and still mustn't find its blanks.
-fn Planner.add_earlier_table(edit self, earlier: EarlierTable, edit reader: Outsider) {
+fn Planner.add_earlier_table(edit self, earlier: EarlierTable, edit leftovers: Leftovers) {
   PublicTable { frame, figures, .. } = earlier.table
   grid = @census.sums_in(frame)
-  _ = @leftovers.add_table(frame, grid, (i, j) => standing_of(figures[i][j]))
-  _ = @wanted_leftovers.add_table(frame, grid, (i, j) => standing_of(figures[i][j]))
+  _ = leftovers.add_table(frame, grid, (i, j) => if figures[i][j] is none {
+    :hidden
+  } else {
+    :shown
+  })
+
   for i, row in frame.rows {
     for j, column in frame.columns {
       if figures[i][j] is not none {
-        reader.learn(grid[i][j])
+        @reader.learn(grid[i][j])
       } else if not frame.is_implied {
         spot = Spot { table: earlier.number, row, column }
         _ = @secrets.get_or_insert(grid[i][j], :earlier_blank(earlier.publication, spot))
@@ -168,39 +215,39 @@ fn Planner.add_earlier_table(edit self, earlier: EarlierTable, edit reader: Outs
   }
 }
 
-fn standing_of(figure: Int?) -> Standing {
-  if figure is none { :hidden } else { :shown }
-}
-
 fn Planner.add_sensitive_blocks(edit self) {
   for number in 0..@census.blocks.size {
     sum: Sum = [Size(number)]
-    if @census.is_sensitive([sum], @policy) {
+    if @census.is_sensitive([sum], @context.policy) {
       _ = @secrets.get_or_insert(sum, :block(@census.blocks[number]))
     }
   }
 }
 
-// Protects each district and class's sum over these tables' periods, if it has enough hotels but
+// Protects each district and class's sum over each table's period, if it has enough hotels but
 // one of them dominates it.
-fn Planner.add_dominated_sums(edit self, frames: [Frame]) {
-  for period in Set.of(frames.map(frame => frame.period)) {
+fn Planner.add_dominated_sums(edit self) {
+  for period in Set.of(@frames.map(frame => frame.period)) {
     for sum in @census.series_over(period) {
-      if sensitivity.risk_of(@census.returns_in(sum), @policy) is some(:dominant_contributor) {
+      if sensitivity.risk_of(@census.returns_in(sum), @context.policy)
+          is some(:dominant_contributor) {
         _ = @secrets.get_or_insert(sum, @secret_for(sum))
       }
     }
   }
 }
 
-// Protects each sensitive cell that these tables would have if they were shown, and all their
-// groups were subtotals.
-fn Planner.add_unseen_cells(edit self, frames: [Frame]) {
-  for frame in frames {
+// Protects each sensitive cell that a table would have if it were shown, and all its groups were
+// subtotals.
+fn Planner.add_unseen_cells(edit self) {
+  for frame in @frames {
+    if not frame.has_groups() and not frame.is_implied { continue }
     full = frame.with_members(@census.blocks)
     for i, sums in @census.sums_in(full) {
       for j, sum in sums {
-        if @secrets.has(sum) or @candidates.has(sum) or not @census.is_sensitive([sum], @policy) {
+        if @secrets.has(sum)
+            or @candidates.has(sum)
+            or not @census.is_sensitive([sum], @context.policy) {
           continue
         }
 
@@ -221,34 +268,30 @@ fn Planner.secret_for(self, sum: Sum, is_sum: Bool = true) -> Secret {
   if is_sum { :series(district, class, months) } else { :combination(district, class, months) }
 }
 
-fn Planner.is_hidden(self, sum: Sum, reading: Reading) -> Bool {
-  @sensitive.has(sum) or @covers.has(sum) or (reading is :wanted_figures and not @wanted.has(sum))
-}
+fn Planner.is_hidden(self, sum: Sum) -> Bool { @sensitive.has(sum) or @covers.has(sum) }
 
-// Hides each candidate that would give this reader a new secret, or one that this search finds.
-// Returns the reader as they are once they have all the others.
-fn Planner.cover_secrets(edit self, take reader: Outsider, take search: Search?) -> Outsider {
+// One round. It hides each candidate that would give the reader a new secret, or one that this
+// search finds, and returns the reader as they are once they have all the others.
+fn Planner.cover_secrets(edit self, take search: Search?) -> Outsider {
+  var reader = copy @reader
   var numbered = @secrets.entry_list()[@safe_count..]
     .map(entry => Cover { secret: entry.value, blocks: entry.key })
   for cover in numbered { reader.add_secret(cover.blocks) }
 
   @safe_count = @secrets.size
-
-  // Of two equal figures, one may be a total that adds only zeros to the other.
-  largest_first = @candidates.entry_list().sorted_by(entry => (-entry.value, -entry.key.size))
-  for entry in largest_first.sorted_by(entry => not @wanted.has(entry.key)) {
-    if @covers.has(entry.key) { continue }
-    doubt = reader.doubt_about(entry.key)
+  for sum in @queue {
+    if @covers.has(sum) { continue }
+    doubt = reader.doubt_about(sum)
     if reader.secret_settled_by(doubt) is some(number) {
-      @covers[entry.key] = numbered[number]
+      @covers[sum] = numbered[number]
     } else if edit search is some(given) and @search(edit given, doubt, reader) is some(cover) {
-      @covers[entry.key] = cover
+      @covers[sum] = cover
 
       // If the search was cut short, nothing else would keep this blank from being worked out.
-      reader.add_secret(entry.key)
+      reader.add_secret(sum)
       numbered.push(cover)
     } else {
-      reader.learn(entry.key)
+      reader.learn(sum)
     }
   }
 
@@ -309,7 +352,7 @@ fn Planner.holds(self, cover: Cover, sum: Sum, public: Outsider) -> Bool {
     :blanks_in_row(_, _) | :blanks_in_column(_, _) => {
       line =
         @lines.first_where(line => line.remainder == some(cover.secret)) else panic("it's a line's")
-      others = @blanks_among(line.parts, :every_figure).filter(part => part.sum != sum)
+      others = line.blanks(part => @is_hidden(part)).filter(part => part.sum != sum)
       others.flat_map(part => part.sum).sorted() == cover.blocks
         and public.is_settled_by(doubt, cover.blocks)
     }
@@ -323,25 +366,26 @@ fn Planner.holds(self, cover: Cover, sum: Sum, public: Outsider) -> Bool {
   }
 }
 
-// Which of the figures that aren't hidden a reader gets. An implied table gives just the wanted
-// ones. What those leave usually says less than what they'd all leave, but that may be out already.
-type Reading = every_figure | wanted_figures
+// Makes secrets of the sums that the blanks so far would leave, and returns whether any is new. It
+// stops at the first kind that has one, since the blanks for those change what the others leave.
+fn Planner.add_remainders(edit self) -> Bool {
+  for outlook in 0..@outlooks.size {
+    if @add_telling_remainders(outlook) or @add_sensitive_leftovers(outlook) { return true }
+  }
 
-// Returns whether it found a new secret.
-fn Planner.add_remainders(edit self, reading: Reading) -> Bool {
-  @add_telling_remainders(reading) or @add_sensitive_leftovers(reading)
+  false
 }
 
 // A line with a visible total tells everyone what its blanks add up to. This makes a secret of each
 // such sum that says too much, and returns whether it found a new one.
-fn Planner.add_telling_remainders(edit self, reading: Reading) -> Bool {
+fn Planner.add_telling_remainders(edit self, outlook: Size) -> Bool {
   count_before = @secrets.size
-  for at in 0..@lines.size {
-    line = @lines[at]
-    parts = @blanks_among(line.parts, reading)
+  lacking = @outlooks[outlook].lacking
+  for line in @lines {
+    parts = line.blanks(sum => @is_hidden(sum) or lacking.has(sum))
     blanks = parts.map(part => part.sum)
-    if @is_hidden(line.total, reading) or not @examined.add(blanks) { continue }
-    if lines.is_telling(blanks, @census, @policy) {
+    if @is_hidden(line.total) or lacking.has(line.total) or not @examined.add(blanks) { continue }
+    if lines.is_telling(blanks, @census, @context.policy) {
       secret = line.remainder else :blanks_under(line.spot, parts.map(part => part.heading))
       _ = @secrets.get_or_insert(blanks.flat_map(sum => sum).sorted(), secret)
     }
@@ -352,25 +396,13 @@ fn Planner.add_telling_remainders(edit self, reading: Reading) -> Bool {
 
 // Makes a secret of what's left of a group's figure, if that's unfit to publish. Returns whether it
 // found a new one.
-fn Planner.add_sensitive_leftovers(edit self, reading: Reading) -> Bool {
+fn Planner.add_sensitive_leftovers(edit self, outlook: Size) -> Bool {
   count_before = @secrets.size
-  edit leftovers = if reading is :wanted_figures { @wanted_leftovers } else { @leftovers }
+  edit leftovers = @outlooks[outlook].leftovers
   leftovers.forget(sum => @sensitive.has(sum) or @covers.has(sum))
-  for sum in leftovers.find(sum => @census.is_sensitive([sum], @policy)) {
+  for sum in leftovers.find(sum => @census.is_sensitive([sum], @context.policy)) {
     _ = @secrets.get_or_insert(sum, :leftover(@census.named(sum)))
   }
 
   @secrets.size > count_before
-}
-
-// What's left of these parts after subtracting each visible one, and each visible member of the
-// rest.
-fn Planner.blanks_among(self, parts: [Part], reading: Reading) -> List<Part> {
-  parts.filter(part => @is_hidden(part.sum, reading)).flat_map(part => {
-    if part.members.is_empty() {
-      [part]
-    } else {
-      part.members.filter(member => @is_hidden(member.sum, reading))
-    }
-  })
 }

@@ -11,7 +11,6 @@ import ./layout { Frame, Heading }
 import ./percent { Change, Changes }
 import ./promises
 import ./publication { PublicTable }
-import ./secret { Spot }
 import ./sensitivity { Policy }
 import ./suppression { Plan }
 import ./survey { Return }
@@ -34,17 +33,14 @@ pub fn with_changes(tables: [Table], frames: [Frame?], take context: Context) ->
   claim audit.passes(publication.implied_by(result), after_publishing(old context, tables))
 
   known = after_publishing(context, tables)
-  var asked = List<Frame>(), wanted = Set<Spot>()
+  var asked = List<Frame>(), gives_change = List<List<List<Bool>>>()
   for at, frame in frames {
     some(before) = frame else continue
-    wanted.extend(wanted_in(before, asked.size, tables[at]))
     asked.push(before)
+    gives_change.push(visible_later(before, tables[at]))
   }
 
-  plan = suppression.plan(asked, known, wanted: wanted) catch _ {
-    panic("an implied table is never refused")
-  }
-
+  plan = suppression.plan_year_before(asked, gives_change, known)
   compared = List.filled_by(tables.size, at => {
     comparison =
       frames[at].map(frame => compare(tables[at], frame, known.filed, known.policy, plan))
@@ -68,20 +64,6 @@ fn after_publishing(take context: Context, tables: [Table]) -> Context {
   context
 }
 
-// The cells of the year before that would give a change, if they may be shown.
-fn wanted_in(frame: Frame, table: Size, now: Table) -> List<Spot> {
-  var spots = List<Spot>()
-  for i, are_visible in visible_later(frame, now) {
-    for j, is_visible in are_visible {
-      if is_visible {
-        spots.push(Spot { table, row: frame.rows[i], column: frame.columns[j] })
-      }
-    }
-  }
-
-  spots
-}
-
 // Whether each of this frame's cells has a visible one a year later.
 fn visible_later(frame: Frame, now: Table) -> List<List<Bool>> {
   columns = frame.columns.map(column => position_after(column, now.frame.columns))
@@ -99,10 +81,10 @@ fn compare(now: Table, frame: Frame, filed: [Return], policy: Policy, plan: Plan
   }
 
   before = compile.fill(frame, filed, policy, plan)
-  is_wanted = visible_later(frame, now)
+  is_visible_now = visible_later(frame, now)
   figures = List.filled_by(before.cells.size, i => List.filled_by(before.cells[i].size, j => {
     cell = before.cells[i][j]
-    if is_wanted[i][j] and cell.nights > 0 { cell.shown() } else { none }
+    if is_visible_now[i][j] and cell.nights > 0 { cell.shown() } else { none }
   }))
 
   implied = PublicTable { frame, figures }

@@ -74,7 +74,7 @@ pub fn implied_by(layouts: [Layout], tables: [Table], filed: [Return]) -> List<T
 }
 
 // For each of those, the `counts` of its cells that are visible a year later.
-fn wanted_by(tables: [Table], filed: [Return]) -> List<Set<List<Int>>> {
+fn changing_in(tables: [Table], filed: [Return]) -> List<Set<List<Int>>> {
   tables.filter(table => table.comparison is not none).map(table => {
     var visible = Set<List<Int>>()
     for i, row in table.cells {
@@ -102,7 +102,7 @@ pub fn check_changes(
   reader.check_release(implied, known.tables(), filed, policy)
 
   frames = implied.map(table => table.frame)
-  hidden = plain_planner.blanks_for(frames, known, filed, policy, wanted_by(tables, filed))
+  hidden = plain_planner.blanks_for(frames, known, filed, policy, changing_in(tables, filed))
   for table in tables {
     changes = table.comparison?.changes else continue
     expect changes == List.filled_by(table.cells.size, i => {
@@ -178,7 +178,7 @@ test "changes give nothing away when the groups before them had looser threshold
 // it kept a line from leaving, and each that one withheld change would leave of a group.
 fn protected_by(
   implied: [Table],
-  wanted: [Set<List<Int>>],
+  changing: [Set<List<Int>>],
   known: Archive,
   filed: [Return],
   policy: Policy,
@@ -186,11 +186,11 @@ fn protected_by(
   frames = implied.map(table => table.frame)
   public = reader.known_from(reader.cells_of(known.tables() + implied, filed))
   var sums = List<List<Int>>()
-  for cell, hiding in plain_planner.blanks_for(frames, known, filed, policy, wanted) {
+  for cell, hiding in plain_planner.blanks_for(frames, known, filed, policy, changing) {
     if reader.says_too_much(cell, filed, policy) { sums.push(cell) }
     for Remainder { counts, is_of_group, .. } in hiding.remainders {
       if not is_of_group
-          or (wanted.any(visible => visible.has(cell)) and algebra.adds(public, cell, counts)) {
+          or (changing.any(visible => visible.has(cell)) and algebra.adds(public, cell, counts)) {
         sums.push(counts)
       }
     }
@@ -218,7 +218,7 @@ fn check_withholding(seed: u64) {
     }
 
     archive.add(tables, policy)
-    protected += protected_by(implied, wanted_by(tables, filed), archive, filed, policy)
+    protected += protected_by(implied, changing_in(tables, filed), archive, filed, policy)
     archive.add(implied, policy)
   }
 }
