@@ -126,7 +126,7 @@ fn stage(caller: SignedIn<Text>, request: Request, form: ReleaseForm) -> Respons
   compiled = database.read(request, state => {
     viewer = access.viewer_for(state, caller)
     viewer.permit(:stage)
-    staging.compile_with_changes(state, viewer, layouts_of(form.tables, state, viewer), policy)
+    staging.compile_release(state, viewer, layouts_of(form.tables, state, viewer), policy)
   })
 
   database.write(request, caller, (state, tx) => {

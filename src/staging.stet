@@ -1,19 +1,21 @@
-// Makes a release from the returns that are stored.
+// Makes a release from the returns that are stored. Staging frames the tables that were asked for,
+// and approval takes the frames of the stored release. Both then go through `compile_tables`.
 part staging_proofs
 
 import error
 import time { YearMonth }
 import ./access { Viewer }
 import ./compile { Table }
+import ./context { Context }
 import ./layout { Frame, Layout }
 import ./promises
+import ./publication
 import ./refusals
 import ./secret { Spot }
 import ./sensitivity { Policy }
 import ./sources { Sources }
 import ./state { Basis, Release, State }
 import ./survey { Block, Return }
-import ./publication
 import ./year_on_year
 
 // These keep a release to what one request can compile.
@@ -22,8 +24,11 @@ const max_cells = 20_000
 
 pub data Compiled { tables: List<Table>, basis: Basis }
 
-// The figures and blanks are compiled first, with no thought for the year before.
-pub fn compile_with_changes(
+// What a release needs for its changes: an implied frame for each table that asks for them, and the
+// sources of both years.
+data YearBefore { frames: List<Frame?>, sources: Sources }
+
+pub fn compile_release(
   state: State,
   viewer: Viewer,
   layouts: [Layout],
@@ -31,12 +36,6 @@ pub fn compile_with_changes(
 ) -> Compiled {
   // Each table is the one that was asked for, and keeps its promises about all the stored returns.
   spec stored = sources.stored_returns(state)
-  claim if succeeds {
-    any compile_from(_, _, _, _) returned plain {
-      promises.have_same_cells(result.tables, plain.tables)
-    }
-  }
-
   claim if succeeds {
     result.tables.size == layouts.size and every at, table in result.tables {
       promises.is_frame_for(table.frame, layouts[at], stored.map(each => each.block))
@@ -48,7 +47,19 @@ pub fn compile_with_changes(
     every table in result.tables { promises.has_true_changes(table, stored, policy) }
   }
 
-  // The changes are chosen with every linked month, published table and stint in view.
+  // The changes alter no heading, figure or blank.
+  claim if succeeds {
+    any compile.compile(_, _) returned plain { promises.have_same_cells(result.tables, plain) }
+  }
+
+  // The blanks and the changes are chosen with every linked month, published table and stint in
+  // view.
+  claim before compile.compile(_, given) {
+    any sources.fetch(_, _, _, _) returned fetched {
+      has_own_months(fetched.months, layouts) and given == fetched.context
+    }
+  }
+
   claim before year_on_year.with_changes(_, _, given) {
     any sources.fetch(_, _, _, _) returned fetched {
       has_both_years(fetched.months, layouts) and given == fetched.context
@@ -63,25 +74,76 @@ pub fn compile_with_changes(
     }
   }
 
+  year_before = year_before_for(state, viewer, layouts, policy)
+  Sources { months, context } = sources.fetch(state, viewer, months_of(layouts), policy)
+  frames = frames_for(layouts, months, context.filed)
+  prove every at, frame in frames {
+    promises.is_frame_for(frame, layouts[at], stored.map(each => each.block))
+  } by {
+    other_months_add_no_heading(frame, layouts[at], blocks_of(context.filed), stored, months)
+  }
+
+  all_months = copy (year_before?.sources.months else months)
+  basis = basis_for(state, all_months)
+  tables = compile_tables(frames, context, year_before) catch known {
+    fail already_known(known.spot)
+  }
+
+  proof other_months_break_no_promise(tables, stored, months, policy)
+  prove every table in tables { promises.has_true_changes(table, stored, policy) } by {
+    other_months_alter_no_change(table, stored, all_months, policy)
+  }
+
+  Compiled { tables, basis }
+}
+
+// Whether compiling its tables now would give the same public version. Its basis has to be current.
+pub fn compiles_alike(state: State, viewer: Viewer, release: Release) -> Bool {
+  frames = release.tables.map(table => table.frame)
+  months = Set.of(layout.months_in(frames.map(frame => frame.period)))
+  own = sources.fetch(state, viewer, months, release.policy)
+  year_before = year_before_of(state, viewer, release)
+  tables = compile_tables(frames, own.context, year_before) catch _ { return false }
+  publication.public_version(release.title, tables) == release.public_version()
+}
+
+// The figures and blanks are compiled first, with no thought for the year before.
+fn compile_tables(
+  frames: [Frame],
+  take context: Context,
+  take year_before: YearBefore?,
+) -> List<Table> {
+  plain = compile.compile(frames, context)
+  before = take year_before else return plain
+  _ = take context  // which would only hold memory from here on
+  year_on_year.with_changes(plain, before.frames, before.sources.context)
+}
+
+// Returns none if no table asks for its changes.
+fn year_before_for(state: State, viewer: Viewer, layouts: [Layout], policy: Policy) -> YearBefore? {
   periods = layouts.filter_map(layout => layout.compared_with()?.period)
-  if periods.is_empty() { return compile_from(state, viewer, layouts, policy) }
+  if periods.is_empty() { return none }
 
   var both_years = months_of(layouts)
   compared = layout.months_in(periods)
   both_years.extend(compared)
-  Sources { months, context } = sources.fetch(state, viewer, both_years, policy)
-  blocks = Set.of(context.filed.map(each => each.block)).keys()
+  both = sources.fetch(state, viewer, both_years, policy)
+  blocks = blocks_of(both.context.filed)
   check_returns(compared, blocks)
-  prove has_both_years(months, layouts)
+  prove has_both_years(both.months, layouts)
+  YearBefore { frames: layouts.map(layout => layout.implied_frame(blocks)), sources: both }
+}
 
-  plain = compile_from(state, viewer, layouts, policy).tables
-  frames = layouts.map(layout => layout.implied_frame(blocks))
-  tables = year_on_year.with_changes(plain, frames, context)
-  prove every table in tables { promises.has_true_changes(table, stored, policy) } by {
-    other_months_alter_no_change(table, stored, months, policy)
-  }
+// The same, for a release that's stored.
+fn year_before_of(state: State, viewer: Viewer, release: Release) -> YearBefore? {
+  frames = release.tables.map(table => table.comparison?.implied.frame)
+  if frames.all(frame => frame is none) { return none }
+  both_years = Set.of(release.basis.map(((month, _)) => month))
+  YearBefore { frames, sources: sources.fetch(state, viewer, both_years, release.policy) }
+}
 
-  Compiled { tables, basis: basis_for(state, months) }
+spec fn has_own_months(months: Set<YearMonth>, layouts: [Layout]) -> Bool {
+  every layout in layouts { sources.has_all_of(months, layout.period) }
 }
 
 // It has each table's months, and those that it's compared with.
@@ -91,6 +153,8 @@ spec fn has_both_years(months: Set<YearMonth>, layouts: [Layout]) -> Bool {
       and if layout.compared_with() is some(earlier) { sources.has_all_of(months, earlier.period) }
   }
 }
+
+fn blocks_of(filed: [Return]) -> List<Block> { Set.of(filed.map(each => each.block)).keys() }
 
 fn check_returns(compared: [YearMonth], blocks: [Block]) {
   filed_for = Set.of(blocks.map(block => block.month))
@@ -102,72 +166,32 @@ fn check_returns(compared: [YearMonth], blocks: [Block]) {
   )
 }
 
-fn basis_for(state: State, months: Set<YearMonth>) -> Basis {
-  claim state.is_current(result)
-  claim every month in months { result.has((month, state.month(month).revision)) }
-
-  months.keys().map(month => (month, state.month(month).revision))
-}
-
-fn compile_from(state: State, viewer: Viewer, layouts: [Layout], policy: Policy) -> Compiled {
-  // Each table is the one that was asked for, and keeps its promises about all the stored returns.
-  spec stored = sources.stored_returns(state)
+// Refuses tables that have a month with no returns, or too many cells between them.
+fn frames_for(layouts: [Layout], months: Set<YearMonth>, filed: [Return]) -> List<Frame> {
   claim if succeeds {
-    result.tables.size == layouts.size and every at, table in result.tables {
-      promises.is_frame_for(table.frame, layouts[at], stored.map(each => each.block))
-    }
+    result.size == layouts.size
+      and every at, frame in result { promises.is_frame_for(frame, layouts[at], blocks_of(filed)) }
   }
 
-  claim if succeeds { promises.are_kept(result.tables, stored, policy) }
-  claim if succeeds {
-    every table in result.tables { table.comparison is none }
-  }
-
-  // The blanks are chosen with every linked month, published table and stint in view.
-  claim before compile.compile(_, given) {
-    any sources.fetch(_, _, _, _) returned fetched { given == fetched.context }
-  }
-
-  // A revision of any of those months outdates it, and it isn't outdated to begin with.
-  claim if succeeds {
-    state.is_current(result.basis) and any sources.fetch(_, _, _, _) returned fetched {
-      (every layout in layouts { sources.has_all_of(fetched.months, layout.period) })
-        and every month in fetched.months { result.basis.has((month, state.month(month).revision)) }
-    }
-  }
-
-  Sources { months, context } = sources.fetch(state, viewer, months_of(layouts), policy)
-  blocks = Set.of(context.filed.map(each => each.block)).keys()
+  blocks = blocks_of(filed)
 
   // Publishing such a month would close it before anyone had filed.
   if Set.of(blocks.map(block => block.month)).size < months.size {
     fail error.conflict("A month in these tables has no returns.", code: "no_returns")
   }
 
-  frames = layouts.map(layout => layout.frame(blocks))
-
-  // `blocks` are those of the stored returns in `months`, which has all of each table's.
-  prove (every block in blocks {
-    any each in stored { each.block == block }
-  })
-    and (every each in stored {
-      if months.has(each.block.month) { blocks.has(each.block) }
-    })
-    and every layout in layouts { sources.has_all_of(months, layout.period) }
-  prove every at, frame in frames {
-    promises.is_frame_for(frame, layouts[at], stored.map(each => each.block))
-  } by {
-    other_months_add_no_heading(frame, layouts[at], blocks, stored, months)
-  }
-
   // Protecting a member's cell is as much work as if the table showed it, so those count too.
+  frames = layouts.map(layout => layout.frame(blocks))
   cell_count = frames.sum(frame => frame.with_members(blocks).cell_count())
   error.check(cell_count <= max_cells, "A release may have 20,000 cells.", code: "too_many_cells")
+  frames
+}
 
-  tables = compile.compile(frames, context) catch known { fail already_known(known.spot) }
+fn basis_for(state: State, months: Set<YearMonth>) -> Basis {
+  claim state.is_current(result)
+  claim every month in months { result.has((month, state.month(month).revision)) }
 
-  proof other_months_break_no_promise(tables, stored, months, policy)
-  Compiled { tables, basis: basis_for(state, months) }
+  months.keys().map(month => (month, state.month(month).revision))
 }
 
 fn already_known(spot: Spot) -> error.Error {
@@ -178,27 +202,8 @@ fn already_known(spot: Spot) -> error.Error {
   )
 }
 
-// Whether compiling its tables now would give the same public version. Its basis has to be current.
-pub fn compiles_alike(state: State, viewer: Viewer, release: Release) -> Bool {
-  frames = release.tables.map(table => table.frame)
-  months = Set.of(layout.months_in(frames.map(frame => frame.period)))
-  own = sources.fetch(state, viewer, months, release.policy)
-  var tables = compile.compile(frames, own.context) catch _ { return false }
-
-  implied = release.tables.map(table => table.comparison?.implied.frame)
-  if implied.any(frame => frame is not none) {
-    both_years = Set.of(release.basis.map(((month, _)) => month))
-    both = sources.fetch(state, viewer, both_years, release.policy)
-    tables = year_on_year.with_changes(tables, implied, both.context)
-  }
-
-  publication.public_version(release.title, tables) == release.public_version()
-}
-
 fn months_of(layouts: [Layout]) -> Set<YearMonth> {
-  claim if succeeds {
-    every layout in layouts { sources.has_all_of(result, layout.period) }
-  }
+  claim if succeeds { has_own_months(result, layouts) }
 
   var months = Set<YearMonth>()
   for layout in layouts {
