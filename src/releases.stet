@@ -238,7 +238,8 @@ fn try_approval(caller: SignedIn<Text>, request: Request, id: Str) -> Response {
       return http.empty(check_again)
     }
 
-    decide(edit state, tx, id, :approved)
+    // This comes first, since publishing a release outdates it, and `outdated` would then mislead.
+    check_undecided(state, id)
     if not has_its_blanks or not is_up_to_date(state, release) {
       fail error.conflict(
         "What it was compiled from has changed. Stage it again.",
@@ -246,6 +247,7 @@ fn try_approval(caller: SignedIn<Text>, request: Request, id: Str) -> Response {
       )
     }
 
+    record_decision(edit state, tx, id, :approved)
     publication = release.public_version()
     state.close(publication.months())
     state.publications.insert(id, publication)
@@ -258,16 +260,19 @@ data Rejection is Json { note: Note }
 fn reject(caller: SignedIn<Text>, request: Request, id: Str, rejection: Rejection) -> Response {
   database.write(request, caller, (state, tx) => {
     release = access.release(state, access.writer_for(state, tx), id, :decide)
-    decide(edit state, tx, id, :rejected(rejection.note))
+    check_undecided(state, id)
+    record_decision(edit state, tx, id, :rejected(rejection.note))
     http.json_of(200, summary_of(state, id, release))
   })
 }
 
-fn decide(edit state: State, tx: Tx, id: Str, take verdict: Verdict) {
+fn check_undecided(state: State, id: Str) {
   if state.decisions.has(id) {
     fail error.conflict("This release has been decided on.", code: "already_decided")
   }
+}
 
+fn record_decision(edit state: State, tx: Tx, id: Str, take verdict: Verdict) {
   published_before = state.publications.size()
   state.decisions.insert(id, Decision { by: tx.user_id, at: tx.now, verdict, published_before })
 }
