@@ -82,8 +82,8 @@ fn Planner.new(frames: [Frame], context: Context) -> Planner {
   planner.outlooks.push(Outlook { lacking: Set(), leftovers })
 
   // Of two equal figures, one may be a total that adds only zeros to the other.
-  planner.queue = planner.candidates.keys()
-  planner.queue.sort_by(sum => (-planner.candidates[sum], -sum.size))
+  largest_first = planner.candidates.entry_list().sorted_by(each => (-each.value, -each.key.size))
+  planner.queue = largest_first.map(each => each.key)
   planner
 }
 
