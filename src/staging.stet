@@ -113,10 +113,34 @@ fn compile_tables(
   take context: Context,
   take year_before: YearBefore?,
 ) -> List<Table> {
+  spec own = old context
+  spec both = old year_before
+  claim if succeeds {
+    result.size == frames.size and every at, table in result { table.frame == frames[at] }
+  }
+
+  claim if succeeds { promises.are_kept(result, own.filed, own.policy) }
+
+  // Only a table with an implied frame has changes, and they're true if that's its year before.
+  claim if succeeds {
+    every at, table in result { table.comparison is none or has_changes_on(both, at, table) }
+  }
+
   plain = compile.compile(frames, context)
   before = take year_before else return plain
   _ = take context  // which would only hold memory from here on
-  year_on_year.with_changes(plain, before.frames, before.sources.context)
+  tables = year_on_year.with_changes(plain, before.frames, before.sources.context)
+  proof changes_break_no_promise(tables, plain, own.filed, own.policy)
+  tables
+}
+
+spec fn has_changes_on(year_before: YearBefore?, at: Int, table: Table) -> Bool {
+  YearBefore { frames, sources: both } = year_before else return false
+  frame = frames.get(at) else return false
+  frame is not none
+    and if year_on_year.is_year_before(frame, table.frame) {
+      promises.has_true_changes(table, both.context.filed, both.context.policy)
+    }
 }
 
 // Returns none if no table asks for its changes.

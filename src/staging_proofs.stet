@@ -1,4 +1,5 @@
-// A release is compiled from the returns of some months. These show that the rest don't matter.
+// A release is compiled from the returns of some months. These show that the rest don't matter,
+// and that adding its changes doesn't either.
 part of staging
 
 proof fn other_months_add_no_heading(
@@ -89,5 +90,21 @@ proof fn other_months_are_not_compared(frame: Frame, stored: [Return], months: S
       promises.returns_before(frame, i, j, stored.filter(each => months.has(each.block.month)))
         == promises.returns_before(frame, i, j, stored)
     }
+  }
+}
+
+proof fn changes_break_no_promise(
+  tables: [Table],
+  plain: [Table],
+  filed: [Return],
+  policy: Policy,
+) {
+  require promises.have_same_cells(tables, plain), promises.are_kept(plain, filed, policy)
+  claim promises.are_kept(tables, filed, policy)
+
+  prove every at, table in tables {
+    every other_at, other in tables { promises.hide_alike(table, other, filed) }
+  } by {
+    prove promises.hide_alike(plain[at], plain[other_at], filed)
   }
 }
