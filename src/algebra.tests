@@ -1,5 +1,24 @@
 // A plain version of what outsider.stet works out, in whole numbers, for tests to compare it with.
 
+// The unknowns below `count` that pass this test, as a sum lists them.
+pub fn sum_where(count: Size, is_in: fn(Size) -> Bool) -> List<Size> {
+  List.filled_by(count, at => Size(at)).filter(is_in)
+}
+
+// The same for those whose bits are set.
+pub fn sum_of_bits(count: Size, bits: Int) -> List<Size> {
+  sum_where(count, at => (bits >> at) & 1 == 1)
+}
+
+pub fn vector_of(count: Size, sum: [Size]) -> List<Int> {
+  List.filled_by(count, at => if sum.has(at) { 1 } else { 0 })
+}
+
+// A vector for each of this sum's unknowns.
+pub fn each_alone(count: Size, sum: [Size]) -> List<List<Int>> {
+  sum.map(unknown => vector_of(count, [unknown]))
+}
+
 // Each vector says how many times each unknown is added. Returns whether `target` can be made from
 // multiples of those that are `given`.
 pub fn can_derive(given: [List<Int>], target: [Int]) -> Bool {

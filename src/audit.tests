@@ -5,6 +5,7 @@ import ./compile { Table }
 import ./islands
 import ./layout { Layout }
 import ./reader
+import ./samples { month }
 import ./survey { Stint }
 
 fn audited(tables: [Table], earlier: [Table], filed: [Return], policy: Policy) -> Bool {
@@ -114,13 +115,13 @@ test "the audit knows of the stints in months that it isn't given" (seed: u64) {
   var rng = random.new(seed)
   policy = Policy { min_contributors: islands.pick(edit rng, [4, 5]) }
   stored = islands.regraded_island(edit rng, policy)
-  filed = stored.filter(each => each.block.month <= islands.month(2))
+  filed = stored.filter(each => each.block.month <= month(2))
   stints = Set.of(stored.filter(each => each.nights > 0).map(each => {
     Stint { hotel: each.hotel, district: each.block.district, class: each.block.class }
   }))
 
   layouts = [1, 2].map(last => {
-    period = Period { from: islands.month(1), through: islands.month(last) }
+    period = Period { from: month(1), through: month(last) }
     Layout { title: "Nights", rows: :district, columns: :class, period }
   })
 

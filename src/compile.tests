@@ -4,23 +4,9 @@ import ./archive { context_of }
 import ./islands
 import ./layout { Dimension, Group, Layout, Period }
 import ./reader
+import ./samples { group, hotels, month }
 import ./secret { Spot }
 import ./survey { Block, Name, Nights }
-
-fn month(number: time.Month) -> YearMonth { YearMonth { year: 2026, month: number } }
-
-// Makes a return for each figure. A hotel is known by its district, its class and its position.
-fn hotels(
-  district: Name,
-  class: Name,
-  figures: [Nights],
-  in_month: time.Month = 1,
-) -> List<Return> {
-  block = Block { month: month(in_month), district, class }
-  List.filled_by(figures.size, at => {
-    Return { hotel: "{district} {class} {at}", block, nights: figures[at] }
-  })
-}
 
 fn by(
   rows: Dimension,
@@ -252,10 +238,6 @@ test "two hotels' sum that an earlier build published refuses nothing, and excus
   tables = compile(frames[1..], context_of(filed, Policy {}, published))
   expect picture(tables[0]) == ["x x 820", "x x 2400", "1610 1610 3220"]
   expect picture(tables[1]) == ["x x x", "x x x", "2290 2290 4580"]
-}
-
-fn group(name: Name, members: List<Name>, subtotal: Bool = false) -> Group {
-  Group { name, members, subtotal }
 }
 
 fn by_district_in(row_groups: List<Group>) -> Layout {

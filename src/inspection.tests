@@ -1,6 +1,5 @@
 import ./layout { Group, Heading }
-
-fn month(number: time.Month) -> YearMonth { YearMonth { year: 2026, month: number } }
+import ./samples { month }
 
 const spot = Spot { table: 1, row: :district("North"), column: :total }
 

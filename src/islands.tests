@@ -4,6 +4,7 @@ import time { YearMonth }
 import ./census { Census }
 import ./compile { Table }
 import ./layout { Dimension, Frame, Group, Layout, Period }
+import ./samples { month }
 import ./sensitivity { Policy }
 import ./survey { Block, Name, Nights, Return }
 
@@ -14,8 +15,6 @@ const classes: List<Name> = ["Budget", "Luxury", "Villa"]
 const figures: List<Nights> = [0, 10, 10, 10, 12, 15, 20, 20, 30, 200]
 
 pub fn pick<T: Copy>(edit rng: Rng, choices: [T]) -> T { choices[rng.below(choices.size)] }
-
-pub fn month(number: Int) -> YearMonth { YearMonth { year: 2026, month: time.Month(number) } }
 
 // Half are the usual thresholds. The other shares go from one that few cells meet to one that few
 // break, and some of them are met exactly.

@@ -1,7 +1,7 @@
-import ./islands
 import ./layout { Group, Heading }
+import ./samples { month }
 
-const period = Period { from: islands.month(1), through: islands.month(1) }
+const period = Period { from: month(1), through: month(1) }
 
 // East, South and West by Inn and Villa, whose blocks are numbered 0 to 5, a row at a time.
 fn plain_grid() -> List<List<Sum>> {
@@ -50,5 +50,5 @@ test "where a row and a column overlap, either may be subtracted, or both" {
 
 test "there's no leftover if the other table shows all of it or none, or has another period" {
   expect left_by([]) == [] and left_by([(3, 2)]) == []
-  expect left_by([(2, 2)], Period { ..period, through: islands.month(2) }) == []
+  expect left_by([(2, 2)], Period { ..period, through: month(2) }) == []
 }

@@ -1,4 +1,4 @@
-import ./algebra
+import ./algebra { each_alone, sum_where, vector_of }
 
 // Returns the first secret that this sum would give away. If there's none, the reader learns it.
 fn Outsider.offer(edit self, sum: [Size]) -> Size? {
@@ -31,11 +31,9 @@ test "a secret isn't settled by the shut blocks in it" {
 type Sum = [Bool; 6]  // which of six blocks it has
 type Step = learn(Sum) | add_secret(Sum) | offer(Sum)
 
-fn blocks_of(sum: Sum) -> List<Size> { List.filled_by(6, at => Size(at)).filter(at => sum[at]) }
+fn blocks_of(sum: Sum) -> List<Size> { sum_where(6, at => sum[at]) }
 
-fn vector_of(sum: Sum) -> List<Int> {
-  sum.map(has => if has { 1 } else { 0 })
-}
+fn counts_of(sum: Sum) -> List<Int> { vector_of(6, blocks_of(sum)) }
 
 test "an Outsider agrees with elimination in whole numbers" (steps: List<Step>, asked: Sum) {
   var reader = Outsider(6), given = List<List<Int>>(), secrets = List<List<Int>>()
@@ -43,14 +41,14 @@ test "an Outsider agrees with elimination in whole numbers" (steps: List<Step>, 
     match step {
       :learn(sum) => {
         reader.learn(blocks_of(sum))
-        given.push(vector_of(sum))
+        given.push(counts_of(sum))
       }
       :add_secret(sum) => {
         reader.add_secret(blocks_of(sum))
-        secrets.push(vector_of(sum))
+        secrets.push(counts_of(sum))
       }
       :offer(sum) => {
-        with_sum = given + [vector_of(sum)]
+        with_sum = given + [counts_of(sum)]
         exposed = secrets.find_where(secret => {
           algebra.can_derive(with_sum, secret) and not algebra.can_derive(given, secret)
         })
@@ -60,7 +58,7 @@ test "an Outsider agrees with elimination in whole numbers" (steps: List<Step>, 
       }
     }
 
-    expect reader.knows(blocks_of(asked)) == algebra.can_derive(given, vector_of(asked))
+    expect reader.knows(blocks_of(asked)) == algebra.can_derive(given, counts_of(asked))
   }
 }
 
@@ -68,28 +66,24 @@ test "a combination is found just when one is settled" (known: List<Sum>, asked:
   var reader = Outsider(6)
   for sum in known { reader.learn(blocks_of(sum)) }
 
-  given = known.map(sum => vector_of(sum))
+  given = known.map(sum => counts_of(sum))
   doubt = reader.doubt_about(blocks_of(asked))
   found = reader.combination_settled_by(doubt, blocks_of(among))
-  is_new = not algebra.can_derive(given, vector_of(asked))
+  is_new = not algebra.can_derive(given, counts_of(asked))
   expect (found is not none)
-    == (is_new and algebra.can_derive(given + each_alone(blocks_of(among)), vector_of(asked)))
+    == (is_new and algebra.can_derive(given + each_alone(6, blocks_of(among)), counts_of(asked)))
 
   if found is some(blocks) {
     expect blocks.all(block => among[block])
     expect blocks.any(block => reader.blocks_touched_by(doubt).has(block))
 
     // They're enough, and each is needed.
-    expect algebra.can_derive(given + each_alone(blocks), vector_of(asked))
+    expect algebra.can_derive(given + each_alone(6, blocks), counts_of(asked))
     for block in blocks {
       others = blocks.filter(other => other != block)
-      expect not algebra.can_derive(given + each_alone(others), vector_of(asked))
+      expect not algebra.can_derive(given + each_alone(6, others), counts_of(asked))
     }
   }
-}
-
-fn each_alone(blocks: [Size]) -> List<List<Int>> {
-  blocks.map(block => List.filled_by(6, at => if at == block { 1 } else { 0 }))
 }
 
 test "a sum is settled just when one more figure gives it" (
@@ -100,10 +94,10 @@ test "a sum is settled just when one more figure gives it" (
   var reader = Outsider(6)
   for each in known { reader.learn(blocks_of(each)) }
 
-  given = known.map(each => vector_of(each))
+  given = known.map(each => counts_of(each))
   expect reader.is_settled_by(reader.doubt_about(blocks_of(asked)), blocks_of(sum))
-    == (not algebra.can_derive(given, vector_of(sum))
-      and algebra.can_derive(given + [vector_of(asked)], vector_of(sum)))
+    == (not algebra.can_derive(given, counts_of(sum))
+      and algebra.can_derive(given + [counts_of(asked)], counts_of(sum)))
 }
 
 test "a shut block hides nothing that it's added to" (
@@ -116,13 +110,13 @@ test "a shut block hides nothing that it's added to" (
   reader.add_secret(blocks_of(secret))
   for each in known { reader.learn(blocks_of(each)) }
 
-  given = algebra.echelon(known.map(each => vector_of(each)))
-  with_shut = algebra.echelon(given + each_alone(blocks_of(shut)))
-  (doubt, figure) = (reader.doubt_about(blocks_of(asked)), vector_of(asked))
+  given = algebra.echelon(known.map(each => counts_of(each)))
+  with_shut = algebra.echelon(given + each_alone(6, blocks_of(shut)))
+  (doubt, figure) = (reader.doubt_about(blocks_of(asked)), counts_of(asked))
   expect doubt.is_empty() == algebra.follows_from(given, figure)
   expect (doubt.is_empty() or reader.is_all_shut(doubt)) == algebra.follows_from(with_shut, figure)
 
-  is_given_away = [given, with_shut].any(basis => algebra.adds(basis, figure, vector_of(secret)))
+  is_given_away = [given, with_shut].any(basis => algebra.adds(basis, figure, counts_of(secret)))
   expect (reader.secret_settled_by(doubt) == 0) == is_given_away
   expect reader.is_settled_by(doubt, blocks_of(secret)) == is_given_away
 }

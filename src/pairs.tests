@@ -1,5 +1,5 @@
 import random
-import ./algebra
+import ./algebra { each_alone, sum_where, vector_of }
 import ./islands { census_of }
 
 // What `figure` would give away to a reader who has the `known` sums. `open` has the hotels of each
@@ -33,38 +33,36 @@ test "once the tries have run out, a figure is suspected unless it needs none" {
 
 const block_count = 10
 
-fn blocks_where(is_in: fn(Size) -> Bool) -> Sum {
-  List.filled_by(block_count, at => Size(at)).filter(is_in)
-}
-
-fn vector_of(sum: Sum) -> List<Int> {
-  List.filled_by(block_count, at => if sum.has(at) { 1 } else { 0 })
-}
-
-fn each_alone(blocks: Sum) -> List<List<Int>> { blocks.map(block => vector_of([block])) }
-
 test "the search agrees with trying every pair of hotels" (seed: u64) {
   var rng = random.new(seed)
   open = List.filled_by(block_count, _ => {
     List.filled_by(islands.pick(edit rng, [0, 1, 1, 1, 1, 2, 3]), _ => rng.below(7))
   })
 
-  known = List.filled_by(rng.below(9), _ => blocks_where(_ => rng.below(2) == 0))
-  figure = blocks_where(_ => rng.below(2) == 0)
-  given = known.map(sum => vector_of(sum)) + each_alone(blocks_where(at => open[at].is_empty()))
+  known = List.filled_by(rng.below(9), _ => sum_where(block_count, _ => rng.below(2) == 0))
+  figure = sum_where(block_count, _ => rng.below(2) == 0)
+  given = known.map(sum => vector_of(block_count, sum))
+    + each_alone(block_count, sum_where(block_count, at => open[at].is_empty()))
 
   // The planner doesn't ask about a figure that adds only zeros to what's known.
-  if algebra.can_derive(given, vector_of(figure)) { return }
+  if algebra.can_derive(given, vector_of(block_count, figure)) { return }
   match given_away(open, known, figure) {
     some(:leak(blocks)) => {
       expect Set.of(blocks.flat_map(at => open[at])).size <= 2
-      expect algebra.can_derive(given + each_alone(blocks), vector_of(figure))
+      expect algebra.can_derive(
+        given + each_alone(block_count, blocks),
+        vector_of(block_count, figure),
+      )
     }
     some(:suspects(_)) => panic("it has tries to spare")
     none => for first in 0..7 {
       for second in 0..first {
-        theirs = blocks_where(at => open[at].all(hotel => hotel == first or hotel == second))
-        expect not algebra.can_derive(given + each_alone(theirs), vector_of(figure))
+        theirs =
+          sum_where(block_count, at => open[at].all(hotel => hotel == first or hotel == second))
+        expect not algebra.can_derive(
+          given + each_alone(block_count, theirs),
+          vector_of(block_count, figure),
+        )
       }
     }
   }
@@ -77,7 +75,7 @@ test "a narrowed search finds a leak just when the full one does" (seed: u64) {
   })
 
   census = census_of(open)
-  figures = List.filled_by(9, _ => blocks_where(_ => rng.below(3) == 0))
+  figures = List.filled_by(9, _ => sum_where(block_count, _ => rng.below(3) == 0))
   var fullest = Outsider(block_count), reader = Outsider(block_count, census.shut_blocks())
   for sum in census.shut_blocks().map(block => List.filled(1, block)) + figures {
     fullest.learn(sum)

@@ -1,12 +1,12 @@
-import ./islands
 import ./layout { Period }
+import ./samples { month }
 import ./state { Decision }
 
 const rest = Group { name: "Rest", members: ["East", "South"], subtotal: false }
 const small = Group { name: "Small", members: ["Inn", "Villa"], subtotal: true }
 
 fn table_with(rows: List<Heading>, columns: List<Heading>) -> PublicTable {
-  period = Period { from: islands.month(1), through: islands.month(1) }
+  period = Period { from: month(1), through: month(1) }
   PublicTable {
     frame: Frame { title: "Nights", period, rows, columns },
     figures: rows.map(_ => columns.map(_ => some(7))),

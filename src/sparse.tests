@@ -1,5 +1,5 @@
 import random
-import ./algebra
+import ./algebra { each_alone, sum_of_bits, vector_of }
 import ./islands { census_of }
 
 // The months that `figure` would give away to a reader who has the `known` sums.
@@ -38,24 +38,17 @@ test "a search that would take too long says so" {
   expect given_away(open, known, run_of(0, 36), policy) is some(:suspects(_))
 }
 
-// The months among the first six whose bits are set.
-fn months_of(bits: Int) -> Sum { run_of(0, 6).filter(at => (bits >> at) & 1 == 1) }
-
-fn vector_of(sum: Sum) -> List<Int> {
-  List.filled_by(6, at => if sum.has(at) { 1 } else { 0 })
-}
-
 test "the search agrees with trying every choice of months" (seed: u64) {
   var rng = random.new(seed)
   open = List.filled_by(6, _ => List.filled_by(rng.below(4), _ => rng.below(6)))
-  known = List.filled_by(rng.below(4), _ => months_of(rng.below(64)))
-  (figure, fewest) = (months_of(rng.below(64)), 3 + rng.below(2))
+  known = List.filled_by(rng.below(4), _ => sum_of_bits(6, rng.below(64)))
+  (figure, fewest) = (sum_of_bits(6, rng.below(64)), 3 + rng.below(2))
 
-  given = known.map(sum => vector_of(sum))
-  exposed = List.filled_by(64, bits => months_of(bits)).filter(months => {
+  given = known.map(sum => vector_of(6, sum))
+  exposed = List.filled_by(64, bits => sum_of_bits(6, bits)).filter(months => {
     Set.of(months.flat_map(at => open[at])).size < fewest
-      and not algebra.can_derive(given, vector_of(figure))
-      and algebra.can_derive(given + months.map(at => vector_of([at])), vector_of(figure))
+      and not algebra.can_derive(given, vector_of(6, figure))
+      and algebra.can_derive(given + each_alone(6, months), vector_of(6, figure))
   })
 
   match given_away(open, known, figure, Policy { min_contributors: fewest }) {

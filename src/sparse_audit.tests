@@ -1,5 +1,5 @@
 import random
-import ./algebra
+import ./algebra { sum_of_bits, vector_of }
 import ./census { Sum }
 import ./islands { census_of }
 
@@ -31,28 +31,22 @@ test "a sum that was already known excuses only itself" {
   expect leaks([[1], [1], [1], [2, 3]], [[0, 1]], [[0, 1, 2]])
 }
 
-fn months_of(bits: Int) -> Sum {
-  List.filled_by(6, at => Size(at)).filter(at => (bits >> at) & 1 == 1)
-}
-
 // How many independent combinations of these months a reader has.
 fn known_count(sums: List<Sum>, months: Sum) -> Int {
   rank(sums) + months.size - rank(sums + months.map(month => List.filled(1, month)))
 }
 
-fn rank(sums: [Sum]) -> Int {
-  algebra.echelon(sums.map(sum => List.filled_by(6, at => if sum.has(at) { 1 } else { 0 }))).size
-}
+fn rank(sums: [Sum]) -> Int { algebra.echelon(sums.map(sum => vector_of(6, sum))).size }
 
 test "the search agrees with trying every choice of months" (seed: u64) {
   var rng = random.new(seed)
   open = List.filled_by(6, _ => List.filled_by(rng.below(4), _ => rng.below(6)))
-  earlier = List.filled_by(rng.below(4), _ => months_of(rng.below(64)))
-  added = List.filled_by(1 + rng.below(2), _ => months_of(rng.below(64)))
+  earlier = List.filled_by(rng.below(4), _ => sum_of_bits(6, rng.below(64)))
+  added = List.filled_by(1 + rng.below(2), _ => sum_of_bits(6, rng.below(64)))
   fewest = 3 + rng.below(3)
 
   expect leaks(open, earlier, added, fewest)
-    == List.filled_by(64, bits => months_of(bits)).any(months => {
+    == List.filled_by(64, bits => sum_of_bits(6, bits)).any(months => {
       Set.of(months.flat_map(at => open[at])).size < fewest
         and known_count(earlier + added, months) > known_count(earlier, months)
     })
@@ -64,11 +58,11 @@ test "the search for two hotels agrees with trying every choice of months" (seed
     List.filled_by(islands.pick(edit rng, [1, 1, 1, 2, 3]), _ => rng.below(6))
   })
 
-  earlier = List.filled_by(rng.below(4), _ => months_of(rng.below(64)))
-  added = List.filled_by(1 + rng.below(2), _ => months_of(rng.below(64)))
+  earlier = List.filled_by(rng.below(4), _ => sum_of_bits(6, rng.below(64)))
+  added = List.filled_by(1 + rng.below(2), _ => sum_of_bits(6, rng.below(64)))
 
   expect finds_pair_leak(census_of(open), reader_of(6, earlier), reader_of(6, earlier + added))
-    == List.filled_by(64, bits => months_of(bits)).any(months => {
+    == List.filled_by(64, bits => sum_of_bits(6, bits)).any(months => {
       Set.of(months.flat_map(at => open[at])).size <= 2
         and known_count(earlier + added, months) > known_count(earlier, months)
     })

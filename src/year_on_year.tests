@@ -1,22 +1,12 @@
 import time { YearMonth }
 import ./archive { Archive }
-import ./islands { month }
 import ./layout { Group, Layout, Period }
+import ./samples { group, hotels, month }
 import ./survey { Block, Name, Nights }
 import ./year_reader
 
-// These hotels' returns for January of this year. A hotel is known by its district, its class and
-// its position.
-fn hotels(year: time.Year, district: Name, figures: [Nights], class: Name = "Inn") -> List<Return> {
-  block = Block { month: YearMonth { year, month: 1 }, district, class }
-  List.filled_by(figures.size, at => {
-    Return { hotel: "{district} {class} {at}", block, nights: figures[at] }
-  })
-}
-
 fn january(year: time.Year, row_groups: List<Group> = []) -> Layout {
-  only = YearMonth { year, month: 1 }
-  period = Period { from: only, through: only }
+  period = Period { from: month(1, year), through: month(1, year) }
   Layout { title: "Nights", rows: :district, columns: :month, period, row_groups }
 }
 
@@ -47,11 +37,16 @@ fn changes_in_2027(filed: [Return], earlier: Archive = Archive()) -> List<Text> 
 }
 
 fn steady(year: time.Year) -> List<Return> {
-  hotels(year, "East", [100; 3]) + hotels(year, "South", [200; 3]) + hotels(year, "West", [300; 3])
+  hotels("East", "Inn", [100; 3], year: year)
+    + hotels("South", "Inn", [200; 3], year: year)
+    + hotels("West", "Inn", [300; 3], year: year)
 }
 
 test "a blank has no change, even if the year before is public" {
-  filed = steady(2026) + steady(2027) + hotels(2026, "North", [50; 3]) + hotels(2027, "North", [75])
+  filed = steady(2026)
+    + steady(2027)
+    + hotels("North", "Inn", [50; 3])
+    + hotels("North", "Inn", [75], year: 2027)
   earlier = if each(false, true) { published(january(2026), filed) } else { Archive() }
   expect changes_in_2027(filed, earlier)
     == ["East x", "North x", "South 0.0", "West 0.0", "Total -3.8"]
@@ -59,26 +54,31 @@ test "a blank has no change, even if the year before is public" {
 
 test "a change gives neither a sensitive figure of the year before, nor what would give that away" {
   north: List<Nights> = each([75], [25, 50], [65, 5, 5])
-  filed =
-    steady(2026) + steady(2027) + hotels(2026, "North", north) + hotels(2027, "North", [50; 3])
+  filed = steady(2026)
+    + steady(2027)
+    + hotels("North", "Inn", north)
+    + hotels("North", "Inn", [50; 3], year: 2027)
   earlier = if each(false, true) { published(january(2026), filed) } else { Archive() }
   expect changes_in_2027(filed, earlier)
     == ["East x", "North x", "South 0.0", "West 0.0", "Total 4.0"]
 }
 
 test "the total's change doesn't give away a district that has no heading now" {
-  filed = steady(2026) + steady(2027) + hotels(2026, "North", [200])
+  filed = steady(2026) + steady(2027) + hotels("North", "Inn", [200])
   expect changes_in_2027(filed) == ["East x", "South 0.0", "West 0.0", "Total -10.0"]
 }
 
 test "the total's change doesn't give away a dominated district that has no heading now" {
-  north = hotels(2026, "North", [180]) + hotels(2026, "North", [10, 10], class: "Villa")
+  north = hotels("North", "Inn", [180]) + hotels("North", "Villa", [10, 10])
   expect changes_in_2027(steady(2026) + steady(2027) + north)
     == ["East x", "South 0.0", "West 0.0", "Total -10.0"]
 }
 
 test "a group's change doesn't give away a member of the year before" {
-  filed = steady(2026) + steady(2027) + hotels(2026, "North", [75]) + hotels(2027, "North", [50; 3])
+  filed = steady(2026)
+    + steady(2027)
+    + hotels("North", "Inn", [75])
+    + hotels("North", "Inn", [50; 3], year: 2027)
   rest = Group { name: "Rest", members: ["North", "South"], subtotal: false }
   tables = Archive().release([asking(january(2027, [rest])), asking(january(2027))], filed)
   expect picture(tables[0]) == ["East 0.0", "Rest 11.1", "West 0.0", "Total 4.0"]
@@ -86,31 +86,37 @@ test "a group's change doesn't give away a member of the year before" {
 }
 
 test "a change doesn't give away a blank of its own release" {
-  filed = steady(2026) + steady(2027) + hotels(2026, "North", [75]) + hotels(2027, "North", [50; 3])
+  filed = steady(2026)
+    + steady(2027)
+    + hotels("North", "Inn", [75])
+    + hotels("North", "Inn", [50; 3], year: 2027)
   tables = Archive().release([january(2026), asking(january(2027))], filed)
   expect tables[0].comparison is none
   expect picture(tables[1]) == ["East x", "North x", "South 0.0", "West 0.0", "Total 4.0"]
 }
 
 test "an earlier figure that would give no change is the first to be hidden" {
-  now = hotels(2027, "East", [400; 3])
-    + hotels(2027, "South", [200; 3])
-    + hotels(2027, "West", [10; 3])
-    + hotels(2027, "North", [45])
-  expect changes_in_2027(steady(2026) + hotels(2026, "North", [75]) + now)
+  now = hotels("East", "Inn", [400; 3], year: 2027)
+    + hotels("South", "Inn", [200; 3], year: 2027)
+    + hotels("West", "Inn", [10; 3], year: 2027)
+    + hotels("North", "Inn", [45], year: 2027)
+  expect changes_in_2027(steady(2026) + hotels("North", "Inn", [75]) + now)
     == ["East 300.0", "North x", "South 0.0", "West x", "Total 0.0"]
 }
 
 test "an earlier figure that gave no change isn't a blank, and a later table may show it" {
-  filed = steady(2026) + steady(2027) + hotels(2026, "North", [50; 3]) + hotels(2027, "North", [75])
+  filed = steady(2026)
+    + steady(2027)
+    + hotels("North", "Inn", [50; 3])
+    + hotels("North", "Inn", [75], year: 2027)
   earlier = published(asking(january(2027)), filed)
   expect earlier.release([january(2026)], filed)[0].blank_count() == 0
 }
 
 test "a published figure that stricter thresholds make sensitive has no change" {
-  filed = [time.Year(2026), 2027].flat_map(year => hotels(year, "West", [200; 4]))
-    + hotels(2026, "East", [100; 3])
-    + hotels(2027, "East", [100; 4])
+  filed = [time.Year(2026), 2027].flat_map(year => hotels("West", "Inn", [200; 4], year: year))
+    + hotels("East", "Inn", [100; 3])
+    + hotels("East", "Inn", [100; 4], year: 2027)
   earlier = published(january(2026), filed)
   tables = earlier.release([asking(january(2027))], filed, Policy { min_contributors: 4 })
   expect picture(tables[0]) == ["East x", "West 0.0", "Total 9.1"]
@@ -126,21 +132,17 @@ fn blank_after_changes(filed: [Return], first: Layout, later: Layout) -> List<Te
     .map(i => table.frame.rows[i].label())
 }
 
-fn group(name: Name, members: List<Name>, subtotal: Bool = false) -> Group {
-  Group { name, members, subtotal }
-}
-
 // Only West is still there in 2027, so no other district has a change.
 fn with_west(filed: [Return]) -> List<Return> {
-  filed + hotels(2026, "West", [900; 3]) + hotels(2027, "West", [900; 3])
+  filed + hotels("West", "Inn", [900; 3]) + hotels("West", "Inn", [900; 3], year: 2027)
 }
 
 test "a sum of some withheld figures is protected just if it says too much" {
   filed = with_west(
-    hotels(2026, "A", [1000])
-      + hotels(2026, "B", [10; 3])
-      + hotels(2026, "C", [200; 3])
-      + hotels(2026, "D", [300; 3])
+    hotels("A", "Inn", [1000])
+      + hotels("B", "Inn", [10; 3])
+      + hotels("C", "Inn", [200; 3])
+      + hotels("D", "Inn", [300; 3])
   )
 
   // C and D together would leave A and B, and B and D would leave A and C.
@@ -152,11 +154,11 @@ test "a sum of some withheld figures is protected just if it says too much" {
 
 test "a row's withheld figures are protected whether or not a subtotal's go with them" {
   filed = with_west(
-    hotels(2026, "A", [1000])
-      + hotels(2026, "B", [10, 10])
-      + hotels(2026, "C", [300, 300])
-      + hotels(2026, "D", [300, 300])
-      + hotels(2026, "E", [400; 3])
+    hotels("A", "Inn", [1000])
+      + hotels("B", "Inn", [10, 10])
+      + hotels("C", "Inn", [300, 300])
+      + hotels("D", "Inn", [300, 300])
+      + hotels("E", "Inn", [400; 3])
   )
 
   first = january(2027, [group("Sub", ["C", "D"], subtotal: true)])
@@ -165,9 +167,9 @@ test "a row's withheld figures are protected whether or not a subtotal's go with
 }
 
 test "what's left of a published group is protected, though stricter thresholds would hide that" {
-  filed = hotels(2026, "East", [500])
-    + hotels(2026, "South", [100, 100])
-    + [time.Year(2026), 2027].flat_map(year => hotels(year, "North", [100; 3]))
+  filed = hotels("East", "Inn", [500])
+    + hotels("South", "Inn", [100, 100])
+    + [time.Year(2026), 2027].flat_map(year => hotels("North", "Inn", [100; 3], year: year))
   coast = january(2026, [group("Coast", ["East", "North", "South"])])
   earlier = published(coast, filed)
   tables = earlier.release([asking(january(2027))], filed, Policy { max_share_percent: 40 })
@@ -176,10 +178,10 @@ test "what's left of a published group is protected, though stricter thresholds 
 
 test "a sum of withheld figures that's already out excuses no larger one" {
   filed = with_west(
-    hotels(2026, "A", [1000])
-      + hotels(2026, "B", [10, 10])
-      + hotels(2026, "C", [10; 3])
-      + hotels(2026, "D", [300; 3], class: "Villa")
+    hotels("A", "Inn", [1000])
+      + hotels("B", "Inn", [10, 10])
+      + hotels("C", "Inn", [10; 3])
+      + hotels("D", "Villa", [300; 3])
   )
 
   // This gave A and B's sum, as looser thresholds or an earlier build might have.
@@ -192,24 +194,19 @@ test "a sum of withheld figures that's already out excuses no larger one" {
 }
 
 test "what the changes leave of a group is protected, though other figures would leave less" {
-  february = YearMonth { year: 2026, month: 2 }
-  filed = hotels(2026, "East", [1500, 50, 50])
-    + hotels(2026, "South", [30])
-    + (
-      hotels(2026, "East", [20; 3]) + hotels(2026, "South", [10; 3]) + hotels(2026, "West", [10; 3])
-    ).map(each => {
-      Return { ..each, block: Block { ..each.block, month: february } }
-    })
-    + hotels(2027, "South", [10; 3]).flat_map(each => [1, 2].map(number => {
-      Return { ..each, block: Block { ..each.block, month: islands.a_year_on(month(number)) } }
-    }))
+  filed = hotels("East", "Inn", [1500, 50, 50])
+    + hotels("South", "Inn", [30])
+    + hotels("East", "Inn", [20; 3], in_month: 2)
+    + hotels("South", "Inn", [10; 3], in_month: 2)
+    + hotels("West", "Inn", [10; 3], in_month: 2)
+    + [1, 2].flat_map(number => hotels("South", "Inn", [10; 3], number, year: 2027))
 
   // That gives Rest's January, which is all that East's February and South's would leave of it.
-  period = Period { from: month(1), through: february }
+  period = Period { from: month(1), through: month(2) }
   rest = Layout { ..january(2026, [group("Rest", ["East", "South"])]), period }
   earlier = published(rest, filed, Policy { max_share_percent: 99 })
 
-  now = Period { from: islands.a_year_on(period.from), through: islands.a_year_on(period.through) }
+  now = Period { from: month(1, 2027), through: month(2, 2027) }
   table = earlier.release([asking(Layout { ..january(2027), period: now })], filed)[0]
   changes = table.comparison?.changes else panic("it has changes")
   expect changes[0][1] is none
@@ -217,9 +214,7 @@ test "what the changes leave of a group is protected, though other figures would
 
 test "what the changes leave of a line's total is protected, though other figures would leave less" {
   filed = with_west(
-    hotels(2026, "A", [1000], class: "Villa")
-      + hotels(2026, "B", [10, 10], class: "Villa")
-      + hotels(2026, "C", [10; 3])
+    hotels("A", "Villa", [1000]) + hotels("B", "Villa", [10, 10]) + hotels("C", "Inn", [10; 3])
   )
 
   // That gives A and B's sum. West's change would give theirs with C, which has no heading now.

@@ -9,6 +9,7 @@ import ./layout { Frame, Heading, Layout, Period }
 import ./percent { Change }
 import ./plain_planner { Remainder }
 import ./reader { Seen, counts_in, nights }
+import ./samples
 import ./sensitivity { Policy }
 import ./survey { Block, Nights, Return }
 import ./publication
@@ -159,7 +160,7 @@ test "changes give nothing away when the groups before them had looser threshold
   (others, releases) = islands.withholding_island(edit rng, Policy {})
 
   // One hotel has half of the island's guests.
-  block = Block { month: islands.month(1), district: "East", class: "Budget" }
+  block = Block { month: samples.month(1), district: "East", class: "Budget" }
   half = others.filter(each => each.block.month.year == 2026).sum(each => each.nights)
   filed = others + [Return { hotel: "large", block, nights: Nights(half) }]
   asked = releases[0].map(layout => Layout { ..layout, row_groups: [], column_groups: [] })
