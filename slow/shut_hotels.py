@@ -9,7 +9,7 @@ from random import Random
 
 sys.dont_write_bytecode = True
 sys.path.insert(0, os.path.join(os.path.dirname(os.path.abspath(__file__)), "..", "test"))
-from island import call, invite, log_in, table, timed, with_server
+from island import call, grouped, invite, log_in, overlapping_tables, timed, with_server
 
 MONTHS = [f"{2024 + number // 12}-{number % 12 + 1:02}" for number in range(36)]
 NAMES = {
@@ -32,23 +32,6 @@ def file_returns(head, number, hotel, returns):
         call("PUT", f"/returns/{month}", token, {"guest_nights": nights})
 
 
-def grouped_tables():
-    tables = [table(rows, "month", MONTHS[0], MONTHS[-1]) for rows in NAMES]
-    tables += [table("district", "class", MONTHS[at], MONTHS[at + 18]) for at in range(10)]
-    rng = Random(0)
-    for asked in tables:
-        for side, key in ((asked["rows"], "row_groups"), (asked["columns"], "column_groups")):
-            if side != "month":
-                names = list(NAMES[side])
-                rng.shuffle(names)
-                size = rng.randrange(2, 7)
-                asked[key] = [
-                    {"name": f"G{at}", "members": names[at : at + size], "subtotal": rng.random() < 0.5}
-                    for at in range(0, len(names) - 1, size)
-                ]
-    return tables
-
-
 def run():
     head = log_in("head")
     statistician = invite(head, "sam", role="statistician")
@@ -56,7 +39,9 @@ def run():
     with ThreadPoolExecutor(4) as pool:
         list(pool.map(lambda hotel: file_returns(head, *hotel), hotels))
 
-    release = timed("POST", "/releases", statistician, {"title": "T", "tables": grouped_tables()})["id"]
+    tables = grouped(overlapping_tables(MONTHS, 12), NAMES | {"month": MONTHS}, Random(0))
+    assert len(tables) == 12
+    release = timed("POST", "/releases", statistician, {"title": "T", "tables": tables})["id"]
     timed("GET", f"/releases/{release}", head)
     preview = timed("GET", f"/releases/{release}/preview", head)
     timed("POST", f"/releases/{release}/approve", head)

@@ -68,13 +68,21 @@ def table(rows, columns, first, last):
     return {"title": "Nights", "rows": rows, "columns": columns, "from": first, "through": last}
 
 
-def grouped(tables, returns, rng):
-    """Groups each table in a way of its own, and keeps as many as fit in a release."""
+def overlapping_tables(months, count):
+    """Periods that overlap link the tables most tightly, which is the most work."""
+    tables = [table(rows, "month", months[0], months[-1]) for rows in ("district", "class")]
+    return tables + [table("district", "class", months[at], months[at + 18]) for at in range(count - 2)]
+
+
+def grouped(tables, headings, rng):
+    """Groups each table in a way of its own, and keeps as many as fit in a release. `headings` has
+    the districts, the classes and the months.
+    """
     cells, kept = 0, []
     for plain in tables:
         asked, sizes = dict(plain), []
         for side, key in (("rows", "row_groups"), ("columns", "column_groups")):
-            names = sorted({each[plain[side]] for each in returns})
+            names = list(headings[plain[side]])
             if plain[side] != "month":
                 rng.shuffle(names)
                 size = rng.randrange(2, 7)
@@ -134,13 +142,12 @@ def run():
     with ThreadPoolExecutor(4) as pool:
         returns = [each for filed in pool.map(lambda n: file_hotel(head, n), range(HOTELS)) for each in filed]
 
-    # Periods that overlap link the tables most tightly, which is the most work.
-    plain = [table(rows, "month", MONTHS[0], MONTHS[-1]) for rows in ("district", "class")]
-    plain += [table("district", "class", MONTHS[at], MONTHS[at + 18]) for at in range(18)]
+    plain = overlapping_tables(MONTHS, 20)
+    headings = {side: sorted({each[side] for each in returns}) for side in ("district", "class", "month")}
 
     # Each release has those before it to protect as well.
     for number, kind in enumerate(RELEASES):
-        tables = grouped(plain, returns, random.Random(number)) if kind.startswith("grouped") else plain
+        tables = grouped(plain, headings, random.Random(number)) if kind.startswith("grouped") else plain
         if kind.endswith("+changes"):
             tables = [asked | {"year_on_year": True} for asked in tables]
         release = timed("POST", "/releases", statistician, {"title": "Three years", "tables": tables})["id"]
