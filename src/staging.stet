@@ -74,7 +74,7 @@ pub fn compile_release(
     }
   }
 
-  year_before = year_before_for(state, viewer, layouts, policy)
+  year_before = asked_year_before(state, viewer, layouts, policy)
   Sources { months, context } = sources.fetch(state, viewer, months_of(layouts), policy)
   frames = frames_for(layouts, months, context.filed)
   prove every at, frame in frames {
@@ -102,7 +102,7 @@ pub fn compiles_alike(state: State, viewer: Viewer, release: Release) -> Bool {
   frames = release.tables.map(table => table.frame)
   months = Set.of(layout.months_in(frames.map(frame => frame.period)))
   own = sources.fetch(state, viewer, months, release.policy)
-  year_before = year_before_of(state, viewer, release)
+  year_before = stored_year_before(state, viewer, release)
   tables = compile_tables(frames, own.context, year_before) catch _ { return false }
   publication.public_version(release.title, tables) == release.public_version()
 }
@@ -144,7 +144,12 @@ spec fn has_changes_on(year_before: YearBefore?, at: Int, table: Table) -> Bool 
 }
 
 // Returns none if no table asks for its changes.
-fn year_before_for(state: State, viewer: Viewer, layouts: [Layout], policy: Policy) -> YearBefore? {
+fn asked_year_before(
+  state: State,
+  viewer: Viewer,
+  layouts: [Layout],
+  policy: Policy,
+) -> YearBefore? {
   periods = layouts.filter_map(layout => layout.compared_with()?.period)
   if periods.is_empty() { return none }
 
@@ -159,7 +164,7 @@ fn year_before_for(state: State, viewer: Viewer, layouts: [Layout], policy: Poli
 }
 
 // The same, for a release that's stored.
-fn year_before_of(state: State, viewer: Viewer, release: Release) -> YearBefore? {
+fn stored_year_before(state: State, viewer: Viewer, release: Release) -> YearBefore? {
   frames = release.tables.map(table => table.comparison?.implied.frame)
   if frames.all(frame => frame is none) { return none }
   both_years = Set.of(release.basis.map(((month, _)) => month))

@@ -41,21 +41,21 @@ pub fn plan_year_before(
   context: Context,
 ) -> Plan {
   var planner = Planner(frames, context)
-  planner.favor_changes(frames, gives_change)
+  planner.favor_changes(gives_change)
   planner.choose_blanks(pairs.max_tries)
 }
 
 type Planner {
   context: read Context,
   census: Census,
-  frames: List<Frame>,  // the new tables', and then the earlier ones'
-  finest: List<Sum>,    // the cells that those are made of, if any has groups
-  reader: Outsider,     // who has just the earlier tables
+  frames: List<Frame>,                // the new tables', and then the earlier ones'
+  finest: List<Sum>,                  // the cells that those are made of, if any has groups
+  reader: Outsider,                   // who has just the earlier tables
+  grids: List<List<List<Sum>>> = [],  // each new table's cells, until they're made into `lines`
   lines: List<Line> = [],
   outlooks: List<Outlook> = [],
   sensitive: Set<Sum> = Set(),
-  candidates: Map<Sum, Int> = Map(),  // the other figures, and their guest nights
-  queue: List<Sum> = [],              // the candidates, in the order that they're offered
+  candidates: Map<Sum, Int> = Map(),  // the other figures and their nights, in the order of offer
   secrets: Map<Sum, Secret> = Map(),
   safe_count: Size = 0,              // how many of the secrets earlier rounds have protected
   covers: Map<Sum, Cover> = Map(),   // the candidates that are hidden, and what each protects
@@ -82,9 +82,14 @@ fn Planner.new(frames: [Frame], context: Context) -> Planner {
   planner.outlooks.push(Outlook { lacking: Set(), leftovers })
 
   // Of two equal figures, one may be a total that adds only zeros to the other.
-  largest_first = planner.candidates.entry_list().sorted_by(each => (-each.value, -each.key.size))
-  planner.queue = largest_first.map(each => each.key)
+  planner.sort_candidates_by((sum, nights) => (-nights, -sum.size))
   planner
+}
+
+// Those with equal keys keep their order.
+fn Planner.sort_candidates_by<K: Ordered>(edit self, key_of: fn(Sum, Int) -> K) {
+  sorted = @candidates.entry_list().sorted_by(each => key_of(each.key, each.value))
+  @candidates = Map.of(sorted, each => (each.key, each.value))
 }
 
 // Finds a sensitive cell of the new tables that the earlier ones give away.
@@ -99,10 +104,10 @@ fn Planner.known_cell(self) -> Spot? {
 // Offers first the figures that would give a change, so that the blanks fall on the others. Readers
 // never get those others, so this adds an outlook without them. What it leaves usually says less
 // than what all the figures would leave, but that may be out already.
-fn Planner.favor_changes(edit self, frames: [Frame], gives_change: [List<List<Bool>>]) {
+fn Planner.favor_changes(edit self, gives_change: [List<List<Bool>>]) {
   var favored = Set<Sum>()
-  for table, frame in frames {
-    for i, sums in @census.sums_in(frame) {
+  for table, grid in @grids {
+    for i, sums in grid {
       for j, sum in sums {
         if gives_change[table][i][j] { favored.add(sum) }
       }
@@ -110,14 +115,17 @@ fn Planner.favor_changes(edit self, frames: [Frame], gives_change: [List<List<Bo
   }
 
   if favored.is_empty() { return }
-  (first, last) =
-    (@queue.filter(sum => favored.has(sum)), @queue.filter(sum => not favored.has(sum)))
+  lacking = Set.of(@candidates.keys().filter(sum => not favored.has(sum)))
+  @sort_candidates_by((sum, _) => lacking.has(sum))
   leftovers = @outlooks[0].leftovers.offering_only((table, i, j) => gives_change[table][i][j])
-  @outlooks.push(Outlook { lacking: Set.of(last), leftovers })
-  @queue = first + last
+  @outlooks.push(Outlook { lacking, leftovers })
 }
 
 fn Planner.choose_blanks(take self, pair_tries: Size) -> Plan {
+  for table, grid in replace(edit @grids, []) {
+    @lines += lines.lines_of(table, @frames[table], grid)
+  }
+
   @add_sensitive_blocks()
   @add_dominated_sums()
   @add_unseen_cells()
@@ -143,9 +151,9 @@ fn Planner.choose_blanks(take self, pair_tries: Size) -> Plan {
 // A round only adds blanks, so what one has protected stays safe, and the next needn't watch it.
 // There's no new secret without a new blank, so this ends.
 fn Planner.run_rounds(edit self, take search: Search) -> Outsider {
-  var unused: Search? = search
+  var first_only: Search? = search
   loop {
-    public = @cover_secrets(unused.take())
+    public = @cover_secrets(first_only.take())
     if not @add_remainders() { return public }
   }
 }
@@ -179,7 +187,7 @@ fn Planner.add_table(edit self, table: Size, frame: Frame, edit leftovers: Lefto
     for j, column in frame.columns { @add_figure(grid[i][j], Spot { table, row, column }) }
   }
 
-  @lines += lines.lines_of(table, frame, grid)
+  @grids.push(grid)
 }
 
 fn Planner.add_figure(edit self, sum: Sum, take spot: Spot) {
@@ -279,7 +287,7 @@ fn Planner.cover_secrets(edit self, take search: Search?) -> Outsider {
   for cover in numbered { reader.add_secret(cover.blocks) }
 
   @safe_count = @secrets.size
-  for sum in @queue {
+  for sum, _ in @candidates {
     if @covers.has(sum) { continue }
     doubt = reader.doubt_about(sum)
     if reader.secret_settled_by(doubt) is some(number) {
