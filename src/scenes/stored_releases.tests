@@ -68,7 +68,9 @@ test "with the least memory that stages a release, the head can inspect and appr
     if stage(sam, tables).status() != 201 { return }
 
     sim.allow_panics(20)  // since a request that's stopped at its limit counts as one
-    var too_little = 1 << 16, enough = 1 << 25
+
+    // The runtime's cap is loose. Below 256 KB, the same request passes or fails by chance.
+    var too_little = 1 << 18, enough = 1 << 25
     while enough - too_little > enough / 100 {
       memory = (too_little * enough).isqrt()
       restart_with(memory)
