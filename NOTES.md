@@ -91,8 +91,8 @@ There are no open questions. README.md explains the terms, and says how each rul
 - A release has up to 20 tables, 36 months and 20,000 cells, counted as if every group were a subtotal.
   The year before adds to neither count. Its request may be 4 MB.
 - A waiting release is `outdated` while either of the server's thresholds is stricter than its own.
-- It's outdated for good once another release that shares a month with it is published. Sharing through
-  other published tables counts, and so does a return that changes in a month of those tables.
+- It's outdated for good once another release that shares a month with it is published. That includes
+  sharing through other published tables.
 - If a release's blanks or changes would now differ, its approval fails with `outdated`, though it's listed
   as `staged`. That happens if an earlier build staged it, or if a return of any month has changed where
   its hotels have been, under rule 7.
